@@ -1,0 +1,71 @@
+// A form as it's seen on a screen: rows of columns. This is the only module that can change one.
+import unicode
+
+const tab_stop = 8
+
+// What one column shows. A tab or a wide character is kept in its first column, and the others
+// that it covers are empty.
+pub type Column = Text
+
+// The columns start..end of one row.
+pub data Span { row: Size, start: Size, end: Size }
+
+pub fn Span.width(self) -> Int { @end - @start }
+
+pub fn Span.overlaps(self, other: Span) -> Bool { @start < other.end and other.start < @end }
+
+pub data Row {
+  lead: Text = "",  // what takes no room before the first column, such as a byte-order mark
+  columns: List<Column> = [],
+  ending: Text = "",
+}
+
+pub type Sheet { pub readonly rows: List<Row> }
+
+pub fn Sheet.new(text: Str) -> Sheet {
+  var rows = List<Row>(), row = Row {}
+  for grapheme in unicode.graphemes(text) {
+    if grapheme is "\n" | "\r\n" | "\r" {
+      row.ending = grapheme
+      rows.push(replace(edit row, Row {}))
+    } else {
+      row.add(grapheme)
+    }
+  }
+
+  rows.push(row)
+  Sheet { rows }
+}
+
+fn Row.add(edit self, grapheme: Str) {
+  width = if grapheme == "\t" {
+    tab_stop - @columns.size % tab_stop
+  } else {
+    unicode.display_width(grapheme)
+  }
+
+  if width > 0 {
+    push_grapheme(edit @columns, grapheme, width)
+  } else if @columns.is_empty() {
+    @lead.add(grapheme)
+  } else {
+    @columns[@columns.size - 1].add(grapheme)
+  }
+}
+
+pub fn push_grapheme(edit columns: List<Column>, grapheme: Str, width: Int) {
+  columns.push(grapheme)
+  for _ in 1..width { columns.push("") }
+}
+
+pub fn Sheet.text(self) -> Text {
+  @rows.map(row => row.lead + row.columns.join("") + row.ending).join("")
+}
+
+// Writes over as many columns as it's given, beginning at `start`.
+pub fn Sheet.write(edit self, row: Size, start: Size, columns: [Column]) {
+  require row < @rows.size and start + columns.size <= @rows[row].columns.size
+
+  edit target = @rows[row].columns
+  for offset, column in columns { target[start + offset] = column }
+}
