@@ -1,0 +1,39 @@
+import ./sheet { Sheet }
+
+// Draws each slot over the form: L for a line.
+fn slots_of(text: Str) -> Text {
+  var sheet = Sheet(text)
+  for mark in find(Picture(sheet)).flat_map(row => row) {
+    letter = match mark.space.kind {
+      :lines => "L"
+    }
+
+    for slot in mark.space.slots {
+      sheet.write(slot.row, slot.start, List.filled(slot.width(), letter))
+    }
+  }
+
+  sheet.text()
+}
+
+test "blanks are drawn with underscores, dots, dashes or brackets" {
+  expect slots_of("Name:_____ 20__") == "Name:LLLLL 20LL"
+  expect slots_of("Name ....... Age . . . . Town……") == "Name LLLLLLL Age LLLLLLL TownLL"
+  expect slots_of("Name: ------") == "Name: LLLLLL"
+  expect slots_of("Name [      ] (____)") == "Name [LLLLLL] (LLLL)"
+}
+
+test "punctuation and rules aren't blanks" {
+  text = each("a_b, a__b", "Wait... or so….", "and so on....", "Name -----", "------", "[a] (b)")
+  expect slots_of(text) == text
+}
+
+test "dots that lead to a blank aren't a blank themselves" {
+  expect slots_of("Total ...... $____") == "Total ...... $LLLL"
+  expect slots_of("Name ...... Age ____") == "Name LLLLLL Age LLLL"
+}
+
+test "a tab, or a column that holds something else too, is never part of a slot" {
+  expect slots_of("[  \t ]") == "[  \t ]"
+  expect slots_of("____\u{c}") == "LLL_\u{c}"
+}
