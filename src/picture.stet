@@ -27,7 +27,9 @@ fn shape_of(column: Column, is_wide: Bool) -> Char {
   var rest = column[..]
   first = rest.next_char() else panic("an empty column has no shape of its own")
   is_plain = rest.is_empty() and not is_wide
-  if first.is_space() { return if is_plain and first != '\t' { ' ' } else { void } }
+  if first.is_space() {
+    return if is_plain and first != '\t' { ' ' } else { void }
+  }
 
   if is_plain or is_word_char(first) { first } else { '\u{fffd}' }
 }

@@ -1,0 +1,123 @@
+// Everything on a form in reading order, and what's beside, above and below each thing.
+import ./marks
+import ./phrases { is_prompt }
+import ./picture { Picture }
+import ./sheet { Sheet, Span }
+import ./spaces { Space }
+
+// The most rows, of rules or of nothing, that may lie between a space and its label.
+const max_rows_between = 2
+
+pub type Content = text(Text) | space(Space)
+
+pub data Item { span: Span, content: Content }
+
+// An item's position in the layout's list.
+pub type Id = Size
+
+pub type Layout {
+  pub readonly picture: Picture,
+  pub readonly items: List<Item>,
+  row_starts: List<Id>,
+}
+
+pub table Direction | step: Int {
+  up                | -1
+  down              | 1
+}
+
+// Items that are side by side in another row.
+pub data Neighbors { ids: List<Id>, rows_between: Size }
+
+pub fn Layout.new(sheet: Sheet) -> Layout {
+  picture = Picture(sheet)
+  var items = List<Item>(), row_starts: List<Id> = [0]
+  for row, found in marks.find(picture) {
+    printed = phrases.find(sheet, picture, row, found)
+    row_items = printed.map(phrase => Item { span: phrase.span, content: :text(phrase.text) })
+      + found.map(mark => Item { span: mark.outline, content: :space(mark.space) })
+
+    items.extend(row_items.sorted_by(item => item.span.start))
+    row_starts.push(items.size)
+  }
+
+  Layout { picture, items, row_starts }
+}
+
+pub fn Layout.span(self, id: Id) -> Span { @items[id].span }
+
+pub fn Layout.text(self, id: Id) -> Str? {
+  :text(text) = @items[id].content else return none
+  text
+}
+
+pub fn Layout.space(self, id: Id) -> read Space? {
+  :space(space) = @items[id].content else return none
+  space
+}
+
+pub fn Layout.is_text(self, id: Id) -> Bool { @items[id].content is :text(_) }
+
+// Joins the text of these items, which all have to be text.
+pub fn Layout.texts(self, ids: [Id], separator: Str) -> Text {
+  ids.map(id => @text(id) else panic("a space has no text")).join(separator)
+}
+
+pub fn Layout.row(self, row: Int) -> [Item] {
+  if not 0 <= row < @picture.rows.size { return [] }
+
+  @items[@row_starts[row]..@row_starts[row + 1]]
+}
+
+pub fn Layout.before(self, id: Id) -> Id? {
+  if id > @row_starts[@span(id).row] { id - 1 } else { none }
+}
+
+pub fn Layout.after(self, id: Id) -> Id? {
+  if id + 1 < @row_starts[@span(id).row + 1] { id + 1 } else { none }
+}
+
+pub fn Layout.is_alone(self, id: Id) -> Bool { @row(@span(id).row).size == 1 }
+
+// The number of columns between two items of a row.
+pub fn Layout.gap(self, left: Id, right: Id) -> Int { @span(right).start - @span(left).end }
+
+// Returns the nearest items that are over or under a span.
+pub fn Layout.neighbors(self, span: Span, direction: Direction) -> Neighbors? {
+  for rows_between in 0..=max_rows_between {
+    row = span.row + direction.step * (rows_between + 1)
+    ids = @overlapping(row, span)
+    if not ids.is_empty() { return Neighbors { ids, rows_between } }
+
+    // A prompt on a row of its own also introduces what's indented past its end.
+    if direction == :up
+        and @row(row) is [Item { content: :text(text), span: prompt }]
+        and is_prompt(text)
+        and prompt.start <= span.start {
+      return Neighbors { ids: [@row_starts[row]], rows_between }
+    }
+  }
+
+  none
+}
+
+fn Layout.overlapping(self, row: Int, span: Span) -> List<Id> {
+  items = @row(row)
+  var ids = List<Id>()
+  for at in items.partition_point(item => item.span.end <= span.start)..items.size {
+    if not items[at].span.overlaps(span) { break }
+    ids.push(@row_starts[row] + at)
+  }
+
+  ids
+}
+
+test "items come in reading order, and know their neighbors" {
+  layout = Layout(Sheet("Name   Age\n\n_____  ___ years\nWhy?\n      ____"))
+  expect layout.texts([0, 1, 4, 5], "/") == "Name/Age/years/Why?"
+  expect layout.before(2) is none and layout.after(3) == 4 and layout.gap(2, 3) == 2
+  expect layout.neighbors(layout.span(3), :up) == Neighbors { ids: [1], rows_between: 1 }
+  expect layout.neighbors(layout.span(2), :down) == Neighbors { ids: [5], rows_between: 0 }
+  expect layout.neighbors(layout.span(6), :up) == Neighbors { ids: [5], rows_between: 0 }
+  expect layout.neighbors(layout.span(6), :down) is none
+}

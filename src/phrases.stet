@@ -1,0 +1,136 @@
+// Splits what's printed on a row into phrases, and judges a phrase by its wording.
+import unicode
+import ./picture { Picture, is_box_drawing, is_dot, is_wall, is_white, is_word_char, void }
+import ./sheet { Column, Sheet, Span }
+import ./spaces { Mark }
+
+pub data Phrase { span: Span, text: Text }
+
+// A phrase ends at a mark, a line, a tab or two spaces. Punctuation by itself isn't a phrase.
+pub fn find(sheet: Sheet, picture: Picture, row: Size, marks: [Mark]) -> List<Phrase> {
+  shapes = printed_shapes(picture, row, marks)
+  var phrases = List<Phrase>()
+  for span in runs_of_words(shapes, row) {
+    text = readable(sheet.rows[row].columns[span.start..span.end])
+    if edit phrases.last() is some(last) and continues(last, Phrase { span, text }, shapes) {
+      last.text.add(if text.starts_with(":") { text } else { " {text}" })
+      last.span.end = span.end
+    } else if text.chars.any(is_word_char) {
+      phrases.push(Phrase { span, text })
+    }
+  }
+
+  phrases
+}
+
+// Returns the row with walls in place of its marks, and with its rules and leaders rubbed out.
+fn printed_shapes(picture: Picture, row: Size, marks: [Mark]) -> List<Char> {
+  var shapes = List.filled_by(picture.rows[row].size, column => {
+    if is_decoration(picture, row, column) { void } else { picture.at(row, column) }
+  })
+
+  for mark in marks {
+    for column in mark.outline.start..mark.outline.end { shapes[column] = '|' }
+  }
+
+  shapes
+}
+
+fn is_decoration(picture: Picture, row: Size, column: Size) -> Bool {
+  shape = picture.at(row, column)
+  if is_box_drawing(shape) { return not is_wall(shape) }
+  if shape == '+' {
+    return [-1, 1].any(step => picture.at(row, column + step) is '-' | '=')
+  }
+
+  if is_dot(shape) {
+    is_spaced = [-1, 1].any(step => {
+      picture.at(row, column + step) == ' ' and is_dot(picture.at(row, column + 2 * step))
+    })
+
+    return is_spaced or is_in_run(picture, row, column, 4)
+  }
+
+  shape is '-' | '=' | '*' | '~' | '#' and is_in_run(picture, row, column, 2)
+}
+
+// Says whether a column is among at least `length` of the same shape, side by side.
+fn is_in_run(picture: Picture, row: Size, column: Size, length: Int) -> Bool {
+  var run = 0
+  for at in column - length + 1..column + length {
+    run = if picture.at(row, at) == picture.at(row, column) { run + 1 } else { 0 }
+    if run == length { return true }
+  }
+
+  false
+}
+
+fn runs_of_words(shapes: [Char], row: Size) -> List<Span> {
+  var runs = List<Span>()
+  for column, shape in shapes {
+    if is_white(shape) or is_wall(shape) { continue }
+
+    if edit runs.last() is some(run)
+        and (run.end == column or (run.end + 1 == column and shapes[run.end] == ' ')) {
+      run.end = column + 1
+    } else {
+      runs.push(Span { row, start: column, end: column + 1 })
+    }
+  }
+
+  runs
+}
+
+// Says whether a wide gap is only layout, as in "1.   Name" and "Name   :", or after a sentence.
+fn continues(last: Phrase, next: Phrase, shapes: [Char]) -> Bool {
+  gap = shapes[last.span.end..next.span.start]
+  if gap.any(is_wall) { return false }
+
+  next.text.starts_with(":")
+    or is_item_number(last.text)
+    or (gap.size == 2 and is_sentence(last.text))
+}
+
+// Leaves out what a terminal would act on, since the questions may be printed on one.
+pub fn readable(columns: [Column]) -> Text {
+  var text = ""
+  for column in columns {
+    for char in column.chars {
+      if not char.is_unsafe_to_print() {
+        text.push_char(if char.is_space() { ' ' } else { char })
+      }
+    }
+  }
+
+  unicode.trim(text)
+}
+
+// Such as "1.", "12)" or "(b)".
+pub fn is_item_number(text: Str) -> Bool {
+  number = text.strip_suffix(".") else text.strip_suffix(")") else return false
+  bare = number.trim_prefix("(")
+  (bare.size == 1 and bare[0].is_letter()) or bare.to_u64() is not none
+}
+
+// Text that plainly asks for what comes after it.
+pub fn is_prompt(text: Str) -> Bool {
+  [":", "?", "：", "？"].any(end => text.trim_end_chars(after_prompt).ends_with(end))
+}
+
+const after_prompt = ascii_set(" $*(")
+
+pub fn is_sentence(text: Str) -> Bool {
+  count = text.words().count()
+  count > 6 or (count > 2 and (text.ends_with(".") or text.ends_with("!")))
+}
+
+pub fn is_in_parentheses(text: Str) -> Bool { text.starts_with("(") and text.ends_with(")") }
+
+pub fn is_in_capitals(text: Str) -> Bool {
+  text.chars.filter(unicode.is_upper).size >= 3 and not text.chars.any(unicode.is_lower)
+}
+
+// Text that carries on from something before it, as "days" and ", agree that" do.
+pub fn is_mid_sentence(text: Str) -> Bool {
+  text.chars.first() is some(first) and (unicode.is_lower(first) or first is ',' | ';')
+}
