@@ -1,0 +1,82 @@
+// Shares out a form's phrases among the spaces that they might be the labels of.
+import ./layout { Id }
+
+pub table Side | words: Str {
+  left         | "before"
+  above        | "above"
+  below        | "below"
+  right        | "after"
+}
+
+// How unlikely a label is. Zero is all but certain.
+pub type Doubt = Size
+
+pub data Candidate { ids: List<Id>, side: Side, doubt: Doubt }
+
+// `is_used` says, for each item of the layout, whether it's already the label of something.
+fn Candidate.is_free(self, is_used: [Bool]) -> Bool { @ids.all(id => not is_used[id]) }
+
+// Returns the free candidates that are least in doubt, which is more than one if there's a tie.
+fn likeliest(candidates: [Candidate], is_used: [Bool]) -> List<Candidate> {
+  free = candidates.filter(candidate => candidate.is_free(is_used))
+  free.filter(candidate => free.all(other => candidate.doubt <= other.doubt))
+}
+
+// Returns the labels of each space, given its candidates, and marks them as used.
+//
+// The surest spaces choose first, and what they take is out of the running for the others. So in a
+// column of labels and blanks, the blank at one end, which has only one label beside it, decides
+// which way the whole column reads. A tie that's still left after that keeps all of its labels.
+pub fn pair(candidates: [List<Candidate>], edit is_used: [Bool]) -> List<List<Candidate>> {
+  var labels = List.filled(candidates.size, List<Candidate>())
+  wanted_by = spaces_by_phrase(candidates, is_used.size)
+  everyone: List<Size> = List.filled_by(candidates.size, space => space)
+  doubts = Set.of(candidates.flat_map(own => own.map(candidate => candidate.doubt))).keys()
+  for doubt in doubts.sorted() {
+    var waiting = copy everyone
+    while not waiting.is_empty() {
+      taken = choose(candidates, waiting, doubt, edit labels, edit is_used, accepts_ties: false)
+      waiting = taken.flat_map(id => wanted_by[id])
+    }
+
+    _ = choose(candidates, everyone, doubt, edit labels, edit is_used, accepts_ties: true)
+  }
+
+  labels
+}
+
+// Lets some spaces choose at the same time, so that two of them may share a phrase. Returns the
+// phrases that they took.
+fn choose(
+  candidates: [List<Candidate>],
+  spaces: [Size],
+  max_doubt: Doubt,
+  edit labels: [List<Candidate>],
+  edit is_used: [Bool],
+  accepts_ties: Bool,
+) -> List<Id> {
+  var taken = Set<Id>()
+  for space in spaces {
+    if not labels[space].is_empty() { continue }
+
+    best = likeliest(candidates[space], is_used)
+    if best.all(label => label.doubt <= max_doubt) and (accepts_ties or best.size == 1) {
+      for label in best { taken.extend(label.ids) }
+      labels[space] = best
+    }
+  }
+
+  for id in taken { is_used[id] = true }
+  taken.keys()
+}
+
+fn spaces_by_phrase(candidates: [List<Candidate>], item_count: Size) -> List<List<Size>> {
+  var spaces = List.filled(item_count, List<Size>())
+  for space, own in candidates {
+    for candidate in own {
+      for id in candidate.ids { spaces[id].push(space) }
+    }
+  }
+
+  spaces
+}
