@@ -1,0 +1,94 @@
+// Which phrases might be a space's label, and how much doubt there is about each.
+import ./layout { Direction, Id, Layout }
+import ./pairing { Candidate, Doubt }
+import ./phrases { is_in_capitals, is_in_parentheses, is_mid_sentence, is_prompt, is_sentence }
+import ./sheet { Span }
+
+// The widest gap at which a phrase is attached to the space beside it.
+pub const near = 2
+
+const doubt_per_row_between = 2
+
+pub fn for_blank(layout: Layout, id: Id) -> List<Candidate> {
+  span = layout.span(id)
+  [
+    on_left(layout, id),
+    over_or_under(layout, span, :up),
+    over_or_under(layout, span, :down),
+    on_right(layout, id),
+  ].filter_map(candidate => candidate)
+}
+
+fn on_left(layout: Layout, id: Id) -> Candidate? {
+  phrase = try layout.before(id)
+  text = try layout.text(phrase)
+  Candidate { ids: [phrase], side: :left, doubt: if is_prompt(text) { 0 } else { 1 } }
+}
+
+fn on_right(layout: Layout, id: Id) -> Candidate? {
+  phrase = try layout.after(id)
+  text = try layout.text(phrase)
+  if text.ends_with(":") or sentence_after(layout, id) is not none { return none }
+
+  // Where labels come after their blanks, the row ends with one.
+  row_ends_in_text = layout.row(layout.span(id).row).last()?.content is some(:text(_))
+  is_likely = row_ends_in_text and layout.gap(id, phrase) <= near and not is_in_parentheses(text)
+  Candidate { ids: [phrase], side: :right, doubt: if is_likely { 1 } else { 6 } }
+}
+
+// Returns the words with which a sentence goes on after a blank, such as a unit.
+pub fn sentence_after(layout: Layout, id: Id) -> Id? {
+  phrase = try layout.after(id)
+  text = try layout.text(phrase)
+  goes_on = layout.gap(id, phrase) <= 1 and is_mid_sentence(text) and not text.ends_with(":")
+  if goes_on { phrase } else { none }
+}
+
+pub fn over_or_under(layout: Layout, span: Span, direction: Direction) -> Candidate? {
+  neighbors = try layout.neighbors(span, direction)
+  loose = neighbors.ids.filter(id => layout.is_text(id) and not is_attached(layout, id))
+
+  // The tail of a long label for the space next door may reach this far.
+  own = loose.filter(id => layout.span(id).start >= span.start - near)
+  ids = if own.is_empty() { loose } else { own }
+  first = try layout.text(try ids.first())
+  Candidate {
+    ids,
+    side: if direction == :up { :above } else { :below },
+    doubt: doubt_of(wording_of(first), direction) + doubt_per_row_between * neighbors.rows_between,
+  }
+}
+
+// Says whether a phrase belongs to a space in its own row.
+fn is_attached(layout: Layout, phrase: Id) -> Bool {
+  (layout.before(phrase) is some(left) and is_near_space(layout, left, layout.gap(left, phrase)))
+    or (layout.after(phrase) is some(right)
+      and is_near_space(layout, right, layout.gap(phrase, right)))
+}
+
+fn is_near_space(layout: Layout, id: Id, gap: Int) -> Bool { not layout.is_text(id) and gap < near }
+
+type Wording = prompt | plain | capitals | aside | sentence
+
+fn wording_of(text: Str) -> Wording {
+  if is_prompt(text) { return :prompt }
+  if is_in_parentheses(text) {
+    return if text.words().count() > 3 { :sentence } else { :aside }
+  }
+
+  if is_sentence(text) { return :sentence }
+
+  if is_in_capitals(text) { :capitals } else { :plain }
+}
+
+// Capitals may be a heading, and an aside in parentheses is usually about the line over it.
+table doubt_of(wording: Wording, direction: Direction) -> Doubt {
+  :prompt   | :up   => 2
+  :prompt   | :down => 7
+  :plain    | _     => 3
+  :capitals | _     => 4
+  :aside    | :up   => 5
+  :aside    | :down => 4
+  :sentence | :up   => 5
+  :sentence | :down => 7
+}
