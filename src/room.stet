@@ -1,0 +1,27 @@
+// Says in words how much room an answer has.
+import ./sheet { Span }
+import ./spaces { Space }
+
+pub fn describe(space: Space) -> Text {
+  match space.kind {
+    :lines => of_lines(space.slots)
+  }
+}
+
+fn of_lines(lines: [Span]) -> Text {
+  if lines is [only] { return "up to {characters(only.width())}" }
+
+  var runs = List<Text>()
+  for run in lines.chunks_by(line => line.width()) {
+    runs.push("{run.size.with_noun("line", "lines")} of up to {characters(run[0].width())}")
+  }
+
+  runs.join(", then ")
+}
+
+pub fn characters(count: Int) -> Text { count.with_noun("character", "characters") }
+
+test "lines of the same length are counted together" {
+  slots = [30, 60, 60].map(end => Span { row: 0, start: 0, end })
+  expect of_lines(slots) == "1 line of up to 30 characters, then 2 lines of up to 60 characters"
+}
