@@ -8,9 +8,9 @@ const tab_stop = 8
 pub type Column = Text
 
 // The columns start..end of one row.
-pub data Span { row: Size, start: Size, end: Size }
+pub data Span { row: Size, start: Size, end: Size } where start <= end
 
-pub fn Span.width(self) -> Int { @end - @start }
+pub fn Span.width(self) -> Size { @end - @start }
 
 pub fn Span.overlaps(self, other: Span) -> Bool { @start < other.end and other.start < @end }
 

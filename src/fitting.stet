@@ -1,0 +1,45 @@
+// Decides what an answer puts in each slot of its space, or why it doesn't fit.
+import unicode
+import ./sheet { Column, Span, push_grapheme }
+import ./spaces { Space }
+import ./wrapping { line_break }
+
+pub type Misfit = too_long(length: Size) | unprintable(Char)
+
+// Returns the columns to write at the start of each slot.
+pub fn fit(space: Space, answer: Str) -> List<List<Column>> {
+  match space.kind {
+    :lines => on_lines(columns_of(answer), space.slots)
+  }
+}
+
+// Refuses what would disturb the form around it: a control character, or one that takes no room.
+fn columns_of(answer: Str) -> List<Column> {
+  var columns = List<Column>()
+  for grapheme in unicode.graphemes(answer.replace("\t", " ")) {
+    if grapheme == line_break {
+      columns.push(line_break)
+      continue
+    }
+
+    width = unicode.display_width(grapheme)
+    if grapheme.chars.first_where(char => width == 0 or char.is_unsafe_to_print()) is some(char) {
+      fail Misfit.unprintable(char)
+    }
+
+    push_grapheme(edit columns, grapheme, width)
+  }
+
+  columns
+}
+
+// The answer's own line breaks are kept if there's room for them, and are spaces otherwise.
+fn on_lines(answer: [Column], lines: [Span]) -> List<List<Column>> {
+  wrapping.wrap(answer, lines)
+    else wrapping.wrap(on_one_line(answer), lines)
+    else fail Misfit.too_long(answer.size)
+}
+
+fn on_one_line(answer: [Column]) -> List<Column> {
+  answer.map(column => if column == line_break { " " } else { column })
+}
