@@ -1,0 +1,24 @@
+import ./form { Form }
+
+fn filled(text: Str, answers: [Text]) -> Text {
+  form = Form(text)
+  fill(form.sheet, form.questions, answers).text()
+}
+
+test "answers go at the start of their blanks, and a skipped blank is left as it was" {
+  expect filled("\u{feff}Name:\t________ Age ... ___  \r\nTown [      ]", ["Zoë 林", "", "Bath"])
+    == "\u{feff}Name:\tZoë 林__ Age ... ___  \r\nTown [Bath  ]"
+}
+
+test "an answer keeps clear of its label if there's room to" {
+  expect filled("Name:____ Town____ 20___", ["Ann", "Bath", "27"]) == "Name:_Ann TownBath 2027_"
+}
+
+test "every answer that doesn't fit is reported" {
+  expect filled("A: __ B: __ C: __", ["one", "2", "three"]) fails Rejections {
+    all: [
+      Rejected { question: 0, misfit: :too_long(3) },
+      Rejected { question: 2, misfit: :too_long(5) },
+    ],
+  }
+}
