@@ -2,12 +2,16 @@
 import cli
 import io
 import system
+import ./answers
+import ./filling
 import ./form { Form }
+import ./messages
 import ./question_file
 
 // Turns a text form into a list of questions, and puts the answers back into the form.
 type Command =
-  | ask(form: cli.File, Output)  // write the form's question file
+  | ask(form: cli.File, Output)                        // write the form's question file
+  | fill(form: cli.File, questions: cli.File, Output)  // put a question file's answers in the form
 
 data Output {
   out: cli.File?,  // save to this file instead of printing
@@ -18,6 +22,9 @@ Output is cli.Cli { out as "-o --out FILE" }
 
 // Why a run did nothing, in words for the user.
 type Refusal { message: Text }
+
+// What has to be changed in a question file before the form can be filled.
+type Corrections { messages: List<Text> }
 
 fn read_text(path: Path) -> Text {
   io.read_text(path) catch io.Error { reason: :not_utf8, .. } {
@@ -42,14 +49,50 @@ fn ask(form_path: Path, out: Path?) {
   io.print_error("Saved {form.questions.size.with_noun("question", "questions")} in {path}.")
 }
 
+fn fill(form_path: Path, questions_path: Path, out: Path?) {
+  if out is some(path)
+      and (io.is_same_file(path, form_path) or io.is_same_file(path, questions_path)) {
+    fail Refusal { message: "{path} is the form or the question file. Choose another name." }
+  }
+
+  form = Form(read_text(form_path))
+  typed = answers.read(form, read_text(questions_path)) catch answers.Damaged(damaged) {
+    fail Corrections { messages: damaged.all.map(messages.of_damage) }
+  }
+
+  filled = filling.fill(form.sheet, form.questions, typed) catch rejections {
+    fail Corrections {
+      messages: rejections.all.map(rejected => {
+        messages.of_misfit(
+          rejected.question + 1,
+          form.questions[rejected.question],
+          rejected.misfit,
+        )
+      }),
+    }
+  }
+
+  io.save_or_print(out, add => add(filled.text()))
+  io.print_error(messages.of_success(typed))
+}
+
+fn report_corrections(corrections: Corrections) -> u8 {
+  count = corrections.messages.size.with_noun("problem", "problems")
+  io.print_error("The form wasn't filled. The question file has {count}.")
+  for message in corrections.messages { io.print_error(message) }
+  1
+}
+
 fn main() -> u8 {
   command = cli.read<Command>("formq") catch e { return cli.report(e) }
   {
     match command {
       :ask(form, output) => ask(form.path(), output.out?.path())
+      :fill(form, questions, output) => fill(form.path(), questions.path(), output.out?.path())
     }
   } catch e {
     return match e {
+      Corrections(corrections) => report_corrections(corrections)
       Refusal(refusal) => io.report(2, "formq: {system.unquoted_line(refusal.message)}")
       io.Error(error) => io.report(2, "formq: {error}")
     }

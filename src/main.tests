@@ -1,5 +1,5 @@
 // These tests run the real main on a simulated machine.
-import server/scenarios { CommandResult, read_file, run_command, write_file }
+import server/scenarios { CommandResult, check_all_or_nothing, read_file, run_command, write_file }
 
 const form_text = "Name: ________  Age: ___\r\n"
 
@@ -55,5 +55,79 @@ test "ask says why it can't use a file" with scenarios {
     expect run_command("ask letter") == refusal("found no blanks, boxes or checkboxes in letter.")
     expect run_command("ask latin")
       == refusal("latin isn't plain text in UTF-8. Save it that way, and try again.")
+  })
+}
+
+// Writes the form's questions to the file q, with these answers.
+fn answer(typed: [Str]) {
+  var text = run_command("ask form").stdout
+  for at, answer in typed {
+    text = text.replace("Answer {at + 1}: ", "Answer {at + 1}: {answer}")
+  }
+
+  write_file("q", text)
+}
+
+test "fill prints or saves the form with its answers" with scenarios {
+  with_form(() => {
+    answer(["Ann Lee", "41"])
+    expect run_command("fill form q") == CommandResult {
+      stdout: "Name: Ann Lee_  Age: 41_\r\n",
+      stderr: "Filled in 2 of 2 questions.\n",
+    }
+
+    answer(["", "41"])
+    expect run_command("fill form q -o out")
+      == CommandResult { stderr: "Filled in 1 of 2 questions. Skipped: 1.\n" }
+    expect read_file("out") == "Name: ________  Age: 41_\r\n"
+  })
+}
+
+test "fill reports every answer that won't fit, and writes nothing" with scenarios {
+  with_form(() => {
+    answer(["Annabel Lee", "4\u{7}"])
+    stderr = """
+      The form wasn't filled. The question file has 2 problems.
+      Answer 1, to "Name": It doesn't fit. It takes 11 characters, and the room is up to 8 characters.
+      Answer 2, to "Age": It has a character that can't be printed, U+0007.
+
+      """
+
+    expect run_command(each("fill form q", "fill form q -o out"))
+      == CommandResult { exit_code: 1, stderr }
+    expect read_file("out") is none
+  })
+}
+
+test "fill refuses answers if the form has changed" with scenarios {
+  with_form(() => {
+    answer(["Ann", "41"])
+    write_file("form", form_text.replace("Name", "Town"))
+    stderr = """
+      The form wasn't filled. The question file has 1 problem.
+      These questions were made from another form, or the form has changed since.
+
+      """
+
+    expect run_command("fill form q") == CommandResult { exit_code: 1, stderr }
+  })
+}
+
+test "fill never saves over the form or the answers" with scenarios {
+  with_form(() => {
+    answer(["Ann", "41"])
+    completed = read_file("q")
+    name = each("form", "./q")
+    expect run_command("fill form q -o {name}")
+      == refusal("{name} is the form or the question file. Choose another name.")
+    expect read_file("form") == form_text and read_file("q") == completed
+  })
+}
+
+test "whatever fails, a filled form is saved whole or not at all" with scenarios {
+  with_form(() => {
+    answer(["Ann", "41"])
+    write_file("out", "an earlier attempt")
+    check_all_or_nothing("fill form q -o out")
   })
 }
