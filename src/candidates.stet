@@ -3,20 +3,40 @@ import ./layout { Direction, Id, Layout }
 import ./pairing { Candidate, Doubt }
 import ./phrases { is_in_capitals, is_in_parentheses, is_mid_sentence, is_prompt, is_sentence }
 import ./sheet { Span }
+import ./stacks
 
 // The widest gap at which a phrase is attached to the space beside it.
 pub const near = 2
 
 const doubt_per_row_between = 2
 
+// A blank that's under another is more likely to go with that than to have a label this doubtful.
+const doubt_of_stacking = 6
+
 pub fn for_blank(layout: Layout, id: Id) -> List<Candidate> {
   span = layout.span(id)
-  [
+  var all = [
     on_left(layout, id),
     over_or_under(layout, span, :up),
     over_or_under(layout, span, :down),
     on_right(layout, id),
   ].filter_map(candidate => candidate)
+
+  // Such a blank can do without a caption, so the blank under that caption has the first claim.
+  if is_stacked(layout, id) {
+    for edit candidate in all {
+      if candidate.side == :below { candidate.doubt += 1 }
+    }
+
+    all.retain(candidate => candidate.doubt < doubt_of_stacking)
+  }
+
+  all
+}
+
+fn is_stacked(layout: Layout, id: Id) -> Bool {
+  stacks.previous_line(layout, id) is not none
+    or (stacks.blank_above(layout, id) is some(upper) and stacks.is_aligned(layout, upper, id))
 }
 
 fn on_left(layout: Layout, id: Id) -> Candidate? {

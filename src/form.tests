@@ -37,3 +37,39 @@ test "a blank in a sentence is asked with the words around it" {
 test "a blank with no label is still asked" {
   expect labels(["", "______"]) == ["No label, on line 2 of the form"]
 }
+
+// Each question's label, and the number of its slots.
+fn line_counts(lines: [Str]) -> List<(Text, Int)> {
+  Form(lines.join("\n")).questions.map(question => (question.label, question.space.slots.size))
+}
+
+test "lines with no label of their own carry on the answer above" {
+  expect line_counts(["Why? ____", "_________", "_________", "Thank you for your help."])
+    == [("Why?", 3)]
+  expect line_counts(["Why?", "_______", "", "_______"]) == [("Why?", 2)]
+  expect line_counts(["_______", "_______", "Address"]) == [("Address", 2)]
+  expect line_counts(["Address", "_______", "_______", "Phone", "_______"])
+    == [("Address", 2), ("Phone", 1)]
+  expect line_counts(["Address: _____  Tel: ____", "         _____  Fax: ____"])
+    == [("Address", 2), ("Tel", 1), ("Fax", 1)]
+  expect line_counts(["Name: _____", "", "___________", "(Signature)"])
+    == [("Name", 1), ("(Signature)", 1)]
+}
+
+test "a blank in a table is named by its row and its column" {
+  expect labels(["        In    Out", "Monday  ____  ____", "Friday  ____  ____"])
+    == ["Monday, In", "Monday, Out", "Friday, In", "Friday, Out"]
+  expect labels(["Item  Cost", "----  ----", "____  ____", "____  ____"])
+    == ["Item, row 1", "Cost, row 1", "Item, row 2", "Cost, row 2"]
+  expect labels(["Referees:", "1. ______", "2. ______"]) == ["1. Referees", "2. Referees"]
+}
+
+test "blanks that share a label are told apart" {
+  expect labels(["Name: _____  _____", "      First  Last"]) == ["Name, First", "Name, Last"]
+  expect labels(["Name: _____  _____"]) == ["Name, blank 1 of 2", "Name, blank 2 of 2"]
+}
+
+test "a label that was wrapped is read whole" {
+  expect labels(["Name of the person who", "saw it happen: ______"])
+    == ["Name of the person who saw it happen"]
+}

@@ -1,7 +1,7 @@
 // Everything on a form in reading order, and what's beside, above and below each thing.
 import ./marks
 import ./phrases { is_prompt }
-import ./picture { Picture }
+import ./picture { Picture, is_rule }
 import ./sheet { Sheet, Span }
 import ./spaces { Space }
 
@@ -57,6 +57,13 @@ pub fn Layout.space(self, id: Id) -> read Space? {
 }
 
 pub fn Layout.is_text(self, id: Id) -> Bool { @items[id].content is :text(_) }
+
+pub fn Layout.is_blank(self, id: Id) -> Bool { not @is_text(id) }
+
+// Says whether a row has a horizontal line across the middle of these columns.
+pub fn Layout.is_ruled(self, row: Int, columns: Span) -> Bool {
+  is_rule(@picture.at(row, columns.middle()))
+}
 
 // Joins the text of these items, which all have to be text.
 pub fn Layout.texts(self, ids: [Id], separator: Str) -> Text {

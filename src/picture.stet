@@ -65,5 +65,10 @@ pub fn is_dot(shape: Char) -> Bool { shape is '.' | '…' }
 // The upright side of a box.
 pub fn is_wall(shape: Char) -> Bool { shape is '|' | '│' | '┃' | '║' }
 
+// A piece of a horizontal line, or a corner or a crossing on one.
+pub fn is_rule(shape: Char) -> Bool {
+  shape is '-' | '=' | '+' | '~' | '*' or (is_box_drawing(shape) and not is_wall(shape))
+}
+
 // Any of Unicode's characters for drawing boxes.
 pub fn is_box_drawing(shape: Char) -> Bool { shape is '\u{2500}'..='\u{257f}' }

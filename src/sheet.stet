@@ -12,6 +12,8 @@ pub data Span { row: Size, start: Size, end: Size } where start <= end
 
 pub fn Span.width(self) -> Size { @end - @start }
 
+pub fn Span.middle(self) -> Size { @start + @width() / 2 }
+
 pub fn Span.overlaps(self, other: Span) -> Bool { @start < other.end and other.start < @end }
 
 pub data Row {

@@ -1,0 +1,43 @@
+// Turns the phrases that were chosen as labels into the words of a question.
+import ./layout { Id, Layout }
+import ./pairing { Candidate }
+import ./phrases { is_item_number, is_mid_sentence }
+import ./sheet { Span }
+
+// Gives every label that's tied, and says where each one is. It's empty if there are no labels.
+pub fn of_labels(layout: Layout, labels: [Candidate], edit is_used: [Bool]) -> Text {
+  texts = labels.map(label => of_phrases(layout, label.ids, edit is_used))
+  if labels.size < 2 { return texts.join("") }
+
+  placed = List.filled_by(labels.size, at => "\"{texts[at]}\" ({labels[at].side.words} the blank)")
+  "Either " + placed.join(" or ")
+}
+
+// Includes the earlier rows of a label that has been wrapped.
+pub fn of_phrases(layout: Layout, ids: [Id], edit is_used: [Bool]) -> Text {
+  var rows: List<Text> = [layout.texts(ids, ", ")], first = ids[0]
+  while wrapped_from(layout, first) is some(earlier) and not is_used[earlier] {
+    is_used[earlier] = true
+    rows.push(layout.texts([earlier], ""))
+    first = earlier
+  }
+
+  without_colon(rows.reversed().join(" ")).trim_prefix(", ")
+}
+
+fn wrapped_from(layout: Layout, phrase: Id) -> Id? {
+  is_cut_off = layout.before(phrase) is none and is_mid_sentence(try layout.text(phrase))
+  row_above = layout.row(layout.span(phrase).row - 1)
+  if is_cut_off and row_above is [only] and only.content is :text(_) { phrase - 1 } else { none }
+}
+
+pub fn without_colon(label: Str) -> Str { label.trim_suffix(":").trim_suffix("：").trim_end() }
+
+pub fn no_label(at: Span) -> Text { "No label, on line {at.row + 1} of the form" }
+
+// Joins a wider label and a narrower one, either of which may be empty.
+pub fn joined(outer: Str, inner: Str) -> Text {
+  if outer.is_empty() or inner.is_empty() { return "{outer}{inner}" }
+
+  if is_item_number(outer) or outer.ends_with("?") { "{outer} {inner}" } else { "{outer}, {inner}" }
+}
