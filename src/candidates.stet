@@ -2,6 +2,7 @@
 import ./layout { Direction, Id, Layout }
 import ./pairing { Candidate, Doubt }
 import ./phrases { is_in_capitals, is_in_parentheses, is_mid_sentence, is_prompt, is_sentence }
+import ./sections
 import ./sheet { Span }
 import ./stacks
 
@@ -71,11 +72,19 @@ pub fn over_or_under(layout: Layout, span: Span, direction: Direction) -> Candid
   // The tail of a long label for the space next door may reach this far.
   own = loose.filter(id => layout.span(id).start >= span.start - near)
   ids = if own.is_empty() { loose } else { own }
-  first = try layout.text(try ids.first())
+  first = try ids.first()
+  wording: Wording = if sections.is_declared(layout, first) {
+    :heading
+  } else {
+    wording_of(try layout.text(first))
+  }
+
+  if wording == :heading and direction == :down { return none }
+
   Candidate {
     ids,
     side: if direction == :up { :above } else { :below },
-    doubt: doubt_of(wording_of(first), direction) + doubt_per_row_between * neighbors.rows_between,
+    doubt: doubt_of(wording, direction) + doubt_per_row_between * neighbors.rows_between,
   }
 }
 
@@ -88,7 +97,7 @@ fn is_attached(layout: Layout, phrase: Id) -> Bool {
 
 fn is_near_space(layout: Layout, id: Id, gap: Int) -> Bool { not layout.is_text(id) and gap < near }
 
-type Wording = prompt | plain | capitals | aside | sentence
+type Wording = prompt | plain | capitals | aside | sentence | heading
 
 fn wording_of(text: Str) -> Wording {
   if is_prompt(text) { return :prompt }
@@ -111,4 +120,5 @@ table doubt_of(wording: Wording, direction: Direction) -> Doubt {
   :aside    | :down => 4
   :sentence | :up   => 5
   :sentence | :down => 7
+  :heading  | _     => 5
 }

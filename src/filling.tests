@@ -2,7 +2,7 @@ import ./form { Form }
 
 fn filled(text: Str, answers: [Text]) -> Text {
   form = Form(text)
-  fill(form.sheet, form.questions, answers).text()
+  fill(form.sheet, form.questions(), answers).text()
 }
 
 test "answers go at the start of their blanks, and a skipped blank is left as it was" {

@@ -1,5 +1,5 @@
 fn labels(lines: [Str]) -> List<Text> {
-  Form(lines.join("\n")).questions.map(question => question.label)
+  Form(lines.join("\n")).questions().map(question => question.label)
 }
 
 test "a label may be before, after, above or below its blank" {
@@ -40,7 +40,7 @@ test "a blank with no label is still asked" {
 
 // Each question's label, and the number of its slots.
 fn line_counts(lines: [Str]) -> List<(Text, Int)> {
-  Form(lines.join("\n")).questions.map(question => (question.label, question.space.slots.size))
+  Form(lines.join("\n")).questions().map(question => (question.label, question.space.slots.size))
 }
 
 test "lines with no label of their own carry on the answer above" {

@@ -76,6 +76,10 @@ pub fn Layout.row(self, row: Int) -> [Item] {
   @items[@row_starts[row]..@row_starts[row + 1]]
 }
 
+pub fn Layout.row_ids(self, row: Size) -> List<Id> {
+  List.filled_by(@row(row).size, at => @row_starts[row] + at)
+}
+
 pub fn Layout.before(self, id: Id) -> Id? {
   if id > @row_starts[@span(id).row] { id - 1 } else { none }
 }

@@ -34,7 +34,8 @@ fn read_text(path: Path) -> Text {
 
 fn ask(form_path: Path, out: Path?) {
   form = Form(read_text(form_path))
-  if form.questions.is_empty() {
+  count = form.questions().size
+  if count == 0 {
     fail Refusal { message: "found no blanks, boxes or checkboxes in {form_path}." }
   }
 
@@ -46,7 +47,7 @@ fn ask(form_path: Path, out: Path?) {
     fail Refusal { message: "{path} already exists. Choose another name, or remove it first." }
   }
 
-  io.print_error("Saved {form.questions.size.with_noun("question", "questions")} in {path}.")
+  io.print_error("Saved {count.with_noun("question", "questions")} in {path}.")
 }
 
 fn fill(form_path: Path, questions_path: Path, out: Path?) {
@@ -56,18 +57,15 @@ fn fill(form_path: Path, questions_path: Path, out: Path?) {
   }
 
   form = Form(read_text(form_path))
+  questions = form.questions()
   typed = answers.read(form, read_text(questions_path)) catch answers.Damaged(damaged) {
     fail Corrections { messages: damaged.all.map(messages.of_damage) }
   }
 
-  filled = filling.fill(form.sheet, form.questions, typed) catch rejections {
+  filled = filling.fill(form.sheet, questions, typed) catch rejections {
     fail Corrections {
       messages: rejections.all.map(rejected => {
-        messages.of_misfit(
-          rejected.question + 1,
-          form.questions[rejected.question],
-          rejected.misfit,
-        )
+        messages.of_misfit(rejected.question + 1, questions[rejected.question], rejected.misfit)
       }),
     }
   }

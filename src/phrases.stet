@@ -88,6 +88,7 @@ fn continues(last: Phrase, next: Phrase, shapes: [Char]) -> Bool {
 
   next.text.starts_with(":")
     or is_item_number(last.text)
+    or (is_section_number(last.text) and not is_section_number(next.text))
     or (gap.size == 2 and is_sentence(last.text))
 }
 
@@ -110,6 +111,14 @@ pub fn is_item_number(text: Str) -> Bool {
   number = text.strip_suffix(".") else text.strip_suffix(")") else return false
   bare = number.trim_prefix("(")
   (bare.size == 1 and bare[0].is_letter()) or bare.to_u64() is not none
+}
+
+// Such as "Section 2:", "PART B" or "Part IV.".
+pub fn is_section_number(text: Str) -> Bool {
+  (word, some(rest)) = text.cut(' ') else return false
+  number = rest.trim_suffix(":").trim_suffix(".")
+  (word.equals_no_case_ascii("section") or word.equals_no_case_ascii("part"))
+    and (number.size == 1 or number.bytes.all(byte => byte is '0'..='9' | '.' | 'I' | 'V' | 'X'))
 }
 
 // Text that plainly asks for what comes after it.

@@ -8,9 +8,19 @@ import ./room
 pub const code_prefix = "Form code: "
 
 pub fn write(form: Form) -> Text {
-  count = form.questions.size
-  var paragraphs: List<Text> = [introduction(count)]
-  for at, question in form.questions { paragraphs.push(ask(question, at + 1, count)) }
+  count = form.questions().size
+  var paragraphs: List<Text> = [introduction(count)], number = 0
+  for entry in form.entries {
+    match entry {
+      :section(title) => paragraphs.push("Section: {title}")
+      :note(text) => paragraphs.push("Note: {text}")
+      :question(question) => {
+        number += 1
+        paragraphs.push(ask(question, number, count))
+      }
+    }
+  }
+
   paragraphs.push("That's the end of the form.\n{code_line(form)}")
   paragraphs.join("\n\n") + "\n"
 }
@@ -36,6 +46,6 @@ fn ask(question: Question, number: Int, count: Int) -> Text {
 pub fn code_line(form: Form) -> Text {
   var hash = Sha256()
   hash.add(form.sheet.text())
-  for question in form.questions { hash.add("\n{question.space.slots}") }
+  for question in form.questions() { hash.add("\n{question.space.slots}") }
   code_prefix + codec.hex(hash.digest()[..5])
 }

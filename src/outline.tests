@@ -1,0 +1,55 @@
+import ./form { Form }
+
+fn outline(lines: [Str]) -> Text {
+  Form(lines.join("\n")).entries
+    .map(entry => match entry {
+      :section(title) => "<{title}>"
+      :note(text) => "[{text}]"
+      :question(question) => question.label
+    })
+    .join(" ")
+}
+
+test "a heading is shown by capitals, ornament, an underline or the room around it" {
+  heading = each(
+    "JOB DETAILS",
+    "== Job details ==",
+    "# Job details",
+    "## Job details",
+    "Job details\n-----------",
+    "Job details",
+    "Job details:",
+    "*** Job details ***",
+  )
+  expect outline(["Name: ______", "", heading, "Title: ______"]).lower_ascii()
+    == "name <job details> title"
+}
+
+test "a numbered section is a heading, and not the caption of the blank over it" {
+  expect outline(["Name", "________", "Part B:   Job", "Title: ______"])
+    == "Name <Part B: Job> Title"
+}
+
+test "a heading is also the label of a blank that has no other" {
+  expect outline(["Name: ____", "Age: ___", "", "COMMENTS", "__________"])
+    == "Name Age <COMMENTS> COMMENTS"
+}
+
+test "labels in capitals aren't headings" {
+  expect outline(["JOB", "", "TITLE", "______", "", "______", "", "GRADE: __"])
+    == "<JOB> TITLE GRADE"
+  expect outline(["Name: ___", "Age: ___", "", "_________", "SIGNATURE"]) == "Name Age SIGNATURE"
+}
+
+test "sections that are side by side are read one after the other" {
+  expect outline([
+    "EMPLOYEE      MANAGER",
+    "Name: ______  Name: ______",
+    "Date: ______  Date: ______",
+  ]) == "<EMPLOYEE> Name Date <MANAGER> Name Date"
+}
+
+test "other text is kept as notes, where it stands" {
+  expect outline(["Read all of this before you", "sign it.", "", "Name: ____", "", "Thank you"])
+    == "[Read all of this before you sign it.] Name [Thank you]"
+}

@@ -1,0 +1,135 @@
+// Finds the headings that divide a form into sections.
+import unicode
+import ./layout { Id, Item, Layout }
+import ./pairing { Candidate }
+import ./phrases { is_in_capitals, is_mid_sentence, is_section_number, is_sentence }
+import ./picture { is_rule, is_wall, is_white }
+import ./sheet { Span }
+
+// A section takes in what's below its heading, from the column `left_edge` on. That's only above
+// zero for sections that are side by side.
+pub data Section { title: Text, row: Size, left_edge: Int }
+
+// Returns the sections in reading order, and marks their headings as used.
+pub fn find(layout: Layout, labels: [List<Candidate>], edit is_used: [Bool]) -> List<Section> {
+  do_capitals_stand_out = not are_labels_in_capitals(layout, labels)
+  var sections = List<Section>()
+  for row in 0..layout.picture.rows.size {
+    ids = layout.row_ids(row)
+    is_heading_row = match ids {
+      [] => false
+      [only] => is_declared(layout, only)
+        or (not is_used[only] and looks_like_heading(layout, only))
+        or (do_capitals_stand_out and is_capital_heading(layout, only))
+      else => ids.all(id => not is_used[id] and heads_a_column(layout, id))
+    }
+
+    if not is_heading_row { continue }
+
+    for id in ids {
+      is_used[id] = true
+      title = layout.texts([id], "").trim_prefix("# ").trim_suffix(":")
+      sections.push(Section {
+        title,
+        row,
+        left_edge: layout.span(id).start - indent_of(layout, id),
+      })
+    }
+  }
+
+  sections
+}
+
+// Returns the position of the section that a span is in, or none if it's above them all.
+pub fn containing(sections: [Section], span: Span) -> Size? {
+  var at = try Size.of(sections.partition_point(section => section.row <= span.row) - 1)
+  while sections[at].left_edge > span.start { at -= 1 }
+  at
+}
+
+// Says whether the form plainly marks a phrase as a heading, by a number or by ornament.
+pub fn is_declared(layout: Layout, id: Id) -> Bool {
+  text = layout.text(id) else return false
+  if not layout.is_alone(id) { return false }
+
+  span = layout.span(id)
+  before = layout.picture.ink_before(span.row, span.start)
+  is_section_number(text.words().list().first_items(2).join(" "))
+    or text.starts_with("# ")
+    or before == '#'
+    or (is_rule(before) and is_rule(layout.picture.ink_from(span.row, span.end)))
+    or (is_underlined(layout, span) and not is_sentence(text) and not is_caption(layout, id))
+}
+
+// The top of a box isn't an underline, and has corners.
+fn is_underlined(layout: Layout, span: Span) -> Bool {
+  layout.is_ruled(span.row + 1, span) and layout.picture.rows[span.row + 1].all(shape => {
+    is_white(shape) or shape is '-' | '=' | '~' | '*' | '─' | '━' | '═'
+  })
+}
+
+fn looks_like_heading(layout: Layout, id: Id) -> Bool {
+  is_capital_heading(layout, id)
+    or (is_set_apart(layout, id) and has_space_soon_after(layout, id, _ => true))
+}
+
+fn is_capital_heading(layout: Layout, id: Id) -> Bool {
+  text = layout.text(id) else return false
+  is_in_capitals(text)
+    and not text.ends_with(".")
+    and not text.ends_with("?")
+    and not is_caption(layout, id)
+}
+
+// Says whether a phrase is a short title with nothing just above it.
+fn is_set_apart(layout: Layout, id: Id) -> Bool {
+  text = layout.text(id) else return false
+  first_letter = text.chars.first_where(unicode.is_letter) else return false
+  row = layout.span(id).row
+  runs_on = layout.row(row + 1).first()?.content is some(:text(next)) and is_mid_sentence(next)
+  layout.row(row - 1).is_empty()
+    and not runs_on
+    and not is_caption(layout, id)
+    and not unicode.is_lower(first_letter)
+    and not is_sentence(text)
+    and not [".", "?", ")", ","].any(end => text.ends_with(end))
+}
+
+// Says whether a phrase is written under a blank, or under the bottom edge of a row of boxes.
+fn is_caption(layout: Layout, id: Id) -> Bool {
+  span = layout.span(id)
+  above = layout.neighbors(span, :up) else return false
+  is_under_edge = above.rows_between == 1
+    and layout.picture.ink_from(span.row - 1, 0) is '+' | '└'
+    and not is_wall(layout.picture.ink_before(span.row, span.start))
+
+  (above.rows_between == 0 or is_under_edge)
+    and above.ids.any(
+      blank => layout.is_blank(blank) and layout.span(blank).start <= span.start + 1
+    )
+}
+
+// Headings may be centered over their columns, so each column's edge is as far to the left of its
+// heading as the first heading is indented.
+fn indent_of(layout: Layout, id: Id) -> Size { layout.row(layout.span(id).row)[0].span.start }
+
+fn heads_a_column(layout: Layout, id: Id) -> Bool {
+  indent = indent_of(layout, id)
+  left = layout.span(id).start - indent
+  right = layout.after(id).map(next => layout.span(next).start - indent) else Int.max_value()
+  (is_capital_heading(layout, id) or is_set_apart(layout, id))
+    and has_space_soon_after(layout, id, item => left <= item.span.start < right)
+}
+
+fn has_space_soon_after(layout: Layout, id: Id, is_wanted: fn(Item) -> Bool) -> Bool {
+  [1, 2, 3].any(down => {
+    layout.row(layout.span(id).row + down)
+      .any(item => item.content is :space(_) and is_wanted(item))
+  })
+}
+
+// On most forms, capitals mark a heading even when it's also the only label that a space has.
+fn are_labels_in_capitals(layout: Layout, labels: [List<Candidate>]) -> Bool {
+  all = labels.flat_map(own => own)
+  2 * all.count(label => is_in_capitals(layout.texts(label.ids, " "))) >= all.size
+}
