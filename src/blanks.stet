@@ -1,17 +1,26 @@
 // Makes a question of each blank, or of each group of lines, once the labels have been chosen.
 import ./candidates
+import ./hints
 import ./layout { Id, Layout }
 import ./pairing { Candidate }
+import ./phrases { is_in_parentheses }
 import ./questions { Question }
+import ./sheet { Span }
+import ./spaces { Space }
 import ./stacks
-import ./wording { joined }
+import ./wording { joined, with_hint }
 
 // The parts of a blank's question. Any of the texts may be empty.
 data Draft {
-  question: Question,  // with only the blank's own label so far
-  row_label: Text,
-  heading: Text,         // of the table's column
-  row_number: Size = 1,  // in that column
+  at: Span,
+  space: Space,
+  label: Text,         // from beside the blank or under it
+  heading: Text = "",  // from over the blank, or over its column
+  row_label: Text = "",
+  rest_of_sentence: Text = "",
+  hints: List<Text> = [],
+  unit: Char?,
+  row_number: Size = 1,  // in its column
   has_row_below: Bool = false,
   run: Id,  // the first of the blanks that are side by side with this one
 }
@@ -49,67 +58,93 @@ pub fn ask(layout: Layout, labels: [List<Candidate>], edit is_used: [Bool]) -> L
 }
 
 fn own_draft(layout: Layout, id: Id, labels: [Candidate], edit is_used: [Bool]) -> Draft {
-  space = layout.space(id) else panic("a blank is a space")
-  var label = wording.of_labels(layout, labels, edit is_used), heading = "", row_label = ""
-  if labels is [only] and only.side == :above { heading = replace(edit label, "") }
+  var draft = Draft {
+    at: layout.span(id),
+    space: layout.space(id) else panic("a blank is a space"),
+    label: wording.of_labels(layout, labels, edit is_used),
+    unit: hints.unit(layout, id),
+    run: id,
+  }
+
+  if labels is [only] and only.side == :above { swap(edit draft.heading, edit draft.label) }
   if stacks.row_label(layout, id) is some(phrase) {
-    row_label = wording.of_phrases(layout, [phrase], edit is_used)
+    draft.row_label = wording.of_phrases(layout, [phrase], edit is_used)
   }
 
   if candidates.sentence_after(layout, id) is some(phrase) {
     is_used[phrase] = true
-    rest = layout.texts([phrase], "")
-    label = "{label} (blank){if rest.starts_with(",") { "" } else { " " }}{rest}".trim_start()
+    draft.rest_of_sentence = layout.texts([phrase], "")
   }
 
-  Draft { question: Question { at: layout.span(id), label, space }, row_label, heading, run: id }
+  draft.hints = hints.take_captions(layout, id, edit is_used)
+  if draft.heading.is_empty() and hints.take_lined_up(layout, id, :up, edit is_used) is some(text) {
+    if is_in_parentheses(text) { draft.hints.push(text) } else { draft.heading = text }
+  }
+
+  draft
 }
 
 fn Draft.is_unlabeled(self) -> Bool {
-  @question.label.is_empty() and @row_label.is_empty() and @heading.is_empty()
+  @label.is_empty()
+    and @heading.is_empty()
+    and @row_label.is_empty()
+    and @rest_of_sentence.is_empty()
 }
 
 // Several lines have their label before the first of them, or under the last.
 fn is_next_line(upper: Draft, lower: Draft, lower_labels: [Candidate]) -> Bool {
-  lower.is_unlabeled() or (upper.is_unlabeled() and lower_labels is [only] and only.side == :below)
+  is_only_captioned = lower_labels is [only]
+    and only.side == :below
+    and lower.heading.is_empty()
+    and lower.row_label.is_empty()
+    and lower.rest_of_sentence.is_empty()
+  lower.is_unlabeled() or (upper.is_unlabeled() and is_only_captioned)
 }
 
 fn Draft.add_line(edit self, line: Draft) {
-  @question.space.slots.extend(line.question.space.slots)
-  @question.label.add(line.question.label)
+  @space.slots.extend(line.space.slots)
+  @label.add(line.label)
+  @hints.extend(line.hints)
 }
 
 // A blank with no heading of its own is in the same column as the one that it's under.
 fn Draft.join_column(edit self, edit upper: Draft, is_aligned: Bool) {
   if not @heading.is_empty() or not (is_aligned or @is_unlabeled()) { return }
 
-  @heading = if upper.heading.is_empty() and @is_unlabeled() {
-    upper.question.label
-  } else {
-    upper.heading
-  }
+  @heading = if upper.heading.is_empty() and @is_unlabeled() { upper.label } else { upper.heading }
 
   @row_number = upper.row_number + 1
   upper.has_row_below = true
 }
 
-fn Draft.label(self) -> Text {
-  label = joined(@row_label, joined(@heading, @question.label))
-  if label.is_empty() { return wording.no_label(@question.at) }
+fn Draft.wording(self) -> Text {
+  var text = if @is_unlabeled() {
+    wording.no_label(@at)
+  } else {
+    joined(@row_label, joined(@label, @heading))
+  }
 
-  is_in_table = @row_number > 1 or @has_row_below
-  is_row_named = not @row_label.is_empty() or not @question.label.is_empty()
-  if is_in_table and not is_row_named { "{label}, row {@row_number}" } else { label }
+  if (@row_number > 1 or @has_row_below) and @row_label.is_empty() and @label.is_empty() {
+    text.add(", row {@row_number}")
+  }
+
+  if not @rest_of_sentence.is_empty() {
+    gap = if @rest_of_sentence.starts_with(",") { "" } else { " " }
+    text = "{text} (blank){gap}{@rest_of_sentence}".trim_start()
+  }
+
+  for hint in @hints { text = with_hint(text, hint) }
+  if @unit is some(sign) and not text.chars.has(sign) { with_hint(text, "{sign}") } else { text }
 }
 
 // Tells apart the blanks of a run that would be asked in the same words.
 fn finish_run(run: [Draft]) -> List<Question> {
   var uses = Map<Text, Int>()
-  for draft in run { uses.increment(draft.label()) }
+  for draft in run { uses.increment(draft.wording()) }
 
   List.filled_by(run.size, at => {
-    label = run[at].label()
+    label = run[at].wording()
     position = if uses[label] > 1 { "blank {at + 1} of {run.size}" } else { "" }
-    Question { ..run[at].question, label: joined(label, position) }
+    Question { at: run[at].at, label: joined(label, position), space: run[at].space }
   })
 }

@@ -73,3 +73,16 @@ test "a label that was wrapped is read whole" {
   expect labels(["Name of the person who", "saw it happen: ______"])
     == ["Name of the person who saw it happen"]
 }
+
+test "a caption, an aside or a unit is given with the label" {
+  expect labels(["Born: __________", "      DD/MM/YYYY"]) == ["Born (DD/MM/YYYY)"]
+  expect labels(["Phone: ______ (Optional)"]) == ["Phone (Optional)"]
+  expect labels(["Name: ________________", "      Last    First"]) == ["Name (Last, First)"]
+  expect labels(["Fee   $_____   Share: ___ %", "Tax: $ ____"])
+    == ["Fee ($)", "Share (%)", "Tax: $"]
+}
+
+test "a heading over a column of labeled blanks goes with each of them" {
+  expect labels(["        Amount", "Hotel   ______", "Meals   ______"])
+    == ["Hotel, Amount", "Meals, Amount"]
+}

@@ -69,8 +69,21 @@ fn is_underlined(layout: Layout, span: Span) -> Bool {
 }
 
 fn looks_like_heading(layout: Layout, id: Id) -> Bool {
+  if heads_a_blank(layout, id) { return false }
+
   is_capital_heading(layout, id)
     or (is_set_apart(layout, id) and has_space_soon_after(layout, id, _ => true))
+}
+
+// Tells the heading of a table's column from a title that's centered over a long blank.
+fn heads_a_blank(layout: Layout, id: Id) -> Bool {
+  span = layout.span(id)
+  below = layout.neighbors(span, :down) else return false
+  below.ids is [blank]
+    and layout.is_blank(blank)
+    and layout.before(blank) is not none
+    and layout.span(blank).start <= span.start
+    and layout.span(blank).width() <= 2 * span.width()
 }
 
 fn is_capital_heading(layout: Layout, id: Id) -> Bool {

@@ -1,7 +1,7 @@
 // Turns the phrases that were chosen as labels into the words of a question.
 import ./layout { Id, Layout }
 import ./pairing { Candidate }
-import ./phrases { is_item_number, is_mid_sentence }
+import ./phrases { is_in_parentheses, is_item_number, is_mid_sentence }
 import ./sheet { Span }
 
 // Gives every label that's tied, and says where each one is. It's empty if there are no labels.
@@ -40,4 +40,10 @@ pub fn joined(outer: Str, inner: Str) -> Text {
   if outer.is_empty() or inner.is_empty() { return "{outer}{inner}" }
 
   if is_item_number(outer) or outer.ends_with("?") { "{outer} {inner}" } else { "{outer}, {inner}" }
+}
+
+pub fn with_hint(label: Str, hint: Str) -> Text {
+  if label.is_empty() or hint.is_empty() { return "{label}{hint}" }
+
+  if is_in_parentheses(hint) { "{label} {hint}" } else { "{label} ({hint})" }
 }

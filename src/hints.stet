@@ -1,0 +1,47 @@
+// What's printed around a blank, besides its label, that helps to answer it.
+import ./candidates { near }
+import ./layout { Direction, Id, Layout }
+import ./phrases { is_in_parentheses, is_prompt, is_sentence }
+
+// Returns the unused text after and under a blank, such as "(optional)" or "DD/MM/YYYY".
+pub fn take_captions(layout: Layout, id: Id, edit is_used: [Bool]) -> List<Text> {
+  var hints = List<Text>()
+  if layout.after(id) is some(next)
+      and layout.text(next) is some(text)
+      and not is_used[next]
+      and layout.gap(id, next) <= near + 1 {
+    is_used[next] = true
+    hints.push(text)
+  }
+
+  if take_lined_up(layout, id, :down, edit is_used) is some(text) { hints.push(text) }
+  hints
+}
+
+// Returns the unused text that's directly over or under a blank, and begins within its columns.
+pub fn take_lined_up(layout: Layout, id: Id, direction: Direction, edit is_used: [Bool]) -> Text? {
+  span = layout.span(id)
+  neighbors = try layout.neighbors(span, direction)
+  is_direct = neighbors.rows_between == 0
+    or (neighbors.rows_between == 1 and layout.is_ruled(span.row + direction.step, span))
+  ids = neighbors.ids.filter(other => {
+    layout.text(other) is some(text)
+      and not is_used[other]
+      and layout.span(other).start >= span.start - near
+      and (is_in_parentheses(text) or not (is_prompt(text) or is_sentence(text)))
+  })
+
+  if not is_direct or ids.is_empty() { return none }
+
+  for other in ids { is_used[other] = true }
+  layout.texts(ids, ", ")
+}
+
+// Returns the currency sign before a blank, or the percent sign after it.
+pub fn unit(layout: Layout, id: Id) -> Char? {
+  span = layout.span(id)
+  before = layout.picture.ink_before(span.row, span.start)
+  if before is '$' | '£' | '€' | '¥' | '₹' { return before }
+
+  if layout.picture.ink_from(span.row, span.end) == '%' { '%' } else { none }
+}
