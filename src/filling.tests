@@ -22,3 +22,15 @@ test "every answer that doesn't fit is reported" {
     ],
   }
 }
+
+test "each character goes in a box of its own" {
+  expect filled("ID [_][_][_][_]  Zip |__|__|__|", ["A é", "山1"])
+    == "ID [A][ ][é][_]  Zip |山|_1|__|"
+  expect filled("ID [_][_]", ["123"]) fails Rejections {
+    all: [Rejected { question: 0, misfit: :too_long(3) }],
+  }
+
+  expect filled("ID [_][_]", ["山"]) fails Rejections {
+    all: [Rejected { question: 0, misfit: :too_wide_for_a_box }],
+  }
+}

@@ -4,12 +4,13 @@ import ./sheet { Column, Span, push_grapheme }
 import ./spaces { Space }
 import ./wrapping { line_break }
 
-pub type Misfit = too_long(length: Size) | unprintable(Char)
+pub type Misfit = too_long(length: Size) | too_wide_for_a_box | unprintable(Char)
 
 // Returns the columns to write at the start of each slot.
 pub fn fit(space: Space, answer: Str) -> List<List<Column>> {
   match space.kind {
     :lines => on_lines(columns_of(answer), space.slots)
+    :boxes => in_boxes(on_one_line(columns_of(answer)), space.slots)
   }
 }
 
@@ -38,6 +39,25 @@ fn on_lines(answer: [Column], lines: [Span]) -> List<List<Column>> {
   wrapping.wrap(answer, lines)
     else wrapping.wrap(on_one_line(answer), lines)
     else fail Misfit.too_long(answer.size)
+}
+
+// A wide character goes in one box along with the empty columns that follow it.
+fn in_boxes(answer: [Column], boxes: [Span]) -> List<List<Column>> {
+  var written = List<List<Column>>(), start: Size = 0
+  for box in boxes {
+    var end = min(start + 1, answer.size)
+    while end < answer.size and answer[end].is_empty() { end += 1 }
+    if end - start > box.width() { fail Misfit.too_wide_for_a_box }
+
+    written.push(copy answer[start..end])
+    start = end
+  }
+
+  if start < answer.size {
+    fail Misfit.too_long(answer.count(column => not column.is_empty()))
+  }
+
+  written
 }
 
 fn on_one_line(answer: [Column]) -> List<Column> {

@@ -1,4 +1,5 @@
 // Finds the answer spaces that are drawn on a form.
+import ./boxes
 import ./picture { Picture, is_dot, is_word_char }
 import ./sheet { Span }
 import ./spaces { Mark }
@@ -11,7 +12,7 @@ pub fn find(picture: Picture) -> List<List<Mark>> {
 fn scan_row(picture: Picture, row: Size) -> List<Mark> {
   var marks = List<Mark>(), column: Size = 0
   while column < picture.rows[row].size {
-    if mark_at(picture, row, column) is some(mark) {
+    if (boxes.row_at(picture, row, column) else mark_at(picture, row, column)) is some(mark) {
       column = mark.outline.end
       marks.push(mark)
     } else {

@@ -1,11 +1,12 @@
 import ./sheet { Sheet }
 
-// Draws each slot over the form: L for a line.
+// Draws each slot over the form: L for a line, and B for a character box.
 fn slots_of(text: Str) -> Text {
   var sheet = Sheet(text)
   for mark in find(Picture(sheet)).flat_map(row => row) {
     letter = match mark.space.kind {
       :lines => "L"
+      :boxes => "B"
     }
 
     for slot in mark.space.slots {
@@ -36,4 +37,10 @@ test "dots that lead to a blank aren't a blank themselves" {
 test "a tab, or a column that holds something else too, is never part of a slot" {
   expect slots_of("[  \t ]") == "[  \t ]"
   expect slots_of("____\u{c}") == "LLL_\u{c}"
+}
+
+test "character boxes are drawn with brackets, bars, squares or spaced underscores" {
+  expect slots_of("[_][_] or [ ][ ] or [_] [_] [_]") == "[B][B] or [B][B] or [B] [B] [B]"
+  expect slots_of("|_|_| or |__|__|____|") == "|B|B| or |BB|BB|LLLL|"
+  expect slots_of("□□□ or _ _ _ ____ or __ __ __") == "BBB or B B B LLLL or BB BB BB"
 }

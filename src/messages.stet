@@ -18,6 +18,7 @@ pub fn of_damage(damage: Damage) -> Text {
 pub fn of_misfit(number: Int, question: Question, misfit: Misfit) -> Text {
   reason = match misfit {
     :too_long(length) => too_long(question, length)
+    :too_wide_for_a_box => "It has a character that's too wide for its box."
     :unprintable(char) =>
       "It has a character that can't be printed, U+{Int(char).hex(4).upper_ascii()}."
   }

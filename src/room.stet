@@ -5,6 +5,7 @@ import ./spaces { Space }
 pub fn describe(space: Space) -> Text {
   match space.kind {
     :lines => of_lines(space.slots)
+    :boxes => "up to {characters(space.slots.size)}, one to a box"
   }
 }
 

@@ -6,6 +6,7 @@ pub data Space { slots: List<Span>, kind: Kind }
 
 pub type Kind =
   | lines  // each slot is a line of writing
+  | boxes  // each slot takes one character
 
 // A space as it's drawn on one row. The outline includes any brackets around the slots.
 pub data Mark { outline: Span, space: Space }
