@@ -1,16 +1,23 @@
 // Decides what an answer puts in each slot of its space, or why it doesn't fit.
 import unicode
+import ./parts
 import ./sheet { Column, Span, push_grapheme }
-import ./spaces { Space }
+import ./spaces { Part, Space }
 import ./wrapping { line_break }
 
-pub type Misfit = too_long(length: Size) | too_wide_for_a_box | unprintable(Char)
+pub type Misfit =
+  | too_long(length: Size)
+  | too_wide_for_a_box
+  | missing_parts
+  | part_too_long(number: Size)
+  | unprintable(Char)
 
 // Returns the columns to write at the start of each slot.
 pub fn fit(space: Space, answer: Str) -> List<List<Column>> {
   match space.kind {
     :lines => on_lines(columns_of(answer), space.slots)
     :boxes => in_boxes(on_one_line(columns_of(answer)), space.slots)
+    :parts(pattern) => in_parts(answer, pattern, space.slots)
   }
 }
 
@@ -55,6 +62,25 @@ fn in_boxes(answer: [Column], boxes: [Span]) -> List<List<Column>> {
 
   if start < answer.size {
     fail Misfit.too_long(answer.count(column => not column.is_empty()))
+  }
+
+  written
+}
+
+fn in_parts(answer: Str, pattern: [Part], slots: [Span]) -> List<List<Column>> {
+  pieces = parts.split(answer.replace(line_break, " "), pattern) else fail Misfit.missing_parts
+  var written = List<List<Column>>()
+  for at, own in parts.slots_of(pattern, slots) {
+    piece = columns_of(pieces[at])
+    contents = (if pattern[at].is_boxes {
+      in_boxes(piece, own)
+    } else {
+      on_lines(piece, own)
+    }) catch :too_long(_) {
+      fail Misfit.part_too_long(at + 1)
+    }
+
+    written.append(contents)
   }
 
   written

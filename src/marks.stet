@@ -1,12 +1,15 @@
 // Finds the answer spaces that are drawn on a form.
 import ./boxes
+import ./parts
 import ./picture { Picture, is_dot, is_word_char }
 import ./sheet { Span }
 import ./spaces { Mark }
 
 // Returns each row's marks, from left to right.
 pub fn find(picture: Picture) -> List<List<Mark>> {
-  List.filled_by(picture.rows.size, row => without_leaders(picture, scan_row(picture, row)))
+  List.filled_by(picture.rows.size, row => {
+    parts.join(picture, without_leaders(picture, scan_row(picture, row)))
+  })
 }
 
 fn scan_row(picture: Picture, row: Size) -> List<Mark> {

@@ -1,12 +1,13 @@
 import ./sheet { Sheet }
 
-// Draws each slot over the form: L for a line, and B for a character box.
+// Draws each slot over the form: L for a line, B for a character box, and P for a part.
 fn slots_of(text: Str) -> Text {
   var sheet = Sheet(text)
   for mark in find(Picture(sheet)).flat_map(row => row) {
     letter = match mark.space.kind {
       :lines => "L"
       :boxes => "B"
+      :parts(_) => "P"
     }
 
     for slot in mark.space.slots {

@@ -19,6 +19,8 @@ pub fn of_misfit(number: Int, question: Question, misfit: Misfit) -> Text {
   reason = match misfit {
     :too_long(length) => too_long(question, length)
     :too_wide_for_a_box => "It has a character that's too wide for its box."
+    :missing_parts => "It isn't in parts. The room is {room.describe(question.space)}."
+    :part_too_long(part) => "Part {part} doesn't fit. The room is {room.describe(question.space)}."
     :unprintable(char) =>
       "It has a character that can't be printed, U+{Int(char).hex(4).upper_ascii()}."
   }

@@ -1,11 +1,13 @@
 // Says in words how much room an answer has.
+import ./parts
 import ./sheet { Span }
-import ./spaces { Space }
+import ./spaces { Part, Space }
 
 pub fn describe(space: Space) -> Text {
   match space.kind {
     :lines => of_lines(space.slots)
     :boxes => "up to {characters(space.slots.size)}, one to a box"
+    :parts(pattern) => of_parts(pattern, space.slots)
   }
 }
 
@@ -18,6 +20,16 @@ fn of_lines(lines: [Span]) -> Text {
   }
 
   runs.join(", then ")
+}
+
+fn of_parts(pattern: [Part], slots: [Span]) -> Text {
+  var steps = List<Text>()
+  for at, own in parts.slots_of(pattern, slots) {
+    if pattern[at].separator is some(separator) { steps.push(separator.spoken) }
+    steps.push("up to {characters(if pattern[at].is_boxes { own.size } else { own[0].width() })}")
+  }
+
+  "{pattern.size} parts, typed as {steps.join(", ")}"
 }
 
 pub fn characters(count: Int) -> Text { count.with_noun("character", "characters") }

@@ -5,8 +5,23 @@ import ./sheet { Span }
 pub data Space { slots: List<Span>, kind: Kind }
 
 pub type Kind =
-  | lines  // each slot is a line of writing
-  | boxes  // each slot takes one character
+  | lines              // each slot is a line of writing
+  | boxes              // each slot takes one character
+  | parts(List<Part>)  // the slots are shared out among the parts, in order
+
+// A blank or a row of boxes, and what's printed between it and the part before.
+pub data Part { separator: Separator?, is_boxes: Bool, slot_count: Size }
+
+// They have names because a screen reader may not read punctuation out.
+pub table Separator | text: Str | spoken: Str {
+  slash             | "/"       | "a slash"
+  century           | "/20"     | "a slash and 20"
+  dash              | "-"       | "a dash"
+  dot               | "."       | "a dot"
+  colon             | ":"       | "a colon"
+  parenthesis       | ")"       | "a closing parenthesis"
+  space             | " "       | "a space"
+}
 
 // A space as it's drawn on one row. The outline includes any brackets around the slots.
 pub data Mark { outline: Span, space: Space }

@@ -1,0 +1,91 @@
+// Answers that are written in parts with punctuation between, such as __/__/____ or (___) ____.
+import ./picture { Picture }
+import ./sheet { Span }
+import ./spaces { Mark, Part, Separator, Space }
+
+// Longer blanks are separate answers, even with a dash or a slash between them.
+const max_part_width = 8
+
+// Joins each run of marks that are the parts of one answer.
+pub fn join(picture: Picture, marks: [Mark]) -> List<Mark> {
+  var joined = List<Mark>()
+  for at, mark in marks {
+    if edit joined.last() is some(whole)
+        and separator(picture, marks[at - 1], mark) is some(between) {
+      append(edit whole, between, mark)
+    } else {
+      joined.push(mark)
+    }
+  }
+
+  joined
+}
+
+fn append(edit whole: Mark, between: Separator, next: Mark) {
+  if whole.space.kind is not :parts(_) { whole.space.kind = :parts([part(whole.space, none)]) }
+  if edit whole.space.kind is :parts(parts) { parts.push(part(next.space, between)) }
+  whole.space.slots.extend(next.space.slots)
+  whole.outline.end = next.outline.end
+}
+
+fn part(space: Space, separator: Separator?) -> Part {
+  Part { separator, is_boxes: space.kind is :boxes, slot_count: space.slots.size }
+}
+
+fn separator(picture: Picture, left: Mark, right: Mark) -> Separator? {
+  row = left.outline.row
+  gap = picture.rows[row][left.outline.end..right.outline.start].map(shape => "{shape}").join("")
+  if gap == "." and is_short(right) { return :dot }
+  if gap.size <= 1
+      and gap.is_blank()
+      and is_short(left)
+      and picture.at(row, left.outline.start) == '(' {
+    return :parenthesis
+  }
+
+  if gap == " " and left.space.kind is :boxes and right.space.kind is :boxes { return :space }
+  if gap.size > 5 or not is_short(left) or not is_short(right) { return none }
+
+  printed = gap.replace(" ", "")
+  Separator.all.first_where(separator => separator.text == printed)
+}
+
+fn is_short(mark: Mark) -> Bool {
+  mark.space.kind is :boxes or mark.outline.width() <= max_part_width
+}
+
+// Returns each part's own slots.
+pub fn slots_of(parts: [Part], slots: [Span]) -> List<List<Span>> {
+  var each_part = List<List<Span>>(), start = 0
+  for part in parts {
+    each_part.push(copy slots[start..start + part.slot_count])
+    start += part.slot_count
+  }
+
+  each_part
+}
+
+// Cuts an answer into a piece for each part. Only the separators are left out, which the form has.
+pub fn split(answer: Str, parts: [Part]) -> List<Text>? {
+  var pieces = List<Text>()
+  var rest = if parts[1].separator == :parenthesis { answer.trim_prefix("(") } else { answer }
+  for part in parts[1..] {
+    separator = part.separator else panic("only the first part has no separator")
+    (piece, after) = match separator {
+      // An area code may also be typed as in 555-0100 or 555 0100.
+      :parenthesis if not rest.contains(")") => rest.cut_in(dash_or_space)
+      else => rest.cut_text(separator.text)
+    }
+
+    // Boxes that are only in groups to be easier to read needn't all be used.
+    if after is none and separator != :space { return none }
+
+    pieces.push(piece.trim())
+    rest = (after else "").trim()
+  }
+
+  pieces.push(rest)
+  pieces
+}
+
+const dash_or_space = ascii_set("- ")

@@ -1,0 +1,41 @@
+import ./filling { Rejected, Rejections }
+import ./form { Form }
+import ./room
+
+// Fills a form that has to have just one question.
+fn filled(text: Str, answer: Str) -> Text {
+  form = Form(text)
+  filling.fill(form.sheet, form.questions(), [answer]).text()
+}
+
+test filled {
+  "Date __/__/____", "7/01/2027"           => "Date 7_/01/2027"
+  "Date ../../....", "07 / 01 / 27"        => "Date 07/01/27.."
+  "Date __ / __ / 20__", "07/01/2027"      => "Date 07 / 01 / 2027"
+  "Date |_|_|-|_|_|", "07-01"              => "Date |0|7|-|0|1|"
+  "Phone (___) ___-____", "(555) 010-0199" => "Phone (555) 010-0199"
+  "Phone (   ) ___-____", "555-010-0199"   => "Phone (555) 010-0199"
+  "Fee $__________.__", "-1,250.50"        => "Fee $-1,250____.50"
+  "Card [_][_] [_][_] [_][_]", "12 3"      => "Card [1][2] [3][_] [_][_]"
+}
+
+test "an amount with no dot isn't spread over the dollars and the cents" {
+  expect filled("Fee $___.__", "12500") fails Rejections {
+    all: [Rejected { question: 0, misfit: :missing_parts }],
+  }
+}
+
+test "a part that's too long is named" {
+  expect filled("Date __/__/__", "07/01/2027") fails Rejections {
+    all: [Rejected { question: 0, misfit: :part_too_long(3) }],
+  }
+}
+
+test "the room spells out the separators" {
+  expect room.describe(Form("Time __:[_][_]").questions()[0].space)
+    == "2 parts, typed as up to 2 characters, a colon, up to 2 characters"
+}
+
+test "long blanks with a dash between them are separate answers" {
+  expect Form("Away __________ - __________").questions().size == 2
+}
