@@ -34,3 +34,9 @@ test "each character goes in a box of its own" {
     all: [Rejected { question: 0, misfit: :too_wide_for_a_box }],
   }
 }
+
+test "a checkbox is ticked or cleared in its own style" {
+  form = "A: [ ]  B: [   ]  C: ☐  D: ○  E: []  F: [x]  G: [x]  H: |_|"
+  expect filled(form, ["yes", "yes", "yes", "yes", "yes", "no", "", "yes"])
+    == "A: [X]  B: [ X ]  C: ☒  D: ●  E: X   F: [ ]  G: [x]  H: |X|"
+}

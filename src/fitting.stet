@@ -2,7 +2,8 @@
 import unicode
 import ./parts
 import ./sheet { Column, Span, push_grapheme }
-import ./spaces { Part, Space }
+import ./spaces { Choice, Part, Space }
+import ./ticking { Unclear }
 import ./wrapping { line_break }
 
 pub type Misfit =
@@ -11,6 +12,7 @@ pub type Misfit =
   | missing_parts
   | part_too_long(number: Size)
   | unprintable(Char)
+  | unclear(Unclear)
 
 // Returns the columns to write at the start of each slot.
 pub fn fit(space: Space, answer: Str) -> List<List<Column>> {
@@ -18,6 +20,7 @@ pub fn fit(space: Space, answer: Str) -> List<List<Column>> {
     :lines => on_lines(columns_of(answer), space.slots)
     :boxes => in_boxes(on_one_line(columns_of(answer)), space.slots)
     :parts(pattern) => in_parts(answer, pattern, space.slots)
+    :choices(choices) => in_checkboxes(answer, choices)
   }
 }
 
@@ -84,6 +87,15 @@ fn in_parts(answer: Str, pattern: [Part], slots: [Span]) -> List<List<Column>> {
   }
 
   written
+}
+
+fn in_checkboxes(answer: Str, choices: [Choice]) -> List<List<Column>> {
+  is_picked = ticking.picks(choices, answer) catch unclear { fail Misfit.unclear(unclear) }
+  List.filled_by(choices.size, at => if is_picked[at] {
+    choices[at].ticked
+  } else {
+    choices[at].clear
+  })
 }
 
 fn on_one_line(answer: [Column]) -> List<Column> {

@@ -1,5 +1,6 @@
 // Finds the answer spaces that are drawn on a form.
 import ./boxes
+import ./checkboxes
 import ./parts
 import ./picture { Picture, is_dot, is_word_char }
 import ./sheet { Span }
@@ -15,7 +16,10 @@ pub fn find(picture: Picture) -> List<List<Mark>> {
 fn scan_row(picture: Picture, row: Size) -> List<Mark> {
   var marks = List<Mark>(), column: Size = 0
   while column < picture.rows[row].size {
-    if (boxes.row_at(picture, row, column) else mark_at(picture, row, column)) is some(mark) {
+    found = boxes.row_at(picture, row, column)
+      else checkboxes.at(picture, row, column)
+      else blank_at(picture, row, column)
+    if found is some(mark) {
       column = mark.outline.end
       marks.push(mark)
     } else {
@@ -23,10 +27,11 @@ fn scan_row(picture: Picture, row: Size) -> List<Mark> {
     }
   }
 
+  checkboxes.convert_yes_no(picture, edit marks)
   marks
 }
 
-fn mark_at(picture: Picture, row: Size, start: Size) -> Mark? {
+fn blank_at(picture: Picture, row: Size, start: Size) -> Mark? {
   match picture.at(row, start) {
     '_' => underscores(picture, row, start)
     '.' | '…' => dots(picture, row, start)
@@ -106,7 +111,14 @@ fn is_leader(picture: Picture, mark: Mark, next: Mark) -> Bool {
   if not is_dotted(picture, mark) or is_dotted(picture, next) { return false }
 
   between = picture.rows[mark.outline.row][mark.outline.end..next.outline.start]
-  between.size <= 4 and not between.any(is_word_char)
+  if next.space.kind is not :choices(_) {
+    return between.size <= 4 and not between.any(is_word_char)
+  }
+
+  // In "Name ...... [ ] Unknown", the dots are a blank.
+  if between.any(is_word_char) { return checkboxes.word_after(picture, mark.outline) == "yes" }
+
+  checkboxes.word_after(picture, next.outline) is "yes" | ""
 }
 
 fn is_dotted(picture: Picture, mark: Mark) -> Bool {

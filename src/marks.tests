@@ -1,12 +1,14 @@
 import ./sheet { Sheet }
 
-// Draws each slot over the form: L for a line, B for a character box, and P for a part.
+// Draws each slot over the form: L for a line, B for a character box, P for a part, and
+// C for a checkbox.
 fn slots_of(text: Str) -> Text {
   var sheet = Sheet(text)
   for mark in find(Picture(sheet)).flat_map(row => row) {
     letter = match mark.space.kind {
       :lines => "L"
       :boxes => "B"
+      :choices(_) => "C"
       :parts(_) => "P"
     }
 
@@ -44,4 +46,18 @@ test "character boxes are drawn with brackets, bars, squares or spaced underscor
   expect slots_of("[_][_] or [ ][ ] or [_] [_] [_]") == "[B][B] or [B][B] or [B] [B] [B]"
   expect slots_of("|_|_| or |__|__|____|") == "|B|B| or |BB|BB|LLLL|"
   expect slots_of("□□□ or _ _ _ ____ or __ __ __") == "BBB or B B B LLLL or BB BB BB"
+}
+
+test "checkboxes are drawn with brackets, parentheses, symbols or short blanks" {
+  expect slots_of("[ ] a [_] b [   ] c ( ) d [x] e |_| f [] g")
+    == "[C] a [C] b [CCC] c (C) d [C] e |C| f CC g"
+  expect slots_of("☐ a ☒ b ○ c") == "C a C b C c"
+  expect slots_of("Age ___ ___ Yes ___ No") == "Age LLL CCC Yes CCC No"
+  expect slots_of("Mark one (X) in list[]") == "Mark one (X) in list[]"
+}
+
+test "dots that lead to checkboxes aren't a blank" {
+  expect slots_of("Ill? ..... Yes [ ] No [ ]") == "Ill? ..... Yes [C] No [C]"
+  expect slots_of("Ill? ..... [ ]") == "Ill? ..... [C]"
+  expect slots_of("Name ..... [ ] Unknown") == "Name LLLLL [C] Unknown"
 }

@@ -21,6 +21,11 @@ pub fn of_misfit(number: Int, question: Question, misfit: Misfit) -> Text {
     :too_wide_for_a_box => "It has a character that's too wide for its box."
     :missing_parts => "It isn't in parts. The room is {room.describe(question.space)}."
     :part_too_long(part) => "Part {part} doesn't fit. The room is {room.describe(question.space)}."
+    :unclear(:not_yes_or_no) => "Type yes or no."
+    :unclear(:unknown(word)) =>
+      "\"{word}\" isn't a choice. There are {room.describe(question.space)}."
+    :unclear(:ambiguous(word)) =>
+      "Several choices are called \"{word}\". Type a number, as in \"choice 2\"."
     :unprintable(char) =>
       "It has a character that can't be printed, U+{Int(char).hex(4).upper_ascii()}."
   }

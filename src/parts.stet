@@ -33,8 +33,10 @@ fn part(space: Space, separator: Separator?) -> Part {
 }
 
 fn separator(picture: Picture, left: Mark, right: Mark) -> Separator? {
+  if left.space.kind is :choices(_) or right.space.kind is :choices(_) { return none }
+
   row = left.outline.row
-  gap = picture.rows[row][left.outline.end..right.outline.start].map(shape => "{shape}").join("")
+  gap = picture.text(Span { row, start: left.outline.end, end: right.outline.start })
   if gap == "." and is_short(right) { return :dot }
   if gap.size <= 1
       and gap.is_blank()

@@ -1,6 +1,6 @@
 // A sheet with one character for each column, in which lines and boxes are easy to look for.
 import unicode
-import ./sheet { Column, Sheet }
+import ./sheet { Column, Sheet, Span }
 
 // White space that can't be written on, such as a tab or what's beyond the end of a row.
 pub const void: Char = '\t'
@@ -37,6 +37,10 @@ fn shape_of(column: Column, is_wide: Bool) -> Char {
 pub fn Picture.at(self, row: Int, column: Int) -> Char {
   shapes = @rows.get(row) else return void
   shapes.get(column) else void
+}
+
+pub fn Picture.text(self, span: Span) -> Text {
+  @rows[span.row][span.start..span.end].map(shape => "{shape}").join("")
 }
 
 // Returns the first column, from `start` on, whose shape doesn't pass the test.

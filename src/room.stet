@@ -1,13 +1,15 @@
 // Says in words how much room an answer has.
 import ./parts
 import ./sheet { Span }
-import ./spaces { Part, Space }
+import ./spaces { Choice, Part, Space }
+import ./ticking
 
 pub fn describe(space: Space) -> Text {
   match space.kind {
     :lines => of_lines(space.slots)
     :boxes => "up to {characters(space.slots.size)}, one to a box"
     :parts(pattern) => of_parts(pattern, space.slots)
+    :choices(choices) => of_choices(choices)
   }
 }
 
@@ -30,6 +32,15 @@ fn of_parts(pattern: [Part], slots: [Span]) -> Text {
   }
 
   "{pattern.size} parts, typed as {steps.join(", ")}"
+}
+
+fn of_choices(choices: [Choice]) -> Text {
+  if choices is [only] {
+    return "one checkbox{if only.was_ticked { ", already ticked" } else { "" }}. Type yes or no"
+  }
+
+  what = if ticking.has_numbers_as_names(choices) { "name" } else { "number or name" }
+  "{choices.size} checkboxes. Type the {what} of each one to tick, with commas between"
 }
 
 pub fn characters(count: Int) -> Text { count.with_noun("character", "characters") }

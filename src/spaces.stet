@@ -1,13 +1,22 @@
 // The places on a form where an answer may be written.
-import ./sheet { Span }
+import ./sheet { Column, Span }
 
 // The room for one answer. Its slots are the only columns that the answer may change.
 pub data Space { slots: List<Span>, kind: Kind }
 
 pub type Kind =
-  | lines              // each slot is a line of writing
-  | boxes              // each slot takes one character
-  | parts(List<Part>)  // the slots are shared out among the parts, in order
+  | lines                  // each slot is a line of writing
+  | boxes                  // each slot takes one character
+  | parts(List<Part>)      // the slots are shared out among the parts, in order
+  | choices(List<Choice>)  // each slot is the inside of one choice's checkbox
+
+// `ticked` and `clear` are what its slot holds in each state.
+pub data Choice {
+  name: Text = "",
+  ticked: List<Column>,
+  clear: List<Column>,
+  was_ticked: Bool = false,
+}
 
 // A blank or a row of boxes, and what's printed between it and the part before.
 pub data Part { separator: Separator?, is_boxes: Bool, slot_count: Size }

@@ -1,0 +1,103 @@
+// Finds checkboxes, and knows how each kind is ticked.
+import ./picture { Picture, is_wall, is_white, is_word_char }
+import ./sheet { Column, Span }
+import ./spaces { Choice, Mark, Space }
+
+// The longest blank that's taken for a checkbox in "___ Yes ___ No".
+const max_yes_no_width = 5
+
+pub fn at(picture: Picture, row: Size, start: Size) -> Mark? {
+  symbol(picture, row, start) else enclosed(picture, row, start)
+}
+
+fn symbol(picture: Picture, row: Size, start: Size) -> Mark? {
+  slot = Span { row, start, end: start + 1 }
+  shape = picture.at(row, start)
+  match shape {
+    '☐' | '□' | '▢' | '❑' => mark(slot, slot, Choice { ticked: ["☒"], clear: ["{shape}"] })
+    '○' | '◯' => mark(slot, slot, Choice { ticked: ["●"], clear: ["{shape}"] })
+    '☒' | '☑' => mark(slot, slot, Choice { ticked: ["{shape}"], clear: ["☐"], was_ticked: true })
+    else => none
+  }
+}
+
+// A printed (X) isn't one of these, since forms use it in their instructions.
+fn enclosed(picture: Picture, row: Size, start: Size) -> Mark? {
+  opener = picture.at(row, start)
+  filler = picture.at(row, start + 1)
+
+  // There's no room inside this one, so the X takes the place of its brackets.
+  if opener == '[' and filler == ']' and not is_word_char(picture.at(row, start - 1)) {
+    slot = Span { row, start, end: start + 2 }
+    return mark(slot, slot, Choice { ticked: ["X", " "], clear: ["[", "]"] })
+  }
+
+  if opener is not ('[' | '(') and not is_wall(opener) { return none }
+
+  inside = Span {
+    row,
+    start: start + 1,
+    end: picture.run_end(row, start + 1, shape => shape == filler),
+  }
+
+  outline = Span { row, start, end: inside.end + 1 }
+  is_closed = match (opener, filler, inside.width(), picture.at(row, inside.end)) {
+    ('[', ' ', 1..=3, ']') | ('(', ' ', 1..=2, ')') | ('[', '_', 1, ']') | ('(', '_', 1, ')') =>
+      true
+    ('[', 'x' | 'X' | '✓' | '✔', 1, ']') => {
+      return mark(outline, inside, Choice { ticked: ["{filler}"], clear: [" "], was_ticked: true })
+    }
+    (_, '_', 1, closer) => is_wall(opener) and is_wall(closer)
+    else => false
+  }
+
+  if is_closed { mark(outline, inside, crossed(inside, filler)) } else { none }
+}
+
+fn mark(outline: Span, slot: Span, choice: Choice) -> Mark {
+  Mark { outline, space: Space { slots: [slot], kind: :choices([choice]) } }
+}
+
+// A choice that's ticked by an X in the middle of its slot.
+fn crossed(slot: Span, filler: Char) -> Choice {
+  clear: List<Column> = List.filled(slot.width(), "{filler}")
+  var ticked = clear
+  ticked[(slot.width() - 1) / 2] = "X"
+  Choice { ticked, clear }
+}
+
+// Turns the blanks of "___ Yes ___ No" and "Yes ___ No ___" into checkboxes.
+pub fn convert_yes_no(picture: Picture, edit marks: [Mark]) {
+  for at in 1..marks.size {
+    (first, second) = (marks[at - 1].outline, marks[at].outline)
+    if not is_short_line(picture, marks[at - 1]) or not is_short_line(picture, marks[at]) {
+      continue
+    }
+
+    if (word_after(picture, first) == "yes" and word_after(picture, second) == "no")
+        or (word_before(picture, first) == "yes" and word_before(picture, second) == "no") {
+      marks[at - 1] = mark(first, first, crossed(first, '_'))
+      marks[at] = mark(second, second, crossed(second, '_'))
+    }
+  }
+}
+
+fn is_short_line(picture: Picture, line: Mark) -> Bool {
+  line.space.kind is :lines
+    and line.outline.width() <= max_yes_no_width
+    and picture.at(line.outline.row, line.outline.start) == '_'
+}
+
+pub fn word_after(picture: Picture, span: Span) -> Text {
+  start = picture.run_end(span.row, span.end, is_white)
+  end = picture.run_end(span.row, start, is_word_char)
+  picture.text(Span { row: span.row, start, end }).lower_ascii()
+}
+
+fn word_before(picture: Picture, span: Span) -> Text {
+  var end = span.start
+  while end > 0 and is_white(picture.at(span.row, end - 1)) { end -= 1 }
+  var start = end
+  while is_word_char(picture.at(span.row, start - 1)) { start -= 1 }
+  picture.text(Span { row: span.row, start, end }).lower_ascii()
+}

@@ -1,0 +1,31 @@
+fn picked(names: [Str], answer: Str) -> Text {
+  choices = names.map(name => Choice { name, ticked: ["X"], clear: [" "] })
+  picks(choices, answer).map(is_picked => if is_picked { "X" } else { "-" }).join("")
+}
+
+test "choices are picked by number or by name" {
+  names = ["Annual", "Sick", "Unpaid, short"]
+  expect picked(names, each("2", "sick", "Choice 2", "SICK.")) == "-X-"
+  expect picked(names, each("1,3", "3, annual", "1\n3")) == "X-X"
+  expect picked(names, "unpaid, short") == "--X"
+  expect picked(names, "none") == "---"
+  word = each("0", "4", "Sic", "1 3")
+  expect picked(names, "1, {word}") fails Unclear.unknown(word)
+}
+
+test "where the names are numbers, a bare number is a name" {
+  expect picked(["0", "1", "2"], "1") == "-X-"
+  expect picked(["0", "1", "2"], "choice 1") == "X--"
+  expect picked(["0", "1", "2"], "3") fails Unclear.unknown("3")
+}
+
+test "a name that two choices share is refused, and None may be a name" {
+  expect picked(["Other", "other"], "Other") fails Unclear.ambiguous("Other")
+  expect picked(["Some", "None"], "none") == "-X"
+}
+
+test "a checkbox by itself takes yes or no" {
+  expect picked(["I agree"], each("Yes", "y", "X", "i agree")) == "X"
+  expect picked(["I agree"], "No") == "-"
+  expect picked(["I agree"], "maybe") fails Unclear.not_yes_or_no
+}
