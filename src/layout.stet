@@ -60,6 +60,8 @@ pub fn Layout.is_text(self, id: Id) -> Bool { @items[id].content is :text(_) }
 
 pub fn Layout.is_blank(self, id: Id) -> Bool { not @is_text(id) }
 
+pub fn Layout.is_checkbox(self, id: Id) -> Bool { @space(id)?.kind is some(:choices(_)) }
+
 // Says whether a row has a horizontal line across the middle of these columns.
 pub fn Layout.is_ruled(self, row: Int, columns: Span) -> Bool {
   is_rule(@picture.at(row, columns.middle()))
@@ -86,6 +88,16 @@ pub fn Layout.before(self, id: Id) -> Id? {
 
 pub fn Layout.after(self, id: Id) -> Id? {
   if id + 1 < @row_starts[@span(id).row + 1] { id + 1 } else { none }
+}
+
+pub fn Layout.text_before(self, id: Id) -> Id? {
+  left = try @before(id)
+  if @is_text(left) { left } else { none }
+}
+
+pub fn Layout.text_after(self, id: Id) -> Id? {
+  right = try @after(id)
+  if @is_text(right) { right } else { none }
 }
 
 pub fn Layout.is_alone(self, id: Id) -> Bool { @row(@span(id).row).size == 1 }
