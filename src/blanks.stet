@@ -25,13 +25,20 @@ data Draft {
   run: Id,  // the first of the blanks that are side by side with this one
 }
 
-// `labels` has the labels that were chosen for each item.
-pub fn ask(layout: Layout, labels: [List<Candidate>], edit is_used: [Bool]) -> List<Question> {
+// `labels` has the labels that were chosen for each item, and `details` those of the blanks that
+// belong to a checkbox.
+pub fn ask(
+  layout: Layout,
+  labels: [List<Candidate>],
+  details: Map<Id, Text>,
+  edit is_used: [Bool],
+) -> List<Question> {
   var drafts = List<Draft>(), draft_of = Map<Id, Size>()
   for id in 0..layout.items.size {
     if not layout.is_blank(id) { continue }
 
     var draft = own_draft(layout, id, labels[id], edit is_used)
+    if details.get(id) is some(option) { draft.row_label = option }
     if stacks.previous_line(layout, id) is some(upper)
         and is_next_line(drafts[draft_of[upper]], draft, labels[id]) {
       drafts[draft_of[upper]].add_line(draft)

@@ -37,6 +37,7 @@ test "each character goes in a box of its own" {
 
 test "a checkbox is ticked or cleared in its own style" {
   form = "A: [ ]  B: [   ]  C: ☐  D: ○  E: []  F: [x]  G: [x]  H: |_|"
-  expect filled(form, ["yes", "yes", "yes", "yes", "yes", "no", "", "yes"])
+  expect filled(form, [""]) == form
+  expect filled(form, ["A, B, C, D, E, G, H"])
     == "A: [X]  B: [ X ]  C: ☒  D: ●  E: X   F: [ ]  G: [x]  H: |X|"
 }

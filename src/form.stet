@@ -1,13 +1,16 @@
 // Reads a form: finds its spaces, and pairs each with its label and its section.
 import ./blanks
 import ./candidates
-import ./layout { Layout }
+import ./groups { Group }
+import ./layout { Id, Layout }
+import ./options
 import ./outline { Entry }
-import ./pairing
+import ./pairing { Candidate }
 import ./questions { Question }
 import ./sections
 import ./sheet { Sheet }
 import ./stacks
+import ./wording
 
 pub type Form { pub readonly sheet: Sheet, pub readonly entries: List<Entry> }
 
@@ -17,20 +20,35 @@ pub fn Form.new(text: Str) -> Form {
 
   // This says, for each item, whether its text has been used as a label or a heading.
   var is_used = List.filled(layout.items.size, false)
+  checkbox_groups = groups.gather(layout, options.find(layout, edit is_used))
+  labels = choose_labels(layout, checkbox_groups, edit is_used)
+  found = sections.find(layout, labels, edit is_used)
+
+  var details = Map<Id, Text>()
+  asked = checkbox_groups.map(group => {
+    label_above = wording.of_labels(layout, labels[group.options[0].box], edit is_used)
+    group.ask(layout, label_above, edit details)
+  }) + blanks.ask(layout, labels, details, edit is_used)
+
+  Form { sheet, entries: outline.arrange(layout, is_used, found, asked) }
+}
+
+// Returns the labels of each item. A group's are under its first checkbox.
+fn choose_labels(
+  layout: Layout,
+  checkbox_groups: [Group],
+  edit is_used: [Bool],
+) -> List<List<Candidate>> {
+  var possible = List.filled(layout.items.size, List<Candidate>())
   for id in 0..layout.items.size {
-    if layout.is_blank(id) and stacks.row_label(layout, id) is some(phrase) {
-      is_used[phrase] = true
-    }
+    if not layout.is_blank(id) { continue }
+
+    if stacks.row_label(layout, id) is some(phrase) { is_used[phrase] = true }
+    possible[id] = candidates.for_blank(layout, id)
   }
 
-  possible = List.filled_by(layout.items.size, id => {
-    if layout.is_blank(id) { candidates.for_blank(layout, id) } else { [] }
-  })
-
-  labels = pairing.pair(possible, edit is_used)
-  found = sections.find(layout, labels, edit is_used)
-  asked = blanks.ask(layout, labels, edit is_used)
-  Form { sheet, entries: outline.arrange(layout, is_used, found, asked) }
+  for group in checkbox_groups { possible[group.options[0].box] = group.candidates(layout) }
+  pairing.pair(possible, edit is_used)
 }
 
 pub fn Form.questions(self) -> List<Question> {

@@ -58,7 +58,8 @@ pub fn Layout.space(self, id: Id) -> read Space? {
 
 pub fn Layout.is_text(self, id: Id) -> Bool { @items[id].content is :text(_) }
 
-pub fn Layout.is_blank(self, id: Id) -> Bool { not @is_text(id) }
+// Any space that's written in, rather than ticked.
+pub fn Layout.is_blank(self, id: Id) -> Bool { not @is_text(id) and not @is_checkbox(id) }
 
 pub fn Layout.is_checkbox(self, id: Id) -> Bool { @space(id)?.kind is some(:choices(_)) }
 

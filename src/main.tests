@@ -131,3 +131,22 @@ test "whatever fails, a filled form is saved whole or not at all" with scenarios
     check_all_or_nothing("fill form q -o out")
   })
 }
+
+test "a group of checkboxes is one question" with scenarios {
+  with_form(() => {
+    write_file("form", "Shift: [x] Day  [ ] Night\n")
+    expect run_command("ask form").stdout.contains("""
+      Question 1 of 1: Shift
+      Room: 2 checkboxes. Type the number or name of each one to tick, with commas between.
+      Choice 1: Day (already ticked)
+      Choice 2: Night
+      Answer 1:
+      """)
+
+    answer(["night"])
+    expect run_command("fill form q").stdout == "Shift: [ ] Day  [X] Night\n"
+    answer(["evening"])
+    expect run_command("fill form q").stderr
+      .contains(`Answer 1, to "Shift": "evening" isn't a choice.`)
+  })
+}

@@ -4,6 +4,7 @@ import sha256 { Sha256 }
 import ./form { Form }
 import ./questions { Question }
 import ./room
+import ./spaces { Choice }
 
 pub const code_prefix = "Form code: "
 
@@ -34,11 +35,18 @@ fn introduction(count: Int) -> Text {
 }
 
 fn ask(question: Question, number: Int, count: Int) -> Text {
-  """
-    Question {number} of {count}: {question.label}
-    Room: {room.describe(question.space)}.
-    Answer {number}:{" "}
-    """
+  var text = "Question {number} of {count}: {question.label}\n"
+  text.add("Room: {room.describe(question.space)}.\n")
+  if question.space.kind is :choices(choices) and choices.size > 1 {
+    for at, choice in choices { text.add("Choice {at + 1}: {describe(choice)}\n") }
+  }
+
+  text + "Answer {number}: "
+}
+
+fn describe(choice: Choice) -> Text {
+  name = if choice.name.is_empty() { "No label" } else { choice.name[..] }
+  if choice.was_ticked { "{name} (already ticked)" } else { name }
 }
 
 // The code ties a question file to its form. It also covers the slots that each question stands

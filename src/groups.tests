@@ -1,0 +1,38 @@
+import ./form { Form }
+
+// Shows each question as its label, and its choices in brackets.
+fn asked(lines: [Str]) -> Text {
+  Form(lines.join("\n"))
+    .questions()
+    .map(question => match question.space.kind {
+      :choices(choices) => "{question.label} [{choices.map(choice => choice.name).join("/")}]"
+      else => question.label
+    })
+    .join("; ")
+}
+
+test "a group may be a row, a list or a grid" {
+  expect asked(["Shift", "[ ] Day  [ ] Night"]) == "Shift [Day/Night]"
+  expect asked(["Shift:", "  [ ] Day", "", "  [ ] Night"]) == "Shift [Day/Night]"
+  expect asked(["Shift:", "Day    [ ]", "Night  [ ]"]) == "Shift [Day/Night]"
+  expect asked(["Size: [ ] S  [ ] M", "      [ ] L  [ ] XL", "[ ] XXL"]) == "Size [S/M/L/XL/XXL]"
+}
+
+test "each prompt begins a new group" {
+  expect asked(["Ill?   [ ] Yes  [ ] No", "Hurt?  [ ] Yes  [ ] No", "[ ] I agree"])
+    == "Ill? [Yes/No]; Hurt? [Yes/No]; I agree [I agree]"
+  expect asked(["A:", "    [ ] Day", "    [ ] Night", "B:", "    [ ] Full", "    [ ] Part"])
+    == "A [Day/Night]; B [Full/Part]"
+  expect asked(["Shift:      Hours:", "[ ] Day     [ ] Full", "[ ] Night   [ ] Part"])
+    == "Shift [Day/Night]; Hours [Full/Part]"
+}
+
+test "a blank that belongs to a choice is named after it" {
+  expect asked(["Reason: [ ] Other: ______  [ ] Sick"]) == "Reason [Other/Sick]; Reason, Other"
+  expect asked(["Reason:", "[ ] Sick", "    Doctor: ______", "[ ] Annual"])
+    == "Reason [Sick/Annual]; Doctor"
+}
+
+test "a group and a blank each get their own label" {
+  expect asked(["Name", "______", "Shift", "[ ] Day  [ ] Night"]) == "Name; Shift [Day/Night]"
+}
