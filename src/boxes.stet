@@ -1,5 +1,5 @@
 // Finds rows of character boxes, which take one character each.
-import ./picture { Picture, is_wall, is_word_char }
+import ./picture { Picture, is_wall, is_white, is_word_char }
 import ./sheet { Span }
 import ./spaces { Mark, Space }
 
@@ -36,6 +36,8 @@ fn style_at(picture: Picture, row: Size, start: Size) -> Style? {
       and picture.at(row, start + 2) == ']' {
     if picture.at(row, start + 3) == '[' { return Style { border: 1, width: 1, pitch: 3 } }
 
+    if is_in_scale(picture, row, start) { return none }
+
     // With fewer than three, these are more likely to be checkboxes.
     return Style { border: 1, width: 1, pitch: 4, min_count: 3 }
   }
@@ -55,6 +57,17 @@ fn style_at(picture: Picture, row: Size, start: Size) -> Style? {
   }
 
   none
+}
+
+// Says whether "[ ] [ ] [ ]" is among other rows like it, or has a heading for each of its boxes.
+fn is_in_scale(picture: Picture, row: Size, start: Size) -> Bool {
+  boxes = [start, start + 4, start + 8]
+  has_headings = boxes.all(box => {
+    is_white(picture.at(row - 1, box + 3))
+      and [0, 1, 2].any(offset => is_word_char(picture.at(row - 1, box + offset)))
+  })
+
+  has_headings or [-1, 1].any(step => boxes.all(box => picture.at(row + step, box) == '['))
 }
 
 fn is_copy(picture: Picture, row: Size, original: Size, at: Size, size: Size) -> Bool {

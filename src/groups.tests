@@ -36,3 +36,16 @@ test "a blank that belongs to a choice is named after it" {
 test "a group and a blank each get their own label" {
   expect asked(["Name", "______", "Shift", "[ ] Day  [ ] Night"]) == "Name; Shift [Day/Night]"
 }
+
+test "checkboxes with no text beside them are named by their columns" {
+  expect asked(["       Very bad  Good", "Food     [ ]     [ ]", "", "Rooms    [ ]     [ ]"])
+    == "Food [Very bad/Good]; Rooms [Very bad/Good]"
+  expect asked(["      Low Mid Top", "Food  [ ] [ ] [ ]"]) == "Food [Low/Mid/Top]"
+  expect asked(["              Strongly", "       Agree  agree", "Food    [ ]    [ ]"])
+    == "Food [Agree/Strongly agree]"
+  expect asked(["Food  ( )  ( )", "      Bad  Good"]) == "Food [Bad/Good]"
+}
+
+test "brackets in a row are character boxes if they have no headings" {
+  expect asked(["PIN: [ ] [ ] [ ] [ ]"]) == "PIN"
+}

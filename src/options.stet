@@ -2,6 +2,7 @@
 import ./candidates { near }
 import ./layout { Id, Layout }
 import ./phrases { is_in_parentheses, is_item_number, is_mid_sentence, is_prompt }
+import ./scales
 import ./sheet { Span }
 import ./wording
 
@@ -15,12 +16,17 @@ pub data Option {
 
 // Returns all of the form's checkboxes, in reading order.
 pub fn find(layout: Layout, edit is_used: [Bool]) -> List<Option> {
-  var options = List<Option>()
+  var options = List<Option>(), scale = List<Option>()
   for chain in chains(layout) {
     var named = if are_names_on_left(layout, chain, is_used) {
       chain.map(box => named_on_left(layout, box, edit is_used))
     } else {
       chain.map(box => named_on_right(layout, box, edit is_used))
+    }
+
+    if named.size > 1 and named.all(option => option.name.is_empty()) {
+      name_by_columns(layout, edit named, scale, edit is_used)
+      scale = named
     }
 
     add_prompt(layout, edit named, edit is_used)
@@ -125,6 +131,18 @@ fn wrapped_onto(layout: Layout, phrase: Id) -> Id? {
     and layout.row(span.row + 1).all(item => item.content is :text(_))
     and (is_mid_sentence(text) or not is_prompt(text))
   if is_rest { next } else { none }
+}
+
+// `previous` is the last row of checkboxes that was named this way, which may be in the same table.
+fn name_by_columns(layout: Layout, edit chain: [Option], previous: [Option], edit is_used: [Bool]) {
+  is_same_table =
+    chain.map(option => option.span.start) == previous.map(option => option.span.start)
+  boxes = chain.map(option => option.box)
+  names = scales.names(layout, boxes, :up, edit is_used)
+    else (if is_same_table { previous.map(option => option.name) } else { none })
+    else scales.names(layout, boxes, :down, edit is_used)
+    else return
+  for at, name in names { chain[at].name = name }
 }
 
 // The prompt is what's before the chain, or else a question after it: "[ ] Yes [ ] No  Married?".
