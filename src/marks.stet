@@ -1,6 +1,7 @@
 // Finds the answer spaces that are drawn on a form.
 import ./boxes
 import ./checkboxes
+import ./empty_cells
 import ./parts
 import ./picture { Picture, is_dot, is_word_char }
 import ./sheet { Span }
@@ -8,8 +9,10 @@ import ./spaces { Mark }
 
 // Returns each row's marks, from left to right.
 pub fn find(picture: Picture) -> List<List<Mark>> {
+  drawn = List.filled_by(picture.rows.size, row => without_leaders(picture, scan_row(picture, row)))
+  framed = empty_cells.find(picture, drawn)
   List.filled_by(picture.rows.size, row => {
-    parts.join(picture, without_leaders(picture, scan_row(picture, row)))
+    parts.join(picture, (drawn[row] + framed[row]).sorted_by(mark => mark.outline.start))
   })
 }
 

@@ -1,0 +1,127 @@
+// Decides which of the empty room inside frames is for answers, and which is only layout.
+import ./boxes
+import ./cells { Cell, Frames }
+import ./picture { Picture, is_rule }
+import ./sheet { Span }
+import ./spaces { Mark, Space }
+
+// The least room after a prompt in its cell that counts as a blank.
+const min_room_after_prompt = 4
+
+// Takes the marks that are drawn in each row, and returns those that are only framed.
+pub fn find(picture: Picture, drawn: [List<Mark>]) -> List<List<Mark>> {
+  frames = Frames(picture, drawn)
+  frames.rows.map(row => in_row(picture, frames, row))
+}
+
+fn in_row(picture: Picture, frames: Frames, row: [Cell]) -> List<Mark> {
+  if is_padding(frames, row) { return [] }
+
+  has_frames = row.any(cell => is_framed(picture, frames, cell))
+  var marks = List<Mark>(), at: Size = 0
+  while at < row.size {
+    box_count = count_boxes(frames, row[at..])
+    if box_count >= 2 {
+      marks.push(as_boxes(row[at..at + box_count]))
+      at += box_count
+      continue
+    }
+
+    is_between_frames = has_frames and not is_framed(picture, frames, row[at])
+    slot = match row[at].holds {
+      :nothing if not is_between_frames and is_for_answer(frames, row, at) => row[at].span
+      :prompt => room_after_prompt(picture, frames, row[at], row.get(at + 1))
+      else => none
+    }
+
+    if slot is some(span) { marks.push(Mark { outline: span, space: spaces.line(span) }) }
+    at += 1
+  }
+
+  marks
+}
+
+// An empty row only spaces things out if it's among drawn blanks, or is around or between texts.
+fn is_padding(frames: Frames, row: [Cell]) -> Bool {
+  if row.any(cell => cell.holds != :nothing) { return false }
+  if row.any(cell => frames.panels[cell.panel].is_marked) { return true }
+
+  [only] = row else return false
+  panel = frames.panels[only.panel]
+  (some(first), some(last)) = (panel.first_text_row, panel.last_text_row) else return false
+  first < only.span.row < last or (panel.top < first and last < panel.bottom())
+}
+
+fn is_framed(picture: Picture, frames: Frames, cell: Cell) -> Bool {
+  panel = frames.panels[cell.panel]
+  [panel.top - 1, panel.bottom() + 1].any(row => is_rule(picture.at(row, cell.span.middle())))
+}
+
+// Counts the character boxes that these cells begin with. Under a heading, they'd be a table.
+fn count_boxes(frames: Frames, cells: [Cell]) -> Size {
+  width = cells[0].span.width()
+  cells.find_where(cell => {
+    not is_box_sized(cell)
+      or cell.holds != :nothing
+      or cell.span.width() != width
+      or frames.panels[cell.panel].has_heading()
+  }) else cells.size
+}
+
+fn is_box_sized(cell: Cell) -> Bool { cell.span.width() <= boxes.max_width }
+
+fn as_boxes(cells: [Cell]) -> Mark {
+  slots = cells.map(cell => cell.span)
+  outline = Span { ..slots[0], start: slots[0].start - 1, end: slots[slots.size - 1].end + 1 }
+  Mark { outline, space: Space { slots, kind: :boxes } }
+}
+
+fn is_for_answer(frames: Frames, row: [Cell], at: Size) -> Bool {
+  cell = row[at]
+  panel = frames.panels[cell.panel]
+  is_after_text = row.get(at - 1)?.holds is some(:text | :prompt)
+  is_under_row_label = panel.row_label_row is some(label) and label < cell.span.row
+  is_beside_boxes = [at - 1, at + 1].any(side => {
+    row.get(side) is some(other) and is_box_sized(other) and other.holds is :nothing | :marks
+  })
+
+  not is_under_row_label
+    and not is_corner(frames, row, at)
+    and (is_after_text or not panel.is_marked)
+    and (panel.has_heading() or not is_beside_boxes)
+}
+
+// The cell over a table's row labels, beside its column headings.
+fn is_corner(frames: Frames, row: [Cell], at: Size) -> Bool {
+  at == 0
+    and row.size > 1
+    and not frames.panels[row[0].panel].is_under_heading
+    and frames.panels[row[0].panel].top == row[0].span.row
+    and row[1..].all(cell => cell.holds is :text | :prompt)
+    and cell_below(frames, row[0])?.holds is some(:text | :prompt)
+}
+
+fn cell_below(frames: Frames, cell: Cell) -> Cell? {
+  frames.with_same_walls(cell.span, cell.span.row + 1)
+    else frames.with_same_walls(cell.span, cell.span.row + 2)
+}
+
+// The rest of "| Name:      |" is a blank, unless the prompt is for what's beside it or below it.
+fn room_after_prompt(picture: Picture, frames: Frames, cell: Cell, on_right: Cell?) -> Span? {
+  span = cell.span
+  is_answered_elsewhere = on_right?.holds is some(:nothing | :line)
+    or frames.panels[cell.panel].is_marked
+    or cell_below(frames, cell)?.holds is some(:nothing | :line)
+    or frames.with_same_walls(span, span.row + 1)?.holds is some(:text)
+    or (on_right is some(right) and right.holds == :marks and not has_own_label(picture, right))
+  if is_answered_elsewhere { return none }
+
+  var start = span.end
+  while picture.at(span.row, start - 2) == ' ' and picture.at(span.row, start - 1) == ' ' {
+    start -= 1
+  }
+
+  if span.end - start >= min_room_after_prompt { Span { ..span, start } } else { none }
+}
+
+fn has_own_label(picture: Picture, cell: Cell) -> Bool { picture.text(cell.span).has(':') }

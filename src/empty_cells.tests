@@ -1,0 +1,60 @@
+import ./form { Form }
+
+// Shows each question as its label and the widths of its slots.
+fn asked(lines: [Str]) -> Text {
+  Form(lines.join("\n"))
+    .questions()
+    .map(question => "{question.label} {question.space.slots.map(slot => slot.width())}")
+    .join("; ")
+}
+
+test "the empty cells of a table are blanks, apart from its corner" {
+  expect asked([
+    "+-----+------+-----+",
+    "|     | In   | Out |",
+    "+-----+------+-----+",
+    "| Mon |      |     |",
+    "+-----+------+-----+",
+    "| Tue |      |     |",
+    "+-----+------+-----+",
+  ]) == "Mon, In [6]; Mon, Out [5]; Tue, In [6]; Tue, Out [5]"
+  expect asked(["| Y | N |", "|---|---|", "|   |   |", "|   |   |"])
+    == "Y, row 1 [3]; N, row 1 [3]; Y, row 2 [3]; N, row 2 [3]"
+}
+
+test "a box may have its label inside it, above the answer or before it" {
+  expect asked([
+    "┌───────────┬───────────┐",
+    "│ Name      │ Town      │",
+    "│           │           │",
+    "├───────────┼───────────┤",
+    "│ Age:      │ Job:      │",
+    "└───────────┴───────────┘",
+  ]) == "Name [11]; Town [11]; Age [5]; Job [5]"
+}
+
+test "a tall box is several lines" {
+  expect asked(["Notes", "+-----+", "|     |", "|     |", "+-----+"]) == "Notes [5, 5]"
+  expect asked(["| Address |     |", "|         |     |", "| Town    |     |"])
+    == "Address [5, 5]; Town [5]"
+}
+
+test "narrow cells are character boxes, and the room between two rows of them is nothing" {
+  expect asked(["PIN      Code", "+-+-+    +-+-+", "| | |    | | |", "+-+-+    +-+-+"])
+    == "PIN [1, 1]; Code [1, 1]"
+  expect asked(["| PIN |_|_|      |"]) == "PIN [1, 1]"
+}
+
+test "the padding of a frame isn't a blank" {
+  expect asked([
+    "+------------+",
+    "|            |",
+    "|   LEAVE    |",
+    "|            |",
+    "+------------+",
+    "| You:       |",
+    "| Name: ____ |",
+    "|            |",
+    "+------------+",
+  ]) == "Name [4]"
+}
