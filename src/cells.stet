@@ -12,7 +12,12 @@ pub type Holds =
   | prompt
 
 // What's between two walls of a row.
-pub data Cell { span: Span, holds: Holds, panel: Size }
+pub data Cell {
+  span: Span,
+  holds: Holds,
+  panel: Size,
+  is_under_prompt: Bool,  // with only empty cells between
+}
 
 // Cells with the same walls that are stacked with no rule between them.
 pub data Panel {
@@ -36,7 +41,9 @@ pub fn Frames.new(picture: Picture, marks: [List<Mark>]) -> Frames {
     for at, span in insides {
       panel = frames.panel_for(picture, span)
       frames.panels[panel].add(holds[at], holds.get(at + 1))
-      cells.push(Cell { span, holds: holds[at], panel })
+      is_under_prompt = frames.with_same_walls(span, row - 1) is some(above)
+        and (above.holds == :prompt or (above.holds == :nothing and above.is_under_prompt))
+      cells.push(Cell { span, holds: holds[at], panel, is_under_prompt })
     }
 
     frames.rows.push(cells)

@@ -43,13 +43,21 @@ fn in_row(picture: Picture, frames: Frames, row: [Cell]) -> List<Mark> {
 
 // An empty row only spaces things out if it's among drawn blanks, or is around or between texts.
 fn is_padding(frames: Frames, row: [Cell]) -> Bool {
-  if row.any(cell => cell.holds != :nothing) { return false }
+  if row.any(cell => cell.holds != :nothing or is_room_under_prompt(frames, cell)) { return false }
   if row.any(cell => frames.panels[cell.panel].is_marked) { return true }
 
   [only] = row else return false
   panel = frames.panels[only.panel]
   (some(first), some(last)) = (panel.first_text_row, panel.last_text_row) else return false
   first < only.span.row < last or (panel.top < first and last < panel.bottom())
+}
+
+// A single empty row between a prompt and what follows it is only spacing.
+fn is_room_under_prompt(frames: Frames, cell: Cell) -> Bool {
+  panel = frames.panels[cell.panel]
+  at = cell.span.row - panel.top
+  cell.is_under_prompt
+    and (panel.holds[at - 1] == :nothing or panel.holds.get(at + 1) is none | some(:nothing))
 }
 
 fn is_framed(picture: Picture, frames: Frames, cell: Cell) -> Bool {
@@ -87,7 +95,7 @@ fn is_for_answer(frames: Frames, row: [Cell], at: Size) -> Bool {
 
   not is_under_row_label
     and not is_corner(frames, row, at)
-    and (is_after_text or not panel.is_marked)
+    and (is_after_text or is_room_under_prompt(frames, cell) or not panel.is_marked)
     and (panel.has_heading() or not is_beside_boxes)
 }
 

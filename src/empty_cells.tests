@@ -58,3 +58,14 @@ test "the padding of a frame isn't a blank" {
     "+------------+",
   ]) == "Name [4]"
 }
+
+test "empty rows under a prompt are for its answer, even in a frame that has drawn blanks" {
+  expect asked([
+    "| Name: ____ |", "|            |", "| Notes:     |", "|            |", "|            |",
+  ]) == "Name [4]; Notes [12, 12]"
+}
+
+test "a cell with only a currency sign or a checkbox is named by its column" {
+  expect asked(["| Cost  | Paid |", "|-------|------|", "| $     | [ ]  |", "| $     | [ ]  |"])
+    == "Cost, row 1 ($) [5]; Paid, row 1 [1]; Cost, row 2 ($) [5]; Paid, row 2 [1]"
+}

@@ -2,6 +2,7 @@
 import ./candidates { near }
 import ./layout { Direction, Id, Layout }
 import ./phrases { is_in_parentheses, is_prompt, is_sentence }
+import ./picture { is_currency }
 
 // Returns the unused text after and under a blank, such as "(optional)" or "DD/MM/YYYY".
 pub fn take_captions(layout: Layout, id: Id, edit is_used: [Bool]) -> List<Text> {
@@ -41,7 +42,7 @@ pub fn take_lined_up(layout: Layout, id: Id, direction: Direction, edit is_used:
 pub fn unit(layout: Layout, id: Id) -> Char? {
   span = layout.span(id)
   before = layout.picture.ink_before(span.row, span.start)
-  if before is '$' | '£' | '€' | '¥' | '₹' { return before }
+  if is_currency(before) { return before }
 
   if layout.picture.ink_from(span.row, span.end) == '%' { '%' } else { none }
 }

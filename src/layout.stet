@@ -58,10 +58,18 @@ pub fn Layout.space(self, id: Id) -> read Space? {
 
 pub fn Layout.is_text(self, id: Id) -> Bool { @items[id].content is :text(_) }
 
-// Any space that's written in, rather than ticked.
 pub fn Layout.is_blank(self, id: Id) -> Bool { not @is_text(id) and not @is_checkbox(id) }
 
-pub fn Layout.is_checkbox(self, id: Id) -> Bool { @space(id)?.kind is some(:choices(_)) }
+// A checkbox that has no text or other checkbox beside it, as in a table's column, doesn't count,
+// since it's labeled as a blank is.
+pub fn Layout.is_checkbox(self, id: Id) -> Bool {
+  @is_ticked_space(id)
+    and [@before(id), @after(id)].any(
+      side => side is some(other) and (@is_text(other) or @is_ticked_space(other))
+    )
+}
+
+fn Layout.is_ticked_space(self, id: Id) -> Bool { @space(id)?.kind is some(:choices(_)) }
 
 // Says whether a row has a horizontal line across the middle of these columns.
 pub fn Layout.is_ruled(self, row: Int, columns: Span) -> Bool {

@@ -3,7 +3,7 @@ import ./boxes
 import ./checkboxes
 import ./empty_cells
 import ./parts
-import ./picture { Picture, is_dot, is_word_char }
+import ./picture { Picture, is_currency, is_dot, is_wall, is_word_char }
 import ./sheet { Span }
 import ./spaces { Mark }
 
@@ -39,6 +39,7 @@ fn blank_at(picture: Picture, row: Size, start: Size) -> Mark? {
     '_' => underscores(picture, row, start)
     '.' | '…' => dots(picture, row, start)
     '-' => dashes(picture, row, start)
+    ' ' => after_currency(picture, row, start)
     '[' => brackets(picture, row, start, ']')
     '(' => brackets(picture, row, start, ')')
     else => none
@@ -86,6 +87,15 @@ fn dashes(picture: Picture, row: Size, start: Size) -> Mark? {
   if end - start < 4 { return none }
 
   blank(Span { row, start, end })
+}
+
+// A table's cell that has nothing in it but a currency sign.
+fn after_currency(picture: Picture, row: Size, start: Size) -> Mark? {
+  if not is_currency(picture.at(row, start - 1)) { return none }
+
+  end = picture.run_end(row, start, shape => shape == ' ')
+  is_in_cell = is_wall(picture.ink_before(row, start - 1)) and is_wall(picture.at(row, end))
+  if is_in_cell and end - start >= 3 { blank(Span { row, start, end }) } else { none }
 }
 
 fn brackets(picture: Picture, row: Size, start: Size, closer: Char) -> Mark? {

@@ -66,6 +66,8 @@ pub fn is_word_char(shape: Char) -> Bool { unicode.is_letter(shape) or unicode.i
 
 pub fn is_dot(shape: Char) -> Bool { shape is '.' | '…' }
 
+pub fn is_currency(shape: Char) -> Bool { shape is '$' | '£' | '€' | '¥' | '₹' }
+
 // The upright side of a box.
 pub fn is_wall(shape: Char) -> Bool { shape is '|' | '│' | '┃' | '║' }
 
