@@ -83,12 +83,29 @@ fn own_draft(layout: Layout, id: Id, labels: [Candidate], edit is_used: [Bool]) 
     draft.rest_of_sentence = layout.texts([phrase], "")
   }
 
+  if labels is [only] and only.side == :left and start_of_sentence(layout, id) is some(start) {
+    draft.label = "{start} (previous answer) {draft.label}"
+  }
+
   draft.hints = hints.take_captions(layout, id, edit is_used)
   if draft.heading.is_empty() and hints.take_lined_up(layout, id, :up, edit is_used) is some(text) {
     if is_in_parentheses(text) { draft.hints.push(text) } else { draft.heading = text }
   }
 
   draft
+}
+
+// A word or two that joins two blanks, as in "between ____ and ____", means little by itself.
+fn start_of_sentence(layout: Layout, id: Id) -> Text? {
+  link = try layout.text_before(id)
+  previous = try layout.before(link)
+  is_link = candidates.sentence_after(layout, previous) == link
+    and layout.texts([link], "").words().count() <= 2
+  if is_link {
+    wording.without_colon(try layout.text(try layout.before(previous)))
+  } else {
+    none
+  }
 }
 
 fn Draft.is_unlabeled(self) -> Bool {

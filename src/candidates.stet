@@ -11,8 +11,8 @@ pub const near = 2
 
 const doubt_per_row_between = 2
 
-// A blank that's under another is more likely to go with that than to have a label this doubtful.
-const doubt_of_stacking = 6
+// A blank that has something else to go by does without a label that's this doubtful.
+const last_resort = 6
 
 pub fn for_blank(layout: Layout, id: Id) -> List<Candidate> {
   span = layout.span(id)
@@ -23,16 +23,37 @@ pub fn for_blank(layout: Layout, id: Id) -> List<Candidate> {
     on_right(layout, id),
   ].filter_map(candidate => candidate)
 
-  // Such a blank can do without a caption, so the blank under that caption has the first claim.
-  if is_stacked(layout, id) {
-    for edit candidate in all {
-      if candidate.side == :below { candidate.doubt += 1 }
+  // A stacked blank can do without a caption, so the blank under that caption has the first claim.
+  // And blanks that are side by side tend to be labeled on the same side.
+  for edit candidate in all {
+    is_less_likely = match candidate.side {
+      :above => is_neighbor_only_labeled(layout, id, :down, :up)
+      :below => is_stacked(layout, id) or is_neighbor_only_labeled(layout, id, :up, :down)
+      :left | :right => false
     }
 
-    all.retain(candidate => candidate.doubt < doubt_of_stacking)
+    if is_less_likely { candidate.doubt += 1 }
+  }
+
+  if is_stacked(layout, id)
+      or stacks.row_label(layout, id) is not none
+      or sentence_after(layout, id) is not none {
+    all.retain(candidate => candidate.doubt < last_resort)
   }
 
   all
+}
+
+fn is_neighbor_only_labeled(
+  layout: Layout,
+  id: Id,
+  side: Direction,
+  other_side: Direction,
+) -> Bool {
+  next = layout.after(id) else return false
+  layout.is_blank(next)
+    and over_or_under(layout, layout.span(next), side) is not none
+    and over_or_under(layout, layout.span(next), other_side) is none
 }
 
 fn is_stacked(layout: Layout, id: Id) -> Bool {
@@ -89,7 +110,7 @@ pub fn over_or_under(layout: Layout, span: Span, direction: Direction) -> Candid
 }
 
 // Says whether a phrase belongs to a space in its own row.
-fn is_attached(layout: Layout, phrase: Id) -> Bool {
+pub fn is_attached(layout: Layout, phrase: Id) -> Bool {
   (layout.before(phrase) is some(left) and is_near_space(layout, left, layout.gap(left, phrase)))
     or (layout.after(phrase) is some(right)
       and is_near_space(layout, right, layout.gap(phrase, right)))

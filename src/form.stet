@@ -47,7 +47,11 @@ fn choose_labels(
     possible[id] = candidates.for_blank(layout, id)
   }
 
-  for group in checkbox_groups { possible[group.options[0].box] = group.candidates(layout) }
+  for group in checkbox_groups {
+    possible[group.options[0].box] = group.candidates(layout)
+    for blank in group.options.filter_map(option => option.detail(layout)) { possible[blank] = [] }
+  }
+
   pairing.pair(possible, edit is_used)
 }
 

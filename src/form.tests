@@ -34,6 +34,28 @@ test "a blank in a sentence is asked with the words around it" {
     == ["I, (blank), will be away for", "will be away for (blank) days."]
 }
 
+test "a blank after a linking word is asked with the start of its sentence" {
+  expect labels(["Away between ____ and ____."])
+    == ["Away between (blank) and", "Away between (previous answer) and"]
+}
+
+test "text that belongs to something else isn't taken as a caption" {
+  expect labels(["Name ______________", "Weight: ___ lbs"]) == ["Name", "Weight (blank) lbs"]
+  expect labels([
+    "[ ] Other ________",
+    "",
+    "Describe it as well as you can and say",
+    "when it began.",
+    "______",
+  ]) == ["Other", "Other", "Describe it as well as you can and say when it began."]
+  expect labels([
+    "Address: _____________",
+    "         Street",
+    "         ______  _____",
+    "         City    State",
+  ]) == ["Address (Street)", "City", "State"]
+}
+
 test "a blank with no label is still asked" {
   expect labels(["", "______"]) == ["No label, on line 2 of the form"]
 }

@@ -94,7 +94,7 @@ pub fn Group.candidates(self, layout: Layout) -> List<Candidate> {
   if @options.size == 1 and not is_prompt(layout.texts(above.ids, " ")) { [] } else { [above] }
 }
 
-// Also adds to `details` the label of each blank that belongs to an option, as in "[ ] Other: ___".
+// Also adds to `details` the label of each blank that belongs to an option.
 pub fn Group.ask(self, layout: Layout, label_above: Str, edit details: Map<Id, Text>) -> Question {
   first = @options[0]
   prompt = joined(label_above, first.prompt)
@@ -106,11 +106,7 @@ pub fn Group.ask(self, layout: Layout, label_above: Str, edit details: Map<Id, T
 
     slots.push(slot)
     choices.push(Choice { ..choice, name: option.name })
-    if layout.after(option.last) is some(blank)
-        and layout.is_blank(blank)
-        and layout.gap(option.last, blank) <= near {
-      details[blank] = joined(prompt, option.name)
-    }
+    if option.detail(layout) is some(blank) { details[blank] = joined(prompt, option.name) }
   }
 
   label = if choices.size == 1 { joined(prompt, first.name) } else { prompt }

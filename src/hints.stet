@@ -1,5 +1,5 @@
 // What's printed around a blank, besides its label, that helps to answer it.
-import ./candidates { near }
+import ./candidates { is_attached, near }
 import ./layout { Direction, Id, Layout }
 import ./phrases { is_in_parentheses, is_prompt, is_sentence }
 import ./picture { is_currency }
@@ -28,6 +28,7 @@ pub fn take_lined_up(layout: Layout, id: Id, direction: Direction, edit is_used:
   ids = neighbors.ids.filter(other => {
     layout.text(other) is some(text)
       and not is_used[other]
+      and not is_attached(layout, other)
       and layout.span(other).start >= span.start - near
       and (is_in_parentheses(text) or not (is_prompt(text) or is_sentence(text)))
   })

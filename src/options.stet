@@ -14,6 +14,12 @@ pub data Option {
   last: Id,    // the box or its name, whichever comes later
 }
 
+// Returns the blank that belongs to this option, as in "[ ] Other: ____".
+pub fn Option.detail(self, layout: Layout) -> Id? {
+  next = try layout.after(@last)
+  if layout.is_blank(next) and layout.gap(@last, next) <= near { next } else { none }
+}
+
 // Returns all of the form's checkboxes, in reading order.
 pub fn find(layout: Layout, edit is_used: [Bool]) -> List<Option> {
   var options = List<Option>(), scale = List<Option>()

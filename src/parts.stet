@@ -1,17 +1,18 @@
 // Answers that are written in parts with punctuation between, such as __/__/____ or (___) ____.
 import ./picture { Picture }
 import ./sheet { Span }
-import ./spaces { Mark, Part, Separator, Space }
+import ./spaces { Choice, Mark, Part, Separator, Space }
 
 // Longer blanks are separate answers, even with a dash or a slash between them.
 const max_part_width = 8
 
 // Joins each run of marks that are the parts of one answer.
 pub fn join(picture: Picture, marks: [Mark]) -> List<Mark> {
+  pieces = List.filled_by(marks.size, at => as_part(picture, marks, at))
   var joined = List<Mark>()
-  for at, mark in marks {
+  for at, mark in pieces {
     if edit joined.last() is some(whole)
-        and separator(picture, marks[at - 1], mark) is some(between) {
+        and separator(picture, pieces[at - 1], mark) is some(between) {
       append(edit whole, between, mark)
     } else {
       joined.push(mark)
@@ -19,6 +20,21 @@ pub fn join(picture: Picture, marks: [Mark]) -> List<Mark> {
   }
 
   joined
+}
+
+// The single box in "[_][_]-[_]" looks like a checkbox, but is for a character.
+fn as_part(picture: Picture, marks: [Mark], at: Size) -> Mark {
+  mark = marks[at]
+  :choices([Choice { was_ticked: false, .. }]) = mark.space.kind else return mark
+
+  box = Mark { ..mark, space: Space { ..mark.space, kind: :boxes } }
+  is_joined = (marks.get(at - 1) is some(left)
+      and left.space.kind is :boxes
+      and separator(picture, left, box) is some(:dash | :slash | :dot))
+    or (marks.get(at + 1) is some(right)
+      and right.space.kind is :boxes
+      and separator(picture, box, right) is some(:dash | :slash | :dot))
+  if is_joined { box } else { mark }
 }
 
 fn append(edit whole: Mark, between: Separator, next: Mark) {

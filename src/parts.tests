@@ -9,6 +9,7 @@ fn filled(text: Str, answer: Str) -> Text {
 }
 
 test filled {
+  "ID [_][_]-[_]", "12-3"                  => "ID [1][2]-[3]"
   "Date __/__/____", "7/01/2027"           => "Date 7_/01/2027"
   "Date ../../....", "07 / 01 / 27"        => "Date 07/01/27.."
   "Date __ / __ / 20__", "07/01/2027"      => "Date 07 / 01 / 2027"

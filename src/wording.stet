@@ -39,7 +39,11 @@ pub fn no_label(at: Span) -> Text { "No label, on line {at.row + 1} of the form"
 pub fn joined(outer: Str, inner: Str) -> Text {
   if outer.is_empty() or inner.is_empty() { return "{outer}{inner}" }
 
-  if is_item_number(outer) or outer.ends_with("?") { "{outer} {inner}" } else { "{outer}, {inner}" }
+  if is_item_number(outer) or outer.ends_with("?") or is_in_parentheses(inner) {
+    "{outer} {inner}"
+  } else {
+    "{outer}, {inner}"
+  }
 }
 
 pub fn with_hint(label: Str, hint: Str) -> Text {
