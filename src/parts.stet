@@ -51,6 +51,9 @@ fn part(space: Space, separator: Separator?) -> Part {
 fn separator(picture: Picture, left: Mark, right: Mark) -> Separator? {
   if left.space.kind is :choices(_) or right.space.kind is :choices(_) { return none }
 
+  // Two rows of boxes may share a wall.
+  if left.outline.overlaps(right.outline) { return none }
+
   row = left.outline.row
   gap = picture.text(Span { row, start: left.outline.end, end: right.outline.start })
   if gap == "." and is_short(right) { return :dot }

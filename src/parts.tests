@@ -40,3 +40,7 @@ test "the room spells out the separators" {
 test "long blanks with a dash between them are separate answers" {
   expect Form("Away __________ - __________").questions().size == 2
 }
+
+test "rows of boxes that share a wall are separate answers" {
+  expect Form("| | |_|_|").questions().size == 2
+}
