@@ -14,6 +14,19 @@ pub data Rejections { all: List<Rejected> }
 pub fn fill(blank: Sheet, questions: [Question], answers: [Text]) -> Sheet {
   require answers.size == questions.size
 
+  // Nothing moves, and nothing changes outside the slots of the questions that were answered.
+  claim if succeeds { result.is_shaped_like(blank) }
+  claim if succeeds {
+    every row: Int, column: Int {
+      result.shows(row, column) == blank.shows(row, column) or any at in 0..questions.size {
+        not answers[at].is_empty() and is_in(questions[at].space.slots, row, column)
+      }
+    }
+  }
+
+  // The form is only filled if every answer fits.
+  claim if succeeds { fitting.fit never failed }
+
   var filled = blank, rejected = List<Rejected>()
   for at, question in questions {
     if answers[at].is_empty() { continue }
@@ -30,7 +43,18 @@ pub fn fill(blank: Sheet, questions: [Question], answers: [Text]) -> Sheet {
   filled
 }
 
+pub spec fn is_in(slots: [Span], row: Int, column: Int) -> Bool {
+  any slot in slots { slot.covers(row, column) }
+}
+
 fn write_slots(edit sheet: Sheet, slots: [Span], contents: [List<Column>]) {
+  require contents.size == slots.size
+  require every at in 0..slots.size { contents[at].size <= slots[at].width() }
+  claim sheet.is_shaped_like(old sheet)
+  claim every row: Int, column: Int {
+    sheet.shows(row, column) == (old sheet).shows(row, column) or is_in(slots, row, column)
+  }
+
   for at, slot in slots {
     has_margin = contents[at].size < slot.width() and is_crowded(sheet, slot)
     sheet.write(slot.row, slot.start + if has_margin { 1 } else { 0 }, contents[at])

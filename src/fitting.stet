@@ -4,7 +4,7 @@ import ./parts
 import ./sheet { Column, Span, push_grapheme }
 import ./spaces { Choice, Part, Space }
 import ./ticking { Unclear }
-import ./wrapping { line_break }
+import ./wrapping { fits, ink, line_break }
 
 pub type Misfit =
   | too_long(length: Size)
@@ -46,6 +46,12 @@ fn columns_of(answer: Str) -> List<Column> {
 
 // The answer's own line breaks are kept if there's room for them, and are spaces otherwise.
 fn on_lines(answer: [Column], lines: [Span]) -> List<List<Column>> {
+  claim if succeeds {
+    fits(result, lines) and ink(result.flat_map(line => line)) == ink(answer)
+  }
+
+  claim if lines.size > 0 and answer.size <= lines[0].width() { succeeds }
+
   wrapping.wrap(answer, lines)
     else wrapping.wrap(on_one_line(answer), lines)
     else fail Misfit.too_long(answer.size)
@@ -53,6 +59,10 @@ fn on_lines(answer: [Column], lines: [Span]) -> List<List<Column>> {
 
 // A wide character goes in one box along with the empty columns that follow it.
 fn in_boxes(answer: [Column], boxes: [Span]) -> List<List<Column>> {
+  claim if succeeds {
+    fits(result, boxes) and result.flat_map(box => box) == answer
+  }
+
   var written = List<List<Column>>(), start: Size = 0
   for box in boxes {
     var end = min(start + 1, answer.size)
@@ -99,5 +109,7 @@ fn in_checkboxes(answer: Str, choices: [Choice]) -> List<List<Column>> {
 }
 
 fn on_one_line(answer: [Column]) -> List<Column> {
+  claim result.size == answer.size and not result.has(line_break) and ink(result) == ink(answer)
+
   answer.map(column => if column == line_break { " " } else { column })
 }

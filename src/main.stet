@@ -33,6 +33,9 @@ fn read_text(path: Path) -> Text {
 }
 
 fn ask(form_path: Path, out: Path?) {
+  // No file is ever replaced.
+  claim never uses files except [files.read, io.save_new]
+
   form = Form(read_text(form_path))
   count = form.questions().size
   if count == 0 {
@@ -51,6 +54,10 @@ fn ask(form_path: Path, out: Path?) {
 }
 
 fn fill(form_path: Path, questions_path: Path, out: Path?) {
+  // Nothing is saved or printed unless the question file was read whole and every answer fits.
+  claim before io.save_or_print(_, _) { answers.read returned _ and filling.fill returned _ }
+  claim never uses files except [files.read, io.save_or_print]
+
   if out is some(path)
       and (io.is_same_file(path, form_path) or io.is_same_file(path, questions_path)) {
     fail Refusal { message: "{path} is the form or the question file. Choose another name." }

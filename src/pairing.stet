@@ -18,8 +18,48 @@ fn Candidate.is_free(self, is_used: [Bool]) -> Bool { @ids.all(id => not is_used
 
 // Returns the free candidates that are least in doubt, which is more than one if there's a tie.
 fn likeliest(candidates: [Candidate], is_used: [Bool]) -> List<Candidate> {
+  claim every label in result { candidates.has(label) and label.is_free(is_used) }
+  claim every candidate in candidates {
+    if candidate.is_free(is_used) {
+      result.has(candidate)
+        == candidates.all(other => not other.is_free(is_used) or candidate.doubt <= other.doubt)
+    }
+  }
+
   free = candidates.filter(candidate => candidate.is_free(is_used))
   free.filter(candidate => free.all(other => candidate.doubt <= other.doubt))
+}
+
+pub spec fn has_phrase(labels: [Candidate], id: Int) -> Bool {
+  any label in labels { label.ids.has(id) }
+}
+
+// A space has every candidate that's as likely as one of its labels, unless a phrase of that
+// candidate was used from the start or is the label of another space.
+pub spec fn keeps_ties(
+  candidates: [List<Candidate>],
+  labels: [List<Candidate>],
+  was_used: [Bool],
+) -> Bool {
+  every space in 0..min(candidates.size, labels.size) {
+    every rival in candidates[space] {
+      if labels[space].any(label => rival.doubt <= label.doubt) and not labels[space].has(rival) {
+        any id in rival.ids {
+          was_used.get(id) == true
+            or any other in 0..labels.size { other != space and has_phrase(labels[other], id) }
+        }
+      }
+    }
+  }
+}
+
+// Every phrase that's used was used from the start, or is a label.
+spec fn is_accounted_for(is_used: [Bool], labels: [List<Candidate>], was_used: [Bool]) -> Bool {
+  every id in 0..is_used.size {
+    if is_used[id] {
+      was_used.get(id) == true or any space in 0..labels.size { has_phrase(labels[space], id) }
+    }
+  }
 }
 
 // Returns the labels of each space, given its candidates, and marks them as used.
@@ -28,13 +68,23 @@ fn likeliest(candidates: [Candidate], is_used: [Bool]) -> List<Candidate> {
 // column of labels and blanks, the blank at one end, which has only one label beside it, decides
 // which way the whole column reads. A tie that's still left after that keeps all of its labels.
 pub fn pair(candidates: [List<Candidate>], edit is_used: [Bool]) -> List<List<Candidate>> {
+  claim result.size == candidates.size and keeps_ties(candidates, result, old is_used)
+
   var labels = List.filled(candidates.size, List<Candidate>())
   wanted_by = spaces_by_phrase(candidates, is_used.size)
   everyone: List<Size> = List.filled_by(candidates.size, space => space)
   doubts = Set.of(candidates.flat_map(own => own.map(candidate => candidate.doubt))).keys()
   for doubt in doubts.sorted() {
+    invariant labels.size == candidates.size
+    invariant keeps_ties(candidates, labels, old is_used)
+      and is_accounted_for(is_used, labels, old is_used)
+
     var waiting = copy everyone
     while not waiting.is_empty() {
+      invariant labels.size == candidates.size
+      invariant keeps_ties(candidates, labels, old is_used)
+        and is_accounted_for(is_used, labels, old is_used)
+
       taken = choose(candidates, waiting, doubt, edit labels, edit is_used, accepts_ties: false)
       waiting = taken.flat_map(id => wanted_by[id])
     }
@@ -55,8 +105,25 @@ fn choose(
   edit is_used: [Bool],
   accepts_ties: Bool,
 ) -> List<Id> {
+  require labels.size == candidates.size
+  claim every was_used: List<Bool> {
+    if keeps_ties(candidates, old labels, was_used)
+        and is_accounted_for(old is_used, old labels, was_used) {
+      keeps_ties(candidates, labels, was_used) and is_accounted_for(is_used, labels, was_used)
+    }
+  }
+
   var taken = Set<Id>()
   for space in spaces {
+    invariant every s in 0..labels.size {
+      labels[s] == (old labels)[s]
+        or ((old labels)[s].is_empty() and labels[s] == likeliest(candidates[s], is_used))
+    }
+
+    invariant every id in taken {
+      any s in 0..labels.size { has_phrase(labels[s], id) }
+    }
+
     if not labels[space].is_empty() { continue }
 
     best = likeliest(candidates[space], is_used)

@@ -64,9 +64,35 @@ pub fn Sheet.text(self) -> Text {
   @rows.map(row => row.lead + row.columns.join("") + row.ending).join("")
 }
 
+pub spec fn Span.covers(self, row: Int, column: Int) -> Bool {
+  row == @row and @start <= column < @end
+}
+
+// The two have the same rows, line endings and number of columns in each row.
+pub spec fn Sheet.is_shaped_like(self, other: Sheet) -> Bool {
+  @rows.size == other.rows.size and every row in 0..@rows.size {
+    @rows[row].lead == other.rows[row].lead
+      and @rows[row].ending == other.rows[row].ending
+      and @rows[row].columns.size == other.rows[row].columns.size
+  }
+}
+
+pub spec fn Sheet.shows(self, row: Int, column: Int) -> Column? {
+  if 0 <= row < @rows.size { @rows[row].columns.get(column) } else { none }
+}
+
 // Writes over as many columns as it's given, beginning at `start`.
 pub fn Sheet.write(edit self, row: Size, start: Size, columns: [Column]) {
   require row < @rows.size and start + columns.size <= @rows[row].columns.size
+  claim @is_shaped_like(old self)
+  claim every r: Int, c: Int {
+    @shows(r, c)
+      == if r == row and start <= c < start + columns.size {
+        columns[c - start]
+      } else {
+        (old self).shows(r, c)
+      }
+  }
 
   edit target = @rows[row].columns
   for offset, column in columns { target[start + offset] = column }

@@ -3,10 +3,36 @@ import ./sheet { Column, Span }
 
 pub const line_break = "\n"
 
+// Everything but the spaces and line breaks.
+pub spec fn ink(columns: [Column]) -> [Column] {
+  columns.filter(column => column != " " and column != line_break)
+}
+
+pub spec fn fits(written: [List<Column>], slots: [Span]) -> Bool {
+  written.size == slots.size
+    and every at in 0..slots.size { written[at].size <= slots[at].end - slots[at].start }
+}
+
 // Returns what goes on each line, or none if the lines run out first. Words are kept whole.
 pub fn wrap(answer: [Column], lines: [Span]) -> List<List<Column>>? {
+  claim if result is some(written) { fits(written, lines) }
+  claim if result is some(written) { ink(written.flat_map(line => line)) == ink(answer) }
+
+  // An answer that's no longer than the first line goes on it, as it was typed.
+  claim if lines.size > 0 and answer.size <= lines[0].width() and not answer.has(line_break) {
+    result is some(written) and written[0] == answer
+  }
+
   var written = List<List<Column>>(), start: Size = 0
-  for line in lines {
+  for at, line in lines {
+    invariant start <= answer.size
+      and ink(written.flat_map(each_line => each_line)) == ink(answer[..start])
+    invariant if at > 0 and answer.size <= lines[0].width() and not answer.has(line_break) {
+      start == answer.size and written[0] == answer
+    }
+
+    invariant if at == 0 { start == 0 }
+
     end = line_end(answer, start, line.width())
     written.push(copy answer[start..end])
     start = next_line_start(answer, end)
@@ -16,6 +42,10 @@ pub fn wrap(answer: [Column], lines: [Span]) -> List<List<Column>>? {
 }
 
 fn line_end(answer: [Column], start: Size, width: Size) -> Size {
+  require start <= answer.size
+  claim start <= result <= min(start + width, answer.size)
+  claim if answer.size <= start + width and not answer.has(line_break) { result == answer.size }
+
   var end = start
   for at in start..=min(start + width, answer.size) {
     if at == answer.size or answer[at] == line_break { return at }
@@ -31,6 +61,9 @@ fn can_break_before(answer: [Column], at: Size) -> Bool {
 }
 
 fn next_line_start(answer: [Column], end: Size) -> Size {
+  require end <= answer.size
+  claim end <= result <= answer.size and ink(answer[..result]) == ink(answer[..end])
+
   var start = end
   while start < answer.size and answer[start] == " " { start += 1 }
   if start < answer.size and answer[start] == line_break { start + 1 } else { start }
