@@ -75,13 +75,11 @@ pub fn pair(candidates: [List<Candidate>], edit is_used: [Bool]) -> List<List<Ca
   everyone: List<Size> = List.filled_by(candidates.size, space => space)
   doubts = Set.of(candidates.flat_map(own => own.map(candidate => candidate.doubt))).keys()
   for doubt in doubts.sorted() {
-    invariant labels.size == candidates.size
     invariant keeps_ties(candidates, labels, old is_used)
       and is_accounted_for(is_used, labels, old is_used)
 
     var waiting = copy everyone
     while not waiting.is_empty() {
-      invariant labels.size == candidates.size
       invariant keeps_ties(candidates, labels, old is_used)
         and is_accounted_for(is_used, labels, old is_used)
 

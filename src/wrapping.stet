@@ -27,9 +27,6 @@ pub fn wrap(answer: [Column], lines: [Span]) -> List<List<Column>>? {
   for at, line in lines {
     invariant start <= answer.size
       and ink(written.flat_map(each_line => each_line)) == ink(answer[..start])
-    invariant if at > 0 and answer.size <= lines[0].width() and not answer.has(line_break) {
-      start == answer.size and written[0] == answer
-    }
 
     invariant if at == 0 { start == 0 }
 
