@@ -31,12 +31,15 @@ fn style_at(picture: Picture, row: Size, start: Size) -> Style? {
   first = picture.at(row, start)
   if first is '□' | '☐' { return Style { border: 0, width: 1, pitch: 1 } }
 
-  if first == '['
-      and picture.at(row, start + 1) is '_' | ' '
-      and picture.at(row, start + 2) == ']' {
-    if picture.at(row, start + 3) == '[' { return Style { border: 1, width: 1, pitch: 3 } }
+  filler = picture.at(row, start + 1)
+  if first == '[' and filler is '_' | ' ' {
+    width = picture.run_end(row, start + 1, shape => shape == filler) - start - 1
+    if width > max_width or picture.at(row, start + width + 1) != ']' { return none }
+    if picture.at(row, start + width + 2) == '[' {
+      return Style { border: 1, width, pitch: width + 2 }
+    }
 
-    if is_in_scale(picture, row, start) { return none }
+    if width > 1 or is_in_scale(picture, row, start) { return none }
 
     // With fewer than three, these are more likely to be checkboxes.
     return Style { border: 1, width: 1, pitch: 4, min_count: 3 }

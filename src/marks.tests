@@ -44,6 +44,7 @@ test "a tab, or a column that holds something else too, is never part of a slot"
 
 test "character boxes are drawn with brackets, bars, squares or spaced underscores" {
   expect slots_of("[_][_] or [ ][ ] or [_] [_] [_]") == "[B][B] or [B][B] or [B] [B] [B]"
+  expect slots_of("[  ][  ] or [___][___]") == "[BB][BB] or [BBB][BBB]"
   expect slots_of("|_|_| or |__|__|____|") == "|B|B| or |BB|BB|LLLL|"
   expect slots_of("□□□ or _ _ _ ____ or __ __ __") == "BBB or B B B LLLL or BB BB BB"
 }
