@@ -137,7 +137,7 @@ test "a group of checkboxes is one question" with scenarios {
     write_file("form", "Shift: [x] Day  [ ] Night\n")
     expect run_command("ask form").stdout.contains("""
       Question 1 of 1: Shift
-      Room: 2 checkboxes. Type the number or name of each one to tick, with commas between.
+      Room: 2 checkboxes. Type the number or name of each one to tick, with commas between. That clears the others.
       Choice 1: Day (already ticked)
       Choice 2: Night
       Answer 1:

@@ -40,7 +40,8 @@ fn of_choices(choices: [Choice]) -> Text {
   }
 
   what = if ticking.has_numbers_as_names(choices) { "name" } else { "number or name" }
-  "{choices.size} checkboxes. Type the {what} of each one to tick, with commas between"
+  how = "{choices.size} checkboxes. Type the {what} of each one to tick, with commas between"
+  if choices.any(choice => choice.was_ticked) { "{how}. That clears the others" } else { how }
 }
 
 pub fn characters(count: Int) -> Text { count.with_noun("character", "characters") }
