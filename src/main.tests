@@ -150,3 +150,31 @@ test "a group of checkboxes is one question" with scenarios {
       .contains(`Answer 1, to "Shift": "evening" isn't a choice.`)
   })
 }
+
+const examples = embed "../examples/"
+
+fn example(name: Str) -> Text {
+  (_, contents) = examples.first_where(file => file.0 == name) else panic("no such example")
+  contents.utf8() else panic("an example isn't text")
+}
+
+// Takes the answers out of a question file.
+fn unanswered(completed: Str) -> Text {
+  completed.lines()
+    .map(line => if line.starts_with("Answer ") { "{line.cut(':').0}: \n" } else { "{line}\n" })
+    .join("")
+}
+
+test "the examples are asked and filled as their files show" with scenarios {
+  name = each("leave", "expenses")
+  completed = example("{name}.answers.txt")
+  scenarios.run(
+    main,
+    autostart: false,
+    files: [("form", example("{name}.txt")), ("q", completed)],
+    () => {
+      expect run_command("ask form") == CommandResult { stdout: unanswered(completed) }
+      expect run_command("fill form q").stdout == example("{name}.filled.txt")
+    },
+  )
+}
