@@ -14,3 +14,28 @@
 5. When two labels are equally likely for a blank, I'm given both.
 6. Every word that's printed on the form is somewhere in my question file.
 7. Neither command overwrites my form or my answers.
+
+## Other rules
+- Room is counted in screen columns: a wide character such as 名 takes two, and an accent takes none.
+  A form's tab stops are 8 columns apart.
+- A word is never split between lines, except between wide characters. An answer's own line breaks
+  become spaces if that's the only way it fits, and its tabs always do.
+- An answer with a control character, or with one that takes no room, is refused.
+- An answer begins at the left of its blank, and the rest of the blank stays as it was drawn. If it
+  would touch a letter, a colon or a frame, it begins one column later, as long as it still fits.
+- Two or more underscores are a blank, or three inside a word. Dots need four, or five after a word.
+  Dots that lead to another space aren't a blank.
+- A line of underscores is always asked about, even if it may only be a divider, since an extra
+  question does less harm than a missed one.
+- Lines under a blank that have no label of their own are more room for the same answer.
+- Blanks of up to 8 columns with a slash, a dash, a dot or a colon between them are one answer. An
+  answer that lacks those separators is refused, rather than spread over the parts by guesswork.
+- A label in the blank's own row beats one above or below it. Above and below are equally likely,
+  unless the wording, the distance or the neighboring blanks decide. A tie gives every tied label.
+- Any number of a group's checkboxes may be ticked, even round ones, since forms use those both ways.
+- Answering a group clears the ticks that the form came with, and skipping it keeps them.
+- If any choice is named by a number, a bare number means that name. `choice 2` means the second
+  choice, unless one has that very name.
+- `[]` has no room inside, so it's ticked by writing an X and a space over its brackets.
+- Sections that are side by side are asked one after the other.
+- A form with no answer spaces is refused by `ask`.
