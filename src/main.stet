@@ -57,6 +57,7 @@ fn fill(form_path: Path, questions_path: Path, out: Path?) {
   // Nothing is saved or printed unless the question file was read whole and every answer fits.
   claim before io.save_or_print(_, _) { answers.read returned _ and filling.fill returned _ }
   claim never uses files except [files.read, io.save_or_print]
+  claim never uses Stdout except [io.save_or_print]
 
   if out is some(path)
       and (io.is_same_file(path, form_path) or io.is_same_file(path, questions_path)) {
