@@ -49,3 +49,21 @@ test "checkboxes with no text beside them are named by their columns" {
 test "brackets in a row are character boxes if they have no headings" {
   expect asked(["PIN: [ ] [ ] [ ] [ ]"]) == "PIN"
 }
+
+test "columns on the left of their questions give a question for each row" {
+  expect asked(["Yes   No", "[ ]   [ ]   Do you have asthma?", "[ ]   [ ]   Do you have diabetes?"])
+    == "Do you have asthma? [Yes/No]; Do you have diabetes? [Yes/No]"
+  expect asked([
+    "SAFETY CHECK",
+    "",
+    "Pass  Fail  N/A",
+    "[ ]   [ ]   [ ]   1. Fire exits are clear",
+    "[ ]   [ ]   [ ]   2. The alarm was tested",
+    "[ ]   [ ]   [ ]   3. The first aid kit is full",
+  ])
+    == [
+      "1. Fire exits are clear [Pass/Fail/N/A]",
+      "2. The alarm was tested [Pass/Fail/N/A]",
+      "3. The first aid kit is full [Pass/Fail/N/A]",
+    ].join("; ")
+}

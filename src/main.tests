@@ -151,6 +151,20 @@ test "a group of checkboxes is one question" with scenarios {
   })
 }
 
+test "a box on the left of its question is ticked in the column that was picked" with scenarios {
+  with_form(() => {
+    write_file(
+      "form",
+      "Yes   No\n[ ]   [ ]   Do you have asthma?\n[ ]   [ ]   Do you have diabetes?\n",
+    )
+    expect run_command("ask form").stdout.ends_with("Form code: a28a684d46\n")
+
+    answer(["yes", "no"])
+    expect run_command("fill form q").stdout
+      == "Yes   No\n[X]   [ ]   Do you have asthma?\n[ ]   [X]   Do you have diabetes?\n"
+  })
+}
+
 const examples = embed "../examples/"
 
 fn example(name: Str) -> Text {
