@@ -67,3 +67,23 @@ test "columns on the left of their questions give a question for each row" {
       "3. The first aid kit is full [Pass/Fail/N/A]",
     ].join("; ")
 }
+
+test "a question after its boxes may be wrapped, or have a blank of its own" {
+  expect asked([
+    "Yes No",
+    "[ ] [ ] 1. Do you have asthma or",
+    "           any other lung disease?",
+    "[ ] [ ] 2. Other: ______",
+  ]) == "1. Do you have asthma or any other lung disease? [Yes/No]; 2. Other [Yes/No]; 2. Other"
+  expect asked(["        Yes  No", "Asthma  [ ]  [ ]  Since: ____"]) == "Asthma [Yes/No]; Since"
+}
+
+test "a title or a subheading over columns on the left isn't their headings" {
+  expect asked(["Yes   No", "[ ]   [ ]  Ill?", each("About you", "WOMEN ONLY"), "[ ]   [ ]  Hurt?"])
+    == "Ill? [Yes/No]; Hurt? [Yes/No]"
+  expect asked(["Yes   No", "[ ]   [ ]  Ill?", "Often Never", "[ ]   [ ]  Hurt?"])
+    == "Ill? [Yes/No]; Hurt? [Often/Never]"
+  expect asked(["HEALTH", "yes     no", "[ ]     [ ]  Ill?"]) == "Ill? [yes/no]"
+  expect asked(["Strongly", "agree     Agree", "[ ]       [ ]    Food"])
+    == "Food [Strongly agree/Agree]"
+}

@@ -2,7 +2,7 @@
 import ./candidates { near }
 import ./layout { Id, Layout }
 import ./phrases { is_in_parentheses, is_item_number, is_mid_sentence, is_prompt }
-import ./scales
+import ./scales { Scales }
 import ./sheet { Span }
 import ./wording
 
@@ -22,17 +22,20 @@ pub fn Option.detail(self, layout: Layout) -> Id? {
 
 // Returns all of the form's checkboxes, in reading order.
 pub fn find(layout: Layout, edit is_used: [Bool]) -> List<Option> {
-  var options = List<Option>(), scale = List<Option>()
+  var options = List<Option>(), tables = Scales()
   for chain in chains(layout) {
+    if table_rows(layout, chain, tables, is_used) is some(rows) {
+      for boxes in rows {
+        options.append(named_by_columns(layout, boxes, edit tables, edit is_used))
+      }
+
+      continue
+    }
+
     var named = if are_names_on_left(layout, chain, is_used) {
       chain.map(box => named_on_left(layout, box, edit is_used))
     } else {
       chain.map(box => named_on_right(layout, box, edit is_used))
-    }
-
-    if named.size > 1 and named.all(option => option.name.is_empty()) {
-      name_by_columns(layout, edit named, scale, edit is_used)
-      scale = named
     }
 
     add_prompt(layout, edit named, edit is_used)
@@ -128,27 +131,90 @@ fn named_on_right(layout: Layout, box: Id, edit is_used: [Bool]) -> Option {
 
 // Returns the next row of a name that's too long for one.
 fn wrapped_onto(layout: Layout, phrase: Id) -> Id? {
-  span = layout.span(phrase)
-  below = try layout.neighbors(span, :down)
-  [next] = below.ids else return none
-  text = try layout.text(next)
-  is_rest = below.rows_between == 0
-    and layout.span(next).start == span.start
-    and layout.row(span.row + 1).all(item => item.content is :text(_))
+  next = try text_under(layout, phrase)
+  text = layout.texts([next], "")
+  is_rest = layout.span(next).start == layout.span(phrase).start
     and (is_mid_sentence(text) or not is_prompt(text))
   if is_rest { next } else { none }
 }
 
-// `previous` is the last row of checkboxes that was named this way, which may be in the same table.
-fn name_by_columns(layout: Layout, edit chain: [Option], previous: [Option], edit is_used: [Bool]) {
-  is_same_table =
-    chain.map(option => option.span.start) == previous.map(option => option.span.start)
-  boxes = chain.map(option => option.box)
-  names = scales.names(layout, boxes, :up, edit is_used)
-    else (if is_same_table { previous.map(option => option.name) } else { none })
-    else scales.names(layout, boxes, :down, edit is_used)
-    else return
-  for at, name in names { chain[at].name = name }
+// Returns the one phrase that's directly under this one, in a row that has only text.
+fn text_under(layout: Layout, phrase: Id) -> Id? {
+  span = layout.span(phrase)
+  below = try layout.neighbors(span, :down)
+  [next] = below.ids else return none
+  is_only_text = layout.row(span.row + 1).all(item => item.content is :text(_))
+  if below.rows_between == 0 and is_only_text { next } else { none }
+}
+
+// Returns the chain as the rows of one table, or of several that are side by side, if every box has
+// another beside it. Text at both ends may be names, as in "Hot [ ] [ ] Cold", so then it also
+// takes headings to tell.
+fn table_rows(layout: Layout, chain: [Id], tables: Scales, is_used: [Bool]) -> List<List<Id>>? {
+  var rows = List<List<Id>>()
+  for box in chain {
+    if edit rows.last() is some(row) and row.last() == layout.before(box) {
+      row.push(box)
+    } else {
+      rows.push([box])
+    }
+  }
+
+  if rows.any(row => row.size == 1) { return none }
+
+  has_text_at_both_ends = layout.text_after(rows[0][rows[0].size - 1]) is not none
+    and free_phrase_before(layout, chain[0], is_used) is some(phrase)
+    and not is_item_number(layout.texts([phrase], ""))
+  if has_text_at_both_ends and rows.any(row => tables.headings(layout, row) is none) { return none }
+
+  rows
+}
+
+// The boxes are named by their columns, and prompted by the text on either side of them.
+fn named_by_columns(
+  layout: Layout,
+  boxes: [Id],
+  edit tables: Scales,
+  edit is_used: [Bool],
+) -> List<Option> {
+  var named = boxes.map(box => Option { box, span: layout.span(box), last: box })
+  if tables.headings(layout, boxes) is some(headings) {
+    for at, name in headings.names { named[at].name = name }
+    for id in headings.ids { is_used[id] = true }
+  }
+
+  tables.add(layout, boxes, named.map(option => option.name))
+
+  var prompt = ""
+  if free_phrase_before(layout, boxes[0], is_used) is some(phrase) {
+    is_used[phrase] = true
+    prompt = wording.of_phrases(layout, [phrase], edit is_used)
+  }
+
+  if layout.text_after(boxes[boxes.size - 1]) is some(phrase) {
+    next = layout.after(phrase)
+    is_before_space = next is some(id) and not layout.is_text(id)
+    if prompt.is_empty() or is_item_number(prompt) or not is_before_space {
+      // A blank shares the label, as in "[ ] [ ] Other: ____".
+      if not (next is some(id) and layout.is_blank(id)) { is_used[phrase] = true }
+      prompt = wording.joined(prompt, with_later_rows(layout, phrase, edit is_used))
+    }
+  }
+
+  named[0].prompt = prompt
+  named
+}
+
+// Includes the rows that a sentence is wrapped onto, which may be indented past its number.
+fn with_later_rows(layout: Layout, phrase: Id, edit is_used: [Bool]) -> Text {
+  var rows: List<Id> = [phrase]
+  while text_under(layout, rows[rows.size - 1]) is some(next)
+      and is_mid_sentence(layout.texts([next], "")) {
+    is_used[next] = true
+    rows.push(next)
+  }
+
+  wording.without_colon(layout.texts(rows, " "))
 }
 
 // The prompt is what's before the chain, or else a question after it: "[ ] Yes [ ] No  Married?".

@@ -1,56 +1,128 @@
-// Names the checkboxes that have no text beside them, from the headings of their columns.
+// Names the checkboxes that stand side by side, from the headings of their columns.
 import unicode
 import ./layout { Direction, Id, Layout }
-import ./phrases { is_mid_sentence, is_prompt }
+import ./phrases { Phrase, is_in_capitals, is_mid_sentence, is_prompt, is_sentence }
 import ./sheet { Span }
 
-// Returns a name for every box of a row, or none if the nearest text isn't a row of headings.
-pub fn names(
-  layout: Layout,
-  boxes: [Id],
-  direction: Direction,
-  edit is_used: [Bool],
-) -> List<Text>? {
+// How far a heading may stick out past its checkbox, or past the rest of itself.
+const max_overhang = 5
+
+// A name for each box of a row, and the phrases that the names were read from.
+pub data Headings { names: List<Text>, ids: List<Id> = [] }
+
+data Scale { columns: List<Size>, names: List<Text> }
+
+// The latest row of boxes that begins in each column. A later row may be in the same table.
+pub type Scales { latest: Map<Size, Scale> }
+
+pub fn Scales.new() -> Scales { Scales { latest: Map() } }
+
+pub fn Scales.add(edit self, layout: Layout, boxes: [Id], names: [Text]) {
+  columns = columns_of(layout, boxes)
+  @latest[columns[0]] = Scale { columns, names }
+}
+
+// Returns the headings over a row of boxes, or else those of its table, or else those under it.
+pub fn Scales.headings(self, layout: Layout, boxes: [Id]) -> Headings? {
+  columns = columns_of(layout, boxes)
+  scale = @latest.get(columns[0])
+  inherited = if scale is some(same) and same.columns == columns { same.names[..] } else { none }
+  read_row(layout, boxes, :up, inherited)
+    else inherited.map(names => Headings { names })
+    else read_row(layout, boxes, :down, inherited)
+}
+
+fn columns_of(layout: Layout, boxes: [Id]) -> List<Size> {
+  boxes.map(box => layout.span(box).start)
+}
+
+// Returns none if the nearest text isn't a row of headings.
+fn read_row(layout: Layout, boxes: [Id], direction: Direction, inherited: [Text]?) -> Headings? {
   extent = Span { ..layout.span(boxes[0]), end: layout.span(boxes[boxes.size - 1]).end }
-  row = try headings(layout, extent, direction)
-  var found = share_out(layout, row, boxes)
-  if found.any(name => name.is_empty()) { return none }
+  ids = try texts_across(layout, extent, direction)
+  shares = share_out(layout, ids, boxes)
+  if shares.any(share => share.text.is_empty()) { return none }
+  if ids.size != boxes.size and is_prose(layout, boxes, shares, inherited) { return none }
 
-  for id in row { is_used[id] = true }
-
-  // A heading may take two rows, as "Strongly" over "agree" does.
-  upper = Span { ..extent, row: layout.span(row[0]).row }
-  if direction == :up
-      and found.any(name => is_mid_sentence(name))
-      and headings(layout, upper, :up) is some(more)
-      and layout.span(more[0]).row + 1 == upper.row
-      and layout.row(upper.row - 1)[0].span.start + max_overhang >= extent.start {
-    for at, start in share_out(layout, more, boxes) {
-      found[at] = "{start} {found[at]}".trim_start()
-    }
-
-    for id in more { is_used[id] = true }
-  }
-
+  var found = Headings { names: shares.map(share => share.text), ids }
+  if direction == :up { found.add_upper_row(layout, boxes, extent) }
   found
 }
 
-// How far to the left of its checkbox a heading may begin.
-const max_overhang = 5
+fn may_be_at_margin(layout: Layout, boxes: [Id]) -> Bool {
+  layout.text_after(boxes[boxes.size - 1]) is not none
+}
 
-fn headings(layout: Layout, extent: Span, direction: Direction) -> List<Id>? {
+// Boxes at the margin may be under a subheading or an instruction, whose words would share out as
+// well as headings that have run together.
+fn is_prose(layout: Layout, boxes: [Id], shares: [Phrase], inherited: [Text]?) -> Bool {
+  if not may_be_at_margin(layout, boxes) { return false }
+
+  names = shares.map(share => share.text)
+  if inherited is some(earlier) {
+    names != earlier and not (are_lined_up(layout, boxes, shares) and are_alike(names, earlier))
+  } else {
+    layout.text_before(boxes[0]) is not none and not are_lined_up(layout, boxes, shares)
+  }
+}
+
+// Says whether each heading begins with its box, or is centered on it.
+fn are_lined_up(layout: Layout, boxes: [Id], shares: [Phrase]) -> Bool {
+  for at, share in shares {
+    box = layout.span(boxes[at])
+    if share.span.start != box.start and (share.span.middle() - box.middle()).abs() > 1 {
+      return false
+    }
+  }
+
+  true
+}
+
+fn are_alike(names: [Text], others: [Text]) -> Bool {
+  is_in_capitals(names.join(" ")) == is_in_capitals(others.join(" "))
+    and names.any(name => is_mid_sentence(name)) == others.any(name => is_mid_sentence(name))
+}
+
+// A heading may take two rows, as "Strongly" over "agree" does.
+fn Headings.add_upper_row(edit self, layout: Layout, boxes: [Id], extent: Span) {
+  lower = layout.span(@ids[@ids.size - 1])
+  if not @names.any(name => is_mid_sentence(name)) { return }
+
+  more = texts_across(layout, Span { ..extent, row: lower.row }, :up) else return
+  upper = layout.span(more[more.size - 1])
+  if upper.row + 1 != lower.row { return }
+
+  // A title or an instruction begins at the margin. If the boxes do too, it's known by being a
+  // sentence, by running on past the headings, or by leaving one of them without its beginning.
+  starts = share_out(layout, more, boxes)
+  if may_be_at_margin(layout, boxes) {
+    if is_sentence(layout.texts([more[0]], "")) or upper.end > lower.end + max_overhang { return }
+    for at, name in @names {
+      if is_mid_sentence(name) and starts[at].text.is_empty() { return }
+    }
+  } else if layout.row(upper.row)[0].span.start + max_overhang < extent.start {
+    return
+  }
+
+  for at, start in starts { @names[at] = "{start.text} {@names[at]}".trim_start() }
+  @ids.extend(more)
+}
+
+fn texts_across(layout: Layout, extent: Span, direction: Direction) -> List<Id>? {
   neighbors = try layout.neighbors(extent, direction)
   are_headings = neighbors.ids.all(id => layout.text(id) is some(text) and not is_prompt(text))
   if are_headings { neighbors.ids } else { none }
 }
 
 // Gives each box its own phrase, or if they've run together, the words that are nearest to it.
-fn share_out(layout: Layout, phrases: [Id], boxes: [Id]) -> List<Text> {
-  if phrases.size == boxes.size { return phrases.map(id => layout.texts([id], "")) }
+fn share_out(layout: Layout, phrases: [Id], boxes: [Id]) -> List<Phrase> {
+  if phrases.size == boxes.size {
+    return phrases.map(id => Phrase { span: layout.span(id), text: layout.texts([id], "") })
+  }
 
-  var words = List.filled(boxes.size, List<Text>()), box = 0
+  var shares = boxes.map(id => Phrase { span: layout.span(id), text: "" }), box = 0
   for id in phrases {
-    var column: Int = layout.span(id).start
+    var column = layout.span(id).start
     for word in layout.texts([id], "").split(' ') {
       width = unicode.display_width(word)
       while box + 1 < boxes.size
@@ -58,12 +130,15 @@ fn share_out(layout: Layout, phrases: [Id], boxes: [Id]) -> List<Text> {
         box += 1
       }
 
-      words[box].push(word)
+      edit share = shares[box]
+      start = if share.text.is_empty() { column } else { share.span.start }
+      share.span = Span { row: layout.span(id).row, start, end: column + width }
+      share.text.add(if share.text.is_empty() { Text(word) } else { " {word}" })
       column += width + 1
     }
   }
 
-  words.map(own => own.join(" "))
+  shares
 }
 
 fn is_nearer(layout: Layout, box: Id, other: Id, column: Int) -> Bool {
