@@ -87,3 +87,14 @@ test "a title or a subheading over columns on the left isn't their headings" {
   expect asked(["Strongly", "agree     Agree", "[ ]       [ ]    Food"])
     == "Food [Strongly agree/Agree]"
 }
+
+test "checkboxes after a blank take its label" {
+  expect asked(["Start time: ______  [ ] AM  [ ] PM", "End time:   ______  [ ] AM  [ ] PM"])
+    == "Start time; Start time [AM/PM]; End time; End time [AM/PM]"
+  expect asked([
+    "Phone: ______________  [ ] Home  [ ] Work",
+    "                       [ ] Cell  [ ] Fax",
+    "",
+    "Type:  [ ] Annual  [ ] Other: ______  [ ] Sick  [ ] Unpaid",
+  ]) == "Phone; Phone [Home/Work/Cell/Fax]; Type [Annual/Other/Sick/Unpaid]; Type, Other"
+}

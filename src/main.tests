@@ -165,6 +165,17 @@ test "a box on the left of its question is ticked in the column that was picked"
   })
 }
 
+test "each blank's checkboxes are answered by themselves" with scenarios {
+  with_form(() => {
+    write_file("form", "Start time: ______  [ ] AM  [ ] PM\nEnd time:   ______  [ ] AM  [ ] PM\n")
+    expect run_command("ask form").stdout.ends_with("Form code: 1cc76514f4\n")
+
+    answer(["9:00", "am", "5:30", "pm"])
+    expect run_command("fill form q").stdout
+      == "Start time: 9:00__  [X] AM  [ ] PM\nEnd time:   5:30__  [ ] AM  [X] PM\n"
+  })
+}
+
 const examples = embed "../examples/"
 
 fn example(name: Str) -> Text {
