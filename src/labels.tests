@@ -97,3 +97,74 @@ test "a table's box is asked and ticked by its own row's label and column's head
   expect (text, asked(text)) == (text, expected)
   expect filled(text, grid.picks.map(pick => names[pick % names.size])) == grid.drawn(true)
 }
+
+table Blank | drawn: Str | answer: Str | written: Str {
+  line      | "______"   | "930"       | "930___"
+  parts     | "__:__"    | "9:30"      | "9_:30"
+  boxes     | "|_|_|_|"  | "930"       | "|9|3|0|"
+}
+
+type Naming = after_boxes | before_boxes | in_lower_case | by_columns
+type Preamble = nothing | prompt | instruction | checkboxes
+
+// Rows that each have a labeled blank and then checkboxes, with a row for each pick.
+data Timesheet {
+  preamble: Preamble,
+  blank: Blank,
+  checkbox: Checkbox,
+  naming: Naming,
+  gap: Int where 1 <= it <= 5,
+  is_spaced: Bool,
+  picks: Picks,
+}
+
+fn Timesheet.names(self) -> List<Text> {
+  if @naming == :in_lower_case { ["am", "pm"] } else { ["AM", "PM"] }
+}
+
+fn Timesheet.drawn(self, is_filled: Bool) -> Text {
+  var text: Text = match @preamble {
+    :nothing => ""
+    :prompt => "Times:\n"
+    :instruction => "Write down when each of your shifts began.\n"
+    :checkboxes => "Shifts:           [ ] Day  [ ] Night\n"
+  }
+
+  if @naming == :by_columns {
+    text.add(" ".repeat(8 + @blank.drawn.size + @gap) + "AM    PM\n")
+  }
+
+  for at, pick in @picks {
+    text.add("Time {at}: {if is_filled { @blank.written } else { @blank.drawn }}")
+    text.add(" ".repeat(@gap))
+    for column, name in @names() {
+      box = if is_filled and column == pick % 2 { @checkbox.ticked } else { @checkbox.clear }
+      text.add(match @naming {
+        :after_boxes => "{box} {name}  "
+        :before_boxes | :in_lower_case => "{name} {box}  "
+        :by_columns => box.pad_end(6)
+      })
+    }
+
+    text.add(if @is_spaced { "\n\n" } else { "\n" })
+  }
+
+  text
+}
+
+test "a box after a blank is asked and ticked by its own row's label" (sheet: Timesheet) {
+  var expected = List<Text>(), answers = List<Text>()
+  if sheet.preamble == :checkboxes {
+    expected.push("Shifts [Day/Night]")
+    answers.push("")
+  }
+
+  for at, pick in sheet.picks {
+    expected.append(["Time {at}", shown("Time {at}", sheet.names())])
+    answers.append([sheet.blank.answer, sheet.names()[pick % 2]])
+  }
+
+  text = sheet.drawn(false)
+  expect (text, asked(text)) == (text, expected)
+  expect filled(text, answers) == sheet.drawn(true)
+}
