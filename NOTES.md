@@ -16,6 +16,10 @@ None.
 ## Other rules
 - Checkboxes that stand side by side are one question, whose choices are their columns' headings.
   The text before them and the text after them is its label.
+- Two or more checkboxes after a labeled blank are a group of their own. They take the blank's label,
+  without its caption, unless they have one beside them or directly above them. An aside in
+  parentheses isn't a label. A row of checkboxes alone continues the group above it.
+- A choice's own blank doesn't split its group. A lone checkbox after a blank takes no label from it.
 - Room is counted in screen columns: a wide character such as 名 takes two, and an accent takes none.
   A form's tab stops are 8 columns apart.
 - A word is never split between lines, except between wide characters. An answer's own line breaks

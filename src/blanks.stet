@@ -8,7 +8,7 @@ import ./questions { Question }
 import ./sheet { Span }
 import ./spaces { Space }
 import ./stacks
-import ./wording { joined, with_hint }
+import ./wording { Label, joined, with_hint }
 
 // The parts of a blank's question. Any of the texts may be empty.
 data Draft {
@@ -25,43 +25,62 @@ data Draft {
   run: Id,  // the first of the blanks that are side by side with this one
 }
 
+// A form's blanks. The lines of one answer share a draft.
+pub type Blanks { drafts: List<Draft>, draft_of: Map<Id, Size> }
+
 // `labels` has the labels that were chosen for each item, and `details` those of the blanks that
 // belong to a checkbox.
-pub fn ask(
+pub fn Blanks.new(
   layout: Layout,
   labels: [List<Candidate>],
-  details: Map<Id, Text>,
+  details: Map<Id, Label>,
   edit is_used: [Bool],
-) -> List<Question> {
-  var drafts = List<Draft>(), draft_of = Map<Id, Size>()
+) -> Blanks {
+  var blanks = Blanks { drafts: [], draft_of: Map() }
   for id in 0..layout.items.size {
     if not layout.is_blank(id) { continue }
 
     var draft = own_draft(layout, id, labels[id], edit is_used)
-    if details.get(id) is some(option) { draft.row_label = option }
-    if stacks.previous_line(layout, id) is some(upper)
-        and is_next_line(drafts[draft_of[upper]], draft, labels[id]) {
-      drafts[draft_of[upper]].add_line(draft)
-      draft_of[id] = draft_of[upper]
-      continue
-    }
-
-    if layout.before(id) is some(left) and layout.is_blank(left) {
-      draft.run = drafts[draft_of[left]].run
-      draft.row_label = drafts[draft_of[left]].row_label
-    }
-
-    if stacks.blank_above(layout, id) is some(upper) {
-      draft.join_column(edit drafts[draft_of[upper]], stacks.is_aligned(layout, upper, id))
-    }
-
-    draft_of[id] = drafts.size
-    drafts.push(draft)
+    if details.get(id) is some(option) { draft.row_label = blanks.text_of(option) }
+    blanks.add(layout, id, draft, labels[id])
   }
 
-  var asked = List<Question>()
-  for run in drafts.chunks_by(draft => draft.run) { asked.append(finish_run(run)) }
-  asked
+  blanks
+}
+
+fn Blanks.add(edit self, layout: Layout, id: Id, take draft: Draft, labels: [Candidate]) {
+  if stacks.previous_line(layout, id) is some(upper)
+      and is_next_line(@drafts[@draft_of[upper]], draft, labels) {
+    @drafts[@draft_of[upper]].add_line(draft)
+    @draft_of[id] = @draft_of[upper]
+    return
+  }
+
+  if layout.before(id) is some(left) and layout.is_blank(left) {
+    draft.run = @drafts[@draft_of[left]].run
+    draft.row_label = @drafts[@draft_of[left]].row_label
+  }
+
+  if stacks.blank_above(layout, id) is some(upper) {
+    draft.join_column(edit @drafts[@draft_of[upper]], stacks.is_aligned(layout, upper, id))
+  }
+
+  @draft_of[id] = @drafts.size
+  @drafts.push(draft)
+}
+
+pub fn Blanks.questions(self) -> List<Question> {
+  @drafts.chunks_by(draft => draft.run).flat_map(run => finish_run(run))
+}
+
+// A run of blanks lends the label that they share. A blank's captions and unit stay with it.
+pub fn Blanks.text_of(self, label: Label) -> Text {
+  blank = label.after_blank else return label.text
+  draft = @drafts[@draft_of[blank]]
+  if draft.is_unlabeled() { return label.text }
+
+  is_shared = draft.run != blank and not draft.row_label.is_empty()
+  joined(if is_shared { draft.row_label } else { draft.name() }, label.text)
 }
 
 fn own_draft(layout: Layout, id: Id, labels: [Candidate], edit is_used: [Bool]) -> Draft {
@@ -78,7 +97,9 @@ fn own_draft(layout: Layout, id: Id, labels: [Candidate], edit is_used: [Bool]) 
     draft.row_label = wording.of_phrases(layout, [phrase], edit is_used)
   }
 
-  if candidates.sentence_after(layout, id) is some(phrase) {
+  // The word after the blank is already a checkbox's name in "____ am [ ] pm [ ]".
+  if candidates.sentence_after(layout, id) is some(phrase)
+      and not (is_used[phrase] and layout.after(phrase) is some(box) and layout.is_checkbox(box)) {
     is_used[phrase] = true
     draft.rest_of_sentence = layout.texts([phrase], "")
   }
@@ -141,7 +162,7 @@ fn Draft.join_column(edit self, edit upper: Draft, is_aligned: Bool) {
   upper.has_row_below = true
 }
 
-fn Draft.wording(self) -> Text {
+fn Draft.name(self) -> Text {
   var text = if @is_unlabeled() {
     wording.no_label(@at)
   } else {
@@ -157,6 +178,11 @@ fn Draft.wording(self) -> Text {
     text = "{text} (blank){gap}{@rest_of_sentence}".trim_start()
   }
 
+  text
+}
+
+fn Draft.wording(self) -> Text {
+  var text = @name()
   for hint in @hints { text = with_hint(text, hint) }
   if @unit is some(sign) and not text.chars.has(sign) { with_hint(text, "{sign}") } else { text }
 }

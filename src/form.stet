@@ -1,5 +1,5 @@
 // Reads a form: finds its spaces, and pairs each with its label and its section.
-import ./blanks
+import ./blanks { Blanks }
 import ./candidates
 import ./groups { Group }
 import ./layout { Id, Layout }
@@ -10,7 +10,7 @@ import ./questions { Question }
 import ./sections
 import ./sheet { Sheet }
 import ./stacks
-import ./wording
+import ./wording { Label }
 
 pub type Form { pub readonly sheet: Sheet, pub readonly entries: List<Entry> }
 
@@ -24,11 +24,15 @@ pub fn Form.new(text: Str) -> Form {
   labels = choose_labels(layout, checkbox_groups, edit is_used)
   found = sections.find(layout, labels, edit is_used)
 
-  var details = Map<Id, Text>()
-  asked = checkbox_groups.map(group => {
+  var details = Map<Id, Label>()
+  prompts = checkbox_groups.map(group => {
     label_above = wording.of_labels(layout, labels[group.options[0].box], edit is_used)
-    group.ask(layout, label_above, edit details)
-  }) + blanks.ask(layout, labels, details, edit is_used)
+    group.prompt(layout, label_above, edit details)
+  })
+
+  labeled = Blanks(layout, labels, details, edit is_used)
+  var asked = labeled.questions()
+  for at, group in checkbox_groups { asked.push(group.ask(layout, labeled.text_of(prompts[at]))) }
 
   Form { sheet, entries: outline.arrange(layout, is_used, found, asked) }
 }

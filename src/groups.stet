@@ -1,26 +1,35 @@
 // Gathers checkboxes into groups, and makes a question of each group.
 import ./candidates { near }
-import ./layout { Id, Layout }
+import ./layout { Direction, Id, Layout }
 import ./options { Option }
+import ./owners
 import ./pairing { Candidate }
-import ./phrases { is_prompt }
+import ./phrases { is_in_parentheses, is_prompt }
 import ./questions { Question }
 import ./sheet { Span }
 import ./spaces { Choice, Space }
-import ./wording { joined }
+import ./stacks
+import ./wording { Label, joined }
 
-// It's never empty, and only its first option may have a prompt.
-pub data Group { options: List<Option> }
+// It's never empty, and only its first option may have a prompt. `after_blank` is the blank whose
+// label it takes, if it has none of its own.
+pub data Group { options: List<Option>, after_blank: Id? }
 
 pub fn gather(layout: Layout, options: [Option]) -> List<Group> {
   var groups = List<Group>(), group_of = List<Size>()
 
   // The latest option whose checkbox begins in each column.
   var latest = Map<Size, Size>()
+  blanks = labeled_blanks_before(layout, options)
   for at, option in options {
     column = layout.span(option.box).start
     is_in_prompted_row = at > 0 and groups[group_of[at - 1]].is_prompted_on(option.span.row)
-    leader = if not option.prompt.is_empty() {
+    is_first_of_several = options.get(at + 1) is some(next)
+      and next.span.row == option.span.row
+      and next.prompt.is_empty()
+      and blanks[at + 1] is none
+    after_blank = if is_first_of_several { blanks[at] } else { none }
+    leader = if not option.prompt.is_empty() or after_blank is not none {
       none
     } else if not is_in_prompted_row
         and latest.get(column) is some(upper)
@@ -32,8 +41,15 @@ pub fn gather(layout: Layout, options: [Option]) -> List<Group> {
       none
     }
 
-    group = if leader is some(other) { group_of[other] } else { groups.size }
-    if group == groups.size { groups.push(Group { options: [] }) }
+    // A lone checkbox after a blank isn't one of another blank's.
+    group = if leader is some(other)
+        and (blanks[at] is none or groups[group_of[other]].after_blank is none) {
+      group_of[other]
+    } else {
+      groups.size
+    }
+
+    if group == groups.size { groups.push(Group { options: [], after_blank }) }
     groups[group].options.push(option)
     group_of.push(group)
     latest[column] = at
@@ -43,7 +59,79 @@ pub fn gather(layout: Layout, options: [Option]) -> List<Group> {
 }
 
 fn Group.is_prompted_on(self, row: Size) -> Bool {
-  @options[0].span.row == row and not @options[0].prompt.is_empty()
+  @options[0].span.row == row and (not @options[0].prompt.is_empty() or @after_blank is not none)
+}
+
+// Returns, for each option, the labeled blank that comes just before it, unless that's a choice's.
+fn labeled_blanks_before(layout: Layout, options: [Option]) -> List<Id?> {
+  var blanks = List<Id?>(), latest_row: Size? = none
+  for at, option in options {
+    blanks.push(none)
+    blank = blank_before(layout, option) else continue
+    head = first_blank_of_field(layout, blank)
+    is_labeled = if options.get(at - 1) is some(previous) and layout.before(head) == previous.last {
+      // It's that choice's own, unless it's set apart and is plainly a field of its own.
+      previous.detail(layout) is none
+        and (latest_row == option.span.row or has_text_over_or_under(layout, head))
+    } else {
+      not candidates.for_blank(layout, head).is_empty()
+        or stacks.blank_above(layout, head) is not none
+        or candidates.sentence_after(layout, head) is not none
+    }
+
+    if is_labeled {
+      blanks[at] = blank
+      latest_row = option.span.row
+    }
+  }
+
+  blanks
+}
+
+// A unit or an aside may come between them.
+fn blank_before(layout: Layout, option: Option) -> Id? {
+  if not option.prompt.is_empty() and not is_in_parentheses(option.prompt) { return none }
+
+  left = try layout.before(option.first(layout))
+  if layout.is_blank(left) { return left }
+
+  blank = try layout.before(left)
+  is_between = candidates.sentence_after(layout, blank) == left or not option.prompt.is_empty()
+  if layout.is_blank(blank) and is_between { blank } else { none }
+}
+
+// Goes back over blanks that are side by side, or in one sentence.
+fn first_blank_of_field(layout: Layout, blank: Id) -> Id {
+  var first = blank
+  while layout.before(first) is some(left) {
+    if layout.is_blank(left) {
+      first = left
+    } else if layout.before(left) is some(earlier)
+        and layout.is_blank(earlier)
+        and candidates.sentence_after(layout, earlier) == left {
+      first = earlier
+    } else {
+      break
+    }
+  }
+
+  first
+}
+
+fn has_text_over_or_under(layout: Layout, blank: Id) -> Bool {
+  span = layout.span(blank)
+  Direction.all.any(direction => {
+    candidates.over_or_under(layout, span, direction) is some(text)
+      and is_own(layout, text, span.row, span.start - near)
+  })
+}
+
+// Says whether text is in the very next row, begins at a column or later, and is no other space's.
+fn is_own(layout: Layout, text: Candidate, row: Size, column: Int) -> Bool {
+  span = layout.span(text.ids[0])
+  (span.row - row).abs() == 1
+    and span.start >= column
+    and (span.row > row or not owners.is_taken(layout, text.ids[0]))
 }
 
 // What's indented under an option may come between it and the next, and so may one empty row.
@@ -90,14 +178,30 @@ pub fn Group.candidates(self, layout: Layout) -> List<Candidate> {
   above =
     candidates.over_or_under(layout, Span { ..first.span, end: last.span.end }, :up) else return []
 
+  if @after_blank is some(blank)
+      and not is_own(layout, above, first.span.row, layout.span(blank).end - near) {
+    return []
+  }
+
   // A checkbox by itself is explained by its name.
   if @options.size == 1 and not is_prompt(layout.texts(above.ids, " ")) { [] } else { [above] }
 }
 
 // Also adds to `details` the label of each blank that belongs to an option.
-pub fn Group.ask(self, layout: Layout, label_above: Str, edit details: Map<Id, Text>) -> Question {
+pub fn Group.prompt(self, layout: Layout, label_above: Str, edit details: Map<Id, Label>) -> Label {
+  after_blank = if label_above.is_empty() { @after_blank } else { none }
+  text = joined(label_above, @options[0].prompt)
+  for option in @options {
+    if option.detail(layout) is some(blank) {
+      details[blank] = Label { after_blank, text: joined(text, option.name) }
+    }
+  }
+
+  Label { after_blank, text }
+}
+
+pub fn Group.ask(self, layout: Layout, prompt: Str) -> Question {
   first = @options[0]
-  prompt = joined(label_above, first.prompt)
   var slots = List<Span>(), choices = List<Choice>()
   for option in @options {
     some(Space { slots: [slot], kind: :choices([choice]) }) = layout.space(option.box) else {
@@ -106,10 +210,9 @@ pub fn Group.ask(self, layout: Layout, label_above: Str, edit details: Map<Id, T
 
     slots.push(slot)
     choices.push(Choice { ..choice, name: option.name })
-    if option.detail(layout) is some(blank) { details[blank] = joined(prompt, option.name) }
   }
 
-  label = if choices.size == 1 { joined(prompt, first.name) } else { prompt }
+  label = if choices.size == 1 { joined(prompt, first.name) } else { Text(prompt) }
   Question {
     at: first.span,
     label: if label.is_empty() { wording.no_label(first.span) } else { label },

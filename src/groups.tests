@@ -98,3 +98,42 @@ test "checkboxes after a blank take its label" {
     "Type:  [ ] Annual  [ ] Other: ______  [ ] Sick  [ ] Unpaid",
   ]) == "Phone; Phone [Home/Work/Cell/Fax]; Type [Annual/Other/Sick/Unpaid]; Type, Other"
 }
+
+test "checkboxes after a blank keep a label that's beside them or directly above them" {
+  expect asked(["Time: ____  Part: [ ] AM  [ ] PM"]) == "Time; Part [AM/PM]"
+  expect asked(["             Part", "Start: ____  [ ] AM  [ ] PM", "End:   ____  [ ] AM  [ ] PM"])
+    == "Start; Part [AM/PM]; End; End [AM/PM]"
+  expect asked(["            Part", "", "Time: ____  [ ] AM  [ ] PM"]) == "Time; Time [AM/PM]"
+  expect asked(["Name: _____  (optional)", "Time: ____  [ ] AM  [ ] PM"])
+    == "Name (optional); Time; Time [AM/PM]"
+}
+
+test "checkboxes take their blank's label from wherever it is, but not its caption" {
+  expect asked(["Start                  End", "_____ [ ] AM [ ] PM    _____ [ ] AM [ ] PM"])
+    == "Start; Start [AM/PM]; End; End [AM/PM]"
+  expect asked(["______  [ ] Home  [ ] Work", "Phone"]) == "Phone; Phone [Home/Work]"
+  expect asked(["Time: _____  [ ] AM  [ ] PM", "      HH MM"]) == "Time (HH MM); Time [AM/PM]"
+  expect asked(["Name: _____  _____  [ ] Mr  [ ] Ms", "      First  Last"])
+    == "Name, First; Name, Last; Name [Mr/Ms]"
+  expect asked(["Away for ___ days  [ ] Paid  [ ] Unpaid"])
+    == "Away for (blank) days; Away for (blank) days [Paid/Unpaid]"
+  expect asked(["Time: ____  (tick one)  [ ] AM  [ ] PM"]) == "Time; Time (tick one) [AM/PM]"
+  expect asked(["Phone: ____  [ ] Other: ____  [ ] Home"])
+    == "Phone; Phone [Other/Home]; Phone, Other"
+}
+
+test "a choice's own blanks don't split its group" {
+  blanks = each("Other:      ____", "Other: ____  ____", "Other ____ to ____ days")
+  expect asked(["Type: [ ] {blanks}  [ ] Sick  [ ] Unpaid"])
+    .starts_with("Type [Other/Sick/Unpaid];")
+}
+
+test "a lone checkbox after a blank doesn't join another blank's checkboxes" {
+  expect asked(["Time: ____  [ ] AM  [ ] PM", "Date: ____  [ ] Unknown"])
+    == "Time; Time [AM/PM]; Date; Unknown [Unknown]"
+}
+
+test "a column's heading isn't the rest of the name over it" {
+  expect asked(["Shift: [ ] Day  [ ] Night", "           Yes  No", "Ill?       [ ]  [ ]"])
+    == "Shift [Day/Night]; Ill? [Yes/No]"
+}

@@ -19,6 +19,7 @@ pub type Layout {
   pub readonly picture: Picture,
   pub readonly items: List<Item>,
   row_starts: List<Id>,
+  space_counts: List<Size>,  // for each row
 }
 
 pub table Direction | step: Int {
@@ -31,7 +32,7 @@ pub data Neighbors { ids: List<Id>, rows_between: Size }
 
 pub fn Layout.new(sheet: Sheet) -> Layout {
   picture = Picture(sheet)
-  var items = List<Item>(), row_starts: List<Id> = [0]
+  var items = List<Item>(), row_starts: List<Id> = [0], space_counts = List<Size>()
   for row, found in marks.find(picture) {
     printed = phrases.find(sheet, picture, row, found)
     row_items = printed.map(phrase => Item { span: phrase.span, content: :text(phrase.text) })
@@ -39,9 +40,10 @@ pub fn Layout.new(sheet: Sheet) -> Layout {
 
     items.extend(row_items.sorted_by(item => item.span.start))
     row_starts.push(items.size)
+    space_counts.push(found.size)
   }
 
-  Layout { picture, items, row_starts }
+  Layout { picture, items, row_starts, space_counts }
 }
 
 pub fn Layout.span(self, id: Id) -> Span { @items[id].span }
@@ -86,6 +88,11 @@ pub fn Layout.row(self, row: Int) -> [Item] {
 
   @items[@row_starts[row]..@row_starts[row + 1]]
 }
+
+pub fn Layout.has_space(self, row: Size) -> Bool { @space_counts[row] > 0 }
+
+// Says whether a row has both text and a space.
+pub fn Layout.is_labeled_row(self, row: Size) -> Bool { 0 < @space_counts[row] < @row(row).size }
 
 pub fn Layout.row_ids(self, row: Size) -> List<Id> {
   List.filled_by(@row(row).size, at => @row_starts[row] + at)

@@ -14,6 +14,11 @@ pub data Option {
   last: Id,    // the box or its name, whichever comes later
 }
 
+// Returns the box or its name, whichever comes first.
+pub fn Option.first(self, layout: Layout) -> Id {
+  if @span.start < layout.span(@box).start { @box - 1 } else { @box }
+}
+
 // Returns the blank that belongs to this option, as in "[ ] Other: ____".
 pub fn Option.detail(self, layout: Layout) -> Id? {
   next = try layout.after(@last)
@@ -70,18 +75,24 @@ fn chains(layout: Layout) -> List<List<Id>> {
 // Tells "Yes [ ] No [ ]" from "[ ] Yes [ ] No". That takes care when there's text at both ends.
 fn are_names_on_left(layout: Layout, chain: [Id], is_used: [Bool]) -> Bool {
   (first, last) = (chain[0], chain[chain.size - 1])
-  left = free_phrase_before(layout, first, is_used) else return false
   if chain.size > 1 and chain[1] == first + 1 { return false }
 
+  left = free_phrase_before(layout, first, is_used) else {
+    // What looks like a blank's unit is a name in "____ am [ ] pm [ ]", or the last box has none.
+    return chain.size > 1
+      and layout.text_before(first) is some(word)
+      and not is_used[word]
+      and (layout.text_after(last).map(next => is_not_a_name(layout, last, next)) else true)
+  }
+
   right = layout.text_after(last) else return true
-  (left_text, right_text) = (layout.texts([left], ""), layout.texts([right], ""))
+  left_text = layout.texts([left], "")
   if left_text.lower_ascii().words().last() == "yes" { return true }
   if chain.size > 1 and is_prompt(left_text) and not is_prompt(layout.texts([first + 1], "")) {
     return false
   }
 
-  right_gap = layout.gap(last, right)
-  if is_in_parentheses(right_text) or (is_prompt(right_text) and right_gap >= near) { return true }
+  if is_not_a_name(layout, last, right) { return true }
 
   // Otherwise, names are nearer to their own boxes than to the others.
   if chain.size > 1 {
@@ -91,7 +102,13 @@ fn are_names_on_left(layout: Layout, chain: [Id], is_used: [Bool]) -> Bool {
 
   not is_prompt(left_text)
     and not is_item_number(left_text)
-    and right_gap > max(layout.gap(left, first), near)
+    and layout.gap(last, right) > max(layout.gap(left, first), near)
+}
+
+// Says whether the phrase after a box is an aside, or the prompt of what comes next.
+fn is_not_a_name(layout: Layout, box: Id, phrase: Id) -> Bool {
+  text = layout.texts([phrase], "")
+  is_in_parentheses(text) or (is_prompt(text) and layout.gap(box, phrase) >= near)
 }
 
 fn free_phrase_before(layout: Layout, id: Id, is_used: [Bool]) -> Id? {
@@ -135,7 +152,19 @@ fn wrapped_onto(layout: Layout, phrase: Id) -> Id? {
   text = layout.texts([next], "")
   is_rest = layout.span(next).start == layout.span(phrase).start
     and (is_mid_sentence(text) or not is_prompt(text))
+    and not heads_a_column(layout, next)
   if is_rest { next } else { none }
+}
+
+// Says whether a phrase is directly over a checkbox that has another beside it.
+fn heads_a_column(layout: Layout, phrase: Id) -> Bool {
+  below = layout.neighbors(layout.span(phrase), :down) else return false
+  below.rows_between == 0 and below.ids.any(box => {
+    layout.is_checkbox(box)
+      and [layout.before(box), layout.after(box)].any(
+        side => side is some(other) and layout.is_checkbox(other)
+      )
+  })
 }
 
 // Returns the one phrase that's directly under this one, in a row that has only text.
@@ -219,9 +248,7 @@ fn with_later_rows(layout: Layout, phrase: Id, edit is_used: [Bool]) -> Text {
 
 // The prompt is what's before the chain, or else a question after it: "[ ] Yes [ ] No  Married?".
 fn add_prompt(layout: Layout, edit chain: [Option], edit is_used: [Bool]) {
-  first = chain[0].box
-  start = if chain[0].span.start < layout.span(first).start { first - 1 } else { first }
-  if free_phrase_before(layout, start, is_used) is some(phrase) {
+  if free_phrase_before(layout, chain[0].first(layout), is_used) is some(phrase) {
     is_used[phrase] = true
     text = wording.of_phrases(layout, [phrase], edit is_used)
     if is_item_number(text) and chain.size == 1 {

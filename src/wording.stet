@@ -4,6 +4,9 @@ import ./pairing { Candidate }
 import ./phrases { is_in_parentheses, is_item_number, is_mid_sentence }
 import ./sheet { Span }
 
+// A label that may be the rest of a blank's, which isn't known until the blanks have been read.
+pub data Label { after_blank: Id?, text: Text }
+
 // Gives every label that's tied, and says where each one is. It's empty if there are no labels.
 pub fn of_labels(layout: Layout, labels: [Candidate], edit is_used: [Bool]) -> Text {
   texts = labels.map(label => of_phrases(layout, label.ids, edit is_used))
