@@ -137,3 +137,12 @@ test "a column's heading isn't the rest of the name over it" {
   expect asked(["Shift: [ ] Day  [ ] Night", "           Yes  No", "Ill?       [ ]  [ ]"])
     == "Shift [Day/Night]; Ill? [Yes/No]"
 }
+
+test "the captions of the blanks above don't split a row of checkboxes" {
+  expect asked([
+    "________________   ________________",
+    "Surname            First name",
+    "",
+    "Status:  [ ] Staff [ ] Agency [ ] Visitor",
+  ]) == "Surname; First name; Status [Staff/Agency/Visitor]"
+}
