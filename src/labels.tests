@@ -168,3 +168,100 @@ test "a box after a blank is asked and ticked by its own row's label" (sheet: Ti
   expect (text, asked(text)) == (text, expected)
   expect filled(text, answers) == sheet.drawn(true)
 }
+
+// The ways to label blanks in their own row, and in other rows.
+type InRow = plain | captioned | with_aside | with_note | wrapped | apart | labeled_after
+type OtherRow = under | under_lines | under_wrapped | over | over_spaced
+type Wording = plain | capitals | aside | long_aside | prompt | sentence
+type Indent = Int where 0 <= it <= 12
+type Widths = List<Int> where 1 <= it.size <= 3 and it.all(width => 4 <= width <= 20)
+
+type Labeling = in_row(InRow) | other_row(OtherRow)
+data Field { labeling: Labeling, wording: Wording, indent: Indent, widths: Widths }
+
+fn Field.phrase(self, name: Str) -> Text {
+  match @wording {
+    :plain => name
+    :capitals => name.upper_ascii()
+    :aside => "({name})"
+    :long_aside => "({name} in full if known)"
+    :prompt => "{name}:"
+    :sentence => "{name} goes here."
+  }
+}
+
+// Every blank is wide enough for its caption. `name` is what its labels begin with.
+fn Field.drawn(self, name: Str) -> Text {
+  var blanks = "", captions = "", pairs = ""
+  for at, width in @widths {
+    caption = @phrase("{name}{at}")
+    blank = "_".repeat(max(width, caption.size))
+    blanks.add("{blank}  ")
+    captions.add(caption.pad_end(blank.size + 2))
+    pairs.add("{name}{at}:   {blank}   ")
+  }
+
+  label = "{name}: "
+  hint = if @wording is :prompt | :sentence { "" } else { captions[..] }
+  line = "_".repeat(@widths[0] + 8)
+  lines: List<Text> = match @labeling {
+    :in_row(:plain) => [label + blanks]
+    :in_row(:captioned) => [label + blanks, " ".repeat(label.size) + hint]
+    :in_row(:with_aside) => ["{label}{blanks}(optional)"]
+    :in_row(:with_note) => ["{label}{line}      In ink"]
+    :in_row(:wrapped) => ["{name} of the person who", "saw it: {blanks}"]
+    :in_row(:apart) => [pairs]
+    :in_row(:labeled_after) => [line + " ".repeat(2 * @widths.size) + name]
+    :other_row(:under) => [blanks, captions]
+    :other_row(:under_lines) => [line, line, name]
+    :other_row(:under_wrapped) => [line, name, "of the applicant"]
+    :other_row(:over) => [captions, blanks]
+    :other_row(:over_spaced) => [captions, "", blanks]
+  }
+
+  lines
+    .map(row => if row.is_blank() { "" } else { " ".repeat(@indent) + row })
+    .join("\n")
+    .trim_end()
+}
+
+// The questions that begin in some rows, each with its number of slots.
+fn asked_in(text: Str, first_row: Int, row_count: Int) -> List<(Text, Int)> {
+  (questions, words) = (Form(text).questions(), asked(text))
+  var found = List<(Text, Int)>()
+  for at, question in questions {
+    if first_row <= question.at.row < first_row + row_count {
+      found.push((words[at], question.space.slots.size))
+    }
+  }
+
+  found
+}
+
+fn expect_asked_as_if_alone(part: Str, above: Field?, below: Field?) {
+  before = above.map(field => field.drawn("Upper") + "\n\n") else ""
+  text = before + part + (below.map(field => "\n\n" + field.drawn("Lower")) else "")
+  row_count = part.lines().size
+  expect (text, asked_in(text, before.count("\n"), row_count))
+    == (text, asked_in(part, 0, row_count))
+}
+
+const checkbox_rows: List<Text> = [
+  "Status:  [ ] Staff [ ] Agency [ ] Visitor",
+  "Status   ( ) Staff    ( ) Agency\n         ( ) Visitor  ( ) Other",
+  "Status:  Staff ☐  Agency ☐  Visitor ☐",
+  "[ ] Yes  [ ] No   Are you staff?",
+  "Food     ( )    ( )\n         Bad    Good",
+  "Yes   No\n[ ]   [ ]   Are you staff?",
+]
+
+test "a labeled row of checkboxes is asked as if alone, whatever blanks are around it" (
+  indent: Indent,
+  above: Field?,
+  below: Field?,
+) {
+  margin = " ".repeat(indent)
+  for row in checkbox_rows {
+    expect_asked_as_if_alone(margin + row.replace("\n", "\n{margin}"), above, below)
+  }
+}
