@@ -19,6 +19,8 @@ None.
 - Two or more checkboxes after a labeled blank are a group of their own. They take the blank's label,
   without its caption, unless they have one beside them or directly above them. An aside in
   parentheses isn't a label. A row of checkboxes alone continues the group above it.
+- A row of checkboxes that has a label is only split by a heading that's directly above it, or by a
+  prompt, and never by another space's label.
 - A choice's own blank doesn't split its group. A lone checkbox after a blank takes no label from it.
 - Room is counted in screen columns: a wide character such as 名 takes two, and an accent takes none.
   A form's tab stops are 8 columns apart.

@@ -35,7 +35,7 @@ pub fn gather(layout: Layout, options: [Option]) -> List<Group> {
         and latest.get(column) is some(upper)
         and is_listed_under(layout, options[upper], option) {
       upper
-    } else if at > 0 and follows(layout, options[at - 1], option) {
+    } else if at > 0 and follows(layout, options[at - 1], option, is_in_prompted_row) {
       at - 1
     } else {
       none
@@ -152,8 +152,10 @@ fn is_listed_under(layout: Layout, upper: Option, lower: Option) -> Bool {
 }
 
 // A group goes on along its row, and may wrap onto the next.
-fn follows(layout: Layout, previous: Option, option: Option) -> Bool {
-  if previous.span.row == option.span.row { return not has_own_heading(layout, previous, option) }
+fn follows(layout: Layout, previous: Option, option: Option, is_in_prompted_row: Bool) -> Bool {
+  if previous.span.row == option.span.row {
+    return not has_own_heading(layout, previous, option, is_in_prompted_row)
+  }
 
   previous.span.row + 1 == option.span.row
     and previous.name.lower_ascii() != "no"
@@ -161,10 +163,22 @@ fn follows(layout: Layout, previous: Option, option: Option) -> Bool {
 }
 
 // Lists that are side by side each have their own heading.
-fn has_own_heading(layout: Layout, previous: Option, option: Option) -> Bool {
+fn has_own_heading(
+  layout: Layout,
+  previous: Option,
+  option: Option,
+  is_in_prompted_row: Bool,
+) -> Bool {
   above = candidates.over_or_under(layout, option.span, :up) else return false
-  heading = layout.span(above.ids[0])
-  option.last != option.box
+  phrase = above.ids[0]
+  heading = layout.span(phrase)
+
+  // A row that has a prompt is only split by text that's plainly meant for it.
+  is_meant = not is_in_prompted_row
+    or (not owners.is_taken(layout, phrase)
+      and (not layout.is_parted(heading, option.span.row) or is_prompt(layout.texts([phrase], ""))))
+  is_meant
+    and option.last != option.box
     and heading.start > previous.span.end
     and heading.start <= option.span.start + near
 }

@@ -146,3 +146,22 @@ test "the captions of the blanks above don't split a row of checkboxes" {
     "Status:  [ ] Staff [ ] Agency [ ] Visitor",
   ]) == "Surname; First name; Status [Staff/Agency/Visitor]"
 }
+
+test "a row with a prompt is only split by a heading that's meant for it" {
+  row = "Shift: [ ] Day   [ ] Full"
+  expect asked(["                 Hours", row]) == "Shift, Day [Day]; Full [Full]"
+  expect asked(["                 Hours:", "", row]) == "Shift, Day [Day]; Hours, Full [Full]"
+  expect asked(["                 TIMESHEET", "", row]) == "Shift [Day/Full]"
+  expect asked(["______________   _____", "Name             Age", row])
+    == "Name; Age; Shift [Day/Full]"
+}
+
+test "captions only name bare boxes if they're right over them, and nothing else does" {
+  blanks = "      __________  _____"
+  expect asked([blanks, "      Name        Age", "", "Food     [ ]   [   ]"])
+    == "Name; Age; Food [/]"
+  expect asked(["Food  [ ]         [ ]", "", "      Name        Age", blanks])
+    == "Food [/]; Name; Age"
+  expect asked(["Name: ______________", "      Yes   No", "", "Ill?  [ ]   [ ]"])
+    == "Name; Ill? [Yes/No]"
+}

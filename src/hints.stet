@@ -25,18 +25,19 @@ pub fn take_lined_up(layout: Layout, id: Id, direction: Direction, edit is_used:
   neighbors = try layout.neighbors(span, direction)
   is_direct = neighbors.rows_between == 0
     or (neighbors.rows_between == 1 and layout.is_ruled(span.row + direction.step, span))
-  ids = neighbors.ids.filter(other => {
-    layout.text(other) is some(text)
-      and not is_used[other]
-      and not is_attached(layout, other)
-      and layout.span(other).start >= span.start - near
-      and (is_in_parentheses(text) or not (is_prompt(text) or is_sentence(text)))
-  })
-
+  ids = neighbors.ids.filter(other => not is_used[other] and may_be_caption(layout, other, id))
   if not is_direct or ids.is_empty() { return none }
 
   for other in ids { is_used[other] = true }
   layout.texts(ids, ", ")
+}
+
+// Says whether a phrase over or under a blank is placed and worded as its caption would be.
+pub fn may_be_caption(layout: Layout, phrase: Id, blank: Id) -> Bool {
+  layout.text(phrase) is some(text)
+    and not is_attached(layout, phrase)
+    and layout.span(phrase).start >= layout.span(blank).start - near
+    and (is_in_parentheses(text) or not (is_prompt(text) or is_sentence(text)))
 }
 
 // Returns the currency sign before a blank, or the percent sign after it.

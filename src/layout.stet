@@ -78,6 +78,15 @@ pub fn Layout.is_ruled(self, row: Int, columns: Span) -> Bool {
   is_rule(@picture.at(row, columns.middle()))
 }
 
+// Says whether there's an empty line, and not just a rule, between a span and another row.
+pub fn Layout.is_parted(self, span: Span, other_row: Size) -> Bool {
+  for row in min(span.row, other_row) + 1..max(span.row, other_row) {
+    if @row(row).is_empty() and not @is_ruled(row, span) { return true }
+  }
+
+  false
+}
+
 // Joins the text of these items, which all have to be text.
 pub fn Layout.texts(self, ids: [Id], separator: Str) -> Text {
   ids.map(id => @text(id) else panic("a space has no text")).join(separator)

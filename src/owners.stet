@@ -1,4 +1,5 @@
 // Which text goes with the spaces around it, and so isn't there to label those in other rows.
+import ./hints { may_be_caption }
 import ./layout { Id, Layout }
 import ./phrases { is_prompt }
 import ./stacks
@@ -13,10 +14,48 @@ pub fn is_taken(layout: Layout, phrase: Id) -> Bool {
   }
 }
 
-// Returns the blanks that a phrase is directly under.
+// Says whether a phrase goes with other spaces, across an empty line from a row that has a label.
+pub fn is_out_of_reach(layout: Layout, phrase: Id, row: Size) -> Bool {
+  layout.is_parted(layout.span(phrase), row)
+    and (is_taken(layout, phrase) or is_in_caption(layout, phrase) or leads_on(layout, phrase, row))
+}
+
+// A caption may take several rows.
+fn is_in_caption(layout: Layout, phrase: Id) -> Bool {
+  var top = phrase
+  while not is_prompt(layout.texts([top], ""))
+      and layout.neighbors(layout.span(top), :up) is some(above)
+      and above.rows_between == 0
+      and not layout.has_space(layout.span(top).row - 1) {
+    top = above.ids[0]
+  }
+
+  blanks_over(layout, top).any(blank => may_be_caption(layout, top, blank))
+    or (top != phrase and is_taken(layout, top))
+}
+
+// Says whether a phrase introduces spaces below it, other than those of this row. It does if no
+// empty line parts it from them, or if it's over a blank that has nothing in its row.
+fn leads_on(layout: Layout, phrase: Id, row: Size) -> Bool {
+  span = layout.span(phrase)
+  var next = span.row + 1
+  while not layout.row(next).is_empty() {
+    if layout.has_space(next) { return true }
+    next += 1
+  }
+
+  span.row > row and layout.neighbors(span, :down) is some(below) and below.ids.any(id => {
+    layout.is_blank(id) and not layout.is_labeled_row(layout.span(id).row)
+  })
+}
+
+// Returns the blanks that a phrase is directly under, or under the bottom edge of.
 fn blanks_over(layout: Layout, phrase: Id) -> List<Id> {
-  above = layout.neighbors(layout.span(phrase), :up) else return []
-  if above.rows_between == 0 { above.ids.filter(id => layout.is_blank(id)) } else { [] }
+  span = layout.span(phrase)
+  above = layout.neighbors(span, :up) else return []
+  is_direct =
+    above.rows_between == 0 or (above.rows_between == 1 and layout.is_ruled(span.row - 1, span))
+  if is_direct { above.ids.filter(id => layout.is_blank(id)) } else { [] }
 }
 
 // Says whether a blank has something in its row or above it to be asked by.

@@ -1,6 +1,7 @@
 // Names the checkboxes that stand side by side, from the headings of their columns.
 import unicode
 import ./layout { Direction, Id, Layout }
+import ./owners
 import ./phrases { Phrase, is_in_capitals, is_mid_sentence, is_prompt, is_sentence }
 import ./sheet { Span }
 
@@ -43,6 +44,14 @@ fn read_row(layout: Layout, boxes: [Id], direction: Direction, inherited: [Text]
   shares = share_out(layout, ids, boxes)
   if shares.any(share => share.text.is_empty()) { return none }
   if ids.size != boxes.size and is_prose(layout, boxes, shares, inherited) { return none }
+
+  // What looks like other spaces' labels is the last resort, and has to be right over the boxes.
+  if ids.any(id => owners.is_out_of_reach(layout, id, extent.row))
+      and (direction == :down
+        or not are_lined_up(layout, boxes, shares)
+        or read_row(layout, boxes, :down, inherited) is not none) {
+    return none
+  }
 
   var found = Headings { names: shares.map(share => share.text), ids }
   if direction == :up { found.add_upper_row(layout, boxes, extent) }
