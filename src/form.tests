@@ -108,3 +108,12 @@ test "a heading over a column of labeled blanks goes with each of them" {
   expect labels(["        Amount", "Hotel   ______", "Meals   ______"])
     == ["Hotel, Amount", "Meals, Amount"]
 }
+
+test "a caption doesn't go to a blank further down" {
+  expect labels([
+    "Date of birth: __/__/____",
+    "               MM DD YYYY",
+    "",
+    "Name: ____________  ____________",
+  ]) == ["Date of birth (MM DD YYYY)", "Name, blank 1 of 2", "Name, blank 2 of 2"]
+}
