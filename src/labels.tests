@@ -265,3 +265,14 @@ test "a labeled row of checkboxes is asked as if alone, whatever blanks are arou
     expect_asked_as_if_alone(margin + row.replace("\n", "\n{margin}"), above, below)
   }
 }
+
+test "a blank with its label in its row is asked as if alone, whatever blanks are around it" (
+  field: Field,
+  above: Field?,
+  below: Field?,
+) {
+  for style in InRow.all {
+    part = Field { ..field, labeling: :in_row(style) }.drawn("Middle")
+    expect_asked_as_if_alone(part, above, below)
+  }
+}
