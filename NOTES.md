@@ -12,6 +12,9 @@ None.
 5. When two labels are equally likely for a blank, I'm given both.
 6. Every word that's printed on the form is somewhere in my question file.
 7. Neither command overwrites my form or my answers.
+8. A blank or a row of checkboxes that has its label in its own row is asked the same way whatever
+   other labeled blanks, with their captions, stand an empty line above or below it. README.md gives
+   the layouts that can't be told apart.
 
 ## Other rules
 - Checkboxes that stand side by side are one question, whose choices are their columns' headings.
@@ -34,6 +37,8 @@ None.
 - A line of underscores is always asked about, even if it may only be a divider, since an extra
   question does less harm than a missed one.
 - Lines under a blank that have no label of their own are more room for the same answer.
+- Across an empty line, a labeled row only takes its heading from text that's no other blank's, or
+  from the table that it continues. A numbered list always keeps the prompt over it.
 - Blanks of up to 8 columns with a slash, a dash, a dot or a colon between them are one answer. An
   answer that lacks those separators is refused, rather than spread over the parts by guesswork.
 - A label in the blank's own row beats one above or below it. Above and below are equally likely,

@@ -3,7 +3,7 @@ import ./candidates
 import ./hints
 import ./layout { Id, Layout }
 import ./pairing { Candidate }
-import ./phrases { is_in_parentheses }
+import ./phrases { is_in_parentheses, is_item_number, is_prompt }
 import ./questions { Question }
 import ./sheet { Span }
 import ./spaces { Space }
@@ -42,31 +42,74 @@ pub fn Blanks.new(
 
     var draft = own_draft(layout, id, labels[id], edit is_used)
     if details.get(id) is some(option) { draft.row_label = blanks.text_of(option) }
-    blanks.add(layout, id, draft, labels[id])
+    blanks.add(layout, id, draft, labels)
   }
 
   blanks
 }
 
-fn Blanks.add(edit self, layout: Layout, id: Id, take draft: Draft, labels: [Candidate]) {
-  if stacks.previous_line(layout, id) is some(upper)
-      and is_next_line(@drafts[@draft_of[upper]], draft, labels) {
-    @drafts[@draft_of[upper]].add_line(draft)
-    @draft_of[id] = @draft_of[upper]
-    return
-  }
-
+fn Blanks.add(edit self, layout: Layout, id: Id, take draft: Draft, labels: [List<Candidate>]) {
   if layout.before(id) is some(left) and layout.is_blank(left) {
     draft.run = @drafts[@draft_of[left]].run
     draft.row_label = @drafts[@draft_of[left]].row_label
   }
 
-  if stacks.blank_above(layout, id) is some(upper) {
+  is_new_field = @begins_new_field(layout, id, draft, labels)
+  if not is_new_field
+      and stacks.previous_line(layout, id) is some(upper)
+      and is_next_line(@drafts[@draft_of[upper]], draft, labels[id]) {
+    @drafts[@draft_of[upper]].add_line(draft)
+    @draft_of[id] = @draft_of[upper]
+    return
+  }
+
+  if not is_new_field and stacks.blank_above(layout, id) is some(upper) {
     draft.join_column(edit @drafts[@draft_of[upper]], stacks.is_aligned(layout, upper, id))
   }
 
   @draft_of[id] = @drafts.size
   @drafts.push(draft)
+}
+
+// Says whether a blank has nothing to do with the one that's an empty line above it. That's so if
+// both are labeled, and either has text in its row, unless the upper one is in a row of a table.
+fn Blanks.begins_new_field(
+  self,
+  layout: Layout,
+  id: Id,
+  draft: Draft,
+  labels: [List<Candidate>],
+) -> Bool {
+  upper = stacks.blank_above(layout, id) else return false
+  (span, upper_row) = (layout.span(id), layout.span(upper).row)
+  if not layout.is_parted(span, upper_row) { return false }
+
+  if not layout.is_labeled_row(upper_row) {
+    return layout.is_labeled_row(span.row) and not draft.is_unlabeled()
+  }
+
+  // The rows of a table begin alike, with a label or with a blank.
+  is_table = layout.is_labeled_row(span.row)
+    and layout.is_text(layout.first_in(span.row)) == layout.is_text(layout.first_in(upper_row))
+    and not @drafts[@draft_of[upper]].heading.is_empty()
+    and not has_wrapped_label(layout, upper_row)
+  not is_table and (not draft.is_unlabeled() or has_caption_further_down(layout, id, labels))
+}
+
+// The beginning of such a label is over the row's blanks, as a table's heading would be.
+fn has_wrapped_label(layout: Layout, row: Size) -> Bool {
+  first = layout.first_in(row)
+  wording.wrapped_from(layout, first) is some(earlier)
+    and not is_prompt(layout.texts([earlier], ""))
+    and not is_item_number(layout.texts([first], ""))
+}
+
+// Says whether a line is the first of several that have their label under the last.
+fn has_caption_further_down(layout: Layout, id: Id, labels: [List<Candidate>]) -> Bool {
+  var line = id
+  while labels[line].is_empty() { line = stacks.next_line(layout, line) else return false }
+
+  labels[line] is [only] and only.side == :below
 }
 
 pub fn Blanks.questions(self) -> List<Question> {

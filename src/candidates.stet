@@ -1,5 +1,6 @@
 // Which phrases might be a space's label, and how much doubt there is about each.
 import ./layout { Direction, Id, Layout }
+import ./owners
 import ./pairing { Candidate, Doubt }
 import ./phrases { is_in_capitals, is_in_parentheses, is_mid_sentence, is_prompt, is_sentence }
 import ./sections
@@ -15,11 +16,10 @@ const doubt_per_row_between = 2
 const last_resort = 6
 
 pub fn for_blank(layout: Layout, id: Id) -> List<Candidate> {
-  span = layout.span(id)
   var all = [
     on_left(layout, id),
-    over_or_under(layout, span, :up),
-    over_or_under(layout, span, :down),
+    over_or_under_blank(layout, id, :up),
+    over_or_under_blank(layout, id, :down),
     on_right(layout, id),
   ].filter_map(candidate => candidate)
 
@@ -38,10 +38,30 @@ pub fn for_blank(layout: Layout, id: Id) -> List<Candidate> {
   if is_stacked(layout, id)
       or stacks.row_label(layout, id) is not none
       or sentence_after(layout, id) is not none {
-    all.retain(candidate => candidate.doubt < last_resort)
+    all.retain(candidate => candidate.doubt < last_resort or sets_apart(layout, id, candidate))
   }
 
   all
+}
+
+// Says whether a doubtful label shows that a blank isn't more of the one an empty line above it.
+fn sets_apart(layout: Layout, id: Id, label: Candidate) -> Bool {
+  upper = stacks.blank_above(layout, id) else return false
+  (span, upper_row, phrase) = (layout.span(id), layout.span(upper).row, label.ids[0])
+  if not layout.is_parted(span, upper_row)
+      or stacks.row_label(layout, id) is not none
+      or sentence_after(layout, id) is not none {
+    return false
+  }
+
+  is_aside = is_in_parentheses(layout.texts([phrase], ""))
+  match label.side {
+    :right => layout.before(id) is none and layout.after(phrase) is none and not is_aside
+    :below => layout.span(phrase).row == span.row + 1
+      and (is_aside or not layout.is_labeled_row(span.row))
+      and (layout.is_labeled_row(span.row) or layout.is_labeled_row(upper_row))
+    :left | :above => false
+  }
 }
 
 fn is_neighbor_only_labeled(
@@ -52,8 +72,8 @@ fn is_neighbor_only_labeled(
 ) -> Bool {
   next = layout.after(id) else return false
   layout.is_blank(next)
-    and over_or_under(layout, layout.span(next), side) is not none
-    and over_or_under(layout, layout.span(next), other_side) is none
+    and over_or_under_blank(layout, next, side) is not none
+    and over_or_under_blank(layout, next, other_side) is none
 }
 
 fn is_stacked(layout: Layout, id: Id) -> Bool {
@@ -86,9 +106,24 @@ pub fn sentence_after(layout: Layout, id: Id) -> Id? {
   if goes_on { phrase } else { none }
 }
 
-pub fn over_or_under(layout: Layout, span: Span, direction: Direction) -> Candidate? {
+fn over_or_under_blank(layout: Layout, id: Id, direction: Direction) -> Candidate? {
+  span = layout.span(id)
+  over_or_under(layout, span, direction, has_label: layout.is_labeled_row(span.row))
+}
+
+// `has_label` says that the space already has a label in its own row.
+pub fn over_or_under(
+  layout: Layout,
+  span: Span,
+  direction: Direction,
+  has_label: Bool = false,
+) -> Candidate? {
   neighbors = try layout.neighbors(span, direction)
-  loose = neighbors.ids.filter(id => layout.is_text(id) and not is_attached(layout, id))
+  loose = neighbors.ids.filter(id => {
+    layout.is_text(id)
+      and not is_attached(layout, id)
+      and not owners.is_out_of_reach(layout, id, span.row, has_label)
+  })
 
   // The tail of a long label for the space next door may reach this far.
   own = loose.filter(id => layout.span(id).start >= span.start - near)

@@ -109,6 +109,30 @@ test "a heading over a column of labeled blanks goes with each of them" {
     == ["Hotel, Amount", "Meals, Amount"]
 }
 
+test "a table or a list keeps its headings across empty lines" {
+  expect labels(["     In    Out", "", "Mon  ____  ____", "", "Tue  ____  ____", "", "     Thanks"])
+    == ["Mon, In", "Mon, Out", "Tue, In", "Tue, Out"]
+  expect labels([
+    each("Name: ______", "____________"),
+    "Referees:",
+    "",
+    "1. ____",
+    "",
+    "2. ____",
+  ])[1..] == ["1. Referees", "2. Referees"]
+  expect labels(["Name:", "______", "Town", "", "______"]) == ["Name", "Town"]
+}
+
+test "a caption that's worded as a prompt doesn't go to labeled blanks further down" {
+  expect labels(["Sign: _____  _____", "      Name:  Date:", "", "Town: _____  _____"])[2..]
+    == ["Town, blank 1 of 2", "Town, blank 2 of 2"]
+}
+
+test "a label over a blank doesn't head a labeled blank an empty line below" {
+  expect labels(["      Weight", each("      ______", "      ______ kg"), "", "Name: ______"])[1]
+    == "Name"
+}
+
 test "a caption doesn't go to a blank further down" {
   expect labels([
     "Date of birth: __/__/____",

@@ -4,13 +4,15 @@ import ./layout { Direction, Id, Layout }
 import ./phrases { is_in_parentheses, is_prompt, is_sentence }
 import ./picture { is_currency }
 
+pub const max_aside_gap = near + 1
+
 // Returns the unused text after and under a blank, such as "(optional)" or "DD/MM/YYYY".
 pub fn take_captions(layout: Layout, id: Id, edit is_used: [Bool]) -> List<Text> {
   var hints = List<Text>()
   if layout.after(id) is some(next)
       and layout.text(next) is some(text)
       and not is_used[next]
-      and layout.gap(id, next) <= near + 1 {
+      and layout.gap(id, next) <= max_aside_gap {
     is_used[next] = true
     hints.push(text)
   }

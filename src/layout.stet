@@ -103,6 +103,9 @@ pub fn Layout.has_space(self, row: Size) -> Bool { @space_counts[row] > 0 }
 // Says whether a row has both text and a space.
 pub fn Layout.is_labeled_row(self, row: Size) -> Bool { 0 < @space_counts[row] < @row(row).size }
 
+// The row mustn't be empty.
+pub fn Layout.first_in(self, row: Size) -> Id { @row_starts[row] }
+
 pub fn Layout.row_ids(self, row: Size) -> List<Id> {
   List.filled_by(@row(row).size, at => @row_starts[row] + at)
 }

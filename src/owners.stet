@@ -1,8 +1,10 @@
 // Which text goes with the spaces around it, and so isn't there to label those in other rows.
-import ./hints { may_be_caption }
+import ./candidates { near }
+import ./hints { max_aside_gap, may_be_caption }
 import ./layout { Id, Layout }
-import ./phrases { is_prompt }
+import ./phrases { is_item_number, is_prompt }
 import ./stacks
+import ./wording
 
 // Says whether a phrase is in a space's row, or is the only label of a blank over it. A prompt that
 // ends a row isn't that row's, since it asks for what comes next.
@@ -14,10 +16,46 @@ pub fn is_taken(layout: Layout, phrase: Id) -> Bool {
   }
 }
 
-// Says whether a phrase goes with other spaces, across an empty line from a row that has a label.
-pub fn is_out_of_reach(layout: Layout, phrase: Id, row: Size) -> Bool {
-  layout.is_parted(layout.span(phrase), row)
-    and (is_taken(layout, phrase) or is_in_caption(layout, phrase) or leads_on(layout, phrase, row))
+// Says whether a phrase goes with other spaces, across an empty line from a space in this row. One
+// that has no label in its row needs the text more, so it only does without what's surely taken.
+pub fn is_out_of_reach(layout: Layout, phrase: Id, row: Size, has_label: Bool) -> Bool {
+  if not layout.is_parted(layout.span(phrase), row) { return false }
+  if not has_label { return is_asked_with_a_blank(layout, phrase) }
+
+  // A number isn't much of a label, so a numbered list keeps the prompt over it.
+  is_numbered = layout.text(layout.first_in(row)) is some(text) and is_item_number(text)
+  is_prompt_above = layout.span(phrase).row < row and is_prompt(layout.texts([phrase], ""))
+  if is_numbered and is_prompt_above and layout.is_alone(phrase) { return false }
+
+  is_taken(layout, phrase) or is_in_caption(layout, phrase) or leads_on(layout, phrase, row)
+}
+
+fn is_asked_with_a_blank(layout: Layout, phrase: Id) -> Bool {
+  is_after_blank = layout.before(phrase) is some(blank)
+    and layout.is_blank(blank)
+    and is_taken(layout, phrase)
+    and (layout.gap(blank, phrase) <= max_aside_gap or layout.before(blank) is none)
+  is_after_blank
+    or heads_a_labeled_row(layout, phrase)
+    or blanks_over(layout, phrase).any(blank => {
+      may_be_caption(layout, phrase, blank)
+        and (layout.is_labeled_row(layout.span(blank).row) or not has_earlier_label(layout, blank))
+    })
+}
+
+// Says whether a phrase is the heading of a labeled blank, or begins a label that's wrapped.
+fn heads_a_labeled_row(layout: Layout, phrase: Id) -> Bool {
+  var last = phrase
+  while last + 1 < layout.items.size and wording.wrapped_from(layout, last + 1) == last {
+    last += 1
+    if layout.has_space(layout.span(last).row) { return true }
+  }
+
+  row = layout.span(phrase).row
+  layout.neighbors(layout.span(phrase), :down) is some(below)
+    and below.rows_between == 0
+    and layout.is_labeled_row(row + 1)
+    and below.ids.any(blank => layout.is_blank(blank) and may_be_caption(layout, phrase, blank))
 }
 
 // A caption may take several rows.
@@ -30,8 +68,11 @@ fn is_in_caption(layout: Layout, phrase: Id) -> Bool {
     top = above.ids[0]
   }
 
-  blanks_over(layout, top).any(blank => may_be_caption(layout, top, blank))
-    or (top != phrase and is_taken(layout, top))
+  (top != phrase and is_taken(layout, top)) or blanks_over(layout, top).any(blank => {
+    span = layout.span(blank)
+    may_be_caption(layout, top, blank)
+      or (layout.is_labeled_row(span.row) and layout.span(top).start >= span.start - near)
+  })
 }
 
 // Says whether a phrase introduces spaces below it, other than those of this row. It does if no

@@ -46,7 +46,7 @@ fn read_row(layout: Layout, boxes: [Id], direction: Direction, inherited: [Text]
   if ids.size != boxes.size and is_prose(layout, boxes, shares, inherited) { return none }
 
   // What looks like other spaces' labels is the last resort, and has to be right over the boxes.
-  if ids.any(id => owners.is_out_of_reach(layout, id, extent.row))
+  if ids.any(id => owners.is_out_of_reach(layout, id, extent.row, has_label: true))
       and (direction == :down
         or not are_lined_up(layout, boxes, shares)
         or read_row(layout, boxes, :down, inherited) is not none) {

@@ -20,6 +20,14 @@ pub fn previous_line(layout: Layout, id: Id) -> Id? {
   if bottom.row == top.row + 1 or is_double_spaced { upper } else { none }
 }
 
+// Returns the line in the very next row that would carry on from this one.
+pub fn next_line(layout: Layout, id: Id) -> Id? {
+  below = try layout.neighbors(layout.span(id), :down)
+  if below.rows_between > 0 { return none }
+
+  below.ids.first_where(lower => layout.is_blank(lower) and previous_line(layout, lower) == id)
+}
+
 fn is_lone_line(layout: Layout, id: Id) -> Bool {
   layout.space(id)?.kind is some(:lines) and not is_in_run(layout, id)
 }

@@ -28,7 +28,7 @@ pub fn of_phrases(layout: Layout, ids: [Id], edit is_used: [Bool]) -> Text {
   without_colon(rows.reversed().join(" ")).trim_prefix(", ")
 }
 
-fn wrapped_from(layout: Layout, phrase: Id) -> Id? {
+pub fn wrapped_from(layout: Layout, phrase: Id) -> Id? {
   is_cut_off = layout.before(phrase) is none and is_mid_sentence(try layout.text(phrase))
   row_above = layout.row(layout.span(phrase).row - 1)
   if is_cut_off and row_above is [only] and only.content is :text(_) { phrase - 1 } else { none }
