@@ -165,3 +165,22 @@ test "captions only name bare boxes if they're right over them, and nothing else
   expect asked(["Name: ______________", "      Yes   No", "", "Ill?  [ ]   [ ]"])
     == "Name; Ill? [Yes/No]"
 }
+
+test "a caption directly over a row of checkboxes stays with its blank" {
+  expect asked(["Born: __________", "      MM DD YYYY", "At: __ [ ] AM  [ ] PM"])
+    == "Born (MM DD YYYY); At; At [AM/PM]"
+  expect asked(["Name: ________  ________", "      First     Last", "Title: [ ] Mr   [ ] Ms"])
+    == "Name, First; Name, Last; Title [Mr/Ms]"
+  expect asked(["Name: __________________", "           Part", "At: _____  [ ] AM  [ ] PM"])
+    == "Name; At; Part [AM/PM]"
+}
+
+test "a checkbox with a name isn't one more box of the table over it" {
+  expect asked(["Yes  No", "[ ]  [ ]  Ill?", "", "[ ] I agree"])
+    == "Ill? [Yes/No]; I agree [I agree]"
+}
+
+test "rows that have their headings underneath each keep their own" {
+  expect asked(["Food  ( )   ( )", "      Bad   Good", "", "Pace  ( )   ( )", "      Slow  Fast"])
+    == "Food [Bad/Good]; Pace [Slow/Fast]"
+}
