@@ -96,6 +96,20 @@ test "a table's box is asked and ticked by its own row's label and column's head
   text = grid.drawn(false)
   expect (text, asked(text)) == (text, expected)
   expect filled(text, grid.picks.map(pick => names[pick % names.size])) == grid.drawn(true)
+  expect asked("{text}\n\n{grid.checkbox.clear} I agree") == expected + ["I agree [I agree]"]
+}
+
+test "a row with its headings underneath is asked by those" (grid: Grid) {
+  var text = "", expected = List<Text>()
+  for at in 0..grid.picks.size {
+    names = List.filled_by(grid.names().size, column => "R{at}{column}")
+    row = Grid { ..grid, place: if grid.place == :left { :left } else { :right } }
+    text.add(row.line("", "Is item {at} done?", names.map(_ => Text(grid.checkbox.clear))))
+    text.add("\n" + row.line("", "", names) + (if grid.spacing == :tight { "\n" } else { "\n\n" }))
+    expected.push(shown("Is item {at} done?", names))
+  }
+
+  expect (text, asked(text)) == (text, expected)
 }
 
 table Blank | drawn: Str | answer: Str | written: Str {
@@ -115,6 +129,7 @@ data Timesheet {
   naming: Naming,
   gap: Int where 1 <= it <= 5,
   is_spaced: Bool,
+  is_captioned: Bool,
   picks: Picks,
 }
 
@@ -146,6 +161,7 @@ fn Timesheet.drawn(self, is_filled: Bool) -> Text {
       })
     }
 
+    if @is_captioned { text.add("\n        Hour and minute") }
     text.add(if @is_spaced { "\n\n" } else { "\n" })
   }
 
@@ -160,7 +176,8 @@ test "a box after a blank is asked and ticked by its own row's label" (sheet: Ti
   }
 
   for at, pick in sheet.picks {
-    expected.append(["Time {at}", shown("Time {at}", sheet.names())])
+    caption = if sheet.is_captioned { " (Hour and minute)" } else { "" }
+    expected.append(["Time {at}{caption}", shown("Time {at}", sheet.names())])
     answers.append([sheet.blank.answer, sheet.names()[pick % 2]])
   }
 
