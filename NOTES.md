@@ -24,6 +24,9 @@ None.
   parentheses isn't a label. A row of checkboxes alone continues the group above it.
 - A row of checkboxes that has a label is only split by a heading that's directly above it, or by a
   prompt, and never by another space's label.
+- Text between a blank and a labeled row of checkboxes goes with whichever it begins nearer to.
+- A table's row with no headings over it has those of the last row in the same columns. If those
+  were underneath, any that are under this row come first.
 - A choice's own blank doesn't split its group. A lone checkbox after a blank takes no label from it.
 - Room is counted in screen columns: a wide character such as 名 takes two, and an accent takes none.
   A form's tab stops are 8 columns apart.

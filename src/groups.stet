@@ -137,6 +137,7 @@ fn is_own(layout: Layout, text: Candidate, row: Size, column: Int) -> Bool {
 // What's indented under an option may come between it and the next, and so may one empty row.
 fn is_listed_under(layout: Layout, upper: Option, lower: Option) -> Bool {
   if upper.name == lower.name { return false }
+  if upper.is_in_table(layout) and lower.has_name_beside(layout) { return false }
 
   var empty_rows = 0
   for row in upper.span.row + 1..lower.span.row {
@@ -176,6 +177,7 @@ fn has_own_heading(
   // A row that has a prompt is only split by text that's plainly meant for it.
   is_meant = not is_in_prompted_row
     or (not owners.is_taken(layout, phrase)
+      and not owners.is_caption_rather(layout, phrase, option.span.start)
       and (not layout.is_parted(heading, option.span.row) or is_prompt(layout.texts([phrase], ""))))
   is_meant
     and option.last != option.box
@@ -193,7 +195,8 @@ pub fn Group.candidates(self, layout: Layout) -> List<Candidate> {
     candidates.over_or_under(layout, Span { ..first.span, end: last.span.end }, :up) else return []
 
   if @after_blank is some(blank)
-      and not is_own(layout, above, first.span.row, layout.span(blank).end - near) {
+      and (not is_own(layout, above, first.span.row, layout.span(blank).end - near)
+        or owners.is_caption_rather(layout, above.ids[0], first.span.start)) {
     return []
   }
 

@@ -173,6 +173,12 @@ test "a caption directly over a row of checkboxes stays with its blank" {
     == "Name, First; Name, Last; Title [Mr/Ms]"
   expect asked(["Name: __________________", "           Part", "At: _____  [ ] AM  [ ] PM"])
     == "Name; At; Part [AM/PM]"
+  expect asked([
+    "             AM    PM",
+    "In:  ______  ( )   ( )",
+    "     Hour and minute",
+    "Out: ______  ( )   ( )",
+  ]) == "In (Hour and minute); In [AM/PM]; Out; Out [AM/PM]"
 }
 
 test "a checkbox with a name isn't one more box of the table over it" {

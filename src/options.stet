@@ -2,7 +2,7 @@
 import ./candidates { near }
 import ./layout { Id, Layout }
 import ./phrases { is_in_parentheses, is_item_number, is_mid_sentence, is_prompt }
-import ./scales { Scales }
+import ./scales { Headings, Scales }
 import ./sheet { Span }
 import ./wording
 
@@ -17,6 +17,12 @@ pub data Option {
 // Returns the box or its name, whichever comes first.
 pub fn Option.first(self, layout: Layout) -> Id {
   if @span.start < layout.span(@box).start { @box - 1 } else { @box }
+}
+
+pub fn Option.has_name_beside(self, layout: Layout) -> Bool { @span != layout.span(@box) }
+
+pub fn Option.is_in_table(self, layout: Layout) -> Bool {
+  not @has_name_beside(layout) and is_in_table_row(layout, @box)
 }
 
 // Returns the blank that belongs to this option, as in "[ ] Other: ____".
@@ -159,12 +165,14 @@ fn wrapped_onto(layout: Layout, phrase: Id) -> Id? {
 // Says whether a phrase is directly over a checkbox that has another beside it.
 fn heads_a_column(layout: Layout, phrase: Id) -> Bool {
   below = layout.neighbors(layout.span(phrase), :down) else return false
-  below.rows_between == 0 and below.ids.any(box => {
-    layout.is_checkbox(box)
-      and [layout.before(box), layout.after(box)].any(
-        side => side is some(other) and layout.is_checkbox(other)
-      )
-  })
+  below.rows_between == 0 and below.ids.any(box => is_in_table_row(layout, box))
+}
+
+fn is_in_table_row(layout: Layout, box: Id) -> Bool {
+  layout.is_checkbox(box)
+    and [layout.before(box), layout.after(box)].any(
+      side => side is some(other) and layout.is_checkbox(other)
+    )
 }
 
 // Returns the one phrase that's directly under this one, in a row that has only text.
@@ -206,13 +214,13 @@ fn named_by_columns(
   edit tables: Scales,
   edit is_used: [Bool],
 ) -> List<Option> {
-  var named = boxes.map(box => Option { box, span: layout.span(box), last: box })
-  if tables.headings(layout, boxes) is some(headings) {
-    for at, name in headings.names { named[at].name = name }
-    for id in headings.ids { is_used[id] = true }
-  }
+  headings = tables.headings(layout, boxes)
+    else Headings { names: boxes.map(_ => Text("")), side: :up }
+  tables.add(layout, boxes, headings)
+  for id in headings.ids { is_used[id] = true }
 
-  tables.add(layout, boxes, named.map(option => option.name))
+  var named = boxes.map(box => Option { box, span: layout.span(box), last: box })
+  for at, name in headings.names { named[at].name = name }
 
   var prompt = ""
   if free_phrase_before(layout, boxes[0], is_used) is some(phrase) {

@@ -16,6 +16,14 @@ pub fn is_taken(layout: Layout, phrase: Id) -> Bool {
   }
 }
 
+// Says whether a phrase that's between a blank and some checkboxes goes with the blank. It does
+// unless it begins nearer to the checkboxes' column.
+pub fn is_caption_rather(layout: Layout, phrase: Id, column: Size) -> Bool {
+  start = layout.span(phrase).start
+  blanks_over(layout, phrase)
+    .any(blank => (start - layout.span(blank).start).abs() <= (start - column).abs())
+}
+
 // Says whether a phrase goes with other spaces, across an empty line from a space in this row. One
 // that has no label in its row needs the text more, so it only does without what's surely taken.
 pub fn is_out_of_reach(layout: Layout, phrase: Id, row: Size, has_label: Bool) -> Bool {

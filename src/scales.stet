@@ -9,28 +9,31 @@ import ./sheet { Span }
 const max_overhang = 5
 
 // A name for each box of a row, and the phrases that the names were read from.
-pub data Headings { names: List<Text>, ids: List<Id> = [] }
+pub data Headings { names: List<Text>, ids: List<Id> = [], side: Direction }
 
-data Scale { columns: List<Size>, names: List<Text> }
+data Scale { columns: List<Size>, names: List<Text>, side: Direction }
 
 // The latest row of boxes that begins in each column. A later row may be in the same table.
 pub type Scales { latest: Map<Size, Scale> }
 
 pub fn Scales.new() -> Scales { Scales { latest: Map() } }
 
-pub fn Scales.add(edit self, layout: Layout, boxes: [Id], names: [Text]) {
+pub fn Scales.add(edit self, layout: Layout, boxes: [Id], headings: Headings) {
   columns = columns_of(layout, boxes)
-  @latest[columns[0]] = Scale { columns, names }
+  @latest[columns[0]] = Scale { columns, names: headings.names, side: headings.side }
 }
 
-// Returns the headings over a row of boxes, or else those of its table, or else those under it.
+// Returns the headings over a row of boxes, or else those of its table, or else those under it. If
+// the row before had its headings underneath, this row's own come first.
 pub fn Scales.headings(self, layout: Layout, boxes: [Id]) -> Headings? {
   columns = columns_of(layout, boxes)
-  scale = @latest.get(columns[0])
-  inherited = if scale is some(same) and same.columns == columns { same.names[..] } else { none }
-  read_row(layout, boxes, :up, inherited)
-    else inherited.map(names => Headings { names })
-    else read_row(layout, boxes, :down, inherited)
+  if @latest.get(columns[0]) is some(same) and same.columns == columns {
+    return (if same.side == :down { read_row(layout, boxes, :down, none) } else { none })
+      else read_row(layout, boxes, :up, same.names[..])
+      else Headings { names: same.names, side: same.side }
+  }
+
+  read_row(layout, boxes, :up, none) else read_row(layout, boxes, :down, none)
 }
 
 fn columns_of(layout: Layout, boxes: [Id]) -> List<Size> {
@@ -45,15 +48,22 @@ fn read_row(layout: Layout, boxes: [Id], direction: Direction, inherited: [Text]
   if shares.any(share => share.text.is_empty()) { return none }
   if ids.size != boxes.size and is_prose(layout, boxes, shares, inherited) { return none }
 
+  // A blank's caption doesn't begin a new table, unless it has a phrase right over each box.
+  if inherited is not none
+      and owners.is_caption_rather(layout, ids[0], extent.start)
+      and not (ids.size == boxes.size and are_lined_up(layout, boxes, shares)) {
+    return none
+  }
+
   // What looks like other spaces' labels is the last resort, and has to be right over the boxes.
   if ids.any(id => owners.is_out_of_reach(layout, id, extent.row, has_label: true))
       and (direction == :down
         or not are_lined_up(layout, boxes, shares)
-        or read_row(layout, boxes, :down, inherited) is not none) {
+        or read_row(layout, boxes, :down, none) is not none) {
     return none
   }
 
-  var found = Headings { names: shares.map(share => share.text), ids }
+  var found = Headings { names: shares.map(share => share.text), ids, side: direction }
   if direction == :up { found.add_upper_row(layout, boxes, extent) }
   found
 }
