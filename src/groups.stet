@@ -69,7 +69,7 @@ fn labeled_blanks_before(layout: Layout, options: [Option]) -> List<Id?> {
     blanks.push(none)
     blank = blank_before(layout, option) else continue
     head = first_blank_of_field(layout, blank)
-    is_labeled = if options.get(at - 1) is some(previous) and layout.before(head) == previous.last {
+    is_labeled = if options.get(at - 1) is some(previous) and comes_after(layout, head, previous) {
       // It's that choice's own, unless it's set apart and is plainly a field of its own.
       previous.detail(layout) is none
         and (latest_row == option.span.row or has_text_over_or_under(layout, head))
@@ -86,6 +86,15 @@ fn labeled_blanks_before(layout: Layout, options: [Option]) -> List<Id?> {
   }
 
   blanks
+}
+
+// Says whether there's nothing between an option and a blank, or only an aside.
+fn comes_after(layout: Layout, blank: Id, option: Option) -> Bool {
+  left = layout.before(blank) else return false
+  left == option.last
+    or (layout.before(left) == option.last
+      and layout.text(left) is some(text)
+      and is_in_parentheses(text))
 }
 
 // A unit or an aside may come between them.

@@ -123,7 +123,12 @@ test "checkboxes take their blank's label from wherever it is, but not its capti
 }
 
 test "a choice's own blanks don't split its group" {
-  blanks = each("Other:      ____", "Other: ____  ____", "Other ____ to ____ days")
+  blanks = each(
+    "Other:      ____",
+    "Other: ____  ____",
+    "Other ____ to ____ days",
+    "Other  (say which) ____",
+  )
   expect asked(["Type: [ ] {blanks}  [ ] Sick  [ ] Unpaid"])
     .starts_with("Type [Other/Sick/Unpaid];")
 }
