@@ -83,6 +83,10 @@ test "a title or a subheading over columns on the left isn't their headings" {
     == "Ill? [Yes/No]; Hurt? [Yes/No]"
   expect asked(["Yes   No", "[ ]   [ ]  Ill?", "Often Never", "[ ]   [ ]  Hurt?"])
     == "Ill? [Yes/No]; Hurt? [Often/Never]"
+  expect asked(["Yes No  N/A", "( ) ( ) ( ) Ill?", "", "Pass Fail N/A", "( ) ( ) ( ) Exits"])
+    == "Ill? [Yes/No/N/A]; Exits [Pass/Fail/N/A]"
+  expect asked(["Yes   No", "[ ]   [ ]  Ill?", "Family History", "[ ]   [ ]  Hurt?"])
+    == "Ill? [Yes/No]; Hurt? [Yes/No]"
   expect asked(["HEALTH", "yes     no", "[ ]     [ ]  Ill?"]) == "Ill? [yes/no]"
   expect asked(["Strongly", "agree     Agree", "[ ]       [ ]    Food"])
     == "Food [Strongly agree/Agree]"

@@ -79,17 +79,19 @@ fn is_prose(layout: Layout, boxes: [Id], shares: [Phrase], inherited: [Text]?) -
 
   names = shares.map(share => share.text)
   if inherited is some(earlier) {
-    names != earlier and not (are_lined_up(layout, boxes, shares) and are_alike(names, earlier))
+    // Long headings over close boxes push each other aside.
+    names != earlier
+      and not (are_lined_up(layout, boxes, shares, slack: 2) and are_alike(names, earlier))
   } else {
     layout.text_before(boxes[0]) is not none and not are_lined_up(layout, boxes, shares)
   }
 }
 
 // Says whether each heading begins with its box, or is centered on it.
-fn are_lined_up(layout: Layout, boxes: [Id], shares: [Phrase]) -> Bool {
+fn are_lined_up(layout: Layout, boxes: [Id], shares: [Phrase], slack: Int = 1) -> Bool {
   for at, share in shares {
     box = layout.span(boxes[at])
-    if share.span.start != box.start and (share.span.middle() - box.middle()).abs() > 1 {
+    if share.span.start != box.start and (share.span.middle() - box.middle()).abs() > slack {
       return false
     }
   }
