@@ -19,15 +19,16 @@ None.
 ## Other rules
 - Checkboxes that stand side by side are one question, whose choices are their columns' headings.
   The text before them and the text after them is its label.
-- Two or more checkboxes after a labeled blank are a group of their own. They take the blank's label,
-  without its caption, unless they have one beside them or directly above them. An aside in
+- Two or more checkboxes after a labeled blank are a group of their own. They take the blank's
+  label, without its caption, unless they have one beside them or directly above them. An aside in
   parentheses isn't a label. A row of checkboxes alone continues the group above it.
 - A row of checkboxes that has a label is only split by a heading that's directly above it, or by a
   prompt, and never by another space's label.
 - Text between a blank and a labeled row of checkboxes goes with whichever it begins nearer to.
 - A table's row with no headings over it has those of the last row in the same columns. If those
   were underneath, any that are under this row come first.
-- A choice's own blank doesn't split its group. A lone checkbox after a blank takes no label from it.
+- A choice's own blank doesn't split its group. A lone checkbox after a blank takes no label from
+  it.
 - Room is counted in screen columns: a wide character such as 名 takes two, and an accent takes none.
   A form's tab stops are 8 columns apart.
 - A word is never split between lines, except between wide characters. An answer's own line breaks
