@@ -24,9 +24,22 @@ pub data Row {
 
 pub type Sheet { pub readonly rows: List<Row> }
 
+pub spec fn run_together(columns: [Column]) -> [u8] { columns.flat_map(column => column.bytes) }
+
+pub spec fn Row.printed(self) -> [u8] { @lead.bytes + run_together(@columns) + @ending.bytes }
+
+pub spec fn printed(rows: [Row]) -> [u8] { rows.flat_map(row => row.printed()) }
+
+// Turning a text into columns and back gives the same text, byte for byte.
+pub proof fn text_comes_back(text: Str) { claim Sheet(text).text() == text }
+
 pub fn Sheet.new(text: Str) -> Sheet {
-  var rows = List<Row>(), row = Row {}
-  for grapheme in unicode.graphemes(text) {
+  claim printed(result.rows) == text.bytes
+
+  var rows = List<Row>(), row = Row {}, rest = text
+  while next_grapheme(edit rest) is some(grapheme) {
+    invariant row.ending == "" and printed(rows) + row.printed() + rest.bytes == text.bytes
+
     if grapheme is "\n" | "\r\n" | "\r" {
       row.ending = grapheme
       rows.push(replace(edit row, Row {}))
@@ -39,7 +52,23 @@ pub fn Sheet.new(text: Str) -> Sheet {
   Sheet { rows }
 }
 
+// This stands in for `unicode.graphemes`, which can't be proved to reach the end of its text.
+pub fn next_grapheme(edit rest: Str) -> Str? {
+  claim (result else "").bytes + rest.bytes == old rest.bytes
+  claim (result is none) == (old rest).is_empty()
+
+  if rest.is_empty() { return none }
+
+  grapheme = unicode.first_graphemes(rest, 1)
+  rest = rest[grapheme.size..]
+  grapheme
+}
+
 fn Row.add(edit self, grapheme: Str) {
+  claim @ending == old @ending
+  claim @lead.bytes + run_together(@columns)
+    == old @lead.bytes + run_together(old @columns) + grapheme.bytes
+
   width = if grapheme == "\t" {
     tab_stop - @columns.size % tab_stop
   } else {
@@ -56,12 +85,28 @@ fn Row.add(edit self, grapheme: Str) {
 }
 
 pub fn push_grapheme(edit columns: List<Column>, grapheme: Str, width: Int) {
+  claim run_together(columns) == run_together(old columns) + grapheme.bytes
+
   columns.push(grapheme)
   for _ in 1..width { columns.push("") }
 }
 
 pub fn Sheet.text(self) -> Text {
-  @rows.map(row => row.lead + row.columns.join("") + row.ending).join("")
+  claim result.bytes == printed(@rows)
+
+  var text = ""
+  for at, row in @rows {
+    invariant text.bytes == printed(@rows[..at])
+
+    proof joining_runs_together(row.columns)
+    text.add(row.lead + row.columns.join("") + row.ending)
+  }
+
+  text
+}
+
+proof fn joining_runs_together(columns: [Column]) {
+  claim columns.join("") == run_together(columns)
 }
 
 pub spec fn Span.covers(self, row: Int, column: Int) -> Bool {
