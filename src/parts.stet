@@ -86,27 +86,92 @@ pub fn slots_of(parts: [Part], slots: [Span]) -> List<List<Span>> {
   each_part
 }
 
+// Everything but white space. A phone number's brackets and dashes may be typed in several ways, so
+// they don't count either.
+pub spec fn substance(text: [u8], is_phone: Bool) -> [u8] {
+  text.filter(
+    byte => byte is not (' ' | '\t' | '\n' | '\r' | 12)
+      and not (is_phone and byte is '(' | ')' | '-')
+  )
+}
+
+pub spec fn has_area_code(parts: [Part]) -> Bool {
+  any part in parts { part.separator == :parenthesis }
+}
+
+// The pieces as they're read off the form, each with the separator that's printed before it.
+pub spec fn as_printed(pieces: [Text], parts: [Part]) -> [u8] {
+  last = pieces.last() else return []
+  at = pieces.size - 1
+  if at == 0 { return last.bytes }
+
+  as_printed(pieces[..at], parts) + printed_before(parts, at) + last.bytes
+}
+
+pub spec fn printed_before(parts: [Part], at: Int) -> [u8] {
+  if parts.get(at) is some(part) and part.separator is some(separator) {
+    separator.text.bytes
+  } else {
+    []
+  }
+}
+
 // Cuts an answer into a piece for each part. Only the separators are left out, which the form has.
 pub fn split(answer: Str, parts: [Part]) -> List<Text>? {
+  spec is_phone = has_area_code(parts)
+  claim if result is some(pieces) {
+    pieces.size == parts.size
+      and substance(as_printed(pieces, parts), is_phone) == substance(answer, is_phone)
+  }
+
   var pieces = List<Text>()
   var rest = if parts[1].separator == :parenthesis { answer.trim_prefix("(") } else { answer }
-  for part in parts[1..] {
-    separator = part.separator else panic("only the first part has no separator")
-    (piece, after) = match separator {
-      // An area code may also be typed as in 555-0100 or 555 0100.
-      :parenthesis if not rest.contains(")") => rest.cut_in(dash_or_space)
-      else => rest.cut_text(separator.text)
-    }
+  for at in 1..parts.size {
+    invariant pieces.size == at - 1
+    invariant substance(as_printed(pieces, parts), is_phone)
+        + (if at == 1 { [] } else { substance(printed_before(parts, at - 1), is_phone) })
+        + substance(rest, is_phone)
+      == substance(answer, is_phone)
 
-    // Boxes that are only in groups to be easier to read needn't all be used.
-    if after is none and separator != :space { return none }
-
-    pieces.push(piece.trim())
-    rest = (after else "").trim()
+    separator = parts[at].separator else panic("only the first part has no separator")
+    (piece, after) = try cut_at(rest, separator)
+    pieces.push(piece)
+    rest = after
   }
 
   pieces.push(rest)
   pieces
+}
+
+// Returns what comes before a separator, and what comes after it.
+fn cut_at(text: Str, separator: Separator) -> (Str, Str)? {
+  from text
+  claim if result is some((piece, after)) {
+    every is_phone: Bool {
+      if is_phone or separator != :parenthesis {
+        substance(piece, is_phone)
+            + substance(separator.text, is_phone)
+            + substance(after, is_phone)
+          == substance(text, is_phone)
+      }
+    }
+  }
+
+  (piece, after) = match separator {
+    // An area code may also be typed as in 555-0100 or 555 0100.
+    :parenthesis if not text.contains(")") => text.cut_in(dash_or_space)
+    else => text.cut_text(separator.text)
+  }
+
+  // Boxes that are only in groups to be easier to read needn't all be used.
+  if after is none and separator != :space { return none }
+
+  (piece.trim(), (after else "").trim())
+}
+
+proof fn trimming_keeps_substance(text: [u8], is_phone: Bool) {
+  about substance(text.trim(), is_phone)
+  claim substance(text.trim(), is_phone) == substance(text, is_phone)
 }
 
 const dash_or_space = ascii_set("- ")

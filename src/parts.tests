@@ -44,3 +44,40 @@ test "long blanks with a dash between them are separate answers" {
 test "rows of boxes that share a wall are separate answers" {
   expect Form("| | |_|_|").questions().size == 2
 }
+
+type Punctuation = Separator where it is :slash | :century | :dash | :dot | :colon
+
+// A part, the separator before it, and how many of its characters are left unused.
+data Drawn {
+  separator: Punctuation,
+  is_boxes: Bool,
+  width: Int where 3 <= it <= 6,
+  spare: Int where 0 <= it <= 3,
+}
+
+type Pattern = List<Drawn> where 2 <= it.size <= 4
+
+fn Drawn.holding(self, piece: Str) -> Text {
+  line = piece.pad_end(@width, '_')
+  if @is_boxes { line.chars.map(char => "[{char}]").join("") } else { line }
+}
+
+test "pieces that fit are accepted, and each goes in its own part" (
+  pattern: Pattern,
+  is_spaced: Bool,
+) {
+  var form = "Code ", expected = "Code ", answer = ""
+  for at, part in pattern {
+    before = if at == 0 { "" } else { part.separator.text }
+    piece = "{at + 1}abcde".first_bytes(part.width - part.spare)
+    form.add("{before} {part.holding("")}")
+    expected.add("{before} {part.holding(piece)}")
+    answer.add(if is_spaced { " {before} {piece}" } else { "{before}{piece}" })
+  }
+
+  expect filled(form, answer) == expected
+}
+
+test "the last piece keeps any separators that are left over" {
+  expect filled("Ref ___-______", "A1-B2-C") == "Ref A1_-B2-C__"
+}
