@@ -1,7 +1,7 @@
 // Decides what an answer puts in each slot of its space, or why it doesn't fit.
 import unicode
-import ./parts
-import ./sheet { Column, Span, push_grapheme }
+import ./parts { substance }
+import ./sheet { Column, Span, next_grapheme, push_grapheme, run_together }
 import ./spaces { Choice, Part, Space }
 import ./ticking { Unclear }
 import ./wrapping { fits, ink, line_break }
@@ -14,20 +14,70 @@ pub type Misfit =
   | unprintable(Char)
   | unclear(Unclear)
 
+// What's written in some slots is the whole of a text, in order, apart from white space.
+pub spec fn spells(written: [List<Column>], text: [u8]) -> Bool {
+  substance(run_together(written.flat_map(slot => slot)), false) == substance(text, false)
+}
+
+// Each of these pieces is written in the slots of its own part.
+pub spec fn spells_by_parts(written: [List<Column>], pieces: [Text], pattern: [Part]) -> Bool {
+  pieces.size <= pattern.size and every at in 0..pieces.size {
+    start = parts.slot_count(pattern[..at])
+    end = start + pattern[at].slot_count
+    end <= written.size and spells(written[start..end], pieces[at])
+  }
+}
+
 // Returns the columns to write at the start of each slot.
 pub fn fit(space: Space, answer: Str) -> List<List<Column>> {
+  // The answer is never cut short, and only the boxes that it picks are ticked.
+  claim if succeeds {
+    match space.kind {
+      :lines | :boxes => spells(result, answer)
+      :parts(pattern) =>
+        parts.split(answer, pattern) is some(pieces) and spells_by_parts(result, pieces, pattern)
+      :choices(choices) => ticks(result, choices, ticking.picks(choices, answer))
+    }
+  }
+
   match space.kind {
-    :lines => on_lines(columns_of(answer), space.slots)
-    :boxes => in_boxes(on_one_line(columns_of(answer)), space.slots)
+    :lines => as_text(answer, space.slots, is_boxes: false)
+    :boxes => as_text(answer, space.slots, is_boxes: true)
     :parts(pattern) => in_parts(answer, pattern, space.slots)
     :choices(choices) => in_checkboxes(answer, choices)
   }
 }
 
+pub spec fn ticks(written: [List<Column>], choices: [Choice], is_picked: [Bool]) -> Bool {
+  written.size == choices.size and every at, choice in choices {
+    written[at] == if is_picked.get(at) == true { choice.ticked } else { choice.clear }
+  }
+}
+
+fn as_text(answer: Str, slots: [Span], is_boxes: Bool) -> List<List<Column>> {
+  claim if succeeds { fits(result, slots) and spells(result, answer) }
+
+  columns = columns_of(answer)
+  written = if is_boxes { in_boxes(on_one_line(columns), slots) } else { on_lines(columns, slots) }
+  proof ink_has_the_substance(columns)
+  proof ink_has_the_substance(written.flat_map(slot => slot))
+  proof parts.spacing_keeps_substance(answer, "\t", false)
+  written
+}
+
+proof fn ink_has_the_substance(columns: [Column]) {
+  claim substance(run_together(ink(columns)), false) == substance(run_together(columns), false)
+}
+
 // Refuses what would disturb the form around it: a control character, or one that takes no room.
 fn columns_of(answer: Str) -> List<Column> {
-  var columns = List<Column>()
-  for grapheme in unicode.graphemes(answer.replace("\t", " ")) {
+  claim if succeeds { run_together(result) == answer.replace("\t", " ").bytes }
+
+  spaced = answer.replace("\t", " ")
+  var columns = List<Column>(), rest = spaced[..]
+  while next_grapheme(edit rest) is some(grapheme) {
+    invariant run_together(columns) + rest.bytes == spaced.bytes
+
     if grapheme == line_break {
       columns.push(line_break)
       continue
@@ -50,7 +100,13 @@ fn on_lines(answer: [Column], lines: [Span]) -> List<List<Column>> {
     fits(result, lines) and ink(result.flat_map(line => line)) == ink(answer)
   }
 
-  claim if lines.size > 0 and answer.size <= lines[0].width() { succeeds }
+  claim if succeeds {
+    every line in result { not line.has(line_break) }
+  }
+
+  claim if lines.size > 0 and answer.size <= lines[0].width() {
+    succeeds and (answer.has(line_break) or result[0] == answer)
+  }
 
   wrapping.wrap(answer, lines)
     else wrapping.wrap(on_one_line(answer), lines)
@@ -63,8 +119,18 @@ fn in_boxes(answer: [Column], boxes: [Span]) -> List<List<Column>> {
     fits(result, boxes) and result.flat_map(box => box) == answer
   }
 
+  // Narrow characters get a box each, and are never refused if there are enough boxes.
+  spec is_narrow = every column in answer { not column.is_empty() }
+  claim if is_narrow and answer.size <= boxes.size and every box in boxes { box.start < box.end } {
+    succeeds and every at, column in answer { result[at] == [column] }
+  }
+
   var written = List<List<Column>>(), start: Size = 0
-  for box in boxes {
+  for at, box in boxes {
+    invariant if is_narrow {
+      start == min(at, answer.size) and every k in 0..start { written[k] == [answer[k]] }
+    }
+
     var end = min(start + 1, answer.size)
     while end < answer.size and answer[end].is_empty() { end += 1 }
     if end - start > box.width() { fail Misfit.too_wide_for_a_box }
@@ -81,15 +147,17 @@ fn in_boxes(answer: [Column], boxes: [Span]) -> List<List<Column>> {
 }
 
 fn in_parts(answer: Str, pattern: [Part], slots: [Span]) -> List<List<Column>> {
-  pieces = parts.split(answer.replace(line_break, " "), pattern) else fail Misfit.missing_parts
+  claim if succeeds {
+    parts.split(answer, pattern) is some(pieces) and spells_by_parts(result, pieces, pattern)
+  }
+
+  pieces = parts.split(answer, pattern) else fail Misfit.missing_parts
   var written = List<List<Column>>()
   for at, own in parts.slots_of(pattern, slots) {
-    piece = columns_of(pieces[at])
-    contents = (if pattern[at].is_boxes {
-      in_boxes(piece, own)
-    } else {
-      on_lines(piece, own)
-    }) catch :too_long(_) {
+    invariant written.size == parts.slot_count(pattern[..at])
+      and spells_by_parts(written, pieces[..at], pattern)
+
+    contents = as_text(pieces[at], own, pattern[at].is_boxes) catch :too_long(_) {
       fail Misfit.part_too_long(at + 1)
     }
 

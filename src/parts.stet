@@ -75,8 +75,12 @@ fn is_short(mark: Mark) -> Bool {
   mark.space.kind is :boxes or mark.outline.width() <= max_part_width
 }
 
+pub spec fn slot_count(parts: [Part]) -> Int { parts.sum(part => part.slot_count) }
+
 // Returns each part's own slots.
 pub fn slots_of(parts: [Part], slots: [Span]) -> List<List<Span>> {
+  claim result.size == parts.size and every at, part in parts { result[at].size == part.slot_count }
+
   var each_part = List<List<Span>>(), start = 0
   for part in parts {
     each_part.push(copy slots[start..start + part.slot_count])
@@ -125,7 +129,9 @@ pub fn split(answer: Str, parts: [Part]) -> List<Text>? {
   }
 
   var pieces = List<Text>()
-  var rest = if parts[1].separator == :parenthesis { answer.trim_prefix("(") } else { answer }
+  line = answer.replace("\n", " ")
+  proof spacing_keeps_substance(answer, "\n", is_phone)
+  var rest = if parts[1].separator == :parenthesis { line.trim_prefix("(") } else { line[..] }
   for at in 1..parts.size {
     invariant pieces.size == at - 1
     invariant substance(as_printed(pieces, parts), is_phone)
@@ -172,6 +178,11 @@ fn cut_at(text: Str, separator: Separator) -> (Str, Str)? {
 proof fn trimming_keeps_substance(text: [u8], is_phone: Bool) {
   about substance(text.trim(), is_phone)
   claim substance(text.trim(), is_phone) == substance(text, is_phone)
+}
+
+pub proof fn spacing_keeps_substance(text: [u8], white: [u8], is_phone: Bool) {
+  require white == "\t" or white == "\n"
+  claim substance(text.replace(white, " "), is_phone) == substance(text, is_phone)
 }
 
 const dash_or_space = ascii_set("- ")

@@ -18,6 +18,11 @@ pub fn wrap(answer: [Column], lines: [Span]) -> List<List<Column>>? {
   claim if result is some(written) { fits(written, lines) }
   claim if result is some(written) { ink(written.flat_map(line => line)) == ink(answer) }
 
+  // A line break would move the rest of its row down.
+  claim if result is some(written) {
+    every line in written { not line.has(line_break) }
+  }
+
   // An answer that's no longer than the first line goes on it, as it was typed.
   claim if lines.size > 0 and answer.size <= lines[0].width() and not answer.has(line_break) {
     result is some(written) and written[0] == answer
@@ -41,6 +46,7 @@ pub fn wrap(answer: [Column], lines: [Span]) -> List<List<Column>>? {
 fn line_end(answer: [Column], start: Size, width: Size) -> Size {
   require start <= answer.size
   claim start <= result <= min(start + width, answer.size)
+  claim not answer[start..result].has(line_break)
   claim if answer.size <= start + width and not answer.has(line_break) { result == answer.size }
 
   var end = start
