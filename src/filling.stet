@@ -1,9 +1,11 @@
 // Puts answers into a form.
 import unicode
 import ./fitting { Misfit }
+import ./overlaps { are_apart }
 import ./picture { is_wall }
 import ./questions { Question }
 import ./sheet { Column, Sheet, Span }
+import ./spaces { Space }
 
 pub data Rejected { question: Size, misfit: Misfit }
 
@@ -24,11 +26,44 @@ pub fn fill(blank: Sheet, questions: [Question], answers: [Text]) -> Sheet {
     }
   }
 
+  // Each answer is in its own question's slots, whole, and nothing else is written there.
+  claim if succeeds {
+    every at, question in questions {
+      answers[at].is_empty() or is_answered(result, blank, question.space, answers[at])
+    }
+  }
+
   // The form is only filled if every answer fits.
   claim if succeeds { fitting.fit never failed }
 
+  // Otherwise, the answers that are reported are exactly those that don't fit.
+  claim if fails Rejections(rejections) {
+    not rejections.all.is_empty() and every at, question in questions {
+      is_reported(rejections.all, at) == is_misfit(question.space, answers[at])
+    }
+  }
+
+  if overlaps.exist(blank, questions) { panic("two answers would go in the same place") }
+
   var filled = blank, rejected = List<Rejected>()
   for at, question in questions {
+    invariant every row: Int, column: Int {
+      filled.shows(row, column) == blank.shows(row, column) or any done in 0..at {
+        not answers[done].is_empty() and is_in(questions[done].space.slots, row, column)
+      }
+    }
+
+    invariant every report in rejected { report.question < at }
+    invariant every done in 0..at {
+      is_reported(rejected, done) == is_misfit(questions[done].space, answers[done])
+    }
+
+    invariant if rejected.is_empty() {
+      every done in 0..at {
+        answers[done].is_empty() or is_answered(filled, blank, questions[done].space, answers[done])
+      }
+    }
+
     if answers[at].is_empty() { continue }
 
     contents = fitting.fit(question.space, answers[at]) catch misfit {
@@ -47,6 +82,44 @@ pub spec fn is_in(slots: [Span], row: Int, column: Int) -> Bool {
   any slot in slots { slot.covers(row, column) }
 }
 
+pub spec fn is_misfit(space: Space, answer: Str) -> Bool {
+  not answer.is_empty() and fitting.fit(space, answer) fails _
+}
+
+pub spec fn is_reported(rejected: [Rejected], at: Int) -> Bool {
+  any report in rejected { report.question == at }
+}
+
+// The slots of a space hold what `fit` makes of an answer.
+pub spec fn is_answered(filled: Sheet, blank: Sheet, space: Space, answer: Str) -> Bool {
+  fitting.fit(space, answer) returns contents
+    and contents.size == space.slots.size
+    and every k, slot in space.slots { holds(filled, blank, slot, contents[k]) }
+}
+
+// A slot shows these columns, from its first or its second, and is otherwise as it was drawn.
+pub spec fn holds(filled: Sheet, blank: Sheet, slot: Span, columns: [Column]) -> Bool {
+  holds_from(filled, blank, slot, columns, slot.start)
+    or holds_from(filled, blank, slot, columns, slot.start + 1)
+}
+
+pub spec fn holds_from(
+  filled: Sheet,
+  blank: Sheet,
+  slot: Span,
+  columns: [Column],
+  first: Int,
+) -> Bool {
+  first + columns.size <= slot.end and every column in slot.start..slot.end {
+    filled.shows(slot.row, column)
+      == if first <= column < first + columns.size {
+        columns[column - first]
+      } else {
+        blank.shows(slot.row, column)
+      }
+  }
+}
+
 fn write_slots(edit sheet: Sheet, slots: [Span], contents: [List<Column>]) {
   require contents.size == slots.size
   require every at in 0..slots.size { contents[at].size <= slots[at].width() }
@@ -55,7 +128,23 @@ fn write_slots(edit sheet: Sheet, slots: [Span], contents: [List<Column>]) {
     sheet.shows(row, column) == (old sheet).shows(row, column) or is_in(slots, row, column)
   }
 
+  spec is_apart = every k, slot in slots {
+    every other in slots[..k] { not slot.shares_a_column(other) }
+  }
+
+  claim if is_apart {
+    every k, slot in slots { holds(sheet, old sheet, slot, contents[k]) }
+  }
+
   for at, slot in slots {
+    invariant every row: Int, column: Int {
+      sheet.shows(row, column) == (old sheet).shows(row, column) or is_in(slots[..at], row, column)
+    }
+
+    invariant if is_apart {
+      every k in 0..at { holds(sheet, old sheet, slots[k], contents[k]) }
+    }
+
     has_margin = contents[at].size < slot.width() and is_crowded(sheet, slot)
     sheet.write(slot.row, slot.start + if has_margin { 1 } else { 0 }, contents[at])
   }

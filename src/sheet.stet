@@ -113,6 +113,10 @@ pub spec fn Span.covers(self, row: Int, column: Int) -> Bool {
   row == @row and @start <= column < @end
 }
 
+pub spec fn Span.shares_a_column(self, other: Span) -> Bool {
+  any column in @start..@end { other.covers(@row, column) }
+}
+
 // The two have the same rows, line endings and number of columns in each row.
 pub spec fn Sheet.is_shaped_like(self, other: Sheet) -> Bool {
   @rows.size == other.rows.size and every row in 0..@rows.size {
