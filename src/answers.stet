@@ -17,6 +17,13 @@ pub data Damaged { all: List<Damage> }
 // Nothing that was typed is passed over. Each line has to be one that `ask` wrote, an Answer line,
 // or the continuation of the answer just above it.
 pub fn read(form: Form, completed: Str) -> List<Text> {
+  // Answers are only taken from a file that has this form's code on one of its lines.
+  claim if succeeds {
+    completed.trim_prefix("\u{feff}")
+      .lines()
+      .any(line => unicode.trim(line) == question_file.code_line(form))
+  }
+
   lines = completed.trim_prefix("\u{feff}").lines().map(unicode.trim)
   check_form_code(form, lines)
 

@@ -8,6 +8,9 @@ import ./form { Form }
 import ./messages
 import ./question_file
 
+// No other code writes a file, so the claims on these two cover every run.
+claim never uses files except [files.read, ask, fill]
+
 // Turns a text form into a list of questions, and puts the answers back into the form.
 type Command =
   | ask(form: cli.File, Output)                        // write the form's question file
@@ -58,6 +61,14 @@ fn fill(form_path: Path, questions_path: Path, out: Path?) {
   claim before io.save_or_print(_, _) { answers.read returned _ and filling.fill returned _ }
   claim never uses files except [files.read, io.save_or_print]
   claim never uses Stdout except [io.save_or_print]
+
+  // What's saved to was found to be neither the form nor the question file.
+  claim before io.save_or_print(target, _) {
+    if target is some(path) {
+      io.is_same_file(path, form_path) returned false
+        and io.is_same_file(path, questions_path) returned false
+    }
+  }
 
   if out is some(path)
       and (io.is_same_file(path, form_path) or io.is_same_file(path, questions_path)) {
