@@ -26,8 +26,21 @@ fn likeliest(candidates: [Candidate], is_used: [Bool]) -> List<Candidate> {
     }
   }
 
+  claim if result.is_empty() {
+    every candidate in candidates { not candidate.is_free(is_used) }
+  }
+
   free = candidates.filter(candidate => candidate.is_free(is_used))
+  proof one_is_likeliest(free)
   free.filter(candidate => free.all(other => candidate.doubt <= other.doubt))
+}
+
+proof fn one_is_likeliest(candidates: [Candidate]) {
+  claim candidates.is_empty() or any best in candidates {
+    every other in candidates { best.doubt <= other.doubt }
+  }
+
+  if candidates.size > 1 { one_is_likeliest(candidates[1..]) }
 }
 
 pub spec fn has_phrase(labels: [Candidate], id: Int) -> Bool {
@@ -54,12 +67,22 @@ pub spec fn keeps_ties(
 }
 
 // Every phrase that's used was used from the start, or is a label.
-spec fn is_accounted_for(is_used: [Bool], labels: [List<Candidate>], was_used: [Bool]) -> Bool {
+pub spec fn is_accounted_for(is_used: [Bool], labels: [List<Candidate>], was_used: [Bool]) -> Bool {
   every id in 0..is_used.size {
     if is_used[id] {
       was_used.get(id) == true or any space in 0..labels.size { has_phrase(labels[space], id) }
     }
   }
+}
+
+pub spec fn are_own(candidates: [List<Candidate>], labels: [List<Candidate>]) -> Bool {
+  labels.size == candidates.size and every space, chosen in labels {
+    every label in chosen { candidates[space].has(label) }
+  }
+}
+
+pub spec fn is_taken(candidate: Candidate, is_used: [Bool]) -> Bool {
+  any id in candidate.ids { is_used.get(id) == true }
 }
 
 // Returns the labels of each space, given its candidates, and marks them as used.
@@ -70,16 +93,33 @@ spec fn is_accounted_for(is_used: [Bool], labels: [List<Candidate>], was_used: [
 pub fn pair(candidates: [List<Candidate>], edit is_used: [Bool]) -> List<List<Candidate>> {
   claim result.size == candidates.size and keeps_ties(candidates, result, old is_used)
 
+  // A space only gets its own candidates, and only goes without if they were all taken.
+  claim are_own(candidates, result) and is_accounted_for(is_used, result, old is_used)
+  claim every space, own in candidates {
+    if result[space].is_empty() {
+      every candidate in own { is_taken(candidate, is_used) }
+    }
+  }
+
   var labels = List.filled(candidates.size, List<Candidate>())
   wanted_by = spaces_by_phrase(candidates, is_used.size)
   everyone: List<Size> = List.filled_by(candidates.size, space => space)
   doubts = Set.of(candidates.flat_map(own => own.map(candidate => candidate.doubt))).keys()
-  for doubt in doubts.sorted() {
+  rounds = doubts.sorted()
+  prove every own in candidates {
+    every candidate in own { rounds.has(candidate.doubt) }
+  }
+
+  for round, doubt in rounds {
+    invariant are_own(candidates, labels)
+      and have_chosen(candidates, labels, is_used, rounds[..round])
     invariant keeps_ties(candidates, labels, old is_used)
       and is_accounted_for(is_used, labels, old is_used)
 
     var waiting = copy everyone
     while not waiting.is_empty() {
+      invariant are_own(candidates, labels)
+        and have_chosen(candidates, labels, is_used, rounds[..round])
       invariant keeps_ties(candidates, labels, old is_used)
         and is_accounted_for(is_used, labels, old is_used)
 
@@ -91,6 +131,20 @@ pub fn pair(candidates: [List<Candidate>], edit is_used: [Bool]) -> List<List<Ca
   }
 
   labels
+}
+
+// No space without a label has a free candidate with one of these doubts.
+spec fn have_chosen(
+  candidates: [List<Candidate>],
+  labels: [List<Candidate>],
+  is_used: [Bool],
+  doubts: [Doubt],
+) -> Bool {
+  labels.size == candidates.size and every space, own in candidates {
+    every candidate in own {
+      if labels[space].is_empty() and doubts.has(candidate.doubt) { is_taken(candidate, is_used) }
+    }
+  }
 }
 
 // Lets some spaces choose at the same time, so that two of them may share a phrase. Returns the
@@ -111,8 +165,33 @@ fn choose(
     }
   }
 
+  claim if are_own(candidates, old labels) { are_own(candidates, labels) }
+  claim every id in 0..is_used.size {
+    if (old is_used)[id] { is_used[id] }
+  }
+
+  claim every s in 0..labels.size {
+    if labels[s].is_empty() { (old labels)[s].is_empty() }
+  }
+
+  claim every space in spaces {
+    if accepts_ties and space < labels.size and labels[space].is_empty() {
+      every candidate in candidates[space] {
+        candidate.doubt > max_doubt or is_taken(candidate, old is_used)
+      }
+    }
+  }
+
   var taken = Set<Id>()
-  for space in spaces {
+  for at, space in spaces {
+    invariant every done in spaces[..at] {
+      if accepts_ties and done < labels.size and labels[done].is_empty() {
+        every candidate in candidates[done] {
+          candidate.doubt > max_doubt or is_taken(candidate, is_used)
+        }
+      }
+    }
+
     invariant every s in 0..labels.size {
       labels[s] == (old labels)[s]
         or ((old labels)[s].is_empty() and labels[s] == likeliest(candidates[s], is_used))
