@@ -20,7 +20,8 @@ pub fn Form.new(text: Str) -> Form {
 
   // This says, for each item, whether its text has been used as a label or a heading.
   var is_used = List.filled(layout.items.size, false)
-  checkbox_groups = groups.gather(layout, options.find(layout, edit is_used))
+  checkboxes = options.find(layout, edit is_used)
+  checkbox_groups = groups.gather(layout, checkboxes, is_used)
   labels = choose_labels(layout, checkbox_groups, edit is_used)
   found = sections.find(layout, labels, edit is_used)
 

@@ -15,7 +15,8 @@ import ./wording { Label, joined }
 // label it takes, if it has none of its own.
 pub data Group { options: List<Option>, after_blank: Id? }
 
-pub fn gather(layout: Layout, options: [Option]) -> List<Group> {
+// `is_used` says which phrases are already the name or the prompt of an option.
+pub fn gather(layout: Layout, options: [Option], is_used: [Bool]) -> List<Group> {
   var groups = List<Group>(), group_of = List<Size>()
 
   // The latest option whose checkbox begins in each column.
@@ -35,7 +36,7 @@ pub fn gather(layout: Layout, options: [Option]) -> List<Group> {
         and latest.get(column) is some(upper)
         and is_listed_under(layout, options[upper], option) {
       upper
-    } else if at > 0 and follows(layout, options[at - 1], option, is_in_prompted_row) {
+    } else if at > 0 and follows(layout, options[at - 1], option, is_in_prompted_row, is_used) {
       at - 1
     } else {
       none
@@ -162,9 +163,15 @@ fn is_listed_under(layout: Layout, upper: Option, lower: Option) -> Bool {
 }
 
 // A group goes on along its row, and may wrap onto the next.
-fn follows(layout: Layout, previous: Option, option: Option, is_in_prompted_row: Bool) -> Bool {
+fn follows(
+  layout: Layout,
+  previous: Option,
+  option: Option,
+  is_in_prompted_row: Bool,
+  is_used: [Bool],
+) -> Bool {
   if previous.span.row == option.span.row {
-    return not has_own_heading(layout, previous, option, is_in_prompted_row)
+    return not has_own_heading(layout, previous, option, is_in_prompted_row, is_used)
   }
 
   previous.span.row + 1 == option.span.row
@@ -178,12 +185,14 @@ fn has_own_heading(
   previous: Option,
   option: Option,
   is_in_prompted_row: Bool,
+  is_used: [Bool],
 ) -> Bool {
   above = candidates.over_or_under(layout, option.span, :up) else return false
   phrase = above.ids[0]
-  heading = layout.span(phrase)
+  if is_used[phrase] { return false }
 
   // A row that has a prompt is only split by text that's plainly meant for it.
+  heading = layout.span(phrase)
   is_meant = not is_in_prompted_row
     or (not owners.is_taken(layout, phrase)
       and not owners.is_caption_rather(layout, phrase, option.span.start)

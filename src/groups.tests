@@ -199,3 +199,15 @@ test "rows that have their headings underneath each keep their own" {
   expect asked(["Food  ( )   ( )", "      Bad   Good", "", "Pace  ( )   ( )", "      Slow  Fast"])
     == "Food [Bad/Good]; Pace [Slow/Fast]"
 }
+
+test "the labels and headings of other checkboxes don't split a row" {
+  expect asked([
+    "Pass  Fail  N/A",
+    "[ ]   [ ]   [ ]   Exits clear?" + each("", "\n"),
+    "Bank:  [ ] Unpaid   [ ] Small   [ ] Green   [ ] Daily",
+  ]) == "Exits clear? [Pass/Fail/N/A]; Bank [Unpaid/Small/Green/Daily]"
+  expect asked(["[ ] Yes  [ ] No  Ill?", "", "Bank:  [ ] Red   [ ] Green"])
+    == "Ill? [Yes/No]; Bank [Red/Green]"
+  expect asked(["Food     [ ]  [ ]", "         Bad  Good", "", "Bank", "[ ] Red  [ ] Green"])
+    == "Food [Bad/Good]; Bank [Red/Green]"
+}
