@@ -211,3 +211,12 @@ test "the labels and headings of other checkboxes don't split a row" {
   expect asked(["Food     [ ]  [ ]", "         Bad  Good", "", "Bank", "[ ] Red  [ ] Green"])
     == "Food [Bad/Good]; Bank [Red/Green]"
 }
+
+test "headings under a row don't go to the next row, even if that's in other columns" {
+  expect asked([
+    "Food  ( )   ( )",
+    "      Bad   Good" + each("", "\n"),
+    "Pace  ( )    ( )",
+    "      Slow   Fast",
+  ]) == "Food [Bad/Good]; Pace [Slow/Fast]"
+}

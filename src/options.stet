@@ -202,7 +202,9 @@ fn table_rows(layout: Layout, chain: [Id], tables: Scales, is_used: [Bool]) -> L
   has_text_at_both_ends = layout.text_after(rows[0][rows[0].size - 1]) is not none
     and free_phrase_before(layout, chain[0], is_used) is some(phrase)
     and not is_item_number(layout.texts([phrase], ""))
-  if has_text_at_both_ends and rows.any(row => tables.headings(layout, row) is none) { return none }
+  if has_text_at_both_ends and rows.any(row => tables.headings(layout, row, is_used) is none) {
+    return none
+  }
 
   rows
 }
@@ -214,7 +216,7 @@ fn named_by_columns(
   edit tables: Scales,
   edit is_used: [Bool],
 ) -> List<Option> {
-  headings = tables.headings(layout, boxes)
+  headings = tables.headings(layout, boxes, is_used)
     else Headings { names: boxes.map(_ => Text("")), side: :up }
   tables.add(layout, boxes, headings)
   for id in headings.ids { is_used[id] = true }

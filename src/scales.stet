@@ -24,8 +24,9 @@ pub fn Scales.add(edit self, layout: Layout, boxes: [Id], headings: Headings) {
 }
 
 // Returns the headings over a row of boxes, or else those of its table, or else those under it. If
-// the row before had its headings underneath, this row's own come first.
-pub fn Scales.headings(self, layout: Layout, boxes: [Id]) -> Headings? {
+// the row before had its headings underneath, or what's over this row already names something, this
+// row's own come first.
+pub fn Scales.headings(self, layout: Layout, boxes: [Id], is_used: [Bool]) -> Headings? {
   columns = columns_of(layout, boxes)
   if @latest.get(columns[0]) is some(same) and same.columns == columns {
     return (if same.side == :down { read_row(layout, boxes, :down, none) } else { none })
@@ -33,7 +34,10 @@ pub fn Scales.headings(self, layout: Layout, boxes: [Id]) -> Headings? {
       else Headings { names: same.names, side: same.side }
   }
 
-  read_row(layout, boxes, :up, none) else read_row(layout, boxes, :down, none)
+  over = read_row(layout, boxes, :up, none)
+  if over is some(found) and not found.ids.any(id => is_used[id]) { return over }
+
+  read_row(layout, boxes, :down, none) else over
 }
 
 fn columns_of(layout: Layout, boxes: [Id]) -> List<Size> {
