@@ -144,11 +144,13 @@ fn is_own(layout: Layout, text: Candidate, row: Size, column: Int) -> Bool {
     and (span.row > row or not owners.is_taken(layout, text.ids[0]))
 }
 
-// What's indented under an option may come between it and the next, and so may one empty row.
+// What's indented under an option may come between it and the next. So may one empty row, unless
+// the upper row has ended with its question.
 fn is_listed_under(layout: Layout, upper: Option, lower: Option) -> Bool {
   if upper.name == lower.name { return false }
-  if upper.is_in_table(layout) and lower.has_name_beside(layout) { return false }
+  if is_after_table(layout, upper, lower) { return false }
 
+  max_empty_rows = if upper.is_before_question { 0 } else { 1 }
   var empty_rows = 0
   for row in upper.span.row + 1..lower.span.row {
     match layout.row(row).first() {
@@ -156,10 +158,15 @@ fn is_listed_under(layout: Layout, upper: Option, lower: Option) -> Bool {
       none => empty_rows += 1
     }
 
-    if empty_rows > 1 { return false }
+    if empty_rows > max_empty_rows { return false }
   }
 
   true
+}
+
+// A checkbox that has a name beside it isn't one more column of a table.
+fn is_after_table(layout: Layout, upper: Option, lower: Option) -> Bool {
+  upper.is_in_table(layout) and lower.has_name_beside(layout)
 }
 
 // A group goes on along its row, and may wrap onto the next.
@@ -177,6 +184,7 @@ fn follows(
   previous.span.row + 1 == option.span.row
     and previous.name.lower_ascii() != "no"
     and not option.name.is_empty()
+    and not is_after_table(layout, previous, option)
 }
 
 // Lists that are side by side each have their own heading.

@@ -220,3 +220,10 @@ test "headings under a row don't go to the next row, even if that's in other col
     "      Slow   Fast",
   ]) == "Food [Bad/Good]; Pace [Slow/Fast]"
 }
+
+test "a checkbox by itself doesn't join a row that has ended with its question" {
+  expect asked(["[ ] Yes  [ ] No  Ill?", "", "[ ] I agree"]) == "Ill? [Yes/No]; I agree [I agree]"
+  expect asked(["[ ] Yes  [ ] No  Ill?", "[ ] Unsure"]) == "Ill? [Yes/No/Unsure]"
+  expect asked(["Pass  Fail", "[ ]   [ ]  Exits", "[ ] I agree"])
+    == "Exits [Pass/Fail]; I agree [I agree]"
+}

@@ -10,8 +10,9 @@ pub data Option {
   box: Id,
   name: Text = "",
   prompt: Text = "",
-  span: Span,  // of the box and its name
-  last: Id,    // the box or its name, whichever comes later
+  span: Span,                        // of the box and its name
+  last: Id,                          // the box or its name, whichever comes later
+  is_before_question: Bool = false,  // as in "[ ] Yes [ ] No  Married?"
 }
 
 // Returns the box or its name, whichever comes first.
@@ -273,5 +274,6 @@ fn add_prompt(layout: Layout, edit chain: [Option], edit is_used: [Bool]) {
       and layout.texts([phrase], "").ends_with("?") {
     is_used[phrase] = true
     chain[0].prompt = layout.texts([phrase], "")
+    for edit option in chain { option.is_before_question = true }
   }
 }
