@@ -199,12 +199,14 @@ fn has_own_heading(
   phrase = above.ids[0]
   if is_used[phrase] { return false }
 
-  // A row that has a prompt is only split by text that's plainly meant for it.
+  // A row that has a label, in it or nearer than this, is only split by text that's meant for it.
   heading = layout.span(phrase)
-  is_meant = not is_in_prompted_row
+  is_parted = layout.is_parted(heading, option.span.row)
+  has_label = is_in_prompted_row or (is_parted and not layout.row(option.span.row - 1).is_empty())
+  is_meant = not has_label
     or (not owners.is_taken(layout, phrase)
       and not owners.is_caption_rather(layout, phrase, option.span.start)
-      and (not layout.is_parted(heading, option.span.row) or is_prompt(layout.texts([phrase], ""))))
+      and (not is_parted or is_prompt(layout.texts([phrase], ""))))
   is_meant
     and option.last != option.box
     and heading.start > previous.span.end

@@ -227,3 +227,11 @@ test "a checkbox by itself doesn't join a row that has ended with its question" 
   expect asked(["Pass  Fail", "[ ]   [ ]  Exits", "[ ] I agree"])
     == "Exits [Pass/Fail]; I agree [I agree]"
 }
+
+test "a blank's label doesn't split a row that has its own label over it" {
+  expect asked(["         Name   _____", "", "Bank", "( ) Red  ( ) Green"])
+    == "Name; Bank [Red/Green]"
+  expect asked([
+    "     ______  Name", "", "         __", "         Age", "", "Bank", "( ) Red  ( ) Green",
+  ]) == "Name; Age; Bank [Red/Green]"
+}

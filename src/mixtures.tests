@@ -1,0 +1,241 @@
+// Draws forms that mix several layouts, an empty line apart. Each question is read from the
+// question file, and answered there, as a user would.
+import ./answers
+import ./filling
+import ./form { Form }
+import ./question_file
+
+type Kind =
+  | blank
+  | blank_with_caption
+  | blank_before_label
+  | blank_over_label
+  | blank_under_label
+  | two_lines
+  | date
+  | character_boxes
+  | framed_cell
+  | table_of_blanks
+  | row
+  | row_named_on_left
+  | row_before_question
+  | row_under_label
+  | row_with_blank
+  | row_after_blank
+  | list
+  | lone_checkbox
+  | columns_on_left
+  | columns_on_right
+  | columns_after_number
+  | columns_over_headings
+
+table Ending | text: Str | spoken: Str {
+  question   | "?"       | "?"
+  colon      | ":"       | ""
+  bare       | ""        | ""
+}
+
+table Checkbox | clear: Str | ticked: Str {
+  square       | "[ ]"      | "[X]"
+  round        | "( )"      | "(X)"
+  symbol       | "☐"        | "☒"
+}
+
+data Style {
+  ending: Ending,
+  checkbox: Checkbox,
+  indent: Int where 0 <= it <= 12,
+  gap: Int where 2 <= it <= 5,
+  width: Int where 12 <= it <= 20,
+  choice_count: Int where 2 <= it <= 4,
+}
+
+// A part of a form. Its labels and its answers have its number in them, so that each is unique.
+data Block { kind: Kind, style: Style, number: Int, is_filled: Bool = false }
+
+data Asked { label: Text, choices: List<Text> = [], answer: Text }
+
+fn Block.names(self) -> List<Text> {
+  ["Red", "Unpaid", "Mid", "Daily"].first_items(@style.choice_count).map(name => "{name}{@number}")
+}
+
+// Each row of a table picks another column.
+fn Block.pick(self, row: Int) -> Text { @names()[(@number + row) % @style.choice_count] }
+
+fn Block.box(self, name: Str, row: Int = 0) -> Str {
+  if @is_filled and name == @pick(row) { @style.checkbox.ticked } else { @style.checkbox.clear }
+}
+
+fn Block.blank(self, answer: Str, width: Int, filler: Ascii = '_') -> Text {
+  (if @is_filled { answer } else { "" }).pad_end(width, filler)
+}
+
+fn Block.columns(self, cell: fn(Str) -> Text) -> Text {
+  // See the README: in a table's own columns, the row would be given that table's headings.
+  pitch = @style.gap + if @kind == :columns_over_headings { 11 } else { 7 }
+  @names().map(name => cell(name).pad_end(pitch)).join("")
+}
+
+fn Block.lines(self) -> List<Text> {
+  (n, gap, end) = (@number, " ".repeat(@style.gap), @style.ending.text)
+  line = @blank("a{n}", @style.width)
+  boxes = @names().map(name => "{@box(name)} {name}")
+  row = boxes.join(gap)
+  headings = @columns(name => name)
+  ticks = [0, 1].map(at => @columns(name => @box(name, at)))
+  (first, second) = ("Bank{n}{end}", "Is it item{n}{end}")
+  match @kind {
+    :blank => ["{first} {line}"]
+    :blank_with_caption => ["Bank{n}: {line}", "       In ink"]
+    :blank_before_label => ["{line}  Bank{n}"]
+    :blank_over_label => [line, "Bank{n}"]
+    :blank_under_label => [first, line]
+    :two_lines => ["Bank{n}: {line}", @blank("b{n}", @style.width + 7)]
+    :date => ["{first} {@blank("1", 2)}/{@blank("{n}", 2)}/{@blank("27", 4)}"]
+    :character_boxes => ["{first} [{@blank("a", 1)}][{@blank("{n}", 1)}][_]"]
+    :framed_cell => [
+      "+-------+----------+",
+      "| Bank{n} |{@blank(" a{n}", 10, ' ')}|",
+      "+-------+----------+",
+    ]
+    :table_of_blanks => ["        In     Out", "Bank{n}   {@blank("a{n}", 5)}  {@blank("b{n}", 5)}"]
+    :row => [first + gap + row]
+    :row_named_on_left => ["Bank{n}:{gap}" + @names().map(name => "{name} {@box(name)}").join(gap)]
+    :row_before_question => ["{row}{gap}Is it item{n}?"]
+    :row_under_label => [first, row]
+    :row_with_blank => ["Bank{n}:{gap}{row}{gap}{@box("Other")} Other: {line}"]
+    :row_after_blank => ["Bank{n}: {line}{gap}{row}"]
+    :list => ["Bank{n}:"] + boxes.map(box => gap + box)
+    :lone_checkbox => ["{@box(@pick(0))} I agree{n}"]
+    :columns_on_left => [headings, ticks[0] + first, ticks[1] + second]
+    :columns_on_right => [
+      " ".repeat(16) + headings,
+      first.pad_end(16) + ticks[0],
+      second.pad_end(16) + ticks[1],
+    ]
+    :columns_after_number => ["    {headings}", "1.  {ticks[0]}{first}", "2.  {ticks[1]}{second}"]
+    :columns_over_headings => [first.pad_end(16) + ticks[0], " ".repeat(16) + headings]
+  }
+}
+
+fn Block.blank_asked(self, label: Str) -> Asked { Asked { label, answer: "a{@number}" } }
+
+fn Block.row_asked(self, label: Str, row: Int = 0) -> Asked {
+  Asked { label, choices: @names(), answer: @pick(row) }
+}
+
+fn Block.expected(self) -> List<Asked> {
+  (n, end) = (@number, @style.ending.spoken)
+  (label, first, second) = ("Bank{n}", "Bank{n}{end}", "Is it item{n}{end}")
+  match @kind {
+    :blank | :blank_under_label | :character_boxes => [@blank_asked(first)]
+    :blank_with_caption => [@blank_asked("{label} (In ink)")]
+    :blank_before_label | :blank_over_label | :framed_cell => [@blank_asked(label)]
+    :two_lines => [Asked { label, answer: "a{n}\nb{n}" }]
+    :date => [Asked { label: first, answer: "1/{n}/27" }]
+    :table_of_blanks => [
+      @blank_asked("{label}, In"),
+      Asked { label: "{label}, Out", answer: "b{n}" },
+    ]
+    :row | :row_under_label | :columns_over_headings => [@row_asked(first)]
+    :row_named_on_left | :list => [@row_asked(label)]
+    :row_before_question => [@row_asked("Is it item{n}?")]
+    :row_with_blank => [
+      Asked { ..@row_asked(label), choices: @names() + ["Other"] },
+      @blank_asked("{label}, Other"),
+    ]
+    :row_after_blank => [@blank_asked(label), @row_asked(label)]
+    :lone_checkbox => [Asked { label: "I agree{n}", answer: "yes" }]
+    :columns_on_left | :columns_on_right => [@row_asked(first), @row_asked(second, 1)]
+    :columns_after_number => [@row_asked("1. {first}"), @row_asked("2. {second}", 1)]
+  }
+}
+
+// The README lists these as having two readings, so they're drawn two empty lines apart.
+fn may_continue(upper: Block, lower: Block) -> Bool {
+  column = lower.style.indent - upper.style.indent
+  match (upper.kind, lower.kind) {
+    (
+      :row | :row_named_on_left | :row_under_label | :row_with_blank | :row_after_blank | :list
+        | :lone_checkbox,
+      :lone_checkbox,
+    ) => Block { ..upper, is_filled: false }.lines()
+      .any(line => line.char_list().get(column) is some('[' | '(' | '☐'))
+    (:blank_under_label, :blank_over_label) =>
+      column == 0 and upper.style.width == lower.style.width
+    else => false
+  }
+}
+
+fn drawn(blocks: [Block]) -> Text {
+  var text = ""
+  for at, block in blocks {
+    if at > 0 {
+      text.add(if may_continue(blocks[at - 1], block) { "\n\n" } else { "\n" })
+    }
+
+    for line in block.lines() {
+      text.add(" ".repeat(block.style.indent) + line.trim_end() + "\n")
+    }
+  }
+
+  text
+}
+
+// Returns what the file asks, and the file with the expected answer to each question that's known.
+fn answered(file: Str, expected: [Asked]) -> (List<Asked>, Text) {
+  var asked = List<Asked>(), completed = ""
+  for line in file.lines() {
+    completed.add(line)
+    text = line.cut_text(": ").1 else ""
+    if line.starts_with("Question ") { asked.push(Asked { label: text, answer: "" }) }
+    if edit asked.last() is some(question) {
+      if line.starts_with("Choice ") { question.choices.push(text) }
+      if line.starts_with("Answer ")
+          and expected.first_where(
+            known => known.label == question.label and known.choices == question.choices
+          ) is some(found) {
+        question.answer = found.answer
+        completed.add(found.answer)
+      }
+    }
+
+    completed.add("\n")
+  }
+
+  (asked, completed)
+}
+
+fn expect_asked_and_filled(parts: [(Kind, Style)]) {
+  blocks =
+    List.filled_by(parts.size, at => Block { kind: parts[at].0, style: parts[at].1, number: at })
+  (text, expected) = (drawn(blocks), blocks.flat_map(block => block.expected()))
+  form = Form(text)
+  (asked, completed) = answered(question_file.write(form), expected)
+  expect (text, asked) == (text, expected)
+
+  filled = filling.fill(form.sheet, form.questions(), answers.read(form, completed))
+  expect filled.text() == drawn(blocks.map(block => Block { ..block, is_filled: true }))
+}
+
+test "each layout is asked and filled by its own labels, under each of the others" {
+  style = Style {
+    ending: each(Ending.all),
+    checkbox: :square,
+    indent: 0,
+    gap: 3,
+    width: 14,
+    choice_count: 3,
+  }
+
+  upper = each(Kind.all)
+  for lower in Kind.all {
+    expect_asked_and_filled([(upper, Style { ..style, choice_count: 2 }), (lower, style)])
+  }
+}
+
+type Parts = List<(Kind, Style)> where 2 <= it.size <= 8
+
+test "any mixture of layouts is asked and filled by its own labels" (parts: Parts) {
+  expect_asked_and_filled(parts)
+}
