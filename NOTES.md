@@ -1,7 +1,9 @@
 # Notes
 
 ## Open questions about the spec
-None.
+- Should a label with nothing drawn for its answer be asked? `Name:` directly above `Date: ______`
+  is laid out just like the heading `Job details:` above `Title: ______`, so for now both become
+  sections, and neither can be answered.
 
 ## Rules that must always hold
 1. Filling my form changes nothing outside its answer spaces, and moves nothing to another column.

@@ -53,3 +53,11 @@ test "other text is kept as notes, where it stands" {
   expect outline(["Read all of this before you", "sign it.", "", "Name: ____", "", "Thank you"])
     == "[Read all of this before you sign it.] Name [Thank you]"
 }
+
+test "a label with nothing drawn is a heading if it's set apart over a space, and else a note" {
+  expect outline(["Name:", "Date: ________"]) == "<Name> Date"
+  expect outline(["Age: ___", "", "Name:", "", "Date: ________"]) == "Age <Name> Date"
+  expect outline(["Age: ___", "Name:", "Date: ________"]) == "Age [Name:] Date"
+  expect outline(["Age: ___", "", "Name:"]) == "Age [Name:]"
+  expect outline(["Age: ___", "NAME:", "Date: ________"]) == "Age <NAME> Date"
+}
