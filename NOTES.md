@@ -36,6 +36,8 @@
 - A word is never split between lines, except between wide characters. An answer's own line breaks
   become spaces if that's the only way it fits, and its tabs always do.
 - An answer with a control character, or with one that takes no room, is refused.
+- An answer is refused if a line under its Answer line is the same as one that `ask` wrote further
+  down, since the two can't be told apart.
 - An answer begins at the left of its blank, and the rest of the blank stays as it was drawn. If it
   would touch a letter, a colon or a frame, it begins one column later, as long as it still fits.
 - Two or more underscores are a blank, or three inside a word. Dots need four, or five after a word.

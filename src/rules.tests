@@ -3,6 +3,7 @@ import random
 
 import ./answers
 import ./filling
+import ./fitting
 import ./form { Form }
 import ./question_file
 import ./sheet { Sheet }
@@ -143,15 +144,25 @@ table typed_for(step: Str) -> Str {
   else                    => ""
 }
 
+// Types something on each Answer line, given the question's position and its Room line.
+fn completed_with(form: Form, typed: fn(Int, Str) -> Text) -> Text {
+  var completed = "", answer = "", count = 0
+  for line in question_file.write(form).lines() {
+    if line.strip_prefix("Room: ") is some(room) {
+      answer = typed(count, room)
+      count += 1
+    }
+
+    completed.add(if line.starts_with("Answer ") { "{line}{answer}\n" } else { "{line}\n" })
+  }
+
+  completed
+}
+
 test "the longest answers that the questions allow go in whole, and move nothing" (seed: u32) {
   for_each_jumble(seed, (text, _) => {
     form = Form(text)
-    var completed = "", answer = ""
-    for line in question_file.write(form).lines() {
-      if line.strip_prefix("Room: ") is some(room) { answer = longest_answer(room) }
-      completed.add(if line.starts_with("Answer ") { "{line}{answer}\n" } else { "{line}\n" })
-    }
-
+    completed = completed_with(form, (_, room) => longest_answer(room))
     filled = filling.fill(form.sheet, form.questions(), answers.read(form, completed)).text()
     expect filled.count("@") == completed.count("@")
 
@@ -213,4 +224,71 @@ test "each answer lands at the label that it was asked by" (
   questions = form.questions()
   filled = filling.fill(form.sheet, questions, questions.map(question => question.label))
   expect filled.text() == drawn(rows, side, is_spaced, label => label)
+}
+
+test "a question states all of its room, and one character more is reported" (seed: u32) {
+  for_each_jumble(seed, (text, _) => {
+    form = Form(text)
+    questions = form.questions()
+    longest = answers.read(form, completed_with(form, (_, room) => longest_answer(room)))
+    for at, question in questions {
+      if question.space.kind is :choices(_) { continue }
+
+      expect fitting.fit(question.space, longest[at] + "@") fails _
+    }
+  })
+}
+
+type Word = plain | with_colon | number | wide | accented | like_a_room | like_a_choice
+
+table spelling(word: Word) -> Str {
+  :plain         => "Ann"
+  :with_colon    => "c/o: Lee"
+  :number        => "12"
+  :wide          => "山田"
+  :accented      => "Zoe\u{308}"
+  :like_a_room   => "Room: 4"
+  :like_a_choice => "Choice 1:"
+}
+
+type Typed = List<List<Word>> where 1 <= it.size <= 4
+
+test "each answer is read back whole, as the answer to its own question" (
+  seed: u32,
+  typed: Typed,
+  is_crlf: Bool,
+) {
+  // The first answer may have a line that's the same as one of these choices.
+  form = Form("Name: ______\nScore: [ ] 0  [ ] 1\n\n" + jumble(seed).0)
+  expected = List.filled_by(form.questions().size, at => {
+    typed[at % typed.size].map(word => "{spelling(word)} {at}").join("\n")
+  })
+
+  completed =
+    completed_with(form, (at, _) => expected[at]).replace("\n", if is_crlf { "\r\n" } else { "\n" })
+  if repeats_a_later_line(question_file.write(form), expected) {
+    expect answers.read(form, completed) fails answers.Damaged { all: [:stray_text(_), ..] }
+  } else {
+    expect answers.read(form, completed) == expected
+  }
+}
+
+// Such an answer can't be told from the file's own text, so it has to be reported.
+fn repeats_a_later_line(file: Str, typed: [Text]) -> Bool {
+  for at, answer in typed {
+    later = (file.cut_text("\nAnswer {at + 1}: ").1 else "").lines()
+    if (answer.cut('\n').1 else "").lines().any(line => later.has(line)) { return true }
+  }
+
+  false
+}
+
+test "a form with any one character changed refuses the answers" (seed: u32, place: u16) {
+  text = jumble(seed).0 + "\nName: ____"
+  var changed = text.char_list()
+  changed[place % changed.size] = '@'
+  expect answers.read(
+    Form(changed.map(char => "{char}").join("")),
+    question_file.write(Form(text)),
+  ) fails answers.Damaged { all: [:other_form] }
 }
