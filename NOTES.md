@@ -35,7 +35,8 @@
   A form's tab stops are 8 columns apart.
 - A word is never split between lines, except between wide characters. An answer's own line breaks
   become spaces if that's the only way it fits, and its tabs always do.
-- An answer with a control character, or with one that takes no room, is refused.
+- An answer with a control character, or with one that takes no room, is refused. So is one with a
+  mark or a skin tone that has nothing to go with, since it would join the form's own characters.
 - An answer is refused if a line under its Answer line is the same as one that `ask` wrote further
   down, since the two can't be told apart.
 - An answer begins at the left of its blank, and the rest of the blank stays as it was drawn. If it

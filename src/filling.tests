@@ -41,3 +41,43 @@ test "a checkbox is ticked or cleared in its own style" {
   expect filled(form, ["A, B, C, D, E, G, H"])
     == "A: [X]  B: [ X ]  C: ☒  D: ●  E: X   F: [ ]  G: [x]  H: |X|"
 }
+
+table Piece    | text: Str {
+  letter       | "a"
+  space        | " "
+  tab          | "\t"
+  newline      | "\n"
+  carriage     | "\r"
+  slash        | "/"
+  wide         | "名"
+  accent       | "\u{301}"
+  vowel_sign   | "\u{93e}"
+  hangul_vowel | "\u{1161}"
+  emoji        | "👩"
+  skin_tone    | "🏽"
+  joiner       | "\u{200d}"
+  heart        | "❤"
+  emoji_style  | "\u{fe0f}"
+  flag_half    | "\u{1f1ec}"
+  number_sign  | "\u{600}"
+  next_line    | "\u{2028}"
+}
+
+type Pieces = List<Piece> where it.size <= 6
+
+// The columns that each row of a text takes on a screen.
+fn widths(text: Str) -> List<Int> { text.split('\n').map(line => unicode.display_width(line)) }
+
+test "whatever is typed, it's refused or every row stays as wide on the screen" (pieces: Pieces) {
+  answer = pieces.map(piece => piece.text).join("")
+  for form in [
+    "A: ______|\n   ______|",
+    "A:_____|",
+    "A [__][__][__]|",
+    "A ____/____|",
+    "1______|",
+  ] {
+    after = filled(form, [answer]) catch _ { continue }
+    expect (answer, after, widths(after)) == (answer, after, widths(form))
+  }
+}

@@ -69,7 +69,8 @@ proof fn ink_has_the_substance(columns: [Column]) {
   claim substance(run_together(ink(columns)), false) == substance(run_together(columns), false)
 }
 
-// Refuses what would disturb the form around it: a control character, or one that takes no room.
+// Refuses what would disturb the form around it: a control character, one that takes no room, or a
+// mark that has no letter to go with.
 fn columns_of(answer: Str) -> List<Column> {
   claim if succeeds { run_together(result) == answer.replace("\t", " ").bytes }
 
@@ -84,7 +85,8 @@ fn columns_of(answer: Str) -> List<Column> {
     }
 
     width = unicode.display_width(grapheme)
-    if grapheme.chars.first_where(char => width == 0 or char.is_unsafe_to_print()) is some(char) {
+    is_loose = width == 0 or would_join_the_form(grapheme)
+    if grapheme.chars.first_where(char => is_loose or char.is_unsafe_to_print()) is some(char) {
       fail Misfit.unprintable(char)
     }
 
@@ -92,6 +94,10 @@ fn columns_of(answer: Str) -> List<Column> {
   }
 
   columns
+}
+
+fn would_join_the_form(grapheme: Str) -> Bool {
+  not grapheme.is_ascii() and unicode.grapheme_count("_{grapheme}_") < 3
 }
 
 // The answer's own line breaks are kept if there's room for them, and are spaces otherwise.

@@ -34,5 +34,12 @@ test "a character that would disturb the form is refused" {
   expect fitted(lines_of([9]), "a\u{1b}b") fails Misfit.unprintable('\u{1b}')
   expect fitted(lines_of([9]), "\u{301}a") fails Misfit.unprintable('\u{301}')
   expect fitted(lines_of([9]), "a\u{202e}b") fails Misfit.unprintable('\u{202e}')
+  expect fitted(lines_of([9]), "\u{fe0f}\u{93e}") fails Misfit.unprintable('\u{fe0f}')
+  expect fitted(lines_of([9]), "🏽") fails Misfit.unprintable('🏽')
+  expect fitted(lines_of([9]), "राम 👩🏽") == ["राम 👩🏽"]
   expect fitted(lines_of([9]), "a\tb") == ["a b"]
+}
+
+test "a character that takes three columns isn't split between lines" {
+  expect fitted(lines_of([6, 6]), "aa名/🏽") == ["aa名", "/🏽"]
 }

@@ -49,6 +49,9 @@ fn line_end(answer: [Column], start: Size, width: Size) -> Size {
   claim not answer[start..result].has(line_break)
   claim if answer.size <= start + width and not answer.has(line_break) { result == answer.size }
 
+  // No character is parted from the empty columns that it covers.
+  claim result == start or answer.get(result) != ""
+
   var end = start
   for at in start..=min(start + width, answer.size) {
     if at == answer.size or answer[at] == line_break { return at }
@@ -60,7 +63,7 @@ fn line_end(answer: [Column], start: Size, width: Size) -> Size {
 
 // Scripts with wide characters, such as Chinese, don't put spaces between their words.
 fn can_break_before(answer: [Column], at: Size) -> Bool {
-  answer[at] == " " or answer.get(at + 1) == ""
+  answer[at] == " " or (not answer[at].is_empty() and answer.get(at + 1) == "")
 }
 
 fn next_line_start(answer: [Column], end: Size) -> Size {
