@@ -203,3 +203,46 @@ test "the examples are asked and filled as their files show" with scenarios {
     },
   )
 }
+
+test "fill says what's wrong with each kind of answer" with scenarios {
+  (form, typed, reason) = each(
+    ("A [_][_]", "山", "It has a character that's too wide for its box."),
+    (
+      "A __/__",
+      "12",
+      "It isn't in parts. The room is 2 parts, typed as up to 2 characters, a slash",
+    ),
+    ("A __/__", "1/234", "Part 2 doesn't fit. The room is 2 parts"),
+    ("A ____\n  ____", "Annabel", "It doesn't fit without splitting a word. It takes 7 characters"),
+    ("[ ] A", "maybe", "Type yes or no."),
+    ("A: [ ] B  [ ] B", "b", `Several choices are called "b". Type a number, as in "choice 2".`),
+  )
+
+  with_form(() => {
+    write_file("form", form)
+    answer([typed])
+    outcome = run_command("fill form q")
+    expect outcome.exit_code == 1 and outcome.stdout == ""
+    expect outcome.stderr.contains("\nAnswer 1, to \"A\": {reason}")
+  })
+}
+
+test "fill says what's wrong with a question file that was damaged" with scenarios {
+  (before, after, reason) = each(
+    (
+      "Form code",
+      "",
+      "This isn't a whole question file: its last line, the form code, is missing.",
+    ),
+    ("Answer 2", "Answer 1", `More than one line begins with "Answer 1:".`),
+    ("Answer 2: ", "", `The line that begins with "Answer 2:" is missing.`),
+    ("Room: up to 8", "Ann", "Line 6 was changed, or isn't part of an answer."),
+  )
+
+  with_form(() => {
+    write_file("q", run_command("ask form").stdout.replace(before, after))
+    outcome = run_command("fill form q")
+    expect outcome.exit_code == 1 and outcome.stdout == ""
+    expect outcome.stderr.lines()[1].starts_with(reason)
+  })
+}

@@ -11,6 +11,8 @@ type Kind =
   | blank_before_label
   | blank_over_label
   | blank_under_label
+  | blank_between_labels
+  | blank_with_labels_around
   | two_lines
   | date
   | character_boxes
@@ -90,6 +92,8 @@ fn Block.lines(self) -> List<Text> {
     :blank_before_label => ["{line}  Bank{n}"]
     :blank_over_label => [line, "Bank{n}"]
     :blank_under_label => [first, line]
+    :blank_between_labels => ["Bank{n} {line} Town{n}"]
+    :blank_with_labels_around => ["Bank{n}", line, "Town{n}"]
     :two_lines => ["Bank{n}: {line}", @blank("b{n}", @style.width + 7)]
     :date => ["{first} {@blank("1", 2)}/{@blank("{n}", 2)}/{@blank("27", 4)}"]
     :character_boxes => ["{first} [{@blank("a", 1)}][{@blank("{n}", 1)}][_]"]
@@ -124,6 +128,10 @@ fn Block.row_asked(self, label: Str, row: Int = 0) -> Asked {
   Asked { label, choices: @names(), answer: @pick(row) }
 }
 
+fn tied(n: Int, side: Str, other_side: Str) -> Text {
+  "Either \"Bank{n}\" ({side} the blank) or \"Town{n}\" ({other_side} the blank)"
+}
+
 fn Block.expected(self) -> List<Asked> {
   (n, end) = (@number, @style.ending.spoken)
   (label, first, second) = ("Bank{n}", "Bank{n}{end}", "Is it item{n}{end}")
@@ -131,6 +139,8 @@ fn Block.expected(self) -> List<Asked> {
     :blank | :blank_under_label | :character_boxes => [@blank_asked(first)]
     :blank_with_caption => [@blank_asked("{label} (In ink)")]
     :blank_before_label | :blank_over_label | :framed_cell => [@blank_asked(label)]
+    :blank_between_labels => [@blank_asked(tied(n, "before", "after"))]
+    :blank_with_labels_around => [@blank_asked(tied(n, "above", "below"))]
     :two_lines => [Asked { label, answer: "a{n}\nb{n}" }]
     :date => [Asked { label: first, answer: "1/{n}/27" }]
     :table_of_blanks => [

@@ -29,3 +29,26 @@ test "a checkbox by itself takes yes or no" {
   expect picked(["I agree"], "No") == "-"
   expect picked(["I agree"], "maybe") fails Unclear.not_yes_or_no
 }
+
+type Naming = by_name | in_capitals | by_number | as_choice
+data Pick { at: Int where 0 <= it <= 5, naming: Naming }
+type Picks = List<Pick> where 1 <= it.size <= 4
+
+test "exactly the choices that an answer names are picked" (typed: Picks, is_scale: Bool) {
+  // Some of these begin with others, and the scale's numbers aren't its positions.
+  names = if is_scale {
+    ["5", "4", "3", "2", "1", "0"]
+  } else {
+    ["Sick", "Sick child", "No", "Not known", "Café", "Choice"]
+  }
+
+  words = typed.map(pick => match pick.naming {
+    :by_number if not is_scale => "{pick.at + 1}"
+    :by_number | :by_name => Text(names[pick.at])
+    :in_capitals => unicode.upper(names[pick.at])
+    :as_choice => "choice {pick.at + 1}"
+  })
+
+  ticks = List.filled_by(6, at => if typed.any(pick => pick.at == at) { "X" } else { "-" })
+  expect picked(names, words.join(each(",", ", ", "\n"))) == ticks.join("")
+}
