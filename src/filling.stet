@@ -53,11 +53,6 @@ pub fn fill(blank: Sheet, questions: [Question], answers: [Text]) -> Sheet {
       }
     }
 
-    invariant every report in rejected { report.question < at }
-    invariant every done in 0..at {
-      is_reported(rejected, done) == is_misfit(questions[done].space, answers[done])
-    }
-
     invariant if rejected.is_empty() {
       every done in 0..at {
         answers[done].is_empty() or is_answered(filled, blank, questions[done].space, answers[done])

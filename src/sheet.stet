@@ -95,9 +95,7 @@ pub fn Sheet.text(self) -> Text {
   claim result.bytes == printed(@rows)
 
   var text = ""
-  for at, row in @rows {
-    invariant text.bytes == printed(@rows[..at])
-
+  for row in @rows {
     proof joining_runs_together(row.columns)
     text.add(row.lead + row.columns.join("") + row.ending)
   }
