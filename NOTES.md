@@ -24,11 +24,13 @@
 - Two or more checkboxes after a labeled blank are a group of their own. They take the blank's
   label, without its caption, unless they have one beside them or directly above them. An aside in
   parentheses isn't a label. A row of checkboxes alone continues the group above it.
-- A row of checkboxes that has a label is only split by a heading that's directly above it, or by a
-  prompt, and never by another space's label.
+- A row of checkboxes that has a label, in it or directly above it, is only split by a heading
+  that's directly above it, or by a prompt, and never by another space's label.
+- A checkbox with a name beside it is never one more column of the table over it.
 - Text between a blank and a labeled row of checkboxes goes with whichever it begins nearer to.
 - A table's row with no headings over it has those of the last row in the same columns. If those
-  were underneath, any that are under this row come first.
+  were underneath, any that are under this row come first. So they do if the text over the row
+  already names something else.
 - A choice's own blank doesn't split its group. A lone checkbox after a blank takes no label from
   it.
 - Room is counted in screen columns: a wide character such as 名 takes two, and an accent takes none.
@@ -52,7 +54,8 @@
   answer that lacks those separators is refused, rather than spread over the parts by guesswork.
 - A label in the blank's own row beats one above or below it. Above and below are equally likely,
   unless the wording, the distance or the neighboring blanks decide. A tie gives every tied label.
-- Any number of a group's checkboxes may be ticked, even round ones, since forms use those both ways.
+- Any number of a group's checkboxes may be ticked, even round ones, since forms use those both
+  ways.
 - Answering a group clears the ticks that the form came with, and skipping it keeps them.
 - If any choice is named by a number, a bare number means that name. `choice 2` means the second
   choice, unless one has that very name.
