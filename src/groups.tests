@@ -235,3 +235,12 @@ test "a blank's label doesn't split a row that has its own label over it" {
     "     ______  Name", "", "         __", "         Age", "", "Bank", "( ) Red  ( ) Green",
   ]) == "Name; Age; Bank [Red/Green]"
 }
+
+test "names stay on the left of their boxes if a labeled blank follows" {
+  expect asked(["Title: Mr [ ] Mrs [ ] Ms [ ] Other ______"]) == "Title [Mr/Mrs/Ms]; Other"
+  expect asked(["Shift: Day [ ] Night [ ] Date: ______"]) == "Shift [Day/Night]; Date"
+}
+
+test "names stay on the right of their boxes if the last box has only a blank" {
+  expect asked(["Gift: [ ] $10  [ ] $25  [ ] ______"]) == "Gift [$10/$25/]; Gift"
+}
