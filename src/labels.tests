@@ -293,3 +293,46 @@ test "a blank with its label in its row is asked as if alone, whatever blanks ar
     expect_asked_as_if_alone(part, above, below)
   }
 }
+
+type Gap = Int where 1 <= it <= 4
+
+// A prompt, some named checkboxes, and then a blank.
+data NamedRow {
+  checkbox: Checkbox,
+  count: Int where 2 <= it <= 4,
+  after_prompt: Gap,
+  between: Gap,
+  pick: Pick,
+}
+
+fn NamedRow.names(self) -> List<Text> {
+  ["Bad", "Fair", "Good", "Very good"].first_items(@count).map(name => Text(name))
+}
+
+fn NamedRow.drawn(self, prompt: Str, are_names_first: Bool, end: Str, is_filled: Bool) -> Text {
+  choices = List.filled_by(@count, at => {
+    box = if is_filled and at == @pick % @count { @checkbox.ticked } else { @checkbox.clear }
+    if are_names_first { "{@names()[at]} {box}" } else { "{box} {@names()[at]}" }
+  })
+
+  prompt + " ".repeat(@after_prompt) + (choices + [end]).join(" ".repeat(@between))
+}
+
+test "a name ticks the box that it's printed with, however its row is spaced" (row: NamedRow) {
+  (prompt, are_names_first, end) = each(
+    ("Food:", true, ""),
+    ("Food:", true, "Date: ____"),
+    ("How was it?", true, "Other ____"),
+    ("Food:", false, ""),
+    ("Food:", false, "____"),
+    ("Food:", false, "[ ] ____"),
+    ("Q1: Food", false, "____"),
+    ("Food? (optional)", false, "____"),
+    ("Food? Tick just one", false, "____"),
+  )
+
+  text = row.drawn(prompt, are_names_first, end, false)
+  var answers: List<Text> = [row.names()[row.pick % row.count]]
+  if not end.is_empty() { answers.push("") }
+  expect filled(text, answers) == row.drawn(prompt, are_names_first, end, true)
+}
