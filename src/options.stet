@@ -1,7 +1,9 @@
 // Finds the name of each checkbox, and the prompt that comes before it in its row.
 import ./candidates { near }
 import ./layout { Id, Layout }
-import ./phrases { is_in_parentheses, is_item_number, is_mid_sentence, is_prompt }
+import ./phrases {
+  is_in_parentheses, is_item_number, is_mid_sentence, is_prompt, is_question_number,
+}
 import ./scales { Headings, Scales }
 import ./sheet { Span }
 import ./wording
@@ -92,24 +94,54 @@ fn are_names_on_left(layout: Layout, chain: [Id], is_used: [Bool]) -> Bool {
       and (layout.text_after(last).map(next => is_not_a_name(layout, last, next)) else true)
   }
 
-  right = layout.text_after(last) else return true
+  if layout.after(last) is none { return true }
+
   left_text = layout.texts([left], "")
   if left_text.lower_ascii().words().last() == "yes" { return true }
   if chain.size > 1 and is_prompt(left_text) and not is_prompt(layout.texts([first + 1], "")) {
     return false
   }
 
+  right = layout.text_after(last) else return true
   if is_not_a_name(layout, last, right) { return true }
 
   // Otherwise, names are nearer to their own boxes than to the others.
   if chain.size > 1 {
     (to_first, to_second) = (layout.gap(first, first + 1), layout.gap(first + 1, chain[1]))
     if to_first != to_second { return to_second < to_first }
+
+    // The phrase after the last box has a blank to name instead.
+    is_before_blank = layout.after(right) is some(next) and layout.is_blank(next)
+    if is_before_blank and begins_with_a_name(layout, left, chain) { return true }
   }
 
   not is_prompt(left_text)
     and not is_item_number(left_text)
     and layout.gap(last, right) > max(layout.gap(left, first), near)
+}
+
+// Says whether a chain follows a prompt and then a name like those between its boxes, as in
+// "Title: Mr".
+fn begins_with_a_name(layout: Layout, left: Id, chain: [Id]) -> Bool {
+  (prompt, name) =
+    cut_after_prompt(layout.texts([layout.text_before(left), left].filter_map(id => id), " "))
+  others = chain[1..].map(box => layout.text(box - 1) else "")
+  not prompt.is_empty()
+    and not is_question_number(prompt)
+    and not name.ends_with(")")
+    and others.any(other => {
+      name.words().count() <= other.words().count()
+        and is_mid_sentence(name) == is_mid_sentence(other)
+    })
+}
+
+// One space is all that parts the prompt from the first name in "Married? Yes [ ]".
+fn cut_after_prompt(text: Str) -> (Text, Text) {
+  match (text.cut_last_text("? "), text.cut_last_text(": ")) {
+    ((before, some(after)), _) => ("{before}?", after)
+    (_, (before, some(after))) => (before, after)
+    else => ("", text)
+  }
 }
 
 // Says whether the phrase after a box is an aside, or the prompt of what comes next.
@@ -130,15 +162,7 @@ fn named_on_left(layout: Layout, box: Id, edit is_used: [Bool]) -> Option {
   span = layout.span(box)
   phrase = layout.text_before(box) else return Option { box, span, last: box }
   is_used[phrase] = true
-  text = wording.of_phrases(layout, [phrase], edit is_used)
-
-  // One space is all that parts the prompt from the first name in "Married? Yes [ ]".
-  (prompt, name) = match (text.cut_last_text("? "), text.cut_last_text(": ")) {
-    ((before, some(after)), _) => ("{before}?", after)
-    (_, (before, some(after))) => (Text(before), after)
-    else => ("", text[..])
-  }
-
+  (prompt, name) = cut_after_prompt(wording.of_phrases(layout, [phrase], edit is_used))
   Option { box, name, prompt, span: Span { ..span, start: layout.span(phrase).start }, last: box }
 }
 

@@ -121,6 +121,13 @@ pub fn is_section_number(text: Str) -> Bool {
     and (number.size == 1 or number.bytes.all(byte => byte is '0'..='9' | '.' | 'I' | 'V' | 'X'))
 }
 
+// Such as "3", "Q3" or "Question 3".
+pub fn is_question_number(text: Str) -> Bool {
+  is_section_number(text) or text.trim_end_chars(numerals).lower_ascii() is "" | "q" | "question"
+}
+
+const numerals = ascii_set("0123456789. ")
+
 // Text that plainly asks for what comes after it.
 pub fn is_prompt(text: Str) -> Bool {
   [":", "?", "：", "？"].any(end => text.trim_end_chars(after_prompt).ends_with(end))
