@@ -52,3 +52,12 @@ test "exactly the choices that an answer names are picked" (typed: Picks, is_sca
   ticks = List.filled_by(6, at => if typed.any(pick => pick.at == at) { "X" } else { "-" })
   expect picked(names, words.join(each(",", ", ", "\n"))) == ticks.join("")
 }
+
+test "a name with a comma in it may be one of several" {
+  expect picked(["Sick", "Child", "Sick, child", "Annual"], "sick, child, annual") == "--XX"
+  expect picked(["Yes, always", "Yes, often", "No"], "yes, always, no") == "X-X"
+}
+
+test "a stray comma doesn't pick a choice that has no name" {
+  expect picked(["Red", "Green", ""], "1,") fails Unclear.unknown("")
+}
