@@ -61,3 +61,16 @@ test "a name with a comma in it may be one of several" {
 test "a stray comma doesn't pick a choice that has no name" {
   expect picked(["Red", "Green", ""], "1,") fails Unclear.unknown("")
 }
+
+test "commas in names or astray never change which choices are picked" (typed: Picks) {
+  names = ["Yes, always", "Yes", "1,000", "No, not ever, thanks", "No, not now", ""]
+  words = typed.map(pick => {
+    is_by_name = pick.naming is :by_name | :in_capitals and not names[pick.at].is_empty()
+    if is_by_name { Text(names[pick.at]) } else { "{pick.at + 1}" }
+  })
+
+  ticks = List.filled_by(6, at => if typed.any(pick => pick.at == at) { "X" } else { "-" })
+  answer = words.join(each(",", ", ", "\n"))
+  expect picked(names, answer) == ticks.join("")
+  expect picked(names, each("{answer},", ", {answer}")) fails Unclear.unknown("")
+}
