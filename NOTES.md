@@ -59,6 +59,8 @@
 - Answering a group clears the ticks that the form came with, and skipping it keeps them.
 - If any choice is named by a number, a bare number means that name. `choice 2` means the second
   choice, unless one has that very name.
+- Words with commas between are one choice's name if they can be. So `Sick, child` picks the choice
+  of that name, and not `Sick` and `Child`. A comma with nothing before or after it is refused.
 - `[]` has no room inside, so it's ticked by writing an X and a space over its brackets.
 - Sections that are side by side are asked one after the other.
 - A form with no answer spaces is refused by `ask`.

@@ -10,15 +10,30 @@ pub fn picks(choices: [Choice], answer: Str) -> List<Bool> {
 
   var is_picked = List.filled(choices.size, false)
   if is_named(choices, answer) {
-    // A name may have commas in it.
     is_picked[position(choices, answer)] = true
   } else if key(answer) != "none" {
-    for word in answer.replace("\n", ",").split(',') {
-      is_picked[position(choices, unicode.trim(word))] = true
-    }
+    for word in listed(choices, answer) { is_picked[position(choices, word)] = true }
   }
 
   is_picked
+}
+
+// Cuts an answer at its line breaks and commas, apart from the commas that are in a choice's name.
+fn listed(choices: [Choice], answer: Str) -> List<Text> {
+  most_pieces = 1 + (choices.map(choice => choice.name.count(",")).max() else 0)
+  var words = List<Text>()
+  for line in answer.split('\n') {
+    pieces = line.split(',').list()
+    var start = 0
+    while start < pieces.size {
+      var end = min(start + most_pieces, pieces.size)
+      while end > start + 1 and not is_named(choices, pieces[start..end].join(",")) { end -= 1 }
+      words.push(unicode.trim(pieces[start..end].join(",")))
+      start = end
+    }
+  }
+
+  words
 }
 
 fn is_yes(only: Choice, answer: Str) -> Bool {
@@ -33,7 +48,11 @@ fn key(text: Str) -> Text { unicode.name_key(unicode.trim(text).trim_suffix(".")
 
 fn is_named(choices: [Choice], word: Str) -> Bool {
   typed = key(word)
-  choices.any(choice => key(choice.name) == typed)
+  choices.any(choice => is_called(choice, typed))
+}
+
+fn is_called(choice: Choice, typed: Str) -> Bool {
+  not typed.is_empty() and key(choice.name) == typed
 }
 
 // On a scale from 0 to 10, a bare 3 has to mean the box that's called 3, and not the third box.
@@ -43,8 +62,8 @@ pub fn has_numbers_as_names(choices: [Choice]) -> Bool {
 
 fn position(choices: [Choice], word: Str) -> Size {
   typed = key(word)
-  if choices.find_where(choice => key(choice.name) == typed) is some(at) {
-    if choices[at + 1..].any(choice => key(choice.name) == typed) { fail Unclear.ambiguous(word) }
+  if choices.find_where(choice => is_called(choice, typed)) is some(at) {
+    if choices[at + 1..].any(choice => is_called(choice, typed)) { fail Unclear.ambiguous(word) }
     return at
   }
 
