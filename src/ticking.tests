@@ -74,3 +74,7 @@ test "commas in names or astray never change which choices are picked" (typed: P
   expect picked(names, answer) == ticks.join("")
   expect picked(names, each("{answer},", ", {answer}")) fails Unclear.unknown("")
 }
+
+test "none is unclear for a checkbox that's called None" {
+  expect picked(["None"], "none") fails Unclear.not_yes_or_no
+}
