@@ -78,3 +78,11 @@ test "commas in names or astray never change which choices are picked" (typed: P
 test "none is unclear for a checkbox that's called None" {
   expect picked(["None"], "none") fails Unclear.not_yes_or_no
 }
+
+test "a lone checkbox takes yes and no whatever it's called, and its own name never clears it" {
+  name = each("I agree", "Yes", "Y", "X", "No", "N", "None", "None.", "N/A", "Nil", "0")
+  expect picked([name], "yes") == "X" and picked([name], "no") == "-"
+
+  ticks = picked([name], name) catch :not_yes_or_no { return }
+  expect ticks == "X" or name == "No"
+}
