@@ -61,6 +61,8 @@
   choice, unless one has that very name.
 - Words with commas between are one choice's name if they can be. So `Sick, child` picks the choice
   of that name, and not `Sick` and `Child`. A comma with nothing before or after it is refused.
+- A checkbox by itself may be ticked by its name, but `no` always leaves it clear. `none` or `n` is
+  refused if that's its name, since it could mean either.
 - `[]` has no room inside, so it's ticked by writing an X and a space over its brackets.
 - Sections that are side by side are asked one after the other.
 - A form with no answer spaces is refused by `ask`.

@@ -38,10 +38,14 @@ fn listed(choices: [Choice], answer: Str) -> List<Text> {
 
 fn is_yes(only: Choice, answer: Str) -> Bool {
   typed = key(answer)
-  if typed is "no" | "n" | "none" { return false }
-  if typed is "yes" | "y" | "x" or typed == key(only.name) { return true }
+  match (typed[..], is_called(only, typed)) {
+    ("no", _) | ("n" | "none", false) => false
 
-  fail Unclear.not_yes_or_no
+    // This could be meant to pick it by its name, or to leave it clear.
+    ("n" | "none", true) => fail Unclear.not_yes_or_no
+    ("yes" | "y" | "x", _) | (_, true) => true
+    else => fail Unclear.not_yes_or_no
+  }
 }
 
 fn key(text: Str) -> Text { unicode.name_key(unicode.trim(text).trim_suffix(".")) }
