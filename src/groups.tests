@@ -244,3 +244,8 @@ test "names stay on the left of their boxes if a labeled blank follows" {
 test "names stay on the right of their boxes if the last box has only a blank" {
   expect asked(["Gift: [ ] $10  [ ] $25  [ ] ______"]) == "Gift [$10/$25/]; Gift"
 }
+
+test "a checkbox that's repeated after each blank is asked with its own blank's label" {
+  expect asked(["Hotel  ______  [ ] Receipt", "Meals  ______  [ ] Receipt"])
+    == "Hotel; Hotel, Receipt [Receipt]; Meals; Meals, Receipt [Receipt]"
+}
