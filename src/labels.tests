@@ -336,3 +336,42 @@ test "a name ticks the box that it's printed with, however its row is spaced" (r
   if not end.is_empty() { answers.push("") }
   expect filled(text, answers) == row.drawn(prompt, are_names_first, end, true)
 }
+
+type Repeats = Picks where it.size >= 2
+
+// The same checkboxes in each of several rows, with a row for each pick.
+data Checklist {
+  checkbox: Checkbox,
+  headings: Int where 0 <= it <= 4,
+  gap: Int where 2 <= it <= 5,
+  has_instruction: Bool,
+  is_spaced: Bool,
+  picks: Repeats,
+}
+
+// `row` is given a row's number and its checkboxes.
+fn Checklist.drawn(self, names: [Text], is_filled: Bool, row: fn(Int, Text) -> Text) -> Text {
+  var text: Text = if @has_instruction { "Please fill in every one of these rows.\n\n" } else { "" }
+  for at, pick in @picks {
+    boxes = List.filled_by(names.size, column => {
+      is_ticked = is_filled and column == pick % names.size
+      "{if is_ticked { @checkbox.ticked } else { @checkbox.clear }} {names[column]}"
+    })
+
+    text.add(row(at, boxes.join(" ".repeat(@gap))) + if @is_spaced { "\n\n" } else { "\n" })
+  }
+
+  text
+}
+
+test "checkboxes that are repeated after each blank are asked row by row" (list: Checklist) {
+  names = heading_sets[list.headings].first_items(each(1, 2))
+  var expected = List<Text>()
+  for at in 0..list.picks.size {
+    label = if names is [only] { "Cost {at}, {only}" } else { "Cost {at}" }
+    expected.append(["Cost {at}", shown(label, names)])
+  }
+
+  text = list.drawn(names, false, (at, boxes) => "Cost {at}: ______{" ".repeat(list.gap)}{boxes}")
+  expect (text, asked(text)) == (text, expected)
+}
