@@ -32,7 +32,7 @@
   were underneath, any that are under this row come first. So they do if the text over the row
   already names something else.
 - A choice's own blank doesn't split its group. A lone checkbox after a blank takes no label from
-  it.
+  it, unless it's repeated from blank to blank.
 - Room is counted in screen columns: a wide character such as 名 takes two, and an accent takes none.
   A form's tab stops are 8 columns apart.
 - A word is never split between lines, except between wide characters. An answer's own line breaks

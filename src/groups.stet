@@ -29,7 +29,11 @@ pub fn gather(layout: Layout, options: [Option], is_used: [Bool]) -> List<Group>
       and next.span.row == option.span.row
       and next.prompt.is_empty()
       and blanks[at + 1] is none
-    after_blank = if is_first_of_several { blanks[at] } else { none }
+    is_repeated = [at - 1, at + 1].any(other => {
+      options.get(other)?.name == option.name and blanks[other] is not none
+    })
+
+    after_blank = if is_first_of_several or is_repeated { blanks[at] } else { none }
     leader = if not option.prompt.is_empty() or after_blank is not none {
       none
     } else if not is_in_prompted_row
