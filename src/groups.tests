@@ -249,3 +249,15 @@ test "a checkbox that's repeated after each blank is asked with its own blank's 
   expect asked(["Hotel  ______  [ ] Receipt", "Meals  ______  [ ] Receipt"])
     == "Hotel; Hotel, Receipt [Receipt]; Meals; Meals, Receipt [Receipt]"
 }
+
+test "a statement after each row of named checkboxes is that row's label" {
+  expect asked(["[ ] Pass  [ ] Fail   Exits are clear", "[ ] Pass  [ ] Fail   Alarm tested"])
+    == "Exits are clear [Pass/Fail]; Alarm tested [Pass/Fail]"
+  expect asked(["[ ] Yes  [ ] No   I own a car."]) == "I own a car. [Yes/No]"
+}
+
+test "a remark after a row of checkboxes doesn't replace its label, or split its group" {
+  row = "[ ] Yes  [ ] No   If no, go to 5"
+  expect asked(["Ill?", row, "Hurt?", row]) == "Ill? [Yes/No]; Hurt? [Yes/No]"
+  expect asked(["Size: [ ] S  [ ] M", "      [ ] L  [ ] XL   See chart"]) == "Size [S/M/L/XL]"
+}
