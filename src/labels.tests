@@ -375,3 +375,16 @@ test "checkboxes that are repeated after each blank are asked row by row" (list:
   text = list.drawn(names, false, (at, boxes) => "Cost {at}: ______{" ".repeat(list.gap)}{boxes}")
   expect (text, asked(text)) == (text, expected)
 }
+
+test "checkboxes that are repeated before each label are asked and ticked row by row" (
+  list: Checklist,
+) {
+  (names, end) = (heading_sets[list.headings], each("?", ".", ""))
+  forms = [false, true].map(is_filled => {
+    list.drawn(names, is_filled, (at, boxes) => "{boxes}{" ".repeat(list.gap)}Item {at}{end}")
+  })
+
+  expected = List.filled_by(list.picks.size, at => shown("Item {at}{end}", names))
+  expect (forms[0], asked(forms[0])) == (forms[0], expected)
+  expect filled(forms[0], list.picks.map(pick => names[pick % names.size])) == forms[1]
+}
