@@ -26,6 +26,8 @@
   parentheses isn't a label. A row of checkboxes alone continues the group above it.
 - A row of checkboxes that has a label, in it or directly above it, is only split by a heading
   that's directly above it, or by a prompt, and never by another space's label.
+- Text after a row of named checkboxes is its label if it's a question, if the next row up or down
+  has the same checkboxes and text after them, or if there's no text above the row.
 - A checkbox with a name beside it is never one more column of the table over it.
 - Text between a blank and a labeled row of checkboxes goes with whichever it begins nearer to.
 - A table's row with no headings over it has those of the last row in the same columns. If those

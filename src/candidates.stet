@@ -13,7 +13,7 @@ pub const near = 2
 const doubt_per_row_between = 2
 
 // A blank that has something else to go by does without a label that's this doubtful.
-const last_resort = 6
+pub const last_resort = 6
 
 pub fn for_blank(layout: Layout, id: Id) -> List<Candidate> {
   var all = [

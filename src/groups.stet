@@ -217,14 +217,14 @@ fn has_own_heading(
     and heading.start <= option.span.start + near
 }
 
-// Returns the text above a group that has no prompt in its own row.
+// Returns the text above a group that has no prompt in its own row, or else the text after it.
 pub fn Group.candidates(self, layout: Layout) -> List<Candidate> {
   first = @options[0]
   if not first.prompt.is_empty() { return [] }
 
   last = @options.last_where(option => option.span.row == first.span.row) else first
-  above =
-    candidates.over_or_under(layout, Span { ..first.span, end: last.span.end }, :up) else return []
+  above = candidates.over_or_under(layout, Span { ..first.span, end: last.span.end }, :up)
+    else return @text_at_end(layout, last)
 
   if @after_blank is some(blank)
       and (not is_own(layout, above, first.span.row, layout.span(blank).end - near)
@@ -234,6 +234,15 @@ pub fn Group.candidates(self, layout: Layout) -> List<Candidate> {
 
   // A checkbox by itself is explained by its name.
   if @options.size == 1 and not is_prompt(layout.texts(above.ids, " ")) { [] } else { [above] }
+}
+
+fn Group.text_at_end(self, layout: Layout, last: Option) -> List<Candidate> {
+  phrase = layout.text_after(last.last) else return []
+  if @options.size == 1 or @after_blank is not none or layout.after(phrase) is not none {
+    return []
+  }
+
+  [Candidate { ids: [phrase], side: :right, doubt: candidates.last_resort }]
 }
 
 // Also adds to `details` the label of each blank that belongs to an option.

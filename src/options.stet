@@ -1,6 +1,6 @@
 // Finds the name of each checkbox, and the prompt that comes before it in its row.
 import ./candidates { near }
-import ./layout { Id, Layout }
+import ./layout { Direction, Id, Layout }
 import ./phrases {
   is_in_parentheses, is_item_number, is_mid_sentence, is_prompt, is_question_number,
 }
@@ -295,9 +295,27 @@ fn add_prompt(layout: Layout, edit chain: [Option], edit is_used: [Bool]) {
       and chain[0].prompt.is_empty()
       and layout.text_after(chain[chain.size - 1].last) is some(phrase)
       and layout.after(phrase) is none
-      and layout.texts([phrase], "").ends_with("?") {
+      and (layout.texts([phrase], "").ends_with("?") or is_among_rows_like_it(layout, phrase)) {
     is_used[phrase] = true
-    chain[0].prompt = layout.texts([phrase], "")
+    chain[0].prompt = with_later_rows(layout, phrase, edit is_used)
     for edit option in chain { option.is_before_question = true }
   }
+}
+
+// Says whether the row that a phrase ends is next to one that only differs in its last phrase. The
+// rest of such a phrase, or an empty line, may come between them.
+fn is_among_rows_like_it(layout: Layout, phrase: Id) -> Bool {
+  span = layout.span(phrase)
+  Direction.all.any(direction => {
+    nearest = [1, 2, 3]
+      .map(distance => span.row + direction.step * distance)
+      .first_where(row => layout.row(row).any(item => item.span.start < span.start))
+    nearest is some(row) and all_but_last(layout, row) == all_but_last(layout, span.row)
+  })
+}
+
+// Where each item of a row begins, and what it says.
+fn all_but_last(layout: Layout, row: Size) -> List<(Size, Text)> {
+  ids = layout.row_ids(row)
+  ids[..ids.size - 1].map(id => (layout.span(id).start, Text(layout.text(id) else "")))
 }
