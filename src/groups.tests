@@ -261,3 +261,13 @@ test "a remark after a row of checkboxes doesn't replace its label, or split its
   expect asked(["Ill?", row, "Hurt?", row]) == "Ill? [Yes/No]; Hurt? [Yes/No]"
   expect asked(["Size: [ ] S  [ ] M", "      [ ] L  [ ] XL   See chart"]) == "Size [S/M/L/XL]"
 }
+
+test "a column of blanks after a table's checkboxes has a question for each row" {
+  expect asked([
+    "        Yes   No    Comment",
+    "Smoke   [ ]   [ ]   __________",
+    "Drink   [ ]   [ ]   __________",
+  ]) == "Smoke [Yes/No]; Smoke, Comment; Drink [Yes/No]; Drink, Comment"
+  expect asked(["| Item  | Yes | No  | Comment |", "| Smoke | [ ] | [ ] |         |"])
+    == "Smoke [Yes/No]; Smoke, Comment"
+}
