@@ -388,3 +388,30 @@ test "checkboxes that are repeated before each label are asked and ticked row by
   expect (forms[0], asked(forms[0])) == (forms[0], expected)
   expect filled(forms[0], list.picks.map(pick => names[pick % names.size])) == forms[1]
 }
+
+test "a blank after a row of checkboxes is asked and filled by that row's label" (list: Checklist) {
+  (names, is_table) = (heading_sets[list.headings], each(true, false))
+
+  // A blank that's any nearer to a name is that choice's own.
+  gap = " ".repeat(if is_table { list.gap } else { list.gap + 1 })
+  cells = names.map(name => if is_table {
+    Text(list.checkbox.clear)
+  } else {
+    "{list.checkbox.clear} {name}"
+  })
+
+  boxes = cells.map(cell => cell.pad_end(15)).join("").trim_end()
+  headings = if is_table { names.map(name => name.pad_end(15)).join("") } else { "" }
+  top = " ".repeat(9) + headings.trim_end().pad_end(boxes.char_count() + gap.size + 8) + "Why\n"
+  var text = copy top, answered = copy top, expected = List<Text>(), answers = List<Text>()
+  for at in 0..list.picks.size {
+    (row, end) = ("Item {at}?  {boxes}{gap}", if list.is_spaced { "\n\n" } else { "\n" })
+    text.add("{row}______________{end}")
+    answered.add("{row}a{at}____________{end}")
+    expected.append([shown("Item {at}?", names), "Item {at}? Why"])
+    answers.append(["", "a{at}"])
+  }
+
+  expect (text, asked(text)) == (text, expected)
+  expect filled(text, answers) == answered
+}
