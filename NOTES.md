@@ -33,6 +33,8 @@
 - A table's row with no headings over it has those of the last row in the same columns. If those
   were underneath, any that are under this row come first. So they do if the text over the row
   already names something else.
+- A blank after a labeled row of checkboxes is asked with that label and its own column's heading,
+  unless it has a label of its own. It's never more room for the answer in the row above.
 - A choice's own blank doesn't split its group. A lone checkbox after a blank takes no label from
   it, unless it's repeated from blank to blank.
 - Room is counted in screen columns: a wide character such as 名 takes two, and an accent takes none.

@@ -29,7 +29,7 @@ data Draft {
 pub type Blanks { drafts: List<Draft>, draft_of: Map<Id, Size> }
 
 // `labels` has the labels that were chosen for each item, and `details` those of the blanks that
-// belong to a checkbox.
+// belong to a checkbox or to a row of them.
 pub fn Blanks.new(
   layout: Layout,
   labels: [List<Candidate>],

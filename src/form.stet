@@ -28,7 +28,9 @@ pub fn Form.new(text: Str) -> Form {
   var details = Map<Id, Label>()
   prompts = checkbox_groups.map(group => {
     label_above = wording.of_labels(layout, labels[group.options[0].box], edit is_used)
-    group.prompt(layout, label_above, edit details)
+    prompt = group.prompt(layout, label_above, edit details)
+    if group.blank_in_row(layout, labels) is some(blank) { details[blank] = prompt }
+    prompt
   })
 
   labeled = Blanks(layout, labels, details, edit is_used)

@@ -251,11 +251,26 @@ pub fn Group.prompt(self, layout: Layout, label_above: Str, edit details: Map<Id
   text = joined(label_above, @options[0].prompt)
   for option in @options {
     if option.detail(layout) is some(blank) {
-      details[blank] = Label { after_blank, text: joined(text, option.name) }
+      name = if option.is_in_table(layout) { "" } else { option.name[..] }
+      details[blank] = Label { after_blank, text: joined(text, name) }
     }
   }
 
   Label { after_blank, text }
+}
+
+// Returns the blank that's further along a group's row, if that's in a column of the same table or
+// has no label. `labels` has the labels that were chosen for each item.
+pub fn Group.blank_in_row(self, layout: Layout, labels: [List<Candidate>]) -> Id? {
+  last = @options[@options.size - 1]
+  blank = try layout.after(last.last)
+  if not @is_prompted_on(last.span.row) or not layout.is_blank(blank) { return none }
+  if last.detail(layout) is not none { return none }
+
+  is_in_column = labels[blank] is [only]
+    and only.side == :above
+    and (last.is_in_table(layout) or stacks.is_over_another(layout, blank))
+  if is_in_column or labels[blank].is_empty() { blank } else { none }
 }
 
 pub fn Group.ask(self, layout: Layout, prompt: Str) -> Question {

@@ -28,6 +28,12 @@ pub fn next_line(layout: Layout, id: Id) -> Id? {
   below.ids.first_where(lower => layout.is_blank(lower) and previous_line(layout, lower) == id)
 }
 
+// Says whether there's a blank below this one in the very same columns.
+pub fn is_over_another(layout: Layout, id: Id) -> Bool {
+  below = layout.neighbors(layout.span(id), :down) else return false
+  below.ids.any(lower => layout.is_blank(lower) and is_aligned(layout, id, lower))
+}
+
 fn is_lone_line(layout: Layout, id: Id) -> Bool {
   layout.space(id)?.kind is some(:lines) and not is_in_run(layout, id)
 }
