@@ -271,3 +271,13 @@ test "a column of blanks after a table's checkboxes has a question for each row"
   expect asked(["| Item  | Yes | No  | Comment |", "| Smoke | [ ] | [ ] |         |"])
     == "Smoke [Yes/No]; Smoke, Comment"
 }
+
+test "a table's row that lacks some boxes has the headings of the columns that it's in" {
+  expect asked([
+    "         Mon  Tue  Wed",
+    "Early    [ ]       [ ]",
+    "Late     [ ]  [ ]  [ ]",
+    "Evening       [ ]  [ ]",
+    "Night    [ ]",
+  ]) == "Early [Mon/Wed]; Late [Mon/Tue/Wed]; Evening [Tue/Wed]; Night, Mon [Mon]"
+}
