@@ -415,3 +415,30 @@ test "a blank after a row of checkboxes is asked and filled by that row's label"
   expect (text, asked(text)) == (text, expected)
   expect filled(text, answers) == answered
 }
+
+test "a box is asked by its own column's heading, whichever boxes its table leaves out" (
+  grid: Grid,
+) {
+  var text = "", expected = List<Text>()
+
+  // The second table has the same columns as the first, under other headings.
+  for letter in ["A", "B"] {
+    sparse = Grid { ..grid, headings: 3, place: if grid.place == :left { :left } else { :right } }
+    names = sparse.names().map(name => "{letter}{name}")
+    text.add("\n\n" + sparse.line("", "", names))
+    for at, pick in if letter == "A" { grid.picks } else { grid.picks.reversed() } {
+      // Each bit says whether a column has a box. See the README: the first row needs two.
+      var own = [0, 1, 2, 3, 4].filter(column => ((pick % 31 + 1) >> column) % 2 == 1)
+      if at == 0 and own is [only] { own = [only, (only + 2) % 5].sorted() }
+
+      cells =
+        List.filled_by(5, column => Text(if own.has(column) { grid.checkbox.clear } else { "" }))
+      text.add(if grid.spacing == :double { "\n\n" } else { "\n" })
+      text.add(sparse.line("", "Item {at}", cells))
+      label = if own is [only] { "Item {at}, {names[only]}" } else { "Item {at}" }
+      expected.push(shown(label, own.map(column => names[column])))
+    }
+  }
+
+  expect (text, asked(text)) == (text, expected)
+}
