@@ -152,7 +152,8 @@ pub fn Layout.neighbors(self, span: Span, direction: Direction) -> Neighbors? {
   none
 }
 
-fn Layout.overlapping(self, row: Int, span: Span) -> List<Id> {
+// Returns the items of a row that share any columns with a span.
+pub fn Layout.overlapping(self, row: Int, span: Span) -> List<Id> {
   items = @row(row)
   var ids = List<Id>()
   for at in items.partition_point(item => item.span.end <= span.start)..items.size {

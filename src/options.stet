@@ -25,7 +25,7 @@ pub fn Option.first(self, layout: Layout) -> Id {
 pub fn Option.has_name_beside(self, layout: Layout) -> Bool { @span != layout.span(@box) }
 
 pub fn Option.is_in_table(self, layout: Layout) -> Bool {
-  not @has_name_beside(layout) and is_in_table_row(layout, @box)
+  not @has_name_beside(layout) and (not @name.is_empty() or is_in_table_row(layout, @box))
 }
 
 // Returns the blank that belongs to this option, as in "[ ] Other: ____".
@@ -211,7 +211,7 @@ fn text_under(layout: Layout, phrase: Id) -> Id? {
 
 // Returns the chain as the rows of one table, or of several that are side by side, if every box has
 // another beside it. Text at both ends may be names, as in "Hot [ ] [ ] Cold", so then it also
-// takes headings to tell.
+// takes headings to tell. A box by itself is a row if it continues the table above it.
 fn table_rows(layout: Layout, chain: [Id], tables: Scales, is_used: [Bool]) -> List<List<Id>>? {
   var rows = List<List<Id>>()
   for box in chain {
@@ -222,6 +222,7 @@ fn table_rows(layout: Layout, chain: [Id], tables: Scales, is_used: [Bool]) -> L
     }
   }
 
+  if chain.size == 1 and tables.headings(layout, chain, is_used) is not none { return rows }
   if rows.any(row => row.size == 1) { return none }
 
   has_text_at_both_ends = layout.text_after(rows[0][rows[0].size - 1]) is not none

@@ -13,31 +13,92 @@ pub data Headings { names: List<Text>, ids: List<Id> = [], side: Direction }
 
 data Scale { columns: List<Size>, names: List<Text>, side: Direction }
 
-// The latest row of boxes that begins in each column. A later row may be in the same table.
-pub type Scales { latest: Map<Size, Scale> }
+// The most rows that may lie between one row of a table and the next.
+const max_rows_between = 2
 
-pub fn Scales.new() -> Scales { Scales { latest: Map() } }
+// The rows so far under one row of headings. Each may have boxes in only some of the columns.
+data Table { heading_row: Size, last_box: Id, label_start: Size?, names: Map<Size, Text> }
+
+pub type Scales {
+  // The latest row of boxes that begins in each column. A later row may be in the same table.
+  latest: Map<Size, Scale>,
+  current: Table?,
+}
+
+pub fn Scales.new() -> Scales { Scales { latest: Map(), current: none } }
 
 pub fn Scales.add(edit self, layout: Layout, boxes: [Id], headings: Headings) {
   columns = columns_of(layout, boxes)
   @latest[columns[0]] = Scale { columns, names: headings.names, side: headings.side }
+
+  (last_box, label_start) = (boxes[boxes.size - 1], start_of_label(layout, boxes))
+  if headings.ids.first() is some(id) and @current?.heading_row != layout.span(id).row {
+    @current = Table { heading_row: layout.span(id).row, last_box, label_start, names: Map() }
+  }
+
+  if headings.side == :down or headings.names.any(name => name.is_empty()) { @current = none }
+  if edit @current is some(current) {
+    (current.last_box, current.label_start) = (last_box, label_start)
+    for at, column in columns { current.names[column] = headings.names[at] }
+  }
+}
+
+fn start_of_label(layout: Layout, boxes: [Id]) -> Size? {
+  label = try (layout.text_before(boxes[0]) else layout.text_after(boxes[boxes.size - 1]))
+  layout.span(label).start
+}
+
+// Returns the headings that a row's columns have in the table just above it.
+fn Scales.continued(self, layout: Layout, boxes: [Id], is_used: [Bool]) -> Headings? {
+  current = try @current
+  if layout.span(boxes[0]).row - layout.span(current.last_box).row > max_rows_between + 1 {
+    return none
+  }
+
+  // Only its label's place tells a row with one box from a checkbox that has a name.
+  if boxes.size == 1 and start_of_label(layout, boxes) != current.label_start { return none }
+
+  var found = Headings { names: [], side: :up }
+  for box in boxes {
+    span = layout.span(box)
+    if current.names.get(span.start) is some(name) {
+      found.names.push(name)
+      continue
+    }
+
+    [heading] = layout.overlapping(current.heading_row, span) else return none
+    if is_used[heading] or found.ids.last() == heading { return none }
+
+    found.names.push(try layout.text(heading))
+    found.ids.push(heading)
+  }
+
+  found
 }
 
 // Returns the headings over a row of boxes, or else those of its table, or else those under it. If
 // the row before had its headings underneath, or what's over this row already names something, this
 // row's own come first.
 pub fn Scales.headings(self, layout: Layout, boxes: [Id], is_used: [Bool]) -> Headings? {
+  continued = @continued(layout, boxes, is_used)
+  if boxes.size == 1 { return continued }
+
   columns = columns_of(layout, boxes)
   if @latest.get(columns[0]) is some(same) and same.columns == columns {
     return (if same.side == :down { read_row(layout, boxes, :down, none) } else { none })
       else read_row(layout, boxes, :up, same.names[..])
+      else continued
       else Headings { names: same.names, side: same.side }
   }
 
   over = read_row(layout, boxes, :up, none)
   if over is some(found) and not found.ids.any(id => is_used[id]) { return over }
 
-  read_row(layout, boxes, :down, none) else over
+  under = read_row(layout, boxes, :down, none)
+  is_just_under = under is some(found)
+    and found.ids.size == boxes.size
+    and layout.span(found.ids[0]).row == layout.span(boxes[0]).row + 1
+  if is_just_under { under } else { continued else under else over }
 }
 
 fn columns_of(layout: Layout, boxes: [Id]) -> List<Size> {
@@ -47,7 +108,7 @@ fn columns_of(layout: Layout, boxes: [Id]) -> List<Size> {
 // Returns none if the nearest text isn't a row of headings.
 fn read_row(layout: Layout, boxes: [Id], direction: Direction, inherited: [Text]?) -> Headings? {
   extent = Span { ..layout.span(boxes[0]), end: layout.span(boxes[boxes.size - 1]).end }
-  ids = try texts_across(layout, extent, direction)
+  ids = without_other_columns(layout, try texts_across(layout, extent, direction), boxes)
   shares = share_out(layout, ids, boxes)
   if shares.any(share => share.text.is_empty()) { return none }
   if ids.size != boxes.size and is_prose(layout, boxes, shares, inherited) { return none }
@@ -70,6 +131,19 @@ fn read_row(layout: Layout, boxes: [Id], direction: Direction, inherited: [Text]
   var found = Headings { names: shares.map(share => share.text), ids, side: direction }
   if direction == :up { found.add_upper_row(layout, boxes, extent) }
   found
+}
+
+// Leaves out the headings of columns in which this row has no box.
+fn without_other_columns(layout: Layout, ids: [Id], boxes: [Id]) -> List<Id> {
+  row = layout.span(ids[0]).row
+  own = boxes.map(box => layout.overlapping(row, layout.span(box)))
+  var kept = own.flat_map(over => over)
+  kept.dedup()
+  if own.all(over => over.size == 1) and kept.size == boxes.size and ids.size > kept.size {
+    kept
+  } else {
+    copy ids
+  }
 }
 
 fn may_be_at_margin(layout: Layout, boxes: [Id]) -> Bool {
