@@ -281,3 +281,8 @@ test "a table's row that lacks some boxes has the headings of the columns that i
     "Night    [ ]",
   ]) == "Early [Mon/Wed]; Late [Mon/Tue/Wed]; Evening [Tue/Wed]; Night, Mon [Mon]"
 }
+
+test "short blanks for yes and no may come in either order, or with a third answer" {
+  expect asked(["Insured? ___ Yes ___ No ___ N/A"]) == "Insured? [Yes/No/N/A]"
+  expect asked(["Insured? ___ No ___ Yes"]) == "Insured? [No/Yes]"
+}
