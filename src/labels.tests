@@ -442,3 +442,16 @@ test "a box is asked by its own column's heading, whichever boxes its table leav
 
   expect (text, asked(text)) == (text, expected)
 }
+
+test "short blanks for yes, no and the like are one question, and other blanks aren't in it" {
+  names: List<Text> = each(["Yes", "No"], ["No", "Yes"], ["YES", "NO"])
+  third = each("", "N/A", "Maybe", "Not sure", "Don't know")
+  all = if third.is_empty() { names } else { names + [third] }
+  (blank, are_names_first, end) = ("_".repeat(each(3, 5)), each(true, false), each("", "Age: ___"))
+  choices = all.map(name => if are_names_first { "{name} {blank}" } else { "{blank} {name}" })
+  text = "Insured?  {choices.join(each(" ", "   "))}   {end}"
+
+  var expected: List<Text> = [shown("Insured?", all)]
+  if not end.is_empty() { expected.push("Age") }
+  expect (text, asked(text)) == (text, expected)
+}
