@@ -66,20 +66,46 @@ fn crossed(slot: Span, filler: Char) -> Choice {
   Choice { ticked, clear }
 }
 
-// Turns the blanks of "___ Yes ___ No" and "Yes ___ No ___" into checkboxes.
-pub fn convert_yes_no(picture: Picture, edit marks: [Mark]) {
-  for at in 1..marks.size {
-    (first, second) = (marks[at - 1].outline, marks[at].outline)
-    if not is_short_line(picture, marks[at - 1]) or not is_short_line(picture, marks[at]) {
-      continue
-    }
+// What may be offered along with yes and no.
+const third_answers: List<Text> = [
+  "n/a", "maybe", "unsure", "unknown", "not sure", "not known", "not applicable", "don't know",
+]
 
-    if (word_after(picture, first) == "yes" and word_after(picture, second) == "no")
-        or (word_before(picture, first) == "yes" and word_before(picture, second) == "no") {
-      marks[at - 1] = mark(first, first, crossed(first, '_'))
-      marks[at] = mark(second, second, crossed(second, '_'))
+// Turns the blanks of "___ Yes ___ No" and "Yes ___ No ___" into checkboxes, along with that of a
+// third answer. "No" may also end a label, as in "Ref No ___", so it's tried second.
+pub fn convert_yes_no(picture: Picture, edit marks: [Mark]) {
+  for (one, other) in [("yes", "no"), ("no", "yes")] {
+    for at in 1..marks.size {
+      if not marks[at - 1..at + 1].all(line => is_short_line(picture, line)) { continue }
+
+      (first, second) = (marks[at - 1].outline, marks[at].outline)
+      are_names_after = word_after(picture, first) == one and word_after(picture, second) == other
+      if not are_names_after
+          and not (word_before(picture, first) == one and word_before(picture, second) == other) {
+        continue
+      }
+
+      has_third = is_third_answer(picture, marks, at + 1, are_names_after)
+      for edit line in marks[at - 1..at + if has_third { 2 } else { 1 }] {
+        line = mark(line.outline, line.outline, crossed(line.outline, '_'))
+      }
     }
   }
+}
+
+fn is_third_answer(picture: Picture, marks: [Mark], at: Size, is_name_after: Bool) -> Bool {
+  third = marks.get(at) else return false
+  if not is_short_line(picture, third) { return false }
+
+  (span, row_end) = (third.outline, picture.rows[third.outline.row].size)
+  beside = if is_name_after {
+    Span { ..span, start: span.end, end: marks.get(at + 1)?.outline.start else row_end }
+  } else {
+    Span { ..span, start: marks[at - 1].outline.end, end: span.start }
+  }
+
+  name = picture.text(beside).lower_ascii()
+  third_answers.any(answer => name.trim().starts_with(answer))
 }
 
 fn is_short_line(picture: Picture, line: Mark) -> Bool {
