@@ -61,3 +61,13 @@ test "a label with nothing drawn is a heading if it's set apart over a space, an
   expect outline(["Age: ___", "", "Name:"]) == "Age [Name:]"
   expect outline(["Age: ___", "NAME:", "Date: ________"]) == "Age <NAME> Date"
 }
+
+test "sections that are side by side end where the form goes back to its full width" {
+  expect outline([
+    "EMPLOYEE       MANAGER",
+    "Name: ______   Name: ______",
+    "",
+    "Comments: _________________",
+    "Date: ______   Town: ______",
+  ]) == "<EMPLOYEE> Name <MANAGER> Name <No heading, from line 4 of the form> Comments Date Town"
+}
