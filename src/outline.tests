@@ -71,3 +71,29 @@ test "sections that are side by side end where the form goes back to its full wi
     "Date: ______   Town: ______",
   ]) == "<EMPLOYEE> Name <MANAGER> Name <No heading, from line 4 of the form> Comments Date Town"
 }
+
+type Between = nothing | empty_line | sentence
+type Spacings = List<Between> where it.size <= 3
+
+test "a blank is only in a column's section if it's among that section's rows" (rows: Spacings) {
+  columns = List.filled_by(each(2, 3), column => column)
+  var lines: List<Text> = [columns.map(at => "SIDE{at}".pad_end(20)).join("")]
+  for row, between in [Between.nothing] + rows {
+    if between != :nothing { lines.push("") }
+    if between == :sentence { lines.push("All of us agree to everything that is above.") }
+    lines.push(columns.map(at => "Side{at} {row}: ______".pad_end(20)).join(""))
+  }
+
+  lines.push(each("", "-".repeat(50)))
+  lines.push(each("Rest: {"_".repeat(44)}", "Rest of what all of you have to say: ____"))
+  for _ in 0..each(0, 2) { lines.push("Rest: ______        Rest: ______") }
+
+  var section = ""
+  for entry in Form(lines.join("\n")).entries {
+    if entry is :section(title) { section = title }
+    if entry is :question(question) {
+      column = question.label.strip_prefix("Side")?.first_bytes(1)
+      expect (lines, section.strip_prefix("SIDE")) == (lines, column)
+    }
+  }
+}
