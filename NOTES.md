@@ -68,5 +68,7 @@
 - A checkbox by itself may be ticked by its name, but `no` always leaves it clear. `none` or `n` is
   refused if that's its name, since it could mean either.
 - `[]` has no room inside, so it's ticked by writing an X and a space over its brackets.
-- Sections that are side by side are asked one after the other.
+- Sections that are side by side are asked one after the other. They end at the next heading, or at
+  an empty line or a rule if the next row of spaces runs across them. What follows is then in a
+  section called `No heading`.
 - A form with no answer spaces is refused by `ask`.

@@ -1,5 +1,6 @@
 // Finds the headings that divide a form into sections.
 import unicode
+import ./candidates { near }
 import ./layout { Id, Item, Layout }
 import ./pairing { Candidate }
 import ./phrases { is_in_capitals, is_mid_sentence, is_section_number, is_sentence }
@@ -13,7 +14,7 @@ pub data Section { title: Text, row: Size, left_edge: Int }
 // Returns the sections in reading order, and marks their headings as used.
 pub fn find(layout: Layout, labels: [List<Candidate>], edit is_used: [Bool]) -> List<Section> {
   do_capitals_stand_out = not are_labels_in_capitals(layout, labels)
-  var sections = List<Section>()
+  var sections = List<Section>(), columns: Columns? = none
   for row in 0..layout.picture.rows.size {
     ids = layout.row_ids(row)
     is_heading_row = match ids {
@@ -24,8 +25,21 @@ pub fn find(layout: Layout, labels: [List<Candidate>], edit is_used: [Bool]) -> 
       else => ids.all(id => not is_used[id] and heads_a_column(layout, id))
     }
 
-    if not is_heading_row { continue }
+    if not is_heading_row {
+      if edit columns is some(open) and open.end_before(layout, row) is some(first_row) {
+        sections.push(Section {
+          title: "No heading, from line {first_row + 1} of the form",
+          row: first_row,
+          left_edge: 0,
+        })
 
+        columns = none
+      }
+
+      continue
+    }
+
+    columns = if ids.size > 1 { Columns { headings: copy ids } } else { none }
     for id in ids {
       is_used[id] = true
       title = layout.texts([id], "").trim_prefix("# ").trim_suffix(":")
@@ -38,6 +52,26 @@ pub fn find(layout: Layout, labels: [List<Candidate>], edit is_used: [Bool]) -> 
   }
 
   sections
+}
+
+// Sections that are side by side, as they're read down the form. `last_gap` is the latest row with
+// nothing in it that's below one of their spaces.
+data Columns { headings: List<Id>, has_space: Bool = false, last_gap: Size? = none }
+
+// Takes each row in turn. The columns end at a gap, if a row of spaces after it runs across them.
+fn Columns.end_before(edit self, layout: Layout, row: Size) -> Size? {
+  if layout.row(row).is_empty() and @has_space { @last_gap = row }
+  if not layout.has_space(row) { return none }
+
+  @has_space = true
+  gap = try @last_gap.take()
+  runs_across = @headings[1..].any(heading => {
+    span = layout.span(heading)
+    layout.overlapping(row, span)
+      .any(id => layout.span(id).start + near < span.start - indent_of(layout, heading))
+  })
+
+  if runs_across { gap + 1 } else { none }
 }
 
 // Returns the position of the section that a span is in, or none if it's above them all.
