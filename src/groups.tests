@@ -286,3 +286,10 @@ test "short blanks for yes and no may come in either order, or with a third answ
   expect asked(["Insured? ___ Yes ___ No ___ N/A"]) == "Insured? [Yes/No/N/A]"
   expect asked(["Insured? ___ No ___ Yes"]) == "Insured? [No/Yes]"
 }
+
+test "headings and names aren't run together for looking like numbers or following a sentence" {
+  expect asked(["       1.    2.    3.", "Food   [ ]   [ ]   [ ]"]) == "Food [1./2./3.]"
+  expect asked(["Part #  Description", "______  ___________"]) == "Part #; Description"
+  expect asked(["I have read the rules.  Yes [ ]  No [ ]"]) == "I have read the rules. [Yes/No]"
+  expect asked(["1.  Which shift?", "[ ] Day  [ ] Night"]) == "1. Which shift? [Day/Night]"
+}
