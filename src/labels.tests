@@ -455,3 +455,34 @@ test "short blanks for yes, no and the like are one question, and other blanks a
   if not end.is_empty() { expected.push("Age") }
   expect (text, asked(text)) == (text, expected)
 }
+
+table Heading | text: Str {
+  word        | "Qty"
+  initial     | "M."
+  number      | "1."
+  letter      | "(a)"
+  part_number | "Part #"
+  part        | "Part A"
+  sentence    | "Days that you were away from work"
+}
+
+type HeadingRow = List<Heading> where 2 <= it.size <= 4
+
+test "each column is asked by its own heading, however that's worded" (row: HeadingRow) {
+  (names, between) = (row.map(heading => Text(heading.text)), " ".repeat(each(2, 4)))
+  top = names.map(name => name.pad_end(4)).join(between)
+  rule = each("", "-".repeat(top.size) + "\n")
+  blanks = names.map(name => "_".repeat(max(name.size, 4))).join(between)
+  boxes = names.map(name => "( )".pad_end(max(name.size, 4))).join(between)
+  expect (
+    top,
+    asked("{top}\n{rule}{blanks}").map(label => Text(label.cut_text(" blank").0.trim_suffix(","))),
+  ) == (top, names)
+  expect asked("      {top}\n{rule}Food  {boxes}") == [shown("Food", names)]
+}
+
+test "a row's label is apart from its first name, however it's worded" (row: NamedRow) {
+  label = each("Food", "Food?", "It was good.", "The food that was served at the hotel was")
+  text = NamedRow { ..row, after_prompt: max(row.after_prompt, 2) }.drawn(label, true, "", false)
+  expect (text, asked(text)) == (text, [shown(label, row.names())])
+}
