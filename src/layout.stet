@@ -33,8 +33,9 @@ pub data Neighbors { ids: List<Id>, rows_between: Size }
 pub fn Layout.new(sheet: Sheet) -> Layout {
   picture = Picture(sheet)
   var items = List<Item>(), row_starts: List<Id> = [0], space_counts = List<Size>()
-  for row, found in marks.find(picture) {
-    printed = phrases.find(sheet, picture, row, found)
+  all_marks = marks.find(picture)
+  for row, found in all_marks {
+    printed = phrases.find(sheet, picture, row, all_marks)
     row_items = printed.map(phrase => Item { span: phrase.span, content: :text(phrase.text) })
       + found.map(mark => Item { span: mark.outline, content: :space(mark.space) })
 

@@ -7,12 +7,17 @@ import ./spaces { Mark }
 pub data Phrase { span: Span, text: Text }
 
 // A phrase ends at a mark, a line, a tab or two spaces. Punctuation by itself isn't a phrase.
-pub fn find(sheet: Sheet, picture: Picture, row: Size, marks: [Mark]) -> List<Phrase> {
-  shapes = printed_shapes(picture, row, marks)
+// `marks` has the marks of every row.
+pub fn find(sheet: Sheet, picture: Picture, row: Size, marks: [List<Mark>]) -> List<Phrase> {
+  shapes = printed_shapes(picture, row, marks[row])
+  runs = runs_of_words(shapes, row)
+  are_headings = head_columns(picture, row, runs, marks)
   var phrases = List<Phrase>()
-  for span in runs_of_words(shapes, row) {
+  for span in runs {
     text = readable(sheet.rows[row].columns[span.start..span.end])
-    if edit phrases.last() is some(last) and continues(last, Phrase { span, text }, shapes) {
+    if not are_headings
+        and edit phrases.last() is some(last)
+        and continues(last, Phrase { span, text }, shapes, marks[row]) {
       last.text.add(if text.starts_with(":") { text } else { " {text}" })
       last.span.end = span.end
     } else if text.chars.any(is_word_char) {
@@ -81,15 +86,54 @@ fn runs_of_words(shapes: [Char], row: Size) -> List<Span> {
   runs
 }
 
+// Says whether each of several spaces has a run to itself, over it or under it.
+fn head_columns(picture: Picture, row: Size, runs: [Span], marks: [List<Mark>]) -> Bool {
+  is_underlined = picture.rows.get(row + 1) is some(next) and not next.any(is_word_char)
+  others: List<Int> = if is_underlined { [row - 1, row + 1, row + 2] } else { [row - 1, row + 1] }
+  marks[row].is_empty()
+    and others.any(
+      other => marks.get(other) is some(spaces)
+        and are_one_to_one(runs, spaces)
+        and are_bare(picture, spaces)
+    )
+}
+
+// Says whether there are no words between some spaces.
+fn are_bare(picture: Picture, spaces: [Mark]) -> Bool {
+  (first, last) = (spaces[0].outline, spaces[spaces.size - 1].outline)
+  not picture.rows[first.row][first.start..last.start].any(is_word_char)
+}
+
+// The runs may begin with a heading for the rows' labels.
+fn are_one_to_one(runs: [Span], spaces: [Mark]) -> Bool {
+  if spaces.size < 2 or runs.size < spaces.size { return false }
+
+  for at, run in runs.last_items(spaces.size) {
+    overlaps = [at - 1, at, at + 1].map(near => spaces.get(near)?.outline.overlaps(run) == true)
+    if overlaps != [false, true, false] { return false }
+  }
+
+  true
+}
+
 // Says whether a wide gap is only layout, as in "1.   Name" and "Name   :", or after a sentence.
-fn continues(last: Phrase, next: Phrase, shapes: [Char]) -> Bool {
+fn continues(last: Phrase, next: Phrase, shapes: [Char], marks: [Mark]) -> Bool {
   gap = shapes[last.span.end..next.span.start]
   if gap.any(is_wall) { return false }
 
   next.text.starts_with(":")
     or is_item_number(last.text)
     or (is_section_number(last.text) and not is_section_number(next.text))
-    or (gap.size == 2 and is_sentence(last.text))
+    or (gap.size == 2 and is_sentence(last.text) and not is_first_name(next, marks))
+}
+
+// Says whether a phrase may be the name of the first of several checkboxes.
+fn is_first_name(phrase: Phrase, marks: [Mark]) -> Bool {
+  later = marks[marks.partition_point(mark => mark.outline.start < phrase.span.end)..]
+  later.size > 1
+    and later[0].space.kind is :choices(_)
+    and not is_sentence(phrase.text)
+    and not is_prompt(phrase.text)
 }
 
 // Leaves out what a terminal would act on, since the questions may be printed on one.
@@ -118,7 +162,8 @@ pub fn is_section_number(text: Str) -> Bool {
   (word, some(rest)) = text.cut(' ') else return false
   number = rest.trim_suffix(":").trim_suffix(".")
   (word.equals_no_case_ascii("section") or word.equals_no_case_ascii("part"))
-    and (number.size == 1 or number.bytes.all(byte => byte is '0'..='9' | '.' | 'I' | 'V' | 'X'))
+    and ((number.size == 1 and number[0].is_letter())
+      or number.bytes.all(byte => byte is '0'..='9' | '.' | 'I' | 'V' | 'X'))
 }
 
 // Such as "3", "Q3" or "Question 3".
