@@ -293,3 +293,15 @@ test "headings and names aren't run together for looking like numbers or followi
   expect asked(["I have read the rules.  Yes [ ]  No [ ]"]) == "I have read the rules. [Yes/No]"
   expect asked(["1.  Which shift?", "[ ] Day  [ ] Night"]) == "1. Which shift? [Day/Night]"
 }
+
+test "a sign may be a choice's name, a column's heading or a blank's currency" {
+  expect asked(["Rh: [ ] +  [ ] -"]) == "Rh [+/-]"
+  expect asked(["Pay in:  $ [ ]  £ [ ]  € [ ]"]) == "Pay in [$/£/€]"
+  expect asked(["      #    %", "Men   ___  ___"]) == "Men, #; Men, %"
+  expect asked(["Fee: ____ €   ____ $"]) == "Fee (€); Fee ($)"
+}
+
+test "a list's bullet isn't a name" {
+  bullet = each("-", "+", "*", "•", ">")
+  expect asked(["Shift:", "{bullet} [ ] Day", "{bullet} [ ] Night"]) == "Shift [Day/Night]"
+}
