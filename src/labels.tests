@@ -1,4 +1,5 @@
 // Draws forms whose labels are known, and checks that each space is asked under its own.
+import unicode
 import ./filling
 import ./form { Form }
 
@@ -485,4 +486,38 @@ test "a row's label is apart from its first name, however it's worded" (row: Nam
   label = each("Food", "Food?", "It was good.", "The food that was served at the hotel was")
   text = NamedRow { ..row, after_prompt: max(row.after_prompt, 2) }.drawn(label, true, "", false)
   expect (text, asked(text)) == (text, [shown(label, row.names())])
+}
+
+const sign_sets: List<List<Text>> = [
+  ["+", "-"],
+  ["$", "£", "€"],
+  ["✓", "✗"],
+  ["🙂", "😐", "🙁"],
+  ["%", "#", "Other"],
+]
+
+test "signs name their checkboxes as words do, wherever they're printed" {
+  gap = each(2, 5)
+  (names, box, between) = (each(sign_sets), each(Checkbox.all).clear, " ".repeat(gap))
+  text = each(
+    "Pick:{between}" + names.map(name => "{box} {name}").join(between),
+    "Pick:{between}" + names.map(name => "{name} {box}").join(between),
+    "Pick:\n" + names.map(name => "{between}{box} {name}").join("\n"),
+    "       "
+      + names.map(name => name + " ".repeat(6 + gap - unicode.display_width(name))).join("")
+      + "\nPick:  "
+      + names.map(_ => box.pad_end(6 + gap)).join(""),
+  )
+
+  expect (text, asked(text)) == (text, [shown("Pick", names)])
+}
+
+test "each blank is asked with its own currency, on whichever side that's printed" {
+  (first, second, gap) = (each("$", "€"), "£", each("", " "))
+  text = each(
+    "Fee:  {first}{gap}______   {second}{gap}______",
+    "Fee:  ______{gap}{first}   ______{gap}{second}",
+  )
+
+  expect (text, asked(text)) == (text, ["Fee ({first})", "Fee ({second})"])
 }
