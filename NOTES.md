@@ -37,6 +37,8 @@
   unless it has a label of its own. It's never more room for the answer in the row above.
 - A choice's own blank doesn't split its group. A lone checkbox after a blank takes no label from
   it, unless it's repeated from blank to blank.
+- A sign such as `+`, `€`, `✓` or an emoji is kept if it names a checkbox or heads a column, and so
+  is a blank's currency. Other text that has no letter or digit is left out of the question file.
 - Room is counted in screen columns: a wide character such as 名 takes two, and an accent takes none.
   A form's tab stops are 8 columns apart.
 - A word is never split between lines, except between wide characters. An answer's own line breaks

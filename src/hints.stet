@@ -2,7 +2,7 @@
 import ./candidates { is_attached, near }
 import ./layout { Direction, Id, Layout }
 import ./phrases { is_in_parentheses, is_prompt, is_sentence }
-import ./picture { is_currency }
+import ./picture { is_currency, is_white }
 
 pub const max_aside_gap = near + 1
 
@@ -42,11 +42,16 @@ pub fn may_be_caption(layout: Layout, phrase: Id, blank: Id) -> Bool {
     and (is_in_parentheses(text) or not (is_prompt(text) or is_sentence(text)))
 }
 
-// Returns the currency sign before a blank, or the percent sign after it.
+// Returns the currency sign on either side of a blank, or the percent sign after it.
 pub fn unit(layout: Layout, id: Id) -> Char? {
   span = layout.span(id)
+  sign_at = layout.picture.run_end(span.row, span.end, is_white)
+  after = layout.picture.at(span.row, sign_at)
+  is_apart_from_next = [1, 2].all(step => is_white(layout.picture.at(span.row, sign_at + step)))
+  if is_currency(after) and sign_at <= span.end + 1 and is_apart_from_next { return after }
+
   before = layout.picture.ink_before(span.row, span.start)
   if is_currency(before) { return before }
 
-  if layout.picture.ink_from(span.row, span.end) == '%' { '%' } else { none }
+  if after == '%' { '%' } else { none }
 }

@@ -1,17 +1,21 @@
 // Splits what's printed on a row into phrases, and judges a phrase by its wording.
 import unicode
-import ./picture { Picture, is_box_drawing, is_dot, is_wall, is_white, is_word_char, void }
+import ./picture {
+  Picture, is_box_drawing, is_currency, is_dot, is_wall, is_white, is_word_char, void,
+}
 import ./sheet { Column, Sheet, Span }
 import ./spaces { Mark }
 
 pub data Phrase { span: Span, text: Text }
 
-// A phrase ends at a mark, a line, a tab or two spaces. Punctuation by itself isn't a phrase.
+// A phrase ends at a mark, a line, a tab or two spaces. Punctuation by itself isn't a phrase,
+// but a sign is if it names a checkbox or heads a column.
 // `marks` has the marks of every row.
 pub fn find(sheet: Sheet, picture: Picture, row: Size, marks: [List<Mark>]) -> List<Phrase> {
   shapes = printed_shapes(picture, row, marks[row])
   runs = runs_of_words(shapes, row)
   are_headings = head_columns(picture, row, runs, marks)
+  has_plus = [row - 1, row].any(near => picture.rows.get(near)?.has('+') == true)
   var phrases = List<Phrase>()
   for span in runs {
     text = readable(sheet.rows[row].columns[span.start..span.end])
@@ -20,7 +24,8 @@ pub fn find(sheet: Sheet, picture: Picture, row: Size, marks: [List<Mark>]) -> L
         and continues(last, Phrase { span, text }, shapes, marks[row]) {
       last.text.add(if text.starts_with(":") { text } else { " {text}" })
       last.span.end = span.end
-    } else if text.chars.any(is_word_char) {
+    } else if text.chars.any(is_word_char)
+        or (is_sign(text, has_plus) and (are_headings or names_a_checkbox(span, marks[row]))) {
       phrases.push(Phrase { span, text })
     }
   }
@@ -84,6 +89,29 @@ fn runs_of_words(shapes: [Char], row: Size) -> List<Span> {
   }
 
   runs
+}
+
+// Text that means something without a letter or a digit. A dash only does as the opposite of a
+// plus.
+fn is_sign(text: Str, has_plus: Bool) -> Bool {
+  if text == "-" { return has_plus }
+
+  text.chars.any(char => {
+    is_currency(char)
+      or char is '+' | '−' | '±' | '%' | '#' | '\u{2600}'..='\u{27bf}' | '\u{1f300}'..='\u{1faff}'
+  })
+}
+
+// A sign that's just before a blank is its unit, and one before a row's only checkbox is a bullet.
+fn names_a_checkbox(sign: Span, marks: [Mark]) -> Bool {
+  at = marks.partition_point(mark => mark.outline.start < sign.end)
+  if marks.get(at) is some(next) and next.outline.start <= sign.end + 1 {
+    return next.space.kind is :choices(_) and marks.size > 1
+  }
+
+  marks.get(at - 1) is some(previous)
+    and previous.space.kind is :choices(_)
+    and sign.start <= previous.outline.end + 2
 }
 
 // Says whether each of several spaces has a run to itself, over it or under it.
