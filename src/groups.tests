@@ -305,3 +305,7 @@ test "a list's bullet isn't a name" {
   bullet = each("-", "+", "*", "•", ">")
   expect asked(["Shift:", "{bullet} [ ] Day", "{bullet} [ ] Night"]) == "Shift [Day/Night]"
 }
+
+test "a scale with a name at each end has those as its first and last choices" {
+  expect asked(["Service   Poor  ( ) ( ) ( )  Great"]) == "Service, Poor to Great [Poor//Great]"
+}
