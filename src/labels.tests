@@ -521,3 +521,16 @@ test "each blank is asked with its own currency, on whichever side that's printe
 
   expect (text, asked(text)) == (text, ["Fee ({first})", "Fee ({second})"])
 }
+
+test "the name at either end of a scale ticks the box at that end" (row: NamedRow) {
+  (label, gap) = (each("", "Service   ", "Service: ", "1.  Service   "), " ".repeat(row.between))
+  box = if row.checkbox == :square { Checkbox.round } else { row.checkbox }
+  (answer, ticked) = each(("poor", 0), ("great", row.count - 1))
+  forms = [-1, ticked].map(pick => {
+    boxes = List.filled_by(row.count, at => if at == pick { box.ticked } else { box.clear })
+    "{label}Poor{gap}{boxes.join(gap)}{gap}Great\n"
+  })
+
+  expect filled(forms[0].repeat(2), ["", answer]) == forms[0] + forms[1]
+  expect label.is_empty() or asked(forms[0])[0].contains("Service")
+}
