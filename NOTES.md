@@ -28,6 +28,7 @@
   that's directly above it, or by a prompt, and never by another space's label.
 - Text after a row of named checkboxes is its label if it's a question, if the next row up or down
   has the same checkboxes and text after them, or if there's no text above the row.
+- In `Poor ( ) ( ) ( ) Great`, the words name the first and last boxes, and are also in the label.
 - A checkbox with a name beside it is never one more column of the table over it.
 - Text between a blank and a labeled row of checkboxes goes with whichever it begins nearer to.
 - A table's row with no headings over it has those of the last row in the same columns. If those

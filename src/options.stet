@@ -46,6 +46,11 @@ pub fn find(layout: Layout, edit is_used: [Bool]) -> List<Option> {
       continue
     }
 
+    if named_at_ends(layout, chain, edit is_used) is some(scale) {
+      options.append(scale)
+      continue
+    }
+
     var named = if are_names_on_left(layout, chain, is_used) {
       chain.map(box => named_on_left(layout, box, edit is_used))
     } else {
@@ -175,6 +180,26 @@ fn named_on_right(layout: Layout, box: Id, edit is_used: [Bool]) -> Option {
 
   name = wording.without_colon(layout.texts(rows, " "))
   Option { box, name, span: Span { ..span, end: layout.span(phrase).end }, last: phrase }
+}
+
+// Reads a scale such as "Poor ( ) ( ) ( ) Great".
+fn named_at_ends(layout: Layout, chain: [Id], edit is_used: [Bool]) -> List<Option>? {
+  (first, last) = (chain[0], chain[chain.size - 1])
+  if chain.size < 2 or last - first != chain.size - 1 { return none }
+
+  (left, right) = (try free_phrase_before(layout, first, is_used), try layout.text_after(last))
+  if is_prompt(layout.texts([left], ""))
+      or is_not_a_name(layout, last, right)
+      or layout.after(right) is not none {
+    return none
+  }
+
+  var scale: List<Option> = [named_on_left(layout, first, edit is_used)]
+  scale.append(chain[1..].map(box => named_on_right(layout, box, edit is_used)))
+  ends = "{scale[0].name} to {scale[scale.size - 1].name}"
+  scale[0].prompt = wording.joined(scale[0].prompt, ends)
+  add_prompt(layout, edit scale, edit is_used)
+  scale
 }
 
 // Returns the next row of a name that's too long for one.
