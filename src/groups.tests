@@ -309,3 +309,7 @@ test "a list's bullet isn't a name" {
 test "a scale with a name at each end has those as its first and last choices" {
   expect asked(["Service   Poor  ( ) ( ) ( )  Great"]) == "Service, Poor to Great [Poor//Great]"
 }
+
+test "a dash that's typed as two hyphens doesn't split a name" {
+  expect asked(["Age: [ ] 18--24  [ ] 25--34"]) == "Age [18--24/25--34]"
+}
