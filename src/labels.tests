@@ -534,3 +534,11 @@ test "the name at either end of a scale ticks the box at that end" (row: NamedRo
   expect filled(forms[0].repeat(2), ["", answer]) == forms[0] + forms[1]
   expect label.is_empty() or asked(forms[0])[0].contains("Service")
 }
+
+test "punctuation between words stays in a label or a name" {
+  mark = each("-", "--", "–", "—", "/", "+", "=", "*", "~", "#", "&", ".", "...", "_")
+  between = each(Text(mark), " {mark} ")
+  (low, high) = ("18{between}24", "25{between}34")
+  expect asked("{low}: [ ] {low}  [ ] {high}") == [shown(low, [low, high])]
+  expect asked("{low}: ______") == [low]
+}
