@@ -61,7 +61,16 @@ fn is_decoration(picture: Picture, row: Size, column: Size) -> Bool {
     return is_spaced or is_in_run(picture, row, column, 4)
   }
 
-  shape is '-' | '=' | '*' | '~' | '#' and is_in_run(picture, row, column, 2)
+  shape is '-' | '=' | '*' | '~' | '#'
+    and is_in_run(picture, row, column, 2)
+    and not [column - 1, column].any(start => is_typed_dash(picture, row, start))
+}
+
+// Two hyphens between words, as in "18--24" or "over 18 -- or not".
+fn is_typed_dash(picture: Picture, row: Size, start: Int) -> Bool {
+  gap = if picture.at(row, start - 1) == ' ' and picture.at(row, start + 2) == ' ' { 1 } else { 0 }
+  [start, start + 1].all(column => picture.at(row, column) == '-')
+    and [start - 1 - gap, start + 2 + gap].all(column => is_word_char(picture.at(row, column)))
 }
 
 // Says whether a column is among at least `length` of the same shape, side by side.
