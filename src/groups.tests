@@ -313,3 +313,15 @@ test "a scale with a name at each end has those as its first and last choices" {
 test "a dash that's typed as two hyphens doesn't split a name" {
   expect asked(["Age: [ ] 18--24  [ ] 25--34"]) == "Age [18--24/25--34]"
 }
+
+test "a blank's label or heading isn't the rest of the checkbox's name over it" {
+  expect asked(["[ ] I agree", "    Signature", "    ____________"])
+    == "I agree [I agree]; Signature"
+  expect asked(["[ ] Agree", "    In    Out", "Mon ____  ____"])
+    == "Agree [Agree]; Mon, In; Mon, Out"
+}
+
+test "a name may still be wrapped just over a blank that has a caption" {
+  expect asked(["[ ] I work for", "    Acme Ltd", "    __________", "    Signature"])
+    == "I work for Acme Ltd [I work for Acme Ltd]; Signature"
+}
