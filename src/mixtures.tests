@@ -249,3 +249,15 @@ type Parts = List<(Kind, Style)> where 2 <= it.size <= 8
 test "any mixture of layouts is asked and filled by its own labels" (parts: Parts) {
   expect_asked_and_filled(parts)
 }
+
+test "each layout keeps its labels with a checkbox's name directly over it" (style: Style) {
+  checkbox = Block { kind: :lone_checkbox, style: Style { ..style, indent: 0 }, number: 0 }
+  for kind in Kind.all {
+    // See the README: these may continue the checkbox's name, or its group.
+    if kind is :blank_with_labels_around | :lone_checkbox { continue }
+
+    block = Block { kind, style, number: 1 }
+    (text, expected) = (drawn([checkbox]) + drawn([block]), checkbox.expected() + block.expected())
+    expect (text, answered(question_file.write(Form(text)), expected).0) == (text, expected)
+  }
+}
