@@ -6,6 +6,7 @@ import ./phrases {
 }
 import ./scales { Headings, Scales }
 import ./sheet { Span }
+import ./stacks
 import ./wording
 
 pub data Option {
@@ -209,6 +210,7 @@ fn wrapped_onto(layout: Layout, phrase: Id) -> Id? {
   is_rest = layout.span(next).start == layout.span(phrase).start
     and (is_mid_sentence(text) or not is_prompt(text))
     and not heads_a_column(layout, next)
+    and (is_mid_sentence(text) or not is_needed_below(layout, next))
   if is_rest { next } else { none }
 }
 
@@ -216,6 +218,22 @@ fn wrapped_onto(layout: Layout, phrase: Id) -> Id? {
 fn heads_a_column(layout: Layout, phrase: Id) -> Bool {
   below = layout.neighbors(layout.span(phrase), :down) else return false
   below.rows_between == 0 and below.ids.any(box => is_in_table_row(layout, box))
+}
+
+// Says whether a phrase is directly over a table's column of blanks, or is a space's only label.
+fn is_needed_below(layout: Layout, phrase: Id) -> Bool {
+  below = layout.neighbors(layout.span(phrase), :down) else return false
+  below.rows_between == 0 and below.ids.any(id => {
+    span = layout.span(id)
+    has_caption = layout.neighbors(span, :down) is some(under)
+      and under.rows_between == 0
+      and layout.is_text(under.ids[0])
+    if layout.is_blank(id) {
+      stacks.is_in_run(layout, id) or not (layout.is_labeled_row(span.row) or has_caption)
+    } else {
+      layout.is_checkbox(id) and layout.before(id) is none
+    }
+  })
 }
 
 fn is_in_table_row(layout: Layout, box: Id) -> Bool {
