@@ -325,3 +325,12 @@ test "a name may still be wrapped just over a blank that has a caption" {
   expect asked(["[ ] I work for", "    Acme Ltd", "    __________", "    Signature"])
     == "I work for Acme Ltd [I work for Acme Ltd]; Signature"
 }
+
+test "a question that goes on under its own beginning is read whole" {
+  expect asked([
+    "1. Have you ever had an    [ ] Yes  [ ] No",
+    "   operation?",
+    "2. Name of the             ______________",
+    "   hospital:",
+  ]) == "1. Have you ever had an operation? [Yes/No]; 2. Name of the hospital"
+}
