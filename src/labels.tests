@@ -542,3 +542,32 @@ test "punctuation between words stays in a label or a name" {
   expect asked("{low}: [ ] {low}  [ ] {high}") == [shown(low, [low, high])]
   expect asked("{low}: ______") == [low]
 }
+
+// How many rows of a label come before the row of its space, and how many after.
+type RowCount = Int where 0 <= it <= 2
+type Wrappings = List<(RowCount, RowCount)> where 1 <= it.size <= 4
+
+test "a wrapped label is read whole, whichever of its rows has the space" (labels: Wrappings) {
+  (headings, space, choices) = each(
+    ("", "[ ] Yes  [ ] No", " [Yes/No]"),
+    ("", "Yes [ ]  No [ ]", " [Yes/No]"),
+    ("Yes   No", "[ ]   [ ]", " [Yes/No]"),
+    ("", "__________", ""),
+  )
+
+  var text = " ".repeat(20) + headings, expected = List<Text>()
+  for at, (before, after) in labels {
+    rows = List.filled_by(before + 1 + after, row => {
+      (if row == 0 { "Item {at}" } else { "more {at}{row}" })
+        + if row == before + after { "?" } else { "" }
+    })
+
+    for row, words in rows {
+      text.add("\n" + words.pad_end(20) + if row == before { space } else { "" })
+    }
+
+    expected.push(rows.join(" ") + choices)
+  }
+
+  expect (text, asked(text)) == (text, expected)
+}
