@@ -1,7 +1,7 @@
 // Turns the phrases that were chosen as labels into the words of a question.
-import ./layout { Id, Layout }
+import ./layout { Id, Item, Layout }
 import ./pairing { Candidate }
-import ./phrases { is_in_parentheses, is_item_number, is_mid_sentence }
+import ./phrases { is_in_parentheses, is_item_number, is_mid_sentence, is_prompt }
 import ./sheet { Span }
 
 // A label that may be the rest of a blank's, which isn't known until the blanks have been read.
@@ -16,7 +16,7 @@ pub fn of_labels(layout: Layout, labels: [Candidate], edit is_used: [Bool]) -> T
   "Either " + placed.join(" or ")
 }
 
-// Includes the earlier rows of a label that has been wrapped.
+// Includes the other rows of a label that has been wrapped.
 pub fn of_phrases(layout: Layout, ids: [Id], edit is_used: [Bool]) -> Text {
   var rows: List<Text> = [layout.texts(ids, ", ")], first = ids[0]
   while wrapped_from(layout, first) is some(earlier) and not is_used[earlier] {
@@ -25,7 +25,31 @@ pub fn of_phrases(layout: Layout, ids: [Id], edit is_used: [Bool]) -> Text {
     first = earlier
   }
 
-  without_colon(rows.reversed().join(" ")).trim_prefix(", ")
+  rows.reverse()
+  var last = ids[0]
+  while wrapped_past_space(layout, ids[0], last) is some(later) and not is_used[later] {
+    is_used[later] = true
+    rows.push(layout.texts([later], ""))
+    last = later
+  }
+
+  without_colon(rows.join(" ")).trim_prefix(", ")
+}
+
+// A label that begins a row of spaces may go on underneath, in its own columns. Returns its next
+// row after `last`.
+fn wrapped_past_space(layout: Layout, label: Id, last: Id) -> Id? {
+  (span, beside) = (layout.span(label), layout.span(try layout.after(label)))
+  if layout.before(label) is not none or not layout.has_space(span.row) { return none }
+  if is_prompt(layout.texts([last], "")) { return none }
+
+  row = layout.span(last).row + 1
+  [Item { content: :text(text), span: under }] = layout.row(row) else return none
+  if is_mid_sentence(text) and under.start >= span.start and under.end < beside.start {
+    layout.first_in(row)
+  } else {
+    none
+  }
 }
 
 pub fn wrapped_from(layout: Layout, phrase: Id) -> Id? {
