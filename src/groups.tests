@@ -334,3 +334,14 @@ test "a question that goes on under its own beginning is read whole" {
     "   hospital:",
   ]) == "1. Have you ever had an operation? [Yes/No]; 2. Name of the hospital"
 }
+
+test "an ornament beside a named checkbox changes nothing" {
+  sign = each("-", "+", "#", "➜", "☎", "❖")
+  expect asked(["Ill?  {sign} [ ] Yes  [ ] No"]) == "Ill? [Yes/No]"
+  expect asked(["Shift:  {sign} [ ] Day   {sign} [ ] Night"]) == "Shift [Day/Night]"
+  expect asked(["Shift:", "[ ]  {sign}  Day", "[ ]  {sign}  Night"]) == "Shift [Day/Night]"
+}
+
+test "a frame's corner doesn't make a dash a name" {
+  expect asked(["+-----------------+", "| Food  [ ] - [ ] |"]) == "Food [/]"
+}

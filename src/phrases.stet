@@ -8,14 +8,13 @@ import ./spaces { Mark }
 
 pub data Phrase { span: Span, text: Text }
 
-// A phrase ends at a mark, a line, a tab or two spaces. Punctuation by itself isn't a phrase,
-// but a sign is if it names a checkbox or heads a column.
-// `marks` has the marks of every row.
+// A phrase ends at a mark, a line, a tab or two spaces. Punctuation by itself isn't a phrase, but a
+// sign is if it names a checkbox or heads a column. `marks` has the marks of every row.
 pub fn find(sheet: Sheet, picture: Picture, row: Size, marks: [List<Mark>]) -> List<Phrase> {
   shapes = printed_shapes(picture, row, marks[row])
   runs = runs_of_words(shapes, row)
   are_headings = head_columns(picture, row, runs, marks)
-  has_plus = [row - 1, row].any(near => picture.rows.get(near)?.has('+') == true)
+  has_plus = [row - 1, row].any(near => has_plus_sign(picture, near))
   var phrases = List<Phrase>()
   for span in runs {
     text = readable(sheet.rows[row].columns[span.start..span.end])
@@ -25,7 +24,8 @@ pub fn find(sheet: Sheet, picture: Picture, row: Size, marks: [List<Mark>]) -> L
       last.text.add(if text.starts_with(":") { text } else { " {text}" })
       last.span.end = span.end
     } else if text.chars.any(is_word_char)
-        or (is_sign(text, has_plus) and (are_headings or names_a_checkbox(span, marks[row]))) {
+        or (is_sign(text, has_plus)
+          and (are_headings or names_a_checkbox(picture, span, marks[row]))) {
       phrases.push(Phrase { span, text })
     }
   }
@@ -111,16 +111,31 @@ fn is_sign(text: Str, has_plus: Bool) -> Bool {
   })
 }
 
-// A sign that's just before a blank is its unit, and one before a row's only checkbox is a bullet.
-fn names_a_checkbox(sign: Span, marks: [Mark]) -> Bool {
+// The corner of a frame doesn't count.
+fn has_plus_sign(picture: Picture, row: Int) -> Bool {
+  shapes = picture.rows.get(row) else return false
+  for column, shape in shapes {
+    if shape == '+' and not is_decoration(picture, row, column) { return true }
+  }
+
+  false
+}
+
+// A sign that's just before a blank is its unit. One beside a box that has words for its name is
+// only an ornament.
+fn names_a_checkbox(picture: Picture, sign: Span, marks: [Mark]) -> Bool {
   at = marks.partition_point(mark => mark.outline.start < sign.end)
   if marks.get(at) is some(next) and next.outline.start <= sign.end + 1 {
-    return next.space.kind is :choices(_) and marks.size > 1
+    if next.space.kind is not :choices(_) { return false }
+
+    are_names_after = is_word_char(picture.at(sign.row, marks[marks.size - 1].outline.end + 1))
+    if marks.size > 1 and not are_names_after { return true }
   }
 
   marks.get(at - 1) is some(previous)
     and previous.space.kind is :choices(_)
     and sign.start <= previous.outline.end + 2
+    and (marks.size > 1 or not is_word_char(picture.at(sign.row, sign.end + 2)))
 }
 
 // Says whether each of several spaces has a run to itself, over it or under it.
