@@ -97,3 +97,12 @@ test "a blank is only in a column's section if it's among that section's rows" (
     }
   }
 }
+
+test "sections that are side by side don't end at a row that's only a little out of line" {
+  expect outline([
+    "EMPLOYEE               MANAGER",
+    "Name: ______           Name: ______",
+    "",
+    "Signature: ______________  Date: ______",
+  ]) == "<EMPLOYEE> Name Signature <MANAGER> Name Date"
+}

@@ -54,24 +54,33 @@ pub fn find(layout: Layout, labels: [List<Candidate>], edit is_used: [Bool]) -> 
   sections
 }
 
-// Sections that are side by side, as they're read down the form. `last_gap` is the latest row with
-// nothing in it that's below one of their spaces.
-data Columns { headings: List<Id>, has_space: Bool = false, last_gap: Size? = none }
+// Sections that are side by side, as they're read down the form.
+data Columns {
+  headings: List<Id>,
+  first_row: Size? = none,  // of spaces
+  last_gap: Size? = none,   // an empty row or a rule, since the last row of spaces
+}
 
-// Takes each row in turn. The columns end at a gap, if a row of spaces after it runs across them.
+// Takes each row in turn. The columns end at a gap, if the next row of spaces runs across them.
+// Returns the row after that gap.
 fn Columns.end_before(edit self, layout: Layout, row: Size) -> Size? {
-  if layout.row(row).is_empty() and @has_space { @last_gap = row }
+  if layout.row(row).is_empty() and @first_row is not none { @last_gap = row }
   if not layout.has_space(row) { return none }
 
-  @has_space = true
+  first_row = @first_row else row
+  @first_row = first_row
   gap = try @last_gap.take()
-  runs_across = @headings[1..].any(heading => {
-    span = layout.span(heading)
-    layout.overlapping(row, span)
-      .any(id => layout.span(id).start + near < span.start - indent_of(layout, heading))
-  })
+  if @headings[1..].any(id => runs_into(layout, id, row, first_row)) { gap + 1 } else { none }
+}
 
-  if runs_across { gap + 1 } else { none }
+// Says whether something in a row reaches well under a heading from outside its column. A column
+// may begin further left than its heading suggests, which its first row shows.
+fn runs_into(layout: Layout, heading: Id, row: Size, first_row: Size) -> Bool {
+  span = layout.span(heading)
+  edge = span.start - indent_of(layout, heading)
+  first_start = layout.overlapping(first_row, span).first().map(id => layout.span(id).start)
+  layout.overlapping(row, Span { ..span, start: span.middle() })
+    .any(id => layout.span(id).start + near < min(edge, first_start else edge))
 }
 
 // Returns the position of the section that a span is in, or none if it's above them all.
