@@ -345,3 +345,9 @@ test "an ornament beside a named checkbox changes nothing" {
 test "a frame's corner doesn't make a dash a name" {
   expect asked(["+-----------------+", "| Food  [ ] - [ ] |"]) == "Food [/]"
 }
+
+test "an instruction after a prompt isn't the first box's name" {
+  instruction = each("Tick one", "Check one", "Please choose")
+  expect asked(["Ill? {instruction} [ ] A cold [ ] Other ____"])
+    == "Ill? {instruction} [A cold/Other]; Ill? {instruction}, Other"
+}

@@ -2,7 +2,7 @@
 import ./candidates { near }
 import ./layout { Direction, Id, Layout }
 import ./phrases {
-  is_in_parentheses, is_item_number, is_mid_sentence, is_prompt, is_question_number,
+  is_in_parentheses, is_instruction, is_item_number, is_mid_sentence, is_prompt, is_question_number,
 }
 import ./scales { Headings, Scales }
 import ./sheet { Span }
@@ -135,6 +135,7 @@ fn begins_with_a_name(layout: Layout, left: Id, chain: [Id]) -> Bool {
   not prompt.is_empty()
     and not is_question_number(prompt)
     and not name.ends_with(")")
+    and not is_instruction(name)
     and others.any(other => {
       name.words().count() <= other.words().count()
         and is_mid_sentence(name) == is_mid_sentence(other)

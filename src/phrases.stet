@@ -225,6 +225,12 @@ pub fn is_question_number(text: Str) -> Bool {
 
 const numerals = ascii_set("0123456789. ")
 
+// Such as "Tick one".
+pub fn is_instruction(text: Str) -> Bool {
+  (verb, some(_)) = text.cut(' ') else return false
+  verb.lower_ascii() is "tick" | "check" | "mark" | "select" | "choose" | "pick" | "please"
+}
+
 // Text that plainly asks for what comes after it.
 pub fn is_prompt(text: Str) -> Bool {
   [":", "?", "：", "？"].any(end => text.trim_end_chars(after_prompt).ends_with(end))
