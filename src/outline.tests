@@ -106,3 +106,12 @@ test "sections that are side by side don't end at a row that's only a little out
     "Signature: ______________  Date: ______",
   ]) == "<EMPLOYEE> Name Signature <MANAGER> Name Date"
 }
+
+test "a column goes on as long as its rows begin where its first one did" {
+  expect outline([
+    "EMPLOYEE               MANAGER",
+    "Name: ______     Name: ______",
+    "",
+    "Date: ______     Signature: ______",
+  ]) == "<EMPLOYEE> Name Date <MANAGER> Name Signature"
+}

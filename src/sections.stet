@@ -78,7 +78,9 @@ fn Columns.end_before(edit self, layout: Layout, row: Size) -> Size? {
 fn runs_into(layout: Layout, heading: Id, row: Size, first_row: Size) -> Bool {
   span = layout.span(heading)
   edge = span.start - indent_of(layout, heading)
-  first_start = layout.overlapping(first_row, span).first().map(id => layout.span(id).start)
+  first_start = layout.overlapping(first_row, Span { ..span, start: span.start - near })
+    .first()
+    .map(id => layout.span(id).start)
   layout.overlapping(row, Span { ..span, start: span.middle() })
     .any(id => layout.span(id).start + near < min(edge, first_start else edge))
 }
