@@ -351,3 +351,11 @@ test "an instruction after a prompt isn't the first box's name" {
   expect asked(["Ill? {instruction} [ ] A cold [ ] Other ____"])
     == "Ill? {instruction} [A cold/Other]; Ill? {instruction}, Other"
 }
+
+test "a scale with names at its ends doesn't take another space's caption or headings" {
+  scale = "Poor   ( )   ( )   Great"
+  expect asked(["Name: ______________", "       In    ink", "", scale])
+    == "Name (In, ink); Poor to Great [Poor/Great]"
+  expect asked(["Food    ( )    ( )", "        Bad    Good", "", scale])
+    == "Food [Bad/Good]; Poor to Great [Poor/Great]"
+}

@@ -4,6 +4,7 @@ import ./answers
 import ./filling
 import ./form { Form }
 import ./question_file
+import ./wording
 
 type Kind =
   | blank
@@ -30,6 +31,11 @@ type Kind =
   | columns_on_right
   | columns_after_number
   | columns_over_headings
+  | columns_with_gaps
+  | columns_before_blanks
+  | rows_before_statements
+  | blanks_with_checkboxes
+  | scale_between_names
 
 table Ending | text: Str | spoken: Str {
   question   | "?"       | "?"
@@ -119,6 +125,22 @@ fn Block.lines(self) -> List<Text> {
     ]
     :columns_after_number => ["    {headings}", "1.  {ticks[0]}{first}", "2.  {ticks[1]}{second}"]
     :columns_over_headings => [first.pad_end(16) + ticks[0], " ".repeat(16) + headings]
+    :columns_with_gaps => [
+      " ".repeat(16) + headings,
+      first.pad_end(16) + ticks[0],
+      second.pad_end(16) + @columns(name => if name == @pick(0) { @box(name) } else { "" }),
+    ]
+    :columns_before_blanks => [
+      " ".repeat(16) + headings + "Why",
+      first.pad_end(16) + ticks[0] + line,
+      second.pad_end(16) + ticks[1] + @blank("b{n}", @style.width),
+    ]
+    :rows_before_statements => ["{row}{gap}Bank{n}", "{row}{gap}Town{n}"]
+    :blanks_with_checkboxes =>
+      ["Bank", "Town"].map(label => { "{label}{n}: {line}{gap}{@box(@pick(0))} Paid{n}" })
+    :scale_between_names => [
+      "Poor{n}{gap}" + ["", @pick(0)].map(name => @box(name)).join(gap) + "{gap}Great{n}",
+    ]
   }
 }
 
@@ -158,7 +180,29 @@ fn Block.expected(self) -> List<Asked> {
     :lone_checkbox => [Asked { label: "I agree{n}", answer: "yes" }]
     :columns_on_left | :columns_on_right => [@row_asked(first), @row_asked(second, 1)]
     :columns_after_number => [@row_asked("1. {first}"), @row_asked("2. {second}", 1)]
+    :columns_with_gaps => [
+      @row_asked(first),
+      Asked { label: wording.joined(second, @pick(0)), answer: "yes" },
+    ]
+    :columns_before_blanks => [
+      @row_asked(first),
+      @blank_asked(wording.joined(first, "Why")),
+      @row_asked(second, 1),
+      Asked { label: wording.joined(second, "Why"), answer: "b{n}" },
+    ]
+    :rows_before_statements => [@row_asked(label), @row_asked("Town{n}")]
+    :blanks_with_checkboxes => [label, "Town{n}"].flat_map(own => {
+      [@blank_asked(own), Asked { label: "{own}, Paid{n}", answer: "yes" }]
+    })
+    :scale_between_names => [
+      Asked { label: "Poor{n} to Great{n}", choices: ["Poor{n}", "Great{n}"], answer: "Great{n}" },
+    ]
   }
+}
+
+// The column in which the first blank of a line begins.
+fn Block.blank_start(self, line: Int) -> Int? {
+  @style.indent + try Block { ..self, is_filled: false }.lines()[line].char_list().find('_')
 }
 
 // The README lists these as having two readings, so they're drawn two empty lines apart.
@@ -167,12 +211,13 @@ fn may_continue(upper: Block, lower: Block) -> Bool {
   match (upper.kind, lower.kind) {
     (
       :row | :row_named_on_left | :row_under_label | :row_with_blank | :row_after_blank | :list
-        | :lone_checkbox,
+        | :lone_checkbox | :blanks_with_checkboxes | :scale_between_names,
       :lone_checkbox,
     ) => Block { ..upper, is_filled: false }.lines()
       .any(line => line.char_list().get(column) is some('[' | '(' | '☐'))
     (:blank_under_label, :blank_over_label) =>
       column == 0 and upper.style.width == lower.style.width
+    (:columns_before_blanks, _) => upper.blank_start(1) == lower.blank_start(0)
     else => false
   }
 }

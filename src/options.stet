@@ -1,6 +1,7 @@
 // Finds the name of each checkbox, and the prompt that comes before it in its row.
 import ./candidates { near }
 import ./layout { Direction, Id, Layout }
+import ./owners
 import ./phrases {
   is_in_parentheses, is_instruction, is_item_number, is_mid_sentence, is_prompt, is_question_number,
 }
@@ -47,8 +48,8 @@ pub fn find(layout: Layout, edit is_used: [Bool]) -> List<Option> {
       continue
     }
 
-    if named_at_ends(layout, chain, edit is_used) is some(scale) {
-      options.append(scale)
+    if has_names_at_ends(layout, chain, is_used) {
+      options.append(named_at_ends(layout, chain, edit is_used))
       continue
     }
 
@@ -184,19 +185,20 @@ fn named_on_right(layout: Layout, box: Id, edit is_used: [Bool]) -> Option {
   Option { box, name, span: Span { ..span, end: layout.span(phrase).end }, last: phrase }
 }
 
-// Reads a scale such as "Poor ( ) ( ) ( ) Great".
-fn named_at_ends(layout: Layout, chain: [Id], edit is_used: [Bool]) -> List<Option>? {
+// Says whether a chain may be a scale such as "Poor ( ) ( ) ( ) Great".
+fn has_names_at_ends(layout: Layout, chain: [Id], is_used: [Bool]) -> Bool {
   (first, last) = (chain[0], chain[chain.size - 1])
-  if chain.size < 2 or last - first != chain.size - 1 { return none }
+  chain.size > 1
+    and last - first == chain.size - 1
+    and free_phrase_before(layout, first, is_used) is some(left)
+    and not is_prompt(layout.texts([left], ""))
+    and layout.text_after(last) is some(right)
+    and not is_not_a_name(layout, last, right)
+    and layout.after(right) is none
+}
 
-  (left, right) = (try free_phrase_before(layout, first, is_used), try layout.text_after(last))
-  if is_prompt(layout.texts([left], ""))
-      or is_not_a_name(layout, last, right)
-      or layout.after(right) is not none {
-    return none
-  }
-
-  var scale: List<Option> = [named_on_left(layout, first, edit is_used)]
+fn named_at_ends(layout: Layout, chain: [Id], edit is_used: [Bool]) -> List<Option> {
+  var scale: List<Option> = [named_on_left(layout, chain[0], edit is_used)]
   scale.append(chain[1..].map(box => named_on_right(layout, box, edit is_used)))
   ends = "{scale[0].name} to {scale[scale.size - 1].name}"
   scale[0].prompt = wording.joined(scale[0].prompt, ends)
@@ -272,8 +274,17 @@ fn table_rows(layout: Layout, chain: [Id], tables: Scales, is_used: [Bool]) -> L
   has_text_at_both_ends = layout.text_after(rows[0][rows[0].size - 1]) is not none
     and free_phrase_before(layout, chain[0], is_used) is some(phrase)
     and not is_item_number(layout.texts([phrase], ""))
-  if has_text_at_both_ends and rows.any(row => tables.headings(layout, row, is_used) is none) {
-    return none
+  if not has_text_at_both_ends { return rows }
+
+  // A scale that has its own names doesn't need those of another space.
+  has_names = has_names_at_ends(layout, chain, is_used)
+  for row in rows {
+    headings = try tables.headings(layout, row, is_used)
+    is_borrowed = headings.ids.any(id => {
+      is_used[id] or owners.is_out_of_reach(layout, id, layout.span(row[0]).row, has_label: true)
+    })
+
+    if has_names and is_borrowed { return none }
   }
 
   rows
