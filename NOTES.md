@@ -4,6 +4,18 @@
 - Should a label with nothing drawn for its answer be asked? `Name:` directly above `Date: ______`
   is laid out just like the heading `Job details:` above `Title: ______`, so for now both become
   sections, and neither can be answered.
+- Should a checkbox be given both names when either could be its own? `Day [ ] Night [ ] Other ____`
+  is laid out just like `Shift [ ] Day [ ] Other ____`. For now README.md's rules pick one reading,
+  and if it's the wrong one, a name ticks the box next to its own, with no warning.
+- Should `(X)` and `●` count as ticks that a form came with? Forms also print them in instructions
+  and as bullets, so for now they and `[ X ]` are text, and `(X) Male ( ) Female` can end up with
+  both ticked.
+- Should a bare number be refused if another choice's name begins with it? For now it's a position,
+  so in `[ ] None [ ] 1 child [ ] 2 children`, `2` ticks `1 child`.
+- Should an amount be written up against its decimal point? For now every answer begins at the left,
+  so 12.50 becomes `$12______.50`, or `$[1][2][_][_].[5][0]`.
+- Should a small box take text? For now `Initial: [_]` and `Age: [   ]` are checkboxes, so only yes
+  or no can be typed, and the single underscore in `Initial: _` isn't asked.
 
 ## Rules that must always hold
 1. Filling my form changes nothing outside its answer spaces, and moves nothing to another column.
