@@ -246,3 +246,89 @@ test "fill says what's wrong with a question file that was damaged" with scenari
     expect outcome.stderr.lines()[1].starts_with(reason)
   })
 }
+
+// Expects the question file to have these questions, and to end with this code.
+fn expect_asked(questions: Str, code: Str) {
+  expect run_command("ask form").stdout.cut_text("\n\n").1?.replace(": \n", ":\n")
+    == "{questions}\n\nThat's the end of the form.\nForm code: {code}\n"
+}
+
+fn expect_filled(typed: [Str], filled: Str) {
+  answer(typed)
+  outcome = run_command("fill form q")
+  expect (outcome.exit_code, outcome.stdout) == (0, filled)
+}
+
+fn expect_refused(typed: [Str], message: Str) {
+  answer(typed)
+  outcome = run_command("fill form q")
+  expect (outcome.exit_code, outcome.stdout) == (1, "")
+  expect outcome.stderr.lines()[1] == message
+}
+
+test "a number that begins another choice's name isn't taken for a position" with scenarios {
+  with_form(() => {
+    write_file(
+      "form",
+      """
+        Rating: ( ) 5 Excellent  ( ) 4 Good  ( ) 3 Fair  ( ) 2 Weak  ( ) 1 Poor
+
+        Dependants: [ ] None  [ ] 1 child  [ ] 2 children
+
+        Priority: [ ] 1 Low  [ ] 2 Normal  [ ] 3 High
+
+        Notice: [ ] 10 days  [ ] 20 days
+
+        """,
+    )
+
+    expect_refused(
+      ["5"],
+      `Answer 1, to "Rating": "5" isn't a choice. There are 5 checkboxes. `
+        + "Type the name of each one to tick, with commas between.",
+    )
+
+    questions = """
+      Question 1 of 4: Rating
+      Room: 5 checkboxes. Type the name of each one to tick, with commas between.
+      Choice 1: 5 Excellent
+      Choice 2: 4 Good
+      Choice 3: 3 Fair
+      Choice 4: 2 Weak
+      Choice 5: 1 Poor
+      Answer 1:
+
+      Question 2 of 4: Dependants
+      Room: 3 checkboxes. Type the name of each one to tick, with commas between.
+      Choice 1: None
+      Choice 2: 1 child
+      Choice 3: 2 children
+      Answer 2:
+
+      Question 3 of 4: Priority
+      Room: 3 checkboxes. Type the number or name of each one to tick, with commas between.
+      Choice 1: 1 Low
+      Choice 2: 2 Normal
+      Choice 3: 3 High
+      Answer 3:
+
+      Question 4 of 4: Notice
+      Room: 2 checkboxes. Type the number or name of each one to tick, with commas between.
+      Choice 1: 10 days
+      Choice 2: 20 days
+      Answer 4:
+      """
+
+    expect_asked(questions, code: "691165b885")
+    expect_filled(["5 excellent", "choice 3", "2", "2"], """
+      Rating: (X) 5 Excellent  ( ) 4 Good  ( ) 3 Fair  ( ) 2 Weak  ( ) 1 Poor
+
+      Dependants: [ ] None  [ ] 1 child  [X] 2 children
+
+      Priority: [ ] 1 Low  [X] 2 Normal  [ ] 3 High
+
+      Notice: [ ] 10 days  [X] 20 days
+
+      """)
+  })
+}
