@@ -1,6 +1,12 @@
+import ./room
+import ./spaces { Space }
+
+fn choices_of(names: [Str]) -> List<Choice> {
+  names.map(name => Choice { name, ticked: ["X"], clear: [" "] })
+}
+
 fn picked(names: [Str], answer: Str) -> Text {
-  choices = names.map(name => Choice { name, ticked: ["X"], clear: [" "] })
-  picks(choices, answer).map(is_picked => if is_picked { "X" } else { "-" }).join("")
+  picks(choices_of(names), answer).map(is_picked => if is_picked { "X" } else { "-" }).join("")
 }
 
 test "choices are picked by number or by name" {
@@ -85,4 +91,48 @@ test "a lone checkbox takes yes and no whatever it's called, and its own name ne
 
   ticks = picked([name], name) catch :not_yes_or_no { return }
   expect ticks == "X" or name == "No"
+}
+
+// What's printed before and after the number in a choice's name.
+table Numbering | before: Str | after: Str {
+  whole_name    | ""          | ""
+  with_word     | ""          | " days"
+  ordinal       | ""          | "th"
+  range         | ""          | "-99"
+  padded        | "0"         | ":30"
+  after_word    | "Over "     | ""
+}
+
+data Numbered { number: Int where 0 <= it <= 12, numbering: Numbering }
+type NumberedGroup = List<Numbered> where 2 <= it.size <= 5
+
+test "a bare number is only a position if it can't be meant for another choice" (
+  drawn: NumberedGroup,
+) {
+  names = drawn.map(choice => "{choice.numbering.before}{choice.number}{choice.numbering.after}")
+  var offers_numbers = true
+  for at, choice in drawn {
+    is_others_position = 1 <= choice.number <= drawn.size and choice.number != at + 1
+    if choice.numbering == :whole_name or (choice.numbering != :after_word and is_others_position) {
+      offers_numbers = false
+    }
+  }
+
+  views = names.map(name => name[..])
+  how = room.describe(Space { slots: [], kind: :choices(choices_of(views)) })
+  expect (names, how.contains(if offers_numbers { "the number or name of" } else { "the name of" }))
+    == (names, true)
+
+  for at, name in names {
+    ticks = "-".repeat(at) + "X" + "-".repeat(names.size - at - 1)
+    expect picked(views, "choice {at + 1}") == ticks
+    if names.count(other => other == name) == 1 { expect picked(views, name) == ticks }
+
+    number = "{at + 1}"
+    if offers_numbers {
+      expect picked(views, number) == ticks
+    } else if not names.has(number) {
+      expect picked(views, number) fails Unclear.unknown(number)
+    }
+  }
 }
