@@ -10,8 +10,6 @@
 - Should `(X)` and `●` count as ticks that a form came with? Forms also print them in instructions
   and as bullets, so for now they and `[ X ]` are text, and `(X) Male ( ) Female` can end up with
   both ticked.
-- Should a bare number be refused if another choice's name begins with it? For now it's a position,
-  so in `[ ] None [ ] 1 child [ ] 2 children`, `2` ticks `1 child`.
 - Should an amount be written up against its decimal point? For now every answer begins at the left,
   so 12.50 becomes `$12______.50`, or `$[1][2][_][_].[5][0]`.
 - Should a small box take text? For now `Initial: [_]` and `Age: [   ]` are checkboxes, so only yes
@@ -29,6 +27,7 @@
 8. A blank or a row of checkboxes that has its label in its own row is asked the same way whatever
    other labeled blanks, with their captions, stand an empty line above or below it. README.md gives
    the layouts that can't be told apart.
+9. What I type ticks the box that its question told me it would, or is refused.
 
 ## Other rules
 - Checkboxes that stand side by side are one question, whose choices are their columns' headings.
@@ -76,8 +75,9 @@
 - Any number of a group's checkboxes may be ticked, even round ones, since forms use those both
   ways.
 - Answering a group clears the ticks that the form came with, and skipping it keeps them.
-- If any choice is named by a number, a bare number means that name. `choice 2` means the second
-  choice, unless one has that very name.
+- If any choice is named by a number, or begins with digits that are another choice's position, a
+  bare number is refused unless it's a choice's whole name. `choice 2` means the second choice,
+  unless one has that very name.
 - Words with commas between are one choice's name if they can be. So `Sick, child` picks the choice
   of that name, and not `Sick` and `Child`. A comma with nothing before or after it is refused.
 - A checkbox by itself may be ticked by its name, but `no` always leaves it clear. `none` or `n` is

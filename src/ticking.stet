@@ -59,10 +59,22 @@ fn is_called(choice: Choice, typed: Str) -> Bool {
   not typed.is_empty() and key(choice.name) == typed
 }
 
-// On a scale from 0 to 10, a bare 3 has to mean the box that's called 3, and not the third box.
-pub fn has_numbers_as_names(choices: [Choice]) -> Bool {
-  choices.any(choice => key(choice.name).to_int() is not none)
+// On a scale from 0 to 10, a bare 3 has to mean the box that's called 3, and not the third box. Nor
+// can 5 mean the fifth box, if the first is called "5 Excellent".
+pub fn has_misleading_numbers(choices: [Choice]) -> Bool {
+  for at, choice in choices {
+    name = key(choice.name)
+    is_others_position =
+      leading_number(name) is some(number) and 1 <= number <= choices.size and number != at + 1
+    if name.to_int() is not none or is_others_position { return true }
+  }
+
+  false
 }
+
+fn leading_number(name: Str) -> Int? { name[..name.skip(0, ascii_digits)].to_int() }
+
+const ascii_digits = ascii_set("0123456789")
 
 fn position(choices: [Choice], word: Str) -> Size {
   typed = key(word)
@@ -71,7 +83,8 @@ fn position(choices: [Choice], word: Str) -> Size {
     return at
   }
 
-  digits = typed.strip_prefix("choice ") else if has_numbers_as_names(choices) { "" } else { typed }
+  digits = typed.strip_prefix("choice ")
+    else if has_misleading_numbers(choices) { "" } else { typed }
   if digits.to_int() is some(number) and 1 <= number <= choices.size { return number - 1 }
 
   fail Unclear.unknown(word)

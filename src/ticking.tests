@@ -69,7 +69,7 @@ test "a stray comma doesn't pick a choice that has no name" {
 }
 
 test "commas in names or astray never change which choices are picked" (typed: Picks) {
-  names = ["Yes, always", "Yes", "1,000", "No, not ever, thanks", "No, not now", ""]
+  names = ["1,000", "Yes, always", "Yes", "No, not ever, thanks", "No, not now", ""]
   words = typed.map(pick => {
     is_by_name = pick.naming is :by_name | :in_capitals and not names[pick.at].is_empty()
     if is_by_name { Text(names[pick.at]) } else { "{pick.at + 1}" }
