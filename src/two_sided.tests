@@ -1,0 +1,87 @@
+// Draws rows that read as well with each name before its box as after it.
+import ./filling
+import ./form { Form }
+import ./question_file
+
+table Checkbox | clear: Str | ticked: Str {
+  square       | "[ ]"      | "[X]"
+  round        | "( )"      | "(X)"
+  symbol       | "☐"        | "☒"
+}
+
+table Blank | drawn: Str {
+  line      | " ______"
+  touching  | "______"
+  prompted  | ": ______"
+  date      | " __/__/__"
+  boxes     | " |_|_|_|"
+}
+
+const wordings: List<List<Text>> = [
+  ["Day", "Night", "Split", "Rota", "Other"],
+  ["None", "One child", "Two, or more", "Not known", "Their ages"],
+  ["$30", "$20", "$10", "$5", "Other sum"],
+  ["4 days", "3 days", "2 days", "1 day", "Other"],
+  ["If yes", "No", "Yes", "Maybe", "Why"],
+]
+
+data Row {
+  checkbox: Checkbox,
+  blank: Blank,
+  wording: Int where 0 <= it <= 4,
+  count: Int where 2 <= it <= 4,
+  indent: Int where 0 <= it <= 4,
+  has_heading: Bool,
+  is_framed: Bool,
+}
+
+// The words before each box, and those after the last.
+fn Row.words(self) -> List<Text> { wordings[@wording].first_items(@count + 1) }
+
+fn Row.drawn(self, after_box: Str = " ", ticked: Int? = none) -> Text {
+  var line = ""
+  for at, name in @words()[..@count] {
+    line.add("{name} {if at == ticked { @checkbox.ticked } else { @checkbox.clear }}{after_box}")
+  }
+
+  line.add(@words()[@count] + @blank.drawn)
+  (if @has_heading { "Which one?\n" } else { "" })
+    + " ".repeat(@indent)
+    + if @is_framed { "| {line} |" } else { line }
+}
+
+fn filled(text: Str, answer: Str) -> Text {
+  form = Form(text)
+  filling.fill(form.sheet, form.questions(), [answer, ""]).text()
+}
+
+fn lines_of(text: Str, start: Str) -> List<Text> {
+  question_file.write(Form(text))
+    .lines()
+    .filter(line => line.starts_with(start))
+    .map(line => Text(line))
+}
+
+test "no name ticks a box if it could be meant for the next one" (row: Row) {
+  text = row.drawn()
+  start = each("", "1, ")
+  for name in row.words() { expect filled(text, start + name) fails _ }
+}
+
+test "each box is offered with the words on both sides, and its number ticks it" (row: Row) {
+  (text, words) = (row.drawn(), row.words())
+  expect lines_of(text, "Choice ") == List.filled_by(row.count, at => {
+    (before, after) = (words[at], words[at + 1])
+    "Choice {at + 1}: Either \"{before}\" (before the box) or \"{after}\" (after the box)"
+  })
+
+  expect lines_of(text, "Room: ")[0].contains("Type the number of each one to tick")
+  start = each("", "choice ")
+  for at in 0..row.count {
+    expect filled(text, "{start}{at + 1}") == row.drawn(ticked: at)
+  }
+}
+
+test "such a row is labeled as it is with two spaces after each box" (row: Row) {
+  expect lines_of(row.drawn(), "Question ") == lines_of(row.drawn(after_box: "  "), "Question ")
+}
