@@ -4,9 +4,6 @@
 - Should a label with nothing drawn for its answer be asked? `Name:` directly above `Date: ______`
   is laid out just like the heading `Job details:` above `Title: ______`, so for now both become
   sections, and neither can be answered.
-- Should a checkbox be given both names when either could be its own? `Day [ ] Night [ ] Other ____`
-  is laid out just like `Shift [ ] Day [ ] Other ____`. For now README.md's rules pick one reading,
-  and if it's the wrong one, a name ticks the box next to its own, with no warning.
 - Should `(X)` and `●` count as ticks that a form came with? Forms also print them in instructions
   and as bullets, so for now they and `[ X ]` are text, and `(X) Male ( ) Female` can end up with
   both ticked.
@@ -78,6 +75,9 @@
 - If any choice is named by a number, or begins with digits that are another choice's position, a
   bare number is refused unless it's a choice's whole name. `choice 2` means the second choice,
   unless one has that very name.
+- A group in which any box has two names is all picked by number, and there a bare number is a
+  position even if it's also a name. `none` is refused if it's one of the names. Such a box that's
+  asked by itself has both names in its label, and only takes yes or no.
 - Words with commas between are one choice's name if they can be. So `Sick, child` picks the choice
   of that name, and not `Sick` and `Child`. A comma with nothing before or after it is refused.
 - A checkbox by itself may be ticked by its name, but `no` always leaves it clear. `none` or `n` is

@@ -282,10 +282,10 @@ pub fn Group.ask(self, layout: Layout, prompt: Str) -> Question {
     }
 
     slots.push(slot)
-    choices.push(Choice { ..choice, name: option.name })
+    choices.push(Choice { ..choice, name: option.name, name_after: option.name_after })
   }
 
-  label = if choices.size == 1 { joined(prompt, first.name) } else { Text(prompt) }
+  label = if choices is [only] { joined(prompt, only.wording()) } else { Text(prompt) }
   Question {
     at: first.span,
     label: if label.is_empty() { wording.no_label(first.span) } else { label },

@@ -36,6 +36,7 @@ type Kind =
   | rows_before_statements
   | blanks_with_checkboxes
   | scale_between_names
+  | two_sided_row
 
 table Ending | text: Str | spoken: Str {
   question   | "?"       | "?"
@@ -141,6 +142,7 @@ fn Block.lines(self) -> List<Text> {
     :scale_between_names => [
       "Poor{n}{gap}" + ["", @pick(0)].map(name => @box(name)).join(gap) + "{gap}Great{n}",
     ]
+    :two_sided_row => ["Bank{n}:", "Day{n} {@box("")} Night{n} {@box(@pick(0))} Other{n} {line}"]
   }
 }
 
@@ -152,6 +154,10 @@ fn Block.row_asked(self, label: Str, row: Int = 0) -> Asked {
 
 fn tied(n: Int, side: Str, other_side: Str) -> Text {
   "Either \"Bank{n}\" ({side} the blank) or \"Town{n}\" ({other_side} the blank)"
+}
+
+fn both(before: Str, after: Str) -> Text {
+  "Either \"{before}\" (before the box) or \"{after}\" (after the box)"
 }
 
 fn Block.expected(self) -> List<Asked> {
@@ -197,6 +203,14 @@ fn Block.expected(self) -> List<Asked> {
     :scale_between_names => [
       Asked { label: "Poor{n} to Great{n}", choices: ["Poor{n}", "Great{n}"], answer: "Great{n}" },
     ]
+    :two_sided_row => [
+      Asked {
+        label,
+        choices: [both("Day{n}", "Night{n}"), both("Night{n}", "Other{n}")],
+        answer: "2",
+      },
+      @blank_asked("Other{n}"),
+    ]
   }
 }
 
@@ -211,7 +225,7 @@ fn may_continue(upper: Block, lower: Block) -> Bool {
   match (upper.kind, lower.kind) {
     (
       :row | :row_named_on_left | :row_under_label | :row_with_blank | :row_after_blank | :list
-        | :lone_checkbox | :blanks_with_checkboxes | :scale_between_names,
+        | :lone_checkbox | :blanks_with_checkboxes | :scale_between_names | :two_sided_row,
       :lone_checkbox,
     ) => Block { ..upper, is_filled: false }.lines()
       .any(line => line.char_list().get(column) is some('[' | '(' | '☐'))

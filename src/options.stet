@@ -3,8 +3,10 @@ import ./candidates { near }
 import ./layout { Direction, Id, Layout }
 import ./owners
 import ./phrases {
-  is_in_parentheses, is_instruction, is_item_number, is_mid_sentence, is_prompt, is_question_number,
+  has_prompt_sign, is_in_parentheses, is_instruction, is_item_number, is_mid_sentence, is_prompt,
+  is_question_number, without_item_number,
 }
+import ./picture { is_wall, is_word_char }
 import ./scales { Headings, Scales }
 import ./sheet { Span }
 import ./stacks
@@ -13,6 +15,7 @@ import ./wording
 pub data Option {
   box: Id,
   name: Text = "",
+  name_after: Text? = none,  // as in Choice
   prompt: Text = "",
   span: Span,                        // of the box and its name
   last: Id,                          // the box or its name, whichever comes later
@@ -53,7 +56,9 @@ pub fn find(layout: Layout, edit is_used: [Bool]) -> List<Option> {
       continue
     }
 
-    var named = if are_names_on_left(layout, chain, is_used) {
+    var named = if is_two_sided(layout, chain, is_used) {
+      chain.map(box => named_on_both_sides(layout, box, edit is_used))
+    } else if are_names_on_left(layout, chain, is_used) {
       chain.map(box => named_on_left(layout, box, edit is_used))
     } else {
       chain.map(box => named_on_right(layout, box, edit is_used))
@@ -86,6 +91,38 @@ fn chains(layout: Layout) -> List<List<Id>> {
   }
 
   all
+}
+
+// Says whether a chain's names could be on either side of its boxes. "Day [ ] Night [ ] Other ____"
+// is laid out just like "Shift [ ] Day [ ] Other ____".
+fn is_two_sided(layout: Layout, chain: [Id], is_used: [Bool]) -> Bool {
+  is_single_spaced = chain.all(box => {
+    layout.text_before(box) is some(left)
+      and layout.text_after(box) is some(right)
+      and layout.gap(left, box) == 1
+      and layout.gap(box, right) == 1
+  })
+
+  chain.size > 1
+    and is_single_spaced
+    and free_phrase_before(layout, chain[0], is_used) is some(first_words)
+    and leaves_side_open(layout, first_words)
+    and layout.text_after(chain[chain.size - 1]) is some(last_words)
+    and layout.after(last_words) is some(blank)
+    and layout.is_blank(blank)
+    and layout.gap(last_words, blank) <= 1
+}
+
+// Says whether the phrase before a chain could be its label or its first name. Text before that
+// phrase is part of the same row, unless it's in another cell of a frame.
+fn leaves_side_open(layout: Layout, phrase: Id) -> Bool {
+  (span, earlier) = (layout.span(phrase), layout.text_before(phrase))
+  text = layout.texts([phrase], "")
+  words = without_item_number(text)
+  (earlier is none or is_wall(layout.picture.ink_before(span.row, span.start)))
+    and not has_prompt_sign(layout.texts([earlier, phrase].filter_map(id => id), " "))
+    and words.chars.any(is_word_char)
+    and not words.equals_no_case_ascii("yes")
 }
 
 // Tells "Yes [ ] No [ ]" from "[ ] Yes [ ] No". That takes care when there's text at both ends.
@@ -183,6 +220,12 @@ fn named_on_right(layout: Layout, box: Id, edit is_used: [Bool]) -> Option {
 
   name = wording.without_colon(layout.texts(rows, " "))
   Option { box, name, span: Span { ..span, end: layout.span(phrase).end }, last: phrase }
+}
+
+// The phrase after the last box is left to label its blank.
+fn named_on_both_sides(layout: Layout, box: Id, edit is_used: [Bool]) -> Option {
+  name_after = Text(wording.without_colon(layout.texts([box + 1], "")))
+  Option { ..named_on_left(layout, box, edit is_used), name_after }
 }
 
 // Says whether a chain may be a scale such as "Poor ( ) ( ) ( ) Great".

@@ -209,6 +209,11 @@ pub fn is_item_number(text: Str) -> Bool {
   (bare.size == 1 and bare[0].is_letter()) or bare.to_u64() is not none
 }
 
+pub fn without_item_number(text: Str) -> Str {
+  (first_word, rest) = text.cut(' ')
+  if is_item_number(first_word) { rest else "" } else { text }
+}
+
 // Such as "Section 2:", "PART B" or "Part IV.".
 pub fn is_section_number(text: Str) -> Bool {
   (word, some(rest)) = text.cut(' ') else return false
@@ -233,9 +238,12 @@ pub fn is_instruction(text: Str) -> Bool {
 
 // Text that plainly asks for what comes after it.
 pub fn is_prompt(text: Str) -> Bool {
-  [":", "?", "：", "？"].any(end => text.trim_end_chars(after_prompt).ends_with(end))
+  prompt_signs.any(end => text.trim_end_chars(after_prompt).ends_with(end))
 }
 
+pub fn has_prompt_sign(text: Str) -> Bool { prompt_signs.any(sign => text.contains(sign)) }
+
+const prompt_signs: List<Text> = [":", "?", "：", "？"]
 const after_prompt = ascii_set(" $*(")
 
 pub fn is_sentence(text: Str) -> Bool {

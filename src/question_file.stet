@@ -45,7 +45,8 @@ fn ask(question: Question, number: Int, count: Int) -> Text {
 }
 
 fn describe(choice: Choice) -> Text {
-  name = if choice.name.is_empty() { "No label" } else { choice.name[..] }
+  wording = choice.wording()
+  name = if wording.is_empty() { "No label" } else { wording[..] }
   if choice.was_ticked { "{name} (already ticked)" } else { name }
 }
 

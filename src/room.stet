@@ -39,7 +39,7 @@ fn of_choices(choices: [Choice]) -> Text {
     return "one checkbox{if only.was_ticked { ", already ticked" } else { "" }}. Type yes or no"
   }
 
-  what = if ticking.has_misleading_numbers(choices) { "name" } else { "number or name" }
+  what = ticking.picked_by(choices).words
   how = "{choices.size} checkboxes. Type the {what} of each one to tick, with commas between"
   if choices.any(choice => choice.was_ticked) { "{how}. That clears the others" } else { how }
 }

@@ -10,12 +10,19 @@ pub type Kind =
   | parts(List<Part>)      // the slots are shared out among the parts, in order
   | choices(List<Choice>)  // each slot is the inside of one choice's checkbox
 
-// `ticked` and `clear` are what its slot holds in each state.
+// `ticked` and `clear` are what its slot holds in each state. It only has a `name_after` if the
+// words on either side of its box could be its name, and then `name` is those before it.
 pub data Choice {
   name: Text = "",
+  name_after: Text? = none,
   ticked: List<Column>,
   clear: List<Column>,
   was_ticked: Bool = false,
+}
+
+pub fn Choice.wording(self) -> Text {
+  after = @name_after else return @name
+  "Either \"{@name}\" (before the box) or \"{after}\" (after the box)"
 }
 
 // A blank or a row of boxes, and what's printed between it and the part before.

@@ -4,6 +4,19 @@ import ./spaces { Choice }
 
 pub type Unclear = not_yes_or_no | unknown(Text) | ambiguous(Text)
 
+// What may be typed to pick one of a group's choices, besides "choice 2".
+pub table PickedBy | words: Str {
+  either           | "number or name"
+  name             | "name"
+  number           | "number"
+}
+
+pub fn picked_by(choices: [Choice]) -> PickedBy {
+  if choices.any(choice => choice.name_after is not none) { return :number }
+
+  if has_misleading_numbers(choices) { :name } else { :either }
+}
+
 // Returns whether each choice is to be ticked.
 pub fn picks(choices: [Choice], answer: Str) -> List<Bool> {
   if choices.size == 1 { return [is_yes(choices[0], answer)] }
@@ -43,7 +56,8 @@ fn is_yes(only: Choice, answer: Str) -> Bool {
 
     // This could be meant to pick it by its name, or to leave it clear.
     ("n" | "none", true) => fail Unclear.not_yes_or_no
-    ("yes" | "y" | "x", _) | (_, true) => true
+    ("yes" | "y" | "x", _) => true
+    (_, true) if only.name_after is none => true
     else => fail Unclear.not_yes_or_no
   }
 }
@@ -56,12 +70,13 @@ fn is_named(choices: [Choice], word: Str) -> Bool {
 }
 
 fn is_called(choice: Choice, typed: Str) -> Bool {
-  not typed.is_empty() and key(choice.name) == typed
+  not typed.is_empty()
+    and (key(choice.name) == typed or (choice.name_after is some(name) and key(name) == typed))
 }
 
 // On a scale from 0 to 10, a bare 3 has to mean the box that's called 3, and not the third box. Nor
 // can 5 mean the fifth box, if the first is called "5 Excellent".
-pub fn has_misleading_numbers(choices: [Choice]) -> Bool {
+fn has_misleading_numbers(choices: [Choice]) -> Bool {
   for at, choice in choices {
     name = key(choice.name)
     is_others_position =
@@ -77,14 +92,13 @@ fn leading_number(name: Str) -> Int? { name[..name.skip(0, ascii_digits)].to_int
 const ascii_digits = ascii_set("0123456789")
 
 fn position(choices: [Choice], word: Str) -> Size {
-  typed = key(word)
-  if choices.find_where(choice => is_called(choice, typed)) is some(at) {
+  (typed, way) = (key(word), picked_by(choices))
+  if way != :number and choices.find_where(choice => is_called(choice, typed)) is some(at) {
     if choices[at + 1..].any(choice => is_called(choice, typed)) { fail Unclear.ambiguous(word) }
     return at
   }
 
-  digits = typed.strip_prefix("choice ")
-    else if has_misleading_numbers(choices) { "" } else { typed }
+  digits = typed.strip_prefix("choice ") else if way == :name { "" } else { typed }
   if digits.to_int() is some(number) and 1 <= number <= choices.size { return number - 1 }
 
   fail Unclear.unknown(word)

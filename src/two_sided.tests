@@ -85,3 +85,56 @@ test "each box is offered with the words on both sides, and its number ticks it"
 test "such a row is labeled as it is with two spaces after each box" (row: Row) {
   expect lines_of(row.drawn(), "Question ") == lines_of(row.drawn(after_box: "  "), "Question ")
 }
+
+test "other rows have one name for each box" {
+  text = each(
+    "Yes [ ] No [ ] Details ____",
+    "1. Yes [ ] No [ ] Details ____",
+    "Shift: [ ] Day [ ] Other ____",
+    "Shift： [ ] Day [ ] Other ____",
+    "Title: Mr [ ] Mrs [ ] Other ____",
+    "Ill? Cold [ ] Flu [ ] Other ____",
+    "| Title: | Mr [ ] Mrs [ ] Other ____ |",
+    "1. [ ] Day [ ] Other ____",
+    "➜ [ ] Day [ ] Other ____",
+    "Away ____ days [ ] Paid [ ] Other ____",
+    "Shift [ ] Day [ ] Night",
+    "Shift [ ] Day [ ] ____",
+    "Shift [ ] Other ____",
+    "Shift  [ ] Day [ ] Other ____",
+    "Shift [ ] Day  [ ] Other ____",
+    "Day [ ]  Night [ ]  Other ____",
+    "Shift  Day [ ] Night [ ] Other ____",
+    "Shift [ ] Day [ ] Other  ____",
+  )
+
+  expect not question_file.write(Form(text)).contains("before the box")
+}
+
+test "such a row may follow another field, or a label in another cell" {
+  text = each("Name: ____  ", "| Shift | ", "2. ") + "Day [ ] Night [ ] Other ____"
+  expect lines_of(text, "Choice 2")
+    == [`Choice 2: Either "Night" (before the box) or "Other" (after the box)`]
+}
+
+test "a number is a position even if it's also a name, as the Room line says" {
+  expect filled("2 [ ] 1 [ ] Other ____", "2") == "2 [ ] 1 [X] Other ____"
+}
+
+test "none clears the boxes, unless it's on either side of one" {
+  expect filled("Day [x] Night [ ] Other ____", "none") == "Day [ ] Night [ ] Other ____"
+  expect filled("Day [x] Night [ ] None ____", "none") fails _
+}
+
+test "a group that goes on from such a row is all picked by number" {
+  text = "Day [ ] Night [ ] Other ____\nSplit [ ]  Rota [ ]"
+  expect filled(text, "4") == "Day [ ] Night [ ] Other ____\nSplit [ ]  Rota [X]"
+  expect filled(text, "Rota") fails _
+}
+
+test "a box that's asked by itself has both names in its label, and only takes yes or no" {
+  form = Form("Urgent [ ] Paid? Yes [ ] No [ ] Date ____")
+  label = form.questions()[0].label
+  expect label == `Either "Urgent" (before the box) or "Paid? Yes" (after the box)`
+  expect filling.fill(form.sheet, form.questions(), ["urgent", "", ""]) fails _
+}
