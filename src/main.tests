@@ -372,3 +372,66 @@ test "a box whose name could be on either side is asked with both" with scenario
     )
   })
 }
+
+test "a tick that the form came with is offered, and is cleared by another choice" with scenarios {
+  with_form(() => {
+    write_file(
+      "form",
+      """
+        Contract: (X) Full time  ( ) Part time  ( ) Casual
+
+        Site: [   ] Leeds  [ X ] York
+
+        Paid by:
+        ● Transfer
+        ○ Cheque
+
+        Mark one (X): ( ) Tea  ( ) Coffee
+
+        """,
+    )
+
+    expect_filled(["part time", "1", "cheque", "tea"], """
+      Contract: ( ) Full time  (X) Part time  ( ) Casual
+
+      Site: [ X ] Leeds  [   ] York
+
+      Paid by:
+      ○ Transfer
+      ● Cheque
+
+      Mark one (X): (X) Tea  ( ) Coffee
+
+      """)
+
+    how = "Type the number or name of each one to tick, with commas between."
+    questions = """
+      Question 1 of 4: Contract
+      Room: 3 checkboxes. {how} That clears the others.
+      Choice 1: Full time (already ticked)
+      Choice 2: Part time
+      Choice 3: Casual
+      Answer 1:
+
+      Question 2 of 4: Site
+      Room: 2 checkboxes. {how} That clears the others.
+      Choice 1: Leeds
+      Choice 2: York (already ticked)
+      Answer 2:
+
+      Question 3 of 4: Paid by
+      Room: 2 checkboxes. {how} That clears the others.
+      Choice 1: Transfer (already ticked)
+      Choice 2: Cheque
+      Answer 3:
+
+      Question 4 of 4: Mark one (X)
+      Room: 2 checkboxes. {how}
+      Choice 1: Tea
+      Choice 2: Coffee
+      Answer 4:
+      """
+
+    expect_asked(questions, code: "09dd09754f")
+  })
+}
