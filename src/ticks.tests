@@ -1,0 +1,87 @@
+// Draws groups of checkboxes that came with some of their boxes ticked.
+import ./filling
+import ./form { Form }
+
+// `written` is how filling ticks the empty box.
+table Checkbox | clear: Str | ticked: Str | written: Str {
+  square       | "[ ]"      | "[x]"       | "[X]"
+  round        | "( )"      | "(X)"       | "(X)"
+  round_small  | "( )"      | "(x)"       | "(X)"
+  underlined   | "(_)"      | "(X)"       | "(X)"
+  wide         | "[  ]"     | "[X ]"      | "[X ]"
+  wide_small   | "[  ]"     | "[x ]"      | "[X ]"
+  wider        | "[   ]"    | "[ X ]"     | "[ X ]"
+  wider_small  | "[   ]"    | "[ x ]"     | "[ X ]"
+  circle       | "○"        | "●"         | "●"
+  large_circle | "◯"        | "●"         | "●"
+}
+
+type Arrangement =
+  | row
+  | row_named_on_left
+  | row_after_dots
+  | list
+  | list_named_on_left
+  | columns
+  | cells
+
+// At least one box is empty.
+type Ticks = List<Bool> where 2 <= it.size <= 4 and it.has(false)
+
+const names: List<Text> = ["Yes", "No", "Later", "Never"]
+
+fn drawn(arrangement: Arrangement, boxes: [Text]) -> Text {
+  after = List.filled_by(boxes.size, at => "{boxes[at]} {names[at]}")
+  before = List.filled_by(boxes.size, at => names[at].pad_end(6) + boxes[at])
+  headings = names[..boxes.size].map(name => name.pad_end(8))
+  columns = boxes.map(box => box.pad_end(8))
+  match arrangement {
+    :row => "Going:  " + after.join("  ")
+    :row_named_on_left => "Going:  " + before.join("   ")
+    :row_after_dots => "Going ...... " + after.join("  ")
+    :list => "Going:\n" + after.join("\n")
+    :list_named_on_left => "Going:\n" + before.join("\n")
+    :columns => "       {headings.join("")}\nGoing  {columns.join("")}"
+    :cells => "| Item  | {headings.join("| ")}|\n| Going | {columns.join("| ")}|"
+  }
+}
+
+// Shows each question as its label, and its choices in brackets, with a star on those ticked.
+fn asked(text: Str) -> Text {
+  Form(text)
+    .questions()
+    .map(question => match question.space.kind {
+      :choices(choices) => {
+        shown = choices.map(choice => choice.name + if choice.was_ticked { "*" } else { "" })
+        "{question.label} [{shown.join("/")}]"
+      }
+      else => question.label
+    })
+    .join("; ")
+}
+
+fn filled(text: Str, answers: [Text]) -> Text {
+  form = Form(text)
+  filling.fill(form.sheet, form.questions(), answers).text()
+}
+
+test "every box of a group is offered, and only the one that's picked ends up ticked" (
+  box: Checkbox,
+  ticks: Ticks,
+) {
+  for arrangement in Arrangement.all {
+    text = drawn(
+      arrangement,
+      ticks.map(is_ticked => Text(if is_ticked { box.ticked } else { box.clear })),
+    )
+    shown = List.filled_by(ticks.size, at => names[at] + if ticks[at] { "*" } else { "" })
+    expect (text, asked(text)) == (text, "Going [{shown.join("/")}]")
+    expect filled(text, [""]) == text
+
+    for pick, was_ticked in ticks {
+      var boxes = ticks.map(_ => Text(box.clear))
+      boxes[pick] = if was_ticked { box.ticked } else { box.written }
+      expect filled(text, [names[pick]]) == drawn(arrangement, boxes)
+    }
+  }
+}
