@@ -4,9 +4,6 @@
 - Should a label with nothing drawn for its answer be asked? `Name:` directly above `Date: ______`
   is laid out just like the heading `Job details:` above `Title: ______`, so for now both become
   sections, and neither can be answered.
-- Should `(X)` and `●` count as ticks that a form came with? Forms also print them in instructions
-  and as bullets, so for now they and `[ X ]` are text, and `(X) Male ( ) Female` can end up with
-  both ticked.
 - Should an amount be written up against its decimal point? For now every answer begins at the left,
   so 12.50 becomes `$12______.50`, or `$[1][2][_][_].[5][0]`.
 - Should a small box take text? For now `Initial: [_]` and `Age: [   ]` are checkboxes, so only yes

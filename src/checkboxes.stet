@@ -21,7 +21,7 @@ fn symbol(picture: Picture, row: Size, start: Size) -> Mark? {
   }
 }
 
-// A printed (X) isn't one of these, since forms use it in their instructions.
+// A printed (X) is left to `ticks`, since forms also use it in their instructions.
 fn enclosed(picture: Picture, row: Size, start: Size) -> Mark? {
   opener = picture.at(row, start)
   filler = picture.at(row, start + 1)

@@ -6,10 +6,13 @@ import ./parts
 import ./picture { Picture, is_currency, is_dot, is_wall, is_word_char }
 import ./sheet { Span }
 import ./spaces { Mark }
+import ./ticks
 
 // Returns each row's marks, from left to right.
 pub fn find(picture: Picture) -> List<List<Mark>> {
-  drawn = List.filled_by(picture.rows.size, row => without_leaders(picture, scan_row(picture, row)))
+  var scanned = List.filled_by(picture.rows.size, row => scan_row(picture, row))
+  ticks.add(picture, edit scanned)
+  drawn = scanned.map(marks => without_leaders(picture, marks))
   framed = empty_cells.find(picture, drawn)
   List.filled_by(picture.rows.size, row => {
     parts.join(picture, (drawn[row] + framed[row]).sorted_by(mark => mark.outline.start))

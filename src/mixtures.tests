@@ -37,6 +37,7 @@ type Kind =
   | blanks_with_checkboxes
   | scale_between_names
   | two_sided_row
+  | row_already_ticked
 
 table Ending | text: Str | spoken: Str {
   question   | "?"       | "?"
@@ -142,6 +143,11 @@ fn Block.lines(self) -> List<Text> {
     :scale_between_names => [
       "Poor{n}{gap}" + ["", @pick(0)].map(name => @box(name)).join(gap) + "{gap}Great{n}",
     ]
+    :row_already_ticked => [
+      first
+        + gap
+        + if @is_filled { "( ) Old{n}{gap}(X) New{n}" } else { "(X) Old{n}{gap}( ) New{n}" },
+    ]
     :two_sided_row => ["Bank{n}:", "Day{n} {@box("")} Night{n} {@box(@pick(0))} Other{n} {line}"]
   }
 }
@@ -203,6 +209,9 @@ fn Block.expected(self) -> List<Asked> {
     :scale_between_names => [
       Asked { label: "Poor{n} to Great{n}", choices: ["Poor{n}", "Great{n}"], answer: "Great{n}" },
     ]
+    :row_already_ticked => [
+      Asked { label: first, choices: ["Old{n} (already ticked)", "New{n}"], answer: "New{n}" },
+    ]
     :two_sided_row => [
       Asked {
         label,
@@ -225,7 +234,8 @@ fn may_continue(upper: Block, lower: Block) -> Bool {
   match (upper.kind, lower.kind) {
     (
       :row | :row_named_on_left | :row_under_label | :row_with_blank | :row_after_blank | :list
-        | :lone_checkbox | :blanks_with_checkboxes | :scale_between_names | :two_sided_row,
+        | :lone_checkbox | :blanks_with_checkboxes | :scale_between_names | :two_sided_row
+        | :row_already_ticked,
       :lone_checkbox,
     ) => Block { ..upper, is_filled: false }.lines()
       .any(line => line.char_list().get(column) is some('[' | '(' | '☐'))

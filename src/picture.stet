@@ -5,6 +5,10 @@ import ./sheet { Column, Sheet, Span }
 // White space that can't be written on, such as a tab or what's beyond the end of a row.
 pub const void: Char = '\t'
 
+// The shapes of ： and ？. As with other wide signs, they aren't the signs themselves.
+const wide_colon: Char = '\u{fe55}'
+const wide_question_mark: Char = '\u{fe56}'
+
 pub type Picture { pub readonly rows: List<List<Char>> }
 
 pub fn Picture.new(sheet: Sheet) -> Picture {
@@ -31,7 +35,13 @@ fn shape_of(column: Column, is_wide: Bool) -> Char {
     return if is_plain and first != '\t' { ' ' } else { void }
   }
 
-  if is_plain or is_word_char(first) { first } else { '\u{fffd}' }
+  if is_plain or is_word_char(first) { return first }
+
+  match first {
+    '：' => wide_colon
+    '？' => wide_question_mark
+    else => '\u{fffd}'
+  }
 }
 
 pub fn Picture.at(self, row: Int, column: Int) -> Char {
@@ -65,6 +75,10 @@ pub fn is_white(shape: Char) -> Bool { shape == ' ' or shape == void }
 pub fn is_word_char(shape: Char) -> Bool { unicode.is_letter(shape) or unicode.is_digit(shape) }
 
 pub fn is_dot(shape: Char) -> Bool { shape is '.' | '…' }
+
+pub fn is_colon(shape: Char) -> Bool { shape == ':' or shape == wide_colon }
+
+pub fn is_question_mark(shape: Char) -> Bool { shape == '?' or shape == wide_question_mark }
 
 pub fn is_currency(shape: Char) -> Bool { shape is '$' | '£' | '€' | '¥' | '₹' }
 

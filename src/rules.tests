@@ -40,6 +40,11 @@ const pieces: List<Text> = [
   "[ ]",
   "( )",
   "[x]",
+  "(x)",
+  "[   ]",
+  "[ x ]",
+  "○",
+  "●",
   "[]",
   "[    ]",
   "(___)",
@@ -104,7 +109,7 @@ test "slots hold nothing that's printed, and no two of them overlap" (seed: u32)
     for slot in form.questions().flat_map(question => question.space.slots) {
       for column in slot.start..slot.end {
         shown = form.sheet.rows[slot.row].columns[column]
-        expect shown is " " | "_" | "." | "-" | "☐" | "x" | "[" | "]"
+        expect shown is " " | "_" | "." | "-" | "☐" | "○" | "●" | "x" | "[" | "]"
         expect not seen.has((slot.row, column))
         seen.add((slot.row, column))
       }

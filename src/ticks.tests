@@ -85,3 +85,35 @@ test "every box of a group is offered, and only the one that's picked ends up ti
     }
   }
 }
+
+test asked {
+  "Mark one (X): ( ) Tea  ( ) Coffee"                => "Mark one (X) [Tea/Coffee]"
+  "Mark one (X)： ( ) Tea  ( ) Coffee"               => "Mark one (X) [Tea/Coffee]"
+  "● Ill? ○ Yes  ○ No"                               => "● Ill? [Yes/No]"
+  "● Ill？ ○ Yes  ○ No"                              => "● Ill？ [Yes/No]"
+  "Mark one (X): (X) Tea  ( ) Coffee"                => "Mark one (X) [Tea*/Coffee]"
+  "Ill? ( ) Yes  ( ) No  Hurt? (X) Yes"              => "Ill? [Yes/No]"
+  "Drink:\n(X) Tea\n[ ] Milk\n(x) Juice\n( ) Coffee" => "Drink [Tea*/Milk/Juice*/Coffee]"
+  "Ill?   (X) Yes\nHurt?  ( ) Yes"                   => "Ill? Yes [Yes*]; Hurt? Yes [Yes]"
+}
+
+test "a mark stays text unless an empty box of its shape is in its row or its column" {
+  text = each(
+    "(X) Tea",
+    "● Tea\n● Coffee",
+    "(X) Tea  (X) Coffee",
+    "(X) Tea  [ ] Coffee",
+    "(X) Tea  (  ) Coffee",
+    "[ X ] Tea  [  ] Coffee",
+    "[X ] Tea  [   ] Coffee",
+    "[ X] Tea  [  ] Coffee",
+    "● Tea  ☐ Coffee",
+    "[ X ] Tea  [   ][   ]",
+    "(X) Tea\n\n( ) Coffee",
+    "(X) Tea with\n    milk\n( ) Coffee",
+    "● Drink\n  ○ Tea\n  ○ Coffee",
+    "( ) Tea  Other: (X)",
+  )
+
+  expect not asked(text).contains("*")
+}

@@ -1,0 +1,130 @@
+// Finds the checkboxes that came ticked as (X), ●, [X ] or [ X ]. Forms also print these in their
+// instructions and as bullets, so it takes an empty box of the same shape to tell.
+import ./picture { Picture, is_colon, is_question_mark }
+import ./sheet { Column, Span }
+import ./spaces { Choice, Mark, Space }
+
+type State = empty | ticked | may_be_ticked
+
+data Drawn { outline: Span, state: State }
+
+// What a box begins with, and its width.
+type Shape = (Char, Size)
+
+// Takes the marks that are drawn in each row, and adds these among them.
+pub fn add(picture: Picture, edit drawn: [List<Mark>]) {
+  rows = List.filled_by(drawn.size, row => checkboxes_in(picture, row, drawn[row]))
+  if not rows.any(row => row.any(box => box.state == :may_be_ticked)) { return }
+
+  var found = Set<Span>()
+  for run in rows.flat_map(row => between_prompts(picture, row)) + columns(rows) {
+    var empty = Map<Shape, Span>()
+    for box in run {
+      if box.state == :empty { empty[shape_of(picture, box)] = box.outline }
+    }
+
+    for box in run {
+      if box.state == :may_be_ticked
+          and empty.get(shape_of(picture, box)) is some(cleared)
+          and found.add(box.outline) {
+        drawn[box.outline.row].push(ticked_mark(picture, box.outline, cleared))
+      }
+    }
+  }
+
+  for edit marks in drawn { marks.sort_by(mark => mark.outline.start) }
+}
+
+fn checkboxes_in(picture: Picture, row: Size, marks: [Mark]) -> List<Drawn> {
+  var boxes = List<Drawn>()
+  for mark in marks {
+    :choices([choice]) = mark.space.kind else continue
+    boxes.push(Drawn {
+      outline: mark.outline,
+      state: if choice.was_ticked { :ticked } else { :empty },
+    })
+  }
+
+  for start in 0..picture.rows[row].size {
+    if at(picture, row, start) is some(outline) {
+      boxes.push(Drawn { outline, state: :may_be_ticked })
+    }
+  }
+
+  boxes.sorted_by(box => box.outline.start)
+}
+
+// Returns the outline of what looks like a ticked box.
+fn at(picture: Picture, row: Size, start: Size) -> Span? {
+  width = match picture.rows[row][start..] {
+    ['●', ..] => 1
+    ['(', 'x' | 'X', ')', ..] => 3
+    ['[', 'x' | 'X', ' ', ']', ..] => 4
+    ['[', ' ', 'x' | 'X', ' ', ']', ..] => 5
+    else => return none
+  }
+
+  Span { row, start, end: start + width }
+}
+
+// Cuts a row's boxes wherever a colon or a question mark stands between two of them.
+fn between_prompts(picture: Picture, row: [Drawn]) -> List<List<Drawn>> {
+  var runs = List<List<Drawn>>(), previous_end: Size = 0
+  for box in row {
+    between = picture.rows[box.outline.row][previous_end..box.outline.start]
+    if runs.is_empty() or between.any(shape => is_colon(shape) or is_question_mark(shape)) {
+      runs.push([])
+    }
+
+    runs[runs.size - 1].push(box)
+    previous_end = box.outline.end
+  }
+
+  runs
+}
+
+// Gathers the boxes that begin in the same column, in one row after another.
+fn columns(rows: [List<Drawn>]) -> List<List<Drawn>> {
+  var runs = List<List<Drawn>>(), run_above = Map<Size, Size>()
+  for row in rows {
+    var run_here = Map<Size, Size>()
+    for box in row {
+      run = run_above.get(box.outline.start) else runs.size
+      if run == runs.size { runs.push([]) }
+      runs[run].push(box)
+      run_here[box.outline.start] = run
+    }
+
+    run_above = run_here
+  }
+
+  runs
+}
+
+fn shape_of(picture: Picture, box: Drawn) -> Shape {
+  first = picture.at(box.outline.row, box.outline.start)
+  (if first is '●' | '◯' { '○' } else { first }, box.outline.width())
+}
+
+// `cleared` is the outline of the empty box that this one becomes when it's cleared.
+fn ticked_mark(picture: Picture, outline: Span, cleared: Span) -> Mark {
+  slot = inside(outline)
+  choice = Choice {
+    ticked: shown_in(picture, slot),
+    clear: shown_in(picture, inside(cleared)),
+    was_ticked: true,
+  }
+
+  Mark { outline, space: Space { slots: [slot], kind: :choices([choice]) } }
+}
+
+// A circle has no brackets, so all of it is replaced.
+fn inside(outline: Span) -> Span {
+  if outline.width() == 1 { return outline }
+
+  Span { ..outline, start: outline.start + 1, end: outline.end - 1 }
+}
+
+fn shown_in(picture: Picture, slot: Span) -> List<Column> {
+  picture.rows[slot.row][slot.start..slot.end].map(shape => "{shape}")
+}
