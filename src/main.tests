@@ -435,3 +435,37 @@ test "a tick that the form came with is offered, and is cleared by another choic
     expect_asked(questions, code: "09dd09754f")
   })
 }
+
+test "an amount is written up against its decimal point" with scenarios {
+  with_form(() => {
+    write_file(
+      "form",
+      "Fare: $________.__\n\nHotel: $[_][_][_][_].[_][_]\n\nAdvance: $______.00\n\nDate: __.__.____\n",
+    )
+
+    expect_filled(
+      ["12.50", "98.5", "200", "7.1.2027"],
+      "Fare: $______12.50\n\nHotel: $[_][_][9][8].[5][_]\n\nAdvance: $___200.00\n\nDate: 7_.1_.2027\n",
+    )
+
+    questions = """
+      Question 1 of 4: Fare: $
+      Room: 2 parts, typed as up to 8 characters, a dot, up to 2 characters.
+      Answer 1:
+
+      Question 2 of 4: Hotel: $
+      Room: 2 parts, typed as up to 4 characters, a dot, up to 2 characters.
+      Answer 2:
+
+      Question 3 of 4: Advance: $ (.00)
+      Room: up to 6 characters.
+      Answer 3:
+
+      Question 4 of 4: Date
+      Room: 3 parts, typed as up to 2 characters, a dot, up to 2 characters, a dot, up to 4 characters.
+      Answer 4:
+      """
+
+    expect_asked(questions, code: "9198f25d43")
+  })
+}
