@@ -81,3 +81,40 @@ test "pieces that fit are accepted, and each goes in its own part" (
 test "the last piece keeps any separators that are left over" {
   expect filled("Ref ___-______", "A1-B2-C") == "Ref A1_-B2-C__"
 }
+
+// How one character's room is drawn, and what's around the whole of a blank.
+table Room | opener: Str | before: Str | filler: Str | after: Str | closer: Str {
+  line     | ""          | ""          | "_"         | ""         | ""
+  brackets | "["         | ""          | " "         | ""         | "]"
+  boxes    | ""          | "["         | "_"         | "]"        | ""
+  comb     | "|"         | ""          | "_"         | "|"        | ""
+}
+
+// Draws room for as many characters as a text has. A tilde is one that's left empty.
+fn Room.holding(self, text: Str) -> Text {
+  cells = text.chars.map(char => "{@before}{if char == '~' { @filler } else { "{char}" }}{@after}")
+  "{@opener}{cells.join("")}{@closer}"
+}
+
+data Amount { width: Int where 4 <= it <= 8, length: Int where 1 <= it <= 8 }
+type Amounts = List<Amount> where 1 <= it.size <= 3
+
+test "no room is left between the digits of an amount and its point" (amounts: Amounts) {
+  (style, has_cents, label) = (each(Room.all), each(true, false), each("Fee: $", "Fee:", "Fee "))
+  var form = "", expected = "", answers = List<Text>()
+  for amount in amounts {
+    whole = "12345678".first_bytes(min(amount.length, amount.width))
+    (cents, filled_cents) = if has_cents {
+      (style.holding("~~~~"), style.holding("5~~~"))
+    } else {
+      ("00", "00")
+    }
+
+    form.add("{label}{style.holding("~".repeat(amount.width))}.{cents}\n")
+    expected.add("{label}{style.holding(whole.pad_start(amount.width, '~'))}.{filled_cents}\n")
+    answers.push(if has_cents { "{whole}.5" } else { whole })
+  }
+
+  read = Form(form)
+  expect filling.fill(read.sheet, read.questions(), answers).text() == expected
+}
