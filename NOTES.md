@@ -4,8 +4,6 @@
 - Should a label with nothing drawn for its answer be asked? `Name:` directly above `Date: ______`
   is laid out just like the heading `Job details:` above `Title: ______`, so for now both become
   sections, and neither can be answered.
-- Should an amount be written up against its decimal point? For now every answer begins at the left,
-  so 12.50 becomes `$12______.50`, or `$[1][2][_][_].[5][0]`.
 - Should a small box take text? For now `Initial: [_]` and `Age: [   ]` are checkboxes, so only yes
   or no can be typed, and the single underscore in `Initial: _` isn't asked.
 
@@ -55,6 +53,8 @@
   down, since the two can't be told apart.
 - An answer begins at the left of its blank, and the rest of the blank stays as it was drawn. If it
   would touch a letter, a colon or a frame, it begins one column later, as long as it still fits.
+  Only what leads up to a decimal point, as README.md describes, ends at the right. In boxes, that
+  takes the last ones, and each character is placed in its box as any other is.
 - Two or more underscores are a blank, or three inside a word. Dots need four, or five after a word.
   Dots that lead to another space aren't a blank.
 - A line of underscores is always asked about, even if it may only be a divider, since an extra

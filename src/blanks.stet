@@ -191,6 +191,7 @@ fn is_next_line(upper: Draft, lower: Draft, lower_labels: [Candidate]) -> Bool {
 
 fn Draft.add_line(edit self, line: Draft) {
   @space.slots.extend(line.space.slots)
+  @space.before_point.add_all(line.space.before_point)
   @label.add(line.label)
   @hints.extend(line.hints)
 }

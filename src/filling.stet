@@ -66,7 +66,7 @@ pub fn fill(blank: Sheet, questions: [Question], answers: [Text]) -> Sheet {
       continue
     }
 
-    write_slots(edit filled, question.space.slots, contents)
+    write_slots(edit filled, question.space, contents)
   }
 
   if not rejected.is_empty() { fail Rejections { all: rejected } }
@@ -89,11 +89,23 @@ pub spec fn is_reported(rejected: [Rejected], at: Int) -> Bool {
 pub spec fn is_answered(filled: Sheet, blank: Sheet, space: Space, answer: Str) -> Bool {
   fitting.fit(space, answer) returns contents
     and contents.size == space.slots.size
-    and every k, slot in space.slots { holds(filled, blank, slot, contents[k]) }
+    and every k, slot in space.slots { holds(filled, blank, space, slot, contents[k]) }
 }
 
-// A slot shows these columns, from its first or its second, and is otherwise as it was drawn.
-pub spec fn holds(filled: Sheet, blank: Sheet, slot: Span, columns: [Column]) -> Bool {
+// A slot shows these columns, and is otherwise as it was drawn. They end at its last column if it's
+// flush right, and otherwise begin at its first or its second.
+pub spec fn holds(
+  filled: Sheet,
+  blank: Sheet,
+  space: Space,
+  slot: Span,
+  columns: [Column],
+) -> Bool {
+  if space.is_flush_right(slot) {
+    return columns.size <= slot.width()
+      and holds_from(filled, blank, slot, columns, slot.end - columns.size)
+  }
+
   holds_from(filled, blank, slot, columns, slot.start)
     or holds_from(filled, blank, slot, columns, slot.start + 1)
 }
@@ -115,33 +127,42 @@ pub spec fn holds_from(
   }
 }
 
-fn write_slots(edit sheet: Sheet, slots: [Span], contents: [List<Column>]) {
-  require contents.size == slots.size
-  require every at in 0..slots.size { contents[at].size <= slots[at].width() }
+fn write_slots(edit sheet: Sheet, space: Space, contents: [List<Column>]) {
+  require contents.size == space.slots.size
+  require every at in 0..space.slots.size { contents[at].size <= space.slots[at].width() }
   claim sheet.is_shaped_like(old sheet)
   claim every row: Int, column: Int {
-    sheet.shows(row, column) == (old sheet).shows(row, column) or is_in(slots, row, column)
+    sheet.shows(row, column) == (old sheet).shows(row, column) or is_in(space.slots, row, column)
   }
 
-  spec is_apart = every k, slot in slots {
-    every other in slots[..k] { not slot.shares_a_column(other) }
+  spec is_apart = every k, slot in space.slots {
+    every other in space.slots[..k] { not slot.shares_a_column(other) }
   }
 
   claim if is_apart {
-    every k, slot in slots { holds(sheet, old sheet, slot, contents[k]) }
+    every k, slot in space.slots { holds(sheet, old sheet, space, slot, contents[k]) }
   }
 
-  for at, slot in slots {
+  for at, slot in space.slots {
     invariant every row: Int, column: Int {
-      sheet.shows(row, column) == (old sheet).shows(row, column) or is_in(slots[..at], row, column)
+      sheet.shows(row, column) == (old sheet).shows(row, column)
+        or is_in(space.slots[..at], row, column)
     }
 
     invariant if is_apart {
-      every k in 0..at { holds(sheet, old sheet, slots[k], contents[k]) }
+      every k in 0..at { holds(sheet, old sheet, space, space.slots[k], contents[k]) }
     }
 
-    has_margin = contents[at].size < slot.width() and is_crowded(sheet, slot)
-    sheet.write(slot.row, slot.start + if has_margin { 1 } else { 0 }, contents[at])
+    spare = slot.width() - contents[at].size
+    margin = if space.is_flush_right(slot) {
+      spare
+    } else if spare > 0 and is_crowded(sheet, slot) {
+      1
+    } else {
+      0
+    }
+
+    sheet.write(slot.row, slot.start + margin, contents[at])
   }
 }
 

@@ -28,7 +28,7 @@ pub spec fn spells_by_parts(written: [List<Column>], pieces: [Text], pattern: [P
   }
 }
 
-// Returns the columns to write at the start of each slot.
+// Returns the columns to write in each slot.
 pub fn fit(space: Space, answer: Str) -> List<List<Column>> {
   // The answer is never cut short, and only the boxes that it picks are ticked.
   claim if succeeds {
@@ -41,9 +41,9 @@ pub fn fit(space: Space, answer: Str) -> List<List<Column>> {
   }
 
   match space.kind {
-    :lines => as_text(answer, space.slots, is_boxes: false)
-    :boxes => as_text(answer, space.slots, is_boxes: true)
-    :parts(pattern) => in_parts(answer, pattern, space.slots)
+    :lines => as_text(answer, space.slots, space.before_point, is_boxes: false)
+    :boxes => as_text(answer, space.slots, space.before_point, is_boxes: true)
+    :parts(pattern) => in_parts(answer, pattern, space.slots, space.before_point)
     :choices(choices) => in_checkboxes(answer, choices)
   }
 }
@@ -54,11 +54,23 @@ pub spec fn ticks(written: [List<Column>], choices: [Choice], is_picked: [Bool])
   }
 }
 
-fn as_text(answer: Str, slots: [Span], is_boxes: Bool) -> List<List<Column>> {
+fn as_text(
+  answer: Str,
+  slots: [Span],
+  before_point: Set<Span>,
+  is_boxes: Bool,
+) -> List<List<Column>> {
   claim if succeeds { fits(result, slots) and spells(result, answer) }
 
   columns = columns_of(answer)
-  written = if is_boxes { in_boxes(on_one_line(columns), slots) } else { on_lines(columns, slots) }
+  written = if not is_boxes {
+    on_lines(columns, slots)
+  } else if slots.last() is some(last) and before_point.has(last) {
+    in_last_boxes(on_one_line(columns), slots)
+  } else {
+    in_boxes(on_one_line(columns), slots)
+  }
+
   proof ink_has_the_substance(columns)
   proof ink_has_the_substance(written.flat_map(slot => slot))
   proof parts.spacing_keeps_substance(answer, "\t", false)
@@ -152,7 +164,28 @@ fn in_boxes(answer: [Column], boxes: [Span]) -> List<List<Column>> {
   written
 }
 
-fn in_parts(answer: Str, pattern: [Part], slots: [Span]) -> List<List<Column>> {
+// Leaves the spare boxes at the beginning.
+fn in_last_boxes(answer: [Column], boxes: [Span]) -> List<List<Column>> {
+  claim if succeeds {
+    fits(result, boxes) and result.flat_map(box => box) == answer
+  }
+
+  // Narrow characters get a box each, up to the last, and are never refused if there are enough.
+  spec is_narrow = every column in answer { not column.is_empty() }
+  claim if is_narrow and answer.size <= boxes.size and every box in boxes { box.start < box.end } {
+    succeeds and every at, column in answer { result[boxes.size - answer.size + at] == [column] }
+  }
+
+  spare = max(boxes.size - answer.count(column => not column.is_empty()), 0)
+  List.filled(spare, List<Column>()) + in_boxes(answer, boxes[spare..])
+}
+
+fn in_parts(
+  answer: Str,
+  pattern: [Part],
+  slots: [Span],
+  before_point: Set<Span>,
+) -> List<List<Column>> {
   claim if succeeds {
     parts.split(answer, pattern) is some(pieces) and spells_by_parts(result, pieces, pattern)
   }
@@ -163,7 +196,7 @@ fn in_parts(answer: Str, pattern: [Part], slots: [Span]) -> List<List<Column>> {
     invariant written.size == parts.slot_count(pattern[..at])
       and spells_by_parts(written, pieces[..at], pattern)
 
-    contents = as_text(pieces[at], own, pattern[at].is_boxes) catch :too_long(_) {
+    contents = as_text(pieces[at], own, before_point, pattern[at].is_boxes) catch :too_long(_) {
       fail Misfit.part_too_long(at + 1)
     }
 

@@ -277,7 +277,7 @@ pub fn Group.ask(self, layout: Layout, prompt: Str) -> Question {
   first = @options[0]
   var slots = List<Span>(), choices = List<Choice>()
   for option in @options {
-    some(Space { slots: [slot], kind: :choices([choice]) }) = layout.space(option.box) else {
+    some(Space { slots: [slot], kind: :choices([choice]), .. }) = layout.space(option.box) else {
       panic("an option is one checkbox")
     }
 

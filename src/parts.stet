@@ -1,4 +1,5 @@
 // Answers that are written in parts with punctuation between, such as __/__/____ or (___) ____.
+import unicode
 import ./picture { Picture }
 import ./sheet { Span }
 import ./spaces { Choice, Mark, Part, Separator, Space }
@@ -19,7 +20,22 @@ pub fn join(picture: Picture, marks: [Mark]) -> List<Mark> {
     }
   }
 
+  for edit mark in joined {
+    if slot_before_point(picture, mark) is some(slot) { mark.space.before_point.add(slot) }
+  }
+
   joined
+}
+
+// Returns the slot at which the whole number ends, in "$____.__" or "$____.00".
+fn slot_before_point(picture: Picture, mark: Mark) -> Span? {
+  (slots, row, end) = (mark.space.slots, mark.outline.row, mark.outline.end)
+  has_printed_fraction = picture.at(row, end) == '.' and unicode.is_digit(picture.at(row, end + 1))
+  match mark.space.kind {
+    :parts([whole, fraction]) if fraction.separator == :dot => slots[whole.slot_count - 1]
+    :lines | :boxes if has_printed_fraction => slots[slots.size - 1]
+    else => none
+  }
 }
 
 // The single box in "[_][_]-[_]" looks like a checkbox, but is for a character.

@@ -16,7 +16,7 @@ test filled {
   "Date |_|_|-|_|_|", "07-01"              => "Date |0|7|-|0|1|"
   "Phone (___) ___-____", "(555) 010-0199" => "Phone (555) 010-0199"
   "Phone (   ) ___-____", "555-010-0199"   => "Phone (555) 010-0199"
-  "Fee $__________.__", "-1,250.50"        => "Fee $-1,250____.50"
+  "Fee $__________.__", "-1,250.50"        => "Fee $____-1,250.50"
   "Card [_][_] [_][_] [_][_]", "12 3"      => "Card [1][2] [3][_] [_][_]"
 }
 
@@ -71,7 +71,10 @@ test "pieces that fit are accepted, and each goes in its own part" (
     before = if at == 0 { "" } else { part.separator.text }
     piece = "{at + 1}abcde".first_bytes(part.width - part.spare)
     form.add("{before} {part.holding("")}")
-    expected.add("{before} {part.holding(piece)}")
+    is_amount = at == 0 and pattern is [_, second] and second.separator == :dot
+    expected.add(
+      "{before} {part.holding(if is_amount { piece.pad_start(part.width, '_') } else { piece })}"
+    )
     answer.add(if is_spaced { " {before} {piece}" } else { "{before}{piece}" })
   }
 
@@ -117,4 +120,34 @@ test "no room is left between the digits of an amount and its point" (amounts: A
 
   read = Form(form)
   expect filling.fill(read.sheet, read.questions(), answers).text() == expected
+}
+
+test "only what leads up to a decimal point ends at the right" {
+  (form, answer, expected) = each(
+    ("Fee ____ . __", "1.5", "Fee ___1 . 5_"),
+    ("Fee ____.__", ".5", "Fee ____.5_"),
+    ("Fee [__][__][__].[__][__]", "山1.5", "Fee [__][山][1_].[5_][__]"),
+    ("Fee | | | |.| | |", "1.5", "Fee | | |1|.|5| |"),
+    ("Fee ____.00\n    _______", "1\n2", "Fee ___1.00\n    2______"),
+    ("Day __.__.2027", "7.1", "Day _7.1_.2027"),
+    ("Day __.__.____", "7.1.27", "Day 7_.1_.27__"),
+    ("Ref ___-___.00", "1-2", "Ref 1__-2__.00"),
+    ("Age ____. Thanks", "1", "Age 1___. Thanks"),
+    ("Fee ____ .00", "1", "Fee 1___ .00"),
+    ("Fee ____,00", "1", "Fee 1___,00"),
+  )
+
+  expect filled(form, answer) == expected
+}
+
+test "each line of an answer ends at its own decimal point" {
+  form = Form("Fee ____.00  A: __\n    ____.00  B: __")
+  expect filling.fill(form.sheet, form.questions(), ["1\n2", "", ""]).text()
+    == "Fee ___1.00  A: __\n    ___2.00  B: __"
+}
+
+test "an amount that's too long for the boxes before its point is reported" {
+  expect filled("Fee [_][_].00", "123") fails Rejections {
+    all: [Rejected { question: 0, misfit: :too_long(3) }],
+  }
 }

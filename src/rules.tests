@@ -57,6 +57,7 @@ const pieces: List<Text> = [
   "/",
   "-",
   ".",
+  ".00",
   ":",
   "$",
   "\t",

@@ -2,7 +2,13 @@
 import ./sheet { Column, Span }
 
 // The room for one answer. Its slots are the only columns that the answer may change.
-pub data Space { slots: List<Span>, kind: Kind }
+// `before_point` has the last slot of each line or row of boxes that leads up to a decimal point.
+pub data Space { slots: List<Span>, kind: Kind, before_point: Set<Span> = Set() }
+
+// Says whether what's written in a slot ends at its right. A character keeps its place in a box.
+pub fn Space.is_flush_right(self, slot: Span) -> Bool {
+  @before_point.has(slot) and @kind is :lines | :parts([Part { is_boxes: false, .. }, ..])
+}
 
 pub type Kind =
   | lines                  // each slot is a line of writing
