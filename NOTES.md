@@ -4,8 +4,6 @@
 - Should a label with nothing drawn for its answer be asked? `Name:` directly above `Date: ______`
   is laid out just like the heading `Job details:` above `Title: ______`, so for now both become
   sections, and neither can be answered.
-- Should a small box take text? For now `Initial: [_]` and `Age: [   ]` are checkboxes, so only yes
-  or no can be typed, and the single underscore in `Initial: _` isn't asked.
 
 ## Rules that must always hold
 1. Filling my form changes nothing outside its answer spaces, and moves nothing to another column.
@@ -56,7 +54,9 @@
   Only what leads up to a decimal point, as README.md describes, ends at the right. In boxes, that
   takes the last ones, and each character is placed in its box as any other is.
 - Two or more underscores are a blank, or three inside a word. Dots need four, or five after a word.
-  Dots that lead to another space aren't a blank.
+  Dots that lead to another space aren't a blank. README.md says when one underscore is.
+- `Room No: [   ]` and `If yes: [_]` are blanks. A longer label that ends in Yes or No only keeps its
+  checkbox if the next label is the other word, as in `Married Yes: [_]  No: [_]`.
 - A line of underscores is always asked about, even if it may only be a divider, since an extra
   question does less harm than a missed one.
 - Lines under a blank that have no label of their own are more room for the same answer.

@@ -36,10 +36,10 @@ test "each character goes in a box of its own" {
 }
 
 test "a checkbox is ticked or cleared in its own style" {
-  form = "A: [ ]  B: [   ]  C: ☐  D: ○  E: []  F: [x]  G: [x]  H: |_|"
+  form = "A: [ ]  B  [   ]  C: ☐  D: ○  E: []  F: [x]  G: [x]  H: |_|"
   expect filled(form, [""]) == form
   expect filled(form, ["A, B, C, D, E, G, H"])
-    == "A: [X]  B: [ X ]  C: ☒  D: ●  E: X   F: [ ]  G: [x]  H: |X|"
+    == "A: [X]  B  [ X ]  C: ☒  D: ●  E: X   F: [ ]  G: [x]  H: |X|"
 }
 
 table Piece    | text: Str {

@@ -5,6 +5,7 @@ import ./empty_cells
 import ./parts
 import ./picture { Picture, is_currency, is_dot, is_wall, is_word_char }
 import ./sheet { Span }
+import ./small_blanks
 import ./spaces { Mark }
 import ./ticks
 
@@ -34,7 +35,7 @@ fn scan_row(picture: Picture, row: Size) -> List<Mark> {
   }
 
   checkboxes.convert_yes_no(picture, edit marks)
-  marks
+  small_blanks.convert(picture, row, marks)
 }
 
 fn blank_at(picture: Picture, row: Size, start: Size) -> Mark? {

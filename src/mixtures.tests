@@ -38,6 +38,7 @@ type Kind =
   | scale_between_names
   | two_sided_row
   | row_already_ticked
+  | small_blanks
 
 table Ending | text: Str | spoken: Str {
   question   | "?"       | "?"
@@ -148,6 +149,7 @@ fn Block.lines(self) -> List<Text> {
         + gap
         + if @is_filled { "( ) Old{n}{gap}(X) New{n}" } else { "(X) Old{n}{gap}( ) New{n}" },
     ]
+    :small_blanks => ["Bank{n}: [{@blank("a{n}", 3, ' ')}]{gap}Town{n}: {@blank("b", 1)}"]
     :two_sided_row => ["Bank{n}:", "Day{n} {@box("")} Night{n} {@box(@pick(0))} Other{n} {line}"]
   }
 }
@@ -212,6 +214,7 @@ fn Block.expected(self) -> List<Asked> {
     :row_already_ticked => [
       Asked { label: first, choices: ["Old{n} (already ticked)", "New{n}"], answer: "New{n}" },
     ]
+    :small_blanks => [@blank_asked(label), Asked { label: "Town{n}", answer: "b" }]
     :two_sided_row => [
       Asked {
         label,

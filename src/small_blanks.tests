@@ -54,3 +54,50 @@ test "each labeled space takes text in all of its room, however small it is" (ro
   filled = filling.fill(form.sheet, form.questions(), row.map(one => Text(one.field.answer)))
   expect filled.text() == drawn(row, frame, field => field.written)
 }
+
+// Shows each space of a form as a B if it's a blank, or a C if it's a checkbox.
+fn kinds(text: Str) -> Text {
+  Form(text)
+    .questions()
+    .map(question => match question.space.kind {
+      :choices(choices) => "C".repeat(choices.size)
+      else => "B"
+    })
+    .join("")
+}
+
+test kinds {
+  "Approved: [ ]"                                 => "C"
+  "Approved: (_)"                                 => "C"
+  "Approved? [_]"                                 => "C"
+  "Approved [_]"                                  => "C"
+  ": [_]"                                         => "C"
+  "| Approved: | [_] |"                           => "C"
+  "Age: [   ] years"                              => "C"
+  "Shift: [_] Day  [_] Night"                     => "CC"
+  "Shift: [_] Day  Hours: ___"                    => "CB"
+  "Shift: [_] Day [_] Other: ___"                 => "CCB"
+  "Shift: [   ] Day [ X ] Other: ___"             => "CCB"
+  "Start: [_] 9:00  [_] 10:00"                    => "CC"
+  "Smoker: [_]  [_]"                              => "CC"
+  "Smoker: [_] |_|_|"                             => "CB"
+  "Yes: [_]  No: [_]"                             => "CC"
+  "YES : [   ]\nNO  : [   ]"                      => "CC"
+  "Married? Yes: [_]\n         No:  [_]"          => "CC"
+  "Married:  Yes: [  ]  No: [  ]"                 => "CC"
+  "Married Yes: [_] No: [_]"                      => "CC"
+  "Married No: [_] Yes: [_]"                      => "CC"
+  "Yes: [ X ] No: [   ]"                          => "C"
+  "Yes/No: [_]"                                   => "B"
+  "Married?: [_]"                                 => "B"
+  "MI   : [_]  Name   : ____"                     => "BB"
+  "MI:\t[_]\tFee: $____"                          => "BB"
+  "姓：[_]  名：[_]"                              => "BB"
+  "Age: [   ]  Title: Mr [ ] Mrs [ ]"             => "BCC"
+  "Age: [   ]  Mark one (X): ( ) Tea  ( ) Coffee" => "BCC"
+  "Age: [   ]\nSex: [ X ]"                        => "B"
+  "Yes: _  No: _"                                 => "BB"
+  "Grade _"                                       => ""
+  "Grade: _ of 5"                                 => ""
+  "Key: _id: 5"                                   => ""
+}

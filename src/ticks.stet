@@ -55,7 +55,7 @@ fn checkboxes_in(picture: Picture, row: Size, marks: [Mark]) -> List<Drawn> {
 }
 
 // Returns the outline of what looks like a ticked box.
-fn at(picture: Picture, row: Size, start: Size) -> Span? {
+pub fn at(picture: Picture, row: Size, start: Size) -> Span? {
   width = match picture.rows[row][start..] {
     ['●', ..] => 1
     ['(', 'x' | 'X', ')', ..] => 3
