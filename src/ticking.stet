@@ -77,7 +77,11 @@ fn is_called(choice: Choice, typed: Str) -> Bool {
 // On a scale from 0 to 10, a bare 3 has to mean the box that's called 3, and not the third box. Nor
 // can 5 mean the fifth box, if the first is called "5 Excellent".
 fn has_misleading_numbers(choices: [Choice]) -> Bool {
+  claim result or begin_with_no_others_position(choices, choices.size)
+
   for at, choice in choices {
+    invariant begin_with_no_others_position(choices[..at], choices.size)
+
     name = key(choice.name)
     is_others_position =
       leading_number(name) is some(number) and 1 <= number <= choices.size and number != at + 1
@@ -87,11 +91,38 @@ fn has_misleading_numbers(choices: [Choice]) -> Bool {
   false
 }
 
+spec fn begin_with_no_others_position(choices: [Choice], count: Int) -> Bool {
+  every at, choice in choices {
+    if leading_number(key(choice.name)) is some(number) and 1 <= number <= count {
+      number == at + 1
+    }
+  }
+}
+
 fn leading_number(name: Str) -> Int? { name[..name.skip(0, ascii_digits)].to_int() }
 
 const ascii_digits = ascii_set("0123456789")
 
 fn position(choices: [Choice], word: Str) -> Size {
+  spec has_two_sided = any choice in choices { choice.name_after is not none }
+  spec is_its_name = not has_two_sided and key(choices[result].name) == key(word)
+  spec is_its_number = key(word).to_int() == result + 1
+
+  // A word only picks the choice whose name or position it is, and no name does if any box has two.
+  claim if succeeds {
+    is_its_name or is_its_number or key(word).strip_prefix("choice ")?.to_int() == result + 1
+  }
+
+  // Where names may be typed, a number isn't a position if another choice's name begins with it.
+  claim if succeeds
+      and not has_two_sided
+      and not is_its_name
+      and not key(word).starts_with("choice ") {
+    every at, other in choices {
+      at == result or leading_number(key(other.name)) != result + 1
+    }
+  }
+
   (typed, way) = (key(word), picked_by(choices))
   if way != :number and choices.find_where(choice => is_called(choice, typed)) is some(at) {
     if choices[at + 1..].any(choice => is_called(choice, typed)) { fail Unclear.ambiguous(word) }
