@@ -11,9 +11,12 @@ import ./ticks
 
 // Returns each row's marks, from left to right.
 pub fn find(picture: Picture) -> List<List<Mark>> {
-  var scanned = List.filled_by(picture.rows.size, row => scan_row(picture, row))
-  ticks.add(picture, edit scanned)
-  drawn = scanned.map(marks => without_leaders(picture, marks))
+  var drawn = List.filled_by(picture.rows.size, row => scan_row(picture, row))
+  ticks.add(picture, edit drawn)
+  for edit marks in drawn {
+    if marks.any(mark => is_dotted(picture, mark)) { marks = without_leaders(picture, marks) }
+  }
+
   framed = empty_cells.find(picture, drawn)
   List.filled_by(picture.rows.size, row => {
     parts.join(picture, (drawn[row] + framed[row]).sorted_by(mark => mark.outline.start))

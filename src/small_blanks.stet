@@ -15,8 +15,9 @@ pub fn convert(picture: Picture, row: Size, take marks: List<Mark>) -> List<Mark
 
   shapes = printed_shapes(picture, row, marks)
   for edit mark in marks {
-    if mark.space.kind is :choices(_)
-        and picture.text(mark.outline) is "[_]" | "[  ]" | "[   ]"
+    if picture.rows[row][mark.outline.start..mark.outline.end] is ['[', '_', ']']
+          | ['[', ' ', ' ', ']']
+          | ['[', ' ', ' ', ' ', ']']
         and labels_around(shapes, mark.outline) is some((own, next))
         and not is_yes_or_no(own, next) {
       mark.space.kind = :lines
@@ -38,12 +39,9 @@ pub fn convert(picture: Picture, row: Size, take marks: List<Mark>) -> List<Mark
 
 // A cross in brackets is blotted out too, as it may yet turn out to be a checkbox.
 fn printed_shapes(picture: Picture, row: Size, marks: [Mark]) -> List<Char> {
-  var shapes = copy picture.rows[row], outlines = marks.map(mark => mark.outline)
-  for start, shape in shapes {
-    if shape == '[' and ticks.at(picture, row, start) is some(outline) { outlines.push(outline) }
-  }
-
-  for outline in outlines {
+  var shapes = copy picture.rows[row]
+  crosses = ticks.possible_in(picture, row).filter(outline => shapes[outline.start] == '[')
+  for outline in marks.map(mark => mark.outline) + crosses {
     for column in outline.start..outline.end { shapes[column] = in_space }
   }
 

@@ -13,9 +13,10 @@ type Shape = (Char, Size)
 
 // Takes the marks that are drawn in each row, and adds these among them.
 pub fn add(picture: Picture, edit drawn: [List<Mark>]) {
-  rows = List.filled_by(drawn.size, row => checkboxes_in(picture, row, drawn[row]))
-  if not rows.any(row => row.any(box => box.state == :may_be_ticked)) { return }
+  possible = List.filled_by(drawn.size, row => possible_in(picture, row))
+  if possible.all(row => row.is_empty()) { return }
 
+  rows = List.filled_by(drawn.size, row => checkboxes_in(drawn[row], possible[row]))
   var found = Set<Span>()
   for run in rows.flat_map(row => between_prompts(picture, row)) + columns(rows) {
     var empty = Map<Shape, Span>()
@@ -35,8 +36,26 @@ pub fn add(picture: Picture, edit drawn: [List<Mark>]) {
   for edit marks in drawn { marks.sort_by(mark => mark.outline.start) }
 }
 
-fn checkboxes_in(picture: Picture, row: Size, marks: [Mark]) -> List<Drawn> {
-  var boxes = List<Drawn>()
+// Returns the outline of everything in a row that looks like one of these.
+pub fn possible_in(picture: Picture, row: Size) -> List<Span> {
+  var outlines = List<Span>()
+  for start in 0..picture.rows[row].size {
+    width = match picture.rows[row][start..] {
+      ['●', ..] => 1
+      ['(', 'x' | 'X', ')', ..] => 3
+      ['[', 'x' | 'X', ' ', ']', ..] => 4
+      ['[', ' ', 'x' | 'X', ' ', ']', ..] => 5
+      else => continue
+    }
+
+    outlines.push(Span { row, start, end: start + width })
+  }
+
+  outlines
+}
+
+fn checkboxes_in(marks: [Mark], possible: [Span]) -> List<Drawn> {
+  var boxes = possible.map(outline => Drawn { outline, state: :may_be_ticked })
   for mark in marks {
     :choices([choice]) = mark.space.kind else continue
     boxes.push(Drawn {
@@ -45,26 +64,7 @@ fn checkboxes_in(picture: Picture, row: Size, marks: [Mark]) -> List<Drawn> {
     })
   }
 
-  for start in 0..picture.rows[row].size {
-    if at(picture, row, start) is some(outline) {
-      boxes.push(Drawn { outline, state: :may_be_ticked })
-    }
-  }
-
   boxes.sorted_by(box => box.outline.start)
-}
-
-// Returns the outline of what looks like a ticked box.
-pub fn at(picture: Picture, row: Size, start: Size) -> Span? {
-  width = match picture.rows[row][start..] {
-    ['●', ..] => 1
-    ['(', 'x' | 'X', ')', ..] => 3
-    ['[', 'x' | 'X', ' ', ']', ..] => 4
-    ['[', ' ', 'x' | 'X', ' ', ']', ..] => 5
-    else => return none
-  }
-
-  Span { row, start, end: start + width }
 }
 
 // Cuts a row's boxes wherever a colon or a question mark stands between two of them.
