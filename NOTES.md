@@ -1,9 +1,11 @@
 # Notes
 
 ## Open questions about the spec
-- Should a label with nothing drawn for its answer be asked? `Name:` directly above `Date: ______`
-  is laid out just like the heading `Job details:` above `Title: ______`, so for now both become
-  sections, and neither can be answered.
+- Should a row that has a label two spaces before its first words also be offered with both names?
+  `Shift  Day [ ] Night [ ] Other ____` isn't single-spaced throughout, so for now each name
+  goes with the box before it, and `Night` ticks the box after `Day`.
+- In a row that's offered with both names, should a number be refused if it's also one of the names?
+  The Room line asks for numbers, so for now `2` ticks the second box of `2 [ ] 1 [ ] Other ____`.
 
 ## Rules that must always hold
 1. Filling my form changes nothing outside its answer spaces, and moves nothing to another column.

@@ -25,3 +25,31 @@ rows '[X]' > expected.txt
   awk '/^Room/ { answer = /checkboxes/ ? "no" : "" } /^Answer/ { $0 = $0 answer } { print }' \
   > questions.txt
 "$PROGRAM" fill form.txt questions.txt 2> /dev/null | cmp - expected.txt
+
+# The only empty box is 60,000 rows under the first of the ticks that it vouches for.
+list() {
+  awk -v others="$1" -v last="$2" 'BEGIN {
+    for (n = 1; n <= 60000; n++) print others " Item " n
+    print last " Last"
+  }'
+}
+
+list '(X)' '( )' > form.txt
+list '( )' '(X)' > expected.txt
+"$PROGRAM" ask form.txt | sed 's/^Answer 1:/& last/' > questions.txt
+"$PROGRAM" fill form.txt questions.txt 2> /dev/null | cmp - expected.txt
+
+# Each of 20,000 parts has small blanks, an amount, and boxes that are offered with two names.
+parts() {
+  awk -v small="$1" -v amount="$2" -v box="$3" 'BEGIN {
+    for (n = 1; n <= 20000; n++) {
+      print "Age: [" small "  ]  Fee: $___" amount ".00\n"
+      print "Day [ ] Night [" box "] Other ___" amount ".00  Next: [" small "  ]\n\n"
+    }
+  }'
+}
+
+parts ' ' _ ' ' > form.txt
+parts 2 2 X > expected.txt
+"$PROGRAM" ask form.txt | sed 's/^Answer [0-9]*:/& 2/' > questions.txt
+"$PROGRAM" fill form.txt questions.txt 2> /dev/null | cmp - expected.txt
