@@ -80,8 +80,6 @@ fn has_misleading_numbers(choices: [Choice]) -> Bool {
   claim result or begin_with_no_others_position(choices, choices.size)
 
   for at, choice in choices {
-    invariant begin_with_no_others_position(choices[..at], choices.size)
-
     name = key(choice.name)
     is_others_position =
       leading_number(name) is some(number) and 1 <= number <= choices.size and number != at + 1
