@@ -101,3 +101,14 @@ test kinds {
   "Grade: _ of 5"                                 => ""
   "Key: _id: 5"                                   => ""
 }
+
+fn ticked(text: Str, name: Str) -> Text {
+  form = Form(text)
+  filling.fill(form.sheet, form.questions(), [name, ""]).text()
+}
+
+test "a small blank's label isn't the name of the checkbox before it" {
+  expect ticked("Yes: [_] No: [_] N/A: [_]", "no") == "Yes: [_] No: [X] N/A: [_]"
+  expect ticked("Smoker: [ ] Driver: [ ] Age: [   ]", "driver")
+    == "Smoker: [ ] Driver: [X] Age: [   ]"
+}
