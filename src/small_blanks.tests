@@ -112,3 +112,29 @@ test "a small blank's label isn't the name of the checkbox before it" {
   expect ticked("Smoker: [ ] Driver: [ ] Age: [   ]", "driver")
     == "Smoker: [ ] Driver: [X] Age: [   ]"
 }
+
+type Count = Int where 1 <= it <= 3
+type Gap = Int where 1 <= it <= 3
+
+test "a small blank at the end of a row leaves each name with its own box" (
+  count: Count,
+  gap: Gap,
+) {
+  field = each(Field.underlined, Field.two_wide, Field.three_wide, Field.underscore)
+  (prompt, is_name_first, end) = each(("", true, ":"), ("Job: ", true, ""), ("Job: ", false, ""))
+  names =
+    ["Smoker", "Driver", "Carer"].first_items(if is_name_first { count } else { max(count, 2) })
+  for pick in names {
+    forms = ["[ ]", "[X]"].map(picked => {
+      choices = names.map(name => {
+        box = if name == pick { picked } else { "[ ]" }
+        if is_name_first { "{name}{end} {box}" } else { "{box} {name}" }
+      })
+
+      last = if is_name_first { "Age: {field.drawn}" } else { "[ ] Other: {field.drawn}" }
+      prompt + (choices + [last]).join(" ".repeat(gap))
+    })
+
+    expect ticked(forms[0], pick) == forms[1]
+  }
+}
