@@ -9,6 +9,7 @@ import ./phrases {
 import ./picture { is_wall, is_word_char }
 import ./scales { Headings, Scales }
 import ./sheet { Span }
+import ./small_blanks
 import ./stacks
 import ./wording
 
@@ -149,6 +150,11 @@ fn are_names_on_left(layout: Layout, chain: [Id], is_used: [Bool]) -> Bool {
   right = layout.text_after(last) else return true
   if is_not_a_name(layout, last, right) { return true }
 
+  // In "Smoker: [ ] Driver: [ ] Age: [_]", each label is for the space after it.
+  if labels_a_small_blank(layout, right) and (chain.size == 1 or is_prompt(left_text)) {
+    return true
+  }
+
   // Otherwise, names are nearer to their own boxes than to the others.
   if chain.size > 1 {
     (to_first, to_second) = (layout.gap(first, first + 1), layout.gap(first + 1, chain[1]))
@@ -193,6 +199,12 @@ fn cut_after_prompt(text: Str) -> (Text, Text) {
 fn is_not_a_name(layout: Layout, box: Id, phrase: Id) -> Bool {
   text = layout.texts([phrase], "")
   is_in_parentheses(text) or (is_prompt(text) and layout.gap(box, phrase) >= near)
+}
+
+fn labels_a_small_blank(layout: Layout, phrase: Id) -> Bool {
+  layout.after(phrase) is some(next)
+    and layout.is_blank(next)
+    and small_blanks.is_small(layout.picture, layout.span(next))
 }
 
 fn free_phrase_before(layout: Layout, id: Id, is_used: [Bool]) -> Id? {

@@ -15,9 +15,7 @@ pub fn convert(picture: Picture, row: Size, take marks: List<Mark>) -> List<Mark
 
   shapes = printed_shapes(picture, row, marks)
   for edit mark in marks {
-    if picture.rows[row][mark.outline.start..mark.outline.end] is ['[', '_', ']']
-          | ['[', ' ', ' ', ']']
-          | ['[', ' ', ' ', ' ', ']']
+    if is_small(picture, mark.outline)
         and labels_around(shapes, mark.outline) is some((own, next))
         and not is_yes_or_no(own, next) {
       mark.space.kind = :lines
@@ -35,6 +33,14 @@ pub fn convert(picture: Picture, row: Size, take marks: List<Mark>) -> List<Mark
 
   marks.sort_by(mark => mark.outline.start)
   marks
+}
+
+// Says whether a space is drawn as one of these.
+pub fn is_small(picture: Picture, outline: Span) -> Bool {
+  picture.rows[outline.row][outline.start..outline.end] is ['_']
+    | ['[', '_', ']']
+    | ['[', ' ', ' ', ']']
+    | ['[', ' ', ' ', ' ', ']']
 }
 
 // A cross in brackets is blotted out too, as it may yet turn out to be a checkbox.

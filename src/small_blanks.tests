@@ -121,7 +121,8 @@ test "a small blank at the end of a row leaves each name with its own box" (
   gap: Gap,
 ) {
   field = each(Field.underlined, Field.two_wide, Field.three_wide, Field.underscore)
-  (prompt, is_name_first, end) = each(("", true, ":"), ("Job: ", true, ""), ("Job: ", false, ""))
+  (prompt, is_name_first, end) =
+    each(("", true, ":"), ("Job: ", true, ""), ("Job: ", false, ""), ("Job  ", false, ""))
   names =
     ["Smoker", "Driver", "Carer"].first_items(if is_name_first { count } else { max(count, 2) })
   for pick in names {
