@@ -57,8 +57,8 @@
   takes the last ones, and each character is placed in its box as any other is.
 - Two or more underscores are a blank, or three inside a word. Dots need four, or five after a word.
   Dots that lead to another space aren't a blank. README.md says when one underscore is.
-- `Room No: [   ]` and `If yes: [_]` are blanks. A longer label that ends in Yes or No only keeps its
-  checkbox if the next label is the other word, as in `Married Yes: [_]  No: [_]`.
+- `Room No: [   ]` and `If yes: [_]` are blanks. A longer label that ends in Yes or No only keeps
+  its checkbox if the next label is the other word, as in `Married Yes: [_]  No: [_]`.
 - A line of underscores is always asked about, even if it may only be a divider, since an extra
   question does less harm than a missed one.
 - Lines under a blank that have no label of their own are more room for the same answer.

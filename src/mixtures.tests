@@ -244,6 +244,8 @@ fn may_continue(upper: Block, lower: Block) -> Bool {
       .any(line => line.char_list().get(column) is some('[' | '(' | '☐'))
     (:blank_under_label, :blank_over_label) =>
       column == 0 and upper.style.width == lower.style.width
+    // These are the shifts that put the brackets exactly under one of the table's blanks.
+    (:table_of_blanks, :small_blanks) => column is 1 | 8
     (:columns_before_blanks, _) => upper.blank_start(1) == lower.blank_start(0)
     else => false
   }

@@ -139,3 +139,8 @@ test "a small blank at the end of a row leaves each name with its own box" (
     expect ticked(forms[0], pick) == forms[1]
   }
 }
+
+test "a small blank that's exactly under a table's blank is its next row, as any blank is" {
+  text = "      In     Out\nMon   _____  _____\n\nAge:  " + each("[   ]", "_____")
+  expect Form(text).questions()[2].label == "Age, In"
+}
