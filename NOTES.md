@@ -1,14 +1,15 @@
 # Notes
 
 ## Open questions about the spec
-- Should a row that has a label two spaces before its first words also be offered with both names?
-  `Shift  Day [ ] Night [ ] Other ____` isn't single-spaced throughout, so for now each name
-  goes with the box before it, and `Night` ticks the box after `Day`.
-- In a row that's offered with both names, should a number be refused if it's also one of the names?
-  The Room line asks for numbers, so for now `2` ticks the second box of `2 [ ] 1 [ ] Other ____`.
+- May text stand between a section and the drawn space that keeps it from being an open label? For
+  now only rules and one empty line may. So `Name:` is asked if `Town:` and `Date: ____` are under
+  it, and so is `Job details:` over a line of instructions or of column headings.
+- Should `Smoker?  Y/N`, with two or more spaces in it, be asked under all of its words? A blank
+  that's drawn after it is asked as `Y/N`, with `Smoker?` as a note, so for now its room is too.
 
 ## Rules that must always hold
 1. Filling my form changes nothing outside its answer spaces, and moves nothing to another column.
+   A tab that my answer is written on becomes spaces, which looks the same.
 2. My answer is never cut short. It goes in whole, or I'm told why it can't.
 3. An answer that keeps to the room that its question states is accepted.
 4. My answer goes in the blank or the checkbox that I was asked about, and never into another form.
@@ -19,7 +20,10 @@
 8. A blank or a row of checkboxes that has its label in its own row is asked the same way whatever
    other labeled blanks, with their captions, stand an empty line above or below it. README.md gives
    the layouts that can't be told apart.
-9. What I type ticks the box that its question told me it would, or is refused.
+9. What I type ticks the box, or circles the name, that its question told me it would, or is refused.
+10. Where nothing is drawn, filling only writes in empty columns. Every printed character keeps its
+    row and column, no row is added, and a row grows only as far as the last character written on it.
+11. A question that I skip changes nothing, not even white space.
 
 ## Other rules
 - Checkboxes that stand side by side are one question, whose choices are their columns' headings.
@@ -85,4 +89,12 @@
 - Sections that are side by side are asked one after the other. They end at the next heading, or at
   an empty line or a rule if the next row of spaces runs across them. What follows is then in a
   section called `No heading`.
-- A form with no answer spaces is refused by `ask`.
+- Open labels and words to circle, which README.md describes, are judged by how the form reads with
+  only its drawn spaces. It's then read again with them, so headings and captions may change.
+- The label that ends an open label's room is text with a colon or a question mark at the end of a
+  word, or text that labels the drawn space after it. A label is in a frame if it has a wall on both
+  sides. A no-break space is an empty column, and a wide space is treated as a tab is.
+- A list to circle may be in a frame. Words that head columns of checkboxes are never a list.
+- A blank or a group of checkboxes that's just after or under a list, and has no label of its own,
+  takes the list's.
+- A form with nothing to answer is refused by `ask`.
