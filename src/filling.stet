@@ -16,12 +16,18 @@ pub data Rejections { all: List<Rejected> }
 pub fn fill(blank: Sheet, questions: [Question], answers: [Text]) -> Sheet {
   require answers.size == questions.size
 
-  // Nothing moves, and nothing changes outside the slots of the questions that were answered.
-  claim if succeeds { result.is_shaped_like(blank) }
+  // No row is added or shortened, and one only grows as far as the last character written on it.
+  claim if succeeds { result.is_grown_from(blank) and result.has_no_padding(blank) }
+
+  // Nothing changes outside the slots of the questions that were answered, except that a tab which
+  // reaches into one of them may become spaces.
   claim if succeeds {
     every row: Int, column: Int {
       result.shows(row, column) == blank.shows(row, column) or any at in 0..questions.size {
-        not answers[at].is_empty() and is_in(questions[at].space.slots, row, column)
+        not answers[at].is_empty()
+          and (is_in(questions[at].space.slots, row, column)
+            or (result.shows(row, column) == " "
+              and is_in_tab_of(blank, questions[at].space.slots, row, column)))
       }
     }
   }
@@ -45,36 +51,64 @@ pub fn fill(blank: Sheet, questions: [Question], answers: [Text]) -> Sheet {
 
   if overlaps.exist(blank, questions) { panic("two answers would go in the same place") }
 
-  var filled = blank, rejected = List<Rejected>()
+  contents = fit_all(questions, answers)
+
+  // Two answers may be written on one tab, so all the tabs come first.
+  var filled = blank
   for at, question in questions {
-    invariant every row: Int, column: Int {
-      filled.shows(row, column) == blank.shows(row, column) or any done in 0..at {
-        not answers[done].is_empty() and is_in(questions[done].space.slots, row, column)
-      }
+    if not answers[at].is_empty() {
+      open_tabs(edit filled, blank, question.space.slots, contents[at])
     }
+  }
 
-    invariant if rejected.is_empty() {
-      every done in 0..at {
-        answers[done].is_empty() or is_answered(filled, blank, questions[done].space, answers[done])
-      }
-    }
+  for at, question in questions {
+    if not answers[at].is_empty() { write_slots(edit filled, question.space, contents[at]) }
+  }
 
+  filled.drop_padding(blank)
+  filled
+}
+
+// Returns what to write in each slot of each question.
+fn fit_all(questions: [Question], answers: [Text]) -> List<List<List<Column>>> {
+  require answers.size == questions.size
+
+  var contents = List.filled(questions.size, List<List<Column>>()), rejected = List<Rejected>()
+  for at, question in questions {
     if answers[at].is_empty() { continue }
 
-    contents = fitting.fit(question.space, answers[at]) catch misfit {
+    contents[at] = fitting.fit(question.space, answers[at]) catch misfit {
       rejected.push(Rejected { question: at, misfit })
       continue
     }
-
-    write_slots(edit filled, question.space, contents)
   }
 
   if not rejected.is_empty() { fail Rejections { all: rejected } }
-  filled
+  contents
+}
+
+// Turns each tab that's about to be written on into spaces, so that what follows it doesn't move.
+// Only a slot that isn't drawn has any, and there an answer begins at the first column.
+fn open_tabs(edit sheet: Sheet, blank: Sheet, slots: [Span], contents: [List<Column>]) {
+  for at, slot in slots {
+    for column in slot.start..min(slot.start + contents[at].size, slot.end) {
+      if blank.tab_at(slot.row, column) is some(tab) {
+        sheet.write(tab.row, tab.start, List.filled(tab.width(), Text(" ")))
+      }
+    }
+  }
 }
 
 pub spec fn is_in(slots: [Span], row: Int, column: Int) -> Bool {
   any slot in slots { slot.covers(row, column) }
+}
+
+pub spec fn is_in_tab_of(blank: Sheet, slots: [Span], row: Int, column: Int) -> Bool {
+  any slot in slots {
+    any inside in slot.start..slot.end {
+      blank.tab_at(slot.row, inside) is some(tab) and tab.covers(row, column)
+    }
+  }
 }
 
 pub spec fn is_misfit(space: Space, answer: Str) -> Bool {
@@ -130,7 +164,7 @@ pub spec fn holds_from(
 fn write_slots(edit sheet: Sheet, space: Space, contents: [List<Column>]) {
   require contents.size == space.slots.size
   require every at in 0..space.slots.size { contents[at].size <= space.slots[at].width() }
-  claim sheet.is_shaped_like(old sheet)
+  claim sheet.is_grown_from(old sheet)
   claim every row: Int, column: Int {
     sheet.shows(row, column) == (old sheet).shows(row, column) or is_in(space.slots, row, column)
   }

@@ -1,4 +1,5 @@
 import ./form { Form }
+import ./spaces
 
 fn filled(text: Str, answers: [Text]) -> Text {
   form = Form(text)
@@ -80,4 +81,29 @@ test "whatever is typed, it's refused or every row stays as wide on the screen" 
     after = filled(form, [answer]) catch _ { continue }
     expect (answer, after, widths(after)) == (answer, after, widths(form))
   }
+}
+
+// Writes each answer in a slot of the first row, given by its first column and its end.
+fn written_in(text: Str, answers: [(Size, Size, Text)]) -> Text {
+  questions = answers.map(((start, end, _)) => {
+    at = Span { row: 0, start, end }
+    Question { at, label: "", space: spaces.line(at) }
+  })
+
+  fill(Sheet(text), questions, answers.map(answer => answer.2)).text()
+}
+
+test "a row grows only as far as the last character that's written on it" {
+  expect written_in("A:\r\nB:", [(3, 20, "Ann")]) == "A: Ann\r\nB:"
+  expect written_in("A:", [(3, 20, "山田  ")]) == "A: 山田"
+  expect written_in("A:        \n", [(3, 20, "Ann")]) == "A: Ann    \n"
+  expect written_in("A:\n", [(3, 20, each("", " "))]) == "A:\n"
+}
+
+test "only the tabs that are written on become spaces" {
+  expect written_in("A:\t\tB:\t", [(3, 14, "Ann"), (19, 40, "")]) == "A: Ann  \tB:\t"
+  expect written_in("A:\t\tB:\t", [(3, 14, ""), (19, 40, "Lee")]) == "A:\t\tB: Lee  "
+  expect written_in("A:\t\tB:", [(3, 14, "Ann Lee")]) == "A: Ann Lee      B:"
+  expect written_in("A:\tB", [(3, 5, "山"), (6, 7, "y")]) == "A: 山 y B"
+  expect written_in("A:\u{3000}\u{3000}\u{3000}B", [(3, 7, "ab")]) == "A: ab \u{3000}B"
 }

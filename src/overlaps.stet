@@ -57,6 +57,7 @@ fn last_slots(sheet: Sheet, questions: [Question]) -> Owners {
   var owners: Owners = sheet.rows.map(row => List.filled(row.columns.size, (0, 0)))
   for at, question in questions {
     for k, slot in question.space.slots {
+      owners[slot.row].grow_to(slot.end, (0, 0))
       for column in slot.start..slot.end { owners[slot.row][column] = (at, k) }
     }
   }

@@ -115,23 +115,65 @@ pub spec fn Span.shares_a_column(self, other: Span) -> Bool {
   any column in @start..@end { other.covers(@row, column) }
 }
 
-// The two have the same rows, line endings and number of columns in each row.
-pub spec fn Sheet.is_shaped_like(self, other: Sheet) -> Bool {
+// The two have the same rows and line endings.
+pub spec fn Sheet.has_rows_of(self, other: Sheet) -> Bool {
   @rows.size == other.rows.size and every row in 0..@rows.size {
-    @rows[row].lead == other.rows[row].lead
-      and @rows[row].ending == other.rows[row].ending
-      and @rows[row].columns.size == other.rows[row].columns.size
+    @rows[row].lead == other.rows[row].lead and @rows[row].ending == other.rows[row].ending
   }
 }
 
-pub spec fn Sheet.shows(self, row: Int, column: Int) -> Column? {
-  if 0 <= row < @rows.size { @rows[row].columns.get(column) } else { none }
+// No row has lost a column.
+pub spec fn Sheet.is_grown_from(self, other: Sheet) -> Bool {
+  @has_rows_of(other)
+    and every row in 0..@rows.size { @rows[row].columns.size >= other.rows[row].columns.size }
 }
 
-// Writes over as many columns as it's given, beginning at `start`.
+// Each row is as long as it was, or else ends in something other than a space.
+pub spec fn Sheet.has_no_padding(self, other: Sheet) -> Bool {
+  every row in 0..min(@rows.size, other.rows.size) {
+    size = @rows[row].columns.size
+    size == other.rows[row].columns.size or @shows(row, size - 1) != " "
+  }
+}
+
+// What's past the end of a row shows as spaces.
+pub spec fn Sheet.shows(self, row: Int, column: Int) -> Column? {
+  if 0 <= row < @rows.size and 0 <= column { @rows[row].columns.get(column) else " " } else { none }
+}
+
+fn is_white_space(column: Column) -> Bool {
+  var rest = column[..]
+  rest.next_char() is some(first) and first.is_space() and rest.is_empty()
+}
+
+// Returns all the columns of the character that covers this one.
+fn Sheet.character_at(self, row: Size, column: Size) -> Span {
+  columns = @rows[row].columns
+  var start = column, end = column + 1
+  while start > 0 and columns[start].is_empty() { start -= 1 }
+  while end < columns.size and columns[end].is_empty() { end += 1 }
+  Span { row, start, end }
+}
+
+// Returns the tab that covers a column, if it covers others too. A wide space counts as a tab.
+pub fn Sheet.tab_at(self, row: Size, column: Size) -> Span? {
+  // It's one character of white space, and the empty columns after it.
+  claim if result is some(tab) {
+    tab.covers(row, column)
+      and is_white_space(@rows[row].columns[tab.start])
+      and every covered in tab.start + 1..tab.end { @shows(row, covered) == "" }
+  }
+
+  if column >= @rows[row].columns.size { return none }
+
+  span = @character_at(row, column)
+  if span.width() > 1 and is_white_space(@rows[row].columns[span.start]) { span } else { none }
+}
+
+// Writes over as many columns as it's given, beginning at `start`. The row grows if it has to.
 pub fn Sheet.write(edit self, row: Size, start: Size, columns: [Column]) {
-  require row < @rows.size and start + columns.size <= @rows[row].columns.size
-  claim @is_shaped_like(old self)
+  require row < @rows.size
+  claim @is_grown_from(old self)
   claim every r: Int, c: Int {
     @shows(r, c)
       == if r == row and start <= c < start + columns.size {
@@ -141,6 +183,25 @@ pub fn Sheet.write(edit self, row: Size, start: Size, columns: [Column]) {
       }
   }
 
+  if columns.is_empty() { return }
+
   edit target = @rows[row].columns
+  target.grow_to(start + columns.size, " ")
   for offset, column in columns { target[start + offset] = column }
+}
+
+// Drops the spaces that have been added to the ends of the rows.
+pub fn Sheet.drop_padding(edit self, original: Sheet) {
+  claim if (old self).is_grown_from(original) {
+    @is_grown_from(original) and @has_no_padding(original)
+  }
+
+  claim every r: Int, c: Int { @shows(r, c) == (old self).shows(r, c) }
+
+  for row in 0..@rows.size {
+    edit columns = @rows[row].columns
+    var size = columns.size
+    while size > original.rows[row].columns.size and columns[size - 1] == " " { size -= 1 }
+    columns.truncate(size)
+  }
 }
