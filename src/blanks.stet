@@ -116,6 +116,8 @@ pub fn Blanks.questions(self) -> List<Question> {
   @drafts.chunks_by(draft => draft.run).flat_map(run => finish_run(run))
 }
 
+pub fn Blanks.has_label(self, blank: Id) -> Bool { not @drafts[@draft_of[blank]].is_unlabeled() }
+
 // A run of blanks lends the label that they share. A blank's captions and unit stay with it.
 pub fn Blanks.text_of(self, label: Label) -> Text {
   blank = label.after_blank else return label.text

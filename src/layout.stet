@@ -3,7 +3,7 @@ import ./marks
 import ./phrases { is_prompt }
 import ./picture { Picture, is_rule }
 import ./sheet { Sheet, Span }
-import ./spaces { Space }
+import ./spaces { Mark, Space }
 
 // The most rows, of rules or of nothing, that may lie between a space and its label.
 const max_rows_between = 2
@@ -32,8 +32,30 @@ pub data Neighbors { ids: List<Id>, rows_between: Size }
 
 pub fn Layout.new(sheet: Sheet) -> Layout {
   picture = Picture(sheet)
-  var items = List<Item>(), row_starts: List<Id> = [0], space_counts = List<Size>()
   all_marks = marks.find(picture)
+  laid_out(sheet, picture, all_marks)
+}
+
+// Returns the layout that a sheet would have if these were drawn on it too.
+pub fn Layout.with_marks(self, sheet: Sheet, more: [Mark]) -> Layout {
+  var picture = @picture, all_marks = List.filled(sheet.rows.size, List<Mark>())
+  for item in @items {
+    if item.content is :space(space) {
+      all_marks[item.span.row].push(Mark { outline: item.span, space })
+    }
+  }
+
+  for mark in more {
+    picture.draw_line(mark.outline)
+    all_marks[mark.outline.row].push(mark)
+  }
+
+  for edit row in all_marks { row.sort_by(mark => mark.outline.start) }
+  laid_out(sheet, picture, all_marks)
+}
+
+fn laid_out(sheet: Sheet, take picture: Picture, all_marks: [List<Mark>]) -> Layout {
+  var items = List<Item>(), row_starts: List<Id> = [0], space_counts = List<Size>()
   for row, found in all_marks {
     printed = phrases.find(sheet, picture, row, all_marks)
     row_items = printed.map(phrase => Item { span: phrase.span, content: :text(phrase.text) })
@@ -97,6 +119,11 @@ pub fn Layout.row(self, row: Int) -> [Item] {
   if not 0 <= row < @picture.rows.size { return [] }
 
   @items[@row_starts[row]..@row_starts[row + 1]]
+}
+
+// Returns the item that covers a column.
+pub fn Layout.item_at(self, row: Size, column: Size) -> Id? {
+  @overlapping(row, Span { row, start: column, end: column + 1 }).first()
 }
 
 pub fn Layout.has_space(self, row: Size) -> Bool { @space_counts[row] > 0 }

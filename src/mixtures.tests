@@ -160,6 +160,12 @@ fn Block.row_asked(self, label: Str, row: Int = 0) -> Asked {
   Asked { label, choices: @names(), answer: @pick(row) }
 }
 
+// A label that follows its checkboxes is also open, if it ends in a colon.
+fn Block.before_label(self, number: Str, label: Str, row: Int) -> List<Asked> {
+  boxes = @row_asked(number + label, row)
+  if @style.ending == :colon { [boxes, Asked { label, answer: "" }] } else { [boxes] }
+}
+
 fn tied(n: Int, side: Str, other_side: Str) -> Text {
   "Either \"Bank{n}\" ({side} the blank) or \"Town{n}\" ({other_side} the blank)"
 }
@@ -192,8 +198,9 @@ fn Block.expected(self) -> List<Asked> {
     ]
     :row_after_blank => [@blank_asked(label), @row_asked(label)]
     :lone_checkbox => [Asked { label: "I agree{n}", answer: "yes" }]
-    :columns_on_left | :columns_on_right => [@row_asked(first), @row_asked(second, 1)]
-    :columns_after_number => [@row_asked("1. {first}"), @row_asked("2. {second}", 1)]
+    :columns_on_right => [@row_asked(first), @row_asked(second, 1)]
+    :columns_on_left => @before_label("", first, 0) + @before_label("", second, 1)
+    :columns_after_number => @before_label("1. ", first, 0) + @before_label("2. ", second, 1)
     :columns_with_gaps => [
       @row_asked(first),
       Asked { label: wording.joined(second, @pick(0)), answer: "yes" },

@@ -54,11 +54,11 @@ test "other text is kept as notes, where it stands" {
     == "[Read all of this before you sign it.] Name [Thank you]"
 }
 
-test "a label with nothing drawn is a heading if it's set apart over a space, and else a note" {
+test "a label with nothing drawn is a heading if it's set apart over a space, and else a question" {
   expect outline(["Name:", "Date: ________"]) == "<Name> Date"
   expect outline(["Age: ___", "", "Name:", "", "Date: ________"]) == "Age <Name> Date"
-  expect outline(["Age: ___", "Name:", "Date: ________"]) == "Age [Name:] Date"
-  expect outline(["Age: ___", "", "Name:"]) == "Age [Name:]"
+  expect outline(["Age: ___", "Name:", "Date: ________"]) == "Age Name Date"
+  expect outline(["Age: ___", "", "Name:"]) == "Age Name"
   expect outline(["Age: ___", "NAME:", "Date: ________"]) == "Age <NAME> Date"
 }
 

@@ -241,6 +241,8 @@ pub fn is_prompt(text: Str) -> Bool {
   prompt_signs.any(end => text.trim_end_chars(after_prompt).ends_with(end))
 }
 
+pub fn ends_in_prompt_sign(text: Str) -> Bool { prompt_signs.any(sign => text.ends_with(sign)) }
+
 pub fn has_prompt_sign(text: Str) -> Bool { prompt_signs.any(sign => text.contains(sign)) }
 
 const prompt_signs: List<Text> = [":", "?", "：", "？"]

@@ -44,6 +44,12 @@ fn shape_of(column: Column, is_wide: Bool) -> Char {
   }
 }
 
+pub fn Picture.draw_line(edit self, span: Span) {
+  edit shapes = @rows[span.row]
+  shapes.grow_to(span.end, ' ')
+  for column in span.start..span.end { shapes[column] = '_' }
+}
+
 pub fn Picture.at(self, row: Int, column: Int) -> Char {
   shapes = @rows.get(row) else return void
   shapes.get(column) else void

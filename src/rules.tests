@@ -6,7 +6,7 @@ import ./filling
 import ./fitting
 import ./form { Form }
 import ./question_file
-import ./sheet { Sheet }
+import ./sheet { Column, Row, Sheet, Span }
 
 // Each w becomes a word that's nowhere else on the form.
 const pieces: List<Text> = [
@@ -61,6 +61,7 @@ const pieces: List<Text> = [
   ":",
   "$",
   "\t",
+  "\t\t",
   "名",
   "\u{301}",
   "\u{c}",
@@ -103,14 +104,26 @@ test "every word on a form is in its question file" (seed: u32) {
   })
 }
 
+// What's seen in each column of a row. All of a tab is spaces, and so is what's past the end.
+fn seen_in(row: Row, width: Int) -> List<Column> {
+  var seen = List<Column>(), is_in_tab = false
+  for column in row.columns {
+    is_in_tab = column == "\t" or (is_in_tab and column.is_empty())
+    seen.push(if is_in_tab { " " } else { column })
+  }
+
+  seen.grow_to(width, " ")
+  seen
+}
+
 test "slots hold nothing that's printed, and no two of them overlap" (seed: u32) {
   for_each_jumble(seed, (text, _) => {
     form = Form(text)
     var seen = Set<(Int, Int)>()
     for slot in form.questions().flat_map(question => question.space.slots) {
+      shown = seen_in(form.sheet.rows[slot.row], slot.end)
       for column in slot.start..slot.end {
-        shown = form.sheet.rows[slot.row].columns[column]
-        expect shown is " " | "_" | "." | "-" | "☐" | "○" | "●" | "x" | "[" | "]"
+        expect shown[column] is " " | "_" | "." | "-" | "☐" | "○" | "●" | "x" | "[" | "]"
         expect not seen.has((slot.row, column))
         seen.add((slot.row, column))
       }
@@ -172,22 +185,47 @@ test "the longest answers that the questions allow go in whole, and move nothing
     filled = filling.fill(form.sheet, form.questions(), answers.read(form, completed)).text()
     expect filled.count("@") == completed.count("@")
 
-    // Every answer here has one character for each column, so the two line up character by
-    // character.
-    var slots = Set<(Int, Int)>()
-    for slot in form.questions().flat_map(question => question.space.slots) {
-      for column in slot.start..slot.end { slots.add((slot.row, column)) }
+    expect_unmoved(form, filled, form.questions().flat_map(question => question.space.slots))
+  })
+}
+
+// Expects a filled form to differ only in these slots, and in the tabs that reach into them.
+fn expect_unmoved(form: Form, filled: Str, slots: [Span]) {
+  rows = Sheet(filled).rows
+  expect rows.size == form.sheet.rows.size
+  for row, after in rows {
+    (before, own) = (form.sheet.rows[row], slots.filter(slot => slot.row == row))
+    expect (after.lead, after.ending) == (before.lead, before.ending)
+    expect after.columns.size == before.columns.size
+      or (after.columns.size > before.columns.size and after.columns.last() != " ")
+
+    seen = seen_in(before, after.columns.size)
+    for column, shown in after.columns {
+      if own.any(slot => slot.start <= column < slot.end) { continue }
+
+      // A tab ends at the next multiple of 8.
+      may_be_space = column >= before.columns.size
+        or own.any(slot => slot.start / 8 <= column / 8 <= (slot.end - 1) / 8)
+      expect shown == before.columns.get(column)
+        or (may_be_space and shown == " " and seen[column] == " ")
+    }
+  }
+}
+
+test "a question that's skipped changes nothing, whichever others are answered" (seed: u32) {
+  for_each_jumble(seed, (text, _) => {
+    form = Form(text)
+    questions = form.questions()
+    expect filling.fill(form.sheet, questions, questions.map(_ => Text(""))).text() == text
+
+    var rng = random.new(u64(seed)), slots = List<Span>()
+    var typed = answers.read(form, completed_with(form, (_, room) => longest_answer(room)))
+    for at, question in questions {
+      if rng.below(2) == 0 { typed[at] = "" } else { slots.extend(question.space.slots) }
+      if question.space.kind is :lines { typed[at].truncate(1 + rng.below(12)) }
     }
 
-    expect filled.char_count() == text.char_count()
-    for row, after in Sheet(filled).rows {
-      before = form.sheet.rows[row]
-      expect (after.lead, after.ending, after.columns.size)
-        == (before.lead, before.ending, before.columns.size)
-      for column, shown in after.columns {
-        expect slots.has((row, column)) or shown == before.columns[column]
-      }
-    }
+    expect_unmoved(form, filling.fill(form.sheet, questions, typed).text(), slots)
   })
 }
 

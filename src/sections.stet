@@ -107,7 +107,7 @@ pub fn is_declared(layout: Layout, id: Id) -> Bool {
 }
 
 // The top of a box isn't an underline, and has corners.
-fn is_underlined(layout: Layout, span: Span) -> Bool {
+pub fn is_underlined(layout: Layout, span: Span) -> Bool {
   layout.is_ruled(span.row + 1, span) and layout.picture.rows[span.row + 1].all(shape => {
     is_white(shape) or shape is '-' | '=' | '~' | '*' | '─' | '━' | '═'
   })

@@ -155,6 +155,28 @@ fn Sheet.character_at(self, row: Size, column: Size) -> Span {
   Span { row, start, end }
 }
 
+// Says whether nothing is printed in a column, so that nothing is lost by writing there.
+pub fn Sheet.is_empty_at(self, row: Size, column: Size) -> Bool {
+  columns = @rows[row].columns
+  column >= columns.size or is_white_space(columns[@character_at(row, column).start])
+}
+
+// Returns the first column, from `start` on, that has something printed in it.
+pub fn Sheet.next_printed(self, row: Size, start: Size) -> Size? {
+  for column in start..@rows[row].columns.size {
+    if not @is_empty_at(row, column) { return column }
+  }
+
+  none
+}
+
+pub fn Sheet.is_empty_line(self, row: Size) -> Bool {
+  line = @rows.get(row) else return false
+
+  // What follows the last line ending is no line, unless there's something in it.
+  not (line.ending.is_empty() and line.columns.is_empty()) and @next_printed(row, 0) is none
+}
+
 // Returns the tab that covers a column, if it covers others too. A wide space counts as a tab.
 pub fn Sheet.tab_at(self, row: Size, column: Size) -> Span? {
   // It's one character of white space, and the empty columns after it.

@@ -1,0 +1,134 @@
+// Finds the room after labels that have nothing drawn for their answers, such as "Name:".
+import ./layout { Id, Layout }
+import ./phrases { ends_in_prompt_sign, is_section_number }
+import ./picture { is_wall }
+import ./reading { Reading }
+import ./sections
+import ./sheet { Sheet, Span }
+import ./spaces { Mark }
+
+// The fewest empty columns between an open label and the next label.
+const min_gap = 10
+
+// The columns that are left empty before the next label.
+const margin = 2
+
+// At the end of a row, the room runs to the edge of the page, and is never narrower than this.
+const page_width = 80
+const min_last_width = 20
+
+const yes_no_hints: List<Text> = ["Y/N", "(Y/N)", "Yes/No"]
+
+// Returns a line for each open label. `drawn` is how the sheet reads without them.
+pub fn find(sheet: Sheet, drawn: Reading) -> List<Mark> {
+  var rooms = List<Span>()
+
+  // A row can't be judged until it's known whether the one under it asks for anything.
+  for row in reverse 0..sheet.rows.size {
+    asks_below = rooms.last()?.row == row + 1
+    if asks_below or not is_over_indented(sheet, row) { rooms.append(in_row(sheet, drawn, row)) }
+  }
+
+  rooms.map(room => Mark { outline: room, space: spaces.line(room) })
+}
+
+fn is_over_indented(sheet: Sheet, row: Size) -> Bool {
+  row + 1 < sheet.rows.size
+    and sheet.next_printed(row, 0) is some(own)
+    and sheet.next_printed(row + 1, 0) is some(lower)
+    and lower > own
+}
+
+fn in_row(sheet: Sheet, drawn: Reading, row: Size) -> List<Span> {
+  layout = drawn.layout
+  var rooms = List<Span>()
+  for first in layout.row_ids(row) {
+    last = last_phrase(layout, first) else continue
+    room = room_after(sheet, drawn, layout.span(last)) else continue
+    if not is_spoken_for(sheet, drawn, first) { rooms.push(room) }
+  }
+
+  if not rooms.is_empty() and between_walls(layout, row) is some(framed) {
+    rooms.retain(room => not room.overlaps(framed))
+  }
+
+  rooms
+}
+
+// Returns the phrase that a label ends with, which is another if its "Y/N" is set apart. It's none
+// if the item isn't worded as a label.
+fn last_phrase(layout: Layout, id: Id) -> Id? {
+  text = try layout.text(id)
+  if ends_in_prompt_sign(text) {
+    has_hint = layout.text_after(id) is some(next) and yes_no_hints.has(layout.texts([next], ""))
+    return if has_hint { id + 1 } else { id }
+  }
+
+  has_hint = yes_no_hints.any(hint => {
+    text.strip_suffix(hint) is some(label) and ends_in_prompt_sign(label.trim_end())
+  })
+
+  if has_hint { id } else { none }
+}
+
+fn room_after(sheet: Sheet, drawn: Reading, label: Span) -> Span? {
+  (row, start) = (label.row, label.end + 1)
+  next = sheet.next_printed(row, label.end)
+    else return Span { row, start, end: max(page_width, start + min_last_width) }
+
+  if next - label.end >= min_gap and is_label_at(drawn, row, next) {
+    Span { row, start, end: next - margin }
+  } else {
+    none
+  }
+}
+
+// An answer that's already there, as in "Name:   Ann", isn't one.
+fn is_label_at(drawn: Reading, row: Size, column: Size) -> Bool {
+  layout = drawn.layout
+  id = layout.item_at(row, column) else return false
+  text = layout.text(id) else return false
+  text.words().any(word => ends_in_prompt_sign(word))
+    or last_phrase(layout, id) is not none
+    or (drawn.is_for_a_space(id) and layout.after(id) is some(next) and not layout.is_text(next))
+}
+
+// Says whether a phrase is a heading, or is there for a space that's drawn.
+fn is_spoken_for(sheet: Sheet, drawn: Reading, id: Id) -> Bool {
+  (layout, span) = (drawn.layout, drawn.layout.span(id))
+  (drawn.is_for_a_space(id) and not asks_for_more(drawn, id))
+    or sections.is_underlined(layout, span)
+    or sections.is_declared(layout, id)
+    or is_section_number(layout.texts([id], ""))
+    or (drawn.is_section(id) and is_space_next(sheet, layout, span.row))
+}
+
+// As in "[ ] Other:" and "Signed: ____  Date:".
+fn asks_for_more(drawn: Reading, id: Id) -> Bool {
+  text = drawn.layout.texts([id], "")
+  (text.ends_with(":") or text.ends_with("："))
+    and drawn.layout.before(id) is some(left)
+    and (drawn.layout.is_checkbox(left) or drawn.is_labeled_blank(left))
+}
+
+// Says whether a row with a space comes next, after at most one empty line and the top of a frame.
+fn is_space_next(sheet: Sheet, layout: Layout, row: Size) -> Bool {
+  var empty_lines = 0
+  for next in row + 1..sheet.rows.size {
+    if not layout.row(next).is_empty() { return layout.has_space(next) }
+    if sheet.is_empty_line(next) { empty_lines += 1 }
+    if empty_lines > 1 { break }
+  }
+
+  false
+}
+
+// Returns the columns from a row's first wall to its last. A character box's sides don't count.
+fn between_walls(layout: Layout, row: Size) -> Span? {
+  var walls = List<Size>()
+  for column, shape in layout.picture.rows[row] {
+    if is_wall(shape) and layout.item_at(row, column) is none { walls.push(column) }
+  }
+
+  Span { row, start: try walls.first(), end: try walls.last() }
+}

@@ -1,0 +1,99 @@
+import ./filling
+import ./form { Form }
+
+// Shows each question as its label, and then the widths of its lines or the names of its choices.
+fn asked(text: Str) -> Text {
+  Form(text).entries
+    .map(entry => match entry {
+      :section(title) => "<{title}>"
+      :note(note) => "[{note}]"
+      :question(question) => match question.space.kind {
+        :choices(choices) => "{question.label}={choices.map(choice => choice.name).join("/")}"
+        else => "{question.label}={question.space.slots.map(slot => "{slot.width()}").join("+")}"
+      }
+    })
+    .join("; ")
+}
+
+fn filled(text: Str, answers: [Text]) -> Text {
+  form = Form(text)
+  filling.fill(form.sheet, form.questions(), answers).text()
+}
+
+test "a label at the end of its row has room through column 80, or else 20 columns" {
+  expect asked(each("Name:", "Name:  \r\n", "Name:\t\n", "Name:\u{a0}")) == "Name=74"
+  expect asked("Why?\n1.  Town  :\n姓名：") == "Why?=75; 1. Town=68; 姓名=73"
+  (length, room) = each((57, 21), (58, 20), (59, 20), (90, 20))
+  expect asked("{"a".repeat(length)}:") == "{"a".repeat(length)}={room}"
+}
+
+test "a label may have Y/N after it" {
+  hint = each("Y/N", "(Y/N)", "Yes/No")
+  expect asked("Smoker? {hint}") == "Smoker? {hint}={71 - hint.size}"
+  expect asked("Smoker?   {hint}") == "[Smoker?]; {hint}={69 - hint.size}"
+  expect asked("Smoker {hint}") == "[Smoker {hint}]"
+}
+
+test "a label has room before another that's ten or more columns away" {
+  expect asked("Room:          Floor:") == "Room=7; Floor=58"
+  expect asked("Room:         Floor:") == "[Room:]; Floor=59"
+  expect asked("Room:\t\tFloor:") == "Room=8; Floor=57"
+  expect asked("Room:          Floor{each(":", "")} ___") == "Room=7; Floor=3"
+  expect asked("Room:          Floor: 3") == "Room (Floor: 3)=7"
+  expect asked("Room:          Lift? (Y/N)") == "Room=7; Lift? (Y/N)=53"
+}
+
+test "a label that has anything else after it isn't open" {
+  text = each("Name: Ann", "Name:           Ann", "Start:          9:30", "Fee: $", "Name:   *")
+  expect Form(each(text, "Name: \u{301}")).questions().is_empty()
+}
+
+test "only a label that's between walls is in a frame" {
+  expect asked("| Name:            Date:     |") == "[Name:]; Date=4"
+  expect asked("| Photo |  Name:") == "[Photo]; Name=63"
+  expect asked("A |_|_|  Name:           ID: |_|_|") == "A=1+1; Name=8; ID=1+1"
+}
+
+test "what labels, names or captions a drawn space isn't open" {
+  expect asked(each("Notes:\n______", "Notes:\n\n\n______")) == "Notes=6"
+  expect asked("Shift:\n[ ] Day\n[ ] Night") == "Shift=Day/Night"
+  expect asked("[ ] Yes  [ ] No  Married?") == "Married?=Yes/No"
+  expect asked("[ ] Married?") == "Married?=Married?"
+  expect asked("Signed: ____  Sure?") == "Signed (Sure?)=4"
+  expect asked("______  Date:") == "No label, on line 1 of the form (Date:)=6"
+}
+
+test "a label with a colon is open after a checkbox or a labeled blank" {
+  expect asked("Reason:  [ ] Sick  [ ] Other:") == "Reason=Sick/Other; Reason, Other=50"
+  expect asked("Signed: ____  Date:") == "Signed=4; Date=60"
+  expect asked("Signed: ____  Why:\n{"_".repeat(30)}") == "Signed=4; Why=61+30"
+}
+
+test "a heading isn't open" {
+  heading = each("PART B:", "# Job:", "== Job: ==", "Job:\n----", "PART A:           PART B:")
+  question = "Why do you want to take this course?\n===================================="
+  expect Form(each(heading, question)).questions().is_empty()
+  expect asked("NAME:") == "NAME=74"
+}
+
+test "a section stays one if a drawn space comes next" {
+  expect asked("Job:\n{each("", "\n")}Title: ___") == "<Job>; Title=3"
+  expect asked("Job:\n\n+-------------+\n| Title: ___  |") == "<Job>; Title=3"
+  expect asked("Job:\n\n\nTitle: ___") == "Job=75; Title=3"
+  expect asked("Job:\nSite:\nTitle: ___") == "Job=75; Site=74; Title=3"
+}
+
+test "a label that introduces an indented row isn't open, unless that row has an open label" {
+  expect asked("Send to:\n{each("  ", "\t")}Payroll") == "[Send to: Payroll]"
+  expect asked("  Name:\n  Thank you.") == "Name=72; [Thank you.]"
+  expect asked("Home:\n  Town:") == "Home=74; Town=72"
+  expect asked("Home:\n  Town:\n    Leeds") == "[Home: Town: Leeds]"
+}
+
+test "an answer is written one space after its label, and a skipped one changes nothing" {
+  expect filled("A:\t\tB:  \r\nC:", ["", "x", "山"]) == "A:\t\tB: x\r\nC: 山"
+  expect filled("A:\t\tB:  \r\nC:", ["Ann Lee", "", ""]) == "A: Ann Lee      B:  \r\nC:"
+  expect filled("Room:          Floor:", ["12345678", ""]) fails filling.Rejections {
+    all: [filling.Rejected { question: 0, misfit: :too_long(8) }],
+  }
+}

@@ -1,0 +1,84 @@
+// Pairs each space of a layout with its label and its section, and keeps what each phrase was for.
+import ./blanks { Blanks }
+import ./candidates
+import ./groups { Group }
+import ./layout { Id, Layout }
+import ./options
+import ./outline { Entry }
+import ./pairing { Candidate }
+import ./questions { Question }
+import ./sections { Section }
+import ./stacks
+import ./wording { Label }
+
+pub type Reading {
+  pub readonly layout: Layout,
+  is_used: List<Bool>,  // for each item, whether its text is a label or a heading
+  is_only_heading: List<Bool>,
+  blanks: Blanks,
+  sections: List<Section>,
+  asked: List<Question>,
+}
+
+pub fn Reading.new(take layout: Layout) -> Reading {
+  var is_used = List.filled(layout.items.size, false)
+  checkboxes = options.find(layout, edit is_used)
+  checkbox_groups = groups.gather(layout, checkboxes, is_used)
+  labels = choose_labels(layout, checkbox_groups, edit is_used)
+
+  is_label = copy is_used
+  found = sections.find(layout, labels, edit is_used)
+  is_only_heading = List.filled_by(is_used.size, id => is_used[id] and not is_label[id])
+
+  var details = Map<Id, Label>()
+  prompts = checkbox_groups.map(group => {
+    label_above = wording.of_labels(layout, labels[group.options[0].box], edit is_used)
+    prompt = group.prompt(layout, label_above, edit details)
+    if group.blank_in_row(layout, labels) is some(blank) { details[blank] = prompt }
+    prompt
+  })
+
+  labeled = Blanks(layout, labels, details, edit is_used)
+  var asked = labeled.questions()
+  for at, group in checkbox_groups { asked.push(group.ask(layout, labeled.text_of(prompts[at]))) }
+
+  Reading { layout, is_used, is_only_heading, blanks: labeled, sections: found, asked }
+}
+
+// Returns the labels of each item. A group's are under its first checkbox.
+fn choose_labels(
+  layout: Layout,
+  checkbox_groups: [Group],
+  edit is_used: [Bool],
+) -> List<List<Candidate>> {
+  var possible = List.filled(layout.items.size, List<Candidate>())
+  for id in 0..layout.items.size {
+    if not layout.is_blank(id) { continue }
+
+    if stacks.row_label(layout, id) is some(phrase) { is_used[phrase] = true }
+    possible[id] = candidates.for_blank(layout, id)
+  }
+
+  for group in checkbox_groups {
+    possible[group.options[0].box] = group.candidates(layout)
+    for blank in group.options.filter_map(option => option.detail(layout)) { possible[blank] = [] }
+  }
+
+  pairing.pair(possible, edit is_used)
+}
+
+pub fn Reading.entries(self) -> List<Entry> {
+  outline.arrange(@layout, @is_used, @sections, @asked)
+}
+
+// Says whether a phrase labels, names or captions a space.
+pub fn Reading.is_for_a_space(self, phrase: Id) -> Bool {
+  @is_used[phrase] and not @is_only_heading[phrase]
+}
+
+// Says whether a phrase is a section's heading, and nothing else.
+pub fn Reading.is_section(self, phrase: Id) -> Bool { @is_only_heading[phrase] }
+
+pub fn Reading.is_labeled_blank(self, id: Id) -> Bool {
+  @layout.is_blank(id) and @blanks.has_label(id)
+}
