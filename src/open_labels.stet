@@ -17,16 +17,21 @@ const margin = 2
 const page_width = 80
 const min_last_width = 20
 
+// The fewest empty lines under a label that are meant for its answer. The last is only spacing.
+const min_empty_lines = 3
+
 const yes_no_hints: List<Text> = ["Y/N", "(Y/N)", "Yes/No"]
 
-// Returns a line for each open label. `drawn` is how the sheet reads without them.
+// Returns the lines of room that open labels have. `drawn` is how the sheet reads without them.
 pub fn find(sheet: Sheet, drawn: Reading) -> List<Mark> {
-  var rooms = List<Span>()
+  var rooms = List<Span>(), asks_below = false
 
   // A row can't be judged until it's known whether the one under it asks for anything.
   for row in reverse 0..sheet.rows.size {
-    asks_below = rooms.last()?.row == row + 1
-    if asks_below or not is_over_indented(sheet, row) { rooms.append(in_row(sheet, drawn, row)) }
+    var own = in_row(sheet, drawn, row)
+    if not asks_below and is_over_indented(sheet, row) { own.clear() }
+    asks_below = not own.is_empty()
+    rooms.append(own)
   }
 
   rooms.map(room => Mark { outline: room, space: spaces.line(room) })
@@ -45,7 +50,12 @@ fn in_row(sheet: Sheet, drawn: Reading, row: Size) -> List<Span> {
   for first in layout.row_ids(row) {
     last = last_phrase(layout, first) else continue
     room = room_after(sheet, drawn, layout.span(last)) else continue
-    if not is_spoken_for(sheet, drawn, first) { rooms.push(room) }
+    if is_spoken_for(sheet, drawn, first) { continue }
+
+    rooms.push(room)
+    if layout.before(first) is none and layout.after(last) is none {
+      rooms.append(lines_under(sheet, Span { ..room, start: layout.span(first).start }))
+    }
   }
 
   if not rooms.is_empty() and between_walls(layout, row) is some(framed) {
@@ -81,6 +91,15 @@ fn room_after(sheet: Sheet, drawn: Reading, label: Span) -> Span? {
   } else {
     none
   }
+}
+
+// Returns these columns of each empty line under them, if that's more room for an answer.
+fn lines_under(sheet: Sheet, columns: Span) -> List<Span> {
+  var count = 0
+  while sheet.is_empty_line(columns.row + count + 1) { count += 1 }
+  if count < min_empty_lines { return [] }
+
+  List.filled_by(count - 1, at => Span { ..columns, row: columns.row + at + 1 })
 }
 
 // An answer that's already there, as in "Name:   Ann", isn't one.

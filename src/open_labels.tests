@@ -1,5 +1,6 @@
 import ./filling
 import ./form { Form }
+import ./sheet { Span }
 
 // Shows each question as its label, and then the widths of its lines or the names of its choices.
 fn asked(text: Str) -> Text {
@@ -96,4 +97,112 @@ test "an answer is written one space after its label, and a skipped one changes 
   expect filled("Room:          Floor:", ["12345678", ""]) fails filling.Rejections {
     all: [filling.Rejected { question: 0, misfit: :too_long(8) }],
   }
+}
+
+test "all but the last of three or more empty lines are more room for a label that's alone" {
+  expect asked("Why?\n\n\nThanks") == "Why?=75; [Thanks]"
+  expect asked("Why?\n\n \t\n\nThanks") == "Why?=75+80+80; [Thanks]"
+  expect asked("    {"a".repeat(65)}?\n\n\n\n\nB:") == "{"a".repeat(65)}?=20+87+87+87; B=77"
+  expect asked("A: __  Why:\n\n\n\nThanks") == "A=2; Why=68; [Thanks]"
+  expect asked("Why?\n\n\n* *\nThanks") == "Why?=75; [Thanks]"
+}
+
+test "the empty lines at the end of a form are room too, and no row is added" {
+  expect asked("Why?\n\n\n") == "Why?=75"
+  expect asked(each("Why?\n\n\n\n", "Why?\n\n\n ")) == "Why?=75+80+80"
+  expect filled("  Why?\r\n\r\n\t\r\n\r\n", ["One\nTwo"]) == "  Why? One\r\n  Two\r\n\t\r\n\r\n"
+}
+
+test "a blank with its own label isn't more of the room above it" {
+  line = "_".repeat(each(20, 80))
+  expect asked("Why?\n\n\n\n{line}\nSigned") == "Why?=75+80+80; Signed={line.size}"
+}
+
+table Ending | text: Str | spoken: Str {
+  colon      | ":"       | ""
+  question   | "?"       | "?"
+  hinted     | "? (Y/N)" | "? (Y/N)"
+}
+
+data Field { ending: Ending, length: Int where 0 <= it <= 40, gap: Int where 10 <= it <= 30 }
+type Fields = List<Field> where 1 <= it.size <= 3
+
+data Line { indent: Int where 0 <= it <= 9, fields: Fields, empty_lines: Int where 0 <= it <= 5 }
+
+type Lines = List<Line> where it.size <= 5
+
+// Draws a form of open labels, and works out its questions from the rules.
+fn model(lines: Lines) -> (List<Text>, List<(Text, List<Span>)>) {
+  var rows = List<Text>(), expected = List<(Text, List<Span>)>()
+  for line in lines {
+    var text = " ".repeat(line.indent)
+    for at, field in line.fields {
+      label = "Item{expected.size}{"s".repeat(field.length)}"
+      text.add(label + field.ending.text)
+      start = text.size + 1
+      is_last = at == line.fields.size - 1
+      if not is_last { text.add(" ".repeat(field.gap)) }
+
+      end = if is_last { max(80, start + 20) } else { text.size - 2 }
+      var slots: List<Span> = [Span { row: rows.size, start, end }]
+      if line.fields.size == 1 and line.empty_lines >= 3 {
+        for down in 1..line.empty_lines {
+          slots.push(Span { row: rows.size + down, start: line.indent, end })
+        }
+      }
+
+      expected.push((label + field.ending.spoken, slots))
+    }
+
+    rows.push(text)
+    for _ in 0..line.empty_lines { rows.push("") }
+  }
+
+  (rows, expected)
+}
+
+// Puts a tab in place of the spaces that lead up to each tab stop.
+fn with_tabs(row: Str) -> Text {
+  var text = ""
+  for start in 0..row.size by 8 {
+    piece = row[start..min(start + 8, row.size)]
+    text.add(
+      if piece.size == 8 and piece.ends_with("  ") { "{piece.trim_end()}\t" } else { Text(piece) }
+    )
+  }
+
+  text
+}
+
+fn without_tabs(row: Str) -> Text {
+  var text = ""
+  for char in row.chars {
+    text.add(if char == '\t' { " ".repeat(8 - text.size % 8) } else { "{char}" })
+  }
+
+  text
+}
+
+test "each open label is asked with its own room, and its answer is written there" (
+  lines: Lines,
+  has_tabs: Bool,
+  skipped: u16,
+) {
+  var (rows, expected) = model(lines)
+  text = rows.map(row => "{if has_tabs { with_tabs(row) } else { row }}\n").join("")
+  questions = Form(text).questions()
+  expect (text, questions.map(question => (question.label, question.space.slots)))
+    == (text, expected)
+
+  var answers = List<Text>()
+  for at, (_, slots) in expected {
+    used = if (skipped >> at) % 2 == 1 { slots[..0] } else { slots[..] }
+    answers.push(used.map(slot => "@".repeat(slot.width())).join(" "))
+    for slot in used {
+      row = rows[slot.row].pad_end(slot.end)
+      rows[slot.row] = row[..slot.start] + "@".repeat(slot.width()) + row[slot.end..]
+    }
+  }
+
+  expect filled(text, answers).lines().map(without_tabs) == rows
 }
