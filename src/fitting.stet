@@ -36,7 +36,8 @@ pub fn fit(space: Space, answer: Str) -> List<List<Column>> {
       :lines | :boxes => spells(result, answer)
       :parts(pattern) =>
         parts.split(answer, pattern) is some(pieces) and spells_by_parts(result, pieces, pattern)
-      :choices(choices) => ticks(result, choices, ticking.picks(choices, answer))
+      :choices(choices) | :circles(choices) =>
+        ticks(result, choices, ticking.picks(choices, answer))
     }
   }
 
@@ -44,7 +45,7 @@ pub fn fit(space: Space, answer: Str) -> List<List<Column>> {
     :lines => as_text(answer, space.slots, space.before_point, is_boxes: false)
     :boxes => as_text(answer, space.slots, space.before_point, is_boxes: true)
     :parts(pattern) => in_parts(answer, pattern, space.slots, space.before_point)
-    :choices(choices) => in_checkboxes(answer, choices)
+    :choices(choices) | :circles(choices) => in_checkboxes(answer, choices)
   }
 }
 

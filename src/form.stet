@@ -1,4 +1,5 @@
 // Reads a form: finds its spaces, and pairs each with its label and its section.
+import ./circles
 import ./layout { Layout }
 import ./open_labels
 import ./outline { Entry }
@@ -13,7 +14,8 @@ pub type Form { pub readonly sheet: Sheet, pub readonly entries: List<Entry> }
 pub fn Form.new(text: Str) -> Form {
   sheet = Sheet(text)
   drawn = Reading(Layout(sheet))
-  undrawn = open_labels.find(sheet, drawn)
+  lists = circles.find(sheet, drawn)
+  undrawn = open_labels.find(sheet, drawn, lists) + lists
   entries = if undrawn.is_empty() {
     drawn.entries()
   } else {

@@ -46,7 +46,7 @@ pub fn Layout.with_marks(self, sheet: Sheet, more: [Mark]) -> Layout {
   }
 
   for mark in more {
-    picture.draw_line(mark.outline)
+    if mark.space.kind is :lines { picture.draw_line(mark.outline) }
     all_marks[mark.outline.row].push(mark)
   }
 
@@ -83,7 +83,12 @@ pub fn Layout.space(self, id: Id) -> read Space? {
 
 pub fn Layout.is_text(self, id: Id) -> Bool { @items[id].content is :text(_) }
 
-pub fn Layout.is_blank(self, id: Id) -> Bool { not @is_text(id) and not @is_checkbox(id) }
+pub fn Layout.is_blank(self, id: Id) -> Bool {
+  not @is_text(id) and not @is_checkbox(id) and not @is_list(id)
+}
+
+// Says whether an item is a list of words to circle.
+pub fn Layout.is_list(self, id: Id) -> Bool { @space(id)?.kind is some(:circles(_)) }
 
 // A checkbox that has no text or other checkbox beside it, as in a table's column, doesn't count,
 // since it's labeled as a blank is.

@@ -10,6 +10,7 @@ fn slots_of(text: Str) -> Text {
       :boxes => "B"
       :choices(_) => "C"
       :parts(_) => "P"
+      :circles(_) => panic("a list to circle isn't drawn")
     }
 
     for slot in mark.space.slots {

@@ -22,19 +22,25 @@ const min_empty_lines = 3
 
 const yes_no_hints: List<Text> = ["Y/N", "(Y/N)", "Yes/No"]
 
-// Returns the lines of room that open labels have. `drawn` is how the sheet reads without them.
-pub fn find(sheet: Sheet, drawn: Reading) -> List<Mark> {
+// Returns the lines of room that open labels have. `drawn` is how the sheet reads without them,
+// and `lists` has its words to circle, in reading order.
+pub fn find(sheet: Sheet, drawn: Reading, lists: [Mark]) -> List<Mark> {
   var rooms = List<Span>(), asks_below = false
 
   // A row can't be judged until it's known whether the one under it asks for anything.
   for row in reverse 0..sheet.rows.size {
-    var own = in_row(sheet, drawn, row)
+    own_lists = lists[first_from(lists, row)..first_from(lists, row + 1)]
+    var own = in_row(sheet, drawn, row, own_lists)
     if not asks_below and is_over_indented(sheet, row) { own.clear() }
-    asks_below = not own.is_empty()
+    asks_below = not own.is_empty() or not own_lists.is_empty()
     rooms.append(own)
   }
 
   rooms.map(room => Mark { outline: room, space: spaces.line(room) })
+}
+
+fn first_from(lists: [Mark], row: Size) -> Size {
+  lists.partition_point(list => list.outline.row < row)
 }
 
 fn is_over_indented(sheet: Sheet, row: Size) -> Bool {
@@ -44,16 +50,16 @@ fn is_over_indented(sheet: Sheet, row: Size) -> Bool {
     and lower > own
 }
 
-fn in_row(sheet: Sheet, drawn: Reading, row: Size) -> List<Span> {
+fn in_row(sheet: Sheet, drawn: Reading, row: Size, lists: [Mark]) -> List<Span> {
   layout = drawn.layout
   var rooms = List<Span>()
   for first in layout.row_ids(row) {
     last = last_phrase(layout, first) else continue
     room = room_after(sheet, drawn, layout.span(last)) else continue
-    if is_spoken_for(sheet, drawn, first) { continue }
+    if is_before_list(room, lists) or is_spoken_for(sheet, drawn, first) { continue }
 
     rooms.push(room)
-    if layout.before(first) is none and layout.after(last) is none {
+    if layout.before(first) is none and layout.after(last) is none and lists.is_empty() {
       rooms.append(lines_under(sheet, Span { ..room, start: layout.span(first).start }))
     }
   }
@@ -110,6 +116,12 @@ fn is_label_at(drawn: Reading, row: Size, column: Size) -> Bool {
   text.words().any(word => ends_in_prompt_sign(word))
     or last_phrase(layout, id) is not none
     or (drawn.is_for_a_space(id) and layout.after(id) is some(next) and not layout.is_text(next))
+}
+
+// What looked like the next label may be words to circle, as in "Y / N If so, why:".
+fn is_before_list(room: Span, lists: [Mark]) -> Bool {
+  next = lists.get(lists.partition_point(list => list.outline.end <= room.start)) else return false
+  next.outline.start <= room.end + margin
 }
 
 // Says whether a phrase is a heading, or is there for a space that's drawn.

@@ -1,25 +1,7 @@
 import ./filling
 import ./form { Form }
+import ./helpers { asked, filled }
 import ./sheet { Span }
-
-// Shows each question as its label, and then the widths of its lines or the names of its choices.
-fn asked(text: Str) -> Text {
-  Form(text).entries
-    .map(entry => match entry {
-      :section(title) => "<{title}>"
-      :note(note) => "[{note}]"
-      :question(question) => match question.space.kind {
-        :choices(choices) => "{question.label}={choices.map(choice => choice.name).join("/")}"
-        else => "{question.label}={question.space.slots.map(slot => "{slot.width()}").join("+")}"
-      }
-    })
-    .join("; ")
-}
-
-fn filled(text: Str, answers: [Text]) -> Text {
-  form = Form(text)
-  filling.fill(form.sheet, form.questions(), answers).text()
-}
 
 test "a label at the end of its row has room through column 80, or else 20 columns" {
   expect asked(each("Name:", "Name:  \r\n", "Name:\t\n", "Name:\u{a0}")) == "Name=74"

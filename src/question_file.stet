@@ -37,7 +37,7 @@ fn introduction(count: Int) -> Text {
 fn ask(question: Question, number: Int, count: Int) -> Text {
   var text = "Question {number} of {count}: {question.label}\n"
   text.add("Room: {room.describe(question.space)}.\n")
-  if question.space.kind is :choices(choices) and choices.size > 1 {
+  if question.space.kind is :choices(choices) | :circles(choices) and choices.size > 1 {
     for at, choice in choices { text.add("Choice {at + 1}: {describe(choice)}\n") }
   }
 

@@ -1,6 +1,7 @@
 // Pairs each space of a layout with its label and its section, and keeps what each phrase was for.
 import ./blanks { Blanks }
 import ./candidates
+import ./circles
 import ./groups { Group }
 import ./layout { Id, Layout }
 import ./options
@@ -22,6 +23,7 @@ pub type Reading {
 
 pub fn Reading.new(take layout: Layout) -> Reading {
   var is_used = List.filled(layout.items.size, false)
+  lists = circles.ask(layout, edit is_used)
   checkboxes = options.find(layout, edit is_used)
   checkbox_groups = groups.gather(layout, checkboxes, is_used)
   labels = choose_labels(layout, checkbox_groups, edit is_used)
@@ -39,7 +41,7 @@ pub fn Reading.new(take layout: Layout) -> Reading {
   })
 
   labeled = Blanks(layout, labels, details, edit is_used)
-  var asked = labeled.questions()
+  var asked = labeled.questions() + lists
   for at, group in checkbox_groups { asked.push(group.ask(layout, labeled.text_of(prompts[at]))) }
 
   Reading { layout, is_used, is_only_heading, blanks: labeled, sections: found, asked }

@@ -10,6 +10,7 @@ pub fn describe(space: Space) -> Text {
     :boxes => "up to {characters(space.slots.size)}, one to a box"
     :parts(pattern) => of_parts(pattern, space.slots)
     :choices(choices) => of_choices(choices)
+    :circles(choices) => "{choices.size} choices. {how_to_pick(choices, "circle")}"
   }
 }
 
@@ -39,9 +40,12 @@ fn of_choices(choices: [Choice]) -> Text {
     return "one checkbox{if only.was_ticked { ", already ticked" } else { "" }}. Type yes or no"
   }
 
-  what = ticking.picked_by(choices).words
-  how = "{choices.size} checkboxes. Type the {what} of each one to tick, with commas between"
+  how = "{choices.size} checkboxes. {how_to_pick(choices, "tick")}"
   if choices.any(choice => choice.was_ticked) { "{how}. That clears the others" } else { how }
+}
+
+fn how_to_pick(choices: [Choice], verb: Str) -> Text {
+  "Type the {ticking.picked_by(choices).words} of each one to {verb}, with commas between"
 }
 
 pub fn characters(count: Int) -> Text { count.with_noun("character", "characters") }

@@ -21,6 +21,8 @@ const pieces: List<Text> = [
   "Part A",
   "Yes",
   "No",
+  "Y / N",
+  "W? Yes / No",
   "1.",
   ", w",
   "# W",
@@ -116,16 +118,29 @@ fn seen_in(row: Row, width: Int) -> List<Column> {
   seen
 }
 
-test "slots hold nothing that's printed, and no two of them overlap" (seed: u32) {
+test "slots hold nothing printed but the names to circle, and no two of them overlap" (seed: u32) {
   for_each_jumble(seed, (text, _) => {
     form = Form(text)
     var seen = Set<(Int, Int)>()
-    for slot in form.questions().flat_map(question => question.space.slots) {
-      shown = seen_in(form.sheet.rows[slot.row], slot.end)
-      for column in slot.start..slot.end {
-        expect shown[column] is " " | "_" | "." | "-" | "☐" | "○" | "●" | "x" | "[" | "]"
-        expect not seen.has((slot.row, column))
-        seen.add((slot.row, column))
+    for question in form.questions() {
+      for at, slot in question.space.slots {
+        shown = seen_in(form.sheet.rows[slot.row], slot.end)
+        for column in slot.start..slot.end {
+          if question.space.kind is :circles(choices) {
+            is_side = column == slot.start or column == slot.end - 1
+            written = choices[at].ticked[column - slot.start]
+            expect if is_side {
+              shown[column] == " "
+            } else {
+              written == form.sheet.rows[slot.row].columns[column]
+            }
+          } else {
+            expect shown[column] is " " | "_" | "." | "-" | "☐" | "○" | "●" | "x" | "[" | "]"
+          }
+
+          expect not seen.has((slot.row, column))
+          seen.add((slot.row, column))
+        }
       }
     }
   })
@@ -133,7 +148,7 @@ test "slots hold nothing that's printed, and no two of them overlap" (seed: u32)
 
 // Reads the Room line as its user would, and makes the longest answer that it allows, out of @s.
 fn longest_answer(room: Str) -> Text {
-  if room.contains("checkbox") {
+  if room.contains("checkbox") or room.contains("circle") {
     return if room.starts_with("one") { "yes" } else { "choice 2" }
   }
 
@@ -276,7 +291,7 @@ test "a question states all of its room, and one character more is reported" (se
     questions = form.questions()
     longest = answers.read(form, completed_with(form, (_, room) => longest_answer(room)))
     for at, question in questions {
-      if question.space.kind is :choices(_) { continue }
+      if question.space.kind is :choices(_) | :circles(_) { continue }
 
       expect fitting.fit(question.space, longest[at] + "@") fails _
     }

@@ -15,8 +15,9 @@ pub type Kind =
   | boxes                  // each slot takes one character
   | parts(List<Part>)      // the slots are shared out among the parts, in order
   | choices(List<Choice>)  // each slot is the inside of one choice's checkbox
+  | circles(List<Choice>)  // each slot is one choice's name, and a column on either side of it
 
-// `ticked` and `clear` are what its slot holds in each state. It only has a `name_after` if the
+// `ticked` and `clear` are written in its slot for each state. It only has a `name_after` if the
 // words on either side of its box could be its name, and then `name` is those before it.
 pub data Choice {
   name: Text = "",

@@ -1,0 +1,22 @@
+import ./filling
+import ./form { Form }
+
+// Shows each question as its label, and then the widths of its lines or the names of its choices.
+pub fn asked(text: Str) -> Text {
+  Form(text).entries
+    .map(entry => match entry {
+      :section(title) => "<{title}>"
+      :note(note) => "[{note}]"
+      :question(question) => match question.space.kind {
+        :choices(choices) => "{question.label}={choices.map(choice => choice.name).join("/")}"
+        :circles(choices) => "{question.label}=({choices.map(choice => choice.name).join("/")})"
+        else => "{question.label}={question.space.slots.map(slot => "{slot.width()}").join("+")}"
+      }
+    })
+    .join("; ")
+}
+
+pub fn filled(text: Str, answers: [Text]) -> Text {
+  form = Form(text)
+  filling.fill(form.sheet, form.questions(), answers).text()
+}
