@@ -1,6 +1,8 @@
 // Finds the lists of words to circle, such as "Y / N", and makes a question of each.
-import ./layout { Layout }
-import ./phrases { readable }
+import arrays
+import unicode
+import ./layout { Id, Layout }
+import ./phrases { is_sign, readable }
 import ./picture {
   Picture, is_box_drawing, is_colon, is_question_mark, is_wall, is_white, is_word_char,
 }
@@ -13,12 +15,15 @@ import ./wording
 // The words between one wall or drawn space and the next, which is at `end` if there is one.
 data Stretch { words: List<Span> = [], end: Size? = none }
 
+// What the phrase that's being read has had in it, since any list.
+data Label { has_words: Bool = false, says_circle: Bool = false }
+
 // Returns the lists in reading order. `drawn` is how the sheet reads without them.
 pub fn find(sheet: Sheet, drawn: Reading) -> List<Mark> {
-  var lists = List<Mark>()
+  var lists = List<Mark>(), label = Label {}
   for row in 0..sheet.rows.size {
     for stretch in stretches(sheet, drawn.layout, row) {
-      lists.append(in_stretch(sheet, drawn, stretch))
+      lists.append(in_stretch(sheet, drawn, stretch, edit label))
     }
   }
 
@@ -52,33 +57,123 @@ fn stretches(sheet: Sheet, layout: Layout, row: Size) -> List<Stretch> {
   all
 }
 
-fn in_stretch(sheet: Sheet, drawn: Reading, stretch: Stretch) -> List<Mark> {
-  (layout, words) = (drawn.layout, stretch.words[..])
-  var lists = List<Mark>(), has_label = false
-  for at, word in words {
+fn in_stretch(sheet: Sheet, drawn: Reading, stretch: Stretch, edit label: Label) -> List<Mark> {
+  layout = drawn.layout
+  var lists = List<Mark>()
+  for at, word in stretch.words {
     if lists.last() is some(list) and word.start < list.outline.end { continue }
 
     phrase = layout.item_at(word.row, word.end - 1) else continue
-    if layout.span(phrase).start >= word.start { has_label = false }
-    if shapes_of(layout.picture, word).any(is_word_char) { has_label = true }
-    if not has_label or not ends_a_label(layout.picture, word) { continue }
+    label.add(layout, phrase, word)
+    if not label.has_words or not ends_a_label(layout.picture, word) { continue }
 
-    names = yes_or_no(layout.picture, words[at + 1..])
+    rest = stretch.words[at + 1..]
+    names = names_in(layout, rest, stretch.end, label.says_circle)
     if names.size < 2 or names[names.size - 1].end == stretch.end { continue }
 
     lists.push(Mark {
-      outline: Span { ..names[0], end: names[names.size - 1].end },
+      outline: outline_of(layout.picture, rest, names[names.size - 1]),
       space: Space {
         slots: names.map(with_sides),
         kind: :circles(names.map(name => choice(sheet, name))),
       },
     })
 
-    has_label = false
+    label = Label {}
   }
 
   lists
 }
+
+fn Label.add(edit self, layout: Layout, phrase: Id, word: Span) {
+  if layout.span(phrase).start >= word.start {
+    self = Label { says_circle: @says_circle and wording.wrapped_from(layout, phrase) is not none }
+  }
+
+  shapes = shapes_of(layout.picture, word)
+  if shapes.any(is_word_char) { @has_words = true }
+  for letters in shapes.split_where(shape => not is_word_char(shape)) {
+    if letters.size == circle.size and letters.map(shape => shape.lower_ascii()) == circle {
+      @says_circle = true
+    }
+  }
+}
+
+const circle: List<Char> = "circle".char_list()
+
+// Returns the names that come first in the words after a label. `end` is as in a Stretch.
+fn names_in(layout: Layout, words: [Span], end: Size?, says_circle: Bool) -> List<Span> {
+  picture = layout.picture
+  if not says_circle { return yes_or_no(picture, words) }
+
+  label_end = words.find_where(word => ends_a_label(picture, word))
+  own = if label_end is some(at) { words[..at + 1] } else { words }
+  if own.is_empty() or is_circled(picture, Span { ..own[0], end: own[own.size - 1].end }) {
+    return []
+  }
+
+  var names = set_apart(picture, own)
+  if label_end is not none or labels_a_space(layout, names, end) { _ = names.pop() }
+  names.truncate(names.find_where(name => not is_name(picture, name)) else names.size)
+  if names.size < 2 { yes_or_no(picture, words) } else { names }
+}
+
+// Cuts words at each slash, and wherever there's more than one space.
+fn set_apart(picture: Picture, words: [Span]) -> List<Span> {
+  var names = List<Span>()
+  for word in words {
+    if is_slash(picture, word) { continue }
+
+    if edit names.last() is some(name) and name.end + 1 == word.start {
+      name.end = word.end
+    } else {
+      names.push(word)
+    }
+  }
+
+  names
+}
+
+// Says whether the last name is really the label of a drawn space, as in "Car  Train  Fare ____".
+// After a slash, it's one of the list unless it touches the space.
+fn labels_a_space(layout: Layout, names: [Span], end: Size?) -> Bool {
+  ([.., previous, last], some(next)) = (names, end) else return false
+  is_after_slash =
+    shapes_of(layout.picture, Span { ..last, start: previous.end, end: last.start }).has('/')
+  layout.item_at(last.row, next) is not none
+    and next - last.end <= if is_after_slash { 0 } else { 1 }
+}
+
+// A rule or the side of a frame isn't.
+fn is_name(picture: Picture, span: Span) -> Bool {
+  shapes_of(picture, span).any(shape => is_word_char(shape) or shape == '\u{fffd}')
+    or is_sign(picture.text(span), has_plus: true)
+}
+
+// Says whether a list has a name in parentheses. Those in "Day(s)" and "Other (specify)" are part
+// of a name, and those in "Fee (USD):" are part of the next label.
+fn is_circled(picture: Picture, list: Span) -> Bool {
+  has_capitals = unicode.is_upper(picture.at(list.row, list.start))
+  var is_open = false
+  for column in list.start..list.end {
+    [earlier, before, shape, after] =
+      arrays.map([-2, -1, 0, 1], step => picture.at(list.row, column + step))
+    is_aside = has_capitals and is_word_char(earlier) and before == ' ' and unicode.is_lower(after)
+    if shape == '(' and not is_word_char(before) and not is_aside { is_open = true }
+    if shape == ')' and is_open and not is_prompt_sign(after) { return true }
+  }
+
+  false
+}
+
+// It takes in a slash after the last name, so that the next label doesn't begin with one.
+fn outline_of(picture: Picture, words: [Span], last_name: Span) -> Span {
+  next = words.first_where(word => word.start > last_name.end)
+  end = if next is some(word) and is_slash(picture, word) { word.end } else { last_name.end }
+  Span { ..words[0], end }
+}
+
+fn is_slash(picture: Picture, word: Span) -> Bool { shapes_of(picture, word) is ['/'] }
 
 fn shapes_of(picture: Picture, span: Span) -> [Char] {
   picture.rows[span.row][span.start..span.end]
@@ -107,7 +202,8 @@ fn with_sides(name: Span) -> Span { Span { ..name, start: name.start - 1, end: n
 // Nothing is written for a name that isn't picked.
 fn choice(sheet: Sheet, name: Span) -> Choice {
   columns = sheet.rows[name.row].columns[name.start..name.end]
-  Choice { name: readable(columns), ticked: ["("] + columns + [")"], clear: [] }
+  spaced: List<Text> = columns.map(column => if column == "\t" { " " } else { column })
+  Choice { name: readable(spaced), ticked: ["("] + columns + [")"], clear: [] }
 }
 
 // Returns a question for each list of a layout, and marks its label as used.

@@ -60,3 +60,97 @@ test "each name that's picked gets parentheses, and nothing else changes" {
   expect filled("Aware?\tY / N\tWhy:", ["y", ""]) == "Aware? (Y)/ N\tWhy:"
   expect filled("Aware?\tY / N\t", [each("", "none")]) == "Aware?\tY / N\t"
 }
+
+test "after the word circle, any two or more names that are set apart are a list" {
+  gap = each(" / ", "  ", "     ", "  /  ", "\t\t")
+  expect asked("Go by (circle one): Car{gap}Own bike{gap}Air")
+    == "Go by (circle one)=(Car/Own bike/Air)"
+  expect asked("CIRCLE: 9:00{gap}🙂{gap}+") == "CIRCLE=(9:00/🙂/+)"
+  expect asked("Circle the days that\nyou work: Mon{gap}Tue")
+    == "Circle the days that you work=(Mon/Tue)"
+}
+
+test "a tab only sets names apart if it has a column for each one's parenthesis" {
+  expect asked("Circle:\tCar\tPrivate\tjet") == "Circle=(Car/Private jet)"
+  expect filled("Circle:\tCar\tAir\tSea", ["car, air"]) == "Circle:(Car)   (Air)    Sea"
+}
+
+test "names aren't a list unless their own label has the word circle" {
+  label = each(
+    "Go by:",
+    "Circled:",
+    "Semicircle:",
+    "Circle one",
+    "Circle one.\nGo by:",
+    "Circle one   Go by:",
+  )
+  expect Form("{label}  Car  Air").questions().is_empty()
+  expect Form(each("Circle one:  Car", "Circle one:  Car Air", "Circle: Car/Air"))
+    .questions()
+    .is_empty()
+  expect asked("Circle: A / B  Go by: Car  Air") == "Circle=(A/B); [Go by: Car Air]"
+}
+
+test "a list ends at the next label, drawn space or frame" {
+  expect asked("Circle: A  B  Fare: ___") == "Circle=(A/B); Fare=3"
+  expect asked("Circle: A  B  Fare ___") == "Circle=(A/B); Fare=3"
+  expect asked("Circle: A  B  Fare (USD):") == "Circle=(A/B); Fare (USD)=54"
+  expect asked("Circle: A / B / Other:") == "Circle=(A/B); Other=57"
+  expect asked("Circle: A  B  [ ] C") == "Circle=(A/B); C=C"
+  expect asked("| Circle: A  B | C  D |") == "Circle=(A/B); [C D]"
+  expect asked("Circle: A  B  *") == "Circle=(A/B)"
+  expect asked("Circle: Y / N If so, why:") == "Circle=(Y/N); If so, why=54"
+}
+
+test "an aside is part of a name, and doesn't mean that the list has been circled" {
+  expect asked("Circle:  Day(s)  Car (own)  Other") == "Circle=(Day(s)/Car (own)/Other)"
+  expect Form(each("Circle: A  B  (other)", "Circle: A  B  C (D) Fare: 5")).questions().is_empty()
+}
+
+table Name   | text: Str {
+  word       | "Car"
+  words      | "Own bike"
+  number     | "5"
+  wide       | "電車"
+  accented   | "Ze\u{301}ro"
+  with_comma | "Sick, child"
+}
+
+table Gap | text: Str {
+  slash   | " / "
+  two     | "  "
+  three   | "   "
+}
+
+data Entry { name: Name, gap: Gap, is_picked: Bool }
+type Entries = List<Entry> where 2 <= it.size <= 6
+
+// Draws a list between other fields. Each name has its position after it, so that it's unique.
+fn drawn(entries: Entries, is_filled: Bool, end: Str) -> Text {
+  var text = "Go by (circle):"
+  for at, entry in entries {
+    if at > 0 { text.add(entry.gap.text[1..entry.gap.text.size - 1]) }
+    name = "{entry.name.text}{at}"
+    text.add(if is_filled and entry.is_picked { "({name})" } else { " {name} " })
+  }
+
+  (text + end).trim_end() + "\n"
+}
+
+test "each name is circled where it stands, and a list that's been circled isn't asked again" (
+  entries: Entries,
+) {
+  end = each("", "  Fare: ____")
+  (text, circled) = (drawn(entries, false, end), drawn(entries, true, end))
+  var names = List<Text>(), picks = List<Text>()
+  for at, entry in entries {
+    names.push("{entry.name.text}{at}")
+    if entry.is_picked { picks.push(names[at]) }
+  }
+
+  expect (text, asked(text).cut(';').0) == (text, "Go by (circle)=({names.join("/")})")
+  var answers: List<Text> = [if picks.is_empty() { "none" } else { picks.join(", ") }]
+  if not end.is_empty() { answers.push("") }
+  expect filled(text, answers) == circled
+  expect (circled, asked(circled).contains("=(")) == (circled, picks.is_empty())
+}

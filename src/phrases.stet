@@ -102,7 +102,7 @@ fn runs_of_words(shapes: [Char], row: Size) -> List<Span> {
 
 // Text that means something without a letter or a digit. A dash only does as the opposite of a
 // plus.
-fn is_sign(text: Str, has_plus: Bool) -> Bool {
+pub fn is_sign(text: Str, has_plus: Bool) -> Bool {
   if text == "-" { return has_plus }
 
   text.chars.any(char => {

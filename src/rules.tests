@@ -22,6 +22,8 @@ const pieces: List<Text> = [
   "Yes",
   "No",
   "Y / N",
+  "W circle:",
+  "Circle: w / w",
   "W? Yes / No",
   "1.",
   ", w",
