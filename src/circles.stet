@@ -1,7 +1,8 @@
 // Finds the lists of words to circle, such as "Y / N", and makes a question of each.
 import arrays
 import unicode
-import ./layout { Id, Layout }
+import ./layout { Direction, Id, Layout }
+import ./options
 import ./phrases { is_sign, readable }
 import ./picture {
   Picture, is_box_drawing, is_colon, is_question_mark, is_wall, is_white, is_word_char,
@@ -70,6 +71,7 @@ fn in_stretch(sheet: Sheet, drawn: Reading, stretch: Stretch, edit label: Label)
     rest = stretch.words[at + 1..]
     names = names_in(layout, rest, stretch.end, label.says_circle)
     if names.size < 2 or names[names.size - 1].end == stretch.end { continue }
+    if names.any(name => names_a_column(drawn, name)) { continue }
 
     lists.push(Mark {
       outline: outline_of(layout.picture, rest, names[names.size - 1]),
@@ -166,6 +168,17 @@ fn is_circled(picture: Picture, list: Span) -> Bool {
   false
 }
 
+// Such as the "Yes" of "Tick or circle:  Yes  No", over a table of checkboxes.
+fn names_a_column(drawn: Reading, name: Span) -> Bool {
+  layout = drawn.layout
+  not layout.has_space(name.row)
+    and layout.overlapping(name.row, name).any(phrase => drawn.is_for_a_space(phrase))
+    and Direction.all.any(direction => {
+      layout.neighbors(name, direction) is some(near)
+        and near.ids.any(box => options.is_in_table_row(layout, box))
+    })
+}
+
 // It takes in a slash after the last name, so that the next label doesn't begin with one.
 fn outline_of(picture: Picture, words: [Span], last_name: Span) -> Span {
   next = words.first_where(word => word.start > last_name.end)
@@ -206,20 +219,36 @@ fn choice(sheet: Sheet, name: Span) -> Choice {
   Choice { name: readable(spaced), ticked: ["("] + columns + [")"], clear: [] }
 }
 
-// Returns a question for each list of a layout, and marks its label as used.
-pub fn ask(layout: Layout, edit is_used: [Bool]) -> List<Question> {
-  var asked = List<Question>()
+// Returns the question of each list in a layout, and marks its label as used.
+pub fn ask(layout: Layout, edit is_used: [Bool]) -> Map<Id, Question> {
+  var asked = Map<Id, Question>()
   for id, item in layout.items {
     if item.content is :space(space) and space.kind is :circles(_) {
-      label = layout.text_before(id) else panic("a list comes after its label")
-      is_used[label] = true
-      asked.push(Question {
-        at: item.span,
-        label: wording.of_phrases(layout, [label], edit is_used),
-        space,
-      })
+      phrase = layout.text_before(id) else panic("a list comes after its label")
+      is_used[phrase] = true
+      label = wording.of_phrases(layout, [phrase], edit is_used)
+      asked[id] = Question { at: item.span, label, space }
     }
   }
 
   asked
+}
+
+// Returns the words of the list that's just before an item, or over one that begins its row.
+// They're the label of a space that has no other.
+pub fn words_near(layout: Layout, lists: Map<Id, Question>, id: Id) -> Text? {
+  if lists.is_empty() { return none }
+  if layout.before(id) is some(left) { return words_of(try lists.get(left)) }
+
+  above = try layout.neighbors(layout.span(id), :up)
+  if above.ids.any(other => layout.is_blank(other)) { return none }
+
+  // A list's label is the item before it.
+  list = try above.ids.flat_map(other => [other, other + 1]).first_where(other => lists.has(other))
+  words_of(lists[list])
+}
+
+fn words_of(list: Question) -> Text {
+  :circles(choices) = list.space.kind else panic("a list has names to circle")
+  wording.joined(list.label, choices.map(choice => choice.name).join(" / "))
 }

@@ -154,3 +154,26 @@ test "each name is circled where it stands, and a list that's been circled isn't
   expect filled(text, answers) == circled
   expect (circled, asked(circled).contains("=(")) == (circled, picks.is_empty())
 }
+
+test "a drawn space that has no other label is still asked by the list's words" {
+  expect asked("Ill? Y / N{each(" ", "\n", "\n\n", "\n     ")}_____") == "Ill?=(Y/N); Ill? Y / N=5"
+  expect asked("Ill? Y / N\n_____\n_____") == "Ill?=(Y/N); Ill? Y / N=5+5"
+  expect asked("Circle: Car / Other ____") == "Circle=(Car/Other); Circle, Car / Other=4"
+  expect asked("| Ill? Y / N |     |") == "Ill?=(Y/N); Ill? Y / N=5"
+  expect asked("Car? Y / N{each("  ", "\n")}[ ] Own  [ ] Hired")
+    == "Car?=(Y/N); Car? Y / N=Own/Hired"
+  expect asked("Fill in all of this with care.\nIll? Y / N {each("_____", "[ ] A  [ ] B")}")
+    .contains("; Ill? Y / N=")
+}
+
+test "a drawn space keeps its own label beside a list" {
+  expect asked("Ill? Y / N\n_____\nSigned") == "Ill?=(Y/N); Signed=5"
+  expect asked("Ill? Y / N\n[ ] I agree") == "Ill?=(Y/N); I agree=I agree"
+  expect asked("Home: ____  Own? Y / N\n{"_".repeat(22)}") == "Home=4+22; Own?=(Y/N)"
+  expect asked("[ ] Car  [ ] Insured? Y / N").ends_with("=Car/Insured?; Insured?=(Y/N)")
+}
+
+test "the headings of a table of checkboxes aren't a list" {
+  expect asked("Tick or circle:  Yes   No\nCar              [ ]   [ ]")
+    == "[Tick or circle:]; Car=Yes/No"
+}

@@ -90,6 +90,8 @@ pub fn Layout.is_blank(self, id: Id) -> Bool {
 // Says whether an item is a list of words to circle.
 pub fn Layout.is_list(self, id: Id) -> Bool { @space(id)?.kind is some(:circles(_)) }
 
+pub fn Layout.is_after_list(self, id: Id) -> Bool { @before(id) is some(left) and @is_list(left) }
+
 // A checkbox that has no text or other checkbox beside it, as in a table's column, doesn't count,
 // since it's labeled as a blank is.
 pub fn Layout.is_checkbox(self, id: Id) -> Bool {

@@ -294,7 +294,7 @@ fn is_needed_below(layout: Layout, phrase: Id) -> Bool {
   })
 }
 
-fn is_in_table_row(layout: Layout, box: Id) -> Bool {
+pub fn is_in_table_row(layout: Layout, box: Id) -> Bool {
   layout.is_checkbox(box)
     and [layout.before(box), layout.after(box)].any(
       side => side is some(other) and layout.is_checkbox(other)

@@ -34,14 +34,27 @@ pub fn Reading.new(take layout: Layout) -> Reading {
 
   var details = Map<Id, Label>()
   prompts = checkbox_groups.map(group => {
-    label_above = wording.of_labels(layout, labels[group.options[0].box], edit is_used)
+    first = group.options[0]
+    var label_above = wording.of_labels(layout, labels[first.box], edit is_used)
+    if label_above.is_empty() and first.prompt.is_empty() and group.options.size > 1 {
+      label_above = circles.words_near(layout, lists, first.first(layout)) else ""
+    }
+
     prompt = group.prompt(layout, label_above, edit details)
     if group.blank_in_row(layout, labels) is some(blank) { details[blank] = prompt }
     prompt
   })
 
+  for id, own in labels {
+    if own.is_empty()
+        and layout.is_blank(id)
+        and circles.words_near(layout, lists, id) is some(text) {
+      details[id] = Label { after_blank: none, text }
+    }
+  }
+
   labeled = Blanks(layout, labels, details, edit is_used)
-  var asked = labeled.questions() + lists
+  var asked = labeled.questions() + lists.values()
   for at, group in checkbox_groups { asked.push(group.ask(layout, labeled.text_of(prompts[at]))) }
 
   Reading { layout, is_used, is_only_heading, blanks: labeled, sections: found, asked }
@@ -55,14 +68,18 @@ fn choose_labels(
 ) -> List<List<Candidate>> {
   var possible = List.filled(layout.items.size, List<Candidate>())
   for id in 0..layout.items.size {
-    if not layout.is_blank(id) { continue }
+    if not layout.is_blank(id) or layout.is_after_list(id) { continue }
 
     if stacks.row_label(layout, id) is some(phrase) { is_used[phrase] = true }
     possible[id] = candidates.for_blank(layout, id)
   }
 
   for group in checkbox_groups {
-    possible[group.options[0].box] = group.candidates(layout)
+    first = group.options[0]
+    if not layout.is_after_list(first.first(layout)) {
+      possible[first.box] = group.candidates(layout)
+    }
+
     for blank in group.options.filter_map(option => option.detail(layout)) { possible[blank] = [] }
   }
 
