@@ -177,3 +177,8 @@ test "the headings of a table of checkboxes aren't a list" {
   expect asked("Tick or circle:  Yes   No\nCar              [ ]   [ ]")
     == "[Tick or circle:]; Car=Yes/No"
 }
+
+test "what takes no room after a wide character or a tab is no empty column" {
+  expect filled("Circle: A  名\u{c}  B", ["2"]) == "Circle: A (名\u{c}) B"
+  expect Form("Name:\t\u{c}").questions().is_empty()
+}

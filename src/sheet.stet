@@ -141,24 +141,33 @@ pub spec fn Sheet.shows(self, row: Int, column: Int) -> Column? {
   if 0 <= row < @rows.size and 0 <= column { @rows[row].columns.get(column) else " " } else { none }
 }
 
-fn is_white_space(column: Column) -> Bool {
-  var rest = column[..]
-  rest.next_char() is some(first) and first.is_space() and rest.is_empty()
+// One that's covered may not be empty, since it also keeps what comes next and takes no room.
+fn is_covered(column: Column) -> Bool {
+  not column.starts_with("\t") and unicode.display_width(column) == 0
 }
 
 // Returns all the columns of the character that covers this one.
 fn Sheet.character_at(self, row: Size, column: Size) -> Span {
   columns = @rows[row].columns
   var start = column, end = column + 1
-  while start > 0 and columns[start].is_empty() { start -= 1 }
-  while end < columns.size and columns[end].is_empty() { end += 1 }
+  while start > 0 and is_covered(columns[start]) { start -= 1 }
+  while end < columns.size and is_covered(columns[end]) { end += 1 }
   Span { row, start, end }
+}
+
+// Says whether these columns hold one character of white space, and nothing else.
+fn Sheet.is_white_space(self, span: Span) -> Bool {
+  columns = @rows[span.row].columns
+  var rest = columns[span.start][..]
+  rest.next_char() is some(first)
+    and first.is_space()
+    and rest.is_empty()
+    and columns[span.start + 1..span.end].all(column => column.is_empty())
 }
 
 // Says whether nothing is printed in a column, so that nothing is lost by writing there.
 pub fn Sheet.is_empty_at(self, row: Size, column: Size) -> Bool {
-  columns = @rows[row].columns
-  column >= columns.size or is_white_space(columns[@character_at(row, column).start])
+  column >= @rows[row].columns.size or @is_white_space(@character_at(row, column))
 }
 
 // Returns the first column, from `start` on, that has something printed in it.
@@ -179,17 +188,12 @@ pub fn Sheet.is_empty_line(self, row: Size) -> Bool {
 
 // Returns the tab that covers a column, if it covers others too. A wide space counts as a tab.
 pub fn Sheet.tab_at(self, row: Size, column: Size) -> Span? {
-  // It's one character of white space, and the empty columns after it.
-  claim if result is some(tab) {
-    tab.covers(row, column)
-      and is_white_space(@rows[row].columns[tab.start])
-      and every covered in tab.start + 1..tab.end { @shows(row, covered) == "" }
-  }
+  claim if result is some(tab) { tab.covers(row, column) and @is_white_space(tab) }
 
   if column >= @rows[row].columns.size { return none }
 
   span = @character_at(row, column)
-  if span.width() > 1 and is_white_space(@rows[row].columns[span.start]) { span } else { none }
+  if span.width() > 1 and @is_white_space(span) { span } else { none }
 }
 
 // Writes over as many columns as it's given, beginning at `start`. The row grows if it has to.
