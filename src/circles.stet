@@ -71,7 +71,7 @@ fn in_stretch(sheet: Sheet, drawn: Reading, stretch: Stretch, edit label: Label)
     rest = stretch.words[at + 1..]
     names = names_in(layout, rest, stretch.end, label.says_circle)
     if names.size < 2 or names[names.size - 1].end == stretch.end { continue }
-    if names.any(name => names_a_column(drawn, name)) { continue }
+    if names.count(name => names_a_column(drawn, name)) >= 2 { continue }
 
     lists.push(Mark {
       outline: outline_of(layout.picture, rest, names[names.size - 1]),
@@ -168,13 +168,15 @@ fn is_circled(picture: Picture, list: Span) -> Bool {
   false
 }
 
-// Such as the "Yes" of "Tick or circle:  Yes  No", over a table of checkboxes.
+// Such as the "Yes" of "Tick or circle:  Yes  No", over a table of checkboxes or directly under
+// one.
 fn names_a_column(drawn: Reading, name: Span) -> Bool {
   layout = drawn.layout
   not layout.has_space(name.row)
     and layout.overlapping(name.row, name).any(phrase => drawn.is_for_a_space(phrase))
     and Direction.all.any(direction => {
       layout.neighbors(name, direction) is some(near)
+        and (direction == :down or near.rows_between == 0)
         and near.ids.any(box => options.is_in_table_row(layout, box))
     })
 }

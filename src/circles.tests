@@ -182,3 +182,14 @@ test "what takes no room after a wide character or a tab is no empty column" {
   expect filled("Circle: A  名\u{c}  B", ["2"]) == "Circle: A (名\u{c}) B"
   expect Form("Name:\t\u{c}").questions().is_empty()
 }
+
+test "a list that only happens to reach over a row of checkboxes is still a list" {
+  expect asked(
+    "Circle one: Red  Unpaid\n\nFood         [ ]          [ ]\n             Bad          Good"
+  ) == "Circle one=(Red/Unpaid); Food=Bad/Good"
+}
+
+test "a list isn't the headings of checkboxes that are an empty line above it" {
+  expect asked("   Poor      ☐     ☐     Great\n\nCircle one: Red  Unpaid")
+    == "Poor to Great=Poor/Great; Circle one=(Red/Unpaid)"
+}

@@ -532,3 +532,298 @@ test "a small space after a label takes text" with scenarios {
     expect_asked(questions, code: "75c180795e")
   })
 }
+
+test "a form with nothing drawn is asked and filled" with scenarios {
+  with_form(() => {
+    form = """
+      TRAINING REQUEST
+
+      Name:
+      Department:
+      Dates:                    Cost:
+
+      Is your manager aware?  Y / N
+
+      Travel (circle one):  Car   Train   Air
+
+      Why do you need this course?
+
+
+
+      Signature:                Date:
+
+      """
+
+    write_file("form", form)
+    expect_refused(
+      ["Ann Lee", "", "13 to 15 March 2027", "$450"],
+      `Answer 3, to "Dates": It doesn't fit. It takes 19 characters, `
+        + "and the room is up to 17 characters.",
+    )
+
+    questions = """
+      Section: TRAINING REQUEST
+
+      Question 1 of 9: Name
+      Room: up to 74 characters.
+      Answer 1:
+
+      Question 2 of 9: Department
+      Room: up to 68 characters.
+      Answer 2:
+
+      Question 3 of 9: Dates
+      Room: up to 17 characters.
+      Answer 3:
+
+      Question 4 of 9: Cost
+      Room: up to 48 characters.
+      Answer 4:
+
+      Question 5 of 9: Is your manager aware?
+      Room: 2 choices. Type the number or name of each one to circle, with commas between.
+      Choice 1: Y
+      Choice 2: N
+      Answer 5:
+
+      Question 6 of 9: Travel (circle one)
+      Room: 3 choices. Type the number or name of each one to circle, with commas between.
+      Choice 1: Car
+      Choice 2: Train
+      Choice 3: Air
+      Answer 6:
+
+      Question 7 of 9: Why do you need this course?
+      Room: 1 line of up to 51 characters, then 2 lines of up to 80 characters.
+      Answer 7:
+
+      Question 8 of 9: Signature
+      Room: up to 13 characters.
+      Answer 8:
+
+      Question 9 of 9: Date
+      Room: up to 48 characters.
+      Answer 9:
+      """
+
+    expect_asked(questions, code: "46ff611e7b")
+    filled = """
+      TRAINING REQUEST
+
+      Name: Ann Lee
+      Department:
+      Dates: 3 to 5 March 2027  Cost: $450
+
+      Is your manager aware? (Y)/ N
+
+      Travel (circle one):  Car   Train  (Air)
+
+      Why do you need this course? Our team moves to the new payroll system in April,
+      and I will be the one who trains the others.
+
+
+      Signature: A. Lee         Date: 7 Jan 2027
+
+      """
+
+    expect_filled(
+      [
+        "Ann Lee",
+        "",
+        "3 to 5 March 2027",
+        "$450",
+        "y",
+        "3",
+        "Our team moves to the new payroll system in April, and I will be the one who trains the others.",
+        "A. Lee",
+        "7 Jan 2027",
+      ],
+      filled,
+    )
+  })
+}
+
+test "open labels are asked among the spaces that are drawn" with scenarios {
+  with_form(() => {
+    form = """
+      Job details:
+
+      Reason:  [ ] Sick  [ ] Other:
+
+      Notes:
+      ______________________________
+
+      Title: ____________  Grade:
+
+      Comments:
+
+
+      Signed: ______________
+
+      Return this form to:
+          Payroll, Room 12.
+
+      """
+
+    write_file("form", form)
+    questions = """
+      Section: Job details
+
+      Question 1 of 7: Reason
+      Room: 2 checkboxes. Type the number or name of each one to tick, with commas between.
+      Choice 1: Sick
+      Choice 2: Other
+      Answer 1:
+
+      Question 2 of 7: Reason, Other
+      Room: up to 50 characters.
+      Answer 2:
+
+      Question 3 of 7: Notes
+      Room: up to 30 characters.
+      Answer 3:
+
+      Question 4 of 7: Title
+      Room: up to 12 characters.
+      Answer 4:
+
+      Question 5 of 7: Grade
+      Room: up to 52 characters.
+      Answer 5:
+
+      Question 6 of 7: Comments
+      Room: up to 70 characters.
+      Answer 6:
+
+      Question 7 of 7: Signed
+      Room: up to 14 characters.
+      Answer 7:
+
+      Note: Return this form to: Payroll, Room 12.
+      """
+
+    expect_asked(questions, code: "8e8cf60793")
+    filled = """
+      Job details:
+
+      Reason:  [ ] Sick  [X] Other: Jury duty
+
+      Notes:
+      ______________________________
+
+      Title: Clerk_______  Grade: 4
+
+      Comments: Back on Monday
+
+
+      Signed: A. Lee________
+
+      Return this form to:
+          Payroll, Room 12.
+
+      """
+
+    expect_filled(["other", "Jury duty", "", "Clerk", "4", "Back on Monday", "A. Lee"], filled)
+  })
+}
+
+test "words are circled by their names or their numbers" with scenarios {
+  with_form(() => {
+    form = """
+      Rating (circle one):  5  4  3  2  1
+
+      Days (circle all that apply): Mon / Tue / Wed
+
+      Driver?  Yes / No / N/A
+
+      Insured?  Yes / No   Policy: ________
+
+      """
+
+    write_file("form", form.replace("\n", "\r\n"))
+    questions = """
+      Question 1 of 5: Rating (circle one)
+      Room: 5 choices. Type the name of each one to circle, with commas between.
+      Choice 1: 5
+      Choice 2: 4
+      Choice 3: 3
+      Choice 4: 2
+      Choice 5: 1
+      Answer 1:
+
+      Question 2 of 5: Days (circle all that apply)
+      Room: 3 choices. Type the number or name of each one to circle, with commas between.
+      Choice 1: Mon
+      Choice 2: Tue
+      Choice 3: Wed
+      Answer 2:
+
+      Question 3 of 5: Driver?
+      Room: 3 choices. Type the number or name of each one to circle, with commas between.
+      Choice 1: Yes
+      Choice 2: No
+      Choice 3: N/A
+      Answer 3:
+
+      Question 4 of 5: Insured?
+      Room: 2 choices. Type the number or name of each one to circle, with commas between.
+      Choice 1: Yes
+      Choice 2: No
+      Answer 4:
+
+      Question 5 of 5: Policy
+      Room: up to 8 characters.
+      Answer 5:
+      """
+
+    expect_asked(questions, code: "2a52a673c0")
+    filled = """
+      Rating (circle one): (5) 4  3  2  1
+
+      Days (circle all that apply):(Mon)/ Tue /(Wed)
+
+      Driver?  Yes / No / N/A
+
+      Insured?  Yes /(No)  Policy: ________
+
+      """
+
+    expect_filled(["5", "mon, 3", "none", "no", ""], filled.replace("\n", "\r\n"))
+  })
+}
+
+test "a label with no room, or a list that's been circled, stays a note" with scenarios {
+  with_form(() => {
+    form = """
+      Do you smoke? (Y/N)
+
+      If you have worked for this company before, in which year did you leave?
+
+      Room:   Floor:
+
+      Are you a first aider? (Y)/ N
+
+      """
+
+    write_file("form", form)
+    questions = """
+      Question 1 of 3: Do you smoke? (Y/N)
+      Room: up to 60 characters.
+      Answer 1:
+
+      Question 2 of 3: If you have worked for this company before, in which year did you leave?
+      Room: up to 20 characters.
+      Answer 2:
+
+      Note: Room:
+
+      Question 3 of 3: Floor
+      Room: up to 65 characters.
+      Answer 3:
+
+      Note: Are you a first aider? (Y)/ N
+      """
+
+    expect_asked(questions, code: "fa11eaf607")
+  })
+}

@@ -39,6 +39,11 @@ type Kind =
   | two_sided_row
   | row_already_ticked
   | small_blanks
+  | open_label_over_lines
+  | open_label_after_blank
+  | row_with_open_label
+  | yes_or_no
+  | words_to_circle
 
 table Ending | text: Str | spoken: Str {
   question   | "?"       | "?"
@@ -79,6 +84,15 @@ fn Block.box(self, name: Str, row: Int = 0) -> Str {
 
 fn Block.blank(self, answer: Str, width: Int, filler: Ascii = '_') -> Text {
   (if @is_filled { answer } else { "" }).pad_end(width, filler)
+}
+
+fn Block.written(self, answer: Str) -> Str {
+  if @is_filled { answer } else { "" }
+}
+
+// A name, and the column on either side of it.
+fn Block.circled(self, name: Str, pick: Str) -> Text {
+  if @is_filled and name == pick { "({name})" } else { " {name} " }
 }
 
 fn Block.columns(self, cell: fn(Str) -> Text) -> Text {
@@ -151,6 +165,13 @@ fn Block.lines(self) -> List<Text> {
     ]
     :small_blanks => ["Bank{n}: [{@blank("a{n}", 3, ' ')}]{gap}Town{n}: {@blank("b", 1)}"]
     :two_sided_row => ["Bank{n}:", "Day{n} {@box("")} Night{n} {@box(@pick(0))} Other{n} {line}"]
+    :open_label_over_lines => ["Bank{n}: {@written("a{n}")}", @written("b{n}"), "", ""]
+    :open_label_after_blank => ["Bank{n}: {line}{gap}Town{n}: {@written("b{n}")}"]
+    :row_with_open_label => ["Bank{n}:{gap}{row}{gap}{@box("Other")} Other: {@written("a{n}")}"]
+    :yes_or_no => ["Is it item{n}?{gap}{@circled("Y", "N")}/{@circled("N", "N")}"]
+    :words_to_circle => [
+      "Circle one{n}:" + @names().map(name => @circled(name, @pick(0))).join(gap[2..]),
+    ]
   }
 }
 
@@ -183,7 +204,7 @@ fn Block.expected(self) -> List<Asked> {
     :blank_before_label | :blank_over_label | :framed_cell => [@blank_asked(label)]
     :blank_between_labels => [@blank_asked(tied(n, "before", "after"))]
     :blank_with_labels_around => [@blank_asked(tied(n, "above", "below"))]
-    :two_lines => [Asked { label, answer: "a{n}\nb{n}" }]
+    :two_lines | :open_label_over_lines => [Asked { label, answer: "a{n}\nb{n}" }]
     :date => [Asked { label: first, answer: "1/{n}/27" }]
     :table_of_blanks => [
       @blank_asked("{label}, In"),
@@ -192,7 +213,7 @@ fn Block.expected(self) -> List<Asked> {
     :row | :row_under_label | :columns_over_headings => [@row_asked(first)]
     :row_named_on_left | :list => [@row_asked(label)]
     :row_before_question => [@row_asked("Is it item{n}?")]
-    :row_with_blank => [
+    :row_with_blank | :row_with_open_label => [
       Asked { ..@row_asked(label), choices: @names() + ["Other"] },
       @blank_asked("{label}, Other"),
     ]
@@ -222,6 +243,9 @@ fn Block.expected(self) -> List<Asked> {
       Asked { label: first, choices: ["Old{n} (already ticked)", "New{n}"], answer: "New{n}" },
     ]
     :small_blanks => [@blank_asked(label), Asked { label: "Town{n}", answer: "b" }]
+    :open_label_after_blank => [@blank_asked(label), Asked { label: "Town{n}", answer: "b{n}" }]
+    :yes_or_no => [Asked { label: "Is it item{n}?", choices: ["Y", "N"], answer: "n" }]
+    :words_to_circle => [@row_asked("Circle one{n}")]
     :two_sided_row => [
       Asked {
         label,
@@ -245,7 +269,7 @@ fn may_continue(upper: Block, lower: Block) -> Bool {
     (
       :row | :row_named_on_left | :row_under_label | :row_with_blank | :row_after_blank | :list
         | :lone_checkbox | :blanks_with_checkboxes | :scale_between_names | :two_sided_row
-        | :row_already_ticked,
+        | :row_already_ticked | :row_with_open_label,
       :lone_checkbox,
     ) => Block { ..upper, is_filled: false }.lines()
       .any(line => line.char_list().get(column) is some('[' | '(' | '☐'))
@@ -258,15 +282,26 @@ fn may_continue(upper: Block, lower: Block) -> Bool {
   }
 }
 
+// See the README: a list is taken for the headings of bare boxes that it's lined up with.
+fn may_head(list: Block, other: Block) -> Bool {
+  list.kind is :yes_or_no | :words_to_circle
+    and other.kind is :columns_over_headings | :scale_between_names
+}
+
 fn drawn(blocks: [Block]) -> Text {
   var text = ""
   for at, block in blocks {
     if at > 0 {
-      text.add(if may_continue(blocks[at - 1], block) { "\n\n" } else { "\n" })
+      upper = blocks[at - 1]
+      text.add(
+        "\n".repeat(
+          if may_head(upper, block) { 3 } else if may_continue(upper, block) { 2 } else { 1 }
+        )
+      )
     }
 
     for line in block.lines() {
-      text.add(" ".repeat(block.style.indent) + line.trim_end() + "\n")
+      text.add((" ".repeat(block.style.indent) + line).trim_end() + "\n")
     }
   }
 
