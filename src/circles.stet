@@ -111,7 +111,7 @@ fn names_in(layout: Layout, words: [Span], end: Size?, says_circle: Bool) -> Lis
   label_end = words.find_where(word => ends_a_label(picture, word))
   own = if label_end is some(at) { words[..at + 1] } else { words }
   if own.is_empty() or is_circled(picture, Span { ..own[0], end: own[own.size - 1].end }) {
-    return []
+    return yes_or_no(picture, words)
   }
 
   var names = set_apart(picture, own)

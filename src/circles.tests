@@ -104,6 +104,7 @@ test "a list ends at the next label, drawn space or frame" {
 
 test "an aside is part of a name, and doesn't mean that the list has been circled" {
   expect asked("Circle:  Day(s)  Car (own)  Other") == "Circle=(Day(s)/Car (own)/Other)"
+  expect asked("Circle: Y / N  (See note)") == "Circle=(Y/N); [(See note)]"
   expect Form(each("Circle: A  B  (other)", "Circle: A  B  C (D) Fare: 5")).questions().is_empty()
 }
 
