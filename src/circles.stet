@@ -22,7 +22,10 @@ data Label { has_words: Bool = false, says_circle: Bool = false }
 // Returns the lists in reading order. `drawn` is how the sheet reads without them.
 pub fn find(sheet: Sheet, drawn: Reading) -> List<Mark> {
   var lists = List<Mark>(), label = Label {}
-  for row in 0..sheet.rows.size {
+  for row, shapes in drawn.layout.picture.rows {
+    // Most rows can't have one, and needn't be cut into words.
+    if not (label.says_circle or shapes.has('/') or has_circle(shapes)) { continue }
+
     for stretch in stretches(sheet, drawn.layout, row) {
       lists.append(in_stretch(sheet, drawn, stretch, edit label))
     }
@@ -94,14 +97,16 @@ fn Label.add(edit self, layout: Layout, phrase: Id, word: Span) {
 
   shapes = shapes_of(layout.picture, word)
   if shapes.any(is_word_char) { @has_words = true }
-  for letters in shapes.split_where(shape => not is_word_char(shape)) {
-    if letters.size == circle.size and letters.map(shape => shape.lower_ascii()) == circle {
-      @says_circle = true
-    }
-  }
+  if has_circle(shapes) { @says_circle = true }
 }
 
 const circle: List<Char> = "circle".char_list()
+
+fn has_circle(shapes: [Char]) -> Bool {
+  shapes
+    .split_where(shape => not is_word_char(shape))
+    .any(word => word.size == circle.size and word.map(shape => shape.lower_ascii()) == circle)
+}
 
 // Returns the names that come first in the words after a label. `end` is as in a Stretch.
 fn names_in(layout: Layout, words: [Span], end: Size?, says_circle: Bool) -> List<Span> {

@@ -31,7 +31,7 @@ pub fn find(sheet: Sheet, drawn: Reading, lists: [Mark]) -> List<Mark> {
   for row in reverse 0..sheet.rows.size {
     own_lists = lists[first_from(lists, row)..first_from(lists, row + 1)]
     var own = in_row(sheet, drawn, row, own_lists)
-    if not asks_below and is_over_indented(sheet, row) { own.clear() }
+    if not own.is_empty() and not asks_below and is_over_indented(sheet, row) { own.clear() }
     asks_below = not own.is_empty() or not own_lists.is_empty()
     rooms.append(own)
   }

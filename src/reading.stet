@@ -16,7 +16,7 @@ pub type Reading {
   pub readonly layout: Layout,
   is_used: List<Bool>,  // for each item, whether its text is a label or a heading
   is_only_heading: List<Bool>,
-  blanks: Blanks,
+  is_labeled_blank: List<Bool>,
   sections: List<Section>,
   asked: List<Question>,
 }
@@ -57,7 +57,9 @@ pub fn Reading.new(take layout: Layout) -> Reading {
   var asked = labeled.questions() + lists.values()
   for at, group in checkbox_groups { asked.push(group.ask(layout, labeled.text_of(prompts[at]))) }
 
-  Reading { layout, is_used, is_only_heading, blanks: labeled, sections: found, asked }
+  is_labeled_blank =
+    List.filled_by(is_used.size, id => layout.is_blank(id) and labeled.has_label(id))
+  Reading { layout, is_used, is_only_heading, is_labeled_blank, sections: found, asked }
 }
 
 // Returns the labels of each item. A group's are under its first checkbox.
@@ -98,6 +100,4 @@ pub fn Reading.is_for_a_space(self, phrase: Id) -> Bool {
 // Says whether a phrase is a section's heading, and nothing else.
 pub fn Reading.is_section(self, phrase: Id) -> Bool { @is_only_heading[phrase] }
 
-pub fn Reading.is_labeled_blank(self, id: Id) -> Bool {
-  @layout.is_blank(id) and @blanks.has_label(id)
-}
+pub fn Reading.is_labeled_blank(self, id: Id) -> Bool { @is_labeled_blank[id] }
