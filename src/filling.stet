@@ -34,8 +34,10 @@ pub fn fill(blank: Sheet, questions: [Question], answers: [Text]) -> Sheet {
 
   // Each answer is in its own question's slots, whole, and nothing else is written there.
   claim if succeeds {
-    every at, question in questions {
-      answers[at].is_empty() or is_answered(result, blank, question.space, answers[at])
+    any opened: Sheet {
+      is_alike(opened, blank) and every at, question in questions {
+        answers[at].is_empty() or is_answered(result, opened, question.space, answers[at])
+      }
     }
   }
 
@@ -56,22 +58,61 @@ pub fn fill(blank: Sheet, questions: [Question], answers: [Text]) -> Sheet {
   // Two answers may be written on one tab, so all the tabs come first.
   var filled = blank
   for at, question in questions {
+    invariant filled.is_grown_from(blank)
+    invariant every row: Int, column: Int {
+      filled.shows(row, column) == blank.shows(row, column)
+        or (filled.shows(row, column) == " " and any done in 0..at {
+          not answers[done].is_empty()
+            and is_in_tab_of(blank, questions[done].space.slots, row, column)
+        })
+    }
+
     if not answers[at].is_empty() {
       open_tabs(edit filled, blank, question.space.slots, contents[at])
     }
   }
 
+  spec opened = filled
+  prove is_alike(opened, blank)
   for at, question in questions {
+    invariant filled.is_grown_from(blank)
+    invariant every row: Int, column: Int {
+      filled.shows(row, column) == opened.shows(row, column) or any done in 0..at {
+        not answers[done].is_empty() and is_in(questions[done].space.slots, row, column)
+      }
+    }
+
+    invariant every done in 0..at {
+      answers[done].is_empty() or are_held(filled, opened, questions[done].space, contents[done])
+    }
+
     if not answers[at].is_empty() { write_slots(edit filled, question.space, contents[at]) }
   }
 
   filled.drop_padding(blank)
+  prove every at, question in questions {
+    answers[at].is_empty() or is_answered(filled, opened, question.space, answers[at])
+  }
+
   filled
 }
 
 // Returns what to write in each slot of each question.
 fn fit_all(questions: [Question], answers: [Text]) -> List<List<List<Column>>> {
   require answers.size == questions.size
+  claim if succeeds {
+    result.size == questions.size and every at, question in questions {
+      answers[at].is_empty()
+        or (fitting.fit(question.space, answers[at]) returns own and own == result[at])
+    }
+  }
+
+  claim if succeeds { fitting.fit never failed }
+  claim if fails Rejections(rejections) {
+    not rejections.all.is_empty() and every at, question in questions {
+      is_reported(rejections.all, at) == is_misfit(question.space, answers[at])
+    }
+  }
 
   var contents = List.filled(questions.size, List<List<Column>>()), rejected = List<Rejected>()
   for at, question in questions {
@@ -90,6 +131,12 @@ fn fit_all(questions: [Question], answers: [Text]) -> List<List<List<Column>>> {
 // Turns each tab that's about to be written on into spaces, so that what follows it doesn't move.
 // Only a slot that isn't drawn has any, and there an answer begins at the first column.
 fn open_tabs(edit sheet: Sheet, blank: Sheet, slots: [Span], contents: [List<Column>]) {
+  claim sheet.is_grown_from(old sheet)
+  claim every row: Int, column: Int {
+    sheet.shows(row, column) == (old sheet).shows(row, column)
+      or (sheet.shows(row, column) == " " and is_in_tab_of(blank, slots, row, column))
+  }
+
   for at, slot in slots {
     for column in slot.start..min(slot.start + contents[at].size, slot.end) {
       if blank.tab_at(slot.row, column) is some(tab) {
@@ -103,11 +150,23 @@ pub spec fn is_in(slots: [Span], row: Int, column: Int) -> Bool {
   any slot in slots { slot.covers(row, column) }
 }
 
+// The tab that covers one column of a row covers the other too.
+pub spec fn is_in_tab(blank: Sheet, row: Int, inside: Size, column: Int) -> Bool {
+  0 <= row < blank.rows.size and blank.tab_at(row, inside) is some(tab) and tab.covers(row, column)
+}
+
 pub spec fn is_in_tab_of(blank: Sheet, slots: [Span], row: Int, column: Int) -> Bool {
   any slot in slots {
-    any inside in slot.start..slot.end {
-      blank.tab_at(slot.row, inside) is some(tab) and tab.covers(row, column)
-    }
+    slot.row == row and any inside in slot.start..slot.end { is_in_tab(blank, row, inside, column) }
+  }
+}
+
+// The only difference is that some of the form's tabs may have become spaces.
+pub spec fn is_alike(opened: Sheet, blank: Sheet) -> Bool {
+  every row: Int, column: Int {
+    opened.shows(row, column) == blank.shows(row, column)
+      or (opened.shows(row, column) == " "
+        and any inside: Size { is_in_tab(blank, row, inside, column) })
   }
 }
 
@@ -121,8 +180,11 @@ pub spec fn is_reported(rejected: [Rejected], at: Int) -> Bool {
 
 // The slots of a space hold what `fit` makes of an answer.
 pub spec fn is_answered(filled: Sheet, blank: Sheet, space: Space, answer: Str) -> Bool {
-  fitting.fit(space, answer) returns contents
-    and contents.size == space.slots.size
+  fitting.fit(space, answer) returns contents and are_held(filled, blank, space, contents)
+}
+
+pub spec fn are_held(filled: Sheet, blank: Sheet, space: Space, contents: [List<Column>]) -> Bool {
+  contents.size == space.slots.size
     and every k, slot in space.slots { holds(filled, blank, space, slot, contents[k]) }
 }
 

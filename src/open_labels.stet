@@ -25,6 +25,11 @@ const yes_no_hints: List<Text> = ["Y/N", "(Y/N)", "Yes/No"]
 // Returns the lines of room that open labels have. `drawn` is how the sheet reads without them,
 // and `lists` has its words to circle, in reading order.
 pub fn find(sheet: Sheet, drawn: Reading, lists: [Mark]) -> List<Mark> {
+  // The room is only in empty columns, of rows that the form already has.
+  claim every mark in result {
+    every slot in mark.space.slots { sheet.is_clear(slot) }
+  }
+
   var rooms = List<Span>(), asks_below = false
 
   // A row can't be judged until it's known whether the one under it asks for anything.
@@ -51,6 +56,8 @@ fn is_over_indented(sheet: Sheet, row: Size) -> Bool {
 }
 
 fn in_row(sheet: Sheet, drawn: Reading, row: Size, lists: [Mark]) -> List<Span> {
+  claim every room in result { sheet.is_clear(room) }
+
   layout = drawn.layout
   var rooms = List<Span>()
   for first in layout.row_ids(row) {
@@ -88,6 +95,8 @@ fn last_phrase(layout: Layout, id: Id) -> Id? {
 }
 
 fn room_after(sheet: Sheet, drawn: Reading, label: Span) -> Span? {
+  claim if result is some(room) { sheet.is_clear(room) }
+
   (row, start) = (label.row, label.end + 1)
   next = sheet.next_printed(row, label.end)
     else return Span { row, start, end: max(page_width, start + min_last_width) }
@@ -101,6 +110,8 @@ fn room_after(sheet: Sheet, drawn: Reading, label: Span) -> Span? {
 
 // Returns these columns of each empty line under them, if that's more room for an answer.
 fn lines_under(sheet: Sheet, columns: Span) -> List<Span> {
+  claim every line in result { sheet.is_clear(line) }
+
   var count = 0
   while sheet.is_empty_line(columns.row + count + 1) { count += 1 }
   if count < min_empty_lines { return [] }

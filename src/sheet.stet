@@ -170,8 +170,18 @@ pub fn Sheet.is_empty_at(self, row: Size, column: Size) -> Bool {
   column >= @rows[row].columns.size or @is_white_space(@character_at(row, column))
 }
 
+pub spec fn Sheet.is_clear(self, span: Span) -> Bool {
+  span.row < @rows.size and every column in span.start..span.end { @is_empty_at(span.row, column) }
+}
+
 // Returns the first column, from `start` on, that has something printed in it.
 pub fn Sheet.next_printed(self, row: Size, start: Size) -> Size? {
+  claim every column: Size {
+    if start <= column and (result is none or column < (result else 0)) {
+      @is_empty_at(row, column)
+    }
+  }
+
   for column in start..@rows[row].columns.size {
     if not @is_empty_at(row, column) { return column }
   }
