@@ -145,10 +145,13 @@ fn set_apart(picture: Picture, words: [Span]) -> List<Span> {
 // After a slash, it's one of the list unless it touches the space.
 fn labels_a_space(layout: Layout, names: [Span], end: Size?) -> Bool {
   ([.., previous, last], some(next)) = (names, end) else return false
-  is_after_slash =
-    shapes_of(layout.picture, Span { ..last, start: previous.end, end: last.start }).has('/')
-  layout.item_at(last.row, next) is not none
-    and next - last.end <= if is_after_slash { 0 } else { 1 }
+  if layout.item_at(last.row, next) is none { return false }
+
+  (between, after) = (Span { ..last, start: previous.end, end: last.start }, next - last.end)
+  if shapes_of(layout.picture, between).has('/') { return after == 0 }
+
+  stands_off = between.width() > max(names[1].start - names[0].end, after)
+  after <= 1 or stands_off
 }
 
 // A rule or the side of a frame isn't.

@@ -94,6 +94,8 @@ test "names aren't a list unless their own label has the word circle" {
 test "a list ends at the next label, drawn space or frame" {
   expect asked("Circle: A  B  Fare: ___") == "Circle=(A/B); Fare=3"
   expect asked("Circle: A  B  Fare ___") == "Circle=(A/B); Fare=3"
+  expect asked("Circle: A  B     Fare  ___") == "Circle=(A/B); Fare=3"
+  expect asked("Circle: A   B   C  ___") == "Circle=(A/B/C); Circle, A / B / C=3"
   expect asked("Circle: A  B  Fare (USD):") == "Circle=(A/B); Fare (USD)=54"
   expect asked("Circle: A / B / Other:") == "Circle=(A/B); Other=57"
   expect asked("Circle: A  B  [ ] C") == "Circle=(A/B); C=C"
