@@ -53,3 +53,17 @@ parts ' ' _ ' ' > form.txt
 parts 2 2 X > expected.txt
 "$PROGRAM" ask form.txt | sed 's/^Answer [0-9]*:/& 2/' > questions.txt
 "$PROGRAM" fill form.txt questions.txt 2> /dev/null | cmp - expected.txt
+
+# Each of 20,000 parts has open labels, with tabs and with empty lines, and words to circle.
+undrawn() {
+  awk -v name="$1" -v list="$2" -v why="$3" 'BEGIN {
+    for (n = 1; n <= 20000; n++) {
+      print "Name:" name "\tCar?  Y /" list "\nGo by (circle):  A /" list "\nWhy?" why "\n\n\n"
+    }
+  }'
+}
+
+undrawn '\t' ' N' '' > form.txt
+undrawn ' 2 ' '(N)' ' 2' > expected.txt
+"$PROGRAM" ask form.txt | sed 's/^Answer [0-9]*:/& 2/' > questions.txt
+"$PROGRAM" fill form.txt questions.txt 2> /dev/null | cmp - expected.txt
