@@ -20,9 +20,11 @@
 8. A blank or a row of checkboxes that has its label in its own row is asked the same way whatever
    other labeled blanks, with their captions, stand an empty line above or below it. README.md gives
    the layouts that can't be told apart.
-9. What I type ticks the box, or circles the name, that its question told me it would, or is refused.
+9. What I type ticks the box, or circles the name, that its question told me it would, or is
+   refused.
 10. Where nothing is drawn, filling only writes in empty columns. Every printed character keeps its
-    row and column, no row is added, and a row grows only as far as the last character written on it.
+    row and column, no row is added, and a row grows only as far as the last character written on
+    it.
 11. A question that I skip changes nothing, not even white space.
 
 ## Other rules
@@ -94,7 +96,8 @@
 - The label that ends an open label's room is text with a colon or a question mark at the end of a
   word, or text that labels the drawn space after it. A label is in a frame if it has a wall on both
   sides. A no-break space is an empty column, and a wide space is treated as a tab is.
-- A list to circle may be in a frame. Words that head columns of checkboxes are never a list.
+- A list to circle may be in a frame. README.md says when words that head columns of checkboxes
+  aren't one.
 - A blank or a group of checkboxes that's just after or under a list, and has no label of its own,
-  takes the list's.
+  is asked by the list's label and names, as in `Ill? Y / N`.
 - A form with nothing to answer is refused by `ask`.
