@@ -1,5 +1,4 @@
 // Finds the lists of words to circle, such as "Y / N", and makes a question of each.
-import arrays
 import unicode
 import ./layout { Direction, Id, Layout }
 import ./options
@@ -166,9 +165,10 @@ fn is_circled(picture: Picture, list: Span) -> Bool {
   has_capitals = unicode.is_upper(picture.at(list.row, list.start))
   var is_open = false
   for column in list.start..list.end {
-    [earlier, before, shape, after] =
-      arrays.map([-2, -1, 0, 1], step => picture.at(list.row, column + step))
-    is_aside = has_capitals and is_word_char(earlier) and before == ' ' and unicode.is_lower(after)
+    (before, shape) = (picture.at(list.row, column - 1), picture.at(list.row, column))
+    after = picture.at(list.row, column + 1)
+    is_after_word = before == ' ' and is_word_char(picture.at(list.row, column - 2))
+    is_aside = has_capitals and is_after_word and unicode.is_lower(after)
     if shape == '(' and not is_word_char(before) and not is_aside { is_open = true }
     if shape == ')' and is_open and not is_prompt_sign(after) { return true }
   }
