@@ -827,3 +827,53 @@ test "a label with no room, or a list that's been circled, stays a note" with sc
     expect_asked(questions, code: "fa11eaf607")
   })
 }
+
+test "labels over a row of checkboxes that has its own label are open" with scenarios {
+  with_form(() => {
+    form = """
+      Name:                      Staff no:
+      Dept:                      Phone:
+
+      Leave type:  [ ] Annual  [ ] Sick  [ ] Unpaid  [ ] Other
+
+      """
+
+    write_file("form", form)
+    questions = """
+      Question 1 of 5: Name
+      Room: up to 19 characters.
+      Answer 1:
+
+      Question 2 of 5: Staff no
+      Room: up to 43 characters.
+      Answer 2:
+
+      Question 3 of 5: Dept
+      Room: up to 19 characters.
+      Answer 3:
+
+      Question 4 of 5: Phone
+      Room: up to 46 characters.
+      Answer 4:
+
+      Question 5 of 5: Leave type
+      Room: 4 checkboxes. Type the number or name of each one to tick, with commas between.
+      Choice 1: Annual
+      Choice 2: Sick
+      Choice 3: Unpaid
+      Choice 4: Other
+      Answer 5:
+      """
+
+    expect_asked(questions, code: "d45f72abd0")
+    filled = """
+      Name: Ann Lee              Staff no: 4412
+      Dept: Accounts             Phone: 555 0101
+
+      Leave type:  [ ] Annual  [X] Sick  [ ] Unpaid  [ ] Other
+
+      """
+
+    expect_filled(["Ann Lee", "4412", "Accounts", "555 0101", "sick"], filled)
+  })
+}

@@ -1,6 +1,7 @@
 import ./filling
 import ./form { Form }
 import ./helpers { asked, filled }
+import ./question_file
 import ./sheet { Span }
 
 test "a label at the end of its row has room through column 80, or else 20 columns" {
@@ -98,6 +99,53 @@ test "the empty lines at the end of a form are room too, and no row is added" {
 test "a blank with its own label isn't more of the room above it" {
   line = "_".repeat(each(20, 80))
   expect asked("Why?\n\n\n\n{line}\nSigned") == "Why?=75+80+80; Signed={line.size}"
+}
+
+fn code_of(text: Str) -> Text {
+  question_file.code_line(Form(text)).trim_prefix(question_file.code_prefix)
+}
+
+test "labels over labeled checkboxes aren't sections, or part of a checkbox's label" {
+  direct = """
+    Dept:                                  Phone:
+    Do you need a parking space?   [ ] Yes   [ ] No
+
+    """
+
+  expect asked(direct) == "Dept=31; Phone=34; Do you need a parking space?=Yes/No"
+  expect code_of(direct) == "4cb28a5d58"
+
+  apart = """
+    Dept:                      Phone:
+
+    Leave type:  Annual [ ]  Sick [ ]  Unpaid [ ]  Other [ ]
+
+    Manager:                   Office:
+
+    I agree to the terms:      [ ]
+
+    """
+
+  expect asked(apart)
+    == "Dept=19; Phone=46; Leave type=Annual/Sick/Unpaid/Other; "
+      + "Manager=16; Office=45; I agree to the terms=I agree to the terms"
+  expect code_of(apart) == "2e77ccf180"
+}
+
+test "labels over checkboxes with no label, or with a second one, aren't open" {
+  text = """
+    Title:                    Marital status:
+    [ ] Mr  [ ] Mrs           [ ] Single  [ ] Married
+
+    Bill to:                     Ship to:
+    Pay: [ ] Cash [ ] Card       Send: [ ] Post [ ] Courier
+
+    """
+
+  expect asked(text)
+    == "Title=Mr/Mrs; Marital status=Single/Married; "
+      + "<Bill to>; Pay=Cash/Card; <Ship to>; Send=Post/Courier"
+  expect code_of(text) == "e4aac60060"
 }
 
 table Ending | text: Str | spoken: Str {
