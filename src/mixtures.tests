@@ -42,6 +42,7 @@ type Kind =
   | open_label_over_lines
   | open_label_after_blank
   | row_with_open_label
+  | row_under_open_labels
   | yes_or_no
   | words_to_circle
 
@@ -168,6 +169,10 @@ fn Block.lines(self) -> List<Text> {
     :open_label_over_lines => ["Bank{n}: {@written("a{n}")}", @written("b{n}"), "", ""]
     :open_label_after_blank => ["Bank{n}: {line}{gap}Town{n}: {@written("b{n}")}"]
     :row_with_open_label => ["Bank{n}:{gap}{row}{gap}{@box("Other")} Other: {@written("a{n}")}"]
+    :row_under_open_labels => [
+      "Town{n}: {@written("a{n}")}".pad_end(@style.width + 4) + "Road{n}: {@written("b{n}")}",
+      first + gap + row,
+    ]
     :yes_or_no => ["Is it item{n}?{gap}{@circled("Y", "N")}/{@circled("N", "N")}"]
     :words_to_circle => [
       "Circle one{n}:" + @names().map(name => @circled(name, @pick(0))).join(gap[2..]),
@@ -244,6 +249,11 @@ fn Block.expected(self) -> List<Asked> {
     ]
     :small_blanks => [@blank_asked(label), Asked { label: "Town{n}", answer: "b" }]
     :open_label_after_blank => [@blank_asked(label), Asked { label: "Town{n}", answer: "b{n}" }]
+    :row_under_open_labels => [
+      @blank_asked("Town{n}"),
+      Asked { label: "Road{n}", answer: "b{n}" },
+      @row_asked(first),
+    ]
     :yes_or_no => [Asked { label: "Is it item{n}?", choices: ["Y", "N"], answer: "n" }]
     :words_to_circle => [@row_asked("Circle one{n}")]
     :two_sided_row => [
@@ -269,7 +279,7 @@ fn may_continue(upper: Block, lower: Block) -> Bool {
     (
       :row | :row_named_on_left | :row_under_label | :row_with_blank | :row_after_blank | :list
         | :lone_checkbox | :blanks_with_checkboxes | :scale_between_names | :two_sided_row
-        | :row_already_ticked | :row_with_open_label,
+        | :row_already_ticked | :row_with_open_label | :row_under_open_labels,
       :lone_checkbox,
     ) => Block { ..upper, is_filled: false }.lines()
       .any(line => line.char_list().get(column) is some('[' | '(' | '☐'))

@@ -220,9 +220,7 @@ test "each open label is asked with its own room, and its answer is written ther
 ) {
   var (rows, expected) = model(lines)
   text = rows.map(row => "{if has_tabs { with_tabs(row) } else { row }}\n").join("")
-  questions = Form(text).questions()
-  expect (text, questions.map(question => (question.label, question.space.slots)))
-    == (text, expected)
+  expect (text, labels_and_slots(text)) == (text, expected)
 
   var answers = List<Text>()
   for at, (_, slots) in expected {
@@ -235,4 +233,43 @@ test "each open label is asked with its own room, and its answer is written ther
   }
 
   expect filled(text, answers).lines().map(without_tabs) == rows
+}
+
+type Gap = Int where 2 <= it <= 20
+
+// Each ~ is a gap.
+const labeled_checkboxes: List<Text> = [
+  "Leave type:~[ ] Annual~[ ] Sick~[ ] Unpaid~[ ] Other",
+  "Leave type~( ) Annual~( ) Sick~( ) Unpaid",
+  "Leave type: ☐ Annual ☐ Sick ☐ Unpaid ☐ Study ☐ Other",
+  "Leave type:~Annual [ ]~Sick [ ]~Unpaid [ ]~Other [ ]",
+  "Leave type: Annual [ ]~Sick [ ]~Unpaid [ ]",
+  "Leave type:~[ ] Annual~[ ] Sick~[ ] Other: ________",
+  "Leave type:~Annual [ ]~Other [ ] ________",
+  "2. Do you need a parking space?~___ Yes~___ No",
+  "Leave type~[ ] Annual",
+  "I agree to the terms:~[ ]",
+  "Do you agree?~[ ]",
+]
+
+fn labels_and_slots(text: Str) -> List<(Text, List<Span>)> {
+  Form(text).questions().map(question => (question.label, question.space.slots))
+}
+
+test "open labels and the labeled checkboxes under them are each asked as if alone" (
+  above: Lines,
+  upper: Line,
+  one_more: Field,
+  gap: Gap,
+) {
+  (rows, expected) =
+    model(above.first_items(4) + [Line { ..upper, fields: upper.fields.first_items(2) + [one_more] }])
+  labels = rows.join("\n") + "\n"
+  for pattern in labeled_checkboxes {
+    lower = " ".repeat(upper.indent) + pattern.replace("~", " ".repeat(gap))
+    text = labels + lower
+    expect (text, asked(text)) == (text, "{asked(labels)}; {asked(lower)}")
+    expect (text, labels_and_slots(text))
+      == (text, expected + labels_and_slots("\n".repeat(rows.size) + lower))
+  }
 }
