@@ -93,6 +93,8 @@
   section called `No heading`.
 - Open labels and words to circle, which README.md describes, are judged by how the form reads with
   only its drawn spaces. It's then read again with them, so headings and captions may change.
+- Labels that README.md calls open because of the labeled checkboxes under them also keep those
+  checkboxes from taking any label further up. Names that only differ in case are the same name.
 - The label that ends an open label's room is text with a colon or a question mark at the end of a
   word, or text that labels the drawn space after it. A label is in a frame if it has a wall on both
   sides. A no-break space is an empty column, and a wide space is treated as a tab is.

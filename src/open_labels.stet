@@ -32,10 +32,14 @@ pub fn find(sheet: Sheet, drawn: Reading, lists: [Mark]) -> List<Mark> {
 
   var rooms = List<Span>(), asks_below = false
 
+  // The nearest row, from this one down, whose labels are open whatever they were taken for.
+  var open_row: Size? = none
+
   // A row can't be judged until it's known whether the one under it asks for anything.
   for row in reverse 0..sheet.rows.size {
     own_lists = lists[first_from(lists, row)..first_from(lists, row + 1)]
-    var own = in_row(sheet, drawn, row, own_lists)
+    if is_over_labeled_choice(sheet, drawn, row, lists) { open_row = row }
+    var own = in_row(sheet, drawn, row, own_lists, open_row)
     if not own.is_empty() and not asks_below and is_over_indented(sheet, row) { own.clear() }
     asks_below = not own.is_empty() or not own_lists.is_empty()
     rooms.append(own)
@@ -55,7 +59,41 @@ fn is_over_indented(sheet: Sheet, row: Size) -> Bool {
     and lower > own
 }
 
-fn in_row(sheet: Sheet, drawn: Reading, row: Size, lists: [Mark]) -> List<Span> {
+// Says whether a row has only labels, and the next one with anything in it begins in the same
+// column, with checkboxes that have a label of their own and so need none of these.
+fn is_over_labeled_choice(sheet: Sheet, drawn: Reading, row: Size, lists: [Mark]) -> Bool {
+  layout = drawn.layout
+  if layout.row(row).size < 2 or layout.has_space(row) { return false }
+
+  var lower = row + 1
+  while sheet.is_empty_line(lower) { lower += 1 }
+  start = layout.row(row)[0].span.start
+  drawn.is_labeled_choice(lower)
+    and [row, lower].all(
+      own => layout.row(own)[0].span.start == start and sheet.next_printed(own, 0) == start
+    )
+    and first_from(lists, row) == first_from(lists, lower + 1)
+    and has_only_labels(sheet, drawn, row)
+}
+
+// Says whether a row is two or more labels, each worded and spaced as an open one is.
+fn has_only_labels(sheet: Sheet, drawn: Reading, row: Size) -> Bool {
+  layout = drawn.layout
+  var next: Id? = layout.first_in(row), count = 0
+  while next is some(first) {
+    last = last_phrase(layout, first) else return false
+    if room_after(sheet, drawn, layout.span(last)) is none or is_heading(layout, first) {
+      return false
+    }
+
+    next = layout.after(last)
+    count += 1
+  }
+
+  count >= 2
+}
+
+fn in_row(sheet: Sheet, drawn: Reading, row: Size, lists: [Mark], open_row: Size?) -> List<Span> {
   claim every room in result { sheet.is_clear(room) }
 
   layout = drawn.layout
@@ -63,7 +101,8 @@ fn in_row(sheet: Sheet, drawn: Reading, row: Size, lists: [Mark]) -> List<Span> 
   for first in layout.row_ids(row) {
     last = last_phrase(layout, first) else continue
     room = room_after(sheet, drawn, layout.span(last)) else continue
-    if is_before_list(room, lists) or is_spoken_for(sheet, drawn, first) { continue }
+    if is_before_list(room, lists) { continue }
+    if open_row != row and is_spoken_for(sheet, drawn, first, open_row) { continue }
 
     rooms.push(room)
     if layout.before(first) is none and layout.after(last) is none and lists.is_empty() {
@@ -135,14 +174,21 @@ fn is_before_list(room: Span, lists: [Mark]) -> Bool {
   next.outline.start <= room.end + margin
 }
 
-// Says whether a phrase is a heading, or is there for a space that's drawn.
-fn is_spoken_for(sheet: Sheet, drawn: Reading, id: Id) -> Bool {
-  (layout, span) = (drawn.layout, drawn.layout.span(id))
-  (drawn.is_for_a_space(id) and not asks_for_more(drawn, id))
-    or sections.is_underlined(layout, span)
+// Says whether a phrase is a heading, or is there for a space that's drawn. It can't be there for
+// one that's under `open_row`, whose room comes between them.
+fn is_spoken_for(sheet: Sheet, drawn: Reading, id: Id, open_row: Size?) -> Bool {
+  layout = drawn.layout
+  is_cut_off = open_row is some(row) and drawn.reaches_past(id, row)
+  (drawn.is_for_a_space(id) and not is_cut_off and not asks_for_more(drawn, id))
+    or is_heading(layout, id)
+    or (drawn.is_section(id) and is_space_next(sheet, layout, layout.span(id).row))
+}
+
+// Says whether a phrase is underlined, or is marked as a heading.
+fn is_heading(layout: Layout, id: Id) -> Bool {
+  sections.is_underlined(layout, layout.span(id))
     or sections.is_declared(layout, id)
     or is_section_number(layout.texts([id], ""))
-    or (drawn.is_section(id) and is_space_next(sheet, layout, span.row))
 }
 
 // As in "[ ] Other:" and "Signed: ____  Date:".

@@ -148,6 +148,48 @@ test "labels over checkboxes with no label, or with a second one, aren't open" {
   expect code_of(text) == "e4aac60060"
 }
 
+test "a row of checkboxes only frees the labels over it if it's one label and different names" {
+  lower = each(
+    " Leave:  [ ] Annual        [ ] Sick",
+    "Leave:  [ ] Yes  [ ] No    [ ] yes  [ ] no",
+    "Mr [ ]  Mrs [ ]            Ms [ ]  Dr [ ]",
+    "1.  [ ] Mr  [ ] Mrs        [ ] Ms  [ ] Dr",
+    "Name:          Title: Mr [ ]  Mrs [ ]",
+    "Pay: [ ] Cash [ ] Card Send: [ ] Post [ ] Van",
+    "Pay:  [ ] Cash  [ ] Card   [ ] Cheque   Ref: ___",
+    "Car? Y / N  [ ] Own        [ ] Hired",
+    "I agree to the terms       [ ]",
+    "* * *\nLeave:  [ ] Annual         [ ] Sick",
+  )
+
+  expect not asked("Dept:                      Phone:\n{lower}").contains("Phone=46")
+}
+
+test "a row only stays open over labeled checkboxes if it has nothing but two or more open labels" {
+  upper = each(
+    "Dept                       Phone:",
+    "Dept:    Site:             Phone:",
+    "PART A:    PART B:         Phone:",
+    "Car? Y / N                 Phone:",
+    "Dept:                      Phone:\n-----                      ------",
+  )
+
+  checkboxes = "Leave:  [ ] Annual         [ ] Sick"
+  expect not asked("{upper}\n{checkboxes}").contains("Phone=46")
+  expect asked("Dept:                      PART B:\n{checkboxes}").ends_with("PART B, Sick=Sick")
+  expect asked("Dept:\n{checkboxes}") == "<Dept>; Leave=Annual/Sick"
+}
+
+test "checkboxes don't take a label from beyond the open labels over them" {
+  text = """
+    Name:                      Staff no:
+    Dept:                                                       Phone:
+    Leave:  [ ] Annual         [ ] Sick
+    """
+
+  expect asked(text) == "Name=19; Staff no=43; Dept=52; Phone=20; Leave=Annual/Sick"
+}
+
 table Ending | text: Str | spoken: Str {
   colon      | ":"       | ""
   question   | "?"       | "?"
@@ -248,6 +290,7 @@ const labeled_checkboxes: List<Text> = [
   "Leave type:~Annual [ ]~Other [ ] ________",
   "2. Do you need a parking space?~___ Yes~___ No",
   "Leave type~[ ] Annual",
+  "Leave type:~[ ] Annual?~[ ] Sick?~[ ] Unpaid?",
   "I agree to the terms:~[ ]",
   "Do you agree?~[ ]",
 ]

@@ -1,10 +1,11 @@
 // Finds the name of each checkbox, and the prompt that comes before it in its row.
+import unicode
 import ./candidates { near }
 import ./layout { Direction, Id, Layout }
 import ./owners
 import ./phrases {
-  has_prompt_sign, is_in_parentheses, is_instruction, is_item_number, is_mid_sentence, is_prompt,
-  is_question_number, without_item_number,
+  ends_in_prompt_sign, has_prompt_sign, is_in_parentheses, is_instruction, is_item_number,
+  is_mid_sentence, is_prompt, is_question_number, without_item_number,
 }
 import ./picture { is_wall, is_word_char }
 import ./scales { Headings, Scales }
@@ -70,6 +71,38 @@ pub fn find(layout: Layout, edit is_used: [Bool]) -> List<Option> {
   }
 
   options
+}
+
+// Takes all the options of a row, and says whether it has one label, then only them, each with a
+// different name beside it, and perhaps a blank. A lone checkbox needs no name after a prompt.
+pub fn have_own_label(layout: Layout, row: [Option]) -> Bool {
+  [first, ..] = row else return false
+  (start, last) = (layout.first_in(first.span.row), row[row.size - 1].last)
+  label = layout.text(start) else return false
+  if layout.row(first.span.row).size == 2 { return ends_in_prompt_sign(label) }
+
+  // The label is a phrase by itself, or begins the first name's, as in "Title: Mr [ ]".
+  label_count = first.first(layout) - start + row.count(option => has_label_in_name(layout, option))
+  label_count == 1
+    and not first.prompt.is_empty()
+    and not is_item_number(label)
+    and every at in 1..row.size { follows_directly(layout, row[at - 1], row[at]) }
+    and row.all(option => option.has_name_beside(layout))
+    and Set.of(row.map(option => unicode.name_key(option.name))).size == row.size
+    and (layout.after(last).map(next => layout.is_blank(next) and layout.after(next) is none)
+      else true)
+}
+
+fn has_label_in_name(layout: Layout, option: Option) -> Bool {
+  layout.text(option.first(layout)) is some(text) and not cut_after_prompt(text).0.is_empty()
+}
+
+// The name in "[ ] Card Send: [ ] Post" ends with the next box's label.
+fn follows_directly(layout: Layout, previous: Option, option: Option) -> Bool {
+  is_label = layout.text(previous.last) is some(name)
+    and ends_in_prompt_sign(name)
+    and layout.gap(previous.last, option.box) <= layout.gap(previous.box, previous.last)
+  option.first(layout) == previous.last + 1 and not is_label
 }
 
 // A chain is the checkboxes of a row that have at most one phrase between each and the next.

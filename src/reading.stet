@@ -4,7 +4,7 @@ import ./candidates
 import ./circles
 import ./groups { Group }
 import ./layout { Id, Layout }
-import ./options
+import ./options { Option }
 import ./outline { Entry }
 import ./pairing { Candidate }
 import ./questions { Question }
@@ -17,6 +17,8 @@ pub type Reading {
   is_used: List<Bool>,  // for each item, whether its text is a label or a heading
   is_only_heading: List<Bool>,
   is_labeled_blank: List<Bool>,
+  headed_rows: Map<Id, Size>,  // for each label that's over its space, the row of that space
+  checkboxes: List<Option>,
   sections: List<Section>,
   asked: List<Question>,
 }
@@ -59,7 +61,30 @@ pub fn Reading.new(take layout: Layout) -> Reading {
 
   is_labeled_blank =
     List.filled_by(is_used.size, id => layout.is_blank(id) and labeled.has_label(id))
-  Reading { layout, is_used, is_only_heading, is_labeled_blank, sections: found, asked }
+  headed_rows = rows_under_labels(layout, labels)
+  Reading {
+    layout,
+    is_used,
+    is_only_heading,
+    is_labeled_blank,
+    headed_rows,
+    checkboxes,
+    sections: found,
+    asked,
+  }
+}
+
+fn rows_under_labels(layout: Layout, labels: [List<Candidate>]) -> Map<Id, Size> {
+  var rows = Map<Id, Size>()
+  for space, own in labels {
+    for label in own {
+      if label.side != :above { continue }
+
+      for phrase in label.ids { rows[phrase] = layout.span(space).row }
+    }
+  }
+
+  rows
 }
 
 // Returns the labels of each item. A group's are under its first checkbox.
@@ -95,6 +120,21 @@ pub fn Reading.entries(self) -> List<Entry> {
 // Says whether a phrase labels, names or captions a space.
 pub fn Reading.is_for_a_space(self, phrase: Id) -> Bool {
   @is_used[phrase] and not @is_only_heading[phrase]
+}
+
+// Says whether a phrase is the label of a space that's further down than a row.
+pub fn Reading.reaches_past(self, phrase: Id, row: Size) -> Bool {
+  @headed_rows.get(phrase) is some(own) and own > row
+}
+
+// Says whether a row is one label and its checkboxes.
+pub fn Reading.is_labeled_choice(self, row: Size) -> Bool {
+  (first, end) = (@first_checkbox_from(row), @first_checkbox_from(row + 1))
+  options.have_own_label(@layout, @checkboxes[first..end])
+}
+
+fn Reading.first_checkbox_from(self, row: Size) -> Size {
+  @checkboxes.partition_point(option => option.span.row < row)
 }
 
 // Says whether a phrase is a section's heading, and nothing else.
