@@ -67,6 +67,10 @@ fn Blanks.add(edit self, layout: Layout, id: Id, take draft: Draft, labels: [Lis
     draft.join_column(edit @drafts[@draft_of[upper]], stacks.is_aligned(layout, upper, id))
   }
 
+  if draft.is_unlabeled() and hints.open_label_under(layout, id) is some(caption) {
+    draft.label = wording.without_colon(layout.texts([caption], ""))
+  }
+
   @draft_of[id] = @drafts.size
   @drafts.push(draft)
 }

@@ -34,6 +34,14 @@ pub fn take_lined_up(layout: Layout, id: Id, direction: Direction, edit is_used:
   layout.texts(ids, ", ")
 }
 
+// Returns the open label that's directly under a blank, if it's the only text there.
+pub fn open_label_under(layout: Layout, blank: Id) -> Id? {
+  span = layout.span(blank)
+  [label] = layout.overlapping(span.row + 1, span).filter(id => layout.is_text(id)) else return none
+  is_open = layout.after(label) is some(room) and layout.is_blank(room)
+  if is_open and not layout.has_drawn_space(span.row + 1) { label } else { none }
+}
+
 // Says whether a phrase over or under a blank is placed and worded as its caption would be.
 pub fn may_be_caption(layout: Layout, phrase: Id, blank: Id) -> Bool {
   layout.text(phrase) is some(text)

@@ -19,7 +19,8 @@ pub type Layout {
   pub readonly picture: Picture,
   pub readonly items: List<Item>,
   row_starts: List<Id>,
-  space_counts: List<Size>,  // for each row
+  space_counts: List<Size>,    // for each row
+  undrawn: Set<Span> = Set(),  // the outlines of open labels' rooms, and of lists to circle
 }
 
 pub table Direction | step: Int {
@@ -51,7 +52,7 @@ pub fn Layout.with_marks(self, sheet: Sheet, more: [Mark]) -> Layout {
   }
 
   for edit row in all_marks { row.sort_by(mark => mark.outline.start) }
-  laid_out(sheet, picture, all_marks)
+  Layout { ..laid_out(sheet, picture, all_marks), undrawn: Set.of(more.map(mark => mark.outline)) }
 }
 
 fn laid_out(sheet: Sheet, take picture: Picture, all_marks: [List<Mark>]) -> Layout {
@@ -86,6 +87,9 @@ pub fn Layout.is_text(self, id: Id) -> Bool { @items[id].content is :text(_) }
 pub fn Layout.is_blank(self, id: Id) -> Bool {
   not @is_text(id) and not @is_checkbox(id) and not @is_list(id)
 }
+
+// Says whether an item is an open label's room, or a list to circle.
+pub fn Layout.is_undrawn(self, id: Id) -> Bool { @undrawn.has(@span(id)) }
 
 // Says whether an item is a list of words to circle.
 pub fn Layout.is_list(self, id: Id) -> Bool { @space(id)?.kind is some(:circles(_)) }
@@ -134,6 +138,11 @@ pub fn Layout.item_at(self, row: Size, column: Size) -> Id? {
 }
 
 pub fn Layout.has_space(self, row: Size) -> Bool { @space_counts[row] > 0 }
+
+pub fn Layout.has_drawn_space(self, row: Size) -> Bool {
+  @has_space(row)
+    and @row(row).any(item => item.content is :space(_) and not @undrawn.has(item.span))
+}
 
 // Says whether a row has both text and a space.
 pub fn Layout.is_labeled_row(self, row: Size) -> Bool { 0 < @space_counts[row] < @row(row).size }

@@ -190,6 +190,14 @@ test "checkboxes don't take a label from beyond the open labels over them" {
   expect asked(text) == "Name=19; Staff no=43; Dept=52; Phone=20; Leave=Annual/Sick"
 }
 
+test "a blank is still asked by the label under it, if that's open because of the checkboxes" {
+  rest = "Signed:                Date:\n\nApproved:  [ ] Yes  [ ] No"
+  undrawn = "Signed=13; Date=51; Approved=Yes/No"
+  expect asked("____________________   __________\n{rest}") == "Signed=20; Date=10; {undrawn}"
+  expect asked("{"_".repeat(40)}\n{rest}") == "No label, on line 1 of the form=40; {undrawn}"
+  expect asked("A: ____________________________\n{rest}") == "A=28; {undrawn}"
+}
+
 table Ending | text: Str | spoken: Str {
   colon      | ":"       | ""
   question   | "?"       | "?"
