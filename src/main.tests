@@ -877,3 +877,36 @@ test "labels over a row of checkboxes that has its own label are open" with scen
     expect_filled(["Ann Lee", "4412", "Accounts", "555 0101", "sick"], filled)
   })
 }
+
+test "a question is asked by its words, however far away its Y/N is" with scenarios {
+  with_form(() => {
+    form = """
+      Do you smoke?                    Y/N
+      Do you wear glasses?             Y/N
+      Do you swim?  Yes/No
+      Do you drive?  (Y/N) ___
+
+      """
+
+    write_file("form", form)
+    questions = """
+      Question 1 of 4: Do you smoke? Y/N
+      Room: up to 43 characters.
+      Answer 1:
+
+      Question 2 of 4: Do you wear glasses? Y/N
+      Room: up to 43 characters.
+      Answer 2:
+
+      Question 3 of 4: Do you swim? Yes/No
+      Room: up to 59 characters.
+      Answer 3:
+
+      Question 4 of 4: Do you drive? (Y/N)
+      Room: up to 3 characters.
+      Answer 4:
+      """
+
+    expect_asked(questions, code: "a8c9be4756")
+  })
+}

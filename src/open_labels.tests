@@ -14,7 +14,7 @@ test "a label at the end of its row has room through column 80, or else 20 colum
 test "a label may have Y/N after it" {
   hint = each("Y/N", "(Y/N)", "Yes/No")
   expect asked("Smoker? {hint}") == "Smoker? {hint}={71 - hint.size}"
-  expect asked("Smoker?   {hint}") == "[Smoker?]; {hint}={69 - hint.size}"
+  expect asked("Smoker?   {hint}") == "Smoker? {hint}={69 - hint.size}"
   expect asked("Smoker {hint}") == "[Smoker {hint}]"
 }
 
