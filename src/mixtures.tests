@@ -43,6 +43,7 @@ type Kind =
   | open_label_after_blank
   | row_with_open_label
   | row_under_open_labels
+  | open_label_with_hint
   | yes_or_no
   | words_to_circle
 
@@ -173,6 +174,7 @@ fn Block.lines(self) -> List<Text> {
       "Town{n}: {@written("a{n}")}".pad_end(@style.width + 4) + "Road{n}: {@written("b{n}")}",
       first + gap + row,
     ]
+    :open_label_with_hint => ["Is it item{n}?{gap}Y/N {@written("a{n}")}"]
     :yes_or_no => ["Is it item{n}?{gap}{@circled("Y", "N")}/{@circled("N", "N")}"]
     :words_to_circle => [
       "Circle one{n}:" + @names().map(name => @circled(name, @pick(0))).join(gap[2..]),
@@ -254,6 +256,7 @@ fn Block.expected(self) -> List<Asked> {
       Asked { label: "Road{n}", answer: "b{n}" },
       @row_asked(first),
     ]
+    :open_label_with_hint => [@blank_asked("Is it item{n}? Y/N")]
     :yes_or_no => [Asked { label: "Is it item{n}?", choices: ["Y", "N"], answer: "n" }]
     :words_to_circle => [@row_asked("Circle one{n}")]
     :two_sided_row => [

@@ -198,10 +198,11 @@ test "a blank is still asked by the label under it, if that's open because of th
   expect asked("A: ____________________________\n{rest}") == "A=28; {undrawn}"
 }
 
-table Ending | text: Str | spoken: Str {
-  colon      | ":"       | ""
-  question   | "?"       | "?"
-  hinted     | "? (Y/N)" | "? (Y/N)"
+table Ending | text: Str          | spoken: Str {
+  colon      | ":"                | ""
+  question   | "?"                | "?"
+  hinted     | "? (Y/N)"          | "? (Y/N)"
+  far_hinted | ":            Y/N" | ": Y/N"
 }
 
 data Field { ending: Ending, length: Int where 0 <= it <= 40, gap: Int where 10 <= it <= 30 }
