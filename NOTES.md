@@ -1,11 +1,9 @@
 # Notes
 
 ## Open questions about the spec
-- May text stand between a section and the drawn space that keeps it from being an open label? For
-  now only rules and one empty line may. So `Name:` is asked if `Town:` and `Date: ____` are under
-  it, and so is `Job details:` over a line of instructions or of column headings.
-- Should `Smoker?  Y/N`, with two or more spaces in it, be asked under all of its words? A blank
-  that's drawn after it is asked as `Y/N`, with `Smoker?` as a note, so for now its room is too.
+- Should `Smoker? Y/N`, with one space in it, be asked when it has no text just above it and a drawn
+  space comes next? For now it's a section there, as `Name:` is. With more spaces in it, it keeps
+  the room that it had, so the two aren't asked alike.
 
 ## Rules that must always hold
 1. Filling my form changes nothing outside its answer spaces, and moves nothing to another column.
@@ -95,6 +93,9 @@
   only its drawn spaces. It's then read again with them, so headings and captions may change.
 - Labels that README.md calls open because of the labeled checkboxes under them also keep those
   checkboxes from taking any label further up. Names that only differ in case are the same name.
+- Only rules and one empty line may stand between a section and the drawn space that keeps it from
+  being an open label. So `Name:` is asked if `Town:` and `Date: ____` are under it, and so is
+  `Job details:` over a line of instructions or of column headings.
 - The label that ends an open label's room is text with a colon or a question mark at the end of a
   word, or text that labels the drawn space after it. A label is in a frame if it has a wall on both
   sides. A no-break space is an empty column, and a wide space is treated as a tab is.

@@ -34,11 +34,12 @@ pub data Neighbors { ids: List<Id>, rows_between: Size }
 pub fn Layout.new(sheet: Sheet) -> Layout {
   picture = Picture(sheet)
   all_marks = marks.find(picture)
-  laid_out(sheet, picture, all_marks)
+  laid_out(sheet, picture, all_marks, label_ends: Set())
 }
 
-// Returns the layout that a sheet would have if these were drawn on it too.
-pub fn Layout.with_marks(self, sheet: Sheet, more: [Mark]) -> Layout {
+// Returns the layout that a sheet would have if `more` were drawn on it too, and each of
+// `label_ends` were part of the phrase before it.
+pub fn Layout.with_marks(self, sheet: Sheet, more: [Mark], label_ends: Set<Span>) -> Layout {
   var picture = @picture, all_marks = List.filled(sheet.rows.size, List<Mark>())
   for item in @items {
     if item.content is :space(space) {
@@ -52,13 +53,21 @@ pub fn Layout.with_marks(self, sheet: Sheet, more: [Mark]) -> Layout {
   }
 
   for edit row in all_marks { row.sort_by(mark => mark.outline.start) }
-  Layout { ..laid_out(sheet, picture, all_marks), undrawn: Set.of(more.map(mark => mark.outline)) }
+  Layout {
+    ..laid_out(sheet, picture, all_marks, label_ends),
+    undrawn: Set.of(more.map(mark => mark.outline)),
+  }
 }
 
-fn laid_out(sheet: Sheet, take picture: Picture, all_marks: [List<Mark>]) -> Layout {
+fn laid_out(
+  sheet: Sheet,
+  take picture: Picture,
+  all_marks: [List<Mark>],
+  label_ends: Set<Span>,
+) -> Layout {
   var items = List<Item>(), row_starts: List<Id> = [0], space_counts = List<Size>()
   for row, found in all_marks {
-    printed = phrases.find(sheet, picture, row, all_marks)
+    printed = phrases.find(sheet, picture, row, all_marks, label_ends)
     row_items = printed.map(phrase => Item { span: phrase.span, content: :text(phrase.text) })
       + found.map(mark => Item { span: mark.outline, content: :space(mark.space) })
 

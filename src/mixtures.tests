@@ -295,10 +295,15 @@ fn may_continue(upper: Block, lower: Block) -> Bool {
   }
 }
 
-// See the README: a list is taken for the headings of bare boxes that it's lined up with.
-fn may_head(list: Block, other: Block) -> Bool {
-  list.kind is :yes_or_no | :words_to_circle
-    and other.kind is :columns_over_headings | :scale_between_names
+// See the README: a list is taken for the headings of bare boxes that it's lined up with, and an
+// open label that's alone in its row for the label of checkboxes under it.
+fn may_head(upper: Block, lower: Block) -> Bool {
+  match upper.kind {
+    :yes_or_no | :words_to_circle => lower.kind is :columns_over_headings | :scale_between_names
+    :open_label_with_hint =>
+      lower.expected().any(asked => not asked.choices.is_empty() or asked.answer == "yes")
+    else => false
+  }
 }
 
 fn drawn(blocks: [Block]) -> Text {

@@ -6,6 +6,7 @@ import ./reading { Reading }
 import ./sections
 import ./sheet { Sheet, Span }
 import ./spaces { Mark }
+import ./yes_no
 
 // The fewest empty columns between an open label and the next label.
 const min_gap = 10
@@ -19,8 +20,6 @@ const min_last_width = 20
 
 // The fewest empty lines under a label that are meant for its answer. The last is only spacing.
 const min_empty_lines = 3
-
-const yes_no_hints: List<Text> = ["Y/N", "(Y/N)", "Yes/No"]
 
 // Returns the lines of room that open labels have. `drawn` is how the sheet reads without them,
 // and `lists` has its words to circle, in reading order.
@@ -122,11 +121,12 @@ fn in_row(sheet: Sheet, drawn: Reading, row: Size, lists: [Mark], open_row: Size
 fn last_phrase(layout: Layout, id: Id) -> Id? {
   text = try layout.text(id)
   if ends_in_prompt_sign(text) {
-    has_hint = layout.text_after(id) is some(next) and yes_no_hints.has(layout.texts([next], ""))
+    has_hint =
+      layout.text_after(id) is some(next) and yes_no.spellings.has(layout.texts([next], ""))
     return if has_hint { id + 1 } else { id }
   }
 
-  has_hint = yes_no_hints.any(hint => {
+  has_hint = yes_no.spellings.any(hint => {
     text.strip_suffix(hint) is some(label) and ends_in_prompt_sign(label.trim_end())
   })
 

@@ -9,8 +9,15 @@ import ./spaces { Mark }
 pub data Phrase { span: Span, text: Text }
 
 // A phrase ends at a mark, a line, a tab or two spaces. Punctuation by itself isn't a phrase, but a
-// sign is if it names a checkbox or heads a column. `marks` has the marks of every row.
-pub fn find(sheet: Sheet, picture: Picture, row: Size, marks: [List<Mark>]) -> List<Phrase> {
+// sign is if it names a checkbox or heads a column. `marks` has the marks of every row, and
+// `label_ends` the phrases that are known to be the rest of the one before.
+pub fn find(
+  sheet: Sheet,
+  picture: Picture,
+  row: Size,
+  marks: [List<Mark>],
+  label_ends: Set<Span> = Set(),
+) -> List<Phrase> {
   shapes = printed_shapes(picture, row, marks[row])
   runs = runs_of_words(shapes, row)
   are_headings = head_columns(picture, row, runs, marks)
@@ -20,7 +27,7 @@ pub fn find(sheet: Sheet, picture: Picture, row: Size, marks: [List<Mark>]) -> L
     text = readable(sheet.rows[row].columns[span.start..span.end])
     if not are_headings
         and edit phrases.last() is some(last)
-        and continues(last, Phrase { span, text }, shapes, marks[row]) {
+        and continues(last, Phrase { span, text }, shapes, marks[row], label_ends) {
       last.text.add(if text.starts_with(":") { text } else { " {text}" })
       last.span.end = span.end
     } else if text.chars.any(is_word_char)
@@ -169,11 +176,18 @@ fn are_one_to_one(runs: [Span], spaces: [Mark]) -> Bool {
 }
 
 // Says whether a wide gap is only layout, as in "1.   Name" and "Name   :", or after a sentence.
-fn continues(last: Phrase, next: Phrase, shapes: [Char], marks: [Mark]) -> Bool {
+fn continues(
+  last: Phrase,
+  next: Phrase,
+  shapes: [Char],
+  marks: [Mark],
+  label_ends: Set<Span>,
+) -> Bool {
   gap = shapes[last.span.end..next.span.start]
   if gap.any(is_wall) { return false }
 
   next.text.starts_with(":")
+    or label_ends.has(next.span)
     or is_item_number(last.text)
     or (is_section_number(last.text) and not is_section_number(next.text))
     or (gap.size == 2 and is_sentence(last.text) and not is_first_name(next, marks))

@@ -26,6 +26,31 @@ const layouts: List<Text> = [
   "Ref: ___\nQ          Q\nShift:  [ ] Day  [ ] Night  [ ] Weekend  [ ] Holiday",
 ]
 
+test "a Y/N may have a colon or an aside after it" {
+  expect asked("Drive?   (Y/N): ___") == "Drive? (Y/N)=3"
+  expect asked("Drive?   Y/N (in ink) ___") == "Drive? Y/N (in ink)=3"
+}
+
+test "a Y/N is only part of a question that's directly before it" {
+  expect asked("Drive   Y/N ___") == "[Drive]; Y/N=3"
+  expect asked("Drive? ___  Y/N ___") == "Drive?=3; Y/N=3"
+  expect asked("| Drive? | Y/N ___ |") == "[Drive?]; Y/N=3"
+  expect asked("Drive?   Y/N/Maybe ___") == "[Drive?]; Y/N/Maybe=3"
+}
+
+test "a question keeps the room after its Y/N when a drawn space comes next" {
+  expect asked("Smoker?   Y/N\n{each("", "\n")}How many? ___") == "Smoker? Y/N=66; How many?=3"
+}
+
+test "a Y/N that heads a column isn't part of the heading before it" {
+  headings = "Item:        Y/N    Comments"
+  expect asked("{headings}\n{each("", "\n")}Fire exits   ___    ________")
+    == "[Item:]; Fire exits, Y/N=3; Fire exits, Comments=8"
+  expect asked("Item:        Y/N\n----------   ---\nFire exits   ___")
+    == "[Item:]; Fire exits, Y/N=3"
+  expect asked("_______   ___\nSmoker?   Y/N") == "Smoker?=7; Y/N=3"
+}
+
 type Gap = Int where 2 <= it <= 30
 
 fn drawn(layout: Str, label: Str) -> Text { layout.replace("Q", label) }
