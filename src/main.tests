@@ -910,3 +910,40 @@ test "a question is asked by its words, however far away its Y/N is" with scenar
     expect_asked(questions, code: "a8c9be4756")
   })
 }
+
+test "a table keeps its headings when an open label is beside them" with scenarios {
+  with_form(() => {
+    form = """
+      Day:             Morning:           Evening:
+
+      Monday           ________           ________
+      Tuesday          ________           ________
+
+      """
+
+    write_file("form", form)
+    questions = """
+      Question 1 of 5: Day
+      Room: up to 10 characters.
+      Answer 1:
+
+      Question 2 of 5: Monday, Morning
+      Room: up to 8 characters.
+      Answer 2:
+
+      Question 3 of 5: Monday, Evening
+      Room: up to 8 characters.
+      Answer 3:
+
+      Question 4 of 5: Tuesday, Morning
+      Room: up to 8 characters.
+      Answer 4:
+
+      Question 5 of 5: Tuesday, Evening
+      Room: up to 8 characters.
+      Answer 5:
+      """
+
+    expect_asked(questions, code: "63f38151ad")
+  })
+}
