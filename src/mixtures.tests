@@ -44,6 +44,7 @@ type Kind =
   | row_with_open_label
   | row_under_open_labels
   | open_label_with_hint
+  | table_with_open_label
   | yes_or_no
   | words_to_circle
 
@@ -175,6 +176,11 @@ fn Block.lines(self) -> List<Text> {
       first + gap + row,
     ]
     :open_label_with_hint => ["Is it item{n}?{gap}Y/N {@written("a{n}")}"]
+    :table_with_open_label => [
+      "Town{n}: {@written("c{n}")}".pad_end(16) + "In:    Out:",
+      "",
+      "Bank{n}           {@blank("a{n}", 5)}  {@blank("b{n}", 5)}",
+    ]
     :yes_or_no => ["Is it item{n}?{gap}{@circled("Y", "N")}/{@circled("N", "N")}"]
     :words_to_circle => [
       "Circle one{n}:" + @names().map(name => @circled(name, @pick(0))).join(gap[2..]),
@@ -257,6 +263,11 @@ fn Block.expected(self) -> List<Asked> {
       @row_asked(first),
     ]
     :open_label_with_hint => [@blank_asked("Is it item{n}? Y/N")]
+    :table_with_open_label => [
+      Asked { label: "Town{n}", answer: "c{n}" },
+      @blank_asked("{label}, In"),
+      Asked { label: "{label}, Out", answer: "b{n}" },
+    ]
     :yes_or_no => [Asked { label: "Is it item{n}?", choices: ["Y", "N"], answer: "n" }]
     :words_to_circle => [@row_asked("Circle one{n}")]
     :two_sided_row => [
@@ -290,6 +301,7 @@ fn may_continue(upper: Block, lower: Block) -> Bool {
       column == 0 and upper.style.width == lower.style.width
     // These are the shifts that put the brackets exactly under one of the table's blanks.
     (:table_of_blanks, :small_blanks) => column is 1 | 8
+    (:table_with_open_label, :small_blanks) => column == 9
     (:columns_before_blanks, _) => upper.blank_start(1) == lower.blank_start(0)
     else => false
   }

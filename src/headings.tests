@@ -1,0 +1,111 @@
+// Draws tables that have open labels or words to circle near their headings. Whatever those gain,
+// each drawn space has to be asked under its own row's label and its own column's heading.
+import ./form { Form }
+import ./helpers { asked }
+
+table Cell   | drawn: Str {
+  line       | "________"
+  short_line | "___"
+  date       | "__/__/__"
+  boxes      | "[_][_]"
+}
+
+table Ending | text: Str | spoken: Str {
+  colon      | ":"       | ""
+  question   | "?"       | "?"
+  bare       | ""        | ""
+}
+
+// What's over the rows' labels.
+table Corner | text: Str {
+  word       | "Day"
+  open       | "Day:"
+  hinted     | "Day? Y/N"
+  list       | "Day? Y / N"
+}
+
+// What's directly over the headings.
+table Above   | text: Str {
+  nothing     | ""
+  open_label  | "Name:\n"
+  open_labels | "Name:          Team:\n"
+  list        | "Nights? Y / N\n"
+}
+
+data Grid {
+  above: Above,
+  corner: Corner,
+  ending: Ending,
+  cell: Cell,
+  column_count: Int where 2 <= it <= 4,
+  label_width: Int where 18 <= it <= 24,
+  pitch: Int where 11 <= it <= 22,
+  has_row_labels: Bool,
+}
+
+const days: List<Text> = ["Monday", "Tuesday"]
+
+fn Grid.names(self) -> [Text] { shifts[..@column_count] }
+
+const shifts: List<Text> = ["Morning", "Noon", "Evening", "Night"]
+
+fn Grid.row(self, label: Str, cell: fn(Str) -> Text) -> Text {
+  (
+    label.pad_end(@label_width) + @names().map(name => cell(name).pad_end(@pitch)).join("")
+  ).trim_end() + "\n"
+}
+
+fn Grid.headings(self) -> Text {
+  @above.text + @row(@corner.text, name => name + @ending.text)
+}
+
+fn Grid.body(self) -> Text {
+  days.map(day => @row(if @has_row_labels { day } else { "" }, _ => Text(@cell.drawn))).join("")
+}
+
+// The labels of the questions that are under the headings and the empty lines.
+fn labels_under(top: Str, body: Str) -> List<Text> {
+  Form(top + body).questions().filter(own => own.at.row >= top.count("\n")).map(own => own.label)
+}
+
+test "a blank is asked under its column's heading, whatever is open near it" (grid: Grid) {
+  var expected = List<Text>()
+  for at, day in days {
+    for name in grid.names() {
+      heading = name + grid.ending.spoken
+      expected.push(
+        if grid.has_row_labels { "{day}, {heading}" } else { "{heading}, row {at + 1}" }
+      )
+    }
+  }
+
+  // See the README: across two empty lines, the first column has no heading on any form.
+  for empty_lines in 0..=1 {
+    top = grid.headings() + "\n".repeat(empty_lines)
+    expect (top + grid.body(), labels_under(top, grid.body())) == (top + grid.body(), expected)
+
+    // With no labels the rows are indented, and a corner that's directly over those isn't open.
+    if grid.has_row_labels {
+      expect asked(top + grid.body()) == asked(grid.headings() + grid.body())
+    }
+  }
+}
+
+test "checkboxes are asked under their column's heading, whatever is open near it" (grid: Grid) {
+  wide = Grid { ..grid, ending: :colon, pitch: max(grid.pitch, 16) }
+  top = wide.headings() + "\n".repeat(each(0..=2))
+  body = wide.row("", _ => "[ ] Yes [ ] No")
+  expect (top + body, labels_under(top, body)) == (top + body, copy grid.names())
+}
+
+test "a bare checkbox is named by its column's heading, whatever is open near it" (grid: Grid) {
+  bare = Grid { ..grid, corner: :word, ending: :bare }
+  text = bare.headings() + "\n".repeat(each(0..=2)) + bare.row("Monday", _ => "{" ".repeat(3)}[ ]")
+  expect (text, asked(text).cut_text("Monday=").1) == (text, grid.names().join("/"))
+}
+
+test "a Y/N that heads a column has no room after it" {
+  headings = "Item:            Y/N          Comments:"
+  expect asked("{headings}\n{each("", "\n")}Fire exits       ___          __________")
+    == "[Item:]; Fire exits, Y/N=3; Fire exits, Comments=10"
+}
