@@ -11,7 +11,7 @@
 2. My answer is never cut short. It goes in whole, or I'm told why it can't.
 3. An answer that keeps to the room that its question states is accepted.
 4. My answer goes in the blank or the checkbox that I was asked about, and never into another form.
-   A box is asked under its own row's label and its own column's heading.
+   A box or a blank is asked under its own row's label and its own column's heading.
 5. When two labels are equally likely for a blank, I'm given both.
 6. Every word that's printed on the form is somewhere in my question file.
 7. Neither command overwrites my form or my answers.
@@ -90,7 +90,9 @@
   an empty line or a rule if the next row of spaces runs across them. What follows is then in a
   section called `No heading`.
 - Open labels and words to circle, which README.md describes, are judged by how the form reads with
-  only its drawn spaces. It's then read again with them, so headings and captions may change.
+  only its drawn spaces. It's then read again with them, so sections and captions may change. Text
+  beside or under them is still free to head a drawn space, and is never tied with an open label.
+- `Item:  Y/N` has no room if its `Y/N` and the words after it head two columns of a table.
 - Labels that README.md calls open because of the labeled checkboxes under them also keep those
   checkboxes from taking any label further up. Names that only differ in case are the same name.
 - Only rules and one empty line may stand between a section and the drawn space that keeps it from

@@ -88,6 +88,9 @@ fn on_left(layout: Layout, id: Id) -> Candidate? {
 }
 
 fn on_right(layout: Layout, id: Id) -> Candidate? {
+  // An open label's room ends at another label, which may be a column's heading.
+  if layout.is_undrawn(id) { return none }
+
   phrase = try layout.after(id)
   text = try layout.text(phrase)
   if text.ends_with(":") or sentence_after(layout, id) is not none { return none }

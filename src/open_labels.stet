@@ -101,7 +101,11 @@ fn in_row(sheet: Sheet, drawn: Reading, row: Size, lists: [Mark], open_row: Size
     last = last_phrase(layout, first) else continue
     room = room_after(sheet, drawn, layout.span(last)) else continue
     if is_before_list(room, lists) { continue }
-    if open_row != row and is_spoken_for(sheet, drawn, first, open_row) { continue }
+    if open_row != row
+        and (is_spoken_for(sheet, drawn, first, open_row)
+          or yes_no.is_before_heading(drawn, last)) {
+      continue
+    }
 
     rooms.push(room)
     if layout.before(first) is none and layout.after(last) is none and lists.is_empty() {

@@ -314,8 +314,9 @@ test "open labels and the labeled checkboxes under them are each asked as if alo
   one_more: Field,
   gap: Gap,
 ) {
-  (rows, expected) =
-    model(above.first_items(4) + [Line { ..upper, fields: upper.fields.first_items(2) + [one_more] }])
+  (rows, expected) = model(
+    above.first_items(4) + [Line { ..upper, fields: upper.fields.first_items(2) + [one_more] }]
+  )
   labels = rows.join("\n") + "\n"
   for pattern in labeled_checkboxes {
     lower = " ".repeat(upper.indent) + pattern.replace("~", " ".repeat(gap))

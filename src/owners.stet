@@ -1,4 +1,7 @@
 // Which text goes with the spaces around it, and so isn't there to label those in other rows.
+//
+// A space that isn't drawn only has its own label. Whoever laid out the form put nothing there, so
+// the text beside it or under it is still free to head the spaces that are drawn.
 import ./candidates { near }
 import ./hints { max_aside_gap, may_be_caption }
 import ./layout { Id, Layout }
@@ -9,7 +12,9 @@ import ./wording
 // Says whether a phrase is in a space's row, or is the only label of a blank over it. A prompt that
 // ends a row isn't that row's, since it asks for what comes next.
 pub fn is_taken(layout: Layout, phrase: Id) -> Bool {
-  if layout.has_space(layout.span(phrase).row) {
+  if layout.after(phrase) is some(next) and layout.is_undrawn(next) { return true }
+
+  if layout.has_drawn_space(layout.span(phrase).row) {
     layout.after(phrase) is not none or not is_prompt(layout.texts([phrase], ""))
   } else {
     blanks_over(layout, phrase).any(blank => not has_earlier_label(layout, blank))
@@ -40,7 +45,7 @@ pub fn is_out_of_reach(layout: Layout, phrase: Id, row: Size, has_label: Bool) -
 
 fn is_asked_with_a_blank(layout: Layout, phrase: Id) -> Bool {
   is_after_blank = layout.before(phrase) is some(blank)
-    and layout.is_blank(blank)
+    and is_drawn_blank(layout, blank)
     and is_taken(layout, phrase)
     and (layout.gap(blank, phrase) <= max_aside_gap or layout.before(blank) is none)
   is_after_blank
@@ -98,13 +103,17 @@ fn leads_on(layout: Layout, phrase: Id, row: Size) -> Bool {
   })
 }
 
-// Returns the blanks that a phrase is directly under, or under the bottom edge of.
+fn is_drawn_blank(layout: Layout, id: Id) -> Bool {
+  layout.is_blank(id) and not layout.is_undrawn(id)
+}
+
+// Returns the drawn blanks that a phrase is directly under, or under the bottom edge of.
 fn blanks_over(layout: Layout, phrase: Id) -> List<Id> {
   span = layout.span(phrase)
   above = layout.neighbors(span, :up) else return []
   is_direct =
     above.rows_between == 0 or (above.rows_between == 1 and layout.is_ruled(span.row - 1, span))
-  if is_direct { above.ids.filter(id => layout.is_blank(id)) } else { [] }
+  if is_direct { above.ids.filter(id => is_drawn_blank(layout, id)) } else { [] }
 }
 
 // Says whether a blank has something in its row or above it to be asked by.

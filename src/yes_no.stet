@@ -40,7 +40,9 @@ fn heads_a_column(drawn: Reading, phrase: Id) -> Bool {
   layout = drawn.layout
   spaces_headed(drawn, phrase, :down).any(space => not layout.is_alone(space))
     or spaces_headed(drawn, phrase, :up).any(space => {
-      [layout.before(space), layout.after(space)].any(side => side is some(other) and not layout.is_text(other))
+      [layout.before(space), layout.after(space)].any(
+        side => side is some(other) and not layout.is_text(other)
+      )
     })
 }
 
@@ -51,4 +53,16 @@ fn spaces_headed(drawn: Reading, phrase: Id, direction: Direction) -> List<Id> {
 
   near = layout.neighbors(span, direction) else return []
   near.ids.filter(id => not layout.is_text(id))
+}
+
+// Says whether a phrase and the next are over two columns that are side by side, as in
+// "Item:  Y/N  Comments:". What's between those headings is no room for an answer.
+pub fn is_before_heading(drawn: Reading, phrase: Id) -> Bool {
+  layout = drawn.layout
+  heading = layout.after(phrase) else return false
+  spaces_headed(drawn, phrase, :down).any(space => {
+    layout.after(space) is some(next)
+      and not layout.is_text(next)
+      and layout.span(heading).overlaps(layout.span(next))
+  })
 }
