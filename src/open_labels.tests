@@ -299,6 +299,7 @@ const labeled_checkboxes: List<Text> = [
   "Leave type:~Annual [ ]~Other [ ] ________",
   "2. Do you need a parking space?~___ Yes~___ No",
   "Leave type~[ ] Annual",
+  "On leave?~(Y/N)~[ ] Annual~[ ] Sick~[ ] Unpaid",
   "Leave type:~[ ] Annual?~[ ] Sick?~[ ] Unpaid?",
   "I agree to the terms:~[ ]",
   "Do you agree?~[ ]",

@@ -13,6 +13,7 @@ import ./sheet { Span }
 import ./small_blanks
 import ./stacks
 import ./wording
+import ./yes_no
 
 pub data Option {
   box: Id,
@@ -81,8 +82,12 @@ pub fn have_own_label(layout: Layout, row: [Option]) -> Bool {
   label = layout.text(start) else return false
   if layout.row(first.span.row).size == 2 { return ends_in_prompt_sign(label) }
 
-  // The label is a phrase by itself, or begins the first name's, as in "Title: Mr [ ]".
-  label_count = first.first(layout) - start + row.count(option => has_label_in_name(layout, option))
+  // The label is a phrase and any "Y/N" after it, or begins the first name's, as in "Title: Mr [
+  // ]".
+  phrase_count = first.first(layout) - start
+  has_hint = phrase_count == 2 and yes_no.follows_a_question(layout, start + 1)
+  label_count = (if has_hint { 1 } else { phrase_count })
+    + row.count(option => has_label_in_name(layout, option))
   label_count == 1
     and not first.prompt.is_empty()
     and not is_item_number(label)

@@ -27,8 +27,8 @@ pub fn set_apart(drawn: Reading, rooms: [Mark]) -> Set<Span> {
   found
 }
 
-// The phrase may go on, as "(Y/N):" does.
-fn follows_a_question(layout: Layout, id: Id) -> Bool {
+// Says whether a phrase is a "Y/N" with a question just before it. It may go on, as "(Y/N):" does.
+pub fn follows_a_question(layout: Layout, id: Id) -> Bool {
   layout.text(id) is some(text)
     and spellings.has(text.cut(' ').0.trim_suffix(":"))
     and layout.text_before(id) is some(question)
