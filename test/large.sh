@@ -67,3 +67,20 @@ undrawn '\t' ' N' '' > form.txt
 undrawn ' 2 ' '(N)' ' 2' > expected.txt
 "$PROGRAM" ask form.txt | sed 's/^Answer [0-9]*:/& 2/' > questions.txt
 "$PROGRAM" fill form.txt questions.txt 2> /dev/null | cmp - expected.txt
+
+# Each of 10,000 parts has open labels over checkboxes, a Y/N that's set apart, and a table.
+near() {
+  awk -v text="$1" -v cell="$2" -v box="$3" 'BEGIN {
+    for (n = 1; n <= 10000; n++) {
+      printf "%-20sPhone:%s\n\nLeave:  [ ] Annual  [%s] Sick\n\n", "Dept:" text, text, box
+      printf "Smoker?      Y/N%s\n\n", text
+      printf "%-20sIn:    Out:\n\nMonday              %s____  %s____\n\n", "Day:" text, cell, cell
+    }
+  }'
+}
+
+near '' _ ' ' > form.txt
+near ' 2' 2 X > expected.txt
+"$PROGRAM" ask form.txt | sed 's/^Answer [0-9]*:/& 2/' > questions.txt
+test "$(grep -cE ': (Phone|Smoker\? Y/N|Monday, In)$' questions.txt)" = 30000
+"$PROGRAM" fill form.txt questions.txt 2> /dev/null | cmp - expected.txt
