@@ -82,8 +82,8 @@ pub fn have_own_label(layout: Layout, row: [Option]) -> Bool {
   label = layout.text(start) else return false
   if layout.row(first.span.row).size == 2 { return ends_in_prompt_sign(label) }
 
-  // The label is a phrase and any "Y/N" after it, or begins the first name's, as in "Title: Mr [
-  // ]".
+  // The label is a phrase by itself, with any "Y/N" after it. Or it shares one with the first name,
+  // as in "Title: Mr [ ]".
   phrase_count = first.first(layout) - start
   has_hint = phrase_count == 2 and yes_no.follows_a_question(layout, start + 1)
   label_count = (if has_hint { 1 } else { phrase_count })
