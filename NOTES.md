@@ -5,8 +5,8 @@
   space comes next? For now it's a section there, as `Name:` is. With more spaces in it, it keeps
   the room that it had, so the two aren't asked alike.
 - Should a table's first column of blanks keep its heading across two empty lines, and should
-  `Morning:` head a column of bare checkboxes? Rule 4 suggests so, but neither does on any form, with
-  open labels or without. For now they're limits in README.md.
+  `Morning:` head a column of bare checkboxes? Rule 4 suggests so, but neither does on any form,
+  with open labels or without. For now they're limits in README.md.
 
 ## Rules that must always hold
 1. Filling my form changes nothing outside its answer spaces, and moves nothing to another column.
