@@ -947,3 +947,135 @@ test "a table keeps its headings when an open label is beside them" with scenari
     expect_asked(questions, code: "63f38151ad")
   })
 }
+
+test "a Y/N question is asked when a follow-up is indented under it" with scenarios {
+  with_form(() => {
+    form = """
+      HEALTH
+
+      1. Do you smoke? Y/N
+         If yes, how many a day? ______
+
+      2. Do you take any medicine? Y/N
+         If yes, which? ______________________
+
+      """
+
+    write_file("form", form)
+    questions = """
+      Section: HEALTH
+
+      Question 1 of 4: 1. Do you smoke? Y/N
+      Room: up to 59 characters.
+      Answer 1:
+
+      Question 2 of 4: If yes, how many a day?
+      Room: up to 6 characters.
+      Answer 2:
+
+      Question 3 of 4: 2. Do you take any medicine? Y/N
+      Room: up to 47 characters.
+      Answer 3:
+
+      Question 4 of 4: If yes, which?
+      Room: up to 22 characters.
+      Answer 4:
+      """
+
+    expect_asked(questions, code: "99b92ef4d7")
+    filled = """
+      HEALTH
+
+      1. Do you smoke? Y/N N
+         If yes, how many a day? ______
+
+      2. Do you take any medicine? Y/N Y
+         If yes, which? Insulin_______________
+
+      """
+
+    expect_filled(["N", "", "Y", "Insulin"], filled)
+  })
+}
+
+test "a Y/N question is asked when a blank or a checkbox comes next" with scenarios {
+  with_form(() => {
+    form = """
+      Name: __________
+
+      Do you have a car? Y/N
+      If yes, registration: __________
+
+      Is it insured? Yes/No
+
+      Fuel: [ ] Petrol  [ ] Diesel
+
+      May we phone you?     Y/N
+      [ ] I agree to the rules
+
+      """
+
+    write_file("form", form)
+    questions = """
+      Question 1 of 7: Name
+      Room: up to 10 characters.
+      Answer 1:
+
+      Question 2 of 7: Do you have a car? Y/N
+      Room: up to 57 characters.
+      Answer 2:
+
+      Question 3 of 7: If yes, registration
+      Room: up to 10 characters.
+      Answer 3:
+
+      Question 4 of 7: Is it insured? Yes/No
+      Room: up to 58 characters.
+      Answer 4:
+
+      Question 5 of 7: Fuel
+      Room: 2 checkboxes. Type the number or name of each one to tick, with commas between.
+      Choice 1: Petrol
+      Choice 2: Diesel
+      Answer 5:
+
+      Question 6 of 7: May we phone you? Y/N
+      Room: up to 54 characters.
+      Answer 6:
+
+      Question 7 of 7: I agree to the rules
+      Room: one checkbox. Type yes or no.
+      Answer 7:
+      """
+
+    expect_asked(questions, code: "a4e1f27937")
+  })
+}
+
+test "a Y/N question that labels the line under it is only asked once" with scenarios {
+  with_form(() => {
+    form = """
+      Do you have a car? Y/N
+      __________
+
+      Job details:
+      Title: __________
+
+      """
+
+    write_file("form", form)
+    questions = """
+      Question 1 of 2: Do you have a car? Y/N
+      Room: up to 10 characters.
+      Answer 1:
+
+      Section: Job details
+
+      Question 2 of 2: Title
+      Room: up to 10 characters.
+      Answer 2:
+      """
+
+    expect_asked(questions, code: "cb805f4519")
+  })
+}
