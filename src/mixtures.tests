@@ -44,6 +44,7 @@ type Kind =
   | row_with_open_label
   | row_under_open_labels
   | open_label_with_hint
+  | hint_over_follow_up
   | table_with_open_label
   | yes_or_no
   | words_to_circle
@@ -176,6 +177,7 @@ fn Block.lines(self) -> List<Text> {
       first + gap + row,
     ]
     :open_label_with_hint => ["Is it item{n}?{gap}Y/N {@written("a{n}")}"]
+    :hint_over_follow_up => ["Is it item{n}? Y/N {@written("b{n}")}", "{gap}Bank{n}: {line}"]
     :table_with_open_label => [
       "Town{n}: {@written("c{n}")}".pad_end(16) + "In:    Out:",
       "",
@@ -263,6 +265,10 @@ fn Block.expected(self) -> List<Asked> {
       @row_asked(first),
     ]
     :open_label_with_hint => [@blank_asked("Is it item{n}? Y/N")]
+    :hint_over_follow_up => [
+      Asked { label: "Is it item{n}? Y/N", answer: "b{n}" },
+      @blank_asked(label),
+    ]
     :table_with_open_label => [
       Asked { label: "Town{n}", answer: "c{n}" },
       @blank_asked("{label}, In"),
@@ -307,13 +313,13 @@ fn may_continue(upper: Block, lower: Block) -> Bool {
   }
 }
 
-// See the README: a list is taken for the headings of bare boxes that it's lined up with, and an
-// open label that's alone in its row for the label of checkboxes under it.
+// See the README: a list is taken for the headings of bare boxes that it's lined up with, and a
+// Y/N question for the label of the checkboxes under it, if it begins partway along their row.
 fn may_head(upper: Block, lower: Block) -> Bool {
   match upper.kind {
     :yes_or_no | :words_to_circle => lower.kind is :columns_over_headings | :scale_between_names
-    :open_label_with_hint =>
-      lower.expected().any(asked => not asked.choices.is_empty() or asked.answer == "yes")
+    :open_label_with_hint => upper.style.indent > lower.style.indent
+      and lower.expected().any(asked => not asked.choices.is_empty() or asked.answer == "yes")
     else => false
   }
 }

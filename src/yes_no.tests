@@ -69,3 +69,121 @@ test "a question and its Y/N are one label with no note, however far apart they 
       == (text, layout.count("Q"))
   }
 }
+
+// The rows over a question, and what's before it in its own. A Q here is another such question.
+const lead_ins: List<Text> = [
+  "",
+  "1. ",
+  "HEALTH\n\n2.  ",
+  "Part A: ",
+  "Name: ______\n",
+  "Name: ______\n      ",
+  "Name: ______  ",
+  "Name: ______        ",
+  "Answer in ink.\n",
+  "Q\n",
+  "Q\n   If so, when: ______\n",
+  "Q            ",
+]
+
+// The rows under a question. None of them needs it for a label.
+const follow_ups: List<Text> = [
+  "If yes, how many? ______",
+  "if yes, how many? ______",
+  "if yes: [ ] Daily  [ ] Weekly",
+  "How many: ______________________________________________",
+  "If yes, when: __/__/__",
+  "Kind: [ ] Cigars  [ ] Pipe  [ ] Other",
+  "[ ] I agree",
+  "If yes, give details:\n__________",
+  "If yes, give details:",
+  "(See the notes.)",
+  "--------------------------------------------------\nHow many? ______",
+  "==================================================",
+  "          Yes  No\nCigars    [ ]  [ ]",
+  "+--------------+\n| Kind: ______ |\n+--------------+",
+]
+
+// Draws the usual room after each "Y/N" of a form.
+fn with_blanks(text: Str, hint: Str) -> Text {
+  rows = text.lines().map(row => {
+    (start, some(rest)) = row.cut_text(hint) else return Text(row)
+    gap = rest.size - rest.trim_start().size
+    var own = start + hint
+    if not rest.is_empty() { own.add(" {"_".repeat(gap - 3)}  {rest.trim_start()}") }
+    if own.ends_with(hint) { "{own} {"_".repeat(max(79 - own.size, 20))}" } else { own }
+  })
+
+  rows.join("\n")
+}
+
+data Placing {
+  gap: Int where 1 <= it <= 30,
+  indent: Int where 0 <= it <= 8,
+  empty_lines: Int where 0 <= it <= 2,
+  question: Int where 0 <= it <= 3,
+  hint: Int where 0 <= it <= 2,
+  follow_up: Int where 0 <= it <= 13,
+}
+
+test "a Y/N question and the rows around it are asked as if a blank were drawn after it" (
+  placing: Placing,
+) {
+  hint = spellings[placing.hint]
+  question = ["Ill?", "Do you smoke?", "DO YOU SMOKE?", "Smoker:"][placing.question]
+  under = follow_ups[placing.follow_up].lines().map(row => " ".repeat(placing.indent) + row)
+  for lead_in in lead_ins {
+    // See the README: a question that begins partway along a row of checkboxes may label some.
+    if lead_in.starts_with("Q ") and under.any(row => row.contains("[ ]")) { continue }
+
+    layout = "{lead_in}Q\n{"\n".repeat(placing.empty_lines)}{under.join("\n")}"
+    text = drawn(layout, question + " ".repeat(placing.gap) + hint)
+    expect (text, asked(text)) == (text, asked(with_blanks(text, hint)))
+  }
+}
+
+test "follow-ups that are lined up under a Y/N aren't a table" {
+  question = "Do you smoke?    Y/N"
+  expect asked("{question}\n   How many?     ___\n   Since when?   ___")
+    == "Do you smoke? Y/N=59; How many?=3; Since when?=3"
+  expect asked("{question}\n   Packs a day   ___") == "Do you smoke? Y/N=59; Packs a day=3"
+}
+
+test "a heading isn't asked because of the Y/N question under it" {
+  follow_up = "Smoker? Y/N\n      How many? ___"
+  expect asked("Health:\n\n{follow_up}") == "<Health>; Smoker? Y/N=68; How many?=3"
+  expect asked("Health:\n   {follow_up}") == "<Health>; Smoker? Y/N=65; How many?=3"
+}
+
+test "the label after a Y/N question keeps its room" {
+  expect asked("Smoker? Y/N          Since{each(":", "?")}\n-----------").replace("Since?", "Since")
+    == "Smoker? Y/N=7; Since=52"
+}
+
+test "a form of open labels loses none to a Y/N question among them" {
+  expect asked("Name:\nSmoker? Y/N\nTown:") == "Name=74; Smoker? Y/N=68; Town=74"
+}
+
+test "a Y/N question in a frame has no room" {
+  expect asked("| Smoker? Y/N            Pipe? Y/N |\n| How many? ___                    |")
+    == "[Smoker? Y/N Pipe? Y/N]; How many?=3"
+}
+
+test "a Y/N question that labels a drawn space has no other room" {
+  label = "Smoker?{" ".repeat(each(1, 6))}Y/N"
+  expect asked("{label}\n{each("", "\n", "  ")}______") == "Smoker? Y/N=6"
+  expect asked("______\n{label}") == "Smoker? Y/N=6"
+  expect asked("______\n{label}\nif so, since when: ___") == "Smoker? Y/N=6; if so, since when=3"
+  expect asked("{label}\n  [ ] Cigars\n  [ ] Pipe") == "Smoker? Y/N=Cigars/Pipe"
+  expect asked("Have you ever  ______\nsmoked? Y/N") == "Have you ever smoked? Y/N=6"
+}
+
+test "a Y/N that heads a table's column has no room" {
+  (sign, spoken) = each((" ", ","), ("?", "?"))
+  expect asked("Item:          Y/N\n  Exits{sign}       ___\n  Alarm{sign}       ___")
+    == "[Item:]; Exits{spoken} Y/N=3; Alarm{spoken} Y/N=3"
+  expect asked("[ ]   [ ]\nLost? Y/N\nif so, when: ___").ends_with("=Lost?/Y/N; if so, when=3")
+  expect asked("Item     Lost? Y/N\nLaptop   ______") == "[Item]; Laptop, Lost? Y/N=6"
+  expect asked("Item     Lost? Y/N   Found? Y/N\nLaptop   [ ]         [ ]")
+    == "[Item]; Laptop=Lost? Y/N/Found? Y/N"
+}
