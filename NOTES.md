@@ -1,9 +1,10 @@
 # Notes
 
 ## Open questions about the spec
-- Should `Smoker? Y/N`, with one space in it, be asked when it has no text just above it and a drawn
-  space comes next? For now it's a section there, as `Name:` is. With more spaces in it, it keeps
-  the room that it had, so the two aren't asked alike.
+- Should `Name:` become a section over every `Smoker? Y/N`, as it does over `Smoker? Y/N ____`? That
+  would lose a question from any e-mail form that begins so. For now, a Y/N question only counts as
+  a drawn space for the labels near it if the other rules wouldn't have opened it, as when it has an
+  indented follow-up.
 - Should a table's first column of blanks keep its heading across two empty lines, and should
   `Morning:` head a column of bare checkboxes? Rule 4 suggests so, but neither does on any form,
   with open labels or without. For now they're limits in README.md.
@@ -96,6 +97,12 @@
   only its drawn spaces. It's then read again with them, so sections and captions may change. Text
   beside or under them is still free to head a drawn space, and is never tied with an open label.
 - `Item:  Y/N` has no room if its `Y/N` and the words after it head two columns of a table.
+- A `Y/N` that's taken for the heading of a labeled row only heads a table's column if two of these
+  hold: it's lined up with the space, that has another beside it, it has another exactly under it,
+  and the row's label doesn't end in a colon or a question mark. It takes three if the `Y/N` is set
+  apart from a question mark. One that the other rules open, as over unindented rows, stays open.
+- A Y/N question isn't a drawn space's label just by being its caption, by standing over a label
+  that begins in lower case, or by standing under a checkbox's name with a capital of its own.
 - Labels that README.md calls open because of the labeled checkboxes under them also keep those
   checkboxes from taking any label further up. Names that only differ in case are the same name.
 - Only rules and one empty line may stand between a section and the drawn space that keeps it from

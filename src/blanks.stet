@@ -19,11 +19,15 @@ data Draft {
   row_label: Text = "",
   rest_of_sentence: Text = "",
   hints: List<Text> = [],
+  text_over: List<Id> = [],  // what was found over the blank, apart from its label
+  captions: List<Id> = [],   // and after it or under it
   unit: Char?,
   row_number: Size = 1,  // in its column
   has_row_below: Bool = false,
   run: Id,  // the first of the blanks that are side by side with this one
 }
+
+pub type Extra = heading | caption
 
 // A form's blanks. The lines of one answer share a draft.
 pub type Blanks { drafts: List<Draft>, draft_of: Map<Id, Size> }
@@ -122,6 +126,17 @@ pub fn Blanks.questions(self) -> List<Question> {
 
 pub fn Blanks.has_label(self, blank: Id) -> Bool { not @drafts[@draft_of[blank]].is_unlabeled() }
 
+// Returns the phrases that blanks are asked with as well as their labels, and where each one is.
+pub fn Blanks.extras(self) -> Map<Id, Extra> {
+  var extras = Map<Id, Extra>()
+  for draft in @drafts {
+    for id in draft.text_over { extras[id] = :heading }
+    for id in draft.captions { extras[id] = :caption }
+  }
+
+  extras
+}
+
 // A run of blanks lends the label that they share. A blank's captions and unit stay with it.
 pub fn Blanks.text_of(self, label: Label) -> Text {
   blank = label.after_blank else return label.text
@@ -157,8 +172,14 @@ fn own_draft(layout: Layout, id: Id, labels: [Candidate], edit is_used: [Bool]) 
     draft.label = "{start} (previous answer) {draft.label}"
   }
 
-  draft.hints = hints.take_captions(layout, id, edit is_used)
-  if draft.heading.is_empty() and hints.take_lined_up(layout, id, :up, edit is_used) is some(text) {
+  for ids in hints.take_captions(layout, id, edit is_used) {
+    draft.hints.push(layout.texts(ids, ", "))
+    draft.captions.extend(ids)
+  }
+
+  if draft.heading.is_empty() and hints.take_lined_up(layout, id, :up, edit is_used) is some(ids) {
+    text = layout.texts(ids, ", ")
+    draft.text_over = ids
     if is_in_parentheses(text) { draft.hints.push(text) } else { draft.heading = text }
   }
 
@@ -200,6 +221,8 @@ fn Draft.add_line(edit self, line: Draft) {
   @space.before_point.add_all(line.space.before_point)
   @label.add(line.label)
   @hints.extend(line.hints)
+  @text_over.extend(line.text_over)
+  @captions.extend(line.captions)
 }
 
 // A blank with no heading of its own is in the same column as the one that it's under.

@@ -6,6 +6,7 @@ import ./outline { Entry }
 import ./questions { Question }
 import ./reading { Reading }
 import ./sheet { Sheet }
+import ./spaces { Mark }
 import ./yes_no
 
 pub type Form { pub readonly sheet: Sheet, pub readonly entries: List<Entry> }
@@ -17,15 +18,42 @@ pub fn Form.new(text: Str) -> Form {
   drawn = Reading(Layout(sheet))
   lists = circles.find(sheet, drawn)
   rooms = open_labels.find(sheet, drawn, lists)
-  label_ends = yes_no.set_apart(drawn, rooms)
-  undrawn = rooms + lists
-  entries = if undrawn.is_empty() and label_ends.is_empty() {
-    drawn.entries()
+  entries = if read_again(sheet, drawn, rooms, lists) is some(whole) {
+    with_every_yes_no(sheet, drawn, rooms, lists, whole)
   } else {
-    Reading(drawn.layout.with_marks(sheet, undrawn, label_ends)).entries()
+    with_every_yes_no(sheet, drawn, rooms, lists, drawn)
   }
 
   Form { sheet, entries }
+}
+
+// It's none if there's nothing to add.
+fn read_again(sheet: Sheet, drawn: Reading, rooms: [Mark], lists: [Mark]) -> Reading? {
+  label_ends = yes_no.set_apart(drawn, rooms)
+  if rooms.is_empty() and lists.is_empty() and label_ends.is_empty() { return none }
+
+  Reading(drawn.layout.with_marks(sheet, rooms + lists, label_ends))
+}
+
+// Returns the entries of `whole`, unless that has missed a "Y/N" question. Then the question is
+// given its room, and the other labels are judged again as if a blank were drawn there.
+fn with_every_yes_no(
+  sheet: Sheet,
+  drawn: Reading,
+  rooms: [Mark],
+  lists: [Mark],
+  whole: Reading,
+) -> List<Entry> {
+  questions = open_labels.find_yes_no(sheet, drawn, lists, whole)
+  found = Set.of(rooms.map(room => room.outline))
+  missed = questions.filter(room => not found.has(room.outline))
+  if missed.is_empty() { return whole.entries() }
+
+  as_if_drawn =
+    Reading(drawn.layout.with_marks(sheet, missed, yes_no.before_rooms(drawn.layout, missed)))
+  taken = Set.of(questions.map(room => room.outline))
+  others = open_labels.find(sheet, as_if_drawn, lists).filter(room => not taken.has(room.outline))
+  (read_again(sheet, drawn, questions + others, lists) else panic("a room was added")).entries()
 }
 
 pub fn Form.questions(self) -> List<Question> {

@@ -7,22 +7,26 @@ import ./picture { is_currency, is_white }
 pub const max_aside_gap = near + 1
 
 // Returns the unused text after and under a blank, such as "(optional)" or "DD/MM/YYYY".
-pub fn take_captions(layout: Layout, id: Id, edit is_used: [Bool]) -> List<Text> {
-  var hints = List<Text>()
-  if layout.after(id) is some(next)
-      and layout.text(next) is some(text)
+pub fn take_captions(layout: Layout, id: Id, edit is_used: [Bool]) -> List<List<Id>> {
+  var hints = List<List<Id>>()
+  if layout.text_after(id) is some(next)
       and not is_used[next]
       and layout.gap(id, next) <= max_aside_gap {
     is_used[next] = true
-    hints.push(text)
+    hints.push([next])
   }
 
-  if take_lined_up(layout, id, :down, edit is_used) is some(text) { hints.push(text) }
+  if take_lined_up(layout, id, :down, edit is_used) is some(ids) { hints.push(ids) }
   hints
 }
 
 // Returns the unused text that's directly over or under a blank, and begins within its columns.
-pub fn take_lined_up(layout: Layout, id: Id, direction: Direction, edit is_used: [Bool]) -> Text? {
+pub fn take_lined_up(
+  layout: Layout,
+  id: Id,
+  direction: Direction,
+  edit is_used: [Bool],
+) -> List<Id>? {
   span = layout.span(id)
   neighbors = try layout.neighbors(span, direction)
   is_direct = neighbors.rows_between == 0
@@ -31,7 +35,7 @@ pub fn take_lined_up(layout: Layout, id: Id, direction: Direction, edit is_used:
   if not is_direct or ids.is_empty() { return none }
 
   for other in ids { is_used[other] = true }
-  layout.texts(ids, ", ")
+  ids
 }
 
 // Returns the open label that's directly under a blank, if it's the only text there.

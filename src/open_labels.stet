@@ -1,6 +1,6 @@
 // Finds the room after labels that have nothing drawn for their answers, such as "Name:".
 import ./layout { Id, Layout }
-import ./phrases { ends_in_prompt_sign, is_section_number }
+import ./phrases { ends_in_colon, ends_in_prompt_sign, is_section_number }
 import ./picture { is_wall }
 import ./reading { Reading }
 import ./sections
@@ -38,13 +38,48 @@ pub fn find(sheet: Sheet, drawn: Reading, lists: [Mark]) -> List<Mark> {
   for row in reverse 0..sheet.rows.size {
     own_lists = lists[first_from(lists, row)..first_from(lists, row + 1)]
     if is_over_labeled_choice(sheet, drawn, row, lists) { open_row = row }
-    var own = in_row(sheet, drawn, row, own_lists, open_row)
+    var own = in_row(sheet, drawn, row, own_lists, (first, last) => {
+      open_row == row
+        or not (is_spoken_for(sheet, drawn, first, open_row)
+          or yes_no.is_before_heading(drawn, last))
+    })
+
     if not own.is_empty() and not asks_below and is_over_indented(sheet, row) { own.clear() }
     asks_below = not own.is_empty() or not own_lists.is_empty()
     rooms.append(own)
   }
 
-  rooms.map(room => Mark { outline: room, space: spaces.line(room) })
+  rooms.map(mark_of)
+}
+
+// Returns the lines of room of the labels that end in "Y/N" and aren't there for a drawn space,
+// whatever else they were taken for. `whole` is how the sheet reads with what `find` returned.
+pub fn find_yes_no(sheet: Sheet, drawn: Reading, lists: [Mark], whole: Reading) -> List<Mark> {
+  claim every mark in result {
+    every slot in mark.space.slots { sheet.is_clear(slot) }
+  }
+
+  layout = drawn.layout
+  var rooms = List<Span>()
+  for row, shapes in layout.picture.rows {
+    if not shapes.has('/') { continue }
+
+    own_lists = lists[first_from(lists, row)..first_from(lists, row + 1)]
+    rooms.append(in_row(sheet, drawn, row, own_lists, (first, last) => {
+      not ends_in_prompt_sign(layout.texts([last], ""))
+        and (has_room(whole.layout, layout.span(last))
+          or not yes_no.is_for_drawn_space(drawn, whole, first, last))
+    }))
+  }
+
+  rooms.map(mark_of)
+}
+
+fn mark_of(room: Span) -> Mark { Mark { outline: room, space: spaces.line(room) } }
+
+// Says whether a layout has been given the room after a label.
+fn has_room(layout: Layout, label: Span) -> Bool {
+  layout.item_at(label.row, label.end + 1) is some(room) and layout.is_undrawn(room)
 }
 
 fn first_from(lists: [Mark], row: Size) -> Size {
@@ -92,7 +127,14 @@ fn has_only_labels(sheet: Sheet, drawn: Reading, row: Size) -> Bool {
   count >= 2
 }
 
-fn in_row(sheet: Sheet, drawn: Reading, row: Size, lists: [Mark], open_row: Size?) -> List<Span> {
+// `is_open` is given the first and last phrases of each label that has room and isn't in a list.
+fn in_row(
+  sheet: Sheet,
+  drawn: Reading,
+  row: Size,
+  lists: [Mark],
+  is_open: fn(Id, Id) -> Bool,
+) -> List<Span> {
   claim every room in result { sheet.is_clear(room) }
 
   layout = drawn.layout
@@ -100,12 +142,7 @@ fn in_row(sheet: Sheet, drawn: Reading, row: Size, lists: [Mark], open_row: Size
   for first in layout.row_ids(row) {
     last = last_phrase(layout, first) else continue
     room = room_after(sheet, drawn, layout.span(last)) else continue
-    if is_before_list(room, lists) { continue }
-    if open_row != row
-        and (is_spoken_for(sheet, drawn, first, open_row)
-          or yes_no.is_before_heading(drawn, last)) {
-      continue
-    }
+    if is_before_list(room, lists) or not is_open(first, last) { continue }
 
     rooms.push(room)
     if layout.before(first) is none and layout.after(last) is none and lists.is_empty() {
@@ -195,11 +232,13 @@ fn is_heading(layout: Layout, id: Id) -> Bool {
     or is_section_number(layout.texts([id], ""))
 }
 
-// As in "[ ] Other:" and "Signed: ____  Date:".
+// As in "[ ] Other:" and "Signed: ____  Date:". After a room, it has to be that room's caption, and
+// not some column's heading.
 fn asks_for_more(drawn: Reading, id: Id) -> Bool {
-  text = drawn.layout.texts([id], "")
-  (text.ends_with(":") or text.ends_with("："))
-    and drawn.layout.before(id) is some(left)
+  left = drawn.layout.before(id) else return false
+  if drawn.layout.is_undrawn(left) { return drawn.is_caption(id) }
+
+  ends_in_colon(drawn.layout.texts([id], ""))
     and (drawn.layout.is_checkbox(left) or drawn.is_labeled_blank(left))
 }
 

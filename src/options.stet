@@ -22,6 +22,8 @@ pub data Option {
   prompt: Text = "",
   span: Span,                        // of the box and its name
   last: Id,                          // the box or its name, whichever comes later
+  later_rows: List<Id> = [],         // of its name
+  headings: List<Id> = [],           // that were read for its row, if it begins one
   is_before_question: Bool = false,  // as in "[ ] Yes [ ] No  Married?"
 }
 
@@ -269,7 +271,13 @@ fn named_on_right(layout: Layout, box: Id, edit is_used: [Bool]) -> Option {
   for id in rows { is_used[id] = true }
 
   name = wording.without_colon(layout.texts(rows, " "))
-  Option { box, name, span: Span { ..span, end: layout.span(phrase).end }, last: phrase }
+  Option {
+    box,
+    name,
+    span: Span { ..span, end: layout.span(phrase).end },
+    last: phrase,
+    later_rows: copy rows[1..],
+  }
 }
 
 // The phrase after the last box is left to label its blank.
@@ -414,7 +422,7 @@ fn named_by_columns(
     }
   }
 
-  named[0].prompt = prompt
+  (named[0].prompt, named[0].headings) = (prompt, headings.ids)
   named
 }
 

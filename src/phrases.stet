@@ -257,6 +257,8 @@ pub fn is_prompt(text: Str) -> Bool {
 
 pub fn ends_in_prompt_sign(text: Str) -> Bool { prompt_signs.any(sign => text.ends_with(sign)) }
 
+pub fn ends_in_colon(text: Str) -> Bool { text.ends_with(":") or text.ends_with("：") }
+
 pub fn has_prompt_sign(text: Str) -> Bool { prompt_signs.any(sign => text.contains(sign)) }
 
 const prompt_signs: List<Text> = [":", "?", "：", "？"]

@@ -1,5 +1,5 @@
 // Pairs each space of a layout with its label and its section, and keeps what each phrase was for.
-import ./blanks { Blanks }
+import ./blanks { Blanks, Extra }
 import ./candidates
 import ./circles
 import ./groups { Group }
@@ -7,6 +7,7 @@ import ./layout { Id, Layout }
 import ./options { Option }
 import ./outline { Entry }
 import ./pairing { Candidate }
+import ./phrases { is_mid_sentence }
 import ./questions { Question }
 import ./sections { Section }
 import ./stacks
@@ -17,6 +18,8 @@ pub type Reading {
   is_used: List<Bool>,  // for each item, whether its text is a label or a heading
   is_only_heading: List<Bool>,
   is_labeled_blank: List<Bool>,
+  is_chosen: List<Bool>,       // as a label, or as the heading of a column of checkboxes
+  extras: Map<Id, Extra>,      // the phrases that are only added to a label or a name
   headed_rows: Map<Id, Size>,  // for each label that's over its space, the row of that space
   checkboxes: List<Option>,
   sections: List<Section>,
@@ -61,17 +64,48 @@ pub fn Reading.new(take layout: Layout) -> Reading {
 
   is_labeled_blank =
     List.filled_by(is_used.size, id => layout.is_blank(id) and labeled.has_label(id))
+  is_chosen = chosen(labels, checkboxes)
+  extras = all_extras(layout, labeled, checkboxes)
   headed_rows = rows_under_labels(layout, labels)
   Reading {
     layout,
     is_used,
     is_only_heading,
     is_labeled_blank,
+    is_chosen,
+    extras,
     headed_rows,
     checkboxes,
     sections: found,
     asked,
   }
+}
+
+fn chosen(labels: [List<Candidate>], checkboxes: [Option]) -> List<Bool> {
+  var is_chosen = List.filled(labels.size, false)
+  for own in labels {
+    for label in own {
+      for id in label.ids { is_chosen[id] = true }
+    }
+  }
+
+  for option in checkboxes {
+    for id in option.headings { is_chosen[id] = true }
+  }
+
+  is_chosen
+}
+
+// What's under a checkbox's name is a caption, unless it reads as the rest of that name.
+fn all_extras(layout: Layout, labeled: Blanks, checkboxes: [Option]) -> Map<Id, Extra> {
+  var extras = labeled.extras()
+  for option in checkboxes {
+    for id in option.later_rows {
+      if not is_mid_sentence(layout.texts([id], "")) { extras[id] = :caption }
+    }
+  }
+
+  extras
 }
 
 fn rows_under_labels(layout: Layout, labels: [List<Candidate>]) -> Map<Id, Size> {
@@ -120,6 +154,22 @@ pub fn Reading.entries(self) -> List<Entry> {
 // Says whether a phrase labels, names or captions a space.
 pub fn Reading.is_for_a_space(self, phrase: Id) -> Bool {
   @is_used[phrase] and not @is_only_heading[phrase]
+}
+
+// Says whether a phrase is a space's label or a checkbox's name. One that's only taken for the
+// beginning of the label under it, because that begins in lower case, doesn't count.
+pub fn Reading.is_label(self, phrase: Id) -> Bool {
+  is_lead_in = phrase + 1 < @layout.items.size
+    and wording.wrapped_from(@layout, phrase + 1) == phrase
+    and not @is_chosen[phrase]
+  @is_for_a_space(phrase) and not @extras.has(phrase) and not is_lead_in
+}
+
+pub fn Reading.is_caption(self, phrase: Id) -> Bool { @extras.get(phrase) == :caption }
+
+// Says whether a phrase is taken for the label or the heading of a space under it.
+pub fn Reading.is_over_its_space(self, phrase: Id) -> Bool {
+  @headed_rows.has(phrase) or @extras.get(phrase) == :heading
 }
 
 // Says whether a phrase is the label of a space that's further down than a row.

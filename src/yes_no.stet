@@ -1,30 +1,35 @@
 // Finds each "Y/N" that's set apart from its question, and tells it from a column's heading.
+import ./candidates { near }
 import ./layout { Direction, Id, Layout }
-import ./phrases { ends_in_prompt_sign }
+import ./phrases { ends_in_colon, ends_in_prompt_sign, is_prompt }
 import ./reading { Reading }
 import ./sheet { Span }
 import ./spaces { Mark }
+import ./stacks
 
 pub const spellings: List<Text> = ["Y/N", "(Y/N)", "Yes/No"]
 
 // Returns the phrases that are the rest of the label before them. They're only joined once the open
-// labels have been found, since "Smoker? Y/N" can pass for a section where "Smoker?" can't.
+// labels have been found, since the label of a drawn space isn't known until the form is read.
 pub fn set_apart(drawn: Reading, rooms: [Mark]) -> Set<Span> {
   layout = drawn.layout
-  var found = Set<Span>()
-  hints = List.filled_by(layout.items.size, id => id).filter(id => follows_a_question(layout, id))
-  if hints.is_empty() { return found }
-
-  // A room begins one space after its label.
-  open_ends = Set.of(rooms.map(room => (room.outline.row, room.outline.start - 1)))
-  for hint in hints {
-    span = layout.span(hint)
-    is_label = open_ends.has((span.row, span.end))
-      or ([hint - 1, hint].any(id => drawn.is_for_a_space(id)) and not heads_a_column(drawn, hint))
-    if is_label { found.add(span) }
+  var found = before_rooms(layout, rooms)
+  for hint in 0..layout.items.size {
+    if follows_a_question(layout, hint)
+        and [hint - 1, hint].any(id => drawn.is_for_a_space(id))
+        and not heads_a_column(drawn, hint) {
+      found.add(layout.span(hint))
+    }
   }
 
   found
+}
+
+// Returns those of them that end an open label. A room begins one space after its label.
+pub fn before_rooms(layout: Layout, rooms: [Mark]) -> Set<Span> {
+  ends =
+    rooms.filter_map(room => layout.item_at(room.outline.row, try Size.of(room.outline.start - 2)))
+  Set.of(ends.filter(id => follows_a_question(layout, id)).map(id => layout.span(id)))
 }
 
 // Says whether a phrase is a "Y/N" with a question just before it. It may go on, as "(Y/N):" does.
@@ -35,15 +40,59 @@ pub fn follows_a_question(layout: Layout, id: Id) -> Bool {
     and ends_in_prompt_sign(layout.texts([question], ""))
 }
 
-// Headings that are underneath take several spaces side by side to tell them from captions.
 fn heads_a_column(drawn: Reading, phrase: Id) -> Bool {
-  layout = drawn.layout
-  spaces_headed(drawn, phrase, :down).any(space => not layout.is_alone(space))
-    or spaces_headed(drawn, phrase, :up).any(space => {
-      [layout.before(space), layout.after(space)].any(
-        side => side is some(other) and not layout.is_text(other)
-      )
-    })
+  spaces_headed(drawn, phrase, :down).any(space => not drawn.layout.is_alone(space))
+    or is_under_a_column(drawn, phrase)
+}
+
+// Headings that are underneath take several spaces side by side to tell them from captions.
+fn is_under_a_column(drawn: Reading, phrase: Id) -> Bool {
+  spaces_headed(drawn, phrase, :up).any(space => is_beside_another(drawn.layout, space))
+}
+
+fn is_beside_another(layout: Layout, space: Id) -> Bool {
+  [layout.before(space), layout.after(space)].any(
+    side => side is some(other) and not layout.is_text(other)
+  )
+}
+
+// Says whether a question, from the phrase `first` to its "Y/N", is the label of a drawn space or
+// heads a table's column. `whole` is how the form reads once its labels have been joined.
+pub fn is_for_drawn_space(drawn: Reading, whole: Reading, first: Id, last: Id) -> Bool {
+  whole.is_label(same_phrase(drawn, first, whole))
+    or heads_a_table(whole, same_phrase(drawn, last, whole))
+    or is_before_heading(drawn, last)
+    or (first != last and is_under_a_column(drawn, last))
+}
+
+fn same_phrase(from: Reading, phrase: Id, to: Reading) -> Id {
+  span = from.layout.span(phrase)
+  to.layout.item_at(span.row, span.end - 1) else panic("a phrase keeps its place")
+}
+
+// A follow-up's blank may be under the "Y/N" by chance, so it takes two signs of a table. It takes
+// three if what's over the rows' labels is a question, as "Smoker?" is and "Item:" isn't.
+fn heads_a_table(reading: Reading, phrase: Id) -> Bool {
+  (layout, heading) = (reading.layout, reading.layout.span(phrase))
+  if not reading.is_over_its_space(phrase) { return false }
+
+  is_question =
+    follows_a_question(layout, phrase) and not ends_in_colon(layout.texts([phrase - 1], ""))
+  below = layout.neighbors(heading, :down) else return false
+  below.ids.filter(id => not layout.is_text(id) and not layout.is_undrawn(id)).any(space => {
+    span = layout.span(space)
+
+    // A row that doesn't begin with a label has only this to go by.
+    row_label = layout.text(layout.first_in(span.row)) else return true
+    signs = [
+      (heading.start - span.start).abs() <= near or (heading.middle() - span.middle()).abs() <= 1,
+      is_beside_another(layout, space),
+      stacks.is_over_another(layout, space),
+      not is_prompt(row_label),
+    ]
+
+    signs.count(sign => sign) >= if is_question { 3 } else { 2 }
+  })
 }
 
 // Returns the spaces over or under a phrase, if it's in a row of text and is used for a space.
@@ -51,8 +100,8 @@ fn spaces_headed(drawn: Reading, phrase: Id, direction: Direction) -> List<Id> {
   (layout, span) = (drawn.layout, drawn.layout.span(phrase))
   if layout.has_space(span.row) or not drawn.is_for_a_space(phrase) { return [] }
 
-  near = layout.neighbors(span, direction) else return []
-  near.ids.filter(id => not layout.is_text(id))
+  neighbors = layout.neighbors(span, direction) else return []
+  neighbors.ids.filter(id => not layout.is_text(id))
 }
 
 // Says whether a phrase and the next are over two columns that are side by side, as in
