@@ -1079,3 +1079,75 @@ test "a Y/N question that labels the line under it is only asked once" with scen
     expect_asked(questions, code: "cb805f4519")
   })
 }
+
+test "checkboxes are named by headings that end in a question mark" with scenarios {
+  with_form(() => {
+    form = """
+      Item            Received?   Returned?
+      Laptop          [ ]         [ ]
+      Badge           [ ]         [ ]
+
+      """
+
+    write_file("form", form)
+    questions = """
+      Note: Item
+
+      Question 1 of 2: Laptop
+      Room: 2 checkboxes. Type the number or name of each one to tick, with commas between.
+      Choice 1: Received
+      Choice 2: Returned
+      Answer 1:
+
+      Question 2 of 2: Badge
+      Room: 2 checkboxes. Type the number or name of each one to tick, with commas between.
+      Choice 1: Received
+      Choice 2: Returned
+      Answer 2:
+      """
+
+    expect_asked(questions, code: "a5819eda58")
+  })
+}
+
+test "headings that end in a colon name checkboxes, and aren't open labels" with scenarios {
+  with_form(() => {
+    form = """
+      Day:             Morning:           Evening:
+
+      Monday           [ ]                [ ]
+      Tuesday          [ ]                [ ]
+
+      """
+
+    write_file("form", form)
+    questions = """
+      Question 1 of 3: Day
+      Room: up to 10 characters.
+      Answer 1:
+
+      Question 2 of 3: Monday
+      Room: 2 checkboxes. Type the number or name of each one to tick, with commas between.
+      Choice 1: Morning
+      Choice 2: Evening
+      Answer 2:
+
+      Question 3 of 3: Tuesday
+      Room: 2 checkboxes. Type the number or name of each one to tick, with commas between.
+      Choice 1: Morning
+      Choice 2: Evening
+      Answer 3:
+      """
+
+    expect_asked(questions, code: "5084408769")
+    filled = """
+      Day:             Morning:           Evening:
+
+      Monday           [ ]                [X]
+      Tuesday          [X]                [X]
+
+      """
+
+    expect_filled(["", "evening", "morning, evening"], filled)
+  })
+}
