@@ -99,9 +99,95 @@ test "checkboxes are asked under their column's heading, whatever is open near i
 }
 
 test "a bare checkbox is named by its column's heading, whatever is open near it" (grid: Grid) {
-  bare = Grid { ..grid, corner: :word, ending: :bare }
-  text = bare.headings() + "\n".repeat(each(0..=2)) + bare.row("Monday", _ => "{" ".repeat(3)}[ ]")
+  plain = Grid { ..grid, corner: each(Corner.word, :open) }
+  text =
+    plain.headings() + "\n".repeat(each(0..=2)) + plain.row("Monday", _ => "{" ".repeat(3)}[ ]")
   expect (text, asked(text).cut_text("Monday=").1) == (text, grid.names().join("/"))
+}
+
+// Each ~ is where a heading may have a sign, which otherwise is a space.
+const checkbox_tables: List<Text> = [
+  """
+    Item      Sent~             Paid~             Lost~
+    Laptop    [ ]               [ ]               [ ]
+    """,
+  """
+    Item      Sent~  Paid~  Lost~
+    -------   ----   ----   ----
+    Laptop    [ ]    [ ]    [ ]
+    Badge     [ ]    [ ]    [ ]
+    """,
+  """
+    Sent~ Paid~ Lost~
+    [ ]   [ ]   [ ]   Laptop
+    [ ]   [ ]   [ ]   Badge
+    """,
+  """
+    Item     Not yet sent~ Fully paid~ Lost~
+    Laptop   [ ]           [ ]         [ ]
+    """,
+  """
+             Fully   Partly  Not
+             paid~   paid~   paid~
+    Laptop   ( )     ( )     ( )
+    """,
+  """
+    | Item   | Sent~ | Paid~ | Lost~ |
+    |--------|-------|-------|-------|
+    | Laptop |  [ ]  |  [ ]  |  [ ]  |
+    """,
+  """
+             Sent~   Paid~   Lost~
+    Laptop   [ ]     [ ]
+    Badge            [ ]     [ ]
+    Keys     [ ]
+    """,
+  """
+             Sent~   Paid~   Why
+    Laptop   [ ]     [ ]     ______
+
+             Lost~   Kept
+    Badge    [ ]     [ ]
+    """,
+  """
+             Sent~   Paid~   Lost~
+
+    Laptop   ☐       ☐       ☐   in its bag
+    """,
+  """
+    ID: ___  Sent~           Paid~           Lost~
+    Laptop   [ ]             [ ]             [ ]
+    """,
+  """
+    Name: ________________________
+
+             SENT~   PAID~   LOST~
+    Laptop   [ ]     [ ]     [ ]
+    """,
+]
+
+test "a table of checkboxes is asked as it is without the signs after its headings" {
+  signs = [each(" ", ":", "?"), each(" ", ":", "?"), each(" ", ":", "?")]
+  for pattern in checkbox_tables {
+    var text = ""
+    for at, piece in pattern.split('~').list() {
+      text.add(if at == 0 { Text(piece) } else { "{signs[at - 1]}{piece}" })
+    }
+
+    expect (text, asked(text)) == (text, asked(pattern.replace("~", " ")))
+    expect not asked(text).contains("No label")
+  }
+}
+
+test "a heading may end in a wide sign, or have a space before it" {
+  expect asked("         受取？   返却：\nLaptop   [ ]      [ ]") == "Laptop=受取/返却"
+  expect asked("         Sent ?   Paid :\nLaptop   [ ]      [ ]") == "Laptop=Sent/Paid"
+}
+
+test "a question isn't cut into headings, and nor are labels that are under checkboxes" {
+  expect asked("Do you agree?\n[ ]     [ ]") == "Do you agree?=/"
+  expect asked("Smoker?   Y/N\n\n[ ]       [ ]\nNow       Once").ends_with("=Now/Once")
+  expect asked("Laptop   [ ]     [ ]\n         Sent:   Paid:") == "Laptop=/; [Sent:]; Paid=57"
 }
 
 test "a Y/N that heads a column has no room after it" {
