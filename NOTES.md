@@ -5,9 +5,6 @@
   would lose a question from any e-mail form that begins so. For now, a Y/N question only counts as
   a drawn space for the labels near it if the other rules wouldn't have opened it, as when it has an
   indented follow-up.
-- Should a table's first column of blanks keep its heading across two empty lines, and should
-  `Morning:` head a column of bare checkboxes? Rule 4 suggests so, but neither does on any form,
-  with open labels or without. For now they're limits in README.md.
 
 ## Rules that must always hold
 1. Filling my form changes nothing outside its answer spaces, and moves nothing to another column.
@@ -39,6 +36,8 @@
   that's directly above it, or by a prompt, and never by another space's label.
 - Text after a row of named checkboxes is its label if it's a question, if the next row up or down
   has the same checkboxes and text after them, or if there's no text above the row.
+- Some of a row's headings may end in a colon or a question mark while others don't. A row that's
+  only a question and its `Y/N` doesn't head checkboxes if the two are set apart.
 - In `Poor ( ) ( ) ( ) Great`, the words name the first and last boxes, and are also in the label.
 - A checkbox with a name beside it is never one more column of the table over it.
 - Text between a blank and a labeled row of checkboxes goes with whichever it begins nearer to.

@@ -167,11 +167,7 @@ fn last_phrase(layout: Layout, id: Id) -> Id? {
     return if has_hint { id + 1 } else { id }
   }
 
-  has_hint = yes_no.spellings.any(hint => {
-    text.strip_suffix(hint) is some(label) and ends_in_prompt_sign(label.trim_end())
-  })
-
-  if has_hint { id } else { none }
+  if yes_no.is_whole_question(text) { id } else { none }
 }
 
 fn room_after(sheet: Sheet, drawn: Reading, label: Span) -> Span? {
@@ -239,6 +235,7 @@ fn asks_for_more(drawn: Reading, id: Id) -> Bool {
   if drawn.layout.is_undrawn(left) { return drawn.is_caption(id) }
 
   ends_in_colon(drawn.layout.texts([id], ""))
+    and not drawn.heads_checkboxes(id)
     and (drawn.layout.is_checkbox(left) or drawn.is_labeled_blank(left))
 }
 

@@ -257,6 +257,14 @@ pub fn is_prompt(text: Str) -> Bool {
 
 pub fn ends_in_prompt_sign(text: Str) -> Bool { prompt_signs.any(sign => text.ends_with(sign)) }
 
+pub fn without_prompt_sign(text: Str) -> Str {
+  for sign in prompt_signs {
+    if text.strip_suffix(sign) is some(words) { return words.trim_end() }
+  }
+
+  text
+}
+
 pub fn ends_in_colon(text: Str) -> Bool { text.ends_with(":") or text.ends_with("：") }
 
 pub fn has_prompt_sign(text: Str) -> Bool { prompt_signs.any(sign => text.contains(sign)) }

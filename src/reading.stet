@@ -18,7 +18,8 @@ pub type Reading {
   is_used: List<Bool>,  // for each item, whether its text is a label or a heading
   is_only_heading: List<Bool>,
   is_labeled_blank: List<Bool>,
-  is_chosen: List<Bool>,       // as a label, or as the heading of a column of checkboxes
+  is_chosen: List<Bool>,  // as the likeliest label of a space
+  checkbox_headings: Set<Id>,
   extras: Map<Id, Extra>,      // the phrases that are only added to a label or a name
   headed_rows: Map<Id, Size>,  // for each label that's over its space, the row of that space
   checkboxes: List<Option>,
@@ -64,7 +65,8 @@ pub fn Reading.new(take layout: Layout) -> Reading {
 
   is_labeled_blank =
     List.filled_by(is_used.size, id => layout.is_blank(id) and labeled.has_label(id))
-  is_chosen = chosen(labels, checkboxes)
+  is_chosen = chosen(labels)
+  checkbox_headings = Set.of(checkboxes.flat_map(option => option.headings))
   extras = all_extras(layout, labeled, checkboxes)
   headed_rows = rows_under_labels(layout, labels)
   Reading {
@@ -73,6 +75,7 @@ pub fn Reading.new(take layout: Layout) -> Reading {
     is_only_heading,
     is_labeled_blank,
     is_chosen,
+    checkbox_headings,
     extras,
     headed_rows,
     checkboxes,
@@ -81,16 +84,12 @@ pub fn Reading.new(take layout: Layout) -> Reading {
   }
 }
 
-fn chosen(labels: [List<Candidate>], checkboxes: [Option]) -> List<Bool> {
+fn chosen(labels: [List<Candidate>]) -> List<Bool> {
   var is_chosen = List.filled(labels.size, false)
   for own in labels {
     for label in own {
       for id in label.ids { is_chosen[id] = true }
     }
-  }
-
-  for option in checkboxes {
-    for id in option.headings { is_chosen[id] = true }
   }
 
   is_chosen
@@ -162,8 +161,11 @@ pub fn Reading.is_label(self, phrase: Id) -> Bool {
   is_lead_in = phrase + 1 < @layout.items.size
     and wording.wrapped_from(@layout, phrase + 1) == phrase
     and not @is_chosen[phrase]
+    and not @heads_checkboxes(phrase)
   @is_for_a_space(phrase) and not @extras.has(phrase) and not is_lead_in
 }
+
+pub fn Reading.heads_checkboxes(self, phrase: Id) -> Bool { @checkbox_headings.has(phrase) }
 
 pub fn Reading.is_caption(self, phrase: Id) -> Bool { @extras.get(phrase) == :caption }
 

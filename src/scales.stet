@@ -2,8 +2,12 @@
 import unicode
 import ./layout { Direction, Id, Layout }
 import ./owners
-import ./phrases { Phrase, is_in_capitals, is_mid_sentence, is_prompt, is_sentence }
+import ./phrases {
+  Phrase, ends_in_prompt_sign, is_in_capitals, is_mid_sentence, is_prompt, is_sentence,
+  without_prompt_sign,
+}
 import ./sheet { Span }
+import ./yes_no
 
 // How far a heading may stick out past its checkbox, or past the rest of itself.
 const max_overhang = 5
@@ -69,7 +73,7 @@ fn Scales.continued(self, layout: Layout, boxes: [Id], is_used: [Bool]) -> Headi
     [heading] = layout.overlapping(current.heading_row, span) else return none
     if is_used[heading] or found.ids.last() == heading { return none }
 
-    found.names.push(try layout.text(heading))
+    found.names.push(without_prompt_sign(try layout.text(heading)))
     found.ids.push(heading)
   }
 
@@ -108,8 +112,15 @@ fn columns_of(layout: Layout, boxes: [Id]) -> List<Size> {
 // Returns none if the nearest text isn't a row of headings.
 fn read_row(layout: Layout, boxes: [Id], direction: Direction, inherited: [Text]?) -> Headings? {
   extent = Span { ..layout.span(boxes[0]), end: layout.span(boxes[boxes.size - 1]).end }
-  ids = without_other_columns(layout, try texts_across(layout, extent, direction), boxes)
-  shares = share_out(layout, ids, boxes)
+  texts = try texts_across(layout, extent, direction)
+  ids = without_other_columns(layout, texts, boxes)
+  var shares = share_out(layout, ids, boxes)
+  if direction == :up and not yes_no.fills_row(layout, texts[0]) {
+    shares = try without_signs(layout, texts, cut_at_signs(layout, ids, boxes) else shares)
+  } else if has_prompt(layout, texts) {
+    return none
+  }
+
   if shares.any(share => share.text.is_empty()) { return none }
   if ids.size != boxes.size and is_prose(layout, boxes, shares, inherited) { return none }
 
@@ -131,6 +142,52 @@ fn read_row(layout: Layout, boxes: [Id], direction: Direction, inherited: [Text]
   var found = Headings { names: shares.map(share => share.text), ids, side: direction }
   if direction == :up { found.add_upper_row(layout, boxes, extent) }
   found
+}
+
+// A sign may take the place of one of the two spaces between headings, as in "Not sent? Paid?".
+// Returns none unless cutting there leaves one piece over each box.
+fn cut_at_signs(layout: Layout, phrases: [Id], boxes: [Id]) -> List<Phrase>? {
+  var pieces = List<Phrase>()
+  for id in phrases {
+    var span = layout.span(id), text = ""
+    for word in layout.texts([id], "").split(' ') {
+      if ends_in_prompt_sign(text) {
+        end = span.start + unicode.display_width(text)
+        pieces.push(Phrase { span: Span { ..span, end }, text: replace(edit text, "") })
+        span = Span { row: span.row, start: end + 1, end: max(span.end, end + 1) }
+      }
+
+      text.add(if text.is_empty() { Text(word) } else { " {word}" })
+    }
+
+    pieces.push(Phrase { span, text })
+  }
+
+  is_one_each = pieces.size == boxes.size
+    and every at in 0..boxes.size { pieces[at].span.overlaps(layout.span(boxes[at])) }
+  if is_one_each { pieces } else { none }
+}
+
+// A heading that's over its box may end in a colon or a question mark, which isn't part of the
+// name. Returns none if a prompt was cut into words, as "Do you agree?" would be, or ends in
+// anything else.
+fn without_signs(layout: Layout, phrases: [Id], shares: [Phrase]) -> List<Phrase>? {
+  for id in phrases {
+    text = layout.texts([id], "")
+    if not is_prompt(text) { continue }
+
+    own = shares.filter(share => share.span.overlaps(layout.span(id)))
+    if is_prompt(without_prompt_sign(text))
+        or not own.all(share => ends_in_prompt_sign(share.text)) {
+      return none
+    }
+  }
+
+  shares.map(share => {
+    text = without_prompt_sign(share.text)
+    end = share.span.end - unicode.display_width(share.text[text.size..])
+    Phrase { span: Span { ..share.span, end }, text }
+  })
 }
 
 // Leaves out the headings of columns in which this row has no box.
@@ -189,7 +246,7 @@ fn Headings.add_upper_row(edit self, layout: Layout, boxes: [Id], extent: Span) 
 
   more = texts_across(layout, Span { ..extent, row: lower.row }, :up) else return
   upper = layout.span(more[more.size - 1])
-  if upper.row + 1 != lower.row { return }
+  if upper.row + 1 != lower.row or has_prompt(layout, more) { return }
 
   // A title or an instruction begins at the margin. If the boxes do too, it's known by being a
   // sentence, by running on past the headings, or by leaving one of them without its beginning.
@@ -209,8 +266,11 @@ fn Headings.add_upper_row(edit self, layout: Layout, boxes: [Id], extent: Span) 
 
 fn texts_across(layout: Layout, extent: Span, direction: Direction) -> List<Id>? {
   neighbors = try layout.neighbors(extent, direction)
-  are_headings = neighbors.ids.all(id => layout.text(id) is some(text) and not is_prompt(text))
-  if are_headings { neighbors.ids } else { none }
+  if neighbors.ids.all(id => layout.is_text(id)) { neighbors.ids } else { none }
+}
+
+fn has_prompt(layout: Layout, phrases: [Id]) -> Bool {
+  phrases.any(id => is_prompt(layout.texts([id], "")))
 }
 
 // Gives each box its own phrase, or if they've run together, the words that are nearest to it.

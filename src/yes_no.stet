@@ -40,6 +40,22 @@ pub fn follows_a_question(layout: Layout, id: Id) -> Bool {
     and ends_in_prompt_sign(layout.texts([question], ""))
 }
 
+// Says whether a phrase's row is nothing but a question and its "Y/N".
+pub fn fills_row(layout: Layout, phrase: Id) -> Bool {
+  match layout.row_ids(layout.span(phrase).row) {
+    [only] => is_whole_question(layout.texts([only], ""))
+    [_, hint] => follows_a_question(layout, hint)
+    else => false
+  }
+}
+
+// Says whether some text is a question and its "Y/N".
+pub fn is_whole_question(text: Str) -> Bool {
+  spellings.any(
+    hint => text.strip_suffix(hint) is some(label) and ends_in_prompt_sign(label.trim_end())
+  )
+}
+
 fn heads_a_column(drawn: Reading, phrase: Id) -> Bool {
   spaces_headed(drawn, phrase, :down).any(space => not drawn.layout.is_alone(space))
     or is_under_a_column(drawn, phrase)
