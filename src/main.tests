@@ -1151,3 +1151,71 @@ test "headings that end in a colon name checkboxes, and aren't open labels" with
     expect_filled(["", "evening", "morning, evening"], filled)
   })
 }
+
+test "captions under signature lines are asked once, over labeled checkboxes" with scenarios {
+  with_form(() => {
+    form = """
+      ______________________        ______________
+      Signed:                       Date:
+
+      Approved:  [ ] Yes  [ ] No
+
+      """
+
+    write_file("form", form)
+    questions = """
+      Question 1 of 3: Signed
+      Room: up to 22 characters.
+      Answer 1:
+
+      Question 2 of 3: Date
+      Room: up to 14 characters.
+      Answer 2:
+
+      Question 3 of 3: Approved
+      Room: 2 checkboxes. Type the number or name of each one to tick, with commas between.
+      Choice 1: Yes
+      Choice 2: No
+      Answer 3:
+      """
+
+    expect_asked(questions, code: "8f1d2d24a6")
+  })
+}
+
+test "captions under signature lines are asked once, under a labeled blank too" with scenarios {
+  with_form(() => {
+    form = """
+      Name: _______
+
+      ______________________        ______________
+      Signed:                       Date:
+
+      Approved:  [ ] Yes  [ ] No
+
+      """
+
+    write_file("form", form)
+    questions = """
+      Question 1 of 4: Name
+      Room: up to 7 characters.
+      Answer 1:
+
+      Question 2 of 4: Signed
+      Room: up to 22 characters.
+      Answer 2:
+
+      Question 3 of 4: Date
+      Room: up to 14 characters.
+      Answer 3:
+
+      Question 4 of 4: Approved
+      Room: 2 checkboxes. Type the number or name of each one to tick, with commas between.
+      Choice 1: Yes
+      Choice 2: No
+      Answer 4:
+      """
+
+    expect_asked(questions, code: "007df12790")
+  })
+}
