@@ -44,6 +44,7 @@ type Kind =
   | open_label_after_blank
   | row_with_open_label
   | row_under_open_labels
+  | row_under_captions
   | open_label_with_hint
   | hint_over_follow_up
   | table_with_open_label
@@ -182,6 +183,14 @@ fn Block.lines(self) -> List<Text> {
       "Town{n}: {@written("a{n}")}".pad_end(@style.width + 4) + "Road{n}: {@written("b{n}")}",
       first + gap + row,
     ]
+    // See the README: with no row of its own over them, the lines could take another's label.
+    :row_under_captions => [
+      "Ref{n}: {@blank("c{n}", 24)}",
+      "",
+      "{line}      {@blank("b{n}", 8)}",
+      "Town{n}:".pad_end(@style.width + 6) + "Road{n}:",
+      first + gap + row,
+    ]
     :open_label_with_hint => ["Is it item{n}?{gap}Y/N {@written("a{n}")}"]
     :hint_over_follow_up => ["Is it item{n}? Y/N {@written("b{n}")}", "{gap}Bank{n}: {line}"]
     :table_with_open_label => [
@@ -265,6 +274,8 @@ fn Block.expected(self) -> List<Asked> {
     ]
     :small_blanks => [@blank_asked(label), Asked { label: "Town{n}", answer: "b" }]
     :open_label_after_blank => [@blank_asked(label), Asked { label: "Town{n}", answer: "b{n}" }]
+    :row_under_captions => [Asked { label: "Ref{n}", answer: "c{n}" }]
+      + Block { ..self, kind: :row_under_open_labels }.expected()
     :row_under_open_labels => [
       @blank_asked("Town{n}"),
       Asked { label: "Road{n}", answer: "b{n}" },
@@ -305,7 +316,7 @@ fn may_continue(upper: Block, lower: Block) -> Bool {
     (
       :row | :row_named_on_left | :row_under_label | :row_with_blank | :row_after_blank | :list
         | :lone_checkbox | :blanks_with_checkboxes | :scale_between_names | :two_sided_row
-        | :row_already_ticked | :row_with_open_label | :row_under_open_labels,
+        | :row_already_ticked | :row_with_open_label | :row_under_open_labels | :row_under_captions,
       :lone_checkbox,
     ) => Block { ..upper, is_filled: false }.lines()
       .any(line => line.char_list().get(column) is some('[' | '(' | '☐'))

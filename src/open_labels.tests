@@ -190,10 +190,15 @@ test "checkboxes don't take a label from beyond the open labels over them" {
   expect asked(text) == "Name=19; Staff no=43; Dept=52; Phone=20; Leave=Annual/Sick"
 }
 
-test "a blank is still asked by the label under it, if that's open because of the checkboxes" {
+test "labels over labeled checkboxes are open, unless each is the only label of its own blank" {
   rest = "Signed:                Date:\n\nApproved:  [ ] Yes  [ ] No"
   undrawn = "Signed=13; Date=51; Approved=Yes/No"
-  expect asked("____________________   __________\n{rest}") == "Signed=20; Date=10; {undrawn}"
+  expect asked("____________________   __________\n{rest}") == "Signed=20; Date=10; Approved=Yes/No"
+  expect asked("____________________\n{rest}") == "Signed=20; {undrawn}"
+  expect asked("____________________   __________\n\n{rest}").ends_with(undrawn)
+  expect asked("Employee\n____________________   __________\n{rest}")
+    == "Employee=20; Date=10; {undrawn}"
+  expect asked("____________________   On: ______\n{rest}") == "Signed=20; On=6; {undrawn}"
   expect asked("{"_".repeat(40)}\n{rest}") == "No label, on line 1 of the form=40; {undrawn}"
   expect asked("A: ____________________________\n{rest}") == "A=28; {undrawn}"
 }
@@ -326,4 +331,40 @@ test "open labels and the labeled checkboxes under them are each asked as if alo
     expect (text, labels_and_slots(text))
       == (text, expected + labels_and_slots("\n".repeat(rows.size) + lower))
   }
+}
+
+// A blank, and how far in its caption begins.
+data Signature { width: Int where 20 <= it <= 30, inset: Int where 0 <= it <= 12, ending: Ending }
+type Signatures = List<Signature> where 2 <= it.size <= 3
+
+test "captioned blanks and the labeled checkboxes under them are each asked as if alone" (
+  signatures: Signatures,
+  gap: Gap,
+) {
+  var lines = "", captions = "", expected = List<Text>()
+  for at, signature in signatures {
+    captions = captions.pad_end(lines.size + signature.inset) + "By{at}{signature.ending.text}"
+    lines = (lines + "_".repeat(signature.width)).pad_end(captions.size + 8) + "  "
+    expected.push("By{at}{signature.ending.spoken}={signature.width}")
+  }
+
+  (above, said) = each(("", ""), ("Name: ___\n\n", "Name=3; "))
+  between = "\n".repeat(each(0..=2))
+  for pattern in labeled_checkboxes {
+    lower = " ".repeat(signatures[0].inset) + pattern.replace("~", " ".repeat(gap))
+    text = "{above}{lines}\n{captions}\n{between}{lower}"
+    expect (text, asked(text)) == (text, "{said}{expected.join("; ")}; {asked(lower)}")
+  }
+}
+
+test "checkboxes don't take a caption that's nearer to them than to its blank's beginning" {
+  text = """
+    I confirm this is true.
+
+    ______________________        ______________
+    Signed:                               Date:
+    Approved:  [ ] Yes                    [ ] No
+    """
+
+  expect asked(text) == "[I confirm this is true.]; Signed=22; Date=14; Approved=Yes/No"
 }
