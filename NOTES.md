@@ -104,6 +104,8 @@
   that begins in lower case, or by standing under a checkbox's name with a capital of its own.
 - Labels that README.md calls open because of the labeled checkboxes under them also keep those
   checkboxes from taking any label further up. Names that only differ in case are the same name.
+  If they're only captions, nothing further down takes them, or any label above them. A blank whose
+  row begins with text has another label, and a list to circle over a blank isn't one.
 - Only rules and one empty line may stand between a section and the drawn space that keeps it from
   being an open label. So `Name:` is asked if `Town:` and `Date: ____` are under it, and so is
   `Job details:` over a line of instructions or of column headings.

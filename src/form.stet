@@ -15,8 +15,11 @@ pub type Form { pub readonly sheet: Sheet, pub readonly entries: List<Entry> }
 // any is read again, as if they were drawn too. So is one that has a label in two pieces.
 pub fn Form.new(text: Str) -> Form {
   sheet = Sheet(text)
-  drawn = Reading(Layout(sheet))
+  var drawn = Reading(Layout(sheet))
   lists = circles.find(sheet, drawn)
+  captions = open_labels.caption_rows(sheet, drawn, lists)
+  if not captions.is_empty() { drawn = Reading(drawn.layout.with_caption_rows(captions)) }
+
   rooms = open_labels.find(sheet, drawn, lists)
   entries = if read_again(sheet, drawn, rooms, lists) is some(whole) {
     with_every_yes_no(sheet, drawn, rooms, lists, whole)

@@ -19,8 +19,9 @@ pub type Layout {
   pub readonly picture: Picture,
   pub readonly items: List<Item>,
   row_starts: List<Id>,
-  space_counts: List<Size>,    // for each row
-  undrawn: Set<Span> = Set(),  // the outlines of open labels' rooms, and of lists to circle
+  space_counts: List<Size>,         // for each row
+  undrawn: Set<Span> = Set(),       // the outlines of open labels' rooms, and of lists to circle
+  caption_rows: Set<Size> = Set(),  // known to be for the blanks over them, and nothing else
 }
 
 pub table Direction | step: Int {
@@ -56,8 +57,16 @@ pub fn Layout.with_marks(self, sheet: Sheet, more: [Mark], label_ends: Set<Span>
   Layout {
     ..laid_out(sheet, picture, all_marks, label_ends),
     undrawn: Set.of(more.map(mark => mark.outline)),
+    caption_rows: @caption_rows,
   }
 }
+
+// Returns a layout in which nothing under these rows has a neighbor in them or beyond them.
+pub fn Layout.with_caption_rows(self, take rows: Set<Size>) -> Layout {
+  Layout { ..copy self, caption_rows: rows }
+}
+
+pub fn Layout.is_caption_row(self, row: Size) -> Bool { @caption_rows.has(row) }
 
 fn laid_out(
   sheet: Sheet,
@@ -190,6 +199,8 @@ pub fn Layout.gap(self, left: Id, right: Id) -> Int { @span(right).start - @span
 pub fn Layout.neighbors(self, span: Span, direction: Direction) -> Neighbors? {
   for rows_between in 0..=max_rows_between {
     row = span.row + direction.step * (rows_between + 1)
+    if direction == :up and Size.of(row) is some(upper) and @is_caption_row(upper) { return none }
+
     ids = @overlapping(row, span)
     if not ids.is_empty() { return Neighbors { ids, rows_between } }
 

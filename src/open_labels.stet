@@ -1,4 +1,5 @@
 // Finds the room after labels that have nothing drawn for their answers, such as "Name:".
+import ./candidates
 import ./layout { Id, Layout }
 import ./phrases { ends_in_colon, ends_in_prompt_sign, is_section_number }
 import ./picture { is_wall }
@@ -37,6 +38,11 @@ pub fn find(sheet: Sheet, drawn: Reading, lists: [Mark]) -> List<Mark> {
   // A row can't be judged until it's known whether the one under it asks for anything.
   for row in reverse 0..sheet.rows.size {
     own_lists = lists[first_from(lists, row)..first_from(lists, row + 1)]
+    if drawn.layout.is_caption_row(row) {
+      asks_below = false
+      continue
+    }
+
     if is_over_labeled_choice(sheet, drawn, row, lists) { open_row = row }
     var own = in_row(sheet, drawn, row, own_lists, (first, last) => {
       open_row == row
@@ -62,7 +68,7 @@ pub fn find_yes_no(sheet: Sheet, drawn: Reading, lists: [Mark], whole: Reading) 
   layout = drawn.layout
   var rooms = List<Span>()
   for row, shapes in layout.picture.rows {
-    if not shapes.has('/') { continue }
+    if not shapes.has('/') or layout.is_caption_row(row) { continue }
 
     own_lists = lists[first_from(lists, row)..first_from(lists, row + 1)]
     rooms.append(in_row(sheet, drawn, row, own_lists, (first, last) => {
@@ -107,24 +113,61 @@ fn is_over_labeled_choice(sheet: Sheet, drawn: Reading, row: Size, lists: [Mark]
       own => layout.row(own)[0].span.start == start and sheet.next_printed(own, 0) == start
     )
     and first_from(lists, row) == first_from(lists, lower + 1)
-    and has_only_labels(sheet, drawn, row)
+    and only_labels(sheet, drawn, row).size >= 2
 }
 
-// Says whether a row is two or more labels, each worded and spaced as an open one is.
-fn has_only_labels(sheet: Sheet, drawn: Reading, row: Size) -> Bool {
+// Returns the first and last phrases of each label in a row, if it has nothing but labels that are
+// worded and spaced as open ones are.
+fn only_labels(sheet: Sheet, drawn: Reading, row: Size) -> List<(Id, Id)> {
   layout = drawn.layout
-  var next: Id? = layout.first_in(row), count = 0
+  var next: Id? = layout.first_in(row), labels = List<(Id, Id)>()
   while next is some(first) {
-    last = last_phrase(layout, first) else return false
+    last = last_phrase(layout, first) else return []
     if room_after(sheet, drawn, layout.span(last)) is none or is_heading(layout, first) {
-      return false
+      return []
     }
 
     next = layout.after(last)
-    count += 1
+    labels.push((first, last))
   }
 
-  count >= 2
+  labels
+}
+
+// Returns the rows that the labeled checkboxes under them would make open, but in which each label
+// is the only one of its own blank, as "Signed:" and "Date:" are under two lines.
+pub fn caption_rows(sheet: Sheet, drawn: Reading, lists: [Mark]) -> Set<Size> {
+  var rows = Set<Size>()
+  for row in 1..sheet.rows.size {
+    if drawn.layout.has_space(row - 1)
+        and is_over_labeled_choice(sheet, drawn, row, lists)
+        and only_labels(sheet, drawn, row)
+          .all(((first, last)) => is_only_label(drawn, first, last, lists)) {
+      rows.add(row)
+    }
+  }
+
+  rows
+}
+
+// Says whether the phrases `first` to `last` are directly under a blank that has no other label.
+// The blank may have been given a less likely one, if they were taken by something further down.
+// Nor does a list count, since that only passes for a label until it's been found.
+fn is_only_label(drawn: Reading, first: Id, last: Id, lists: [Mark]) -> Bool {
+  layout = drawn.layout
+  span = Span { ..layout.span(first), end: layout.span(last).end }
+  if layout.is_text(layout.first_in(span.row - 1)) { return false }
+
+  layout.overlapping(span.row - 1, span).filter(id => layout.is_blank(id)).any(blank => {
+    caption = candidates.for_blank(layout, blank).first_where(label => label.side == :below)
+      else return false
+    caption.ids.all(id => first <= id <= last) and drawn.labels_of(blank).all(label => {
+      row = layout.span(label.ids[0]).row
+      label == caption
+        or label.doubt > caption.doubt
+        or first_from(lists, row) < first_from(lists, row + 1)
+    })
+  })
 }
 
 // `is_open` is given the first and last phrases of each label that has room and isn't in a list.

@@ -25,7 +25,7 @@ pub fn find(
   var phrases = List<Phrase>()
   for span in runs {
     text = readable(sheet.rows[row].columns[span.start..span.end])
-    if not are_headings
+    if (not are_headings or label_ends.has(span))
         and edit phrases.last() is some(last)
         and continues(last, Phrase { span, text }, shapes, marks[row], label_ends) {
       last.text.add(if text.starts_with(":") { text } else { " {text}" })

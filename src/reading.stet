@@ -18,6 +18,7 @@ pub type Reading {
   is_used: List<Bool>,  // for each item, whether its text is a label or a heading
   is_only_heading: List<Bool>,
   is_labeled_blank: List<Bool>,
+  labels: List<List<Candidate>>,
   is_chosen: List<Bool>,  // as the likeliest label of a space
   checkbox_headings: Set<Id>,
   extras: Map<Id, Extra>,      // the phrases that are only added to a label or a name
@@ -74,6 +75,7 @@ pub fn Reading.new(take layout: Layout) -> Reading {
     is_used,
     is_only_heading,
     is_labeled_blank,
+    labels,
     is_chosen,
     checkbox_headings,
     extras,
@@ -164,6 +166,8 @@ pub fn Reading.is_label(self, phrase: Id) -> Bool {
     and not @heads_checkboxes(phrase)
   @is_for_a_space(phrase) and not @extras.has(phrase) and not is_lead_in
 }
+
+pub fn Reading.labels_of(self, space: Id) -> [Candidate] { @labels[space] }
 
 pub fn Reading.heads_checkboxes(self, phrase: Id) -> Bool { @checkbox_headings.has(phrase) }
 

@@ -17,7 +17,7 @@ pub fn set_apart(drawn: Reading, rooms: [Mark]) -> Set<Span> {
   for hint in 0..layout.items.size {
     if follows_a_question(layout, hint)
         and [hint - 1, hint].any(id => drawn.is_for_a_space(id))
-        and not heads_a_column(drawn, hint) {
+        and (layout.is_caption_row(layout.span(hint).row) or not heads_a_column(drawn, hint)) {
       found.add(layout.span(hint))
     }
   }
