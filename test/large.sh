@@ -84,3 +84,21 @@ near ' 2' 2 X > expected.txt
 "$PROGRAM" ask form.txt | sed 's/^Answer [0-9]*:/& 2/' > questions.txt
 test "$(grep -cE ': (Phone|Smoker\? Y/N|Monday, In)$' questions.txt)" = 30000
 "$PROGRAM" fill form.txt questions.txt 2> /dev/null | cmp - expected.txt
+
+# Each of 10,000 parts has a Y/N over its follow-up, signs after headings, and captioned lines.
+follow_ups() {
+  awk -v text="$1" -v cell="$2" -v box="$3" 'BEGIN {
+    for (n = 1; n <= 10000; n++) {
+      printf "Item     Sent?   Paid?\nLaptop   [ ]     [%s]\n\n", box
+      printf "Smoker? Y/N%s\n   How many? %s____\n\n", text, cell
+      printf "%s_______________    %s_____\nSigned:             Date:\n\n", cell, cell
+      printf "Approved:  [ ] Yes  [%s] No\n\n", box
+    }
+  }'
+}
+
+follow_ups '' _ ' ' > form.txt
+follow_ups ' 2' 2 X > expected.txt
+"$PROGRAM" ask form.txt | sed 's/^Answer [0-9]*:/& 2/' > questions.txt
+test "$(grep -cE ': (Paid|Smoker\? Y/N|Signed)$' questions.txt)" = 30000
+"$PROGRAM" fill form.txt questions.txt 2> /dev/null | cmp - expected.txt
