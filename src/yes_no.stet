@@ -75,15 +75,16 @@ fn is_beside_another(layout: Layout, space: Id) -> Bool {
 // Says whether a question, from the phrase `first` to its "Y/N", is the label of a drawn space or
 // heads a table's column. `whole` is how the form reads once its labels have been joined.
 pub fn is_for_drawn_space(drawn: Reading, whole: Reading, first: Id, last: Id) -> Bool {
-  whole.is_label(same_phrase(drawn, first, whole))
-    or heads_a_table(whole, same_phrase(drawn, last, whole))
+  (same_phrase(drawn, first, whole) is some(question) and whole.is_label(question))
+    or (same_phrase(drawn, last, whole) is some(hint) and heads_a_table(whole, hint))
     or is_before_heading(drawn, last)
     or (first != last and is_under_a_column(drawn, last))
 }
 
-fn same_phrase(from: Reading, phrase: Id, to: Reading) -> Id {
+// It's none if a list has taken the phrase's words, and left only its sign.
+fn same_phrase(from: Reading, phrase: Id, to: Reading) -> Id? {
   span = from.layout.span(phrase)
-  to.layout.item_at(span.row, span.end - 1) else panic("a phrase keeps its place")
+  to.layout.item_at(span.row, span.end - 1)
 }
 
 // A follow-up's blank may be under the "Y/N" by chance, so it takes two signs of a table. It takes

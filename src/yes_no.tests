@@ -164,6 +164,10 @@ test "a form of open labels loses none to a Y/N question among them" {
   expect asked("Name:\nSmoker? Y/N\nTown:") == "Name=74; Smoker? Y/N=68; Town=74"
 }
 
+test "a question mark that's left over from a list is no label" {
+  expect asked("Car? Y / N ?   Y/N\n   How: ___") == "Car?=(Y/N); Y/N=61; How=3"
+}
+
 test "a Y/N question in a frame has no room" {
   expect asked("| Smoker? Y/N            Pipe? Y/N |\n| How many? ___                    |")
     == "[Smoker? Y/N Pipe? Y/N]; How many?=3"
