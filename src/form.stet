@@ -12,7 +12,8 @@ import ./yes_no
 pub type Form { pub readonly sheet: Sheet, pub readonly entries: List<Entry> }
 
 // It takes a reading of the spaces that are drawn to tell where there are others. A form that has
-// any is read again, as if they were drawn too. So is one that has a label in two pieces.
+// any is read again, as if they were drawn too. So is one that has a label in two pieces, or
+// captions that the checkboxes under them might take.
 pub fn Form.new(text: Str) -> Form {
   sheet = Sheet(text)
   var drawn = Reading(Layout(sheet))
@@ -22,9 +23,9 @@ pub fn Form.new(text: Str) -> Form {
 
   rooms = open_labels.find(sheet, drawn, lists)
   entries = if read_again(sheet, drawn, rooms, lists) is some(whole) {
-    with_every_yes_no(sheet, drawn, rooms, lists, whole)
+    with_every_yes_no(sheet, drawn, lists, whole)
   } else {
-    with_every_yes_no(sheet, drawn, rooms, lists, drawn)
+    with_every_yes_no(sheet, drawn, lists, drawn)
   }
 
   Form { sheet, entries }
@@ -40,20 +41,13 @@ fn read_again(sheet: Sheet, drawn: Reading, rooms: [Mark], lists: [Mark]) -> Rea
 
 // Returns the entries of `whole`, unless that has missed a "Y/N" question. Then the question is
 // given its room, and the other labels are judged again as if a blank were drawn there.
-fn with_every_yes_no(
-  sheet: Sheet,
-  drawn: Reading,
-  rooms: [Mark],
-  lists: [Mark],
-  whole: Reading,
-) -> List<Entry> {
-  questions = open_labels.find_yes_no(sheet, drawn, lists, whole)
-  found = Set.of(rooms.map(room => room.outline))
-  missed = questions.filter(room => not found.has(room.outline))
+fn with_every_yes_no(sheet: Sheet, drawn: Reading, lists: [Mark], whole: Reading) -> List<Entry> {
+  missed = open_labels.missed_yes_no(sheet, drawn, lists, whole)
   if missed.is_empty() { return whole.entries() }
 
   as_if_drawn =
     Reading(drawn.layout.with_marks(sheet, missed, yes_no.before_rooms(drawn.layout, missed)))
+  questions = open_labels.given_yes_no(sheet, drawn, lists, whole) + missed
   taken = Set.of(questions.map(room => room.outline))
   others = open_labels.find(sheet, as_if_drawn, lists).filter(room => not taken.has(room.outline))
   (read_again(sheet, drawn, questions + others, lists) else panic("a room was added")).entries()

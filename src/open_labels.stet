@@ -58,9 +58,34 @@ pub fn find(sheet: Sheet, drawn: Reading, lists: [Mark]) -> List<Mark> {
   rooms.map(mark_of)
 }
 
-// Returns the lines of room of the labels that end in "Y/N" and aren't there for a drawn space,
-// whatever else they were taken for. `whole` is how the sheet reads with what `find` returned.
-pub fn find_yes_no(sheet: Sheet, drawn: Reading, lists: [Mark], whole: Reading) -> List<Mark> {
+// Returns the lines of room of the labels that end in "Y/N", and that `whole` has neither given
+// room nor used for a drawn space. That's how the sheet reads with what `find` returned.
+pub fn missed_yes_no(sheet: Sheet, drawn: Reading, lists: [Mark], whole: Reading) -> List<Mark> {
+  claim every mark in result {
+    every slot in mark.space.slots { sheet.is_clear(slot) }
+  }
+
+  after_yes_no(sheet, drawn, lists, (first, last) => {
+    not has_room(whole.layout, drawn.layout.span(last))
+      and not yes_no.is_for_drawn_space(drawn, whole, first, last)
+  })
+}
+
+// Returns those that `whole` has given them.
+pub fn given_yes_no(sheet: Sheet, drawn: Reading, lists: [Mark], whole: Reading) -> List<Mark> {
+  claim every mark in result {
+    every slot in mark.space.slots { sheet.is_clear(slot) }
+  }
+
+  after_yes_no(sheet, drawn, lists, (_, last) => has_room(whole.layout, drawn.layout.span(last)))
+}
+
+fn after_yes_no(
+  sheet: Sheet,
+  drawn: Reading,
+  lists: [Mark],
+  is_wanted: fn(Id, Id) -> Bool,
+) -> List<Mark> {
   claim every mark in result {
     every slot in mark.space.slots { sheet.is_clear(slot) }
   }
@@ -72,9 +97,7 @@ pub fn find_yes_no(sheet: Sheet, drawn: Reading, lists: [Mark], whole: Reading) 
 
     own_lists = lists[first_from(lists, row)..first_from(lists, row + 1)]
     rooms.append(in_row(sheet, drawn, row, own_lists, (first, last) => {
-      not ends_in_prompt_sign(layout.texts([last], ""))
-        and (has_room(whole.layout, layout.span(last))
-          or not yes_no.is_for_drawn_space(drawn, whole, first, last))
+      not ends_in_prompt_sign(layout.texts([last], "")) and is_wanted(first, last)
     }))
   }
 
