@@ -37,7 +37,8 @@
 - Text after a row of named checkboxes is its label if it's a question, if the next row up or down
   has the same checkboxes and text after them, or if there's no text above the row.
 - Some of a row's headings may end in a colon or a question mark while others don't. A row that's
-  only a question and its `Y/N` doesn't head checkboxes if the two are set apart.
+  only a question and its `Y/N` doesn't head checkboxes if the two are set apart, and nor does a
+  label that has its own space after it.
 - In `Poor ( ) ( ) ( ) Great`, the words name the first and last boxes, and are also in the label.
 - A checkbox with a name beside it is never one more column of the table over it.
 - Text between a blank and a labeled row of checkboxes goes with whichever it begins nearer to.

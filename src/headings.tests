@@ -184,6 +184,11 @@ test "a heading may end in a wide sign, or have a space before it" {
   expect asked("         Sent ?   Paid :\nLaptop   [ ]      [ ]") == "Laptop=Sent/Paid"
 }
 
+test "a blank's own label isn't taken for the heading of a checkbox under it" {
+  gap = " ".repeat(each(1, 4))
+  expect asked("Dept:     Room:{gap}___\n[ ]       [ ]   Laptop").contains("Room=3")
+}
+
 test "a question isn't cut into headings, and nor are labels that are under checkboxes" {
   expect asked("Do you agree?\n[ ]     [ ]") == "Do you agree?=/"
   expect asked("Smoker?   Y/N\n\n[ ]       [ ]\nNow       Once").ends_with("=Now/Once")

@@ -1,5 +1,6 @@
 // Names the checkboxes that stand side by side, from the headings of their columns.
 import unicode
+import ./candidates
 import ./layout { Direction, Id, Layout }
 import ./owners
 import ./phrases {
@@ -115,7 +116,7 @@ fn read_row(layout: Layout, boxes: [Id], direction: Direction, inherited: [Text]
   texts = try texts_across(layout, extent, direction)
   ids = without_other_columns(layout, texts, boxes)
   var shares = share_out(layout, ids, boxes)
-  if direction == :up and not yes_no.fills_row(layout, texts[0]) {
+  if direction == :up and may_have_signs(layout, texts) {
     shares = try without_signs(layout, texts, cut_at_signs(layout, ids, boxes) else shares)
   } else if has_prompt(layout, texts) {
     return none
@@ -142,6 +143,16 @@ fn read_row(layout: Layout, boxes: [Id], direction: Direction, inherited: [Text]
   var found = Headings { names: shares.map(share => share.text), ids, side: direction }
   if direction == :up { found.add_upper_row(layout, boxes, extent) }
   found
+}
+
+// The label of a space in its own row isn't a checkbox's own words, and nor is a Y/N question.
+fn may_have_signs(layout: Layout, phrases: [Id]) -> Bool {
+  not yes_no.fills_row(layout, phrases[0]) and not phrases.any(id => {
+    candidates.is_attached(layout, id)
+      or (ends_in_prompt_sign(layout.texts([id], ""))
+        and layout.after(id) is some(next)
+        and not layout.is_text(next))
+  })
 }
 
 // A sign may take the place of one of the two spaces between headings, as in "Not sent? Paid?".
