@@ -100,7 +100,8 @@
 - A `Y/N` that's taken for the heading of a labeled row only heads a table's column if two of these
   hold: it's lined up with the space, that has another beside it, it has another exactly under it,
   and the row's label doesn't end in a colon or a question mark. It takes three if the `Y/N` is set
-  apart from a question mark. One that the other rules open, as over unindented rows, stays open.
+  apart from a question that ends in a question mark. A label that README.md's other rules open, as
+  they do over one column of unindented rows, stays open.
 - A Y/N question isn't a drawn space's label just by being its caption, by standing over a label
   that begins in lower case, or by standing under a checkbox's name with a capital of its own.
 - Labels that README.md calls open because of the labeled checkboxes under them also keep those
