@@ -1,10 +1,11 @@
 # Notes
 
 ## Open questions about the spec
-- Should `Name:` become a section over every `Smoker? Y/N`, as it does over `Smoker? Y/N ____`? That
-  would lose a question from any e-mail form that begins so. For now, a Y/N question only counts as
-  a drawn space for the labels near it if the other rules wouldn't have opened it, as when it has an
-  indented follow-up.
+- What should `--capitals` do with an answer that fits as I typed it, but not in its usual capitals,
+  such as `Strauß` in 6 columns? Treating it as if I'd typed `STRAUSS` would refuse it, against
+  rule 3. For now it's accepted, and each of its letters keeps its width. So it's written `STRAUẞ`,
+  with the capital sharp s. Any other letter whose capital is wider, such as the ligature `ﬁ`, stays
+  as typed, and `fill` tells me so.
 
 ## Rules that must always hold
 1. Filling my form changes nothing outside its answer spaces, and moves nothing to another column.
@@ -25,6 +26,8 @@
     row and column, no row is added, and a row grows only as far as the last character written on
     it.
 11. A question that I skip changes nothing, not even white space.
+12. `--capitals` never changes the form's own text, or which boxes are ticked and which words are
+    circled.
 
 ## Other rules
 - Checkboxes that stand side by side are one question, whose choices are their columns' headings.
@@ -63,6 +66,8 @@
   would touch a letter, a colon or a frame, it begins one column later, as long as it still fits.
   Only what leads up to a decimal point, as README.md describes, ends at the right. In boxes, that
   takes the last ones, and each character is placed in its box as any other is.
+- With `--capitals`, an answer that doesn't fit is reported as I typed it, so `Strauß` is said to
+  take 6 characters.
 - Two or more underscores are a blank, or three inside a word. Dots need four, or five after a word.
   Dots that lead to another space aren't a blank. README.md says when one underscore is.
 - `Room No: [   ]` and `If yes: [_]` are blanks. A longer label that ends in Yes or No only keeps
@@ -102,6 +107,9 @@
   and the row's label doesn't end in a colon or a question mark. It takes three if the `Y/N` is set
   apart from a question that ends in a question mark. A label that README.md's other rules open, as
   they do over one column of unindented rows, stays open.
+- `Name:` over a plain `Smoker? Y/N` stays a question. A Y/N question only counts as a drawn space
+  for the labels near it if the other rules wouldn't have opened it, as when it has an indented
+  follow-up.
 - A Y/N question isn't a drawn space's label just by being its caption, by standing over a label
   that begins in lower case, or by standing under a checkbox's name with a capital of its own.
 - Labels that README.md calls open because of the labeled checkboxes under them also keep those
