@@ -1,5 +1,6 @@
 // Puts answers in block capitals.
 import unicode
+import ./fitting
 import ./questions { Question }
 import ./spaces { Space }
 
@@ -16,7 +17,17 @@ pub fn of_answers(questions: [Question], typed: [Text]) -> List<Text> {
 fn of_answer(space: Space, typed: Str) -> Text {
   if not takes_text(space) { return typed }
 
-  of_text(typed)
+  usual = of_text(typed)
+  if fits(space, usual) { return usual }
+
+  // Some capitals are wider than their letters, but an answer that keeps to its room has to go in.
+  narrow = in_same_width(typed)
+  if fits(space, narrow) { narrow } else { typed }
+}
+
+fn fits(space: Space, answer: Str) -> Bool {
+  _ = fitting.fit(space, answer) catch _ { return false }
+  true
 }
 
 // Any other answer isn't written on the form, but picks among the form's own words.
@@ -29,4 +40,16 @@ fn takes_text(space: Space) -> Bool {
 
 fn of_text(text: Str) -> Text {
   text.split_text(micro_sign).map(unicode.upper).join(micro_sign)
+}
+
+// Leaves a letter as it is if its capital is wider, apart from ß, which has a narrow capital too.
+fn in_same_width(text: Str) -> Text {
+  var narrow = ""
+  for char in text.replace("ß", "ẞ").chars {
+    capital = of_text("{char}")
+    is_as_wide = unicode.display_width(capital) == unicode.char_width(char)
+    if is_as_wide { narrow.add(capital) } else { narrow.push_char(char) }
+  }
+
+  narrow
 }

@@ -1,5 +1,6 @@
 import ./filling
 import ./form { Form }
+import ./sheet { Span }
 
 fn filled(text: Str, typed: [Text]) -> Text {
   form = Form(text)
@@ -30,4 +31,36 @@ test "a choice is picked by what was typed, even if another has the same capital
   expect filled("Town: [ ] kır  [ ] kir", ["kır"]) == "Town: [X] kır  [ ] kir"
   expect filled("Circle one:  kır / kir", ["kır"]) == "Circle one: (kır)/ kir"
   expect filled("[ ] hayır", ["hayır"]) == "[X] hayır"
+}
+
+test "an answer that keeps to its room goes in, even if its usual capitals are too wide" {
+  expect filled("Name: _______", ["Strauß"]) == "Name: STRAUSS"
+  expect filled("Name: ______", ["Strauß"]) == "Name: STRAUẞ"
+  expect filled("Name [_][_][_]", ["Maß"]) == "Name [M][A][ẞ]"
+  expect filled("Ref __/___", ["aß/b"]) == "Ref Aẞ/B__"
+  expect filled("Road: _____\n      ______", ["Große Straße"]) == "Road: GROẞE\n      STRAẞE"
+  expect filled("Dept: ________", ["oﬃce ǰ \u{b5}"]) == "Dept: OﬃCE J\u{30c} \u{b5}"
+
+  // Only the capital makes a wide emoji with the character after it.
+  expect filled("Line: __", ["ⓜ\u{fe0f}1"]) == "Line: ⓜ\u{fe0f}1"
+}
+
+test "an answer that's too long in any case is reported as it was typed" {
+  expect filled("Name: _____", ["Strauß"]) fails filling.Rejections {
+    all: [filling.Rejected { question: 0, misfit: :too_long(6) }],
+  }
+}
+
+test "every letter's capital goes in the room that the letter takes, unless it's wider" {
+  for code in u32(0x21)..0x20000 {
+    char = Char.of(code) else continue
+    if of_text("{char}") == "{char}" { continue }
+
+    typed = "a{char}"
+    width = unicode.display_width(typed)
+    space = spaces.line(Span { row: 0, start: 0, end: width })
+    written = of_answer(space, typed)
+    expect (typed, fits(space, written), written[0]) == (typed, true, 'A')
+    expect written == of_text(typed) or unicode.display_width(of_text(typed)) > width
+  }
 }
