@@ -3,6 +3,7 @@ import cli
 import io
 import system
 import ./answers
+import ./capitals
 import ./filling
 import ./form { Form }
 import ./messages
@@ -13,15 +14,21 @@ claim never uses files except [files.read, ask, fill]
 
 // Turns a text form into a list of questions, and puts the answers back into the form.
 type Command =
-  | ask(form: cli.File, Output)                        // write the form's question file
-  | fill(form: cli.File, questions: cli.File, Output)  // put a question file's answers in the form
+  | ask(form: cli.File, Output)                      // write the form's question file
+  | fill(form: cli.File, questions: cli.File, Fill)  // put a question file's answers in the form
 
 data Output {
   out: cli.File?,  // save to this file instead of printing
 }
 
+data Fill {
+  out: cli.File?,  // save to this file instead of printing
+  capitals: Bool,  // write the text of the answers in block capitals
+}
+
 Command is cli.Cli
 Output is cli.Cli { out as "-o --out FILE" }
+Fill is cli.Cli { out as "-o --out FILE" }
 
 // Why a run did nothing, in words for the user.
 type Refusal { message: Text }
@@ -56,7 +63,7 @@ fn ask(form_path: Path, out: Path?) {
   io.print_error("Saved {count.with_noun("question", "questions")} in {path}.")
 }
 
-fn fill(form_path: Path, questions_path: Path, out: Path?) {
+fn fill(form_path: Path, questions_path: Path, out: Path?, in_capitals: Bool) {
   // Nothing is saved or printed unless the question file was read whole and every answer fits.
   claim before io.save_or_print(_, _) { answers.read returned _ and filling.fill returned _ }
   claim never uses files except [files.read, io.save_or_print]
@@ -77,11 +84,13 @@ fn fill(form_path: Path, questions_path: Path, out: Path?) {
 
   form = Form(read_text(form_path))
   questions = form.questions()
-  typed = answers.read(form, read_text(questions_path)) catch answers.Damaged(damaged) {
+  var given = answers.read(form, read_text(questions_path)) catch answers.Damaged(damaged) {
     fail Corrections { messages: damaged.all.map(messages.of_damage) }
   }
 
-  filled = filling.fill(form.sheet, questions, typed) catch rejections {
+  if in_capitals { given = capitals.of_answers(questions, given) }
+
+  filled = filling.fill(form.sheet, questions, given) catch rejections {
     fail Corrections {
       messages: rejections.all.map(rejected => {
         messages.of_misfit(rejected.question + 1, questions[rejected.question], rejected.misfit)
@@ -90,7 +99,7 @@ fn fill(form_path: Path, questions_path: Path, out: Path?) {
   }
 
   io.save_or_print(out, add => add(filled.text()))
-  io.print_error(messages.of_success(typed))
+  io.print_error(messages.of_success(given))
 }
 
 fn report_corrections(corrections: Corrections) -> u8 {
@@ -105,7 +114,8 @@ fn main() -> u8 {
   {
     match command {
       :ask(form, output) => ask(form.path(), output.out?.path())
-      :fill(form, questions, output) => fill(form.path(), questions.path(), output.out?.path())
+      :fill(form, questions, options) =>
+        fill(form.path(), questions.path(), options.out?.path(), options.capitals)
     }
   } catch e {
     return match e {

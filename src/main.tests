@@ -1219,3 +1219,169 @@ test "captions under signature lines are asked once, under a labeled blank too" 
     expect_asked(questions, code: "007df12790")
   })
 }
+
+fn expect_in_capitals(filled: Str) {
+  completed = read_file("q")
+  outcome = run_command("fill --capitals form q")
+  expect (outcome.exit_code, outcome.stdout) == (0, filled)
+  expect run_command("fill form q -o out --capitals") == CommandResult { stderr: outcome.stderr }
+  expect read_file("out") == filled and read_file("q") == completed
+}
+
+test "answers on lines are written in capitals, but only when that's asked for" with scenarios {
+  with_form(() => {
+    form = """
+      Please complete in block capitals.
+
+      Full name: ____________________
+      E-mail: ________________________
+      Phone: ____________
+      Address: ________________
+      _________________________
+
+      """
+
+    write_file("form", form)
+    expect run_command("ask form").stdout.ends_with("Form code: 23fac5d6f6\n")
+
+    answer(["Ann O'Neil-Reid", "ann.reid@example.org", "", "Flat 2b, 14 Mill Lane, Leeds"])
+    expect_in_capitals("""
+      Please complete in block capitals.
+
+      Full name: ANN O'NEIL-REID_____
+      E-mail: ANN.REID@EXAMPLE.ORG____
+      Phone: ____________
+      Address: FLAT 2B, 14 MILL
+      LANE, LEEDS______________
+
+      """)
+
+    expect run_command("fill form q").stdout == """
+      Please complete in block capitals.
+
+      Full name: Ann O'Neil-Reid_____
+      E-mail: ann.reid@example.org____
+      Phone: ____________
+      Address: Flat 2b, 14 Mill
+      Lane, Leeds______________
+
+      """
+  })
+}
+
+test "capitals go in boxes, in the parts of a date and in a table's cells" with scenarios {
+  with_form(() => {
+    form = """
+      Postcode: |_|_|_|_|_|_|_|
+
+      Start date: __/___/____
+
+      +----------+----------+
+      | Item     | Colour   |
+      +----------+----------+
+      | Laptop   |          |
+      +----------+----------+
+
+      """
+
+    write_file("form", form)
+    expect run_command("ask form").stdout.ends_with("Form code: 490e3a5256\n")
+
+    answer(["ls14ab", "18/jan/2027", "grey"])
+    expect_in_capitals("""
+      Postcode: |L|S|1|4|A|B|_|
+
+      Start date: 18/JAN/2027
+
+      +----------+----------+
+      | Item     | Colour   |
+      +----------+----------+
+      | Laptop   | GREY     |
+      +----------+----------+
+
+      """)
+  })
+}
+
+test "capitals go after open labels, and leave ticks and circled words alone" with scenarios {
+  with_form(() => {
+    form = """
+      Shift:  [x] day  [ ] night
+
+      Leave:  [ ] Annual  [ ] Sick
+
+      Driver?  Yes / No
+      Smoker? Y/N
+      Job title:
+
+      """
+
+    write_file("form", form)
+    expect run_command("ask form").stdout.ends_with("Form code: 95bd9136f6\n")
+
+    answer(["", "sick", "yes", "n", "clerk"])
+    expect_in_capitals("""
+      Shift:  [x] day  [ ] night
+
+      Leave:  [ ] Annual  [X] Sick
+
+      Driver? (Yes)/ No
+      Smoker? Y/N N
+      Job title: CLERK
+
+      """)
+  })
+}
+
+test "capitals are written in every alphabet, but not for the micro sign" with scenarios {
+  with_form(() => {
+    form = """
+      Name: ____________________
+      Contact: ____________
+      Medicine: ____________________
+
+      """
+
+    write_file("form", form)
+    expect run_command("ask form").stdout.ends_with("Form code: 791cfd8032\n")
+
+    answer(["Zoë Strauß", "Иван 名前", "thyroxine 50 µg"])
+    expect_in_capitals("""
+      Name: ZOË STRAUSS_________
+      Contact: ИВАН 名前___
+      Medicine: THYROXINE 50 µG_____
+
+      """)
+  })
+}
+
+test "an answer that's longer than its room is reported with --capitals too" with scenarios {
+  with_form(() => {
+    form = "Name: __________\nTown: ______\n"
+
+    write_file("form", form)
+    expect run_command("ask form").stdout.ends_with("Form code: 7308ca90df\n")
+
+    answer(["Ann", "Huddersfield"])
+    stderr = """
+      The form wasn't filled. The question file has 1 problem.
+      Answer 2, to "Town": It doesn't fit. It takes 12 characters, and the room is up to 6 characters.
+
+      """
+
+    expect run_command(each("fill --capitals form q", "fill --capitals form q -o out"))
+      == CommandResult { exit_code: 1, stderr }
+    expect read_file("out") is none
+  })
+}
+
+test "only fill takes --capitals" with scenarios {
+  with_form(() => {
+    expect run_command("fill --help").stdout.contains("--capitals")
+    expect not run_command("ask --help").stdout.contains("--capitals")
+
+    outcome = run_command("ask --capitals form")
+    expect (outcome.exit_code, outcome.stdout) == (2, "")
+    expect outcome.stderr.contains("capitals")
+  })
+}
