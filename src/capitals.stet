@@ -25,6 +25,13 @@ fn of_answer(space: Space, typed: Str) -> Text {
   if fits(space, narrow) { narrow } else { typed }
 }
 
+// Returns the letters of an answer that `of_answers` had no room to put in capitals.
+pub fn left_small(space: Space, written: Str) -> List<Char> {
+  if not takes_text(space) or of_text(written) == written { return [] }
+
+  Set.of(written.char_list()).keys().filter(char => of_text("{char}") != "{char}")
+}
+
 fn fits(space: Space, answer: Str) -> Bool {
   _ = fitting.fit(space, answer) catch _ { return false }
   true

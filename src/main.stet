@@ -100,6 +100,9 @@ fn fill(form_path: Path, questions_path: Path, out: Path?, in_capitals: Bool) {
 
   io.save_or_print(out, add => add(filled.text()))
   io.print_error(messages.of_success(given))
+  if in_capitals {
+    for message in messages.of_small_letters(questions, given) { io.print_error(message) }
+  }
 }
 
 fn report_corrections(corrections: Corrections) -> u8 {

@@ -1385,3 +1385,20 @@ test "only fill takes --capitals" with scenarios {
     expect outcome.stderr.contains("capitals")
   })
 }
+
+test "fill names each letter that had no room for its capital, and no other" with scenarios {
+  with_form(() => {
+    write_file("form", "Name: ______\nDept: ______\nDose: ____\nShift: [ ] day  [ ] night\n")
+    answer(["Strauß", "ﬁﬁ ﬂat", "5 \u{b5}g", "day"])
+    stderr = """
+      Filled in 4 of 4 questions.
+      Answer 2, to "Dept": "ﬁ" stays as typed, since there's no room for its capital.
+      Answer 2, to "Dept": "ﬂ" stays as typed, since there's no room for its capital.
+
+      """
+
+    stdout = "Name: STRAUẞ\nDept: ﬁﬁ ﬂAT\nDose: 5 \u{b5}G\nShift: [X] day  [ ] night\n"
+    expect run_command("fill --capitals form q") == CommandResult { stdout, stderr }
+    expect run_command("fill form q").stderr == "Filled in 4 of 4 questions.\n"
+  })
+}

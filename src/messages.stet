@@ -1,5 +1,6 @@
 // Tells the user what to change in a question file.
 import ./answers { Damage }
+import ./capitals
 import ./fitting { Misfit }
 import ./questions { Question }
 import ./room
@@ -30,7 +31,11 @@ pub fn of_misfit(number: Int, question: Question, misfit: Misfit) -> Text {
       "It has a character that can't be printed, U+{Int(char).hex(4).upper_ascii()}."
   }
 
-  "Answer {number}, to \"{question.label}\": {reason}"
+  about_answer(number, question, reason)
+}
+
+fn about_answer(number: Int, question: Question, remark: Str) -> Text {
+  "Answer {number}, to \"{question.label}\": {remark}"
 }
 
 fn too_long(question: Question, length: Size) -> Text {
@@ -38,6 +43,19 @@ fn too_long(question: Question, length: Size) -> Text {
   is_word_wrap = question.space.kind is :lines and length <= slots.sum(slot => slot.width())
   "It doesn't fit{if is_word_wrap { " without splitting a word" } else { "" }}. "
     + "It takes {room.characters(length)}, and the room is {room.describe(question.space)}."
+}
+
+// Names each letter that isn't in capitals, since a screen reader may not say so.
+pub fn of_small_letters(questions: [Question], written: [Text]) -> List<Text> {
+  var messages = List<Text>()
+  for at, question in questions {
+    for letter in capitals.left_small(question.space, written[at]) {
+      remark = "\"{letter}\" stays as typed, since there's no room for its capital."
+      messages.push(about_answer(at + 1, question, remark))
+    }
+  }
+
+  messages
 }
 
 // Names the skipped questions, since their empty blanks can't be noticed at a glance.
