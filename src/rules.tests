@@ -2,6 +2,7 @@
 import random
 
 import ./answers
+import ./capitals
 import ./filling
 import ./fitting
 import ./form { Form }
@@ -352,4 +353,18 @@ test "a form with any one character changed refuses the answers" (seed: u32, pla
     Form(changed.map(char => "{char}").join("")),
     question_file.write(Form(text)),
   ) fails answers.Damaged { all: [:other_form] }
+}
+
+// No jumble has any of these letters. The answers fill their room, so there's none for SS.
+test "capitals change the letters of the longest answers, and nothing else" (seed: u32) {
+  for_each_jumble(seed, (text, _) => {
+    form = Form(text)
+    questions = form.questions()
+    for (small, capital) in [("q", "Q"), ("я", "Я"), ("ß", "ẞ"), ("\u{b5}", "\u{b5}")] {
+      completed = completed_with(form, (_, room) => longest_answer(room).replace("@", small))
+      typed = answers.read(form, completed)
+      expect filling.fill(form.sheet, questions, capitals.of_answers(questions, typed)).text()
+        == filling.fill(form.sheet, questions, typed).text().replace(small, capital)
+    }
+  })
 }

@@ -102,3 +102,17 @@ follow_ups ' 2' 2 X > expected.txt
 "$PROGRAM" ask form.txt | sed 's/^Answer [0-9]*:/& 2/' > questions.txt
 test "$(grep -cE ': (Paid|Smoker\? Y/N|Signed)$' questions.txt)" = 30000
 "$PROGRAM" fill form.txt questions.txt 2> /dev/null | cmp - expected.txt
+
+# Each of 20,000 parts has an answer in its usual capitals, one with no room for them, and choices.
+names() {
+  awk -v roomy="$1" -v tight="$2" -v box="$3" 'BEGIN {
+    for (n = 1; n <= 20000; n++) {
+      print "Name: " roomy "_\nBorn as: " tight "\nOf: [" box "] strauß  [ ] other\n"
+    }
+  }'
+}
+
+names _______ ______ ' ' > form.txt
+names STRAUSS STRAUẞ X > expected.txt
+"$PROGRAM" ask form.txt | sed 's/^Answer [0-9]*:/& Strauß/' > questions.txt
+"$PROGRAM" fill --capitals form.txt questions.txt 2> /dev/null | cmp - expected.txt
