@@ -10,6 +10,32 @@ const micro_sign = "\u{b5}"
 // Returns the answers to fill the form with, in place of those that were typed.
 pub fn of_answers(questions: [Question], typed: [Text]) -> List<Text> {
   require typed.size == questions.size
+  claim result.size == typed.size
+
+  // The same boxes are ticked and the same words are circled.
+  claim every at, question in questions {
+    if question.space.kind is :choices(_) | :circles(_) { result[at] == typed[at] }
+  }
+
+  // A question that was skipped stays skipped.
+  claim every at, answer in typed {
+    if answer.is_empty() { result[at].is_empty() }
+  }
+
+  // Capitals never cause an answer to be refused.
+  claim every at, question in questions {
+    if fitting.fit(question.space, typed[at]) returns _ {
+      fitting.fit(question.space, result[at]) returns _
+    }
+  }
+
+  // Text gets its usual capitals whenever they fit.
+  claim every at, question in questions {
+    if question.space.kind is :lines | :boxes | :parts(_)
+        and fitting.fit(question.space, of_text(typed[at])) returns _ {
+      result[at] == of_text(typed[at])
+    }
+  }
 
   List.filled_by(typed.size, at => of_answer(questions[at].space, typed[at]))
 }

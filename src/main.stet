@@ -69,6 +69,16 @@ fn fill(form_path: Path, questions_path: Path, out: Path?, in_capitals: Bool) {
   claim never uses files except [files.read, io.save_or_print]
   claim never uses Stdout except [io.save_or_print]
 
+  // The form is filled with the answers as they were read, or with --capitals, with their capitals.
+  claim before capitals.of_answers(_, typed) { answers.read returned typed }
+  claim before filling.fill(_, asked, answered) {
+    if in_capitals {
+      capitals.of_answers(asked, _) returned answered
+    } else {
+      answers.read returned answered
+    }
+  }
+
   // What's saved to was found to be neither the form nor the question file.
   claim before io.save_or_print(target, _) {
     if target is some(path) {
