@@ -112,3 +112,129 @@ README.md or NOTES.md allows each of these, but each could hurt a user. I saw th
 - With `--capitals`, `50 μg` typed with the Greek mu is written `50 ΜG`, which looks like 50 MG,
   and nothing is said. The ticket only exempts the micro sign, but the two sound and look alike.
 - `Phone: (  ) __________`: an area code's space of one or two columns is asked as a checkbox.
+
+## 2027-01-07, second review, at 42a69b3
+
+The code is the same as above, so I looked elsewhere. I tried about 180 forms by hand: headings of
+two rows, follow-ups after Yes and No, nested lists, labels after their blanks, frames, Markdown,
+dotted lines, answers in parts, and other scripts. I also tried about 220,000 damaged or
+side-by-side copies of such forms, single rows of 8,000 spaces, mistyped question files, and a full
+disk and a private file as the output. None caused a panic, a run over 4 seconds or a damaged file.
+
+### Bugs, worst first
+
+Every run below exits with 0, unless it says otherwise.
+
+**1. Answering `Yes` ticks No.**
+
+    Convicted? No [ ] Yes [ ] If yes, give details below.
+
+- Right: `Convicted?`, with the choices `No` and `Yes` (rule 4), as it is with two spaces after
+  each box. README.md's rule for rows with text at both ends describes what happens here, but no
+  owner could want a false declaration.
+- Seen: `Convicted? No`, with the choices `Yes` and `If yes, give details below.` Answering `Yes`
+  gives `No [X] Yes [ ]`. With `Y [ ] N [ ]` in the same row, answering `N` gives `Y [X] N [ ]`.
+
+**2. Beside a tick that isn't recognized, `yes` ticks No.**
+
+    Insured? (✓) Yes  ( ) No
+
+- Right: the one box is asked as `No` (rule 4). README.md only says that `(✓)` stays text.
+- Seen: one checkbox, `Insured? (✓) Yes`, with `Type yes or no`, and then a note `No`. Answering
+  `yes` gives `(✓) Yes  (X) No`. `■ Yes  □ No` and `[*] Yes  [ ] No` do the same.
+
+**3. A number on a dotted line gains a decimal point.**
+
+    Dose:........ mg
+
+- Right: the answer `5` reads as 5 on the filled form, as in `Dose:5....... mg`. NOTES.md has an
+  answer begin one column after a colon or a letter, but that mustn't change its value.
+- Seen: `Dose:.5...... mg`, which reads as half a milligram. Likewise, `75` after
+  `Hours worked........` gives `Hours worked.75.....`. The question gives no hint of this.
+
+**4. A heading of two rows loses its first row.**
+
+                           Not
+                 Passed    Tested
+    Brakes       ( )       ( )
+
+- Right: the choices `Passed` and `Not Tested` (rule 4), as they are when `tested` is in lower case.
+- Seen: a section `Not`, and the choices `Passed` and `Tested`. So `Tested` ticks Not Tested. The
+  usual survey scale, with `Strongly` over its two ends, is offered as Agree, Agree, Disagree,
+  Disagree.
+
+Over blanks, it happens in lower case too. These should be `Mon, Start time` and `Mon, End time`.
+They're `Mon, time, blank 1 of 2` and `Mon, time, blank 2 of 2`.
+
+    Day    Start    End
+           time     time
+    Mon    _____    _____
+
+**5. A blank loses the label after it, which is offered for the next blank.**
+
+    Tickets:  ___ Adults     ___ Children
+
+- Right: the first blank is asked with `Adults`, as it is without `Tickets:`.
+- Seen: `Tickets`, and then `Either "Adults" (before the blank) or "Children" (after the blank)`.
+  The total number of tickets goes in as the number of adults.
+
+**6. A table with no outer walls loses its last column.**
+
+    Item | Qty | Price
+    -----|-----|------
+    Pens |     |
+    Ink  |     |
+
+- Right: four questions, since README.md says that a table's empty cells are blanks.
+- Seen: `Pens, Qty` and `Ink, Qty`. No price can be given, and `fill` says
+  `Filled in 2 of 2 questions.`
+
+**7. A tall cell is asked under the label of the row above.**
+
+    +---------+----------------+
+    | Address |                |
+    +---------+----------------+
+    |         |                |
+    | Reason  |                |
+    |         |                |
+    +---------+----------------+
+
+- Right: two questions, `Address` and `Reason` (rule 4).
+- Seen: four, `Address`, `No label, on line 4 of the form`, `Address, row 2` and `Reason, Address`.
+  The answer to `Address, row 2` is written in Reason's cell.
+
+**8. A line of instructions over two columns loses whose they are.**
+
+    Give details of both people.
+    Applicant          Spouse
+    Name: ________     Name: ________
+    Phone: _______     Phone: _______
+
+- Right: the sections `Applicant` and `Spouse`, as without the first line. SPEC.md pairs each blank
+  with its section.
+- Seen: both headings are joined to the note, and the questions are `Name`, `Name`, `Phone` and
+  `Phone`.
+
+**9. A fraction isn't a choice's name.**
+
+    Leave: [ ] ¼  [ ] ½  [ ] ¾  [ ] 1
+
+- Right: the choices `¼`, `½`, `¾` and `1`. NOTES.md keeps a sign that names a checkbox.
+- Seen: `No label` three times, and `1`. The fractions are nowhere in the question file, and
+  answering `½` is refused, with exit 1.
+
+### For the owner to decide
+
+README.md or NOTES.md allows each of these, or doesn't rule it out. I saw them all.
+
+- `[x] Keep my pension`, directly under `Shift: [ ] Day  [ ] Night`, is a third choice of `Shift`.
+  Answering `Day` clears the pension's tick. The question does say that it clears the others.
+- `[ ] Medical` and `[ ] Dental`, each with an indented `[ ] Self` and `[ ] Family`, are one flat
+  list. Only the order says which `Self` is which.
+- One long line with `Last`, `First` and `Middle` spread under it is one answer, written from the
+  left. `Lee Ann Marie` only just reaches `First`.
+- `I, ____ (name), of ____ (address), owe ____ (creditor) $____` is asked as `I,`, `(name), of`,
+  `(address), owe` and `(creditor) $`. Each hint comes one question late.
+- `Phone: (___) ________`: the local number `555-0100` is written `(555) 0100`.
+- `Do you smoke? Yes / No*` and `Sex: Male[] Female[]` aren't asked. A list to circle that goes on
+  to a second row only offers the names in its first.
