@@ -1,11 +1,7 @@
 # Notes
 
 ## Open questions about the spec
-- What should `--capitals` do with an answer that fits as I typed it, but not in its usual capitals,
-  such as `Strauß` in 6 columns? Treating it as if I'd typed `STRAUSS` would refuse it, against
-  rule 3. For now it's accepted, and each of its letters keeps its width. So it's written `STRAUẞ`,
-  with the capital sharp s. Any other letter whose capital is wider, such as the ligature `ﬁ`, stays
-  as typed, and `fill` tells me so.
+None.
 
 ## Rules that must always hold
 1. Filling my form changes nothing outside its answer spaces, and moves nothing to another column.
