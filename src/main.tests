@@ -1402,3 +1402,70 @@ test "fill names each letter that had no room for its capital, and no other" wit
     expect run_command("fill form q").stderr == "Filled in 4 of 4 questions.\n"
   })
 }
+
+test "Yes and No name the boxes after them, even if text follows the last box" with scenarios {
+  with_form(() => {
+    form = """
+      Convicted? No [ ] Yes [ ] If yes, give details below.
+
+      Ever bankrupt? Y [ ] N [ ] If so, say when.
+
+      Any allergies?
+      Yes: [ ] No: [ ] Details: ____
+
+      Yes or No: [ ] Yes [ ] No
+
+      """
+
+    questions = """
+      Question 1 of 5: Convicted?
+      Room: 2 checkboxes. Type the number or name of each one to tick, with commas between.
+      Choice 1: No
+      Choice 2: Yes
+      Answer 1:
+
+      Note: If yes, give details below.
+
+      Question 2 of 5: Ever bankrupt?
+      Room: 2 checkboxes. Type the number or name of each one to tick, with commas between.
+      Choice 1: Y
+      Choice 2: N
+      Answer 2:
+
+      Note: If so, say when.
+
+      Question 3 of 5: Any allergies?
+      Room: 2 checkboxes. Type the number or name of each one to tick, with commas between.
+      Choice 1: Yes
+      Choice 2: No
+      Answer 3:
+
+      Question 4 of 5: Details
+      Room: up to 4 characters.
+      Answer 4:
+
+      Question 5 of 5: Yes or No
+      Room: 2 checkboxes. Type the number or name of each one to tick, with commas between.
+      Choice 1: Yes
+      Choice 2: No
+      Answer 5:
+      """
+
+    write_file("form", form)
+    expect_asked(questions, "e1b6a6b0f3")
+
+    filled = """
+      Convicted? No [ ] Yes [X] If yes, give details below.
+
+      Ever bankrupt? Y [ ] N [X] If so, say when.
+
+      Any allergies?
+      Yes: [ ] No: [X] Details: none
+
+      Yes or No: [X] Yes [ ] No
+
+      """
+
+    expect_filled(["Yes", "N", "No", "none", "Yes"], filled)
+  })
+}
