@@ -22,6 +22,7 @@ type Kind =
   | row
   | row_named_on_left
   | row_before_question
+  | no_yes_before_blank
   | row_under_label
   | row_with_blank
   | row_after_blank
@@ -134,6 +135,7 @@ fn Block.lines(self) -> List<Text> {
     :table_of_blanks => ["        In     Out", "Bank{n}   {@blank("a{n}", 5)}  {@blank("b{n}", 5)}"]
     :row => [first + gap + row]
     :row_named_on_left => ["Bank{n}:{gap}" + @names().map(name => "{name} {@box(name)}").join(gap)]
+    :no_yes_before_blank => ["Bank{n}? No: {@box("")} Yes: {@box(@pick(0))} Town{n}: {line}"]
     :row_before_question => ["{row}{gap}Is it item{n}?"]
     :row_under_label => [first, row]
     :row_with_blank => ["Bank{n}:{gap}{row}{gap}{@box("Other")} Other: {line}"]
@@ -242,6 +244,10 @@ fn Block.expected(self) -> List<Asked> {
     ]
     :row | :row_under_label | :columns_over_headings => [@row_asked(first)]
     :row_named_on_left | :list => [@row_asked(label)]
+    :no_yes_before_blank => [
+      Asked { label: "{label}?", choices: ["No", "Yes"], answer: "Yes" },
+      @blank_asked("Town{n}"),
+    ]
     :row_before_question => [@row_asked("Is it item{n}?")]
     :row_with_blank | :row_with_open_label => [
       Asked { ..@row_asked(label), choices: @names() + ["Other"] },
@@ -316,7 +322,8 @@ fn may_continue(upper: Block, lower: Block) -> Bool {
     (
       :row | :row_named_on_left | :row_under_label | :row_with_blank | :row_after_blank | :list
         | :lone_checkbox | :blanks_with_checkboxes | :scale_between_names | :two_sided_row
-        | :row_already_ticked | :row_with_open_label | :row_under_open_labels | :row_under_captions,
+        | :row_already_ticked | :row_with_open_label | :row_under_open_labels | :row_under_captions
+        | :no_yes_before_blank,
       :lone_checkbox,
     ) => Block { ..upper, is_filled: false }.lines()
       .any(line => line.char_list().get(column) is some('[' | '(' | '☐'))

@@ -1,0 +1,113 @@
+// Draws rows in which Yes and No stand before their boxes, and something else follows the last.
+import ./form { Form }
+import ./helpers { asked, filled }
+
+table Checkbox | clear: Str | ticked: Str {
+  square       | "[ ]"      | "[X]"
+  round        | "( )"      | "(X)"
+  symbol       | "☐"        | "☒"
+}
+
+table Spelling  | yes: Str | no: Str {
+  words         | "Yes"    | "No"
+  capitals      | "YES"    | "NO"
+  small         | "yes"    | "no"
+  letters       | "Y"      | "N"
+  small_letters | "y"      | "n"
+}
+
+table Colon | text: Str {
+  missing   | ""
+  plain     | ":"
+  spaced    | " :"
+  wide      | "："
+}
+
+const lead_ins: List<Text> = [
+  "",
+  "Ill? ",
+  "Ill:   ",
+  "Ill?\n",
+  "1. Have you been ill at any time this year?  ",
+  "Name: ____  Ill? ",
+  "Date: ____ ",
+  "Urgent [ ] Ill? ",
+]
+
+const endings: List<Text> = [
+  "",
+  "If yes, give details below.",
+  "If yes, give details below.\n{"_".repeat(90)}",
+  "Details: ____",
+  "Details ____",
+  "If so, why?",
+  "(see over)",
+  "No details are needed.",
+  "N/A [ ] Details ____",
+]
+
+data Row {
+  checkbox: Checkbox,
+  spelling: Spelling,
+  is_no_first: Bool,
+  colons: [Colon; 2],
+  before_box: Int where 0 <= it <= 2,
+}
+
+fn Row.names(self) -> List<Text> {
+  if @is_no_first { [@spelling.no, @spelling.yes] } else { [@spelling.yes, @spelling.no] }
+}
+
+fn Row.drawn(self, after_box: Int, pick: Str = "") -> Text {
+  var text = ""
+  for at, name in @names() {
+    box = if name == pick { @checkbox.ticked } else { @checkbox.clear }
+    text.add("{name}{@colons[at].text}{" ".repeat(@before_box)}{box}{" ".repeat(after_box)}")
+  }
+
+  text
+}
+
+// Answers the question that offers a name, and skips the others.
+fn picking(text: Str, name: Str) -> Text {
+  filled(text, Form(text).questions().map(question => {
+    is_offered = question.space.kind is :choices(all) and all.any(choice => choice.name == name)
+    Text(if is_offered { name } else { "" })
+  }))
+}
+
+type Gap = Int where 0 <= it <= 3
+
+test "Yes or No ticks the box that it stands before" (row: Row, gap: Gap) {
+  for lead_in in lead_ins {
+    for ending in endings {
+      for name in row.names() {
+        expect picking(lead_in + row.drawn(gap) + ending, name)
+          == lead_in + row.drawn(gap, name) + ending
+      }
+    }
+  }
+}
+
+test "such a row is asked as it is with two spaces after each box" (row: Row) {
+  for lead_in in lead_ins {
+    for ending in endings {
+      text = lead_in + row.drawn(1) + ending
+      spaced = lead_in.replace("] ", "]  ") + row.drawn(2) + ending.replace("] ", "]  ")
+      expect (text, asked(text)) == (text, asked(spaced))
+    }
+  }
+}
+
+test "a pair that follows the boxes names them" {
+  expect asked("Yes or No: [ ] Yes [ ] No") == "Yes or No=Yes/No"
+  expect asked("Y or N: [ ] Y [ ] N [ ] N/A") == "Y or N=Y/N/N/A"
+  expect asked("Yes or No: [ ] Yes [ ] No, never") == "Yes or No=Yes/No, never"
+  expect asked("Yes/No: [ ] Yes [ ] Maybe") == "Yes/No=Yes/Maybe"
+}
+
+test "an earlier group in the row keeps the names that follow its boxes" {
+  label = each("Ill?", "Ill")
+  expect filled("{label} [ ] Yes [ ] No Hurt? No [ ] Yes [ ] Say how.", ["Yes", "Yes"])
+    == "{label} [X] Yes [ ] No Hurt? No [ ] Yes [X] Say how."
+}
