@@ -1,7 +1,9 @@
 # Notes
 
 ## Open questions about the spec
-None.
+- Should `No or Yes [ ] No [ ] Yes`, with no colon, take the names after its boxes? Today `No` ticks
+  the second box, since a label that ends in `Yes` is taken for the first name. It's left so because
+  the owner said that nothing changes where a pair also follows the boxes.
 
 ## Rules that must always hold
 1. Filling my form changes nothing outside its answer spaces, and moves nothing to another column.
@@ -24,8 +26,12 @@ None.
 11. A question that I skip changes nothing, not even white space.
 12. `--capitals` never changes the form's own text, or which boxes are ticked and which words are
     circled.
+13. Answering Yes never ticks No's box, nor the reverse, where the two stand just before a group's
+    first two boxes.
 
 ## Other rules
+- After `Ill? No [ ] Yes [ ]`, where the first name is a word by itself, a remark such as
+  `No details are needed.` isn't the second of a pair that follows the boxes.
 - Checkboxes that stand side by side are one question, whose choices are their columns' headings.
   The text before them and the text after them is its label.
 - Two or more checkboxes after a labeled blank are a group of their own. They take the blank's

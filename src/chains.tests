@@ -91,7 +91,8 @@ test "Yes or No ticks the box that it stands before" (row: Row, gap: Gap) {
 
 test "such a row is asked as it is with two spaces after each box" (row: Row) {
   for lead_in in lead_ins {
-    for ending in endings {
+    // An open label's room would end at column 80, and so depend on the spaces, with nothing next.
+    for ending in endings.map(own => own.replace("why?", "why?          Date: ____")) {
       text = lead_in + row.drawn(1) + ending
       spaced = lead_in.replace("] ", "]  ") + row.drawn(2) + ending.replace("] ", "]  ")
       expect (text, asked(text)) == (text, asked(spaced))
@@ -104,6 +105,10 @@ test "a pair that follows the boxes names them" {
   expect asked("Y or N: [ ] Y [ ] N [ ] N/A") == "Y or N=Y/N/N/A"
   expect asked("Yes or No: [ ] Yes [ ] No, never") == "Yes or No=Yes/No, never"
   expect asked("Yes/No: [ ] Yes [ ] Maybe") == "Yes/No=Yes/Maybe"
+}
+
+test "a box before the question of such a row has one name" {
+  expect asked("Urgent [ ] Paid? Yes [ ] No [ ] Date ____") == "Urgent=Urgent; Paid?=Yes/No; Date=4"
 }
 
 test "an earlier group in the row keeps the names that follow its boxes" {

@@ -1,4 +1,5 @@
 // Everything on a form in reading order, and what's beside, above and below each thing.
+import ./chains
 import ./marks
 import ./phrases { is_prompt }
 import ./picture { Picture, is_rule }
@@ -22,6 +23,7 @@ pub type Layout {
   space_counts: List<Size>,         // for each row
   undrawn: Set<Span> = Set(),       // the outlines of open labels' rooms, and of lists to circle
   caption_rows: Set<Size> = Set(),  // known to be for the blanks over them, and nothing else
+  spaced_boxes: Set<Id> = Set(),    // the checkboxes of rows such as "No [ ] Yes [ ] If so, why?"
 }
 
 pub table Direction | step: Int {
@@ -85,7 +87,12 @@ fn laid_out(
     space_counts.push(found.size)
   }
 
-  Layout { picture, items, row_starts, space_counts }
+  var layout = Layout { picture, items, row_starts, space_counts }
+  for chain in chains.find(layout) {
+    if chains.find_yes_no(layout, chain) is not none { layout.spaced_boxes.extend(chain) }
+  }
+
+  layout
 }
 
 pub fn Layout.span(self, id: Id) -> Span { @items[id].span }
@@ -192,8 +199,12 @@ pub fn Layout.text_after(self, id: Id) -> Id? {
 
 pub fn Layout.is_alone(self, id: Id) -> Bool { @row(@span(id).row).size == 1 }
 
-// The number of columns between two items of a row.
-pub fn Layout.gap(self, left: Id, right: Id) -> Int { @span(right).start - @span(left).end }
+// The number of columns between two items of a row. Where Yes and No come before their boxes, what
+// follows a box isn't its name, so it counts as being at least two columns away.
+pub fn Layout.gap(self, left: Id, right: Id) -> Int {
+  columns = @span(right).start - @span(left).end
+  if @spaced_boxes.has(left) { max(columns, 2) } else { columns }
+}
 
 // Returns the nearest items that are over or under a span.
 pub fn Layout.neighbors(self, span: Span, direction: Direction) -> Neighbors? {

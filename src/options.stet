@@ -1,6 +1,7 @@
 // Finds the name of each checkbox, and the prompt that comes before it in its row.
 import unicode
 import ./candidates { near }
+import ./chains
 import ./layout { Direction, Id, Layout }
 import ./owners
 import ./phrases {
@@ -47,7 +48,7 @@ pub fn Option.detail(self, layout: Layout) -> Id? {
 // Returns all of the form's checkboxes, in reading order.
 pub fn find(layout: Layout, edit is_used: [Bool]) -> List<Option> {
   var options = List<Option>(), tables = Scales()
-  for chain in chains(layout) {
+  for chain in chains.find(layout) {
     if table_rows(layout, chain, tables, is_used) is some(rows) {
       for boxes in rows {
         options.append(named_by_columns(layout, boxes, edit tables, edit is_used))
@@ -61,14 +62,7 @@ pub fn find(layout: Layout, edit is_used: [Bool]) -> List<Option> {
       continue
     }
 
-    var named = if is_two_sided(layout, chain, is_used) {
-      chain.map(box => named_on_both_sides(layout, box, edit is_used))
-    } else if are_names_on_left(layout, chain, is_used) {
-      chain.map(box => named_on_left(layout, box, edit is_used))
-    } else {
-      chain.map(box => named_on_right(layout, box, edit is_used))
-    }
-
+    var named = named_beside(layout, chain, edit is_used)
     add_prompt(layout, edit named, edit is_used)
     options.append(named)
   }
@@ -112,26 +106,22 @@ fn follows_directly(layout: Layout, previous: Option, option: Option) -> Bool {
   option.first(layout) == previous.last + 1 and not is_label
 }
 
-// A chain is the checkboxes of a row that have at most one phrase between each and the next.
-fn chains(layout: Layout) -> List<List<Id>> {
-  var all = List<List<Id>>()
-  for id in 0..layout.items.size {
-    if not layout.is_checkbox(id) { continue }
-
-    previous = if layout.text_before(id) is some(phrase) {
-      layout.before(phrase)
-    } else {
-      layout.before(id)
-    }
-
-    if edit all.last() is some(chain) and chain.last() == previous {
-      chain.push(id)
-    } else {
-      all.push([id])
-    }
+fn named_beside(layout: Layout, chain: [Id], edit is_used: [Bool]) -> List<Option> {
+  if is_two_sided(layout, chain, is_used) {
+    return chain.map(box => named_on_both_sides(layout, box, edit is_used))
   }
 
-  all
+  at = first_named_on_left(layout, chain, is_used)
+  chain[..at].map(box => named_on_right(layout, box, edit is_used))
+    + chain[at..].map(box => named_on_left(layout, box, edit is_used))
+}
+
+// Returns the position from which a chain's boxes have their names before them.
+fn first_named_on_left(layout: Layout, chain: [Id], is_used: [Bool]) -> Size {
+  pair = chains.find_yes_no(layout, chain)
+  if pair is some(at) and chains.has_pair_after(layout, chain[0], chain[1]) { return at }
+
+  if are_names_on_left(layout, chain, is_used) { 0 } else { pair else chain.size }
 }
 
 // Says whether a chain's names could be on either side of its boxes. "Day [ ] Night [ ] Other ____"

@@ -133,8 +133,8 @@ test "a group that goes on from such a row is all picked by number" {
 }
 
 test "a box that's asked by itself has both names in its label, and only takes yes or no" {
-  form = Form("Urgent [ ] Paid? Yes [ ] No [ ] Date ____")
+  form = Form("Urgent [ ] Paid? Cash [ ] Card [ ] Date ____")
   label = form.questions()[0].label
-  expect label == `Either "Urgent" (before the box) or "Paid? Yes" (after the box)`
+  expect label == `Either "Urgent" (before the box) or "Paid? Cash" (after the box)`
   expect filling.fill(form.sheet, form.questions(), ["urgent", "", ""]) fails _
 }
