@@ -1469,3 +1469,64 @@ test "Yes and No name the boxes after them, even if text follows the last box" w
     expect_filled(["Yes", "N", "No", "none", "Yes"], filled)
   })
 }
+
+test "an answer that begins late on dots has a space before it" with scenarios {
+  with_form(() => {
+    form = """
+      Dose:........ mg
+      Hours worked........
+      Line 1........
+      Name:..........
+      Code:....
+      Age: ......
+      Room:______
+
+      """
+
+    questions = """
+      Question 1 of 7: Dose (blank) mg
+      Room: up to 8 characters.
+      Answer 1:
+
+      Question 2 of 7: Hours worked
+      Room: up to 8 characters.
+      Answer 2:
+
+      Question 3 of 7: Line 1
+      Room: up to 8 characters.
+      Answer 3:
+
+      Question 4 of 7: Name
+      Room: up to 10 characters.
+      Answer 4:
+
+      Question 5 of 7: Code
+      Room: up to 4 characters.
+      Answer 5:
+
+      Question 6 of 7: Age
+      Room: up to 6 characters.
+      Answer 6:
+
+      Question 7 of 7: Room
+      Room: up to 6 characters.
+      Answer 7:
+      """
+
+    write_file("form", form)
+    expect_asked(questions, "e5a015c55b")
+
+    filled = """
+      Dose: 5...... mg
+      Hours worked 75.....
+      Line 1 5......
+      Name: Ann......
+      Code:1234
+      Age: 41....
+      Room:_12___
+
+      """
+
+    expect_filled(["5", "75", "5", "Ann", "1234", "41", "12"], filled)
+  })
+}
