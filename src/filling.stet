@@ -189,7 +189,8 @@ pub spec fn are_held(filled: Sheet, blank: Sheet, space: Space, contents: [List<
 }
 
 // A slot shows these columns, and is otherwise as it was drawn. They end at its last column if it's
-// flush right, and otherwise begin at its first or its second.
+// flush right, and otherwise begin at its first or its second. None of the slot's dots is left
+// directly before them, where it would read as a decimal point.
 pub spec fn holds(
   filled: Sheet,
   blank: Sheet,
@@ -217,9 +218,13 @@ pub spec fn holds_from(
     filled.shows(slot.row, column)
       == if first <= column < first + columns.size {
         columns[column - first]
-      } else {
-        blank.shows(slot.row, column)
-      }
+      } else if column == first - 1
+          and not columns.is_empty()
+          and (blank.shows(slot.row, column) == "." or blank.shows(slot.row, column) == "…") {
+            " "
+          } else {
+            blank.shows(slot.row, column)
+          }
   }
 }
 

@@ -15,6 +15,27 @@ test "an answer keeps clear of its label if there's room to" {
   expect filled("Name:____ Town____ 20___", ["Ann", "Bath", "27"]) == "Name:_Ann TownBath 2027_"
 }
 
+test "a number on dots follows neither a dot nor a digit, unless it needs the whole line" {
+  label = each("", "Dose", "Dose:", "Dose: ", "Line 1", "Line １", "Line ٣", "No.", "|", "$", "量")
+  for line in ["........", ". . . . .", "………", ". . . ..00", ". . . . ..00"] {
+    width = Form(label + line).questions()[0].space.slots[0].width()
+    for size in 1..=width {
+      answer = "5".repeat(size)
+      after = filled(label + line, [answer])
+      expect after.contains(answer) and widths(after) == widths(label + line)
+
+      is_misread = after.cut('5').0.chars.last() is some('.' | '…' | '1' | '１' | '٣')
+      expect (after, is_misread and size < width) == (after, false)
+    }
+  }
+}
+
+test "each part or line of an answer on dots gets its space, unless nothing is written there" {
+  expect filled("Born:../../....", ["1/2/99"]) == "Born: 1/2./99.."
+  expect filled("Road:......\n    |......", ["Elm Road"]) == "Road: Elm..\n    | Road."
+  expect filled("Road:......\n    |......", ["Elm"]) == "Road: Elm..\n    |......"
+}
+
 test "every answer that doesn't fit is reported" {
   expect filled("A: __ B: __ C: __", ["one", "2", "three"]) fails Rejections {
     all: [
