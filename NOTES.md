@@ -28,6 +28,8 @@
     circled.
 13. Answering Yes never ticks No's box, nor the reverse, where the two stand just before a group's
     first two boxes.
+14. No dot of a dotted line is left directly before my answer. Dots that only lead up to
+    underscores aren't such a line, and stay by rule 1.
 
 ## Other rules
 - After `Ill? No [ ] Yes [ ]`, where the first name is a word by itself, a remark such as
@@ -66,6 +68,7 @@
   down, since the two can't be told apart.
 - An answer begins at the left of its blank, and the rest of the blank stays as it was drawn. If it
   would touch a letter, a colon or a frame, it begins one column later, as long as it still fits.
+  On dots, it also does after a digit or a dot, so `27` on `20......` gives `20 27...`.
   Only what leads up to a decimal point, as README.md describes, ends at the right. In boxes, that
   takes the last ones, and each character is placed in its box as any other is.
 - With `--capitals`, an answer that doesn't fit is reported as I typed it, so `Strauß` is said to

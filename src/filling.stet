@@ -2,7 +2,7 @@
 import unicode
 import ./fitting { Misfit }
 import ./overlaps { are_apart }
-import ./picture { is_wall }
+import ./picture { is_dot, is_wall }
 import ./questions { Question }
 import ./sheet { Column, Sheet, Span }
 import ./spaces { Space }
@@ -254,21 +254,48 @@ fn write_slots(edit sheet: Sheet, space: Space, contents: [List<Column>]) {
       every k in 0..at { holds(sheet, old sheet, space, space.slots[k], contents[k]) }
     }
 
-    spare = slot.width() - contents[at].size
-    margin = if space.is_flush_right(slot) {
-      spare
-    } else if spare > 0 and is_crowded(sheet, slot) {
-      1
-    } else {
-      0
-    }
-
-    sheet.write(slot.row, slot.start + margin, contents[at])
+    write_slot(edit sheet, space, slot, contents[at])
   }
 }
 
-// Says whether an answer would run into what's before its slot, as in "Name:Ann".
+fn write_slot(edit sheet: Sheet, space: Space, slot: Span, columns: [Column]) {
+  require columns.size <= slot.width()
+  claim sheet.is_grown_from(old sheet) and holds(sheet, old sheet, space, slot, columns)
+  claim every row: Int, column: Int {
+    sheet.shows(row, column) == (old sheet).shows(row, column) or slot.covers(row, column)
+  }
+
+  spare = slot.width() - columns.size
+  margin = if space.is_flush_right(slot) {
+    spare
+  } else if spare > 0 and is_crowded(sheet, slot) {
+    1
+  } else {
+    0
+  }
+
+  first = slot.start + margin
+  if margin > 0 and not columns.is_empty() and has_dot(sheet, slot.row, first - 1) {
+    sheet.write(slot.row, first - 1, [" "])
+  }
+
+  sheet.write(slot.row, first, columns)
+}
+
+// Says whether an answer would run into what's before its slot, as in "Name:Ann" or "Line 15....".
 fn is_crowded(sheet: Sheet, slot: Span) -> Bool {
-  before = sheet.rows[slot.row].columns.get(slot.start - 1) else return false
-  before.chars.any(char => char == ':' or unicode.is_letter(char) or is_wall(char))
+  columns = sheet.rows[slot.row].columns
+  before = columns.get(slot.start - 1) else return false
+  if before.chars.any(char => char == ':' or unicode.is_letter(char) or is_wall(char)) {
+    return true
+  }
+
+  // A wide digit is kept in the first of its columns.
+  has_dot(sheet, slot.row, slot.start)
+    and columns[..slot.start].last_where(column => not column.is_empty()) is some(last)
+    and last.chars.any(char => unicode.is_digit(char) or is_dot(char))
+}
+
+fn has_dot(sheet: Sheet, row: Size, column: Size) -> Bool {
+  sheet.rows[row].columns.get(column) is some("." | "…")
 }

@@ -17,7 +17,7 @@ test "an answer keeps clear of its label if there's room to" {
 
 test "a number on dots follows neither a dot nor a digit, unless it needs the whole line" {
   label = each("", "Dose", "Dose:", "Dose: ", "Line 1", "Line １", "Line ٣", "No.", "|", "$", "量")
-  for line in ["........", ". . . . .", "………", ". . . ..00", ". . . . ..00"] {
+  for line in ["........", ". . . . .", "………", "… . . ..00", ". . . . ..00"] {
     width = Form(label + line).questions()[0].space.slots[0].width()
     for size in 1..=width {
       answer = "5".repeat(size)
