@@ -1530,3 +1530,50 @@ test "an answer that begins late on dots has a space before it" with scenarios {
     expect_filled(["5", "75", "5", "Ann", "1234", "41", "12"], filled)
   })
 }
+
+test "a tick, a star or a filled square beside an empty box came ticked" with scenarios {
+  with_form(() => {
+    form = """
+      Insured? (✓) Yes  ( ) No
+
+      Driver?  [*] Yes  [ ] No
+
+      Member?  ■ Yes  □ No
+
+      """
+
+    questions = """
+      Question 1 of 3: Insured?
+      Room: 2 checkboxes. Type the number or name of each one to tick, with commas between. That clears the others.
+      Choice 1: Yes (already ticked)
+      Choice 2: No
+      Answer 1:
+
+      Question 2 of 3: Driver?
+      Room: 2 checkboxes. Type the number or name of each one to tick, with commas between. That clears the others.
+      Choice 1: Yes (already ticked)
+      Choice 2: No
+      Answer 2:
+
+      Question 3 of 3: Member?
+      Room: 2 checkboxes. Type the number or name of each one to tick, with commas between. That clears the others.
+      Choice 1: Yes (already ticked)
+      Choice 2: No
+      Answer 3:
+      """
+
+    write_file("form", form)
+    expect_asked(questions, "8d9d0bd7fa")
+
+    filled = """
+      Insured? (✓) Yes  ( ) No
+
+      Driver?  [ ] Yes  [X] No
+
+      Member?  □ Yes  ☒ No
+
+      """
+
+    expect_filled(["yes", "no", "no"], filled)
+  })
+}
