@@ -50,6 +50,9 @@ const pieces: List<Text> = [
   "[ x ]",
   "○",
   "●",
+  "■",
+  "(✓)",
+  "[*]",
   "[]",
   "[    ]",
   "(___)",
@@ -138,7 +141,7 @@ test "slots hold nothing printed but the names to circle, and no two of them ove
               written == form.sheet.rows[slot.row].columns[column]
             }
           } else {
-            expect shown[column] is " " | "_" | "." | "-" | "☐" | "○" | "●" | "x" | "[" | "]"
+            expect shown[column] is " " | "_" | "." | "-" | "☐" | "○" | "●" | "■" | "✓" | "*" | "x" | "[" | "]"
           }
 
           expect not seen.has((slot.row, column))

@@ -14,6 +14,11 @@ table Checkbox | clear: Str | ticked: Str | written: Str {
   wider_small  | "[   ]"    | "[ x ]"     | "[ X ]"
   circle       | "○"        | "●"         | "●"
   large_circle | "◯"        | "●"         | "●"
+  round_tick   | "( )"      | "(✓)"       | "(X)"
+  star         | "[ ]"      | "[*]"       | "[X]"
+  lined_star   | "[_]"      | "[*]"       | "[X]"
+  small_square | "□"        | "■"         | "☒"
+  ballot       | "☐"        | "■"         | "☒"
 }
 
 type Arrangement =
@@ -86,6 +91,28 @@ test "every box of a group is offered, and only the one that's picked ends up ti
   }
 }
 
+test "beside any mark, Yes or No leaves only its own box ticked" {
+  box = each(Checkbox.all)
+  pattern = each("<1> Yes  <2> No", "<2> No <1> Yes", "No <2> Yes <1> Say why.", "Yes: <1> No: <2>")
+  for (yes, no) in [(box.ticked, box.clear), (box.clear, box.ticked)] {
+    text = with_boxes(pattern, yes, no)
+    expect (text, Form(text).questions().size) == (text, 1)
+    expect filled(text, ["yes"])
+      == with_boxes(pattern, if yes == box.clear { box.written } else { yes }, box.clear)
+    expect filled(text, ["no"])
+      == with_boxes(pattern, box.clear, if no == box.clear { box.written } else { no })
+  }
+}
+
+fn with_boxes(pattern: Str, yes: Str, no: Str) -> Text {
+  "Insured? " + pattern.replace("<1>", yes).replace("<2>", no)
+}
+
+test "a star that stays text leaves the small blanks beside it alone" {
+  expect asked("MI [*]: [_]") == "MI [*]"
+  expect asked("Age: [   ]  [*] Name: ____") == "Age; [*] Name"
+}
+
 test asked {
   "Mark one (X): ( ) Tea  ( ) Coffee"                => "Mark one (X) [Tea/Coffee]"
   "Mark one (X)： ( ) Tea  ( ) Coffee"               => "Mark one (X) [Tea/Coffee]"
@@ -108,6 +135,10 @@ test "a mark stays text unless an empty box of its shape is in its row or its co
     "[X ] Tea  [   ] Coffee",
     "[ X] Tea  [  ] Coffee",
     "● Tea  ☐ Coffee",
+    "■ Tea  ○ Coffee",
+    "(✓) Tea  [ ] Coffee",
+    "Tick one (✓): ( ) Tea  ( ) Coffee",
+    "■ Ill? □ Yes  □ No",
     "[ X ] Tea  [   ][   ]",
     "(X) Tea\n\n( ) Coffee",
     "(X) Tea with\n    milk\n( ) Coffee",
