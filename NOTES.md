@@ -4,6 +4,8 @@
 - Should `No or Yes [ ] No [ ] Yes`, with no colon, take the names after its boxes? Today `No` ticks
   the second box, since a label that ends in `Yes` is taken for the first name. It's left so because
   the owner said that nothing changes where a pair also follows the boxes.
+- Should the mark in `Yes: (X) No: ( )` be a ticked box? An earlier ticket has a colon keep it as
+  text, but then `yes` ticks No, against rule 13. So in just such a pair, it's a box.
 
 ## Rules that must always hold
 1. Filling my form changes nothing outside its answer spaces, and moves nothing to another column.
@@ -27,7 +29,7 @@
 12. `--capitals` never changes the form's own text, or which boxes are ticked and which words are
     circled.
 13. Answering Yes never ticks No's box, nor the reverse, where the two stand just before a group's
-    first two boxes.
+    first two boxes, or where one of them came ticked in a way that README.md lists.
 14. No dot of a dotted line is left directly before my answer. Dots that only lead up to
     underscores aren't such a line, and stay by rule 1.
 

@@ -56,7 +56,7 @@ pub fn has_pair_after(layout: Layout, first: Id, second: Id) -> Bool {
 }
 
 // Says whether one text ends in Yes or No, and the next is only the other. Either may have a colon.
-fn end_as_a_pair(text: Str, next: Str) -> Bool {
+pub fn end_as_a_pair(text: Str, next: Str) -> Bool {
   are_a_pair(cut_last_word(text).1, without_colon(next))
 }
 

@@ -141,7 +141,8 @@ test "slots hold nothing printed but the names to circle, and no two of them ove
               written == form.sheet.rows[slot.row].columns[column]
             }
           } else {
-            expect shown[column] is " " | "_" | "." | "-" | "☐" | "○" | "●" | "■" | "✓" | "*" | "x" | "[" | "]"
+            expect shown[column] is " " | "_" | "." | "-" | "☐" | "○" | "●" | "■" | "✓" | "*" | "x"
+              | "[" | "]"
           }
 
           expect not seen.has((slot.row, column))

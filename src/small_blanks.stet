@@ -43,10 +43,19 @@ pub fn is_small(picture: Picture, outline: Span) -> Bool {
     | ['[', ' ', ' ', ' ', ']']
 }
 
-// A cross in brackets is blotted out too, as it may yet turn out to be a checkbox.
+// A cross in brackets is blotted out too, as it may yet turn out to be a checkbox. A star is
+// more often part of a label, so it takes a box of its width in the row.
 fn printed_shapes(picture: Picture, row: Size, marks: [Mark]) -> List<Char> {
   var shapes = copy picture.rows[row]
-  crosses = ticks.possible_in(picture, row).filter(outline => shapes[outline.start] == '[')
+  has_lined_box = marks.any(mark => shapes[mark.outline.start..mark.outline.end] is ['[', '_', ']'])
+  crosses = ticks.possible_in(picture, row).filter(outline => {
+    match shapes[outline.start..] {
+      ['[', '*', ..] => has_lined_box and not is_colon(picture.ink_from(row, outline.end))
+      ['[', ..] => true
+      else => false
+    }
+  })
+
   for outline in marks.map(mark => mark.outline) + crosses {
     for column in outline.start..outline.end { shapes[column] = in_space }
   }

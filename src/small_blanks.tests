@@ -87,7 +87,7 @@ test kinds {
   "Married:  Yes: [  ]  No: [  ]"                 => "CC"
   "Married Yes: [_] No: [_]"                      => "CC"
   "Married No: [_] Yes: [_]"                      => "CC"
-  "Yes: [ X ] No: [   ]"                          => "C"
+  "Yes: [ X ] No: [   ]"                          => "CC"
   "Yes/No: [_]"                                   => "B"
   "Married?: [_]"                                 => "B"
   "MI   : [_]  Name   : ____"                     => "BB"

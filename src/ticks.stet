@@ -1,5 +1,6 @@
-// Finds the checkboxes that came ticked as (X), ●, [X ] or [ X ]. Forms also print these in their
-// instructions and as bullets, so it takes an empty box of the same shape to tell.
+// Finds the checkboxes that came ticked as (X), (✓), [*], ●, ■, [X ] or [ X ]. Forms also print
+// these in their instructions and as bullets, so it takes an empty box of the same shape to tell.
+import ./chains
 import ./picture { Picture, is_colon, is_question_mark }
 import ./sheet { Column, Span }
 import ./spaces { Choice, Mark, Space }
@@ -41,8 +42,8 @@ pub fn possible_in(picture: Picture, row: Size) -> List<Span> {
   var outlines = List<Span>()
   for start in 0..picture.rows[row].size {
     width = match picture.rows[row][start..] {
-      ['●', ..] => 1
-      ['(', 'x' | 'X', ')', ..] => 3
+      ['●' | '■', ..] => 1
+      ['(', 'x' | 'X' | '✓', ')', ..] | ['[', '*', ']', ..] => 3
       ['[', 'x' | 'X', ' ', ']', ..] => 4
       ['[', ' ', 'x' | 'X', ' ', ']', ..] => 5
       else => continue
@@ -67,17 +68,21 @@ fn checkboxes_in(marks: [Mark], possible: [Span]) -> List<Drawn> {
   boxes.sorted_by(box => box.outline.start)
 }
 
-// Cuts a row's boxes wherever a colon or a question mark stands between two of them.
+// Cuts a row's boxes wherever a colon or a question mark stands between two of them. That of
+// the second name in "Yes: (X) No: ( )" doesn't count.
 fn between_prompts(picture: Picture, row: [Drawn]) -> List<List<Drawn>> {
-  var runs = List<List<Drawn>>(), previous_end: Size = 0
+  var runs = List<List<Drawn>>(), previous_end: Size = 0, previous_words = ""
   for box in row {
     between = picture.rows[box.outline.row][previous_end..box.outline.start]
-    if runs.is_empty() or between.any(shape => is_colon(shape) or is_question_mark(shape)) {
+    words = between.map(shape => if is_colon(shape) { Text(" ") } else { "{shape}" }).join("")
+    has_sign = between.any(shape => is_colon(shape) or is_question_mark(shape))
+    if runs.is_empty() or (has_sign and not chains.end_as_a_pair(previous_words, words.trim())) {
       runs.push([])
     }
 
     runs[runs.size - 1].push(box)
     previous_end = box.outline.end
+    previous_words = words.trim()
   }
 
   runs
@@ -102,8 +107,12 @@ fn columns(rows: [List<Drawn>]) -> List<List<Drawn>> {
 }
 
 fn shape_of(picture: Picture, box: Drawn) -> Shape {
-  first = picture.at(box.outline.row, box.outline.start)
-  (if first is '●' | '◯' { '○' } else { first }, box.outline.width())
+  (first, width) = (picture.at(box.outline.row, box.outline.start), box.outline.width())
+  match first {
+    '●' | '◯' => ('○', width)
+    '■' | '☐' | '▢' | '❑' => ('□', width)
+    else => (first, width)
+  }
 }
 
 // `cleared` is the outline of the empty box that this one becomes when it's cleared.
@@ -118,7 +127,7 @@ fn ticked_mark(picture: Picture, outline: Span, cleared: Span) -> Mark {
   Mark { outline, space: Space { slots: [slot], kind: :choices([choice]) } }
 }
 
-// A circle has no brackets, so all of it is replaced.
+// A circle or a square has no brackets, so all of it is replaced.
 fn inside(outline: Span) -> Span {
   if outline.width() == 1 { return outline }
 
