@@ -1577,3 +1577,54 @@ test "a tick, a star or a filled square beside an empty box came ticked" with sc
     expect_filled(["yes", "no", "no"], filled)
   })
 }
+
+test "a value in a table's cell is a note, and hides no other cell" with scenarios {
+  with_form(() => {
+    form = """
+      | Day | In    | Out   |
+      |-----|-------|-------|
+      | Mon | 09:00 |       |
+      | Tue |       | 16:00 |
+      | Wed |       |       |
+
+      """
+
+    questions = """
+      Note: Day
+
+      Note: 09:00
+
+      Question 1 of 4: Mon, Out
+      Room: up to 7 characters.
+      Answer 1:
+
+      Question 2 of 4: Tue, In
+      Room: up to 7 characters.
+      Answer 2:
+
+      Note: 16:00
+
+      Question 3 of 4: Wed, In
+      Room: up to 7 characters.
+      Answer 3:
+
+      Question 4 of 4: Wed, Out
+      Room: up to 7 characters.
+      Answer 4:
+      """
+
+    write_file("form", form)
+    expect_asked(questions, "8c5e423bcf")
+
+    filled = """
+      | Day | In    | Out   |
+      |-----|-------|-------|
+      | Mon | 09:00 | 17:00 |
+      | Tue | 08:30 | 16:00 |
+      | Wed | 10:00 | 18:15 |
+
+      """
+
+    expect_filled(["17:00", "08:30", "10:00", "18:15"], filled)
+  })
+}
