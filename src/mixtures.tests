@@ -19,6 +19,7 @@ type Kind =
   | character_boxes
   | framed_cell
   | table_of_blanks
+  | table_with_value
   | row
   | row_named_on_left
   | row_before_question
@@ -133,6 +134,14 @@ fn Block.lines(self) -> List<Text> {
       "+-------+----------+",
     ]
     :table_of_blanks => ["        In     Out", "Bank{n}   {@blank("a{n}", 5)}  {@blank("b{n}", 5)}"]
+    :table_with_value => [
+      "+-------+-------+-------+",
+      "|       | In    | Out   |",
+      "+-------+-------+-------+",
+      "| Bank{n} | 09:00 |{@blank(" a{n}", 7, ' ')}|",
+      "| Town{n} |{@blank(" b{n}", 7, ' ')}| off   |",
+      "+-------+-------+-------+",
+    ]
     :row => [first + gap + row]
     :row_named_on_left => ["Bank{n}:{gap}" + @names().map(name => "{name} {@box(name)}").join(gap)]
     :no_yes_before_blank => ["Bank{n}? No: {@box("")} Yes: {@box(@pick(0))} Town{n}: {line}"]
@@ -241,6 +250,10 @@ fn Block.expected(self) -> List<Asked> {
     :table_of_blanks => [
       @blank_asked("{label}, In"),
       Asked { label: "{label}, Out", answer: "b{n}" },
+    ]
+    :table_with_value => [
+      @blank_asked("{label}, Out"),
+      Asked { label: "Town{n}, In", answer: "b{n}" },
     ]
     :row | :row_under_label | :columns_over_headings => [@row_asked(first)]
     :row_named_on_left | :list => [@row_asked(label)]
