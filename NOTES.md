@@ -6,6 +6,9 @@
   the owner said that nothing changes where a pair also follows the boxes.
 - Should the mark in `Yes: (X) No: ( )` be a ticked box? An earlier ticket has a colon keep it as
   text, but then `yes` ticks No, against rule 13. So in just such a pair, it's a box.
+- Which frames are tables, for rule 15? One that's a single cell wide, a grid of labels with no
+  headings, and a tall row between rules each look like a table with a value in it. They keep their
+  padding and their answers of several lines, as README.md describes.
 
 ## Rules that must always hold
 1. Filling my form changes nothing outside its answer spaces, and moves nothing to another column.
@@ -32,6 +35,7 @@
     first two boxes, or where one of them came ticked in a way that README.md lists.
 14. No dot of a dotted line is left directly before my answer. Dots that only lead up to
     underscores aren't such a line, and stay by rule 1.
+15. Printing a value in one of a table's empty cells never stops another from being asked.
 
 ## Other rules
 - After `Ill? No [ ] Yes [ ]`, where the first name is a word by itself, a remark such as

@@ -22,9 +22,9 @@ data Draft {
   text_over: List<Id> = [],  // what was found over the blank, apart from its label
   captions: List<Id> = [],   // and after it or under it
   unit: Char?,
-  row_number: Size = 1,  // in its column
-  has_row_below: Bool = false,
-  run: Id,  // the first of the blanks that are side by side with this one
+  row_number: Size = 1,       // in its column
+  is_numbered: Bool = false,  // even in the first row
+  run: Id,                    // the first of the blanks that are side by side with this one
 }
 
 pub type Extra = heading | caption
@@ -53,7 +53,7 @@ pub fn Blanks.new(
 }
 
 fn Blanks.add(edit self, layout: Layout, id: Id, take draft: Draft, labels: [List<Candidate>]) {
-  if layout.before(id) is some(left) and layout.is_blank(left) {
+  if layout.before(layout.back_over_values(id)) is some(left) and layout.is_blank(left) {
     draft.run = @drafts[@draft_of[left]].run
     draft.row_label = @drafts[@draft_of[left]].row_label
   }
@@ -69,6 +69,10 @@ fn Blanks.add(edit self, layout: Layout, id: Id, take draft: Draft, labels: [Lis
 
   if not is_new_field and stacks.blank_above(layout, id) is some(upper) {
     draft.join_column(edit @drafts[@draft_of[upper]], stacks.is_aligned(layout, upper, id))
+  }
+
+  if layout.row_number(draft.at.row) is some(number) {
+    (draft.row_number, draft.is_numbered) = (number, true)
   }
 
   if draft.is_unlabeled() and hints.open_label_under(layout, id) is some(caption) {
@@ -232,7 +236,7 @@ fn Draft.join_column(edit self, edit upper: Draft, is_aligned: Bool) {
   @heading = if upper.heading.is_empty() and @is_unlabeled() { upper.label } else { upper.heading }
 
   @row_number = upper.row_number + 1
-  upper.has_row_below = true
+  upper.is_numbered = true
 }
 
 fn Draft.name(self) -> Text {
@@ -242,7 +246,7 @@ fn Draft.name(self) -> Text {
     joined(@row_label, joined(@label, @heading))
   }
 
-  if (@row_number > 1 or @has_row_below) and @row_label.is_empty() and @label.is_empty() {
+  if (@row_number > 1 or @is_numbered) and @row_label.is_empty() and @label.is_empty() {
     text.add(", row {@row_number}")
   }
 

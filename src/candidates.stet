@@ -121,7 +121,7 @@ pub fn over_or_under(
   direction: Direction,
   has_label: Bool = false,
 ) -> Candidate? {
-  neighbors = try layout.neighbors(span, direction)
+  neighbors = try layout.neighbors_in_column(span, direction)
   loose = neighbors.ids.filter(id => {
     layout.is_text(id)
       and not is_attached(layout, id)
@@ -149,7 +149,9 @@ pub fn over_or_under(
 
 // Says whether a phrase belongs to a space in its own row.
 pub fn is_attached(layout: Layout, phrase: Id) -> Bool {
-  (layout.before(phrase) is some(left) and is_near_space(layout, left, layout.gap(left, phrase)))
+  layout.is_entry(phrase)
+    or (layout.before(phrase) is some(left)
+      and is_near_space(layout, left, layout.gap(left, phrase)))
     or (layout.after(phrase) is some(right)
       and is_near_space(layout, right, layout.gap(phrase, right)))
 }

@@ -10,6 +10,7 @@ pub type Holds =
   | marks
   | text
   | prompt
+  | value  // text that stands where an answer would
 
 // What's between two walls of a row.
 pub data Cell {
@@ -32,11 +33,15 @@ pub data Panel {
 
 pub data Frames { rows: List<List<Cell>>, panels: List<Panel> }
 
-pub fn Frames.new(picture: Picture, marks: [List<Mark>]) -> Frames {
+pub fn Frames.new(picture: Picture, marks: [List<Mark>], values: Set<Span>) -> Frames {
   var frames = Frames { rows: [], panels: [] }
   for row, own_marks in marks {
-    insides = between_walls(picture, row)
-    holds = insides.map(span => contents(picture, span, own_marks))
+    insides =
+      between_walls(picture, row).filter(span => values.has(span) or not is_ruled(picture, span))
+    holds = insides.map(span => {
+      if values.has(span) { Holds.value } else { contents(picture, span, own_marks) }
+    })
+
     var cells = List<Cell>()
     for at, span in insides {
       panel = frames.panel_for(picture, span)
@@ -52,7 +57,7 @@ pub fn Frames.new(picture: Picture, marks: [List<Mark>]) -> Frames {
   frames
 }
 
-fn between_walls(picture: Picture, row: Size) -> List<Span> {
+pub fn between_walls(picture: Picture, row: Size) -> List<Span> {
   var spans = List<Span>(), start: Size? = none
   for end, shape in picture.rows[row] {
     if not is_wall(shape) { continue }
@@ -61,16 +66,16 @@ fn between_walls(picture: Picture, row: Size) -> List<Span> {
     start = end + 1
   }
 
-  spans.filter(span => not is_ruled(picture, span))
+  spans
 }
 
 // Such as |-----| or |:---:|.
-fn is_ruled(picture: Picture, span: Span) -> Bool {
+pub fn is_ruled(picture: Picture, span: Span) -> Bool {
   shapes = picture.rows[span.row][span.start..span.end]
   shapes.any(is_rule) and shapes.all(shape => is_rule(shape) or shape is ' ' | ':')
 }
 
-fn contents(picture: Picture, span: Span, marks: [Mark]) -> Holds {
+pub fn contents(picture: Picture, span: Span, marks: [Mark]) -> Holds {
   if marks.get(marks.partition_point(mark => mark.outline.end <= span.start)) is some(mark)
       and mark.outline.overlaps(span) {
     is_wide_line = mark.space.kind is :lines and mark.outline.width() + 2 >= span.width()
@@ -120,7 +125,7 @@ pub fn Panel.bottom(self) -> Int { @top + @holds.size - 1 }
 
 test "cells with the same walls make a panel, up to a rule" {
   picture = Picture(Sheet("| A: | B |\n|----|---|\n| C  |   |\n|    |   |"))
-  frames = Frames(picture, [[], [], [], []])
+  frames = Frames(picture, [[], [], [], []], Set())
   expect frames.panels.map(panel => panel.holds)
     == [[:prompt], [:text], [:text, :nothing], [:nothing, :nothing]]
   expect frames.panels[2].row_label_row == 2 and frames.panels[3].is_under_heading

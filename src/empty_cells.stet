@@ -4,17 +4,18 @@ import ./cells { Cell, Frames }
 import ./picture { Picture, is_rule }
 import ./sheet { Span }
 import ./spaces { Mark, Space }
+import ./tables { Tables }
 
 // The least room after a prompt in its cell that counts as a blank.
 const min_room_after_prompt = 4
 
 // Takes the marks that are drawn in each row, and returns those that are only framed.
-pub fn find(picture: Picture, drawn: [List<Mark>]) -> List<List<Mark>> {
-  frames = Frames(picture, drawn)
-  frames.rows.map(row => in_row(picture, frames, row))
+pub fn find(picture: Picture, drawn: [List<Mark>], tables: Tables) -> List<List<Mark>> {
+  frames = Frames(picture, drawn, tables.values)
+  frames.rows.map(row => in_row(picture, frames, tables, row))
 }
 
-fn in_row(picture: Picture, frames: Frames, row: [Cell]) -> List<Mark> {
+fn in_row(picture: Picture, frames: Frames, tables: Tables, row: [Cell]) -> List<Mark> {
   if is_padding(frames, row) { return [] }
 
   has_frames = row.any(cell => is_framed(picture, frames, cell))
@@ -29,7 +30,7 @@ fn in_row(picture: Picture, frames: Frames, row: [Cell]) -> List<Mark> {
 
     is_between_frames = has_frames and not is_framed(picture, frames, row[at])
     slot = match row[at].holds {
-      :nothing if not is_between_frames and is_for_answer(frames, row, at) => row[at].span
+      :nothing if not is_between_frames and is_for_answer(frames, tables, row, at) => row[at].span
       :prompt => room_after_prompt(picture, frames, row[at], row.get(at + 1))
       else => none
     }
@@ -84,17 +85,16 @@ fn as_boxes(cells: [Cell]) -> Mark {
   Mark { outline, space: Space { slots, kind: :boxes } }
 }
 
-fn is_for_answer(frames: Frames, row: [Cell], at: Size) -> Bool {
+fn is_for_answer(frames: Frames, tables: Tables, row: [Cell], at: Size) -> Bool {
   cell = row[at]
   panel = frames.panels[cell.panel]
-  is_after_text = row.get(at - 1)?.holds is some(:text | :prompt)
+  is_after_text = row.get(at - 1)?.holds is some(:text | :prompt | :value)
   is_under_row_label = panel.row_label_row is some(label) and label < cell.span.row
   is_beside_boxes = [at - 1, at + 1].any(side => {
     row.get(side) is some(other) and is_box_sized(other) and other.holds is :nothing | :marks
   })
 
-  not is_under_row_label
-    and not is_corner(frames, row, at)
+  (tables.body_rows.has(cell.span.row) or not (is_under_row_label or is_corner(frames, row, at)))
     and (is_after_text or is_room_under_prompt(frames, cell) or not panel.is_marked)
     and (panel.has_heading() or not is_beside_boxes)
 }
@@ -119,7 +119,7 @@ fn room_after_prompt(picture: Picture, frames: Frames, cell: Cell, on_right: Cel
   span = cell.span
   is_answered_elsewhere = on_right?.holds is some(:nothing | :line)
     or frames.panels[cell.panel].is_marked
-    or cell_below(frames, cell)?.holds is some(:nothing | :line)
+    or cell_below(frames, cell)?.holds is some(:nothing | :line | :value)
     or frames.with_same_walls(span, span.row + 1)?.holds is some(:text)
     or (on_right is some(right) and right.holds == :marks and not has_own_label(picture, right))
   if is_answered_elsewhere { return none }

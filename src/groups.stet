@@ -106,7 +106,7 @@ fn comes_after(layout: Layout, blank: Id, option: Option) -> Bool {
 fn blank_before(layout: Layout, option: Option) -> Id? {
   if not option.prompt.is_empty() and not is_in_parentheses(option.prompt) { return none }
 
-  left = try layout.before(option.first(layout))
+  left = try layout.before(layout.back_over_values(option.first(layout)))
   if layout.is_blank(left) { return left }
 
   blank = try layout.before(left)
@@ -263,7 +263,8 @@ pub fn Group.prompt(self, layout: Layout, label_above: Str, edit details: Map<Id
 // has no label. `labels` has the labels that were chosen for each item.
 pub fn Group.blank_in_row(self, layout: Layout, labels: [List<Candidate>]) -> Id? {
   last = @options[@options.size - 1]
-  blank = try layout.after(last.last)
+  var blank = try layout.after(last.last)
+  while layout.is_value(blank) { blank = try layout.after(blank) }
   if not @is_prompted_on(last.span.row) or not layout.is_blank(blank) { return none }
   if last.detail(layout) is not none { return none }
 

@@ -28,9 +28,10 @@ pub fn take_lined_up(
   edit is_used: [Bool],
 ) -> List<Id>? {
   span = layout.span(id)
-  neighbors = try layout.neighbors(span, direction)
+  neighbors = try layout.neighbors_in_column(span, direction)
   is_direct = neighbors.rows_between == 0
-    or (neighbors.rows_between == 1 and layout.is_ruled(span.row + direction.step, span))
+    or (neighbors.rows_between == 1
+      and layout.is_ruled(layout.span(neighbors.ids[0]).row - direction.step, span))
   ids = neighbors.ids.filter(other => not is_used[other] and may_be_caption(layout, other, id))
   if not is_direct or ids.is_empty() { return none }
 

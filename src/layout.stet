@@ -5,11 +5,13 @@ import ./phrases { is_prompt }
 import ./picture { Picture, is_rule }
 import ./sheet { Sheet, Span }
 import ./spaces { Mark, Space }
+import ./tables { Tables }
 
 // The most rows, of rules or of nothing, that may lie between a space and its label.
 const max_rows_between = 2
 
-pub type Content = text(Text) | space(Space)
+// A value is printed in a table's cell, in place of an answer. It's neither a label nor a space.
+pub type Content = text(Text) | space(Space) | value(Text)
 
 pub data Item { span: Span, content: Content }
 
@@ -19,8 +21,9 @@ pub type Id = Size
 pub type Layout {
   pub readonly picture: Picture,
   pub readonly items: List<Item>,
+  tables: Tables,
   row_starts: List<Id>,
-  space_counts: List<Size>,         // for each row
+  space_counts: List<Size>,         // for each row, including its values
   undrawn: Set<Span> = Set(),       // the outlines of open labels' rooms, and of lists to circle
   caption_rows: Set<Size> = Set(),  // known to be for the blanks over them, and nothing else
   spaced_boxes: Set<Id> = Set(),    // the checkboxes of rows such as "No [ ] Yes [ ] If so, why?"
@@ -36,8 +39,8 @@ pub data Neighbors { ids: List<Id>, rows_between: Size }
 
 pub fn Layout.new(sheet: Sheet) -> Layout {
   picture = Picture(sheet)
-  all_marks = marks.find(picture)
-  laid_out(sheet, picture, all_marks, label_ends: Set())
+  (all_marks, printed) = marks.find(picture)
+  laid_out(sheet, picture, printed, all_marks, label_ends: Set())
 }
 
 // Returns the layout that a sheet would have if `more` were drawn on it too, and each of
@@ -57,7 +60,7 @@ pub fn Layout.with_marks(self, sheet: Sheet, more: [Mark], label_ends: Set<Span>
 
   for edit row in all_marks { row.sort_by(mark => mark.outline.start) }
   Layout {
-    ..laid_out(sheet, picture, all_marks, label_ends),
+    ..laid_out(sheet, picture, @tables, all_marks, label_ends),
     undrawn: Set.of(more.map(mark => mark.outline)),
     caption_rows: @caption_rows,
   }
@@ -73,26 +76,38 @@ pub fn Layout.is_caption_row(self, row: Size) -> Bool { @caption_rows.has(row) }
 fn laid_out(
   sheet: Sheet,
   take picture: Picture,
+  take tables: Tables,
   all_marks: [List<Mark>],
   label_ends: Set<Span>,
 ) -> Layout {
+  var values = List.filled(all_marks.size, List<Item>())
+  for span in tables.values.keys().sorted_by(span => span.start) {
+    values[span.row].push(Item { span, content: :value(phrases.of_value(sheet, span)) })
+  }
+
   var items = List<Item>(), row_starts: List<Id> = [0], space_counts = List<Size>()
   for row, found in all_marks {
     printed = phrases.find(sheet, picture, row, all_marks, label_ends)
+      .filter(phrase => not overlaps_any(values[row], phrase.span))
     row_items = printed.map(phrase => Item { span: phrase.span, content: :text(phrase.text) })
       + found.map(mark => Item { span: mark.outline, content: :space(mark.space) })
+      + values[row]
 
     items.extend(row_items.sorted_by(item => item.span.start))
     row_starts.push(items.size)
-    space_counts.push(found.size)
+    space_counts.push(found.size + values[row].size)
   }
 
-  var layout = Layout { picture, items, row_starts, space_counts }
+  var layout = Layout { picture, items, tables, row_starts, space_counts }
   for chain in chains.find(layout) {
     if chains.find_yes_no(layout, chain) is not none { layout.spaced_boxes.extend(chain) }
   }
 
   layout
+}
+
+fn overlaps_any(items: [Item], span: Span) -> Bool {
+  items.get(items.partition_point(item => item.span.end <= span.start))?.span.overlaps(span) == true
 }
 
 pub fn Layout.span(self, id: Id) -> Span { @items[id].span }
@@ -110,7 +125,25 @@ pub fn Layout.space(self, id: Id) -> read Space? {
 pub fn Layout.is_text(self, id: Id) -> Bool { @items[id].content is :text(_) }
 
 pub fn Layout.is_blank(self, id: Id) -> Bool {
-  not @is_text(id) and not @is_checkbox(id) and not @is_list(id)
+  @items[id].content is :space(_) and not @is_checkbox(id) and not @is_list(id)
+}
+
+pub fn Layout.is_value(self, id: Id) -> Bool { @items[id].content is :value(_) }
+
+// Says whether a phrase is printed among the empty cells of a table's first column. It labels its
+// own row, and nothing over it or under it.
+pub fn Layout.is_entry(self, id: Id) -> Bool {
+  @tables.entries.get(@span(id).row) is some(cell) and cell.overlaps(@span(id))
+}
+
+// Returns which of a table's rows this is, if values may keep its blanks from being counted.
+pub fn Layout.row_number(self, row: Size) -> Size? { @tables.row_numbers.get(row) }
+
+// Returns the first of the values that are directly before an item, or else that item.
+pub fn Layout.back_over_values(self, id: Id) -> Id {
+  var first = id
+  while @before(first) is some(left) and @is_value(left) { first = left }
+  first
 }
 
 // Says whether an item is an open label's room, or a list to circle.
@@ -225,6 +258,21 @@ pub fn Layout.neighbors(self, span: Span, direction: Direction) -> Neighbors? {
   }
 
   none
+}
+
+// Returns a blank's neighbors. Going up, that's past what's printed in the cells of its column.
+pub fn Layout.neighbors_in_column(self, span: Span, direction: Direction) -> Neighbors? {
+  var top = span
+  while direction == :up and @printed_row_over(top) is some(row) { top.row = row }
+  @neighbors(top, direction)
+}
+
+// Returns the previous row of a table, if something is printed there in these columns.
+fn Layout.printed_row_over(self, span: Span) -> Size? {
+  row = try @tables.lines_above.get(span.row)
+  is_printed = @tables.entries.get(row)?.overlaps(span) == true
+    or @overlapping(row, span).any(id => @is_value(id))
+  if is_printed { row } else { none }
 }
 
 // Returns the items of a row that share any columns with a span.

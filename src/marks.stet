@@ -7,20 +7,24 @@ import ./picture { Picture, is_currency, is_dot, is_wall, is_word_char }
 import ./sheet { Span }
 import ./small_blanks
 import ./spaces { Mark }
+import ./tables { Tables }
 import ./ticks
 
-// Returns each row's marks, from left to right.
-pub fn find(picture: Picture) -> List<List<Mark>> {
+// Returns each row's marks, from left to right, and what's printed in the tables among them.
+pub fn find(picture: Picture) -> (List<List<Mark>>, Tables) {
   var drawn = List.filled_by(picture.rows.size, row => scan_row(picture, row))
   ticks.add(picture, edit drawn)
   for edit marks in drawn {
     if marks.any(mark => is_dotted(picture, mark)) { marks = without_leaders(picture, marks) }
   }
 
-  framed = empty_cells.find(picture, drawn)
-  List.filled_by(picture.rows.size, row => {
+  printed = Tables(picture, drawn)
+  framed = empty_cells.find(picture, drawn, printed)
+  all = List.filled_by(picture.rows.size, row => {
     parts.join(picture, (drawn[row] + framed[row]).sorted_by(mark => mark.outline.start))
   })
+
+  (all, printed)
 }
 
 fn scan_row(picture: Picture, row: Size) -> List<Mark> {

@@ -4,7 +4,7 @@ import ./sheet { Sheet }
 // C for a checkbox.
 fn slots_of(text: Str) -> Text {
   var sheet = Sheet(text)
-  for mark in find(Picture(sheet)).flat_map(row => row) {
+  for mark in find(Picture(sheet)).0.flat_map(row => row) {
     letter = match mark.space.kind {
       :lines => "L"
       :boxes => "B"

@@ -397,7 +397,7 @@ fn named_by_columns(
   for at, name in headings.names { named[at].name = name }
 
   var prompt = ""
-  if free_phrase_before(layout, boxes[0], is_used) is some(phrase) {
+  if free_phrase_before(layout, layout.back_over_values(boxes[0]), is_used) is some(phrase) {
     is_used[phrase] = true
     prompt = wording.of_phrases(layout, [phrase], edit is_used)
   }
@@ -430,7 +430,8 @@ fn with_later_rows(layout: Layout, phrase: Id, edit is_used: [Bool]) -> Text {
 
 // The prompt is what's before the chain, or else a question after it: "[ ] Yes [ ] No  Married?".
 fn add_prompt(layout: Layout, edit chain: [Option], edit is_used: [Bool]) {
-  if free_phrase_before(layout, chain[0].first(layout), is_used) is some(phrase) {
+  start = layout.back_over_values(chain[0].first(layout))
+  if free_phrase_before(layout, start, is_used) is some(phrase) {
     is_used[phrase] = true
     text = wording.of_phrases(layout, [phrase], edit is_used)
     if is_item_number(text) and chain.size == 1 {

@@ -19,6 +19,8 @@ pub fn arrange(
   for id, item in layout.items {
     if item.content is :text(text) and not is_used[id] {
       all.push(place(found, item.span, :note(text)))
+    } else if item.content is :value(text) and not text.is_empty() {
+      all.push(place(found, item.span, :note(text)))
     }
   }
 

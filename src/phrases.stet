@@ -216,6 +216,18 @@ pub fn readable(columns: [Column]) -> Text {
   unicode.trim(text)
 }
 
+// Returns what's printed in a table's cell. It's empty if that's only punctuation.
+pub fn of_value(sheet: Sheet, cell: Span) -> Text {
+  text = readable(
+    sheet.rows[cell.row].columns[cell.start..cell.end].map(column => column.replace("\t", " "))
+  )
+  if text.chars.any(is_word_char) or is_sign(text, has_plus: false) {
+    text.words().list().join(" ")
+  } else {
+    ""
+  }
+}
+
 // Such as "1.", "12)" or "(b)".
 pub fn is_item_number(text: Str) -> Bool {
   number = text.strip_suffix(".") else text.strip_suffix(")") else return false

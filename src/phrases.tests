@@ -3,7 +3,7 @@ import ./marks
 fn phrases_of(line: Str) -> List<Text> {
   sheet = Sheet(line)
   picture = Picture(sheet)
-  find(sheet, picture, 0, marks.find(picture)).map(phrase => phrase.text)
+  find(sheet, picture, 0, marks.find(picture).0).map(phrase => phrase.text)
 }
 
 test phrases_of {

@@ -4,7 +4,7 @@ import ./phrases { is_item_number }
 
 // Returns the blank that this one is directly under.
 pub fn blank_above(layout: Layout, id: Id) -> Id? {
-  neighbors = try layout.neighbors(layout.span(id), :up)
+  neighbors = try layout.neighbors_in_column(layout.span(id), :up)
   if neighbors.rows_between > 1 { return none }
 
   neighbors.ids.last_where(other => layout.is_blank(other))
@@ -38,17 +38,23 @@ fn is_lone_line(layout: Layout, id: Id) -> Bool {
   layout.space(id)?.kind is some(:lines) and not is_in_run(layout, id)
 }
 
-// Says whether a blank has another beside it, with nothing printed between them.
+// Says whether a blank has another or a value beside it, with nothing printed between them.
 pub fn is_in_run(layout: Layout, id: Id) -> Bool {
-  [layout.before(id), layout.after(id)].any(side => side is some(other) and layout.is_blank(other))
+  [layout.before(id), layout.after(id)].any(
+    side => side is some(other) and (layout.is_blank(other) or layout.is_value(other))
+  )
 }
 
 // Returns the phrase before a blank if that only names its row, and so leaves room for a column's
-// heading. That's one at the head of a run of blanks, or the number of an item in a list.
+// heading. That's one at the head of a run of blanks, an entry, or the number of an item in a list.
 pub fn row_label(layout: Layout, id: Id) -> Id? {
-  phrase = try layout.before(id)
+  phrase = try layout.before(layout.back_over_values(id))
   text = try layout.text(phrase)
-  if is_in_run(layout, id) or is_item_number(text) { phrase } else { none }
+  if is_in_run(layout, id) or layout.is_entry(phrase) or is_item_number(text) {
+    phrase
+  } else {
+    none
+  }
 }
 
 pub fn is_aligned(layout: Layout, upper: Id, lower: Id) -> Bool {

@@ -79,11 +79,18 @@ test "a value is a note, and every other cell is asked by its row and its headin
 type Printed = [[Value?; 3]; 4]
 
 test "any number of values leave the other cells their labels" (grid: Grid, printed: Printed) {
-  Grid { ..grid, has_labels: true }.expect_empty_cells_asked((r, c) => printed[r][c]?.text else "")
+  // Words are only values among empty cells, so each column keeps one.
+  Grid { ..grid, has_labels: true }.expect_empty_cells_asked((r, c) => {
+    is_full = printed[..grid.row_count].all(row => row[c] is not none)
+    if is_full and r == c % grid.row_count { "" } else { printed[r][c]?.text else "" }
+  })
 }
 
 test "every empty cell is asked, whatever is printed in the others" (grid: Grid, printed: Printed) {
-  text = grid.drawn((r, c) => printed[r][c]?.text else "")
+  // A row that's all long dashes would be a rule.
+  text = grid
+    .drawn((r, c) => printed[r][c]?.text else "")
+    .replace("\n| ----- | -----", "\n| ----- | -    ")
   expect (text, Form(text).questions().sum(question => question.space.slots.size))
     == (text, text.count("|       "))
 }
@@ -94,6 +101,22 @@ test "what's printed in the first column labels its row, and hides nothing" {
   expect asked(
     "| Name | Town |\n|------|------|\n|      |      |\n| Ann  | Bath |\n|      |      |"
   ) == "Name, row 1=6; Town, row 1=6; [Ann Bath]; Name, row 3=6; Town, row 3=6"
+}
+
+test "a rule over a total doesn't make one tall row of those above it" {
+  rule = "|------|-----|\n"
+  expect asked("| Item | Qty |\n{rule}| Pens |     |\n|      |     |\n{rule}| Sum  |     |")
+    == "Pens, Qty=5; Item, row 2=6; Qty, row 2=5; Sum, Qty=5"
+}
+
+test "a row's label may be outside the walls" {
+  expect asked("Day | In | Out |\nMon | 9  |     |\nTue |    |     |")
+    == "[Day 9]; Mon, Out=5; Tue, In=4; Tue, Out=5"
+}
+
+test "in a column with no empty cell, a number is a value and words are labels" {
+  expect asked("| Day | In | Out |\n| Mon | 9  |     |") == "[Day In 9]; Mon, Out=5"
+  expect asked("| Ref | Item | Qty |\n| A1  | Pens |     |") == "[Ref Item A1]; Pens, Qty=5"
 }
 
 test "headings outside the frame reach past a value" {
@@ -131,7 +154,7 @@ test "a second row of labels or headings isn't taken for values" {
 
 test "a tall cell is still one answer, between rules or after a prompt" {
   (top, rule) = ("| Item | Text |\n", "+------+------+\n")
-  expect asked("{top}{rule}| Road |      |\n|      |      |\n{rule}| Town |      |")
-    == "[Item]; Road, Text=6+6; Town, Text=6"
+  expect asked("{top}{rule}| Town |      |\n{rule}| Road |      |\n|      |      |")
+    == "[Item]; Town, Text=6; Road, Text=6+6"
   expect asked("{top}{rule}| Why? |      |\n|      |      |") == "[Item]; Why? Text=6+6"
 }
