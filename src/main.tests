@@ -1628,3 +1628,85 @@ test "a value in a table's cell is a note, and hides no other cell" with scenari
     expect_filled(["17:00", "08:30", "10:00", "18:15"], filled)
   })
 }
+
+test "the heading of a column of checkboxes keeps its upper row" with scenarios {
+  with_form(() => {
+    form = """
+                             Not
+                   Passed    Tested
+      Brakes       ( )       ( )
+
+                 Strongly                         Strongly
+                 Agree      Agree      Disagree   Disagree
+      Fair pay   ( )        ( )        ( )        ( )
+
+      """
+
+    questions = """
+      Question 1 of 2: Brakes
+      Room: 2 checkboxes. Type the number or name of each one to tick, with commas between.
+      Choice 1: Passed
+      Choice 2: Not Tested
+      Answer 1:
+
+      Question 2 of 2: Fair pay
+      Room: 4 checkboxes. Type the number or name of each one to tick, with commas between.
+      Choice 1: Strongly Agree
+      Choice 2: Agree
+      Choice 3: Disagree
+      Choice 4: Strongly Disagree
+      Answer 2:
+      """
+
+    write_file("form", form)
+    expect_asked(questions, "98f9f49f5f")
+
+    filled = """
+                             Not
+                   Passed    Tested
+      Brakes       ( )       (X)
+
+                 Strongly                         Strongly
+                 Agree      Agree      Disagree   Disagree
+      Fair pay   ( )        (X)        ( )        ( )
+
+      """
+
+    expect_filled(["not tested", "Agree"], filled)
+  })
+}
+
+test "the heading of a column of blanks keeps its upper row" with scenarios {
+  with_form(() => {
+    form = """
+      Day    Start    End
+             time     time
+      Mon    _____    _____
+      Tue    _____    _____
+
+      """
+
+    questions = """
+      Note: Day
+
+      Question 1 of 4: Mon, Start time
+      Room: up to 5 characters.
+      Answer 1:
+
+      Question 2 of 4: Mon, End time
+      Room: up to 5 characters.
+      Answer 2:
+
+      Question 3 of 4: Tue, Start time
+      Room: up to 5 characters.
+      Answer 3:
+
+      Question 4 of 4: Tue, End time
+      Room: up to 5 characters.
+      Answer 4:
+      """
+
+    write_file("form", form)
+    expect_asked(questions, "1ab325ab47")
+  })
+}
