@@ -32,6 +32,7 @@ type Kind =
   | columns_on_left
   | columns_on_right
   | columns_with_signs
+  | columns_with_upper_row
   | columns_after_number
   | columns_over_headings
   | columns_with_gaps
@@ -162,6 +163,11 @@ fn Block.lines(self) -> List<Text> {
       first.pad_end(16) + ticks[0],
       second.pad_end(16) + ticks[1],
     ]
+    :columns_with_upper_row => [
+      " ".repeat(16) + "Not",
+      " ".repeat(16) + headings,
+      first.pad_end(16) + @columns(name => @box(if name == "Red{n}" { @pick(0) } else { "" })),
+    ]
     :columns_after_number => ["    {headings}", "1.  {ticks[0]}{first}", "2.  {ticks[1]}{second}"]
     :columns_over_headings => [first.pad_end(16) + ticks[0], " ".repeat(16) + headings]
     :columns_with_gaps => [
@@ -269,6 +275,9 @@ fn Block.expected(self) -> List<Asked> {
     :row_after_blank => [@blank_asked(label), @row_asked(label)]
     :lone_checkbox => [Asked { label: "I agree{n}", answer: "yes" }]
     :columns_on_right | :columns_with_signs => [@row_asked(first), @row_asked(second, 1)]
+    :columns_with_upper_row => [
+      Asked { label: first, choices: ["Not Red{n}"] + @names()[1..], answer: "Not Red{n}" },
+    ]
     :columns_on_left => @before_label("", first, 0) + @before_label("", second, 1)
     :columns_after_number => @before_label("1. ", first, 0) + @before_label("2. ", second, 1)
     :columns_with_gaps => [
