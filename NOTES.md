@@ -38,6 +38,10 @@
 15. Printing a value in one of a table's empty cells never stops another from being asked.
 
 ## Other rules
+- Text over one heading doesn't begin it if it's marked as a section, is a sentence alone in its
+  row, or reaches there from where the rows' labels begin. Nor does a lone title in capitals over a
+  heading in small letters, in the column that begins the rows.
+- In a frame, the empty cells among headings of two rows aren't asked.
 - After `Ill? No [ ] Yes [ ]`, where the first name is a word by itself, a remark such as
   `No details are needed.` isn't the second of a pair that follows the boxes.
 - Checkboxes that stand side by side are one question, whose choices are their columns' headings.

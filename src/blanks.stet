@@ -182,7 +182,7 @@ fn own_draft(layout: Layout, id: Id, labels: [Candidate], edit is_used: [Bool]) 
   }
 
   if draft.heading.is_empty() and hints.take_lined_up(layout, id, :up, edit is_used) is some(ids) {
-    text = layout.texts(ids, ", ")
+    text = layout.whole_texts(ids)
     draft.text_over = ids
     if is_in_parentheses(text) { draft.hints.push(text) } else { draft.heading = text }
   }

@@ -87,6 +87,8 @@ fn as_boxes(cells: [Cell]) -> Mark {
 
 fn is_for_answer(frames: Frames, tables: Tables, row: [Cell], at: Size) -> Bool {
   cell = row[at]
+  if tables.heading_rows.has(cell.span.row) { return false }
+
   panel = frames.panels[cell.panel]
   is_after_text = row.get(at - 1)?.holds is some(:text | :prompt | :value)
   is_under_row_label = panel.row_label_row is some(label) and label < cell.span.row

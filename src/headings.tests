@@ -286,6 +286,9 @@ test "a title isn't the beginning of a heading" {
     expect asked("{title}\n{body}") == "<{title.trim()}>; {questions}"
   }
 
+  expect asked("Day checks      Not\n{body}")
+    == "[Day checks]; {questions.replace("Bad", "Not Bad")}"
+  expect asked("Checks\n{body.lower_ascii()}") == "[Checks]; {questions.lower_ascii()}"
   expect asked("Name:   ______\n        In ink\n{body}") == "Name (In ink)=6; {questions}"
   expect asked("        ______\n        Signed\n{body}") == "Signed=6; {questions}"
 }

@@ -23,10 +23,11 @@ pub type Layout {
   pub readonly items: List<Item>,
   tables: Tables,
   row_starts: List<Id>,
-  space_counts: List<Size>,         // for each row, including its values
-  undrawn: Set<Span> = Set(),       // the outlines of open labels' rooms, and of lists to circle
+  space_counts: List<Size>,  // for each row, including its values
+  undrawn: Set<Span> = Set(),  // the outlines of open labels' rooms, and of lists to circle
   caption_rows: Set<Size> = Set(),  // known to be for the blanks over them, and nothing else
-  spaced_boxes: Set<Id> = Set(),    // the checkboxes of rows such as "No [ ] Yes [ ] If so, why?"
+  pub readonly heading_starts: Set<Id> = Set(),  // phrases that begin the heading under them
+  spaced_boxes: Set<Id> = Set(),  // the checkboxes of rows such as "No [ ] Yes [ ] If so, why?"
 }
 
 pub table Direction | step: Int {
@@ -68,7 +69,29 @@ pub fn Layout.with_marks(self, sheet: Sheet, more: [Mark], label_ends: Set<Span>
 
 // Returns a layout in which nothing under these rows has a neighbor in them or beyond them.
 pub fn Layout.with_caption_rows(self, take rows: Set<Size>) -> Layout {
-  Layout { ..copy self, caption_rows: rows }
+  Layout { ..copy self, caption_rows: rows, heading_starts: Set() }
+}
+
+pub fn Layout.with_heading_starts(self, take starts: Set<Id>) -> Layout {
+  Layout { ..copy self, heading_starts: starts }
+}
+
+// Returns the phrases in a heading's upper row, which are none for any other text.
+pub fn Layout.starts_over(self, heading: Span) -> List<Id> {
+  if @heading_starts.is_empty() { return [] }
+
+  @overlapping(heading.row - 1, heading).filter(id => @heading_starts.has(id))
+}
+
+// Puts any upper row that some text has in front of it.
+pub fn Layout.with_start(self, span: Span, text: Str) -> Text {
+  starts = @starts_over(span)
+  if starts.is_empty() { text } else { "{@texts(starts, " ")} {text}" }
+}
+
+// Joins some phrases with commas, each after any upper row that it has.
+pub fn Layout.whole_texts(self, ids: [Id]) -> Text {
+  ids.map(id => @with_start(@span(id), @texts([id], ""))).join(", ")
 }
 
 pub fn Layout.is_caption_row(self, row: Size) -> Bool { @caption_rows.has(row) }

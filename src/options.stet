@@ -25,6 +25,7 @@ pub data Option {
   last: Id,                          // the box or its name, whichever comes later
   later_rows: List<Id> = [],         // of its name
   headings: List<Id> = [],           // that were read for its row, if it begins one
+  heading_spans: List<Span> = [],    // as in Headings
   is_before_question: Bool = false,  // as in "[ ] Yes [ ] No  Married?"
 }
 
@@ -413,6 +414,7 @@ fn named_by_columns(
   }
 
   (named[0].prompt, named[0].headings) = (prompt, headings.ids)
+  named[0].heading_spans = headings.spans
   named
 }
 

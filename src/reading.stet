@@ -10,12 +10,15 @@ import ./pairing { Candidate }
 import ./phrases { is_mid_sentence }
 import ./questions { Question }
 import ./sections { Section }
+import ./sheet { Span }
 import ./stacks
+import ./upper_rows
 import ./wording { Label }
 
 pub type Reading {
   pub readonly layout: Layout,
-  is_used: List<Bool>,  // for each item, whether its text is a label or a heading
+  pub readonly headings: List<Span>,  // the text that spaces are asked under, in reading order
+  is_used: List<Bool>,                // for each item, whether its text is a label or a heading
   is_only_heading: List<Bool>,
   is_labeled_blank: List<Bool>,
   labels: List<List<Candidate>>,
@@ -28,8 +31,17 @@ pub type Reading {
   asked: List<Question>,
 }
 
+// It takes one reading to tell where the headings are, and another if any has an upper row.
 pub fn Reading.new(take layout: Layout) -> Reading {
+  plain = read_once(layout)
+  starts = upper_rows.find(plain)
+  if starts.is_empty() { plain } else { read_once(plain.layout.with_heading_starts(starts)) }
+}
+
+fn read_once(take layout: Layout) -> Reading {
   var is_used = List.filled(layout.items.size, false)
+  for id in layout.heading_starts { is_used[id] = true }
+
   lists = circles.ask(layout, edit is_used)
   checkboxes = options.find(layout, edit is_used)
   checkbox_groups = groups.gather(layout, checkboxes, is_used)
@@ -70,8 +82,15 @@ pub fn Reading.new(take layout: Layout) -> Reading {
   checkbox_headings = Set.of(checkboxes.flat_map(option => option.headings))
   extras = all_extras(layout, labeled, checkboxes)
   headed_rows = rows_under_labels(layout, labels)
+  headings = all_headings(layout, checkboxes, headed_rows, extras)
+
+  // An upper row is left for a note if no question has ended up with its heading.
+  asked_starts = Set.of(headings.flat_map(heading => layout.starts_over(heading)))
+  for id in layout.heading_starts { is_used[id] = asked_starts.has(id) }
+
   Reading {
     layout,
+    headings,
     is_used,
     is_only_heading,
     is_labeled_blank,
@@ -107,6 +126,26 @@ fn all_extras(layout: Layout, labeled: Blanks, checkboxes: [Option]) -> Map<Id, 
   }
 
   extras
+}
+
+fn all_headings(
+  layout: Layout,
+  checkboxes: [Option],
+  headed_rows: Map<Id, Size>,
+  extras: Map<Id, Extra>,
+) -> List<Span> {
+  phrases = headed_rows.keys() + extras.keys().filter(id => extras[id] == :heading)
+  spans = phrases.map(id => layout.span(id)) + checkboxes.flat_map(option => option.heading_spans)
+
+  // Several spaces may share a phrase, or parts of one.
+  var headings = List<Span>()
+  for span in spans.sorted_by(own => (own.row, own.start)) {
+    if headings.last() is some(last) and last.row == span.row and last.overlaps(span) { continue }
+
+    headings.push(span)
+  }
+
+  headings
 }
 
 fn rows_under_labels(layout: Layout, labels: [List<Candidate>]) -> Map<Id, Size> {
@@ -166,6 +205,8 @@ pub fn Reading.is_label(self, phrase: Id) -> Bool {
     and not @heads_checkboxes(phrase)
   @is_for_a_space(phrase) and not @extras.has(phrase) and not is_lead_in
 }
+
+pub fn Reading.is_chosen(self, phrase: Id) -> Bool { @is_chosen[phrase] }
 
 pub fn Reading.labels_of(self, space: Id) -> [Candidate] { @labels[space] }
 

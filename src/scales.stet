@@ -13,8 +13,9 @@ import ./yes_no
 // How far a heading may stick out past its checkbox, or past the rest of itself.
 const max_overhang = 5
 
-// A name for each box of a row, and the phrases that the names were read from.
-pub data Headings { names: List<Text>, ids: List<Id> = [], side: Direction }
+// A name for each box of a row, and the phrases that the names were read from. `spans` has where
+// each name is, if it was read from over its box.
+pub data Headings { names: List<Text>, ids: List<Id> = [], spans: List<Span> = [], side: Direction }
 
 data Scale { columns: List<Size>, names: List<Text>, side: Direction }
 
@@ -74,7 +75,9 @@ fn Scales.continued(self, layout: Layout, boxes: [Id], is_used: [Bool]) -> Headi
     [heading] = layout.overlapping(current.heading_row, span) else return none
     if is_used[heading] or found.ids.last() == heading { return none }
 
-    found.names.push(without_prompt_sign(try layout.text(heading)))
+    name = without_prompt_sign(try layout.text(heading))
+    found.names.push(layout.with_start(layout.span(heading), name))
+    found.spans.push(layout.span(heading))
     found.ids.push(heading)
   }
 
@@ -140,8 +143,15 @@ fn read_row(layout: Layout, boxes: [Id], direction: Direction, inherited: [Text]
     return none
   }
 
-  var found = Headings { names: shares.map(share => share.text), ids, side: direction }
-  if direction == :up { found.add_upper_row(layout, boxes, extent) }
+  names = shares.map(share => layout.with_start(share.span, share.text))
+  var found = Headings { names, ids, side: direction }
+  if direction == :down { return found }
+
+  found.spans = shares.map(share => share.span)
+  if found.spans.all(span => layout.starts_over(span).is_empty()) {
+    found.add_upper_row(layout, boxes, extent)
+  }
+
   found
 }
 
@@ -250,7 +260,8 @@ fn are_alike(names: [Text], others: [Text]) -> Bool {
     and names.any(name => is_mid_sentence(name)) == others.any(name => is_mid_sentence(name))
 }
 
-// A heading may take two rows, as "Strongly" over "agree" does.
+// A heading in lower case shows that it has an upper row, even where that isn't lined up well
+// enough for `upper_rows` to find it.
 fn Headings.add_upper_row(edit self, layout: Layout, boxes: [Id], extent: Span) {
   lower = layout.span(@ids[@ids.size - 1])
   if not @names.any(name => is_mid_sentence(name)) { return }
@@ -258,6 +269,7 @@ fn Headings.add_upper_row(edit self, layout: Layout, boxes: [Id], extent: Span) 
   more = texts_across(layout, Span { ..extent, row: lower.row }, :up) else return
   upper = layout.span(more[more.size - 1])
   if upper.row + 1 != lower.row or has_prompt(layout, more) { return }
+  if more.any(id => layout.heading_starts.has(id)) { return }
 
   // A title or an instruction begins at the margin. If the boxes do too, it's known by being a
   // sentence, by running on past the headings, or by leaving one of them without its beginning.

@@ -10,6 +10,7 @@ pub data Tables {
   values: Set<Span> = Set(),  // the cells that have one
   // for a row, its first cell, if that's printed among empty ones
   entries: Map<Size, Span> = Map(),
+  heading_rows: Set<Size> = Set(),  // of headings that take two rows, which they needn't fill
   body_rows: Set<Size> = Set(),  // that are under headings, and aren't the rest of a tall row
   row_numbers: Map<Size, Size> = Map(),  // in the tables that have values or entries
   lines_above: Map<Size, Size> = Map(),  // for each line of their bodies, apart from the first
@@ -53,6 +54,10 @@ pub fn Tables.new(picture: Picture, drawn: [List<Mark>]) -> Tables {
       body = top + count_heading_rows(rows[top..])
       end = body + count_body_rows(picture, rows[top..body], rows[body..])
       tables.add(picture, rows[top..body], rows[body..end])
+      if body == 2 and end > body and has_tall_headings(rows) {
+        tables.heading_rows.extend([rows[0].line(), rows[1].line()])
+      }
+
       top = end
     }
   }
@@ -136,6 +141,14 @@ fn count_heading_rows(rows: [Row]) -> Size {
   if is_second { 2 } else { 1 }
 }
 
+fn has_tall_headings(rows: [Row]) -> Bool {
+  [upper, lower, next, ..] = rows else return false
+  not upper.is_ruled
+    and upper.has(:words)
+    and (upper.is_unlabeled() or lower.is_unlabeled())
+    and (upper.cells.size > 2 or next.is_blank())
+}
+
 // Counts the rows up to the next table that has the same walls.
 fn count_body_rows(picture: Picture, headings: [Row], rows: [Row]) -> Size {
   for at in 0..rows.size {
@@ -168,6 +181,8 @@ fn ends_body(picture: Picture, headings: [Row], rows: [Row], at: Size) -> Bool {
     return previous.is_unlabeled() or row.may_be_later_headings()
   }
 
+  // What looked like a second row of headings may be the answers in such boxes.
+  if at == 0 and are_labeled_boxes(headings, rows) { return true }
   if not row.is_full() or row.has(:figure) { return false }
 
   is_ruled_off =
@@ -180,6 +195,15 @@ fn ends_body(picture: Picture, headings: [Row], rows: [Row], at: Size) -> Bool {
     and rows.get(at + 1)?.is_blank() == true
     and not (rows[at + 1].is_ruled and rows[at + 2].is_blank())
   is_ruled_off or are_labels or not row.has(:words) or row.texts(picture) == last.texts(picture)
+}
+
+fn are_labeled_boxes(headings: [Row], rows: [Row]) -> Bool {
+  ([_, _], [labels, room, ..]) = (headings, rows) else return false
+  labels.may_be_later_headings()
+    and not labels.is_ruled
+    and (room.is_ruled or rows.size == 2)
+    and (labels.is_full() or room.is_unlabeled())
+    and (room.cells[0].kind != :words or not headings.any(row => row.is_unlabeled()))
 }
 
 fn Row.texts(self, picture: Picture) -> List<Text> {

@@ -152,6 +152,29 @@ test "a second row of labels or headings isn't taken for values" {
     .ends_with("Pens, Qty=6; Pens, Cost=6; Ink, Qty=6; Ink, Cost=6")
 }
 
+test "a row of values may come just under headings of two rows" {
+  expect asked("""
+    | Day | Start | End  |
+    |     | time  | time |
+    +-----+-------+------+
+    | Mon | off   | off  |
+    | Tue |       |      |
+    """)
+    == "[Day]; [Mon off off]; Tue, Start time=7; Tue, End time=6"
+}
+
+test "values in labeled boxes aren't taken for a second row of headings" {
+  expect asked("""
+    | Name | Town | Zip |
+    |      | Bath |     |
+    +------+------+-----+
+    | Age  | Job  | Pay |
+    | 41   |      |     |
+    """)
+      .count("=")
+    == 4
+}
+
 test "a tall cell is still one answer, between rules or after a prompt" {
   (top, rule) = ("| Item | Text |\n", "+------+------+\n")
   expect asked("{top}{rule}| Town |      |\n{rule}| Road |      |\n|      |      |")

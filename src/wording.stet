@@ -3,6 +3,7 @@ import ./layout { Id, Item, Layout }
 import ./pairing { Candidate }
 import ./phrases { is_in_parentheses, is_item_number, is_mid_sentence, is_prompt }
 import ./sheet { Span }
+import ./stacks
 
 // A label that may be the rest of a blank's, which isn't known until the blanks have been read.
 pub data Label { after_blank: Id?, text: Text }
@@ -18,7 +19,7 @@ pub fn of_labels(layout: Layout, labels: [Candidate], edit is_used: [Bool]) -> T
 
 // Includes the other rows of a label that has been wrapped.
 pub fn of_phrases(layout: Layout, ids: [Id], edit is_used: [Bool]) -> Text {
-  var rows: List<Text> = [layout.texts(ids, ", ")], first = ids[0]
+  var rows: List<Text> = [layout.whole_texts(ids)], first = ids[0]
   while wrapped_from(layout, first) is some(earlier) and not is_used[earlier] {
     is_used[earlier] = true
     rows.push(layout.texts([earlier], ""))
@@ -55,7 +56,22 @@ fn wrapped_past_space(layout: Layout, label: Id, last: Id) -> Id? {
 pub fn wrapped_from(layout: Layout, phrase: Id) -> Id? {
   is_cut_off = layout.before(phrase) is none and is_mid_sentence(try layout.text(phrase))
   row_above = layout.row(layout.span(phrase).row - 1)
-  if is_cut_off and row_above is [only] and only.content is :text(_) { phrase - 1 } else { none }
+  if not is_cut_off or row_above is not [Item { content: :text(_), .. }] { return none }
+
+  if is_heading_under_title(layout, phrase, row_above[0].span) { none } else { phrase - 1 }
+}
+
+// Says whether a phrase heads a column of blanks, and the text above it begins over the rows'
+// labels.
+fn is_heading_under_title(layout: Layout, phrase: Id, title: Span) -> Bool {
+  span = layout.span(phrase)
+  below = layout.neighbors(span, :down) else return false
+  not layout.is_alone(phrase)
+    and not layout.has_space(span.row)
+    and layout.is_blank(below.ids[0])
+    and stacks.is_in_run(layout, below.ids[0])
+    and stacks.row_label(layout, below.ids[0]) is some(label)
+    and title.start < layout.span(label).end
 }
 
 pub fn without_colon(label: Str) -> Str { label.trim_suffix(":").trim_suffix("：").trim_end() }
