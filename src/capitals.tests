@@ -64,3 +64,8 @@ test "every letter's capital goes in the room that the letter takes, unless it's
     expect written == of_text(typed) or unicode.display_width(of_text(typed)) > width
   }
 }
+
+test "a Greek mu stays small before a Latin letter, but not in a Greek word" {
+  expect filled("Dose: ________", ["50 \u{3bc}g"]) == "Dose: 50 \u{3bc}G___"
+  expect filled("Town: ________", ["Λαμία"]) == "Town: ΛΑΜΊΑ___"
+}
