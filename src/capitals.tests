@@ -69,3 +69,13 @@ test "a Greek mu stays small before a Latin letter, but not in a Greek word" {
   expect filled("Dose: ________", ["50 \u{3bc}g"]) == "Dose: 50 \u{3bc}G___"
   expect filled("Town: ________", ["Λαμία"]) == "Town: ΛΑΜΊΑ___"
 }
+
+test "either sign for micro is kept in any unit, and isn't reported, however tight the room is" {
+  (micro, width) = (each("\u{b5}", "\u{3bc}"), each(8, 12))
+  for (unit, capital) in [("g", "G"), ("L", "L"), ("m", "M"), ("å", "Å")] {
+    space = spaces.line(Span { row: 0, start: 0, end: width })
+    written = of_answer(space, "ﬁ 5{micro}{unit} μη")
+    expect written == "{if width == 8 { "ﬁ" } else { "FI" }} 5{micro}{capital} ΜΗ"
+    expect left_small(space, written) == (if width == 8 { "ﬁ" } else { "" }).char_list()
+  }
+}
