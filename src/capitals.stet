@@ -4,8 +4,9 @@ import ./fitting
 import ./questions { Question }
 import ./spaces { Space }
 
-// Its capital looks like an M, which would turn 50 µg into 50 MG.
-const micro_sign = "\u{b5}"
+// Their capital looks like an M, which would turn 50 µg into 50 MG.
+const micro_sign: Char = '\u{b5}'
+const greek_mu: Char = '\u{3bc}'
 
 // Returns the answers to fill the form with, in place of those that were typed.
 pub fn of_answers(questions: [Question], typed: [Text]) -> List<Text> {
@@ -55,7 +56,8 @@ fn of_answer(space: Space, typed: Str) -> Text {
 pub fn left_small(space: Space, written: Str) -> List<Char> {
   if not takes_text(space) or of_text(written) == written { return [] }
 
-  Set.of(written.char_list()).keys().filter(char => of_text("{char}") != "{char}")
+  small = with_capitals(written).filter(((char, capital)) => capital != "{char}")
+  Set.of(small.map(((char, _)) => char)).keys()
 }
 
 fn fits(space: Space, answer: Str) -> Bool {
@@ -71,15 +73,32 @@ fn takes_text(space: Space) -> Bool {
   }
 }
 
-fn of_text(text: Str) -> Text {
-  text.split_text(micro_sign).map(unicode.upper).join(micro_sign)
+fn of_text(text: Str) -> Text { with_capitals(text).map(((_, capital)) => capital).join("") }
+
+// Returns each character, and what's usually written for it.
+fn with_capitals(text: Str) -> List<(Char, Text)> {
+  chars = text.char_list()
+  List.filled_by(chars.size, at => {
+    typed = "{chars[at]}"
+    (
+      chars[at],
+      if means_micro(chars[at], chars.get(at + 1)) { typed } else { unicode.upper(typed) },
+    )
+  })
+}
+
+fn means_micro(char: Char, next: Char?) -> Bool {
+  char == micro_sign
+    or (char == greek_mu
+      and next is some(unit)
+      and unicode.is_letter(unit)
+      and unicode.script(unit) == :latin)
 }
 
 // Leaves a letter as it is if its capital is wider, apart from ß, which has a narrow capital too.
 fn in_same_width(text: Str) -> Text {
   var narrow = ""
-  for char in text.replace("ß", "ẞ").chars {
-    capital = of_text("{char}")
+  for (char, capital) in with_capitals(text.replace("ß", "ẞ")) {
     is_as_wide = unicode.display_width(capital) == unicode.char_width(char)
     if is_as_wide { narrow.add(capital) } else { narrow.push_char(char) }
   }
