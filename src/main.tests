@@ -1710,3 +1710,39 @@ test "the heading of a column of blanks keeps its upper row" with scenarios {
     expect_asked(questions, "1ab325ab47")
   })
 }
+
+test "a Y/N question is asked two empty lines under a blank and its checkboxes" with scenarios {
+  with_form(() => {
+    form = """
+      Start:    ____________  [ ] AM  [ ] PM
+
+
+      Smoker?              Y/N
+         If yes, brand: ____________
+
+      """
+
+    questions = """
+      Question 1 of 4: Start
+      Room: up to 12 characters.
+      Answer 1:
+
+      Question 2 of 4: Start
+      Room: 2 checkboxes. Type the number or name of each one to tick, with commas between.
+      Choice 1: AM
+      Choice 2: PM
+      Answer 2:
+
+      Question 3 of 4: Smoker? Y/N
+      Room: up to 55 characters.
+      Answer 3:
+
+      Question 4 of 4: If yes, brand
+      Room: up to 12 characters.
+      Answer 4:
+      """
+
+    write_file("form", form)
+    expect_asked(questions, "a57b19544c")
+  })
+}
