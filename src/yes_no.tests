@@ -142,6 +142,26 @@ test "a Y/N question and the rows around it are asked as if a blank were drawn a
   }
 }
 
+const rows_of_spaces: List<Text> = [
+  "Start:    ____________  [ ] AM  [ ] PM",
+  "Start:    ____________  [ ] Late",
+  "       In            Out\nMon    ____________  ____________",
+  "       Low   Mid   Top\nPay    [ ]   [ ]   [ ]",
+]
+
+test "a Y/N question is asked as it is by itself, whatever spaces are further up" (
+  placing: Placing,
+) {
+  question = "Smoker?{" ".repeat(placing.gap)}{spellings[placing.hint]}"
+  for follow_up in follow_ups {
+    alone = question + "\n{follow_up}".replace("\n", "\n" + " ".repeat(placing.indent))
+    for upper in rows_of_spaces {
+      text = upper + "\n".repeat(placing.empty_lines + 2) + alone
+      expect (text, asked(text)) == (text, "{asked(upper)}; {asked(alone)}")
+    }
+  }
+}
+
 test "follow-ups that are lined up under a Y/N aren't a table" {
   question = "Do you smoke?    Y/N"
   expect asked("{question}\n   How many?     ___\n   Since when?   ___")
