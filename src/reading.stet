@@ -22,10 +22,10 @@ pub type Reading {
   is_only_heading: List<Bool>,
   is_labeled_blank: List<Bool>,
   labels: List<List<Candidate>>,
-  is_chosen: List<Bool>,  // as the likeliest label of a space
-  checkbox_headings: Set<Id>,
-  extras: Map<Id, Extra>,      // the phrases that are only added to a label or a name
-  headed_rows: Map<Id, Size>,  // for each label that's over its space, the row of that space
+  is_chosen: List<Bool>,             // as the likeliest label of a space
+  checkbox_headings: Map<Id, Size>,  // and the first row that each was read for
+  extras: Map<Id, Extra>,            // the phrases that are only added to a label or a name
+  headed_rows: Map<Id, Size>,        // for each label that's over its space, the row of that space
   checkboxes: List<Option>,
   sections: List<Section>,
   asked: List<Question>,
@@ -79,7 +79,7 @@ fn read_once(take layout: Layout) -> Reading {
   is_labeled_blank =
     List.filled_by(is_used.size, id => layout.is_blank(id) and labeled.has_label(id))
   is_chosen = chosen(labels)
-  checkbox_headings = Set.of(checkboxes.flat_map(option => option.headings))
+  checkbox_headings = rows_by_heading(checkboxes)
   extras = all_extras(layout, labeled, checkboxes)
   headed_rows = rows_under_labels(layout, labels)
   headings = all_headings(layout, checkboxes, headed_rows, extras)
@@ -126,6 +126,15 @@ fn all_extras(layout: Layout, labeled: Blanks, checkboxes: [Option]) -> Map<Id, 
   }
 
   extras
+}
+
+fn rows_by_heading(checkboxes: [Option]) -> Map<Id, Size> {
+  var rows = Map<Id, Size>()
+  for option in reverse checkboxes {
+    for phrase in option.headings { rows[phrase] = option.span.row }
+  }
+
+  rows
 }
 
 fn all_headings(
@@ -211,6 +220,10 @@ pub fn Reading.is_chosen(self, phrase: Id) -> Bool { @is_chosen[phrase] }
 pub fn Reading.labels_of(self, space: Id) -> [Candidate] { @labels[space] }
 
 pub fn Reading.heads_checkboxes(self, phrase: Id) -> Bool { @checkbox_headings.has(phrase) }
+
+pub fn Reading.is_over_its_checkboxes(self, phrase: Id) -> Bool {
+  @checkbox_headings.get(phrase) is some(row) and row > @layout.span(phrase).row
+}
 
 pub fn Reading.is_caption(self, phrase: Id) -> Bool { @extras.get(phrase) == :caption }
 

@@ -7,6 +7,7 @@ import ./phrases { ends_in_prompt_sign, is_in_capitals, is_sentence }
 import ./reading { Reading }
 import ./sections
 import ./sheet { Span }
+import ./yes_no
 
 // `plain` is how the form reads without them.
 pub fn find(plain: Reading) -> Set<Id> {
@@ -69,6 +70,7 @@ fn begins_with_labels(layout: Layout, piece: Span, first_row: Size) -> Bool {
 fn stands_alone(layout: Layout, phrase: Id, first_row: Size) -> Bool {
   text = layout.texts([phrase], "")
   text.words().any(word => ends_in_prompt_sign(word))
+    or yes_no.follows_a_question(layout, phrase)
     or sections.is_declared(layout, phrase)
     or (layout.is_alone(phrase)
       and (is_sentence(text) or is_capital_title(layout, phrase, first_row)))

@@ -63,6 +63,8 @@ fn heads_a_column(drawn: Reading, phrase: Id) -> Bool {
 
 // Headings that are underneath take several spaces side by side to tell them from captions.
 fn is_under_a_column(drawn: Reading, phrase: Id) -> Bool {
+  if drawn.is_over_its_space(phrase) or drawn.is_over_its_checkboxes(phrase) { return false }
+
   spaces_headed(drawn, phrase, :up).any(space => is_beside_another(drawn.layout, space))
 }
 
