@@ -224,7 +224,7 @@ fn Tables.add(edit self, picture: Picture, headings: [Row], lines: [Row]) {
       if not cell.is_plain_text() { continue }
 
       is_value = if has_heading {
-        has_blank or row.has_number(picture, column)
+        has_blank or row.has_number(picture, column) or cells.is_ruled(picture, cell.span)
       } else {
         has_blank and row.has_value_without_heading(column)
       }

@@ -103,6 +103,11 @@ test "what's printed in the first column labels its row, and hides nothing" {
   ) == "Name, row 1=6; Town, row 1=6; [Ann Bath]; Name, row 3=6; Town, row 3=6"
 }
 
+test "dashes in a column that has no empty cell aren't the edge of a frame" {
+  expect asked("| Day | In | Out |\n| Mon | 9  |     |\n| Tue | -- |     |")
+    == "[Day In 9]; Mon, Out=5; Tue, Out=5"
+}
+
 test "a rule over a total doesn't make one tall row of those above it" {
   rule = "|------|-----|\n"
   expect asked("| Item | Qty |\n{rule}| Pens |     |\n|      |     |\n{rule}| Sum  |     |")
