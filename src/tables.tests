@@ -108,6 +108,18 @@ test "dashes in a column that has no empty cell aren't the edge of a frame" {
     == "[Day In 9]; Mon, Out=5; Tue, Out=5"
 }
 
+test "a table keeps its headings from a scale that's an empty line above its frame" {
+  expect asked("""
+    Poor     ( )    ( )    Great
+
+    +-------+------+-----+
+    |       | In   | Out |
+    +-------+------+-----+
+    | Mon   |      |     |
+    """)
+    == "Poor to Great=Poor/Great; Mon, In=6; Mon, Out=5"
+}
+
 test "a rule over a total doesn't make one tall row of those above it" {
   rule = "|------|-----|\n"
   expect asked("| Item | Qty |\n{rule}| Pens |     |\n|      |     |\n{rule}| Sum  |     |")
