@@ -6,6 +6,7 @@ import ./candidates { near }
 import ./hints { max_aside_gap, may_be_caption }
 import ./layout { Id, Layout }
 import ./phrases { is_item_number, is_prompt }
+import ./picture { is_wall }
 import ./stacks
 import ./wording
 
@@ -93,7 +94,8 @@ fn is_in_caption(layout: Layout, phrase: Id) -> Bool {
 fn leads_on(layout: Layout, phrase: Id, row: Size) -> Bool {
   span = layout.span(phrase)
   var next = span.row + 1
-  while not layout.row(next).is_empty() {
+  is_framed = is_wall(layout.picture.ink_before(span.row, span.start))
+  while not layout.row(next).is_empty() or (is_framed and layout.is_ruled(next, span)) {
     if layout.has_space(next) { return true }
     next += 1
   }
