@@ -141,3 +141,7 @@ test "a caption doesn't go to a blank further down" {
     "Name: ____________  ____________",
   ]) == ["Date of birth (MM DD YYYY)", "Name, blank 1 of 2", "Name, blank 2 of 2"]
 }
+
+test "the cents that are printed after a blank are a hint" {
+  expect labels(["Fee ____.00"]) == ["Fee (.00)"]
+}
