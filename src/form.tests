@@ -145,3 +145,20 @@ test "a caption doesn't go to a blank further down" {
 test "the cents that are printed after a blank are a hint" {
   expect labels(["Fee ____.00"]) == ["Fee (.00)"]
 }
+
+test "printed cents don't change a blank's label, wherever that is" {
+  (blank, cents) = (each("______", "[_][_]"), each(".00", ".5"))
+  for pattern in [
+    "Fee @", "Fee: @", "Fee    @", "Fee\n@", "@\nFee", "Fee @   Tax @", "Fee @\nTax @",
+  ] {
+    expect labels([pattern.replace("@", blank + cents)])
+      == labels([pattern.replace("@", blank)]).map(label => "{label} ({cents})")
+  }
+}
+
+test "printed cents may have words after them, and each amount is an answer of its own" {
+  expect labels(["Fee ____.00 per day"]) == ["Fee (.00 per day)"]
+  expect labels(["____.00 Fee   ____.00 Tax"]) == [".00 Fee", ".00 Tax"]
+  expect labels(["Fee ____.00", "    ____.00"]) == ["Fee (.00)", "Fee, row 2 (.00)"]
+  expect labels(["Fee       Tax", "____.00   ____.00"]) == ["Fee (.00)", "Tax (.00)"]
+}
