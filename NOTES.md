@@ -38,6 +38,7 @@
 15. Printing a value in one of a table's empty cells never stops another from being asked.
 
 ## Other rules
+- The `.00` of `Fee ____.00` is never a blank's label by itself. It's asked as `Fee (.00)`.
 - Text over one heading doesn't begin it if it's marked as a section, is a sentence alone in its
   row, or reaches there from where the rows' labels begin. Nor does a lone title in capitals over a
   heading in small letters, in the column that begins the rows.

@@ -61,6 +61,7 @@ fn Blanks.add(edit self, layout: Layout, id: Id, take draft: Draft, labels: [Lis
   is_new_field = @begins_new_field(layout, id, draft, labels)
   if not is_new_field
       and stacks.previous_line(layout, id) is some(upper)
+      and not is_own_amount(layout, draft)
       and is_next_line(@drafts[@draft_of[upper]], draft, labels[id]) {
     @drafts[@draft_of[upper]].add_line(draft)
     @draft_of[id] = @draft_of[upper]
@@ -208,6 +209,12 @@ fn Draft.is_unlabeled(self) -> Bool {
     and @heading.is_empty()
     and @row_label.is_empty()
     and @rest_of_sentence.is_empty()
+}
+
+// Printed cents set a line apart from the one over it, unless its row goes on to end in a space.
+fn is_own_amount(layout: Layout, line: Draft) -> Bool {
+  not line.space.before_point.is_empty()
+    and layout.row(line.at.row).last()?.content is some(:text(_))
 }
 
 // Several lines have their label before the first of them, or under the last.

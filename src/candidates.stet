@@ -1,4 +1,5 @@
 // Which phrases might be a space's label, and how much doubt there is about each.
+import unicode
 import ./layout { Direction, Id, Layout }
 import ./owners
 import ./pairing { Candidate, Doubt }
@@ -84,6 +85,8 @@ fn is_stacked(layout: Layout, id: Id) -> Bool {
 fn on_left(layout: Layout, id: Id) -> Candidate? {
   phrase = try layout.before(id)
   text = try layout.text(phrase)
+  if is_only_fraction(layout, phrase) { return none }
+
   Candidate { ids: [phrase], side: :left, doubt: if is_prompt(text) { 0 } else { 1 } }
 }
 
@@ -94,11 +97,34 @@ fn on_right(layout: Layout, id: Id) -> Candidate? {
   phrase = try layout.after(id)
   text = try layout.text(phrase)
   if text.ends_with(":") or sentence_after(layout, id) is not none { return none }
+  if is_only_fraction(layout, phrase) { return none }
+
+  // As in "Fee ____.00 per day".
+  is_after_amount = begins_with_fraction(layout, phrase)
+    and layout.text_before(id) is some(left)
+    and not begins_with_fraction(layout, left)
 
   // Where labels come after their blanks, the row ends with one.
   row_ends_in_text = layout.row(layout.span(id).row).last()?.content is some(:text(_))
   is_likely = row_ends_in_text and layout.gap(id, phrase) <= near and not is_in_parentheses(text)
-  Candidate { ids: [phrase], side: :right, doubt: if is_likely { 1 } else { 6 } }
+  Candidate {
+    ids: [phrase],
+    side: :right,
+    doubt: if is_likely and not is_after_amount { 1 } else { 6 },
+  }
+}
+
+// Says whether a phrase begins with the printed end of an amount, as in "____.00".
+fn begins_with_fraction(layout: Layout, phrase: Id) -> Bool {
+  layout.before(phrase) is some(blank)
+    and layout.space(blank) is some(space)
+    and space.kind is :lines | :boxes
+    and not space.before_point.is_empty()
+}
+
+fn is_only_fraction(layout: Layout, phrase: Id) -> Bool {
+  begins_with_fraction(layout, phrase)
+    and not layout.texts([phrase], "").chars.any(unicode.is_letter)
 }
 
 // Returns the words with which a sentence goes on after a blank, such as a unit.
