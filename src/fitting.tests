@@ -43,3 +43,7 @@ test "a character that would disturb the form is refused" {
 test "a character that takes three columns isn't split between lines" {
   expect fitted(lines_of([6, 6]), "aa名/🏽") == ["aa名", "/🏽"]
 }
+
+test "the space before a wide character isn't written if the line breaks there" {
+  expect fitted(lines_of([5, 5]), "abc 名前") == ["abc", "名前"]
+}
