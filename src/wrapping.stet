@@ -52,6 +52,11 @@ fn line_end(answer: [Column], start: Size, width: Size) -> Size {
   // No character is parted from the empty columns that it covers.
   claim result == start or answer.get(result) != ""
 
+  // A line that has to be broken doesn't end in a space, which would rub out a column of its blank.
+  claim if start < result < answer.size and answer[result] != line_break {
+    answer[result - 1] != " "
+  }
+
   var end = start
   for at in start..=min(start + width, answer.size) {
     if at == answer.size or answer[at] == line_break { return at }
