@@ -46,4 +46,5 @@ test "a character that takes three columns isn't split between lines" {
 
 test "the space before a wide character isn't written if the line breaks there" {
   expect fitted(lines_of([5, 5]), "abc 名前") == ["abc", "名前"]
+  expect fitted(lines_of([5, 5]), "abc  def") == ["abc", "def"]
 }

@@ -66,8 +66,11 @@ fn line_end(answer: [Column], start: Size, width: Size) -> Size {
   end
 }
 
-// Scripts with wide characters, such as Chinese, don't put spaces between their words.
+// Scripts with wide characters, such as Chinese, don't put spaces between their words. Where there
+// are spaces, the break comes before the first.
 fn can_break_before(answer: [Column], at: Size) -> Bool {
+  if answer.get(at - 1) == " " { return false }
+
   answer[at] == " " or (not answer[at].is_empty() and answer.get(at + 1) == "")
 }
 
