@@ -1746,3 +1746,55 @@ test "a Y/N question is asked two empty lines under a blank and its checkboxes" 
     expect_asked(questions, "a57b19544c")
   })
 }
+
+test "capitals keep a mu before a Latin letter, beside cents and a wrapped name" with scenarios {
+  with_form(() => {
+    form = """
+      Dose: ________
+
+      Town: ________
+
+      Fee ____.00
+
+      Name: _____
+            _____
+
+      """
+
+    questions = """
+      Question 1 of 4: Dose
+      Room: up to 8 characters.
+      Answer 1:
+
+      Question 2 of 4: Town
+      Room: up to 8 characters.
+      Answer 2:
+
+      Question 3 of 4: Fee (.00)
+      Room: up to 4 characters.
+      Answer 3:
+
+      Question 4 of 4: Name
+      Room: 2 lines of up to 5 characters.
+      Answer 4:
+      """
+
+    write_file("form", form)
+    expect_asked(questions, "73bbe1dad8")
+
+    filled = """
+      Dose: 50 μG___
+
+      Town: ΛΑΜΊΑ___
+
+      Fee __12.00
+
+      Name: ABC__
+            名前_
+
+      """
+
+    answer(["50 \u{3bc}g", "Λαμία", "12", "abc 名前"])
+    expect_in_capitals(filled)
+  })
+}

@@ -116,3 +116,23 @@ names _______ ______ ' ' > form.txt
 names STRAUSS STRAUẞ X > expected.txt
 "$PROGRAM" ask form.txt | sed 's/^Answer [0-9]*:/& Strauß/' > questions.txt
 "$PROGRAM" fill --capitals form.txt questions.txt 2> /dev/null | cmp - expected.txt
+
+# Each of 10,000 parts has Yes and No before their boxes, a tick, dots and a heading of two rows.
+# Then a table's last row has to find its heading past 30,000 values.
+printed() {
+  awk -v no="$1" -v box="$2" -v dots="$3" -v cell="$4" 'BEGIN {
+    for (n = 1; n <= 10000; n++) {
+      printf "Ill? No (%s) Yes (%s) If yes, say so.\n\nDose:%s.... mg\n\n", no, box, dots
+      printf "               Not\n      Passed   Tested\nOil   [ ]      [%s]\n\n", box
+    }
+    print "| Day | In | Out |\n|-----|----|-----|"
+    for (n = 1; n <= 30000; n++) print "| Mon | 9  | " cell "   |"
+    print "| Tue | " cell "  | " cell "   |"
+  }'
+}
+
+printed ✓ ' ' .. ' ' > form.txt
+printed ' ' X ' 2' 2 > expected.txt
+"$PROGRAM" ask form.txt | sed 's/^Answer [0-9]*:/& 2/' > questions.txt
+test "$(grep -cE ': (Not Tested|Mon, Out|Tue, In)$' questions.txt)" = 40001
+"$PROGRAM" fill form.txt questions.txt 2> /dev/null | cmp - expected.txt
