@@ -34,7 +34,8 @@
 13. Answering Yes never ticks No's box, nor the reverse, where the two stand just before a group's
     first two boxes, or where one of them came ticked in a way that README.md lists.
 14. No dot of a dotted line is left directly before my answer. Dots that only lead up to
-    underscores aren't such a line, and stay by rule 1.
+    underscores aren't such a line, and stay by rule 1. So does a label's own dot, if my answer
+    needs the whole line.
 15. Printing a value in one of a table's empty cells never stops another from being asked.
 
 ## Other rules

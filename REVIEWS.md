@@ -1,5 +1,8 @@
 # Reviews
 
+Since these were written, the first review's bug 1 and its Greek mu have been fixed, and so have the
+second review's bugs 1 to 4. README.md gives the rest as limits.
+
 ## 2027-01-07, at b779cc3
 
 I tried about 100 forms by hand, with and without `--capitals`: tables, scales, dates, amounts, odd
