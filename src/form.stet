@@ -7,52 +7,72 @@ import ./questions { Question }
 import ./reading { Reading }
 import ./sheet { Sheet }
 import ./spaces { Mark }
+import ./upper_rows
 import ./yes_no
 
 pub type Form { pub readonly sheet: Sheet, pub readonly entries: List<Entry> }
 
-// It takes a reading of the spaces that are drawn to tell where there are others. A form that has
-// any is read again, as if they were drawn too. So is one that has a label in two pieces, or
-// captions that the checkboxes under them might take.
 pub fn Form.new(text: Str) -> Form {
   sheet = Sheet(text)
-  var drawn = Reading(Layout(sheet))
-  lists = circles.find(sheet, drawn)
-  captions = open_labels.caption_rows(sheet, drawn, lists)
-  if not captions.is_empty() { drawn = Reading(drawn.layout.with_caption_rows(captions)) }
-
-  rooms = open_labels.find(sheet, drawn, lists)
-  entries = if read_again(sheet, drawn, rooms, lists) is some(whole) {
-    with_every_yes_no(sheet, drawn, lists, whole)
-  } else {
-    with_every_yes_no(sheet, drawn, lists, drawn)
-  }
-
+  entries = read_in_steps(sheet)
   Form { sheet, entries }
-}
-
-// It's none if there's nothing to add.
-fn read_again(sheet: Sheet, drawn: Reading, rooms: [Mark], lists: [Mark]) -> Reading? {
-  label_ends = yes_no.set_apart(drawn, rooms)
-  if rooms.is_empty() and lists.is_empty() and label_ends.is_empty() { return none }
-
-  Reading(drawn.layout.with_marks(sheet, rooms + lists, label_ends))
-}
-
-// Returns the entries of `whole`, unless that has missed a "Y/N" question. Then the question is
-// given its room, and the other labels are judged again as if a blank were drawn there.
-fn with_every_yes_no(sheet: Sheet, drawn: Reading, lists: [Mark], whole: Reading) -> List<Entry> {
-  missed = open_labels.missed_yes_no(sheet, drawn, lists, whole)
-  if missed.is_empty() { return whole.entries() }
-
-  as_if_drawn =
-    Reading(drawn.layout.with_marks(sheet, missed, yes_no.before_rooms(drawn.layout, missed)))
-  questions = open_labels.given_yes_no(sheet, drawn, lists, whole) + missed
-  taken = Set.of(questions.map(room => room.outline))
-  others = open_labels.find(sheet, as_if_drawn, lists).filter(room => not taken.has(room.outline))
-  (read_again(sheet, drawn, questions + others, lists) else panic("a room was added")).entries()
 }
 
 pub fn Form.questions(self) -> List<Question> {
   @entries.filter_map(entry => if entry is :question(question) { question } else { none })
+}
+
+// Whether "Name:" needs room for an answer depends on what else it might be for, and that takes a
+// reading to tell. So each step looks at an earlier reading, and only reads the form again if it
+// finds something. A form that has all of its spaces drawn usually needs only the first.
+fn read_in_steps(sheet: Sheet) -> List<Entry> {
+  // 1. Read the spaces that are drawn. Words that don't head their columns may be lists to circle.
+  var drawn = read_with_upper_rows(Layout(sheet))
+  lists = circles.find(sheet, drawn)
+
+  // 2. Keep captions such as "Signed:" and "Date:" for the lines over them. Otherwise the
+  // checkboxes under them might take them, or the next step give them room of their own.
+  captions = open_labels.caption_rows(sheet, drawn, lists)
+  if not captions.is_empty() {
+    drawn = read_with_upper_rows(drawn.layout.with_caption_rows(captions))
+  }
+
+  // 3. Give room to the labels that no drawn space needs, and read the form with it and the lists.
+  with_undrawn = read_with_undrawn(sheet, drawn, open_labels.find(sheet, drawn, lists), lists)
+  whole = with_undrawn else drawn
+
+  // 4. "Smoker? Y/N" needs room even where it was passed over as a heading or a note. Only now that
+  // it's one phrase can that be told from its being the label of a drawn space.
+  yes_no_rooms = yes_no.find_rooms(sheet, drawn, whole, lists)
+  missed = yes_no_rooms.filter(room => not whole.layout.has_undrawn(room.outline))
+  if missed.is_empty() { return whole.entries() }
+
+  with_missed = read_with_upper_rows(
+    drawn.layout.with_marks(sheet, missed, yes_no.before_rooms(drawn.layout, missed))
+  )
+
+  // 5. Do step 3 again, with the missed room counting as drawn, since that changes what the labels
+  // near it are for. "Health:" over such a question is a section, and not an open label.
+  taken = Set.of(yes_no_rooms.map(room => room.outline))
+  others = open_labels.find(sheet, with_missed, lists).filter(room => not taken.has(room.outline))
+  last =
+    read_with_undrawn(sheet, drawn, yes_no_rooms + others, lists) else panic("a room was added")
+  last.entries()
+}
+
+// Reads a form as if these rooms and lists were drawn, and each "Y/N" were joined to its question.
+// It's none if that would change nothing.
+fn read_with_undrawn(sheet: Sheet, drawn: Reading, rooms: [Mark], lists: [Mark]) -> Reading? {
+  label_ends = yes_no.set_apart(drawn, rooms)
+  if rooms.is_empty() and lists.is_empty() and label_ends.is_empty() { return none }
+
+  read_with_upper_rows(drawn.layout.with_marks(sheet, rooms + lists, label_ends))
+}
+
+// It takes one reading to tell where the headings are, and another if any has an upper row. Every
+// step does this anew, since the spaces that it adds may change which text is a heading.
+fn read_with_upper_rows(take layout: Layout) -> Reading {
+  plain = Reading(layout)
+  starts = upper_rows.find(plain)
+  if starts.is_empty() { plain } else { Reading(plain.layout.with_heading_starts(starts)) }
 }

@@ -170,7 +170,9 @@ pub fn Layout.back_over_values(self, id: Id) -> Id {
 }
 
 // Says whether an item is an open label's room, or a list to circle.
-pub fn Layout.is_undrawn(self, id: Id) -> Bool { @undrawn.has(@span(id)) }
+pub fn Layout.is_undrawn(self, id: Id) -> Bool { @has_undrawn(@span(id)) }
+
+pub fn Layout.has_undrawn(self, outline: Span) -> Bool { @undrawn.has(outline) }
 
 // Says whether an item is a list of words to circle.
 pub fn Layout.is_list(self, id: Id) -> Bool { @space(id)?.kind is some(:circles(_)) }

@@ -22,9 +22,10 @@ const min_last_width = 20
 // The fewest empty lines under a label that are meant for its answer. The last is only spacing.
 const min_empty_lines = 3
 
-// Returns the lines of room that open labels have. `drawn` is how the sheet reads without them,
-// and `lists` has its words to circle, in reading order.
-pub fn find(sheet: Sheet, drawn: Reading, lists: [Mark]) -> List<Mark> {
+// Returns the lines of room that open labels have. A label isn't open if `reading` needs it for one
+// of its spaces, which are the drawn ones and perhaps the rooms of some Y/N questions. `lists` has
+// the words to circle, in reading order.
+pub fn find(sheet: Sheet, reading: Reading, lists: [Mark]) -> List<Mark> {
   // The room is only in empty columns, of rows that the form already has.
   claim every mark in result {
     every slot in mark.space.slots { sheet.is_clear(slot) }
@@ -37,17 +38,17 @@ pub fn find(sheet: Sheet, drawn: Reading, lists: [Mark]) -> List<Mark> {
 
   // A row can't be judged until it's known whether the one under it asks for anything.
   for row in reverse 0..sheet.rows.size {
-    own_lists = lists[first_from(lists, row)..first_from(lists, row + 1)]
-    if drawn.layout.is_caption_row(row) {
+    own_lists = lists_in(lists, row)
+    if reading.layout.is_caption_row(row) {
       asks_below = false
       continue
     }
 
-    if is_over_labeled_choice(sheet, drawn, row, lists) { open_row = row }
-    var own = in_row(sheet, drawn, row, own_lists, (first, last) => {
+    if is_over_labeled_choice(sheet, reading, row, lists) { open_row = row }
+    var own = in_row(sheet, reading, row, own_lists, (first, last) => {
       open_row == row
-        or not (is_spoken_for(sheet, drawn, first, open_row)
-          or yes_no.is_before_heading(drawn, last))
+        or not (is_spoken_for(sheet, reading, first, open_row)
+          or yes_no.is_before_heading(reading, last))
     })
 
     if not own.is_empty() and not asks_below and is_over_indented(sheet, row) { own.clear() }
@@ -58,57 +59,10 @@ pub fn find(sheet: Sheet, drawn: Reading, lists: [Mark]) -> List<Mark> {
   rooms.map(mark_of)
 }
 
-// Returns the lines of room of the labels that end in "Y/N", and that `whole` has neither given
-// room nor used for a drawn space. That's how the sheet reads with what `find` returned.
-pub fn missed_yes_no(sheet: Sheet, drawn: Reading, lists: [Mark], whole: Reading) -> List<Mark> {
-  claim every mark in result {
-    every slot in mark.space.slots { sheet.is_clear(slot) }
-  }
+pub fn mark_of(room: Span) -> Mark { Mark { outline: room, space: spaces.line(room) } }
 
-  after_yes_no(sheet, drawn, lists, (first, last) => {
-    not has_room(whole.layout, drawn.layout.span(last))
-      and not yes_no.is_for_drawn_space(drawn, whole, first, last)
-  })
-}
-
-// Returns those that `whole` has given them.
-pub fn given_yes_no(sheet: Sheet, drawn: Reading, lists: [Mark], whole: Reading) -> List<Mark> {
-  claim every mark in result {
-    every slot in mark.space.slots { sheet.is_clear(slot) }
-  }
-
-  after_yes_no(sheet, drawn, lists, (_, last) => has_room(whole.layout, drawn.layout.span(last)))
-}
-
-fn after_yes_no(
-  sheet: Sheet,
-  drawn: Reading,
-  lists: [Mark],
-  is_wanted: fn(Id, Id) -> Bool,
-) -> List<Mark> {
-  claim every mark in result {
-    every slot in mark.space.slots { sheet.is_clear(slot) }
-  }
-
-  layout = drawn.layout
-  var rooms = List<Span>()
-  for row, shapes in layout.picture.rows {
-    if not shapes.has('/') or layout.is_caption_row(row) { continue }
-
-    own_lists = lists[first_from(lists, row)..first_from(lists, row + 1)]
-    rooms.append(in_row(sheet, drawn, row, own_lists, (first, last) => {
-      not ends_in_prompt_sign(layout.texts([last], "")) and is_wanted(first, last)
-    }))
-  }
-
-  rooms.map(mark_of)
-}
-
-fn mark_of(room: Span) -> Mark { Mark { outline: room, space: spaces.line(room) } }
-
-// Says whether a layout has been given the room after a label.
-fn has_room(layout: Layout, label: Span) -> Bool {
-  layout.item_at(label.row, label.end + 1) is some(room) and layout.is_undrawn(room)
+pub fn lists_in(lists: [Mark], row: Size) -> [Mark] {
+  lists[first_from(lists, row)..first_from(lists, row + 1)]
 }
 
 fn first_from(lists: [Mark], row: Size) -> Size {
@@ -124,29 +78,29 @@ fn is_over_indented(sheet: Sheet, row: Size) -> Bool {
 
 // Says whether a row has only labels, and the next one with anything in it begins in the same
 // column, with checkboxes that have a label of their own and so need none of these.
-fn is_over_labeled_choice(sheet: Sheet, drawn: Reading, row: Size, lists: [Mark]) -> Bool {
-  layout = drawn.layout
+fn is_over_labeled_choice(sheet: Sheet, reading: Reading, row: Size, lists: [Mark]) -> Bool {
+  layout = reading.layout
   if layout.row(row).size < 2 or layout.has_space(row) { return false }
 
   var lower = row + 1
   while sheet.is_empty_line(lower) { lower += 1 }
   start = layout.row(row)[0].span.start
-  drawn.is_labeled_choice(lower)
+  reading.is_labeled_choice(lower)
     and [row, lower].all(
       own => layout.row(own)[0].span.start == start and sheet.next_printed(own, 0) == start
     )
     and first_from(lists, row) == first_from(lists, lower + 1)
-    and only_labels(sheet, drawn, row).size >= 2
+    and only_labels(sheet, reading, row).size >= 2
 }
 
 // Returns the first and last phrases of each label in a row, if it has nothing but labels that are
 // worded and spaced as open ones are.
-fn only_labels(sheet: Sheet, drawn: Reading, row: Size) -> List<(Id, Id)> {
-  layout = drawn.layout
+fn only_labels(sheet: Sheet, reading: Reading, row: Size) -> List<(Id, Id)> {
+  layout = reading.layout
   var next: Id? = layout.first_in(row), labels = List<(Id, Id)>()
   while next is some(first) {
     last = last_phrase(layout, first) else return []
-    if room_after(sheet, drawn, layout.span(last)) is none or is_heading(layout, first) {
+    if room_after(sheet, reading, layout.span(last)) is none or is_heading(layout, first) {
       return []
     }
 
@@ -159,13 +113,13 @@ fn only_labels(sheet: Sheet, drawn: Reading, row: Size) -> List<(Id, Id)> {
 
 // Returns the rows that the labeled checkboxes under them would make open, but in which each label
 // is the only one of its own blank, as "Signed:" and "Date:" are under two lines.
-pub fn caption_rows(sheet: Sheet, drawn: Reading, lists: [Mark]) -> Set<Size> {
+pub fn caption_rows(sheet: Sheet, reading: Reading, lists: [Mark]) -> Set<Size> {
   var rows = Set<Size>()
   for row in 1..sheet.rows.size {
-    if drawn.layout.has_space(row - 1)
-        and is_over_labeled_choice(sheet, drawn, row, lists)
-        and only_labels(sheet, drawn, row)
-          .all(((first, last)) => is_only_label(drawn, first, last, lists)) {
+    if reading.layout.has_space(row - 1)
+        and is_over_labeled_choice(sheet, reading, row, lists)
+        and only_labels(sheet, reading, row)
+          .all(((first, last)) => is_only_label(reading, first, last, lists)) {
       rows.add(row)
     }
   }
@@ -176,38 +130,37 @@ pub fn caption_rows(sheet: Sheet, drawn: Reading, lists: [Mark]) -> Set<Size> {
 // Says whether the phrases `first` to `last` are directly under a blank that has no other label.
 // The blank may have been given a less likely one, if they were taken by something further down.
 // Nor does a list count, since that only passes for a label until it's been found.
-fn is_only_label(drawn: Reading, first: Id, last: Id, lists: [Mark]) -> Bool {
-  layout = drawn.layout
+fn is_only_label(reading: Reading, first: Id, last: Id, lists: [Mark]) -> Bool {
+  layout = reading.layout
   span = Span { ..layout.span(first), end: layout.span(last).end }
   if layout.is_text(layout.first_in(span.row - 1)) { return false }
 
   layout.overlapping(span.row - 1, span).filter(id => layout.is_blank(id)).any(blank => {
     caption = candidates.for_blank(layout, blank).first_where(label => label.side == :below)
       else return false
-    caption.ids.all(id => first <= id <= last) and drawn.labels_of(blank).all(label => {
+    caption.ids.all(id => first <= id <= last) and reading.labels_of(blank).all(label => {
       row = layout.span(label.ids[0]).row
-      label == caption
-        or label.doubt > caption.doubt
-        or first_from(lists, row) < first_from(lists, row + 1)
+      label == caption or label.doubt > caption.doubt or not lists_in(lists, row).is_empty()
     })
   })
 }
 
+// Returns the lines of room of a row's open labels. `lists` has the row's words to circle, and
 // `is_open` is given the first and last phrases of each label that has room and isn't in a list.
-fn in_row(
+pub fn in_row(
   sheet: Sheet,
-  drawn: Reading,
+  reading: Reading,
   row: Size,
   lists: [Mark],
   is_open: fn(Id, Id) -> Bool,
 ) -> List<Span> {
   claim every room in result { sheet.is_clear(room) }
 
-  layout = drawn.layout
+  layout = reading.layout
   var rooms = List<Span>()
   for first in layout.row_ids(row) {
     last = last_phrase(layout, first) else continue
-    room = room_after(sheet, drawn, layout.span(last)) else continue
+    room = room_after(sheet, reading, layout.span(last)) else continue
     if is_before_list(room, lists) or not is_open(first, last) { continue }
 
     rooms.push(room)
@@ -236,14 +189,14 @@ fn last_phrase(layout: Layout, id: Id) -> Id? {
   if yes_no.is_whole_question(text) { id } else { none }
 }
 
-fn room_after(sheet: Sheet, drawn: Reading, label: Span) -> Span? {
+fn room_after(sheet: Sheet, reading: Reading, label: Span) -> Span? {
   claim if result is some(room) { sheet.is_clear(room) }
 
   (row, start) = (label.row, label.end + 1)
   next = sheet.next_printed(row, label.end)
     else return Span { row, start, end: max(page_width, start + min_last_width) }
 
-  if next - label.end >= min_gap and is_label_at(drawn, row, next) {
+  if next - label.end >= min_gap and is_label_at(reading, row, next) {
     Span { row, start, end: next - margin }
   } else {
     none
@@ -262,13 +215,13 @@ fn lines_under(sheet: Sheet, columns: Span) -> List<Span> {
 }
 
 // An answer that's already there, as in "Name:   Ann", isn't one.
-fn is_label_at(drawn: Reading, row: Size, column: Size) -> Bool {
-  layout = drawn.layout
+fn is_label_at(reading: Reading, row: Size, column: Size) -> Bool {
+  layout = reading.layout
   id = layout.item_at(row, column) else return false
   text = layout.text(id) else return false
   text.words().any(word => ends_in_prompt_sign(word))
     or last_phrase(layout, id) is not none
-    or (drawn.is_for_a_space(id) and layout.after(id) is some(next) and not layout.is_text(next))
+    or (reading.is_for_a_space(id) and layout.after(id) is some(next) and not layout.is_text(next))
 }
 
 // What looked like the next label may be words to circle, as in "Y / N If so, why:".
@@ -279,12 +232,12 @@ fn is_before_list(room: Span, lists: [Mark]) -> Bool {
 
 // Says whether a phrase is a heading, or is there for a space that's drawn. It can't be there for
 // one that's under `open_row`, whose room comes between them.
-fn is_spoken_for(sheet: Sheet, drawn: Reading, id: Id, open_row: Size?) -> Bool {
-  layout = drawn.layout
-  is_cut_off = open_row is some(row) and drawn.reaches_past(id, row)
-  (drawn.is_for_a_space(id) and not is_cut_off and not asks_for_more(drawn, id))
+fn is_spoken_for(sheet: Sheet, reading: Reading, id: Id, open_row: Size?) -> Bool {
+  layout = reading.layout
+  is_cut_off = open_row is some(row) and reading.reaches_past(id, row)
+  (reading.is_for_a_space(id) and not is_cut_off and not asks_for_more(reading, id))
     or is_heading(layout, id)
-    or (drawn.is_section(id) and is_space_next(sheet, layout, layout.span(id).row))
+    or (reading.is_section(id) and is_space_next(sheet, layout, layout.span(id).row))
 }
 
 // Says whether a phrase is underlined, or is marked as a heading.
@@ -296,13 +249,13 @@ fn is_heading(layout: Layout, id: Id) -> Bool {
 
 // As in "[ ] Other:" and "Signed: ____  Date:". After a room, it has to be that room's caption, and
 // not some column's heading.
-fn asks_for_more(drawn: Reading, id: Id) -> Bool {
-  left = drawn.layout.before(id) else return false
-  if drawn.layout.is_undrawn(left) { return drawn.is_caption(id) }
+fn asks_for_more(reading: Reading, id: Id) -> Bool {
+  left = reading.layout.before(id) else return false
+  if reading.layout.is_undrawn(left) { return reading.is_caption(id) }
 
-  ends_in_colon(drawn.layout.texts([id], ""))
-    and not drawn.heads_checkboxes(id)
-    and (drawn.layout.is_checkbox(left) or drawn.is_labeled_blank(left))
+  ends_in_colon(reading.layout.texts([id], ""))
+    and not reading.heads_checkboxes(id)
+    and (reading.layout.is_checkbox(left) or reading.is_labeled_blank(left))
 }
 
 // Says whether a row with a space comes next, after at most one empty line and the top of a frame.

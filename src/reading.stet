@@ -12,7 +12,6 @@ import ./questions { Question }
 import ./sections { Section }
 import ./sheet { Span }
 import ./stacks
-import ./upper_rows
 import ./wording { Label }
 
 pub type Reading {
@@ -31,14 +30,7 @@ pub type Reading {
   asked: List<Question>,
 }
 
-// It takes one reading to tell where the headings are, and another if any has an upper row.
 pub fn Reading.new(take layout: Layout) -> Reading {
-  plain = read_once(layout)
-  starts = upper_rows.find(plain)
-  if starts.is_empty() { plain } else { read_once(plain.layout.with_heading_starts(starts)) }
-}
-
-fn read_once(take layout: Layout) -> Reading {
   var is_used = List.filled(layout.items.size, false)
   for id in layout.heading_starts { is_used[id] = true }
 

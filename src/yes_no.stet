@@ -1,13 +1,45 @@
-// Finds each "Y/N" that's set apart from its question, and tells it from a column's heading.
+// Questions that end in "Y/N": finds their room, and joins each to a "Y/N" that's set apart from
+// it. Both depend on telling that "Y/N" from a column's heading.
 import ./candidates { near }
 import ./layout { Direction, Id, Layout }
+import ./open_labels
 import ./phrases { ends_in_colon, ends_in_prompt_sign, is_prompt }
 import ./reading { Reading }
-import ./sheet { Span }
+import ./sheet { Sheet, Span }
 import ./spaces { Mark }
 import ./stacks
 
 pub const spellings: List<Text> = ["Y/N", "(Y/N)", "Yes/No"]
+
+// Returns the lines of room of every Y/N question that isn't there for a drawn space. `drawn` is
+// how the sheet reads with only those spaces, and `whole` with its open labels and `lists` too.
+pub fn find_rooms(sheet: Sheet, drawn: Reading, whole: Reading, lists: [Mark]) -> List<Mark> {
+  // The room is only in empty columns, of rows that the form already has.
+  claim every mark in result {
+    every slot in mark.space.slots { sheet.is_clear(slot) }
+  }
+
+  layout = drawn.layout
+  var lines = List<Span>()
+  for row, shapes in layout.picture.rows {
+    if not shapes.has('/') or layout.is_caption_row(row) { continue }
+
+    own_lists = open_labels.lists_in(lists, row)
+    lines.append(open_labels.in_row(sheet, drawn, row, own_lists, (first, last) => {
+      ends_in_yes_no = not ends_in_prompt_sign(layout.texts([last], ""))
+      ends_in_yes_no
+        and (has_room(whole.layout, layout.span(last))
+          or not is_for_drawn_space(drawn, whole, first, last))
+    }))
+  }
+
+  lines.map(open_labels.mark_of)
+}
+
+// Says whether a layout has been given the room after a label.
+fn has_room(layout: Layout, label: Span) -> Bool {
+  layout.item_at(label.row, label.end + 1) is some(room) and layout.is_undrawn(room)
+}
 
 // Returns the phrases that are the rest of the label before them. They're only joined once the open
 // labels have been found, since the label of a drawn space isn't known until the form is read.
@@ -76,7 +108,7 @@ fn is_beside_another(layout: Layout, space: Id) -> Bool {
 
 // Says whether a question, from the phrase `first` to its "Y/N", is the label of a drawn space or
 // heads a table's column. `whole` is how the form reads once its labels have been joined.
-pub fn is_for_drawn_space(drawn: Reading, whole: Reading, first: Id, last: Id) -> Bool {
+fn is_for_drawn_space(drawn: Reading, whole: Reading, first: Id, last: Id) -> Bool {
   (same_phrase(drawn, first, whole) is some(question) and whole.is_label(question))
     or (same_phrase(drawn, last, whole) is some(hint) and heads_a_table(whole, hint))
     or is_before_heading(drawn, last)
