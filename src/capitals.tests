@@ -1,11 +1,10 @@
 import ./filling
 import ./form { Form }
+import ./helpers { filled }
 import ./sheet { Span }
 
-fn filled(text: Str, typed: [Text]) -> Text {
-  form = Form(text)
-  questions = form.questions()
-  filling.fill(form.sheet, questions, of_answers(questions, typed)).text()
+fn in_capitals(text: Str, typed: [Text]) -> Text {
+  filled(text, of_answers(Form(text).questions(), typed))
 }
 
 test "every alphabet gets its ordinary capitals, with no rules for a language" {
@@ -21,32 +20,32 @@ test "what has no capital stays as typed, and so does the micro sign" {
 }
 
 test "capitals are wrapped and placed as if they'd been typed" {
-  expect filled("Road: ________\n________", ["Große 12"]) == "Road: GROSSE__\n12______"
-  expect filled("Name [_][_][_][_][_]", ["Maß"]) == "Name [M][A][S][S][_]"
-  expect filled("Name:_______", ["Strauß"]) == "Name:STRAUSS"
-  expect filled("Ref ____/___", ["aß/b"]) == "Ref ASS_/B__"
+  expect in_capitals("Road: ________\n________", ["Große 12"]) == "Road: GROSSE__\n12______"
+  expect in_capitals("Name [_][_][_][_][_]", ["Maß"]) == "Name [M][A][S][S][_]"
+  expect in_capitals("Name:_______", ["Strauß"]) == "Name:STRAUSS"
+  expect in_capitals("Ref ____/___", ["aß/b"]) == "Ref ASS_/B__"
 }
 
 test "a choice is picked by what was typed, even if another has the same capitals" {
-  expect filled("Town: [ ] kır  [ ] kir", ["kır"]) == "Town: [X] kır  [ ] kir"
-  expect filled("Circle one:  kır / kir", ["kır"]) == "Circle one: (kır)/ kir"
-  expect filled("[ ] hayır", ["hayır"]) == "[X] hayır"
+  expect in_capitals("Town: [ ] kır  [ ] kir", ["kır"]) == "Town: [X] kır  [ ] kir"
+  expect in_capitals("Circle one:  kır / kir", ["kır"]) == "Circle one: (kır)/ kir"
+  expect in_capitals("[ ] hayır", ["hayır"]) == "[X] hayır"
 }
 
 test "an answer that keeps to its room goes in, even if its usual capitals are too wide" {
-  expect filled("Name: _______", ["Strauß"]) == "Name: STRAUSS"
-  expect filled("Name: ______", ["Strauß"]) == "Name: STRAUẞ"
-  expect filled("Name [_][_][_]", ["Maß"]) == "Name [M][A][ẞ]"
-  expect filled("Ref __/___", ["aß/b"]) == "Ref Aẞ/B__"
-  expect filled("Road: _____\n      ______", ["Große Straße"]) == "Road: GROẞE\n      STRAẞE"
-  expect filled("Dept: ________", ["oﬃce ǰ \u{b5}"]) == "Dept: OﬃCE J\u{30c} \u{b5}"
+  expect in_capitals("Name: _______", ["Strauß"]) == "Name: STRAUSS"
+  expect in_capitals("Name: ______", ["Strauß"]) == "Name: STRAUẞ"
+  expect in_capitals("Name [_][_][_]", ["Maß"]) == "Name [M][A][ẞ]"
+  expect in_capitals("Ref __/___", ["aß/b"]) == "Ref Aẞ/B__"
+  expect in_capitals("Road: _____\n      ______", ["Große Straße"]) == "Road: GROẞE\n      STRAẞE"
+  expect in_capitals("Dept: ________", ["oﬃce ǰ \u{b5}"]) == "Dept: OﬃCE J\u{30c} \u{b5}"
 
   // Only the capital makes a wide emoji with the character after it.
-  expect filled("Line: __", ["ⓜ\u{fe0f}1"]) == "Line: ⓜ\u{fe0f}1"
+  expect in_capitals("Line: __", ["ⓜ\u{fe0f}1"]) == "Line: ⓜ\u{fe0f}1"
 }
 
 test "an answer that's too long in any case is reported as it was typed" {
-  expect filled("Name: _____", ["Strauß"]) fails filling.Rejections {
+  expect in_capitals("Name: _____", ["Strauß"]) fails filling.Rejections {
     all: [filling.Rejected { question: 0, misfit: :too_long(6) }],
   }
 }
@@ -66,8 +65,8 @@ test "every letter's capital goes in the room that the letter takes, unless it's
 }
 
 test "a Greek mu stays small before a Latin letter, but not in a Greek word" {
-  expect filled("Dose: ________", ["50 \u{3bc}g"]) == "Dose: 50 \u{3bc}G___"
-  expect filled("Town: ________", ["Λαμία"]) == "Town: ΛΑΜΊΑ___"
+  expect in_capitals("Dose: ________", ["50 \u{3bc}g"]) == "Dose: 50 \u{3bc}G___"
+  expect in_capitals("Town: ________", ["Λαμία"]) == "Town: ΛΑΜΊΑ___"
 }
 
 test "either sign for micro is kept in any unit, and isn't reported, however tight the room is" {

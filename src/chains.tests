@@ -1,12 +1,6 @@
 // Draws rows in which Yes and No stand before their boxes, and something else follows the last.
 import ./form { Form }
-import ./helpers { asked, filled }
-
-table Checkbox | clear: Str | ticked: Str {
-  square       | "[ ]"      | "[X]"
-  round        | "( )"      | "(X)"
-  symbol       | "☐"        | "☒"
-}
+import ./helpers { Checkbox, asked, filled }
 
 table Spelling  | yes: Str | no: Str {
   words         | "Yes"    | "No"

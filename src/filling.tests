@@ -1,10 +1,6 @@
 import ./form { Form }
+import ./helpers { filled }
 import ./spaces
-
-fn filled(text: Str, answers: [Text]) -> Text {
-  form = Form(text)
-  fill(form.sheet, form.questions(), answers).text()
-}
 
 test "answers go at the start of their blanks, and a skipped blank is left as it was" {
   expect filled("\u{feff}Name:\t________ Age ... ___  \r\nTown [      ]", ["Zoë 林", "", "Bath"])

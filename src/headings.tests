@@ -1,19 +1,13 @@
 // Draws tables that have open labels or words to circle near their headings. Whatever those gain,
 // each drawn space has to be asked under its own row's label and its own column's heading.
 import ./form { Form }
-import ./helpers { asked }
+import ./helpers { Ending, asked }
 
 table Cell   | drawn: Str {
   line       | "________"
   short_line | "___"
   date       | "__/__/__"
   boxes      | "[_][_]"
-}
-
-table Ending | text: Str | spoken: Str {
-  colon      | ":"       | ""
-  question   | "?"       | "?"
-  bare       | ""        | ""
 }
 
 // What's over the rows' labels.

@@ -1,5 +1,19 @@
+// What the tests of several subjects share.
 import ./filling
 import ./form { Form }
+
+pub table Checkbox | clear: Str | ticked: Str {
+  square           | "[ ]"      | "[X]"
+  round            | "( )"      | "(X)"
+  symbol           | "☐"        | "☒"
+}
+
+// How a label ends on the form, and in its question.
+pub table Ending | text: Str | spoken: Str {
+  question       | "?"       | "?"
+  colon          | ":"       | ""
+  bare           | ""        | ""
+}
 
 // Shows each question as its label, and then the widths of its lines or the names of its choices.
 pub fn asked(text: Str) -> Text {

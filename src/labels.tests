@@ -1,7 +1,7 @@
 // Draws forms whose labels are known, and checks that each space is asked under its own.
 import unicode
-import ./filling
 import ./form { Form }
+import ./helpers { Checkbox, filled }
 
 // Shows each question as its label, and its choices in brackets.
 fn asked(text: Str) -> List<Text> {
@@ -12,17 +12,6 @@ fn asked(text: Str) -> List<Text> {
 }
 
 fn shown(label: Str, choices: [Text]) -> Text { "{label} [{choices.join("/")}]" }
-
-fn filled(text: Str, answers: [Text]) -> Text {
-  form = Form(text)
-  filling.fill(form.sheet, form.questions(), answers).text()
-}
-
-table Checkbox | clear: Str | ticked: Str {
-  square       | "[ ]"      | "[X]"
-  round        | "( )"      | "(X)"
-  symbol       | "☐"        | "☒"
-}
 
 const heading_sets: List<List<Text>> = [
   ["Yes", "No"],

@@ -3,6 +3,7 @@
 import ./answers
 import ./filling
 import ./form { Form }
+import ./helpers { Checkbox, Ending }
 import ./question_file
 import ./wording
 
@@ -53,18 +54,6 @@ type Kind =
   | table_with_open_label
   | yes_or_no
   | words_to_circle
-
-table Ending | text: Str | spoken: Str {
-  question   | "?"       | "?"
-  colon      | ":"       | ""
-  bare       | ""        | ""
-}
-
-table Checkbox | clear: Str | ticked: Str {
-  square       | "[ ]"      | "[X]"
-  round        | "( )"      | "(X)"
-  symbol       | "☐"        | "☒"
-}
 
 data Style {
   ending: Ending,

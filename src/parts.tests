@@ -1,33 +1,28 @@
 import ./filling { Rejected, Rejections }
 import ./form { Form }
+import ./helpers { filled }
 import ./room
 
-// Fills a form that has to have just one question.
-fn filled(text: Str, answer: Str) -> Text {
-  form = Form(text)
-  filling.fill(form.sheet, form.questions(), [answer]).text()
-}
-
 test filled {
-  "ID [_][_]-[_]", "12-3"                  => "ID [1][2]-[3]"
-  "Date __/__/____", "7/01/2027"           => "Date 7_/01/2027"
-  "Date ../../....", "07 / 01 / 27"        => "Date 07/01/27.."
-  "Date __ / __ / 20__", "07/01/2027"      => "Date 07 / 01 / 2027"
-  "Date |_|_|-|_|_|", "07-01"              => "Date |0|7|-|0|1|"
-  "Phone (___) ___-____", "(555) 010-0199" => "Phone (555) 010-0199"
-  "Phone (   ) ___-____", "555-010-0199"   => "Phone (555) 010-0199"
-  "Fee $__________.__", "-1,250.50"        => "Fee $____-1,250.50"
-  "Card [_][_] [_][_] [_][_]", "12 3"      => "Card [1][2] [3][_] [_][_]"
+  "ID [_][_]-[_]", ["12-3"]                  => "ID [1][2]-[3]"
+  "Date __/__/____", ["7/01/2027"]           => "Date 7_/01/2027"
+  "Date ../../....", ["07 / 01 / 27"]        => "Date 07/01/27.."
+  "Date __ / __ / 20__", ["07/01/2027"]      => "Date 07 / 01 / 2027"
+  "Date |_|_|-|_|_|", ["07-01"]              => "Date |0|7|-|0|1|"
+  "Phone (___) ___-____", ["(555) 010-0199"] => "Phone (555) 010-0199"
+  "Phone (   ) ___-____", ["555-010-0199"]   => "Phone (555) 010-0199"
+  "Fee $__________.__", ["-1,250.50"]        => "Fee $____-1,250.50"
+  "Card [_][_] [_][_] [_][_]", ["12 3"]      => "Card [1][2] [3][_] [_][_]"
 }
 
 test "an amount with no dot isn't spread over the dollars and the cents" {
-  expect filled("Fee $___.__", "12500") fails Rejections {
+  expect filled("Fee $___.__", ["12500"]) fails Rejections {
     all: [Rejected { question: 0, misfit: :missing_parts }],
   }
 }
 
 test "a part that's too long is named" {
-  expect filled("Date __/__/__", "07/01/2027") fails Rejections {
+  expect filled("Date __/__/__", ["07/01/2027"]) fails Rejections {
     all: [Rejected { question: 0, misfit: :part_too_long(3) }],
   }
 }
@@ -78,11 +73,11 @@ test "pieces that fit are accepted, and each goes in its own part" (
     answer.add(if is_spaced { " {before} {piece}" } else { "{before}{piece}" })
   }
 
-  expect filled(form, answer) == expected
+  expect filled(form, [answer]) == expected
 }
 
 test "the last piece keeps any separators that are left over" {
-  expect filled("Ref ___-______", "A1-B2-C") == "Ref A1_-B2-C__"
+  expect filled("Ref ___-______", ["A1-B2-C"]) == "Ref A1_-B2-C__"
 }
 
 // How one character's room is drawn, and what's around the whole of a blank.
@@ -118,8 +113,7 @@ test "no room is left between the digits of an amount and its point" (amounts: A
     answers.push(if has_cents { "{whole}.5" } else { whole })
   }
 
-  read = Form(form)
-  expect filling.fill(read.sheet, read.questions(), answers).text() == expected
+  expect filled(form, answers) == expected
 }
 
 test "only what leads up to a decimal point ends at the right" {
@@ -137,17 +131,16 @@ test "only what leads up to a decimal point ends at the right" {
     ("Fee ____,00", "1", "Fee 1___,00"),
   )
 
-  expect filled(form, answer) == expected
+  expect filled(form, [answer]) == expected
 }
 
 test "each line of an answer ends at its own decimal point" {
-  form = Form("Fee ____.00  A: __\n    ____.00  B: __")
-  expect filling.fill(form.sheet, form.questions(), ["1\n2", "", ""]).text()
+  expect filled("Fee ____.00  A: __\n    ____.00  B: __", ["1\n2", "", ""])
     == "Fee ___1.00  A: __\n    ___2.00  B: __"
 }
 
 test "an amount that's too long for the boxes before its point is reported" {
-  expect filled("Fee [_][_].00", "123") fails Rejections {
+  expect filled("Fee [_][_].00", ["123"]) fails Rejections {
     all: [Rejected { question: 0, misfit: :too_long(3) }],
   }
 }

@@ -1,6 +1,6 @@
 // Draws rows of labeled fields, some of which are as small as a checkbox.
-import ./filling
 import ./form { Form }
+import ./helpers { filled }
 import ./room
 
 table Field  | drawn: Str | room: Str                          | answer: Str | written: Str {
@@ -49,10 +49,8 @@ test "each labeled space takes text in all of its room, however small it is" (ro
   frame = each("", " |", " │")
   text = drawn(row, frame, field => field.drawn)
   expect (text, asked(text)) == (text, row.map(one => "{one.wording.text}: {one.field.room}"))
-
-  form = Form(text)
-  filled = filling.fill(form.sheet, form.questions(), row.map(one => Text(one.field.answer)))
-  expect filled.text() == drawn(row, frame, field => field.written)
+  expect filled(text, row.map(one => Text(one.field.answer)))
+    == drawn(row, frame, field => field.written)
 }
 
 // Shows each space of a form as a B if it's a blank, or a C if it's a checkbox.
@@ -102,14 +100,9 @@ test kinds {
   "Key: _id: 5"                                   => ""
 }
 
-fn ticked(text: Str, name: Str) -> Text {
-  form = Form(text)
-  filling.fill(form.sheet, form.questions(), [name, ""]).text()
-}
-
 test "a small blank's label isn't the name of the checkbox before it" {
-  expect ticked("Yes: [_] No: [_] N/A: [_]", "no") == "Yes: [_] No: [X] N/A: [_]"
-  expect ticked("Smoker: [ ] Driver: [ ] Age: [   ]", "driver")
+  expect filled("Yes: [_] No: [_] N/A: [_]", ["no", ""]) == "Yes: [_] No: [X] N/A: [_]"
+  expect filled("Smoker: [ ] Driver: [ ] Age: [   ]", ["driver", ""])
     == "Smoker: [ ] Driver: [X] Age: [   ]"
 }
 
@@ -136,7 +129,7 @@ test "a small blank at the end of a row leaves each name with its own box" (
       prompt + (choices + [last]).join(" ".repeat(gap))
     })
 
-    expect ticked(forms[0], pick) == forms[1]
+    expect filled(forms[0], [pick, ""]) == forms[1]
   }
 }
 

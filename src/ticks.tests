@@ -1,6 +1,6 @@
 // Draws groups of checkboxes that came with some of their boxes ticked.
-import ./filling
 import ./form { Form }
+import ./helpers { filled }
 
 // `written` is how filling ticks the empty box.
 table Checkbox | clear: Str | ticked: Str | written: Str {
@@ -63,11 +63,6 @@ fn asked(text: Str) -> Text {
       else => question.label
     })
     .join("; ")
-}
-
-fn filled(text: Str, answers: [Text]) -> Text {
-  form = Form(text)
-  filling.fill(form.sheet, form.questions(), answers).text()
 }
 
 test "every box of a group is offered, and only the one that's picked ends up ticked" (

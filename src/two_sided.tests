@@ -1,13 +1,7 @@
 // Draws rows that read as well with each name before its box as after it.
-import ./filling
 import ./form { Form }
+import ./helpers { Checkbox, filled }
 import ./question_file
-
-table Checkbox | clear: Str | ticked: Str {
-  square       | "[ ]"      | "[X]"
-  round        | "( )"      | "(X)"
-  symbol       | "☐"        | "☒"
-}
 
 table Blank | drawn: Str {
   line      | " ______"
@@ -50,11 +44,6 @@ fn Row.drawn(self, after_box: Str = " ", ticked: Int? = none) -> Text {
     + if @is_framed { "| {line} |" } else { line }
 }
 
-fn filled(text: Str, answer: Str) -> Text {
-  form = Form(text)
-  filling.fill(form.sheet, form.questions(), [answer, ""]).text()
-}
-
 fn lines_of(text: Str, start: Str) -> List<Text> {
   question_file.write(Form(text))
     .lines()
@@ -65,7 +54,7 @@ fn lines_of(text: Str, start: Str) -> List<Text> {
 test "no name ticks a box if it could be meant for the next one" (row: Row) {
   text = row.drawn()
   start = each("", "1, ")
-  for name in row.words() { expect filled(text, start + name) fails _ }
+  for name in row.words() { expect filled(text, [start + name, ""]) fails _ }
 }
 
 test "each box is offered with the words on both sides, and its number ticks it" (row: Row) {
@@ -78,7 +67,7 @@ test "each box is offered with the words on both sides, and its number ticks it"
   expect lines_of(text, "Room: ")[0].contains("Type the number of each one to tick")
   start = each("", "choice ")
   for at in 0..row.count {
-    expect filled(text, "{start}{at + 1}") == row.drawn(ticked: at)
+    expect filled(text, ["{start}{at + 1}", ""]) == row.drawn(ticked: at)
   }
 }
 
@@ -118,23 +107,23 @@ test "such a row may follow another field, or a label in another cell" {
 }
 
 test "a number is a position even if it's also a name, as the Room line says" {
-  expect filled("2 [ ] 1 [ ] Other ____", "2") == "2 [ ] 1 [X] Other ____"
+  expect filled("2 [ ] 1 [ ] Other ____", ["2", ""]) == "2 [ ] 1 [X] Other ____"
 }
 
 test "none clears the boxes, unless it's on either side of one" {
-  expect filled("Day [x] Night [ ] Other ____", "none") == "Day [ ] Night [ ] Other ____"
-  expect filled("Day [x] Night [ ] None ____", "none") fails _
+  expect filled("Day [x] Night [ ] Other ____", ["none", ""]) == "Day [ ] Night [ ] Other ____"
+  expect filled("Day [x] Night [ ] None ____", ["none", ""]) fails _
 }
 
 test "a group that goes on from such a row is all picked by number" {
   text = "Day [ ] Night [ ] Other ____\nSplit [ ]  Rota [ ]"
-  expect filled(text, "4") == "Day [ ] Night [ ] Other ____\nSplit [ ]  Rota [X]"
-  expect filled(text, "Rota") fails _
+  expect filled(text, ["4", ""]) == "Day [ ] Night [ ] Other ____\nSplit [ ]  Rota [X]"
+  expect filled(text, ["Rota", ""]) fails _
 }
 
 test "a box that's asked by itself has both names in its label, and only takes yes or no" {
-  form = Form("Urgent [ ] Paid? Cash [ ] Card [ ] Date ____")
-  label = form.questions()[0].label
+  text = "Urgent [ ] Paid? Cash [ ] Card [ ] Date ____"
+  label = Form(text).questions()[0].label
   expect label == `Either "Urgent" (before the box) or "Paid? Cash" (after the box)`
-  expect filling.fill(form.sheet, form.questions(), ["urgent", "", ""]) fails _
+  expect filled(text, ["urgent", "", ""]) fails _
 }
