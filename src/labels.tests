@@ -1,17 +1,9 @@
 // Draws forms whose labels are known, and checks that each space is asked under its own.
 import unicode
 import ./form { Form }
-import ./helpers { Checkbox, filled }
+import ./helpers { Checkbox, filled, questions_of }
 
-// Shows each question as its label, and its choices in brackets.
-fn asked(text: Str) -> List<Text> {
-  Form(text).questions().map(question => match question.space.kind {
-    :choices(choices) => shown(question.label, choices.map(choice => choice.name))
-    else => question.label
-  })
-}
-
-fn shown(label: Str, choices: [Text]) -> Text { "{label} [{choices.join("/")}]" }
+fn shown(label: Str, choices: [Text]) -> Text { "{label}={choices.join("/")}" }
 
 const heading_sets: List<List<Text>> = [
   ["Yes", "No"],
@@ -84,9 +76,9 @@ test "a table's box is asked and ticked by its own row's label and column's head
   })
 
   text = grid.drawn(false)
-  expect (text, asked(text)) == (text, expected)
+  expect (text, questions_of(text)) == (text, expected)
   expect filled(text, grid.picks.map(pick => names[pick % names.size])) == grid.drawn(true)
-  expect asked("{text}\n\n{grid.checkbox.clear} I agree") == expected + ["I agree [I agree]"]
+  expect questions_of("{text}\n\n{grid.checkbox.clear} I agree") == expected + ["I agree=I agree"]
 }
 
 test "a row with its headings underneath is asked by those" (grid: Grid) {
@@ -99,7 +91,7 @@ test "a row with its headings underneath is asked by those" (grid: Grid) {
     expected.push(shown("Is item {at} done?", names))
   }
 
-  expect (text, asked(text)) == (text, expected)
+  expect (text, questions_of(text)) == (text, expected)
 }
 
 table Blank | drawn: Str | answer: Str | written: Str {
@@ -161,7 +153,7 @@ fn Timesheet.drawn(self, is_filled: Bool) -> Text {
 test "a box after a blank is asked and ticked by its own row's label" (sheet: Timesheet) {
   var expected = List<Text>(), answers = List<Text>()
   if sheet.preamble == :checkboxes {
-    expected.push("Shifts [Day/Night]")
+    expected.push("Shifts=Day/Night")
     answers.push("")
   }
 
@@ -172,7 +164,7 @@ test "a box after a blank is asked and ticked by its own row's label" (sheet: Ti
   }
 
   text = sheet.drawn(false)
-  expect (text, asked(text)) == (text, expected)
+  expect (text, questions_of(text)) == (text, expected)
   expect filled(text, answers) == sheet.drawn(true)
 }
 
@@ -234,7 +226,7 @@ fn Field.drawn(self, name: Str) -> Text {
 
 // The questions that begin in some rows, each with its number of slots.
 fn asked_in(text: Str, first_row: Int, row_count: Int) -> List<(Text, Int)> {
-  (questions, words) = (Form(text).questions(), asked(text))
+  (questions, words) = (Form(text).questions(), questions_of(text))
   var found = List<(Text, Int)>()
   for at, question in questions {
     if first_row <= question.at.row < first_row + row_count {
@@ -363,7 +355,7 @@ test "checkboxes that are repeated after each blank are asked row by row" (list:
   }
 
   text = list.drawn(names, false, (at, boxes) => "Cost {at}: ______{" ".repeat(list.gap)}{boxes}")
-  expect (text, asked(text)) == (text, expected)
+  expect (text, questions_of(text)) == (text, expected)
 }
 
 test "checkboxes that are repeated before each label are asked and ticked row by row" (
@@ -375,7 +367,7 @@ test "checkboxes that are repeated before each label are asked and ticked row by
   })
 
   expected = List.filled_by(list.picks.size, at => shown("Item {at}{end}", names))
-  expect (forms[0], asked(forms[0])) == (forms[0], expected)
+  expect (forms[0], questions_of(forms[0])) == (forms[0], expected)
   expect filled(forms[0], list.picks.map(pick => names[pick % names.size])) == forms[1]
 }
 
@@ -402,7 +394,7 @@ test "a blank after a row of checkboxes is asked and filled by that row's label"
     answers.append(["", "a{at}"])
   }
 
-  expect (text, asked(text)) == (text, expected)
+  expect (text, questions_of(text)) == (text, expected)
   expect filled(text, answers) == answered
 }
 
@@ -430,7 +422,7 @@ test "a box is asked by its own column's heading, whichever boxes its table leav
     }
   }
 
-  expect (text, asked(text)) == (text, expected)
+  expect (text, questions_of(text)) == (text, expected)
 }
 
 test "short blanks for yes, no and the like are one question, and other blanks aren't in it" {
@@ -443,7 +435,7 @@ test "short blanks for yes, no and the like are one question, and other blanks a
 
   var expected: List<Text> = [shown("Insured?", all)]
   if not end.is_empty() { expected.push("Age") }
-  expect (text, asked(text)) == (text, expected)
+  expect (text, questions_of(text)) == (text, expected)
 }
 
 table Heading | text: Str {
@@ -466,15 +458,16 @@ test "each column is asked by its own heading, however that's worded" (row: Head
   boxes = names.map(name => "( )".pad_end(max(name.size, 4))).join(between)
   expect (
     top,
-    asked("{top}\n{rule}{blanks}").map(label => Text(label.cut_text(" blank").0.trim_suffix(","))),
+    questions_of("{top}\n{rule}{blanks}")
+      .map(label => Text(label.cut_text(" blank").0.trim_suffix(","))),
   ) == (top, names)
-  expect asked("      {top}\n{rule}Food  {boxes}") == [shown("Food", names)]
+  expect questions_of("      {top}\n{rule}Food  {boxes}") == [shown("Food", names)]
 }
 
 test "a row's label is apart from its first name, however it's worded" (row: NamedRow) {
   label = each("Food", "Food?", "It was good.", "The food that was served at the hotel was")
   text = NamedRow { ..row, after_prompt: max(row.after_prompt, 2) }.drawn(label, true, "", false)
-  expect (text, asked(text)) == (text, [shown(label, row.names())])
+  expect (text, questions_of(text)) == (text, [shown(label, row.names())])
 }
 
 const sign_sets: List<List<Text>> = [
@@ -498,7 +491,7 @@ test "signs name their checkboxes as words do, wherever they're printed" {
       + names.map(_ => box.pad_end(6 + gap)).join(""),
   )
 
-  expect (text, asked(text)) == (text, [shown("Pick", names)])
+  expect (text, questions_of(text)) == (text, [shown("Pick", names)])
 }
 
 test "each blank is asked with its own currency, on whichever side that's printed" {
@@ -508,7 +501,7 @@ test "each blank is asked with its own currency, on whichever side that's printe
     "Fee:  ______{gap}{first}   ______{gap}{second}",
   )
 
-  expect (text, asked(text)) == (text, ["Fee ({first})", "Fee ({second})"])
+  expect (text, questions_of(text)) == (text, ["Fee ({first})", "Fee ({second})"])
 }
 
 test "the name at either end of a scale ticks the box at that end" (row: NamedRow) {
@@ -521,15 +514,15 @@ test "the name at either end of a scale ticks the box at that end" (row: NamedRo
   })
 
   expect filled(forms[0].repeat(2), ["", answer]) == forms[0] + forms[1]
-  expect label.is_empty() or asked(forms[0])[0].contains("Service")
+  expect label.is_empty() or questions_of(forms[0])[0].contains("Service")
 }
 
 test "punctuation between words stays in a label or a name" {
   mark = each("-", "--", "–", "—", "/", "+", "=", "*", "~", "#", "&", ".", "...", "_")
   between = each(Text(mark), " {mark} ")
   (low, high) = ("18{between}24", "25{between}34")
-  expect asked("{low}: [ ] {low}  [ ] {high}") == [shown(low, [low, high])]
-  expect asked("{low}: ______") == [low]
+  expect questions_of("{low}: [ ] {low}  [ ] {high}") == [shown(low, [low, high])]
+  expect questions_of("{low}: ______") == [low]
 }
 
 // How many rows of a label come before the row of its space, and how many after.
@@ -538,9 +531,9 @@ type Wrappings = List<(RowCount, RowCount)> where 1 <= it.size <= 4
 
 test "a wrapped label is read whole, whichever of its rows has the space" (labels: Wrappings) {
   (headings, space, choices) = each(
-    ("", "[ ] Yes  [ ] No", " [Yes/No]"),
-    ("", "Yes [ ]  No [ ]", " [Yes/No]"),
-    ("Yes   No", "[ ]   [ ]", " [Yes/No]"),
+    ("", "[ ] Yes  [ ] No", "=Yes/No"),
+    ("", "Yes [ ]  No [ ]", "=Yes/No"),
+    ("Yes   No", "[ ]   [ ]", "=Yes/No"),
     ("", "__________", ""),
   )
 
@@ -558,5 +551,5 @@ test "a wrapped label is read whole, whichever of its rows has the space" (label
     expected.push(rows.join(" ") + choices)
   }
 
-  expect (text, asked(text)) == (text, expected)
+  expect (text, questions_of(text)) == (text, expected)
 }

@@ -1,14 +1,5 @@
 import ./form { Form }
-
-fn outline(lines: [Str]) -> Text {
-  Form(lines.join("\n")).entries
-    .map(entry => match entry {
-      :section(title) => "<{title}>"
-      :note(text) => "[{text}]"
-      :question(question) => question.label
-    })
-    .join(" ")
-}
+import ./helpers { asked }
 
 test "a heading is shown by capitals, ornament, an underline or the room around it" {
   heading = each(
@@ -21,55 +12,56 @@ test "a heading is shown by capitals, ornament, an underline or the room around 
     "Job details:",
     "*** Job details ***",
   )
-  expect outline(["Name: ______", "", heading, "Title: ______"]).lower_ascii()
-    == "name <job details> title"
+  expect asked("Name: ______\n\n{heading}\nTitle: ______").lower_ascii()
+    == "name=6; <job details>; title=6"
 }
 
 test "a numbered section is a heading, and not the caption of the blank over it" {
-  expect outline(["Name", "________", "Part B:   Job", "Title: ______"])
-    == "Name <Part B: Job> Title"
+  expect asked("Name\n________\nPart B:   Job\nTitle: ______") == "Name=8; <Part B: Job>; Title=6"
 }
 
 test "a heading is also the label of a blank that has no other" {
-  expect outline(["Name: ____", "Age: ___", "", "COMMENTS", "__________"])
-    == "Name Age <COMMENTS> COMMENTS"
+  expect asked("Name: ____\nAge: ___\n\nCOMMENTS\n__________")
+    == "Name=4; Age=3; <COMMENTS>; COMMENTS=10"
 }
 
 test "labels in capitals aren't headings" {
-  expect outline(["JOB", "", "TITLE", "______", "", "______", "", "GRADE: __"])
-    == "<JOB> TITLE GRADE"
-  expect outline(["Name: ___", "Age: ___", "", "_________", "SIGNATURE"]) == "Name Age SIGNATURE"
+  expect asked("JOB\n\nTITLE\n______\n\n______\n\nGRADE: __") == "<JOB>; TITLE=6+6; GRADE=2"
+  expect asked("Name: ___\nAge: ___\n\n_________\nSIGNATURE") == "Name=3; Age=3; SIGNATURE=9"
 }
 
 test "sections that are side by side are read one after the other" {
-  expect outline([
-    "EMPLOYEE      MANAGER",
-    "Name: ______  Name: ______",
-    "Date: ______  Date: ______",
-  ]) == "<EMPLOYEE> Name Date <MANAGER> Name Date"
+  expect asked("""
+    EMPLOYEE      MANAGER
+    Name: ______  Name: ______
+    Date: ______  Date: ______
+    """)
+    == "<EMPLOYEE>; Name=6; Date=6; <MANAGER>; Name=6; Date=6"
 }
 
 test "other text is kept as notes, where it stands" {
-  expect outline(["Read all of this before you", "sign it.", "", "Name: ____", "", "Thank you"])
-    == "[Read all of this before you sign it.] Name [Thank you]"
+  expect asked("Read all of this before you\nsign it.\n\nName: ____\n\nThank you")
+    == "[Read all of this before you sign it.]; Name=4; [Thank you]"
 }
 
 test "a label with nothing drawn is a heading if it's set apart over a space, and else a question" {
-  expect outline(["Name:", "Date: ________"]) == "<Name> Date"
-  expect outline(["Age: ___", "", "Name:", "", "Date: ________"]) == "Age <Name> Date"
-  expect outline(["Age: ___", "Name:", "Date: ________"]) == "Age Name Date"
-  expect outline(["Age: ___", "", "Name:"]) == "Age Name"
-  expect outline(["Age: ___", "NAME:", "Date: ________"]) == "Age <NAME> Date"
+  expect asked("Name:\nDate: ________") == "<Name>; Date=8"
+  expect asked("Age: ___\n\nName:\n\nDate: ________") == "Age=3; <Name>; Date=8"
+  expect asked("Age: ___\nName:\nDate: ________") == "Age=3; Name=74; Date=8"
+  expect asked("Age: ___\n\nName:") == "Age=3; Name=74"
+  expect asked("Age: ___\nNAME:\nDate: ________") == "Age=3; <NAME>; Date=8"
 }
 
 test "sections that are side by side end where the form goes back to its full width" {
-  expect outline([
-    "EMPLOYEE       MANAGER",
-    "Name: ______   Name: ______",
-    "",
-    "Comments: _________________",
-    "Date: ______   Town: ______",
-  ]) == "<EMPLOYEE> Name <MANAGER> Name <No heading, from line 4 of the form> Comments Date Town"
+  expect asked("""
+    EMPLOYEE       MANAGER
+    Name: ______   Name: ______
+
+    Comments: _________________
+    Date: ______   Town: ______
+    """)
+    == "<EMPLOYEE>; Name=6; <MANAGER>; Name=6; "
+      + "<No heading, from line 4 of the form>; Comments=17; Date=6; Town=6"
 }
 
 type Between = nothing | empty_line | sentence
@@ -99,19 +91,21 @@ test "a blank is only in a column's section if it's among that section's rows" (
 }
 
 test "sections that are side by side don't end at a row that's only a little out of line" {
-  expect outline([
-    "EMPLOYEE               MANAGER",
-    "Name: ______           Name: ______",
-    "",
-    "Signature: ______________  Date: ______",
-  ]) == "<EMPLOYEE> Name Signature <MANAGER> Name Date"
+  expect asked("""
+    EMPLOYEE               MANAGER
+    Name: ______           Name: ______
+
+    Signature: ______________  Date: ______
+    """)
+    == "<EMPLOYEE>; Name=6; Signature=14; <MANAGER>; Name=6; Date=6"
 }
 
 test "a column goes on as long as its rows begin where its first one did" {
-  expect outline([
-    "EMPLOYEE               MANAGER",
-    "Name: ______     Name: ______",
-    "",
-    "Date: ______     Signature: ______",
-  ]) == "<EMPLOYEE> Name Date <MANAGER> Name Signature"
+  expect asked("""
+    EMPLOYEE               MANAGER
+    Name: ______     Name: ______
+
+    Date: ______     Signature: ______
+    """)
+    == "<EMPLOYEE>; Name=6; Date=6; <MANAGER>; Name=6; Signature=6"
 }

@@ -40,15 +40,11 @@ fn drawn(row: Row, frame: Str, space: fn(Field) -> Text) -> Text {
       .join("")
 }
 
-// Shows each question as its label and its room.
-fn asked(text: Str) -> List<Text> {
-  Form(text).questions().map(question => "{question.label}: {room.describe(question.space)}")
-}
-
 test "each labeled space takes text in all of its room, however small it is" (row: Row) {
   frame = each("", " |", " │")
   text = drawn(row, frame, field => field.drawn)
-  expect (text, asked(text)) == (text, row.map(one => "{one.wording.text}: {one.field.room}"))
+  stated = Form(text).questions().map(own => "{own.label}: {room.describe(own.space)}")
+  expect (text, stated) == (text, row.map(one => "{one.wording.text}: {one.field.room}"))
   expect filled(text, row.map(one => Text(one.field.answer)))
     == drawn(row, frame, field => field.written)
 }

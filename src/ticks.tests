@@ -1,6 +1,6 @@
 // Draws groups of checkboxes that came with some of their boxes ticked.
 import ./form { Form }
-import ./helpers { filled }
+import ./helpers { filled, questions_of }
 
 // `written` is how filling ticks the empty box.
 table Checkbox | clear: Str | ticked: Str | written: Str {
@@ -51,20 +51,6 @@ fn drawn(arrangement: Arrangement, boxes: [Text]) -> Text {
   }
 }
 
-// Shows each question as its label, and its choices in brackets, with a star on those ticked.
-fn asked(text: Str) -> Text {
-  Form(text)
-    .questions()
-    .map(question => match question.space.kind {
-      :choices(choices) => {
-        shown = choices.map(choice => choice.name + if choice.was_ticked { "*" } else { "" })
-        "{question.label} [{shown.join("/")}]"
-      }
-      else => question.label
-    })
-    .join("; ")
-}
-
 test "every box of a group is offered, and only the one that's picked ends up ticked" (
   box: Checkbox,
   ticks: Ticks,
@@ -75,7 +61,7 @@ test "every box of a group is offered, and only the one that's picked ends up ti
       ticks.map(is_ticked => Text(if is_ticked { box.ticked } else { box.clear })),
     )
     shown = List.filled_by(ticks.size, at => names[at] + if ticks[at] { "*" } else { "" })
-    expect (text, asked(text)) == (text, "Going [{shown.join("/")}]")
+    expect (text, questions_of(text)) == (text, ["Going={shown.join("/")}"])
     expect filled(text, [""]) == text
 
     for pick, was_ticked in ticks {
@@ -104,19 +90,19 @@ fn with_boxes(pattern: Str, yes: Str, no: Str) -> Text {
 }
 
 test "a star that stays text leaves the small blanks beside it alone" {
-  expect asked("MI [*]: [_]") == "MI [*]"
-  expect asked("Age: [   ]  [*] Name: ____") == "Age; [*] Name"
+  expect questions_of("MI [*]: [_]") == ["MI [*]"]
+  expect questions_of("Age: [   ]  [*] Name: ____") == ["Age", "[*] Name"]
 }
 
-test asked {
-  "Mark one (X): ( ) Tea  ( ) Coffee"                => "Mark one (X) [Tea/Coffee]"
-  "Mark one (X)： ( ) Tea  ( ) Coffee"               => "Mark one (X) [Tea/Coffee]"
-  "● Ill? ○ Yes  ○ No"                               => "● Ill? [Yes/No]"
-  "● Ill？ ○ Yes  ○ No"                              => "● Ill？ [Yes/No]"
-  "Mark one (X): (X) Tea  ( ) Coffee"                => "Mark one (X) [Tea*/Coffee]"
-  "Ill? ( ) Yes  ( ) No  Hurt? (X) Yes"              => "Ill? [Yes/No]"
-  "Drink:\n(X) Tea\n[ ] Milk\n(x) Juice\n( ) Coffee" => "Drink [Tea*/Milk/Juice*/Coffee]"
-  "Ill?   (X) Yes\nHurt?  ( ) Yes"                   => "Ill? Yes [Yes*]; Hurt? Yes [Yes]"
+test questions_of {
+  "Mark one (X): ( ) Tea  ( ) Coffee"                => ["Mark one (X)=Tea/Coffee"]
+  "Mark one (X)： ( ) Tea  ( ) Coffee"               => ["Mark one (X)=Tea/Coffee"]
+  "● Ill? ○ Yes  ○ No"                               => ["● Ill?=Yes/No"]
+  "● Ill？ ○ Yes  ○ No"                              => ["● Ill？=Yes/No"]
+  "Mark one (X): (X) Tea  ( ) Coffee"                => ["Mark one (X)=Tea*/Coffee"]
+  "Ill? ( ) Yes  ( ) No  Hurt? (X) Yes"              => ["Ill?=Yes/No"]
+  "Drink:\n(X) Tea\n[ ] Milk\n(x) Juice\n( ) Coffee" => ["Drink=Tea*/Milk/Juice*/Coffee"]
+  "Ill?   (X) Yes\nHurt?  ( ) Yes"                   => ["Ill? Yes=Yes*", "Hurt? Yes=Yes"]
 }
 
 test "a mark stays text unless an empty box of its shape is in its row or its column" {
@@ -141,5 +127,5 @@ test "a mark stays text unless an empty box of its shape is in its row or its co
     "( ) Tea  Other: (X)",
   )
 
-  expect not asked(text).contains("*")
+  expect not questions_of(text).any(question => question.contains("*"))
 }
