@@ -1,6 +1,8 @@
+import server/scenarios
 import ./filling
 import ./form { Form }
 import ./helpers { filled }
+import ./main { expect_asked, expect_code, expect_in_capitals }
 import ./sheet { Span }
 
 fn in_capitals(text: Str, typed: [Text]) -> Text {
@@ -77,4 +79,126 @@ test "either sign for micro is kept in any unit, and isn't reported, however tig
     expect written == "{if width == 8 { "ﬁ" } else { "FI" }} 5{micro}{capital} ΜΗ"
     expect left_small(space, written) == (if width == 8 { "ﬁ" } else { "" }).char_list()
   }
+}
+
+test "capitals go in boxes, in the parts of a date and in a table's cells" with scenarios {
+  form = """
+    Postcode: |_|_|_|_|_|_|_|
+
+    Start date: __/___/____
+
+    +----------+----------+
+    | Item     | Colour   |
+    +----------+----------+
+    | Laptop   |          |
+    +----------+----------+
+
+    """
+
+  expect_code(form, "490e3a5256")
+
+  expect_in_capitals(form, ["ls14ab", "18/jan/2027", "grey"], """
+    Postcode: |L|S|1|4|A|B|_|
+
+    Start date: 18/JAN/2027
+
+    +----------+----------+
+    | Item     | Colour   |
+    +----------+----------+
+    | Laptop   | GREY     |
+    +----------+----------+
+
+    """)
+}
+
+test "capitals go after open labels, and leave ticks and circled words alone" with scenarios {
+  form = """
+    Shift:  [x] day  [ ] night
+
+    Leave:  [ ] Annual  [ ] Sick
+
+    Driver?  Yes / No
+    Smoker? Y/N
+    Job title:
+
+    """
+
+  expect_code(form, "95bd9136f6")
+
+  expect_in_capitals(form, ["", "sick", "yes", "n", "clerk"], """
+    Shift:  [x] day  [ ] night
+
+    Leave:  [ ] Annual  [X] Sick
+
+    Driver? (Yes)/ No
+    Smoker? Y/N N
+    Job title: CLERK
+
+    """)
+}
+
+test "capitals are written in every alphabet, but not for the micro sign" with scenarios {
+  form = """
+    Name: ____________________
+    Contact: ____________
+    Medicine: ____________________
+
+    """
+
+  expect_code(form, "791cfd8032")
+
+  expect_in_capitals(form, ["Zoë Strauß", "Иван 名前", "thyroxine 50 µg"], """
+    Name: ZOË STRAUSS_________
+    Contact: ИВАН 名前___
+    Medicine: THYROXINE 50 µG_____
+
+    """)
+}
+
+test "capitals keep a mu before a Latin letter, beside cents and a wrapped name" with scenarios {
+  form = """
+    Dose: ________
+
+    Town: ________
+
+    Fee ____.00
+
+    Name: _____
+          _____
+
+    """
+
+  questions = """
+    Question 1 of 4: Dose
+    Room: up to 8 characters.
+    Answer 1:
+
+    Question 2 of 4: Town
+    Room: up to 8 characters.
+    Answer 2:
+
+    Question 3 of 4: Fee (.00)
+    Room: up to 4 characters.
+    Answer 3:
+
+    Question 4 of 4: Name
+    Room: 2 lines of up to 5 characters.
+    Answer 4:
+    """
+
+  expect_asked(form, questions, code: "73bbe1dad8")
+
+  expected = """
+    Dose: 50 μG___
+
+    Town: ΛΑΜΊΑ___
+
+    Fee __12.00
+
+    Name: ABC__
+          名前_
+
+    """
+
+  expect_in_capitals(form, ["50 \u{3bc}g", "Λαμία", "12", "abc 名前"], expected)
 }

@@ -1,6 +1,8 @@
 // Draws rows in which Yes and No stand before their boxes, and something else follows the last.
+import server/scenarios
 import ./form { Form }
 import ./helpers { Checkbox, asked, filled }
+import ./main { expect_asked, expect_filled }
 
 table Spelling  | yes: Str | no: Str {
   words         | "Yes"    | "No"
@@ -109,4 +111,68 @@ test "an earlier group in the row keeps the names that follow its boxes" {
   label = each("Ill?", "Ill")
   expect filled("{label} [ ] Yes [ ] No Hurt? No [ ] Yes [ ] Say how.", ["Yes", "Yes"])
     == "{label} [X] Yes [ ] No Hurt? No [ ] Yes [X] Say how."
+}
+
+test "Yes and No name the boxes after them, even if text follows the last box" with scenarios {
+  form = """
+    Convicted? No [ ] Yes [ ] If yes, give details below.
+
+    Ever bankrupt? Y [ ] N [ ] If so, say when.
+
+    Any allergies?
+    Yes: [ ] No: [ ] Details: ____
+
+    Yes or No: [ ] Yes [ ] No
+
+    """
+
+  questions = """
+    Question 1 of 5: Convicted?
+    Room: 2 checkboxes. Type the number or name of each one to tick, with commas between.
+    Choice 1: No
+    Choice 2: Yes
+    Answer 1:
+
+    Note: If yes, give details below.
+
+    Question 2 of 5: Ever bankrupt?
+    Room: 2 checkboxes. Type the number or name of each one to tick, with commas between.
+    Choice 1: Y
+    Choice 2: N
+    Answer 2:
+
+    Note: If so, say when.
+
+    Question 3 of 5: Any allergies?
+    Room: 2 checkboxes. Type the number or name of each one to tick, with commas between.
+    Choice 1: Yes
+    Choice 2: No
+    Answer 3:
+
+    Question 4 of 5: Details
+    Room: up to 4 characters.
+    Answer 4:
+
+    Question 5 of 5: Yes or No
+    Room: 2 checkboxes. Type the number or name of each one to tick, with commas between.
+    Choice 1: Yes
+    Choice 2: No
+    Answer 5:
+    """
+
+  expect_asked(form, questions, code: "e1b6a6b0f3")
+
+  expected = """
+    Convicted? No [ ] Yes [X] If yes, give details below.
+
+    Ever bankrupt? Y [ ] N [X] If so, say when.
+
+    Any allergies?
+    Yes: [ ] No: [X] Details: none
+
+    Yes or No: [X] Yes [ ] No
+
+    """
+
+  expect_filled(form, ["Yes", "N", "No", "none", "Yes"], expected)
 }

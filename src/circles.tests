@@ -1,5 +1,7 @@
+import server/scenarios
 import ./form { Form }
 import ./helpers { asked, filled }
+import ./main { expect_asked, expect_filled }
 
 test "Y / N and Yes / No are lists after a colon or a question mark, in either case" {
   (label, spoken) = each(("Aware?", "Aware?"), ("Aware:", "Aware"), ("知？", "知？"))
@@ -195,4 +197,67 @@ test "a list that only happens to reach over a row of checkboxes is still a list
 test "a list isn't the headings of checkboxes that are an empty line above it" {
   expect asked("   Poor      ☐     ☐     Great\n\nCircle one: Red  Unpaid")
     == "Poor to Great=Poor/Great; Circle one=(Red/Unpaid)"
+}
+
+test "words are circled by their names or their numbers" with scenarios {
+  form = """
+    Rating (circle one):  5  4  3  2  1
+
+    Days (circle all that apply): Mon / Tue / Wed
+
+    Driver?  Yes / No / N/A
+
+    Insured?  Yes / No   Policy: ________
+
+    """
+
+  with_crlf = form.replace("\n", "\r\n")
+  questions = """
+    Question 1 of 5: Rating (circle one)
+    Room: 5 choices. Type the name of each one to circle, with commas between.
+    Choice 1: 5
+    Choice 2: 4
+    Choice 3: 3
+    Choice 4: 2
+    Choice 5: 1
+    Answer 1:
+
+    Question 2 of 5: Days (circle all that apply)
+    Room: 3 choices. Type the number or name of each one to circle, with commas between.
+    Choice 1: Mon
+    Choice 2: Tue
+    Choice 3: Wed
+    Answer 2:
+
+    Question 3 of 5: Driver?
+    Room: 3 choices. Type the number or name of each one to circle, with commas between.
+    Choice 1: Yes
+    Choice 2: No
+    Choice 3: N/A
+    Answer 3:
+
+    Question 4 of 5: Insured?
+    Room: 2 choices. Type the number or name of each one to circle, with commas between.
+    Choice 1: Yes
+    Choice 2: No
+    Answer 4:
+
+    Question 5 of 5: Policy
+    Room: up to 8 characters.
+    Answer 5:
+    """
+
+  expect_asked(with_crlf, questions, code: "2a52a673c0")
+  expected = """
+    Rating (circle one): (5) 4  3  2  1
+
+    Days (circle all that apply):(Mon)/ Tue /(Wed)
+
+    Driver?  Yes / No / N/A
+
+    Insured?  Yes /(No)  Policy: ________
+
+    """
+
+  expect_filled(with_crlf, ["5", "mon, 3", "none", "no", ""], expected.replace("\n", "\r\n"))
 }

@@ -1,5 +1,7 @@
+import server/scenarios
 import ./form { Form }
 import ./helpers { filled }
+import ./main { expect_asked, expect_filled }
 import ./spaces
 
 test "answers go at the start of their blanks, and a skipped blank is left as it was" {
@@ -123,4 +125,62 @@ test "only the tabs that are written on become spaces" {
   expect written_in("A:\t\tB:", [(3, 14, "Ann Lee")]) == "A: Ann Lee      B:"
   expect written_in("A:\tB", [(3, 5, "山"), (6, 7, "y")]) == "A: 山 y B"
   expect written_in("A:\u{3000}\u{3000}\u{3000}B", [(3, 7, "ab")]) == "A: ab \u{3000}B"
+}
+
+test "an answer that begins late on dots has a space before it" with scenarios {
+  form = """
+    Dose:........ mg
+    Hours worked........
+    Line 1........
+    Name:..........
+    Code:....
+    Age: ......
+    Room:______
+
+    """
+
+  questions = """
+    Question 1 of 7: Dose (blank) mg
+    Room: up to 8 characters.
+    Answer 1:
+
+    Question 2 of 7: Hours worked
+    Room: up to 8 characters.
+    Answer 2:
+
+    Question 3 of 7: Line 1
+    Room: up to 8 characters.
+    Answer 3:
+
+    Question 4 of 7: Name
+    Room: up to 10 characters.
+    Answer 4:
+
+    Question 5 of 7: Code
+    Room: up to 4 characters.
+    Answer 5:
+
+    Question 6 of 7: Age
+    Room: up to 6 characters.
+    Answer 6:
+
+    Question 7 of 7: Room
+    Room: up to 6 characters.
+    Answer 7:
+    """
+
+  expect_asked(form, questions, code: "e5a015c55b")
+
+  expected = """
+    Dose: 5...... mg
+    Hours worked 75.....
+    Line 1 5......
+    Name: Ann......
+    Code:1234
+    Age: 41....
+    Room:_12___
+
+    """
+
+  expect_filled(form, ["5", "75", "5", "Ann", "1234", "41", "12"], expected)
 }

@@ -1,4 +1,6 @@
+import server/scenarios
 import ./helpers { questions_of }
+import ./main { expect_code, expect_filled }
 
 test "a group may be a row, a list or a grid" {
   expect questions_of("Shift\n[ ] Day  [ ] Night") == ["Shift=Day/Night"]
@@ -370,4 +372,24 @@ test "a scale with names at its ends doesn't take another space's caption or hea
     == ["Name (In, ink)", "Poor to Great=Poor/Great"]
   expect questions_of("Food    ( )    ( )\n        Bad    Good\n\n{scale}")
     == ["Food=Bad/Good", "Poor to Great=Poor/Great"]
+}
+
+test "a box on the left of its question is ticked in the column that was picked" with scenarios {
+  form = "Yes   No\n[ ]   [ ]   Do you have asthma?\n[ ]   [ ]   Do you have diabetes?\n"
+  expect_code(form, "a28a684d46")
+  expect_filled(
+    form,
+    ["yes", "no"],
+    "Yes   No\n[X]   [ ]   Do you have asthma?\n[ ]   [X]   Do you have diabetes?\n",
+  )
+}
+
+test "each blank's checkboxes are answered by themselves" with scenarios {
+  form = "Start time: ______  [ ] AM  [ ] PM\nEnd time:   ______  [ ] AM  [ ] PM\n"
+  expect_code(form, "1cc76514f4")
+  expect_filled(
+    form,
+    ["9:00", "am", "5:30", "pm"],
+    "Start time: 9:00__  [X] AM  [ ] PM\nEnd time:   5:30__  [ ] AM  [X] PM\n",
+  )
 }

@@ -1,7 +1,9 @@
 // Draws tables that have open labels or words to circle near their headings. Whatever those gain,
 // each drawn space has to be asked under its own row's label and its own column's heading.
+import server/scenarios
 import ./form { Form }
 import ./helpers { Ending, asked }
+import ./main { expect_asked, expect_filled }
 
 table Cell   | drawn: Str {
   line       | "________"
@@ -285,4 +287,180 @@ test "a title isn't the beginning of a heading" {
   expect asked("Checks\n{body.lower_ascii()}") == "[Checks]; {questions.lower_ascii()}"
   expect asked("Name:   ______\n        In ink\n{body}") == "Name (In ink)=6; {questions}"
   expect asked("        ______\n        Signed\n{body}") == "Signed=6; {questions}"
+}
+
+test "a table keeps its headings when an open label is beside them" with scenarios {
+  form = """
+    Day:             Morning:           Evening:
+
+    Monday           ________           ________
+    Tuesday          ________           ________
+
+    """
+
+  questions = """
+    Question 1 of 5: Day
+    Room: up to 10 characters.
+    Answer 1:
+
+    Question 2 of 5: Monday, Morning
+    Room: up to 8 characters.
+    Answer 2:
+
+    Question 3 of 5: Monday, Evening
+    Room: up to 8 characters.
+    Answer 3:
+
+    Question 4 of 5: Tuesday, Morning
+    Room: up to 8 characters.
+    Answer 4:
+
+    Question 5 of 5: Tuesday, Evening
+    Room: up to 8 characters.
+    Answer 5:
+    """
+
+  expect_asked(form, questions, code: "63f38151ad")
+}
+
+test "checkboxes are named by headings that end in a question mark" with scenarios {
+  form = """
+    Item            Received?   Returned?
+    Laptop          [ ]         [ ]
+    Badge           [ ]         [ ]
+
+    """
+
+  questions = """
+    Note: Item
+
+    Question 1 of 2: Laptop
+    Room: 2 checkboxes. Type the number or name of each one to tick, with commas between.
+    Choice 1: Received
+    Choice 2: Returned
+    Answer 1:
+
+    Question 2 of 2: Badge
+    Room: 2 checkboxes. Type the number or name of each one to tick, with commas between.
+    Choice 1: Received
+    Choice 2: Returned
+    Answer 2:
+    """
+
+  expect_asked(form, questions, code: "a5819eda58")
+}
+
+test "headings that end in a colon name checkboxes, and aren't open labels" with scenarios {
+  form = """
+    Day:             Morning:           Evening:
+
+    Monday           [ ]                [ ]
+    Tuesday          [ ]                [ ]
+
+    """
+
+  questions = """
+    Question 1 of 3: Day
+    Room: up to 10 characters.
+    Answer 1:
+
+    Question 2 of 3: Monday
+    Room: 2 checkboxes. Type the number or name of each one to tick, with commas between.
+    Choice 1: Morning
+    Choice 2: Evening
+    Answer 2:
+
+    Question 3 of 3: Tuesday
+    Room: 2 checkboxes. Type the number or name of each one to tick, with commas between.
+    Choice 1: Morning
+    Choice 2: Evening
+    Answer 3:
+    """
+
+  expect_asked(form, questions, code: "5084408769")
+  expected = """
+    Day:             Morning:           Evening:
+
+    Monday           [ ]                [X]
+    Tuesday          [X]                [X]
+
+    """
+
+  expect_filled(form, ["", "evening", "morning, evening"], expected)
+}
+
+test "the heading of a column of checkboxes keeps its upper row" with scenarios {
+  form = """
+                           Not
+                 Passed    Tested
+    Brakes       ( )       ( )
+
+               Strongly                         Strongly
+               Agree      Agree      Disagree   Disagree
+    Fair pay   ( )        ( )        ( )        ( )
+
+    """
+
+  questions = """
+    Question 1 of 2: Brakes
+    Room: 2 checkboxes. Type the number or name of each one to tick, with commas between.
+    Choice 1: Passed
+    Choice 2: Not Tested
+    Answer 1:
+
+    Question 2 of 2: Fair pay
+    Room: 4 checkboxes. Type the number or name of each one to tick, with commas between.
+    Choice 1: Strongly Agree
+    Choice 2: Agree
+    Choice 3: Disagree
+    Choice 4: Strongly Disagree
+    Answer 2:
+    """
+
+  expect_asked(form, questions, code: "98f9f49f5f")
+
+  expected = """
+                           Not
+                 Passed    Tested
+    Brakes       ( )       (X)
+
+               Strongly                         Strongly
+               Agree      Agree      Disagree   Disagree
+    Fair pay   ( )        (X)        ( )        ( )
+
+    """
+
+  expect_filled(form, ["not tested", "Agree"], expected)
+}
+
+test "the heading of a column of blanks keeps its upper row" with scenarios {
+  form = """
+    Day    Start    End
+           time     time
+    Mon    _____    _____
+    Tue    _____    _____
+
+    """
+
+  questions = """
+    Note: Day
+
+    Question 1 of 4: Mon, Start time
+    Room: up to 5 characters.
+    Answer 1:
+
+    Question 2 of 4: Mon, End time
+    Room: up to 5 characters.
+    Answer 2:
+
+    Question 3 of 4: Tue, Start time
+    Room: up to 5 characters.
+    Answer 3:
+
+    Question 4 of 4: Tue, End time
+    Room: up to 5 characters.
+    Answer 4:
+    """
+
+  expect_asked(form, questions, code: "1ab325ab47")
 }

@@ -1,6 +1,8 @@
+import server/scenarios
 import ./filling
 import ./form { Form }
 import ./helpers { asked, filled }
+import ./main { expect_asked, expect_filled, expect_refused }
 import ./question_file
 import ./sheet { Span }
 
@@ -367,4 +369,340 @@ test "checkboxes don't take a caption that's nearer to them than to its blank's 
     """
 
   expect asked(text) == "[I confirm this is true.]; Signed=22; Date=14; Approved=Yes/No"
+}
+
+test "a form with nothing drawn is asked and filled" with scenarios {
+  form = """
+    TRAINING REQUEST
+
+    Name:
+    Department:
+    Dates:                    Cost:
+
+    Is your manager aware?  Y / N
+
+    Travel (circle one):  Car   Train   Air
+
+    Why do you need this course?
+
+
+
+    Signature:                Date:
+
+    """
+
+  expect_refused(
+    form,
+    ["Ann Lee", "", "13 to 15 March 2027", "$450"],
+    `Answer 3, to "Dates": It doesn't fit. It takes 19 characters, `
+      + "and the room is up to 17 characters.",
+  )
+
+  questions = """
+    Section: TRAINING REQUEST
+
+    Question 1 of 9: Name
+    Room: up to 74 characters.
+    Answer 1:
+
+    Question 2 of 9: Department
+    Room: up to 68 characters.
+    Answer 2:
+
+    Question 3 of 9: Dates
+    Room: up to 17 characters.
+    Answer 3:
+
+    Question 4 of 9: Cost
+    Room: up to 48 characters.
+    Answer 4:
+
+    Question 5 of 9: Is your manager aware?
+    Room: 2 choices. Type the number or name of each one to circle, with commas between.
+    Choice 1: Y
+    Choice 2: N
+    Answer 5:
+
+    Question 6 of 9: Travel (circle one)
+    Room: 3 choices. Type the number or name of each one to circle, with commas between.
+    Choice 1: Car
+    Choice 2: Train
+    Choice 3: Air
+    Answer 6:
+
+    Question 7 of 9: Why do you need this course?
+    Room: 1 line of up to 51 characters, then 2 lines of up to 80 characters.
+    Answer 7:
+
+    Question 8 of 9: Signature
+    Room: up to 13 characters.
+    Answer 8:
+
+    Question 9 of 9: Date
+    Room: up to 48 characters.
+    Answer 9:
+    """
+
+  expect_asked(form, questions, code: "46ff611e7b")
+  expected = """
+    TRAINING REQUEST
+
+    Name: Ann Lee
+    Department:
+    Dates: 3 to 5 March 2027  Cost: $450
+
+    Is your manager aware? (Y)/ N
+
+    Travel (circle one):  Car   Train  (Air)
+
+    Why do you need this course? Our team moves to the new payroll system in April,
+    and I will be the one who trains the others.
+
+
+    Signature: A. Lee         Date: 7 Jan 2027
+
+    """
+
+  expect_filled(
+    form,
+    [
+      "Ann Lee",
+      "",
+      "3 to 5 March 2027",
+      "$450",
+      "y",
+      "3",
+      "Our team moves to the new payroll system in April, and I will be the one who trains the others.",
+      "A. Lee",
+      "7 Jan 2027",
+    ],
+    expected,
+  )
+}
+
+test "open labels are asked among the spaces that are drawn" with scenarios {
+  form = """
+    Job details:
+
+    Reason:  [ ] Sick  [ ] Other:
+
+    Notes:
+    ______________________________
+
+    Title: ____________  Grade:
+
+    Comments:
+
+
+    Signed: ______________
+
+    Return this form to:
+        Payroll, Room 12.
+
+    """
+
+  questions = """
+    Section: Job details
+
+    Question 1 of 7: Reason
+    Room: 2 checkboxes. Type the number or name of each one to tick, with commas between.
+    Choice 1: Sick
+    Choice 2: Other
+    Answer 1:
+
+    Question 2 of 7: Reason, Other
+    Room: up to 50 characters.
+    Answer 2:
+
+    Question 3 of 7: Notes
+    Room: up to 30 characters.
+    Answer 3:
+
+    Question 4 of 7: Title
+    Room: up to 12 characters.
+    Answer 4:
+
+    Question 5 of 7: Grade
+    Room: up to 52 characters.
+    Answer 5:
+
+    Question 6 of 7: Comments
+    Room: up to 70 characters.
+    Answer 6:
+
+    Question 7 of 7: Signed
+    Room: up to 14 characters.
+    Answer 7:
+
+    Note: Return this form to: Payroll, Room 12.
+    """
+
+  expect_asked(form, questions, code: "8e8cf60793")
+  expected = """
+    Job details:
+
+    Reason:  [ ] Sick  [X] Other: Jury duty
+
+    Notes:
+    ______________________________
+
+    Title: Clerk_______  Grade: 4
+
+    Comments: Back on Monday
+
+
+    Signed: A. Lee________
+
+    Return this form to:
+        Payroll, Room 12.
+
+    """
+
+  expect_filled(
+    form,
+    ["other", "Jury duty", "", "Clerk", "4", "Back on Monday", "A. Lee"],
+    expected,
+  )
+}
+
+test "a label with no room, or a list that's been circled, stays a note" with scenarios {
+  form = """
+    Do you smoke? (Y/N)
+
+    If you have worked for this company before, in which year did you leave?
+
+    Room:   Floor:
+
+    Are you a first aider? (Y)/ N
+
+    """
+
+  questions = """
+    Question 1 of 3: Do you smoke? (Y/N)
+    Room: up to 60 characters.
+    Answer 1:
+
+    Question 2 of 3: If you have worked for this company before, in which year did you leave?
+    Room: up to 20 characters.
+    Answer 2:
+
+    Note: Room:
+
+    Question 3 of 3: Floor
+    Room: up to 65 characters.
+    Answer 3:
+
+    Note: Are you a first aider? (Y)/ N
+    """
+
+  expect_asked(form, questions, code: "fa11eaf607")
+}
+
+test "labels over a row of checkboxes that has its own label are open" with scenarios {
+  form = """
+    Name:                      Staff no:
+    Dept:                      Phone:
+
+    Leave type:  [ ] Annual  [ ] Sick  [ ] Unpaid  [ ] Other
+
+    """
+
+  questions = """
+    Question 1 of 5: Name
+    Room: up to 19 characters.
+    Answer 1:
+
+    Question 2 of 5: Staff no
+    Room: up to 43 characters.
+    Answer 2:
+
+    Question 3 of 5: Dept
+    Room: up to 19 characters.
+    Answer 3:
+
+    Question 4 of 5: Phone
+    Room: up to 46 characters.
+    Answer 4:
+
+    Question 5 of 5: Leave type
+    Room: 4 checkboxes. Type the number or name of each one to tick, with commas between.
+    Choice 1: Annual
+    Choice 2: Sick
+    Choice 3: Unpaid
+    Choice 4: Other
+    Answer 5:
+    """
+
+  expect_asked(form, questions, code: "d45f72abd0")
+  expected = """
+    Name: Ann Lee              Staff no: 4412
+    Dept: Accounts             Phone: 555 0101
+
+    Leave type:  [ ] Annual  [X] Sick  [ ] Unpaid  [ ] Other
+
+    """
+
+  expect_filled(form, ["Ann Lee", "4412", "Accounts", "555 0101", "sick"], expected)
+}
+
+test "captions under signature lines are asked once, over labeled checkboxes" with scenarios {
+  form = """
+    ______________________        ______________
+    Signed:                       Date:
+
+    Approved:  [ ] Yes  [ ] No
+
+    """
+
+  questions = """
+    Question 1 of 3: Signed
+    Room: up to 22 characters.
+    Answer 1:
+
+    Question 2 of 3: Date
+    Room: up to 14 characters.
+    Answer 2:
+
+    Question 3 of 3: Approved
+    Room: 2 checkboxes. Type the number or name of each one to tick, with commas between.
+    Choice 1: Yes
+    Choice 2: No
+    Answer 3:
+    """
+
+  expect_asked(form, questions, code: "8f1d2d24a6")
+}
+
+test "captions under signature lines are asked once, under a labeled blank too" with scenarios {
+  form = """
+    Name: _______
+
+    ______________________        ______________
+    Signed:                       Date:
+
+    Approved:  [ ] Yes  [ ] No
+
+    """
+
+  questions = """
+    Question 1 of 4: Name
+    Room: up to 7 characters.
+    Answer 1:
+
+    Question 2 of 4: Signed
+    Room: up to 22 characters.
+    Answer 2:
+
+    Question 3 of 4: Date
+    Room: up to 14 characters.
+    Answer 3:
+
+    Question 4 of 4: Approved
+    Room: 2 checkboxes. Type the number or name of each one to tick, with commas between.
+    Choice 1: Yes
+    Choice 2: No
+    Answer 4:
+    """
+
+  expect_asked(form, questions, code: "007df12790")
 }

@@ -1,6 +1,8 @@
+import server/scenarios
 import ./filling { Rejected, Rejections }
 import ./form { Form }
 import ./helpers { filled }
+import ./main { expect_asked, expect_filled }
 import ./room
 
 test filled {
@@ -143,4 +145,35 @@ test "an amount that's too long for the boxes before its point is reported" {
   expect filled("Fee [_][_].00", ["123"]) fails Rejections {
     all: [Rejected { question: 0, misfit: :too_long(3) }],
   }
+}
+
+test "an amount is written up against its decimal point" with scenarios {
+  form =
+    "Fare: $________.__\n\nHotel: $[_][_][_][_].[_][_]\n\nAdvance: $______.00\n\nDate: __.__.____\n"
+
+  expect_filled(
+    form,
+    ["12.50", "98.5", "200", "7.1.2027"],
+    "Fare: $______12.50\n\nHotel: $[_][_][9][8].[5][_]\n\nAdvance: $___200.00\n\nDate: 7_.1_.2027\n",
+  )
+
+  questions = """
+    Question 1 of 4: Fare: $
+    Room: 2 parts, typed as up to 8 characters, a dot, up to 2 characters.
+    Answer 1:
+
+    Question 2 of 4: Hotel: $
+    Room: 2 parts, typed as up to 4 characters, a dot, up to 2 characters.
+    Answer 2:
+
+    Question 3 of 4: Advance: $ (.00)
+    Room: up to 6 characters.
+    Answer 3:
+
+    Question 4 of 4: Date
+    Room: 3 parts, typed as up to 2 characters, a dot, up to 2 characters, a dot, up to 4 characters.
+    Answer 4:
+    """
+
+  expect_asked(form, questions, code: "9198f25d43")
 }

@@ -1,6 +1,8 @@
 // Draws rows of labeled fields, some of which are as small as a checkbox.
+import server/scenarios
 import ./form { Form }
 import ./helpers { filled }
+import ./main { expect_asked, expect_filled }
 import ./room
 
 table Field  | drawn: Str | room: Str                          | answer: Str | written: Str {
@@ -132,4 +134,62 @@ test "a small blank at the end of a row leaves each name with its own box" (
 test "a small blank that's exactly under a table's blank is its next row, as any blank is" {
   text = "      In     Out\nMon   _____  _____\n\nAge:  " + each("[   ]", "_____")
   expect Form(text).questions()[2].label == "Age, In"
+}
+
+test "a small space after a label takes text" with scenarios {
+  form = """
+    First name: __________  MI: [_]  Last name: __________
+
+    Age: [   ]  Grade: _
+
+    Approved: [ ]
+
+    Shift: [_] Day  [_] Night
+
+    """
+
+  expect_filled(form, ["Ana", "N", "Silva", "42", "B", "yes", "night"], """
+    First name: Ana_______  MI: [N]  Last name: Silva_____
+
+    Age: [42 ]  Grade: B
+
+    Approved: [X]
+
+    Shift: [_] Day  [X] Night
+
+    """)
+
+  questions = """
+    Question 1 of 7: First name
+    Room: up to 10 characters.
+    Answer 1:
+
+    Question 2 of 7: MI
+    Room: up to 1 character.
+    Answer 2:
+
+    Question 3 of 7: Last name
+    Room: up to 10 characters.
+    Answer 3:
+
+    Question 4 of 7: Age
+    Room: up to 3 characters.
+    Answer 4:
+
+    Question 5 of 7: Grade
+    Room: up to 1 character.
+    Answer 5:
+
+    Question 6 of 7: Approved
+    Room: one checkbox. Type yes or no.
+    Answer 6:
+
+    Question 7 of 7: Shift
+    Room: 2 checkboxes. Type the number or name of each one to tick, with commas between.
+    Choice 1: Day
+    Choice 2: Night
+    Answer 7:
+    """
+
+  expect_asked(form, questions, code: "75c180795e")
 }

@@ -1,7 +1,9 @@
 // Draws framed tables that have values printed in some of their cells.
 import unicode
+import server/scenarios
 import ./form { Form }
 import ./helpers { asked }
+import ./main { expect_asked, expect_filled }
 
 type Frame = unruled | markdown | boxed | ruled
 
@@ -197,4 +199,52 @@ test "a tall cell is still one answer, between rules or after a prompt" {
   expect asked("{top}{rule}| Town |      |\n{rule}| Road |      |\n|      |      |")
     == "[Item]; Town, Text=6; Road, Text=6+6"
   expect asked("{top}{rule}| Why? |      |\n|      |      |") == "[Item]; Why? Text=6+6"
+}
+
+test "a value in a table's cell is a note, and hides no other cell" with scenarios {
+  form = """
+    | Day | In    | Out   |
+    |-----|-------|-------|
+    | Mon | 09:00 |       |
+    | Tue |       | 16:00 |
+    | Wed |       |       |
+
+    """
+
+  questions = """
+    Note: Day
+
+    Note: 09:00
+
+    Question 1 of 4: Mon, Out
+    Room: up to 7 characters.
+    Answer 1:
+
+    Question 2 of 4: Tue, In
+    Room: up to 7 characters.
+    Answer 2:
+
+    Note: 16:00
+
+    Question 3 of 4: Wed, In
+    Room: up to 7 characters.
+    Answer 3:
+
+    Question 4 of 4: Wed, Out
+    Room: up to 7 characters.
+    Answer 4:
+    """
+
+  expect_asked(form, questions, code: "8c5e423bcf")
+
+  expected = """
+    | Day | In    | Out   |
+    |-----|-------|-------|
+    | Mon | 09:00 | 17:00 |
+    | Tue | 08:30 | 16:00 |
+    | Wed | 10:00 | 18:15 |
+
+    """
+
+  expect_filled(form, ["17:00", "08:30", "10:00", "18:15"], expected)
 }

@@ -1,3 +1,5 @@
+import server/scenarios
+import ./main { expect_asked, expect_filled, expect_refused }
 import ./room
 import ./spaces { Space }
 
@@ -135,4 +137,67 @@ test "a bare number is only a position if it can't be meant for another choice" 
       expect picked(views, number) fails Unclear.unknown(number)
     }
   }
+}
+
+test "a number that begins another choice's name isn't taken for a position" with scenarios {
+  form = """
+    Rating: ( ) 5 Excellent  ( ) 4 Good  ( ) 3 Fair  ( ) 2 Weak  ( ) 1 Poor
+
+    Dependants: [ ] None  [ ] 1 child  [ ] 2 children
+
+    Priority: [ ] 1 Low  [ ] 2 Normal  [ ] 3 High
+
+    Notice: [ ] 10 days  [ ] 20 days
+
+    """
+
+  expect_refused(
+    form,
+    ["5"],
+    `Answer 1, to "Rating": "5" isn't a choice. There are 5 checkboxes. `
+      + "Type the name of each one to tick, with commas between.",
+  )
+
+  questions = """
+    Question 1 of 4: Rating
+    Room: 5 checkboxes. Type the name of each one to tick, with commas between.
+    Choice 1: 5 Excellent
+    Choice 2: 4 Good
+    Choice 3: 3 Fair
+    Choice 4: 2 Weak
+    Choice 5: 1 Poor
+    Answer 1:
+
+    Question 2 of 4: Dependants
+    Room: 3 checkboxes. Type the name of each one to tick, with commas between.
+    Choice 1: None
+    Choice 2: 1 child
+    Choice 3: 2 children
+    Answer 2:
+
+    Question 3 of 4: Priority
+    Room: 3 checkboxes. Type the number or name of each one to tick, with commas between.
+    Choice 1: 1 Low
+    Choice 2: 2 Normal
+    Choice 3: 3 High
+    Answer 3:
+
+    Question 4 of 4: Notice
+    Room: 2 checkboxes. Type the number or name of each one to tick, with commas between.
+    Choice 1: 10 days
+    Choice 2: 20 days
+    Answer 4:
+    """
+
+  expect_asked(form, questions, code: "691165b885")
+  expect_filled(form, ["5 excellent", "choice 3", "2", "2"], """
+    Rating: (X) 5 Excellent  ( ) 4 Good  ( ) 3 Fair  ( ) 2 Weak  ( ) 1 Poor
+
+    Dependants: [ ] None  [ ] 1 child  [X] 2 children
+
+    Priority: [ ] 1 Low  [X] 2 Normal  [ ] 3 High
+
+    Notice: [ ] 10 days  [X] 20 days
+
+    """)
 }

@@ -1,6 +1,8 @@
 // Draws groups of checkboxes that came with some of their boxes ticked.
+import server/scenarios
 import ./form { Form }
 import ./helpers { filled, questions_of }
+import ./main { expect_asked, expect_filled }
 
 // `written` is how filling ticks the empty box.
 table Checkbox | clear: Str | ticked: Str | written: Str {
@@ -128,4 +130,106 @@ test "a mark stays text unless an empty box of its shape is in its row or its co
   )
 
   expect not questions_of(text).any(question => question.contains("*"))
+}
+
+test "a tick that the form came with is offered, and is cleared by another choice" with scenarios {
+  form = """
+    Contract: (X) Full time  ( ) Part time  ( ) Casual
+
+    Site: [   ] Leeds  [ X ] York
+
+    Paid by:
+    ● Transfer
+    ○ Cheque
+
+    Mark one (X): ( ) Tea  ( ) Coffee
+
+    """
+
+  expect_filled(form, ["part time", "1", "cheque", "tea"], """
+    Contract: ( ) Full time  (X) Part time  ( ) Casual
+
+    Site: [ X ] Leeds  [   ] York
+
+    Paid by:
+    ○ Transfer
+    ● Cheque
+
+    Mark one (X): (X) Tea  ( ) Coffee
+
+    """)
+
+  how = "Type the number or name of each one to tick, with commas between."
+  questions = """
+    Question 1 of 4: Contract
+    Room: 3 checkboxes. {how} That clears the others.
+    Choice 1: Full time (already ticked)
+    Choice 2: Part time
+    Choice 3: Casual
+    Answer 1:
+
+    Question 2 of 4: Site
+    Room: 2 checkboxes. {how} That clears the others.
+    Choice 1: Leeds
+    Choice 2: York (already ticked)
+    Answer 2:
+
+    Question 3 of 4: Paid by
+    Room: 2 checkboxes. {how} That clears the others.
+    Choice 1: Transfer (already ticked)
+    Choice 2: Cheque
+    Answer 3:
+
+    Question 4 of 4: Mark one (X)
+    Room: 2 checkboxes. {how}
+    Choice 1: Tea
+    Choice 2: Coffee
+    Answer 4:
+    """
+
+  expect_asked(form, questions, code: "09dd09754f")
+}
+
+test "a tick, a star or a filled square beside an empty box came ticked" with scenarios {
+  form = """
+    Insured? (✓) Yes  ( ) No
+
+    Driver?  [*] Yes  [ ] No
+
+    Member?  ■ Yes  □ No
+
+    """
+
+  questions = """
+    Question 1 of 3: Insured?
+    Room: 2 checkboxes. Type the number or name of each one to tick, with commas between. That clears the others.
+    Choice 1: Yes (already ticked)
+    Choice 2: No
+    Answer 1:
+
+    Question 2 of 3: Driver?
+    Room: 2 checkboxes. Type the number or name of each one to tick, with commas between. That clears the others.
+    Choice 1: Yes (already ticked)
+    Choice 2: No
+    Answer 2:
+
+    Question 3 of 3: Member?
+    Room: 2 checkboxes. Type the number or name of each one to tick, with commas between. That clears the others.
+    Choice 1: Yes (already ticked)
+    Choice 2: No
+    Answer 3:
+    """
+
+  expect_asked(form, questions, code: "8d9d0bd7fa")
+
+  expected = """
+    Insured? (✓) Yes  ( ) No
+
+    Driver?  [ ] Yes  [X] No
+
+    Member?  □ Yes  ☒ No
+
+    """
+
+  expect_filled(form, ["yes", "no", "no"], expected)
 }

@@ -1,6 +1,8 @@
 // Draws rows that read as well with each name before its box as after it.
+import server/scenarios
 import ./form { Form }
 import ./helpers { Checkbox, filled }
+import ./main { expect_asked, expect_filled, expect_refused }
 import ./question_file
 
 table Blank | drawn: Str {
@@ -126,4 +128,44 @@ test "a box that's asked by itself has both names in its label, and only takes y
   label = Form(text).questions()[0].label
   expect label == `Either "Urgent" (before the box) or "Paid? Cash" (after the box)`
   expect filled(text, ["urgent", "", ""]) fails _
+}
+
+test "a box whose name could be on either side is asked with both" with scenarios {
+  site = "Site: [ ] Leeds [ ] Other ________\n"
+  form = "Which shift?\nDay [ ] Night [ ] Other ________\n\n{site}"
+  expect_refused(
+    form,
+    ["Night"],
+    `Answer 1, to "Which shift?": "Night" isn't a choice. There are 2 checkboxes. `
+      + "Type the number of each one to tick, with commas between.",
+  )
+
+  questions = """
+    Question 1 of 4: Which shift?
+    Room: 2 checkboxes. Type the number of each one to tick, with commas between.
+    Choice 1: Either "Day" (before the box) or "Night" (after the box)
+    Choice 2: Either "Night" (before the box) or "Other" (after the box)
+    Answer 1:
+
+    Question 2 of 4: Other
+    Room: up to 8 characters.
+    Answer 2:
+
+    Question 3 of 4: Site
+    Room: 2 checkboxes. Type the number or name of each one to tick, with commas between.
+    Choice 1: Leeds
+    Choice 2: Other
+    Answer 3:
+
+    Question 4 of 4: Site, Other
+    Room: up to 8 characters.
+    Answer 4:
+    """
+
+  expect_asked(form, questions, code: "d5f83f6d82")
+  expect_filled(
+    form,
+    ["2", "", "leeds"],
+    "Which shift?\nDay [ ] Night [X] Other ________\n\nSite: [X] Leeds [ ] Other ________\n",
+  )
 }

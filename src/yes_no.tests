@@ -1,6 +1,8 @@
 // Draws questions that have "Y/N" after them, in each place that a label can be.
+import server/scenarios
 import ./form { Form }
 import ./helpers { asked }
+import ./main { expect_asked, expect_filled }
 
 // Each Q is a question and its "Y/N".
 const layouts: List<Text> = [
@@ -210,4 +212,190 @@ test "a Y/N that heads a table's column has no room" {
   expect asked("Item     Lost? Y/N\nLaptop   ______") == "[Item]; Laptop, Lost? Y/N=6"
   expect asked("Item     Lost? Y/N   Found? Y/N\nLaptop   [ ]         [ ]")
     == "[Item]; Laptop=Lost? Y/N/Found? Y/N"
+}
+
+test "a question is asked by its words, however far away its Y/N is" with scenarios {
+  form = """
+    Do you smoke?                    Y/N
+    Do you wear glasses?             Y/N
+    Do you swim?  Yes/No
+    Do you drive?  (Y/N) ___
+
+    """
+
+  questions = """
+    Question 1 of 4: Do you smoke? Y/N
+    Room: up to 43 characters.
+    Answer 1:
+
+    Question 2 of 4: Do you wear glasses? Y/N
+    Room: up to 43 characters.
+    Answer 2:
+
+    Question 3 of 4: Do you swim? Yes/No
+    Room: up to 59 characters.
+    Answer 3:
+
+    Question 4 of 4: Do you drive? (Y/N)
+    Room: up to 3 characters.
+    Answer 4:
+    """
+
+  expect_asked(form, questions, code: "a8c9be4756")
+}
+
+test "a Y/N question is asked when a follow-up is indented under it" with scenarios {
+  form = """
+    HEALTH
+
+    1. Do you smoke? Y/N
+       If yes, how many a day? ______
+
+    2. Do you take any medicine? Y/N
+       If yes, which? ______________________
+
+    """
+
+  questions = """
+    Section: HEALTH
+
+    Question 1 of 4: 1. Do you smoke? Y/N
+    Room: up to 59 characters.
+    Answer 1:
+
+    Question 2 of 4: If yes, how many a day?
+    Room: up to 6 characters.
+    Answer 2:
+
+    Question 3 of 4: 2. Do you take any medicine? Y/N
+    Room: up to 47 characters.
+    Answer 3:
+
+    Question 4 of 4: If yes, which?
+    Room: up to 22 characters.
+    Answer 4:
+    """
+
+  expect_asked(form, questions, code: "99b92ef4d7")
+  expected = """
+    HEALTH
+
+    1. Do you smoke? Y/N N
+       If yes, how many a day? ______
+
+    2. Do you take any medicine? Y/N Y
+       If yes, which? Insulin_______________
+
+    """
+
+  expect_filled(form, ["N", "", "Y", "Insulin"], expected)
+}
+
+test "a Y/N question is asked when a blank or a checkbox comes next" with scenarios {
+  form = """
+    Name: __________
+
+    Do you have a car? Y/N
+    If yes, registration: __________
+
+    Is it insured? Yes/No
+
+    Fuel: [ ] Petrol  [ ] Diesel
+
+    May we phone you?     Y/N
+    [ ] I agree to the rules
+
+    """
+
+  questions = """
+    Question 1 of 7: Name
+    Room: up to 10 characters.
+    Answer 1:
+
+    Question 2 of 7: Do you have a car? Y/N
+    Room: up to 57 characters.
+    Answer 2:
+
+    Question 3 of 7: If yes, registration
+    Room: up to 10 characters.
+    Answer 3:
+
+    Question 4 of 7: Is it insured? Yes/No
+    Room: up to 58 characters.
+    Answer 4:
+
+    Question 5 of 7: Fuel
+    Room: 2 checkboxes. Type the number or name of each one to tick, with commas between.
+    Choice 1: Petrol
+    Choice 2: Diesel
+    Answer 5:
+
+    Question 6 of 7: May we phone you? Y/N
+    Room: up to 54 characters.
+    Answer 6:
+
+    Question 7 of 7: I agree to the rules
+    Room: one checkbox. Type yes or no.
+    Answer 7:
+    """
+
+  expect_asked(form, questions, code: "a4e1f27937")
+}
+
+test "a Y/N question that labels the line under it is only asked once" with scenarios {
+  form = """
+    Do you have a car? Y/N
+    __________
+
+    Job details:
+    Title: __________
+
+    """
+
+  questions = """
+    Question 1 of 2: Do you have a car? Y/N
+    Room: up to 10 characters.
+    Answer 1:
+
+    Section: Job details
+
+    Question 2 of 2: Title
+    Room: up to 10 characters.
+    Answer 2:
+    """
+
+  expect_asked(form, questions, code: "cb805f4519")
+}
+
+test "a Y/N question is asked two empty lines under a blank and its checkboxes" with scenarios {
+  form = """
+    Start:    ____________  [ ] AM  [ ] PM
+
+
+    Smoker?              Y/N
+       If yes, brand: ____________
+
+    """
+
+  questions = """
+    Question 1 of 4: Start
+    Room: up to 12 characters.
+    Answer 1:
+
+    Question 2 of 4: Start
+    Room: 2 checkboxes. Type the number or name of each one to tick, with commas between.
+    Choice 1: AM
+    Choice 2: PM
+    Answer 2:
+
+    Question 3 of 4: Smoker? Y/N
+    Room: up to 55 characters.
+    Answer 3:
+
+    Question 4 of 4: If yes, brand
+    Room: up to 12 characters.
+    Answer 4:
+    """
+
+  expect_asked(form, questions, code: "a57b19544c")
 }
