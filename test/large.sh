@@ -1,17 +1,44 @@
 #!/bin/sh
-# Asks and fills a form of 60,000 questions, whose labels can only be paired from its far end.
+# Asks and fills very large forms with the built program, $PROGRAM. Each function that draws a form
+# is called twice: with its empty spaces for form.txt, and with its answers for expected.txt.
 set -e
 
-awk 'BEGIN { for (n = 1; n <= 60000; n++) print "Field " n "\n____________" }' > form.txt
-awk 'BEGIN { for (n = 1; n <= 60000; n++) print "Field " n "\n" substr(n "____________", 1, 12) }' \
-  > expected.txt
+# Asks form.txt, types the answers with the awk rules in $1, which set `answer` before each Answer
+# line, and expects the filled form to be expected.txt. Any other arguments are options for `fill`.
+expect_filled_by() {
+  rules=$1
+  shift
+  "$PROGRAM" ask form.txt | awk "$rules"' /^Answer/ { $0 = $0 answer } { print }' > questions.txt
+  "$PROGRAM" fill "$@" form.txt questions.txt 2> /dev/null | cmp - expected.txt
+}
 
-"$PROGRAM" ask form.txt |
-  awk '/^Question/ { field = $NF } /^Answer/ { $0 = $0 field } { print }' > questions.txt
-"$PROGRAM" fill form.txt questions.txt | cmp - expected.txt
+# Does the same, with $1 as the answer to every question.
+expect_filled_with() {
+  answer=$1
+  shift
+  expect_filled_by "BEGIN { answer = \"$answer\" }" "$@"
+}
+
+# Expects $1 of the questions and choices that were just asked to have one of the names in $2.
+expect_asked() {
+  test "$(grep -cE ": ($2)\$" questions.txt)" = "$1"
+}
+
+# The labels of these 60,000 questions can only be paired from the form's far end.
+labels_over_blanks() {
+  awk -v is_filled="$1" 'BEGIN {
+    for (n = 1; n <= 60000; n++) {
+      print "Field " n "\n" substr((is_filled ? n : "") "____________", 1, 12)
+    }
+  }'
+}
+
+labels_over_blanks 0 > form.txt
+labels_over_blanks 1 > expected.txt
+expect_filled_by '/^Question/ { answer = $NF }'
 
 # Each of 60,000 rows has to find its own label, with the headings far above it.
-rows() {
+rows_of_checkboxes() {
   awk -v box="$1" 'BEGIN {
     print "Yes   No"
     for (n = 1; n <= 30000; n++) print "[ ]   " box "   Item " n "?"
@@ -19,28 +46,24 @@ rows() {
   }'
 }
 
-rows '[ ]' > form.txt
-rows '[X]' > expected.txt
-"$PROGRAM" ask form.txt |
-  awk '/^Room/ { answer = /checkboxes/ ? "no" : "" } /^Answer/ { $0 = $0 answer } { print }' \
-  > questions.txt
-"$PROGRAM" fill form.txt questions.txt 2> /dev/null | cmp - expected.txt
+rows_of_checkboxes '[ ]' > form.txt
+rows_of_checkboxes '[X]' > expected.txt
+expect_filled_by '/^Room/ { answer = /checkboxes/ ? "no" : "" }'
 
 # The only empty box is 60,000 rows under the first of the ticks that it vouches for.
-list() {
+list_of_ticks() {
   awk -v others="$1" -v last="$2" 'BEGIN {
     for (n = 1; n <= 60000; n++) print others " Item " n
     print last " Last"
   }'
 }
 
-list '(X)' '( )' > form.txt
-list '( )' '(X)' > expected.txt
-"$PROGRAM" ask form.txt | sed 's/^Answer 1:/& last/' > questions.txt
-"$PROGRAM" fill form.txt questions.txt 2> /dev/null | cmp - expected.txt
+list_of_ticks '(X)' '( )' > form.txt
+list_of_ticks '( )' '(X)' > expected.txt
+expect_filled_with last
 
 # Each of 20,000 parts has small blanks, an amount, and boxes that are offered with two names.
-parts() {
+small_blanks_and_amounts() {
   awk -v small="$1" -v amount="$2" -v box="$3" 'BEGIN {
     for (n = 1; n <= 20000; n++) {
       print "Age: [" small "  ]  Fee: $___" amount ".00\n"
@@ -49,13 +72,12 @@ parts() {
   }'
 }
 
-parts ' ' _ ' ' > form.txt
-parts 2 2 X > expected.txt
-"$PROGRAM" ask form.txt | sed 's/^Answer [0-9]*:/& 2/' > questions.txt
-"$PROGRAM" fill form.txt questions.txt 2> /dev/null | cmp - expected.txt
+small_blanks_and_amounts ' ' _ ' ' > form.txt
+small_blanks_and_amounts 2 2 X > expected.txt
+expect_filled_with 2
 
 # Each of 20,000 parts has open labels, with tabs and with empty lines, and words to circle.
-undrawn() {
+open_labels_and_circles() {
   awk -v name="$1" -v list="$2" -v why="$3" 'BEGIN {
     for (n = 1; n <= 20000; n++) {
       print "Name:" name "\tCar?  Y /" list "\nGo by (circle):  A /" list "\nWhy?" why "\n\n\n"
@@ -63,13 +85,12 @@ undrawn() {
   }'
 }
 
-undrawn '\t' ' N' '' > form.txt
-undrawn ' 2 ' '(N)' ' 2' > expected.txt
-"$PROGRAM" ask form.txt | sed 's/^Answer [0-9]*:/& 2/' > questions.txt
-"$PROGRAM" fill form.txt questions.txt 2> /dev/null | cmp - expected.txt
+open_labels_and_circles '\t' ' N' '' > form.txt
+open_labels_and_circles ' 2 ' '(N)' ' 2' > expected.txt
+expect_filled_with 2
 
 # Each of 10,000 parts has open labels over checkboxes, a Y/N that's set apart, and a table.
-near() {
+open_labels_near_spaces() {
   awk -v text="$1" -v cell="$2" -v box="$3" 'BEGIN {
     for (n = 1; n <= 10000; n++) {
       printf "%-20sPhone:%s\n\nLeave:  [ ] Annual  [%s] Sick\n\n", "Dept:" text, text, box
@@ -79,14 +100,13 @@ near() {
   }'
 }
 
-near '' _ ' ' > form.txt
-near ' 2' 2 X > expected.txt
-"$PROGRAM" ask form.txt | sed 's/^Answer [0-9]*:/& 2/' > questions.txt
-test "$(grep -cE ': (Phone|Smoker\? Y/N|Monday, In)$' questions.txt)" = 30000
-"$PROGRAM" fill form.txt questions.txt 2> /dev/null | cmp - expected.txt
+open_labels_near_spaces '' _ ' ' > form.txt
+open_labels_near_spaces ' 2' 2 X > expected.txt
+expect_filled_with 2
+expect_asked 30000 'Phone|Smoker\? Y/N|Monday, In'
 
 # Each of 10,000 parts has a Y/N over its follow-up, signs after headings, and captioned lines.
-follow_ups() {
+follow_ups_and_captions() {
   awk -v text="$1" -v cell="$2" -v box="$3" 'BEGIN {
     for (n = 1; n <= 10000; n++) {
       printf "Item     Sent?   Paid?\nLaptop   [ ]     [%s]\n\n", box
@@ -97,14 +117,13 @@ follow_ups() {
   }'
 }
 
-follow_ups '' _ ' ' > form.txt
-follow_ups ' 2' 2 X > expected.txt
-"$PROGRAM" ask form.txt | sed 's/^Answer [0-9]*:/& 2/' > questions.txt
-test "$(grep -cE ': (Paid|Smoker\? Y/N|Signed)$' questions.txt)" = 30000
-"$PROGRAM" fill form.txt questions.txt 2> /dev/null | cmp - expected.txt
+follow_ups_and_captions '' _ ' ' > form.txt
+follow_ups_and_captions ' 2' 2 X > expected.txt
+expect_filled_with 2
+expect_asked 30000 'Paid|Smoker\? Y/N|Signed'
 
 # Each of 20,000 parts has an answer in its usual capitals, one with no room for them, and choices.
-names() {
+names_in_capitals() {
   awk -v roomy="$1" -v tight="$2" -v box="$3" 'BEGIN {
     for (n = 1; n <= 20000; n++) {
       print "Name: " roomy "_\nBorn as: " tight "\nOf: [" box "] strauß  [ ] other\n"
@@ -112,14 +131,13 @@ names() {
   }'
 }
 
-names _______ ______ ' ' > form.txt
-names STRAUSS STRAUẞ X > expected.txt
-"$PROGRAM" ask form.txt | sed 's/^Answer [0-9]*:/& Strauß/' > questions.txt
-"$PROGRAM" fill --capitals form.txt questions.txt 2> /dev/null | cmp - expected.txt
+names_in_capitals _______ ______ ' ' > form.txt
+names_in_capitals STRAUSS STRAUẞ X > expected.txt
+expect_filled_with Strauß --capitals
 
 # Each of 10,000 parts has Yes and No before their boxes, a tick, dots and a heading of two rows.
 # Then a table's last row has to find its heading past 30,000 values.
-printed() {
+upper_rows_and_values() {
   awk -v no="$1" -v box="$2" -v dots="$3" -v cell="$4" 'BEGIN {
     for (n = 1; n <= 10000; n++) {
       printf "Ill? No (%s) Yes (%s) If yes, say so.\n\nDose:%s.... mg\n\n", no, box, dots
@@ -131,8 +149,7 @@ printed() {
   }'
 }
 
-printed ✓ ' ' .. ' ' > form.txt
-printed ' ' X ' 2' 2 > expected.txt
-"$PROGRAM" ask form.txt | sed 's/^Answer [0-9]*:/& 2/' > questions.txt
-test "$(grep -cE ': (Not Tested|Mon, Out|Tue, In)$' questions.txt)" = 40001
-"$PROGRAM" fill form.txt questions.txt 2> /dev/null | cmp - expected.txt
+upper_rows_and_values ✓ ' ' .. ' ' > form.txt
+upper_rows_and_values ' ' X ' 2' 2 > expected.txt
+expect_filled_with 2
+expect_asked 40001 'Not Tested|Mon, Out|Tue, In'
