@@ -1,5 +1,6 @@
 // Finds the answer spaces that are drawn on a form.
 import ./boxes
+import ./cells
 import ./checkboxes
 import ./empty_cells
 import ./parts
@@ -18,8 +19,9 @@ pub fn find(picture: Picture) -> (List<List<Mark>>, Tables) {
     if marks.any(mark => is_dotted(picture, mark)) { marks = without_leaders(picture, marks) }
   }
 
-  printed = Tables(picture, drawn)
-  framed = empty_cells.find(picture, drawn, printed)
+  all_cells = cells.find(picture, drawn)
+  printed = Tables(picture, all_cells)
+  framed = empty_cells.find(picture, all_cells, printed)
   all = List.filled_by(picture.rows.size, row => {
     parts.join(picture, (drawn[row] + framed[row]).sorted_by(mark => mark.outline.start))
   })

@@ -1,10 +1,9 @@
 // Tells the values that are printed in framed tables from their headings and their rows' labels.
 import unicode
 import ./boxes
-import ./cells
+import ./cells { Cell, Holds }
 import ./picture { Picture, is_rule, is_word_char }
 import ./sheet { Span }
-import ./spaces { Mark }
 
 pub data Tables {
   values: Set<Span> = Set(),  // the cells that have one
@@ -16,39 +15,28 @@ pub data Tables {
   lines_above: Map<Size, Size> = Map(),  // for each line of their bodies, apart from the first
 }
 
-type Kind =
-  | empty
-  | line  // one blank, from wall to wall
-  | marks
-  | prompt
-  | words
-  | figure  // any text that has no letter
-
-data Cell { span: Span, kind: Kind }
-
-fn Cell.is_blank(self) -> Bool { @kind is :empty | :line }
-
-fn Cell.is_plain_text(self) -> Bool { @kind is :words | :figure }
-
-fn Cell.is_text(self) -> Bool { @is_plain_text() or @kind == :prompt }
+// In a table, it takes a letter to make a prompt. "1:" may be a value as any other figure may.
+fn is_plain_text(cell: Cell) -> Bool { cell.holds == :words or cell.holds.is_figure }
 
 // It has at least two cells. It `is_ruled` if a rule parts it from a next row with the same walls.
 data Row { cells: List<Cell>, is_ruled: Bool = false }
 
 fn Row.line(self) -> Size { @cells[0].span.row }
 
-fn Row.has(self, kind: Kind) -> Bool { @cells[1..].any(cell => cell.kind == kind) }
+fn Row.has(self, holds: Holds) -> Bool { @cells[1..].any(cell => cell.holds == holds) }
 
-fn Row.is_full(self) -> Bool { @cells[1..].all(cell => cell.is_text()) }
+fn Row.has_figure(self) -> Bool { @cells[1..].any(cell => cell.holds.is_figure) }
 
-fn Row.is_blank(self) -> Bool { @cells.all(cell => cell.is_blank()) }
+fn Row.is_full(self) -> Bool { @cells[1..].all(cell => cell.holds.is_text) }
 
-fn Row.is_unlabeled(self) -> Bool { @cells[0].kind == :empty }
+fn Row.is_blank(self) -> Bool { @cells.all(cell => cell.holds.is_blank) }
 
-// Takes the marks that are drawn in each row.
-pub fn Tables.new(picture: Picture, drawn: [List<Mark>]) -> Tables {
+fn Row.is_unlabeled(self) -> Bool { @cells[0].holds == :nothing }
+
+// Takes the cells in each line of the form.
+pub fn Tables.new(picture: Picture, all_cells: [List<Cell>]) -> Tables {
   var tables = Tables {}
-  for rows in with_same_walls(picture, drawn) {
+  for rows in stacked_rows(picture, all_cells) {
     var top: Size = 0
     while top < rows.size {
       body = top + count_heading_rows(rows[top..])
@@ -66,10 +54,10 @@ pub fn Tables.new(picture: Picture, drawn: [List<Mark>]) -> Tables {
 }
 
 // Gathers the rows that have the same walls, and at most a rule between each and the next.
-fn with_same_walls(picture: Picture, drawn: [List<Mark>]) -> List<List<Row>> {
+fn stacked_rows(picture: Picture, all_cells: [List<Cell>]) -> List<List<Row>> {
   var all = List<List<Row>>()
-  for line, marks in drawn {
-    row = row_at(picture, line, marks) else continue
+  for line, cells in all_cells {
+    row = as_row(picture, cells) else continue
     if edit all.last() is some(rows) and is_next(picture, rows[rows.size - 1], row) {
       edit upper = rows[rows.size - 1]
       upper.is_ruled = upper.line() + 1 < line
@@ -83,39 +71,28 @@ fn with_same_walls(picture: Picture, drawn: [List<Mark>]) -> List<List<Row>> {
 }
 
 // Dashes may be a value, unless they run from wall to wall or make a line across the whole row.
-fn row_at(picture: Picture, line: Size, marks: [Mark]) -> Row? {
-  spans = cells.between_walls(picture, line)
-  dashes = spans.filter(span => cells.is_ruled(picture, span)).map(span => picture.text(span))
-  is_line = dashes.size == spans.size
+fn as_row(picture: Picture, cells: [Cell]) -> Row? {
+  if cells.size < 2 { return none }
+
+  dashes = cells.filter(cell => cell.is_dashes).map(cell => picture.text(cell.span))
+  is_line = dashes.size == cells.size
     and dashes.all(text => text.count(" ") <= 2 or text.trim().char_count() > 1)
-  if spans.size < 2 or is_line or dashes.any(text => not text.has(' ')) { return none }
-
-  Row { cells: spans.map(span => Cell { span, kind: kind_of(picture, span, marks) }) }
-}
-
-fn kind_of(picture: Picture, span: Span, marks: [Mark]) -> Kind {
-  match cells.contents(picture, span, marks) {
-    :nothing => :empty
-    :line => :line
-    :marks => :marks
-    _ if not picture.text(span).chars.any(unicode.is_letter) => :figure
-    :prompt => :prompt
-    else => :words
-  }
+  if is_line or dashes.any(text => not text.has(' ')) { none } else { Row { cells } }
 }
 
 fn is_next(picture: Picture, upper: Row, lower: Row) -> Bool {
   under = picture.rows[upper.line() + 1]
   has_rule = upper.line() + 2 == lower.line() and under.any(is_rule) and not under.any(is_word_char)
-  (has_rule or upper.line() + 1 == lower.line()) and upper.walls() == lower.walls()
+  (has_rule or upper.line() + 1 == lower.line())
+    and upper.cells.size == lower.cells.size
+    and every at, cell in upper.cells { cell.has_same_walls(lower.cells[at]) }
 }
-
-fn Row.walls(self) -> List<(Size, Size)> { @cells.map(cell => (cell.span.start, cell.span.end)) }
 
 // A row in which labels and blanks take turns, as in "| Name |   | Age |   |", heads nothing.
 fn Row.may_be_headings(self) -> Bool {
-  @is_full()
-    or any at in 1..@cells.size { @cells[at - 1].kind == :words and @cells[at].kind == :words }
+  @is_full() or any at in 1..@cells.size {
+    @cells[at - 1].holds == :words and @cells[at].holds == :words
+  }
 }
 
 fn count_heading_rows(rows: [Row]) -> Size {
@@ -125,7 +102,7 @@ fn count_heading_rows(rows: [Row]) -> Size {
   while not rows[count - 1].is_ruled
       and rows.get(count) is some(next)
       and (next.is_full() or (next.is_unlabeled() and next.has(:words)))
-      and (count == 1 or not next.has(:figure)) {
+      and (count == 1 or not next.has_figure()) {
     count += 1
   }
 
@@ -136,7 +113,7 @@ fn count_heading_rows(rows: [Row]) -> Size {
   is_drawn = next.has(:line) or next.has(:marks)
   is_second = lower.cells.size > 2
     and lower.is_full()
-    and not lower.has(:figure)
+    and not lower.has_figure()
     and (upper.is_unlabeled() or (lower.is_unlabeled() and is_drawn))
   if is_second { 2 } else { 1 }
 }
@@ -164,7 +141,7 @@ fn count_body_rows(picture: Picture, headings: [Row], rows: [Row]) -> Size {
   rows.size
 }
 
-fn Row.may_be_later_headings(self) -> Bool { @may_be_headings() and not @has(:figure) }
+fn Row.may_be_later_headings(self) -> Bool { @may_be_headings() and not @has_figure() }
 
 fn are_first_headings(rows: [Row], at: Size) -> Bool {
   rows[at].may_be_later_headings()
@@ -183,7 +160,7 @@ fn ends_body(picture: Picture, headings: [Row], rows: [Row], at: Size) -> Bool {
 
   // What looked like a second row of headings may be the answers in such boxes.
   if at == 0 and are_labeled_boxes(headings, rows) { return true }
-  if not row.is_full() or row.has(:figure) { return false }
+  if not row.is_full() or row.has_figure() { return false }
 
   is_ruled_off =
     previous.is_ruled and row.is_ruled and at + 2 < rows.size and not rows[at + 1].is_ruled
@@ -203,7 +180,7 @@ fn are_labeled_boxes(headings: [Row], rows: [Row]) -> Bool {
     and not labels.is_ruled
     and (room.is_ruled or rows.size == 2)
     and (labels.is_full() or room.is_unlabeled())
-    and (room.cells[0].kind != :words or not headings.any(row => row.is_unlabeled()))
+    and (room.cells[0].holds != :words or not headings.any(row => row.is_unlabeled()))
 }
 
 fn Row.texts(self, picture: Picture) -> List<Text> {
@@ -213,18 +190,18 @@ fn Row.texts(self, picture: Picture) -> List<Text> {
 fn Tables.add(edit self, picture: Picture, headings: [Row], lines: [Row]) {
   rows = without_tall_lines(lines, has_headings: not headings.is_empty())
   if not headings.is_empty() { @body_rows.extend(rows.map(row => row.line())) }
-  if not rows.any(row => row.cells.any(cell => cell.is_blank())) { return }
+  if not rows.any(row => row.cells.any(cell => cell.holds.is_blank)) { return }
 
   count_before = @values.size + @entries.size
   for column in 0..rows[0].cells.size {
-    has_blank = rows.any(row => row.cells[column].is_blank())
-    has_heading = headings.any(row => row.cells[column].is_text())
+    has_blank = rows.any(row => row.cells[column].holds.is_blank)
+    has_heading = headings.any(row => row.cells[column].holds.is_text)
     for row in rows {
       cell = row.cells[column]
-      if not cell.is_plain_text() { continue }
+      if not is_plain_text(cell) { continue }
 
       is_value = if has_heading {
-        has_blank or row.has_number(picture, column) or cells.is_ruled(picture, cell.span)
+        has_blank or row.has_number(picture, column) or cell.is_dashes
       } else {
         has_blank and row.has_value_without_heading(column)
       }
@@ -261,8 +238,8 @@ fn without_tall_lines(lines: [Row], has_headings: Bool) -> List<Row> {
     is_top = at == 0 or lines[at - 1].is_ruled
     if is_tall and line.is_unlabeled() and not is_top { continue }
 
-    is_tall = first.kind is :prompt | :marks
-      or (first.is_plain_text() and may_be_tall and (is_top or is_tall))
+    is_tall = first.holds is :worded_prompt | :marks
+      or (is_plain_text(first) and may_be_tall and (is_top or is_tall))
     rows.push(line)
   }
 
@@ -271,8 +248,8 @@ fn without_tall_lines(lines: [Row], has_headings: Bool) -> List<Row> {
 
 // A number doesn't replace a row's label, even in a column that has no empty cell left.
 fn Row.has_number(self, picture: Picture, column: Size) -> Bool {
-  @cells[0].kind is :words | :prompt
-    and @cells[column].kind == :figure
+  @cells[0].holds is :words | :worded_prompt
+    and @cells[column].holds.is_figure
     and picture.text(@cells[column].span).chars.any(unicode.is_digit)
 }
 
@@ -281,7 +258,7 @@ fn Row.has_value_without_heading(self, column: Size) -> Bool {
   may_be_label = column % 2 == 0 and @cells.size % 2 == 0
   may_be_unit = column > 1 and column == @cells.size - 1
   column > 0
-    and @cells[0].kind is :words | :prompt
+    and @cells[0].holds is :words | :worded_prompt
     and @cells[column].span.width() > boxes.max_width
-    and (@cells[column].kind == :figure or not (may_be_label or may_be_unit))
+    and (@cells[column].holds.is_figure or not (may_be_label or may_be_unit))
 }
