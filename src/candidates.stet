@@ -175,7 +175,7 @@ pub fn over_or_under(
 
 // Says whether a phrase belongs to a space in its own row.
 pub fn is_attached(layout: Layout, phrase: Id) -> Bool {
-  layout.is_entry(phrase)
+  layout.is_printed_row_label(phrase)
     or (layout.before(phrase) is some(left)
       and is_near_space(layout, left, layout.gap(left, phrase)))
     or (layout.after(phrase) is some(right)

@@ -155,8 +155,8 @@ pub fn Layout.is_value(self, id: Id) -> Bool { @items[id].content is :value(_) }
 
 // Says whether a phrase is printed among the empty cells of a table's first column. It labels its
 // own row, and nothing over it or under it.
-pub fn Layout.is_entry(self, id: Id) -> Bool {
-  @tables.entries.get(@span(id).row) is some(cell) and cell.overlaps(@span(id))
+pub fn Layout.is_printed_row_label(self, id: Id) -> Bool {
+  @tables.row_labels.get(@span(id).row) is some(cell) and cell.overlaps(@span(id))
 }
 
 // Returns which of a table's rows this is, if values may keep its blanks from being counted.
@@ -295,7 +295,7 @@ pub fn Layout.neighbors_in_column(self, span: Span, direction: Direction) -> Nei
 // Returns the previous row of a table, if something is printed there in these columns.
 fn Layout.printed_row_over(self, span: Span) -> Size? {
   row = try @tables.lines_above.get(span.row)
-  is_printed = @tables.entries.get(row)?.overlaps(span) == true
+  is_printed = @tables.row_labels.get(row)?.overlaps(span) == true
     or @overlapping(row, span).any(id => @is_value(id))
   if is_printed { row } else { none }
 }

@@ -48,11 +48,11 @@ pub fn Option.detail(self, layout: Layout) -> Id? {
 
 // Returns all of the form's checkboxes, in reading order.
 pub fn find(layout: Layout, edit is_used: [Bool]) -> List<Option> {
-  var options = List<Option>(), tables = Scales()
+  var options = List<Option>(), scales_above = Scales()
   for chain in chains.find(layout) {
-    if table_rows(layout, chain, tables, is_used) is some(rows) {
+    if table_rows(layout, chain, scales_above, is_used) is some(rows) {
       for boxes in rows {
-        options.append(named_by_columns(layout, boxes, edit tables, edit is_used))
+        options.append(named_by_columns(layout, boxes, edit scales_above, edit is_used))
       }
 
       continue
@@ -350,7 +350,12 @@ fn text_under(layout: Layout, phrase: Id) -> Id? {
 // Returns the chain as the rows of one table, or of several that are side by side, if every box has
 // another beside it. Text at both ends may be names, as in "Hot [ ] [ ] Cold", so then it also
 // takes headings to tell. A box by itself is a row if it continues the table above it.
-fn table_rows(layout: Layout, chain: [Id], tables: Scales, is_used: [Bool]) -> List<List<Id>>? {
+fn table_rows(
+  layout: Layout,
+  chain: [Id],
+  scales_above: Scales,
+  is_used: [Bool],
+) -> List<List<Id>>? {
   var rows = List<List<Id>>()
   for box in chain {
     if edit rows.last() is some(row) and row.last() == layout.before(box) {
@@ -360,7 +365,7 @@ fn table_rows(layout: Layout, chain: [Id], tables: Scales, is_used: [Bool]) -> L
     }
   }
 
-  if chain.size == 1 and tables.headings(layout, chain, is_used) is not none { return rows }
+  if chain.size == 1 and scales_above.headings(layout, chain, is_used) is not none { return rows }
   if rows.any(row => row.size == 1) { return none }
 
   has_text_at_both_ends = layout.text_after(rows[0][rows[0].size - 1]) is not none
@@ -371,7 +376,7 @@ fn table_rows(layout: Layout, chain: [Id], tables: Scales, is_used: [Bool]) -> L
   // A scale that has its own names doesn't need those of another space.
   has_names = has_names_at_ends(layout, chain, is_used)
   for row in rows {
-    headings = try tables.headings(layout, row, is_used)
+    headings = try scales_above.headings(layout, row, is_used)
     is_borrowed = headings.ids.any(id => {
       is_used[id] or owners.is_out_of_reach(layout, id, layout.span(row[0]).row, has_label: true)
     })
@@ -386,12 +391,12 @@ fn table_rows(layout: Layout, chain: [Id], tables: Scales, is_used: [Bool]) -> L
 fn named_by_columns(
   layout: Layout,
   boxes: [Id],
-  edit tables: Scales,
+  edit scales_above: Scales,
   edit is_used: [Bool],
 ) -> List<Option> {
-  headings = tables.headings(layout, boxes, is_used)
+  headings = scales_above.headings(layout, boxes, is_used)
     else Headings { names: boxes.map(_ => Text("")), side: :up }
-  tables.add(layout, boxes, headings)
+  scales_above.add(layout, boxes, headings)
   for id in headings.ids { is_used[id] = true }
 
   var named = boxes.map(box => Option { box, span: layout.span(box), last: box })

@@ -50,7 +50,7 @@ pub fn is_in_run(layout: Layout, id: Id) -> Bool {
 pub fn row_label(layout: Layout, id: Id) -> Id? {
   phrase = try layout.before(layout.back_over_values(id))
   text = try layout.text(phrase)
-  if is_in_run(layout, id) or layout.is_entry(phrase) or is_item_number(text) {
+  if is_in_run(layout, id) or layout.is_printed_row_label(phrase) or is_item_number(text) {
     phrase
   } else {
     none

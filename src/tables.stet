@@ -8,7 +8,7 @@ import ./sheet { Span }
 pub data Tables {
   values: Set<Span> = Set(),  // the cells that have one
   // for a row, its first cell, if that's printed among empty ones
-  entries: Map<Size, Span> = Map(),
+  row_labels: Map<Size, Span> = Map(),
   heading_rows: Set<Size> = Set(),  // of headings that take two rows, which they needn't fill
   body_rows: Set<Size> = Set(),  // that are under headings, and aren't the rest of a tall row
   row_numbers: Map<Size, Size> = Map(),  // in the tables that have values or entries
@@ -190,9 +190,24 @@ fn Row.texts(self, picture: Picture) -> List<Text> {
 fn Tables.add(edit self, picture: Picture, headings: [Row], lines: [Row]) {
   rows = without_tall_lines(lines, has_headings: not headings.is_empty())
   if not headings.is_empty() { @body_rows.extend(rows.map(row => row.line())) }
-  if not rows.any(row => row.cells.any(cell => cell.holds.is_blank)) { return }
 
-  count_before = @values.size + @entries.size
+  printed = printed_cells(picture, headings, rows)
+  for (column, span) in printed {
+    if column == 0 and is_row_label(picture, span) {
+      @row_labels[span.row] = span
+    } else {
+      @values.add(span)
+    }
+  }
+
+  if not printed.is_empty() and lines.size > 1 { @number_rows(lines) }
+}
+
+// Returns the column and the span of each cell whose text stands where an answer would.
+fn printed_cells(picture: Picture, headings: [Row], rows: [Row]) -> List<(Size, Span)> {
+  if not rows.any(row => row.cells.any(cell => cell.holds.is_blank)) { return [] }
+
+  var printed = List<(Size, Span)>()
   for column in 0..rows[0].cells.size {
     has_blank = rows.any(row => row.cells[column].holds.is_blank)
     has_heading = headings.any(row => row.cells[column].holds.is_text)
@@ -200,30 +215,29 @@ fn Tables.add(edit self, picture: Picture, headings: [Row], lines: [Row]) {
       cell = row.cells[column]
       if not is_plain_text(cell) { continue }
 
-      is_value = if has_heading {
+      is_printed = if has_heading {
         has_blank or row.has_number(picture, column) or cell.is_dashes
       } else {
         has_blank and row.has_value_without_heading(column)
       }
 
-      if not is_value { continue }
-
-      // With no outer wall, a row's label is before its first cell.
-      if column == 0
-          and picture.text(cell.span).chars.any(is_word_char)
-          and not picture.rows[row.line()][..cell.span.start].any(is_word_char) {
-        @entries[row.line()] = cell.span
-      } else {
-        @values.add(cell.span)
-      }
+      if is_printed { printed.push((column, cell.span)) }
     }
   }
 
-  if @values.size + @entries.size > count_before and lines.size > 1 {
-    for at, row in lines {
-      @row_numbers[row.line()] = at + 1
-      if at > 0 { @lines_above[row.line()] = lines[at - 1].line() }
-    }
+  printed
+}
+
+// With no outer wall, a row's label is before its first cell.
+fn is_row_label(picture: Picture, first_cell: Span) -> Bool {
+  picture.text(first_cell).chars.any(is_word_char)
+    and not picture.rows[first_cell.row][..first_cell.start].any(is_word_char)
+}
+
+fn Tables.number_rows(edit self, lines: [Row]) {
+  for at, row in lines {
+    @row_numbers[row.line()] = at + 1
+    if at > 0 { @lines_above[row.line()] = lines[at - 1].line() }
   }
 }
 
