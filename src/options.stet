@@ -1,20 +1,19 @@
 // Finds the name of each checkbox, and the prompt that comes before it in its row.
-import unicode
 import ./candidates { near }
 import ./chains
-import ./layout { Direction, Id, Layout }
+import ./layout { Id, Layout }
 import ./owners
 import ./phrases {
-  ends_in_prompt_sign, has_prompt_sign, is_in_parentheses, is_instruction, is_item_number,
-  is_mid_sentence, is_prompt, is_question_number, without_item_number,
+  has_prompt_sign, is_in_parentheses, is_instruction, is_item_number, is_mid_sentence, is_prompt,
+  is_question_number, without_item_number,
 }
 import ./picture { is_wall, is_word_char }
+import ./prompts { cut_after_prompt, free_phrase_before }
 import ./scales { Headings, Scales }
 import ./sheet { Span }
 import ./small_blanks
-import ./stacks
 import ./wording
-import ./yes_no
+import ./wrapped_text
 
 pub data Option {
   box: Id,
@@ -64,47 +63,11 @@ pub fn find(layout: Layout, edit is_used: [Bool]) -> List<Option> {
     }
 
     var named = named_beside(layout, chain, edit is_used)
-    add_prompt(layout, edit named, edit is_used)
+    prompts.add(layout, edit named, edit is_used)
     options.append(named)
   }
 
   options
-}
-
-// Takes all the options of a row, and says whether it has one label, then only them, each with a
-// different name beside it, and perhaps a blank. A lone checkbox needs no name after a prompt.
-pub fn have_own_label(layout: Layout, row: [Option]) -> Bool {
-  [first, ..] = row else return false
-  (start, last) = (layout.first_in(first.span.row), row[row.size - 1].last)
-  label = layout.text(start) else return false
-  if layout.row(first.span.row).size == 2 { return ends_in_prompt_sign(label) }
-
-  // The label is a phrase by itself, with any "Y/N" after it. Or it shares one with the first name,
-  // as in "Title: Mr [ ]".
-  phrase_count = first.first(layout) - start
-  has_hint = phrase_count == 2 and yes_no.follows_a_question(layout, start + 1)
-  label_count = (if has_hint { 1 } else { phrase_count })
-    + row.count(option => has_label_in_name(layout, option))
-  label_count == 1
-    and not first.prompt.is_empty()
-    and not is_item_number(label)
-    and every at in 1..row.size { follows_directly(layout, row[at - 1], row[at]) }
-    and row.all(option => option.has_name_beside(layout))
-    and Set.of(row.map(option => unicode.name_key(option.name))).size == row.size
-    and (layout.after(last).map(next => layout.is_blank(next) and layout.after(next) is none)
-      else true)
-}
-
-fn has_label_in_name(layout: Layout, option: Option) -> Bool {
-  layout.text(option.first(layout)) is some(text) and not cut_after_prompt(text).0.is_empty()
-}
-
-// The name in "[ ] Card Send: [ ] Post" ends with the next box's label.
-fn follows_directly(layout: Layout, previous: Option, option: Option) -> Bool {
-  is_label = layout.text(previous.last) is some(name)
-    and ends_in_prompt_sign(name)
-    and layout.gap(previous.last, option.box) <= layout.gap(previous.box, previous.last)
-  option.first(layout) == previous.last + 1 and not is_label
 }
 
 fn named_beside(layout: Layout, chain: [Id], edit is_used: [Bool]) -> List<Option> {
@@ -217,15 +180,6 @@ fn begins_with_a_name(layout: Layout, left: Id, chain: [Id]) -> Bool {
     })
 }
 
-// One space is all that parts the prompt from the first name in "Married? Yes [ ]".
-fn cut_after_prompt(text: Str) -> (Text, Text) {
-  match (text.cut_last_text("? "), text.cut_last_text(": ")) {
-    ((before, some(after)), _) => ("{before}?", after)
-    (_, (before, some(after))) => (before, after)
-    else => ("", text)
-  }
-}
-
 // Says whether the phrase after a box is an aside, or the prompt of what comes next.
 fn is_not_a_name(layout: Layout, box: Id, phrase: Id) -> Bool {
   text = layout.texts([phrase], "")
@@ -236,14 +190,6 @@ fn labels_a_small_blank(layout: Layout, phrase: Id) -> Bool {
   layout.after(phrase) is some(next)
     and layout.is_blank(next)
     and small_blanks.is_small(layout.picture, layout.span(next))
-}
-
-fn free_phrase_before(layout: Layout, id: Id, is_used: [Bool]) -> Id? {
-  phrase = try layout.text_before(id)
-  ends_a_sentence = layout.before(phrase) is some(blank)
-    and layout.is_blank(blank)
-    and candidates.sentence_after(layout, blank) is not none
-  if is_used[phrase] or ends_a_sentence { none } else { phrase }
 }
 
 fn named_on_left(layout: Layout, box: Id, edit is_used: [Bool]) -> Option {
@@ -257,8 +203,7 @@ fn named_on_left(layout: Layout, box: Id, edit is_used: [Bool]) -> Option {
 fn named_on_right(layout: Layout, box: Id, edit is_used: [Bool]) -> Option {
   span = layout.span(box)
   phrase = layout.text_after(box) else return Option { box, span, last: box }
-  var rows: List<Id> = [phrase]
-  while wrapped_onto(layout, rows[rows.size - 1]) is some(next) { rows.push(next) }
+  rows = wrapped_text.rows_of_name(layout, phrase)
   for id in rows { is_used[id] = true }
 
   name = wording.without_colon(layout.texts(rows, " "))
@@ -294,41 +239,8 @@ fn named_at_ends(layout: Layout, chain: [Id], edit is_used: [Bool]) -> List<Opti
   scale.append(chain[1..].map(box => named_on_right(layout, box, edit is_used)))
   ends = "{scale[0].name} to {scale[scale.size - 1].name}"
   scale[0].prompt = wording.joined(scale[0].prompt, ends)
-  add_prompt(layout, edit scale, edit is_used)
+  prompts.add(layout, edit scale, edit is_used)
   scale
-}
-
-// Returns the next row of a name that's too long for one.
-fn wrapped_onto(layout: Layout, phrase: Id) -> Id? {
-  next = try text_under(layout, phrase)
-  text = layout.texts([next], "")
-  is_rest = layout.span(next).start == layout.span(phrase).start
-    and (is_mid_sentence(text) or not is_prompt(text))
-    and not heads_a_column(layout, next)
-    and (is_mid_sentence(text) or not is_needed_below(layout, next))
-  if is_rest { next } else { none }
-}
-
-// Says whether a phrase is directly over a checkbox that has another beside it.
-fn heads_a_column(layout: Layout, phrase: Id) -> Bool {
-  below = layout.neighbors(layout.span(phrase), :down) else return false
-  below.rows_between == 0 and below.ids.any(box => is_in_table_row(layout, box))
-}
-
-// Says whether a phrase is directly over a table's column of blanks, or is a space's only label.
-fn is_needed_below(layout: Layout, phrase: Id) -> Bool {
-  below = layout.neighbors(layout.span(phrase), :down) else return false
-  below.rows_between == 0 and below.ids.any(id => {
-    span = layout.span(id)
-    has_caption = layout.neighbors(span, :down) is some(under)
-      and under.rows_between == 0
-      and layout.is_text(under.ids[0])
-    if layout.is_blank(id) {
-      stacks.is_in_run(layout, id) or not (layout.is_labeled_row(span.row) or has_caption)
-    } else {
-      layout.is_checkbox(id) and layout.before(id) is none
-    }
-  })
 }
 
 pub fn is_in_table_row(layout: Layout, box: Id) -> Bool {
@@ -336,15 +248,6 @@ pub fn is_in_table_row(layout: Layout, box: Id) -> Bool {
     and [layout.before(box), layout.after(box)].any(
       side => side is some(other) and layout.is_checkbox(other)
     )
-}
-
-// Returns the one phrase that's directly under this one, in a row that has only text.
-fn text_under(layout: Layout, phrase: Id) -> Id? {
-  span = layout.span(phrase)
-  below = try layout.neighbors(span, :down)
-  [next] = below.ids else return none
-  is_only_text = layout.row(span.row + 1).all(item => item.content is :text(_))
-  if below.rows_between == 0 and is_only_text { next } else { none }
 }
 
 // Returns the chain as the rows of one table, or of several that are side by side, if every box has
@@ -414,63 +317,11 @@ fn named_by_columns(
     if prompt.is_empty() or is_item_number(prompt) or not is_before_space {
       // A blank shares the label, as in "[ ] [ ] Other: ____".
       if not (next is some(id) and layout.is_blank(id)) { is_used[phrase] = true }
-      prompt = wording.joined(prompt, with_later_rows(layout, phrase, edit is_used))
+      prompt = wording.joined(prompt, wrapped_text.take_sentence(layout, phrase, edit is_used))
     }
   }
 
   (named[0].prompt, named[0].headings) = (prompt, headings.ids)
   named[0].heading_spans = headings.spans
   named
-}
-
-// Includes the rows that a sentence is wrapped onto, which may be indented past its number.
-fn with_later_rows(layout: Layout, phrase: Id, edit is_used: [Bool]) -> Text {
-  var rows: List<Id> = [phrase]
-  while text_under(layout, rows[rows.size - 1]) is some(next)
-      and is_mid_sentence(layout.texts([next], "")) {
-    is_used[next] = true
-    rows.push(next)
-  }
-
-  wording.without_colon(layout.texts(rows, " "))
-}
-
-// The prompt is what's before the chain, or else a question after it: "[ ] Yes [ ] No  Married?".
-fn add_prompt(layout: Layout, edit chain: [Option], edit is_used: [Bool]) {
-  start = layout.back_over_values(chain[0].first(layout))
-  if free_phrase_before(layout, start, is_used) is some(phrase) {
-    is_used[phrase] = true
-    text = wording.of_phrases(layout, [phrase], edit is_used)
-    if is_item_number(text) and chain.size == 1 {
-      chain[0].name = wording.joined(text, chain[0].name)
-    } else {
-      chain[0].prompt = wording.joined(text, chain[0].prompt)
-    }
-  } else if chain.size > 1
-      and chain[0].prompt.is_empty()
-      and layout.text_after(chain[chain.size - 1].last) is some(phrase)
-      and layout.after(phrase) is none
-      and (layout.texts([phrase], "").ends_with("?") or is_among_rows_like_it(layout, phrase)) {
-    is_used[phrase] = true
-    chain[0].prompt = with_later_rows(layout, phrase, edit is_used)
-    for edit option in chain { option.is_before_question = true }
-  }
-}
-
-// Says whether the row that a phrase ends is next to one that only differs in its last phrase. The
-// rest of such a phrase, or an empty line, may come between them.
-fn is_among_rows_like_it(layout: Layout, phrase: Id) -> Bool {
-  span = layout.span(phrase)
-  Direction.all.any(direction => {
-    nearest = [1, 2, 3]
-      .map(distance => span.row + direction.step * distance)
-      .first_where(row => layout.row(row).any(item => item.span.start < span.start))
-    nearest is some(row) and all_but_last(layout, row) == all_but_last(layout, span.row)
-  })
-}
-
-// Where each item of a row begins, and what it says.
-fn all_but_last(layout: Layout, row: Size) -> List<(Size, Text)> {
-  ids = layout.row_ids(row)
-  ids[..ids.size - 1].map(id => (layout.span(id).start, Text(layout.text(id) else "")))
 }

@@ -8,6 +8,7 @@ import ./options { Option }
 import ./outline { Entry }
 import ./pairing { Candidate }
 import ./phrases { is_mid_sentence }
+import ./prompts
 import ./questions { Question }
 import ./sections { Section }
 import ./sheet { Span }
@@ -44,7 +45,7 @@ pub fn Reading.new(take layout: Layout) -> Reading {
   is_only_heading = List.filled_by(is_used.size, id => is_used[id] and not is_label[id])
 
   var details = Map<Id, Label>()
-  prompts = checkbox_groups.map(group => {
+  group_labels = checkbox_groups.map(group => {
     first = group.options[0]
     var label_above = wording.of_labels(layout, labels[first.box], edit is_used)
     if label_above.is_empty() and first.prompt.is_empty() and group.options.size > 1 {
@@ -66,7 +67,9 @@ pub fn Reading.new(take layout: Layout) -> Reading {
 
   labeled = Blanks(layout, labels, details, edit is_used)
   var asked = labeled.questions() + lists.values()
-  for at, group in checkbox_groups { asked.push(group.ask(layout, labeled.text_of(prompts[at]))) }
+  for at, group in checkbox_groups {
+    asked.push(group.ask(layout, labeled.text_of(group_labels[at])))
+  }
 
   is_labeled_blank =
     List.filled_by(is_used.size, id => layout.is_blank(id) and labeled.has_label(id))
@@ -232,7 +235,7 @@ pub fn Reading.reaches_past(self, phrase: Id, row: Size) -> Bool {
 // Says whether a row is one label and its checkboxes.
 pub fn Reading.is_labeled_choice(self, row: Size) -> Bool {
   (first, end) = (@first_checkbox_from(row), @first_checkbox_from(row + 1))
-  options.have_own_label(@layout, @checkboxes[first..end])
+  prompts.have_own_label(@layout, @checkboxes[first..end])
 }
 
 fn Reading.first_checkbox_from(self, row: Size) -> Size {
