@@ -1,7 +1,7 @@
 // Finds the lists of words to circle, such as "Y / N", and makes a question of each.
 import unicode
+import ./checkbox_tables { is_in_table_row }
 import ./layout { Direction, Id, Layout }
-import ./options
 import ./phrases { is_sign, readable }
 import ./picture {
   Picture, is_box_drawing, is_colon, is_question_mark, is_wall, is_white, is_word_char,
@@ -185,7 +185,7 @@ fn names_a_column(drawn: Reading, name: Span) -> Bool {
     and Direction.all.any(direction => {
       layout.neighbors(name, direction) is some(near)
         and (direction == :down or near.rows_between == 0)
-        and near.ids.any(box => options.is_in_table_row(layout, box))
+        and near.ids.any(box => is_in_table_row(layout, box))
     })
 }
 

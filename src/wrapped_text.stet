@@ -1,6 +1,6 @@
 // Finds the later rows of a checkbox's name, or of a question after checkboxes, that was wrapped.
+import ./checkbox_tables { is_in_table_row }
 import ./layout { Id, Layout }
-import ./options { is_in_table_row }
 import ./phrases { is_mid_sentence, is_prompt }
 import ./stacks
 import ./wording
