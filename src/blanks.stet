@@ -196,6 +196,7 @@ fn start_of_sentence(layout: Layout, id: Id) -> Text? {
   link = try layout.text_before(id)
   previous = try layout.before(link)
   is_link = candidates.sentence_after(layout, previous) == link
+    and not layout.is_parted_from_next(previous)
     and layout.texts([link], "").words().count() <= 2
   if is_link {
     wording.without_colon(try layout.text(try layout.before(previous)))

@@ -177,7 +177,8 @@ pub fn over_or_under(
 pub fn is_attached(layout: Layout, phrase: Id) -> Bool {
   layout.is_printed_row_label(phrase)
     or (layout.before(phrase) is some(left)
-      and is_near_space(layout, left, layout.gap(left, phrase)))
+      and is_near_space(layout, left, layout.gap(left, phrase))
+      and not layout.is_parted_from_next(left))
     or (layout.after(phrase) is some(right)
       and is_near_space(layout, right, layout.gap(phrase, right)))
 }

@@ -1,6 +1,7 @@
 // Reads the rows of a table of checkboxes. `scales` finds the headings that name their boxes.
 import ./layout { Id, Layout }
-import ./options { Option, has_names_at_ends }
+import ./name_sides { has_names_at_ends }
+import ./options { Option }
 import ./owners
 import ./phrases { is_item_number }
 import ./prompts { free_phrase_before }

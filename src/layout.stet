@@ -27,7 +27,7 @@ pub type Layout {
   undrawn: Set<Span> = Set(),  // the outlines of open labels' rooms, and of lists to circle
   caption_rows: Set<Size> = Set(),  // known to be for the blanks over them, and nothing else
   pub readonly heading_starts: Set<Id> = Set(),  // phrases that begin the heading under them
-  spaced_boxes: Set<Id> = Set(),  // the checkboxes of rows such as "No [ ] Yes [ ] If so, why?"
+  parted_boxes: Set<Id> = Set(),  // the checkboxes of rows such as "No [ ] Yes [ ] If so, why?"
 }
 
 pub table Direction | step: Int {
@@ -123,7 +123,7 @@ fn laid_out(
 
   var layout = Layout { picture, items, tables, row_starts, space_counts }
   for chain in chains.find(layout) {
-    if chains.find_yes_no(layout, chain) is not none { layout.spaced_boxes.extend(chain) }
+    if chains.find_yes_no(layout, chain) is not none { layout.parted_boxes.extend(chain) }
   }
 
   layout
@@ -257,12 +257,12 @@ pub fn Layout.text_after(self, id: Id) -> Id? {
 
 pub fn Layout.is_alone(self, id: Id) -> Bool { @row(@span(id).row).size == 1 }
 
-// The number of columns between two items of a row. Where Yes and No come before their boxes, what
-// follows a box isn't its name, so it counts as being at least two columns away.
-pub fn Layout.gap(self, left: Id, right: Id) -> Int {
-  columns = @span(right).start - @span(left).end
-  if @spaced_boxes.has(left) { max(columns, 2) } else { columns }
-}
+// The number of columns between two items of a row.
+pub fn Layout.gap(self, left: Id, right: Id) -> Int { @span(right).start - @span(left).end }
+
+// Says whether an item is a checkbox in a row such as "No [ ] Yes [ ] If so, why?". The words after
+// such a box don't go with it just by being next to it.
+pub fn Layout.is_parted_from_next(self, id: Id) -> Bool { @parted_boxes.has(id) }
 
 // Returns the nearest items that are over or under a span.
 pub fn Layout.neighbors(self, span: Span, direction: Direction) -> Neighbors? {

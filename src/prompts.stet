@@ -2,6 +2,7 @@
 import unicode
 import ./candidates
 import ./layout { Direction, Id, Layout }
+import ./name_sides
 import ./options { Option }
 import ./phrases { ends_in_prompt_sign, is_item_number }
 import ./wording
@@ -98,6 +99,6 @@ fn has_label_in_name(layout: Layout, option: Option) -> Bool {
 fn follows_directly(layout: Layout, previous: Option, option: Option) -> Bool {
   is_label = layout.text(previous.last) is some(name)
     and ends_in_prompt_sign(name)
-    and layout.gap(previous.last, option.box) <= layout.gap(previous.box, previous.last)
+    and layout.gap(previous.last, option.box) <= name_sides.distance_after(layout, previous.box)
   option.first(layout) == previous.last + 1 and not is_label
 }
