@@ -27,8 +27,6 @@ data Draft {
   run: Id,                    // the first of the blanks that are side by side with this one
 }
 
-pub type Extra = heading | caption
-
 // A form's blanks. The lines of one answer share a draft.
 pub type Blanks { drafts: List<Draft>, draft_of: Map<Id, Size> }
 
@@ -131,16 +129,11 @@ pub fn Blanks.questions(self) -> List<Question> {
 
 pub fn Blanks.has_label(self, blank: Id) -> Bool { not @drafts[@draft_of[blank]].is_unlabeled() }
 
-// Returns the phrases that blanks are asked with as well as their labels, and where each one is.
-pub fn Blanks.extras(self) -> Map<Id, Extra> {
-  var extras = Map<Id, Extra>()
-  for draft in @drafts {
-    for id in draft.text_over { extras[id] = :heading }
-    for id in draft.captions { extras[id] = :caption }
-  }
+// Returns the phrases over blanks that they're asked with as well as their labels.
+pub fn Blanks.text_over(self) -> List<Id> { @drafts.flat_map(draft => draft.text_over) }
 
-  extras
-}
+// Returns those that are after them or under them.
+pub fn Blanks.captions(self) -> List<Id> { @drafts.flat_map(draft => draft.captions) }
 
 // A run of blanks lends the label that they share. A blank's captions and unit stay with it.
 pub fn Blanks.text_of(self, label: Label) -> Text {

@@ -181,7 +181,7 @@ fn is_circled(picture: Picture, list: Span) -> Bool {
 fn names_a_column(drawn: Reading, name: Span) -> Bool {
   layout = drawn.layout
   not layout.has_space(name.row)
-    and layout.overlapping(name.row, name).any(phrase => drawn.is_for_a_space(phrase))
+    and layout.overlapping(name.row, name).any(phrase => drawn.role(phrase).is_for_a_space)
     and Direction.all.any(direction => {
       layout.neighbors(name, direction) is some(near)
         and (direction == :down or near.rows_between == 0)

@@ -221,7 +221,9 @@ fn is_label_at(reading: Reading, row: Size, column: Size) -> Bool {
   text = layout.text(id) else return false
   text.words().any(word => ends_in_prompt_sign(word))
     or last_phrase(layout, id) is not none
-    or (reading.is_for_a_space(id) and layout.after(id) is some(next) and not layout.is_text(next))
+    or (reading.role(id).is_for_a_space
+      and layout.after(id) is some(next)
+      and not layout.is_text(next))
 }
 
 // What looked like the next label may be words to circle, as in "Y / N If so, why:".
@@ -235,9 +237,9 @@ fn is_before_list(room: Span, lists: [Mark]) -> Bool {
 fn is_spoken_for(sheet: Sheet, reading: Reading, id: Id, open_row: Size?) -> Bool {
   layout = reading.layout
   is_cut_off = open_row is some(row) and reading.reaches_past(id, row)
-  (reading.is_for_a_space(id) and not is_cut_off and not asks_for_more(reading, id))
+  (reading.role(id).is_for_a_space and not is_cut_off and not asks_for_more(reading, id))
     or is_heading(layout, id)
-    or (reading.is_section(id) and is_space_next(sheet, layout, layout.span(id).row))
+    or (reading.role(id) == :section and is_space_next(sheet, layout, layout.span(id).row))
 }
 
 // Says whether a phrase is underlined, or is marked as a heading.
@@ -251,10 +253,10 @@ fn is_heading(layout: Layout, id: Id) -> Bool {
 // not some column's heading.
 fn asks_for_more(reading: Reading, id: Id) -> Bool {
   left = reading.layout.before(id) else return false
-  if reading.layout.is_undrawn(left) { return reading.is_caption(id) }
+  if reading.layout.is_undrawn(left) { return reading.role(id) == :caption }
 
   ends_in_colon(reading.layout.texts([id], ""))
-    and not reading.heads_checkboxes(id)
+    and not reading.purposes[id].heads_checkboxes()
     and (reading.layout.is_checkbox(left) or reading.is_labeled_blank(left))
 }
 

@@ -11,7 +11,7 @@ import ./yes_no
 
 // `plain` is how the form reads without them.
 pub fn find(plain: Reading) -> Set<Id> {
-  Set.of(plain.headings.chunks_by(heading => heading.row).flat_map(row => over(plain, row)))
+  Set.of(plain.headings().chunks_by(heading => heading.row).flat_map(row => over(plain, row)))
 }
 
 // Takes the headings of one row, from left to right.
@@ -38,11 +38,12 @@ fn over(plain: Reading, headings: [Span]) -> List<Id> {
     // The rest may be over the rows' labels or a printed column, or be a whole heading.
     is_apart = item_count > 0
       or is_over_labels(layout, span, all, first_row)
-      or plain.is_over_its_space(piece)
+      or plain.purposes[piece].is_over_its_space()
     if count > 0 or not is_apart { return [] }
   }
 
-  are_taken = starts.any(id => plain.is_chosen(id)) or starts.all(id => is_for_row_above(plain, id))
+  are_taken =
+    starts.any(id => plain.role(id) == :chosen) or starts.all(id => is_for_row_above(plain, id))
   if are_taken { [] } else { starts }
 }
 
@@ -99,7 +100,7 @@ fn is_for_row_above(plain: Reading, phrase: Id) -> Bool {
   if above.is_empty() or not layout.has_drawn_space(span.row - 1) { return false }
 
   heading = layout.span(layout.overlapping(span.row + 1, span)[0])
-  plain.is_for_a_space(phrase)
+  plain.role(phrase).is_for_a_space
     and (not above.any(id => layout.is_blank(id))
       or owners.is_caption_rather(layout, phrase, heading.start))
 }

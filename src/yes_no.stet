@@ -48,7 +48,7 @@ pub fn set_apart(drawn: Reading, rooms: [Mark]) -> Set<Span> {
   var found = before_rooms(layout, rooms)
   for hint in 0..layout.items.size {
     if follows_a_question(layout, hint)
-        and [hint - 1, hint].any(id => drawn.is_for_a_space(id))
+        and [hint - 1, hint].any(id => drawn.role(id).is_for_a_space)
         and (layout.is_caption_row(layout.span(hint).row) or not heads_a_column(drawn, hint)) {
       found.add(layout.span(hint))
     }
@@ -95,7 +95,9 @@ fn heads_a_column(drawn: Reading, phrase: Id) -> Bool {
 
 // Headings that are underneath take several spaces side by side to tell them from captions.
 fn is_under_a_column(drawn: Reading, phrase: Id) -> Bool {
-  if drawn.is_over_its_space(phrase) or drawn.is_over_its_checkboxes(phrase) { return false }
+  if drawn.purposes[phrase].is_over_its_space() or drawn.is_over_its_checkboxes(phrase) {
+    return false
+  }
 
   spaces_headed(drawn, phrase, :up).any(space => is_beside_another(drawn.layout, space))
 }
@@ -109,7 +111,7 @@ fn is_beside_another(layout: Layout, space: Id) -> Bool {
 // Says whether a question, from the phrase `first` to its "Y/N", is the label of a drawn space or
 // heads a table's column. `whole` is how the form reads once its labels have been joined.
 fn is_for_drawn_space(drawn: Reading, whole: Reading, first: Id, last: Id) -> Bool {
-  (same_phrase(drawn, first, whole) is some(question) and whole.is_label(question))
+  (same_phrase(drawn, first, whole) is some(question) and whole.role(question).is_label)
     or (same_phrase(drawn, last, whole) is some(hint) and heads_a_table(whole, hint))
     or is_before_heading(drawn, last)
     or (first != last and is_under_a_column(drawn, last))
@@ -125,7 +127,7 @@ fn same_phrase(from: Reading, phrase: Id, to: Reading) -> Id? {
 // three if what's over the rows' labels is a question, as "Smoker?" is and "Item:" isn't.
 fn heads_a_table(reading: Reading, phrase: Id) -> Bool {
   (layout, heading) = (reading.layout, reading.layout.span(phrase))
-  if not reading.is_over_its_space(phrase) { return false }
+  if not reading.purposes[phrase].is_over_its_space() { return false }
 
   is_question =
     follows_a_question(layout, phrase) and not ends_in_colon(layout.texts([phrase - 1], ""))
@@ -149,7 +151,7 @@ fn heads_a_table(reading: Reading, phrase: Id) -> Bool {
 // Returns the spaces over or under a phrase, if it's in a row of text and is used for a space.
 fn spaces_headed(drawn: Reading, phrase: Id, direction: Direction) -> List<Id> {
   (layout, span) = (drawn.layout, drawn.layout.span(phrase))
-  if layout.has_space(span.row) or not drawn.is_for_a_space(phrase) { return [] }
+  if layout.has_space(span.row) or not drawn.role(phrase).is_for_a_space { return [] }
 
   neighbors = layout.neighbors(span, direction) else return []
   neighbors.ids.filter(id => not layout.is_text(id))
