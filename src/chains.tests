@@ -107,6 +107,10 @@ test "a box before the question of such a row has one name" {
   expect asked("Urgent [ ] Paid? Yes [ ] No [ ] Date ____") == "Urgent=Urgent; Paid?=Yes/No; Date=4"
 }
 
+test "a word after the last box doesn't carry a sentence on from it, as it would from a blank" {
+  expect asked("Ill? No [ ] Yes [ ] since ____") == "Ill?=No/Yes; since=4"
+}
+
 test "an earlier group in the row keeps the names that follow its boxes" {
   label = each("Ill?", "Ill")
   expect filled("{label} [ ] Yes [ ] No Hurt? No [ ] Yes [ ] Say how.", ["Yes", "Yes"])
