@@ -73,6 +73,6 @@ fn read_with_undrawn(sheet: Sheet, drawn: Reading, rooms: [Mark], lists: [Mark])
 // step does this anew, since the spaces that it adds may change which text is a heading.
 fn read_with_upper_rows(take layout: Layout) -> Reading {
   plain = Reading(layout)
-  starts = upper_rows.find(plain)
+  starts = upper_rows.by_position(plain)
   if starts.is_empty() { plain } else { Reading(plain.layout.with_heading_starts(starts)) }
 }

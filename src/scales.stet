@@ -4,14 +4,11 @@ import ./candidates
 import ./layout { Direction, Id, Layout }
 import ./owners
 import ./phrases {
-  Phrase, ends_in_prompt_sign, is_in_capitals, is_mid_sentence, is_prompt, is_sentence,
-  without_prompt_sign,
+  Phrase, ends_in_prompt_sign, is_in_capitals, is_mid_sentence, is_prompt, without_prompt_sign,
 }
 import ./sheet { Span }
+import ./upper_rows
 import ./yes_no
-
-// How far a heading may stick out past its checkbox, or past the rest of itself.
-const max_overhang = 5
 
 // A name for each box of a row, and the phrases that the names were read from. `spans` has where
 // each name is, if it was read from over its box.
@@ -109,13 +106,17 @@ pub fn Scales.headings(self, layout: Layout, boxes: [Id], is_used: [Bool]) -> He
   if is_just_under { under } else { continued else under else over }
 }
 
+pub fn extent_of(layout: Layout, boxes: [Id]) -> Span {
+  Span { ..layout.span(boxes[0]), end: layout.span(boxes[boxes.size - 1]).end }
+}
+
 fn columns_of(layout: Layout, boxes: [Id]) -> List<Size> {
   boxes.map(box => layout.span(box).start)
 }
 
 // Returns none if the nearest text isn't a row of headings.
 fn read_row(layout: Layout, boxes: [Id], direction: Direction, inherited: [Text]?) -> Headings? {
-  extent = Span { ..layout.span(boxes[0]), end: layout.span(boxes[boxes.size - 1]).end }
+  extent = extent_of(layout, boxes)
   texts = try texts_across(layout, extent, direction)
   ids = without_other_columns(layout, texts, boxes)
   var shares = share_out(layout, ids, boxes)
@@ -148,8 +149,12 @@ fn read_row(layout: Layout, boxes: [Id], direction: Direction, inherited: [Text]
   if direction == :down { return found }
 
   found.spans = shares.map(share => share.span)
-  if found.spans.all(span => layout.starts_over(span).is_empty()) {
-    found.add_upper_row(layout, boxes, extent)
+  if upper_rows.by_lower_case(layout, boxes, found) is some(upper) {
+    for at, start in upper.starts {
+      found.names[at] = "{start.text} {found.names[at]}".trim_start()
+    }
+
+    found.ids.extend(upper.ids)
   }
 
   found
@@ -224,7 +229,7 @@ fn without_other_columns(layout: Layout, ids: [Id], boxes: [Id]) -> List<Id> {
   }
 }
 
-fn may_be_at_margin(layout: Layout, boxes: [Id]) -> Bool {
+pub fn may_be_at_margin(layout: Layout, boxes: [Id]) -> Bool {
   layout.text_after(boxes[boxes.size - 1]) is not none
 }
 
@@ -260,44 +265,17 @@ fn are_alike(names: [Text], others: [Text]) -> Bool {
     and names.any(name => is_mid_sentence(name)) == others.any(name => is_mid_sentence(name))
 }
 
-// A heading in lower case shows that it has an upper row, even where that isn't lined up well
-// enough for `upper_rows` to find it.
-fn Headings.add_upper_row(edit self, layout: Layout, boxes: [Id], extent: Span) {
-  lower = layout.span(@ids[@ids.size - 1])
-  if not @names.any(name => is_mid_sentence(name)) { return }
-
-  more = texts_across(layout, Span { ..extent, row: lower.row }, :up) else return
-  upper = layout.span(more[more.size - 1])
-  if upper.row + 1 != lower.row or has_prompt(layout, more) { return }
-  if more.any(id => layout.heading_starts.has(id)) { return }
-
-  // A title or an instruction begins at the margin. If the boxes do too, it's known by being a
-  // sentence, by running on past the headings, or by leaving one of them without its beginning.
-  starts = share_out(layout, more, boxes)
-  if may_be_at_margin(layout, boxes) {
-    if is_sentence(layout.texts([more[0]], "")) or upper.end > lower.end + max_overhang { return }
-    for at, name in @names {
-      if is_mid_sentence(name) and starts[at].text.is_empty() { return }
-    }
-  } else if layout.row(upper.row)[0].span.start + max_overhang < extent.start {
-    return
-  }
-
-  for at, start in starts { @names[at] = "{start.text} {@names[at]}".trim_start() }
-  @ids.extend(more)
-}
-
-fn texts_across(layout: Layout, extent: Span, direction: Direction) -> List<Id>? {
+pub fn texts_across(layout: Layout, extent: Span, direction: Direction) -> List<Id>? {
   neighbors = try layout.neighbors(extent, direction)
   if neighbors.ids.all(id => layout.is_text(id)) { neighbors.ids } else { none }
 }
 
-fn has_prompt(layout: Layout, phrases: [Id]) -> Bool {
+pub fn has_prompt(layout: Layout, phrases: [Id]) -> Bool {
   phrases.any(id => is_prompt(layout.texts([id], "")))
 }
 
 // Gives each box its own phrase, or if they've run together, the words that are nearest to it.
-fn share_out(layout: Layout, phrases: [Id], boxes: [Id]) -> List<Phrase> {
+pub fn share_out(layout: Layout, phrases: [Id], boxes: [Id]) -> List<Phrase> {
   if phrases.size == boxes.size {
     return phrases.map(id => Phrase { span: layout.span(id), text: layout.texts([id], "") })
   }

@@ -1,16 +1,54 @@
 // Finds the phrases that begin the headings of a table, as "Not" does over "Tested".
+//
+// There are two signs of such a row. `by_position` goes by each of its pieces being over exactly
+// one heading, so it needs a whole reading first. `by_lower_case` goes by a heading that begins
+// mid-sentence, even if the pieces aren't lined up, and is asked while checkboxes are being named.
 import unicode
 import ./candidates { near }
 import ./layout { Id, Layout }
 import ./owners
-import ./phrases { ends_in_prompt_sign, is_in_capitals, is_sentence }
+import ./phrases { Phrase, ends_in_prompt_sign, is_in_capitals, is_mid_sentence, is_sentence }
 import ./reading { Reading }
+import ./scales { Headings }
 import ./sections
 import ./sheet { Span }
 import ./yes_no
 
-// `plain` is how the form reads without them.
-pub fn find(plain: Reading) -> Set<Id> {
+// How far a heading may stick out past its checkbox, or past the rest of itself.
+const max_overhang = 5
+
+// The phrases over a scale's headings, and the words of them that begin each box's name.
+pub data UpperRow { ids: List<Id>, starts: List<Phrase> }
+
+// `headings` were read from over `boxes`. It's none if `by_position` has already used their upper
+// row.
+pub fn by_lower_case(layout: Layout, boxes: [Id], headings: Headings) -> UpperRow? {
+  if not headings.names.any(name => is_mid_sentence(name)) { return none }
+  if headings.spans.any(span => not layout.starts_over(span).is_empty()) { return none }
+
+  extent = scales.extent_of(layout, boxes)
+  lower = layout.span(headings.ids[headings.ids.size - 1])
+  ids = try scales.texts_across(layout, Span { ..extent, row: lower.row }, :up)
+  upper = layout.span(ids[ids.size - 1])
+  if upper.row + 1 != lower.row or scales.has_prompt(layout, ids) { return none }
+  if ids.any(id => layout.heading_starts.has(id)) { return none }
+
+  // A title or an instruction begins at the margin. If the boxes do too, it's known by being a
+  // sentence, by running on past the headings, or by leaving one of them without its beginning.
+  starts = scales.share_out(layout, ids, boxes)
+  is_title = if scales.may_be_at_margin(layout, boxes) {
+    is_sentence(layout.texts([ids[0]], ""))
+      or upper.end > lower.end + max_overhang
+      or any at, name in headings.names { is_mid_sentence(name) and starts[at].text.is_empty() }
+  } else {
+    layout.row(upper.row)[0].span.start + max_overhang < extent.start
+  }
+
+  if is_title { none } else { UpperRow { ids, starts } }
+}
+
+// `plain` is how the form reads without the phrases that this returns.
+pub fn by_position(plain: Reading) -> Set<Id> {
   Set.of(plain.headings().chunks_by(heading => heading.row).flat_map(row => over(plain, row)))
 }
 
