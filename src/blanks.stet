@@ -75,7 +75,7 @@ fn Blanks.add(edit self, layout: Layout, id: Id, take draft: Draft, labels: [Lis
   }
 
   if draft.is_unlabeled() and hints.open_label_under(layout, id) is some(caption) {
-    draft.label = wording.without_colon(layout.texts([caption], ""))
+    draft.label = wording.without_colon(layout.phrase_text(caption))
   }
 
   @draft_of[id] = @drafts.size
@@ -111,8 +111,8 @@ fn Blanks.begins_new_field(
 fn has_wrapped_label(layout: Layout, row: Size) -> Bool {
   first = layout.first_in(row)
   wording.wrapped_from(layout, first) is some(earlier)
-    and not is_prompt(layout.texts([earlier], ""))
-    and not is_item_number(layout.texts([first], ""))
+    and not is_prompt(layout.phrase_text(earlier))
+    and not is_item_number(layout.phrase_text(first))
 }
 
 // Says whether a line is the first of several that have their label under the last.
@@ -163,7 +163,7 @@ fn own_draft(layout: Layout, id: Id, labels: [Candidate], edit is_used: [Bool]) 
   if candidates.sentence_after(layout, id) is some(phrase)
       and not (is_used[phrase] and layout.after(phrase) is some(box) and layout.is_checkbox(box)) {
     is_used[phrase] = true
-    draft.rest_of_sentence = layout.texts([phrase], "")
+    draft.rest_of_sentence = layout.phrase_text(phrase)
   }
 
   if labels is [only] and only.side == :left and start_of_sentence(layout, id) is some(start) {
@@ -190,7 +190,7 @@ fn start_of_sentence(layout: Layout, id: Id) -> Text? {
   previous = try layout.before(link)
   is_link = candidates.sentence_after(layout, previous) == link
     and not layout.is_parted_from_next(previous)
-    and layout.texts([link], "").words().count() <= 2
+    and layout.phrase_text(link).words().count() <= 2
   if is_link {
     wording.without_colon(try layout.text(try layout.before(previous)))
   } else {

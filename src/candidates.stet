@@ -55,7 +55,7 @@ fn sets_apart(layout: Layout, id: Id, label: Candidate) -> Bool {
     return false
   }
 
-  is_aside = is_in_parentheses(layout.texts([phrase], ""))
+  is_aside = is_in_parentheses(layout.phrase_text(phrase))
   match label.side {
     :right => layout.before(id) is none and layout.after(phrase) is none and not is_aside
     :below => layout.span(phrase).row == span.row + 1
@@ -124,7 +124,7 @@ fn begins_with_fraction(layout: Layout, phrase: Id) -> Bool {
 
 fn is_only_fraction(layout: Layout, phrase: Id) -> Bool {
   begins_with_fraction(layout, phrase)
-    and not layout.texts([phrase], "").chars.any(unicode.is_letter)
+    and not layout.phrase_text(phrase).chars.any(unicode.is_letter)
 }
 
 // Returns the words with which a sentence goes on after a blank, such as a unit.

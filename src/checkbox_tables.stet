@@ -39,7 +39,7 @@ pub fn rows_of(
 
   has_text_at_both_ends = layout.text_after(rows[0][rows[0].size - 1]) is not none
     and free_phrase_before(layout, chain[0], is_used) is some(phrase)
-    and not is_item_number(layout.texts([phrase], ""))
+    and not is_item_number(layout.phrase_text(phrase))
   if not has_text_at_both_ends { return rows }
 
   // A scale that has its own names doesn't need those of another space.

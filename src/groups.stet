@@ -210,7 +210,7 @@ fn has_own_heading(
   is_meant = not has_label
     or (not owners.is_taken(layout, phrase)
       and not owners.is_caption_rather(layout, phrase, option.span.start)
-      and (not is_parted or is_prompt(layout.texts([phrase], ""))))
+      and (not is_parted or is_prompt(layout.phrase_text(phrase))))
   is_meant
     and option.last != option.box
     and heading.start > previous.span.end

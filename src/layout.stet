@@ -91,7 +91,7 @@ pub fn Layout.with_start(self, span: Span, text: Str) -> Text {
 
 // Joins some phrases with commas, each after any upper row that it has.
 pub fn Layout.whole_texts(self, ids: [Id]) -> Text {
-  ids.map(id => @with_start(@span(id), @texts([id], ""))).join(", ")
+  ids.map(id => @with_start(@span(id), @phrase_text(id))).join(", ")
 }
 
 pub fn Layout.is_caption_row(self, row: Size) -> Bool { @caption_rows.has(row) }
@@ -139,6 +139,9 @@ pub fn Layout.text(self, id: Id) -> Str? {
   :text(text) = @items[id].content else return none
   text
 }
+
+// Returns the text of an item that's known to be a phrase.
+pub fn Layout.phrase_text(self, id: Id) -> Str { @text(id) else panic("a space has no text") }
 
 pub fn Layout.space(self, id: Id) -> read Space? {
   :space(space) = @items[id].content else return none
@@ -206,7 +209,7 @@ pub fn Layout.is_parted(self, span: Span, other_row: Size) -> Bool {
 
 // Joins the text of these items, which all have to be text.
 pub fn Layout.texts(self, ids: [Id], separator: Str) -> Text {
-  ids.map(id => @text(id) else panic("a space has no text")).join(separator)
+  ids.map(id => @phrase_text(id)).join(separator)
 }
 
 pub fn Layout.row(self, row: Int) -> [Item] {

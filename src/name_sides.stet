@@ -60,13 +60,13 @@ fn is_unit_a_name(layout: Layout, chain: [Id], is_used: [Bool]) -> Bool {
 
 // `left` is the phrase before the chain. It's none if that leaves the side open.
 fn side_by_first_words(layout: Layout, chain: [Id], left: Id) -> NameSide? {
-  text = layout.texts([left], "")
+  text = layout.phrase_text(left)
 
   // "Yes" is far likelier to be a choice than the end of a label.
   if text.lower_ascii().words().last() == "yes" { return :before }
 
   // In "Shift: [ ] Day [ ] Night", the words that are a prompt aren't one of the names.
-  is_label = chain.size > 1 and is_prompt(text) and not is_prompt(layout.texts([chain[0] + 1], ""))
+  is_label = chain.size > 1 and is_prompt(text) and not is_prompt(layout.phrase_text(chain[0] + 1))
   if is_label { :after } else { none }
 }
 
@@ -76,7 +76,7 @@ fn side_by_last_words(layout: Layout, chain: [Id], left: Id) -> NameSide? {
 
   // In "Smoker: [ ] Driver: [ ] Age: [_]", each label is for the space after it.
   are_all_labels =
-    labels_a_small_blank(layout, right) and (chain.size == 1 or is_prompt(layout.texts([left], "")))
+    labels_a_small_blank(layout, right) and (chain.size == 1 or is_prompt(layout.phrase_text(left)))
   if are_all_labels { :before } else { none }
 }
 
@@ -96,7 +96,7 @@ fn side_by_spacing(layout: Layout, chain: [Id], left: Id, right: Id) -> NameSide
   }
 
   // Names usually follow their boxes, but not from as far off as in "Urgent [ ]    See over".
-  text = layout.texts([left], "")
+  text = layout.phrase_text(left)
   is_far_off = layout.gap(last, right) > max(layout.gap(left, first), near)
   if is_far_off and not is_prompt(text) and not is_item_number(text) { :before } else { :after }
 }
@@ -111,7 +111,7 @@ pub fn distance_after(layout: Layout, box: Id) -> Int {
 // Returns the phrase after a box, unless it's an aside, or the prompt of what comes next.
 fn possible_name_after(layout: Layout, box: Id) -> Id? {
   phrase = try layout.text_after(box)
-  text = layout.texts([phrase], "")
+  text = layout.phrase_text(phrase)
   is_next_prompt = is_prompt(text) and distance_after(layout, box) >= near
   if is_in_parentheses(text) or is_next_prompt { none } else { phrase }
 }
@@ -162,7 +162,7 @@ fn is_two_sided(layout: Layout, chain: [Id], is_used: [Bool]) -> Bool {
 // phrase is part of the same row, unless it's in another cell of a frame.
 fn leaves_side_open(layout: Layout, phrase: Id) -> Bool {
   (span, earlier) = (layout.span(phrase), layout.text_before(phrase))
-  text = layout.texts([phrase], "")
+  text = layout.phrase_text(phrase)
   words = without_item_number(text)
   (earlier is none or is_wall(layout.picture.ink_before(span.row, span.start)))
     and not has_prompt_sign(layout.texts([earlier, phrase].filter_map(id => id), " "))
@@ -176,7 +176,7 @@ pub fn has_names_at_ends(layout: Layout, chain: [Id], is_used: [Bool]) -> Bool {
   chain.size > 1
     and last - first == chain.size - 1
     and free_phrase_before(layout, first, is_used) is some(left)
-    and not is_prompt(layout.texts([left], ""))
+    and not is_prompt(layout.phrase_text(left))
     and possible_name_after(layout, last) is some(right)
     and layout.after(right) is none
 }

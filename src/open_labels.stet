@@ -182,7 +182,7 @@ fn last_phrase(layout: Layout, id: Id) -> Id? {
   text = try layout.text(id)
   if ends_in_prompt_sign(text) {
     has_hint =
-      layout.text_after(id) is some(next) and yes_no.spellings.has(layout.texts([next], ""))
+      layout.text_after(id) is some(next) and yes_no.spellings.has(layout.phrase_text(next))
     return if has_hint { id + 1 } else { id }
   }
 
@@ -246,7 +246,7 @@ fn is_spoken_for(sheet: Sheet, reading: Reading, id: Id, open_row: Size?) -> Boo
 fn is_heading(layout: Layout, id: Id) -> Bool {
   sections.is_underlined(layout, layout.span(id))
     or sections.is_declared(layout, id)
-    or is_section_number(layout.texts([id], ""))
+    or is_section_number(layout.phrase_text(id))
 }
 
 // As in "[ ] Other:" and "Signed: ____  Date:". After a room, it has to be that room's caption, and
@@ -255,7 +255,7 @@ fn asks_for_more(reading: Reading, id: Id) -> Bool {
   left = reading.layout.before(id) else return false
   if reading.layout.is_undrawn(left) { return reading.role(id) == :caption }
 
-  ends_in_colon(reading.layout.texts([id], ""))
+  ends_in_colon(reading.layout.phrase_text(id))
     and not reading.purposes[id].heads_checkboxes()
     and (reading.layout.is_checkbox(left) or reading.is_labeled_blank(left))
 }

@@ -96,7 +96,7 @@ fn named_on_right(layout: Layout, box: Id, edit is_used: [Bool]) -> Option {
 
 // The phrase after the last box is left to label its blank.
 fn named_on_both_sides(layout: Layout, box: Id, edit is_used: [Bool]) -> Option {
-  name_after = Text(wording.without_colon(layout.texts([box + 1], "")))
+  name_after = Text(wording.without_colon(layout.phrase_text(box + 1)))
   Option { ..named_on_left(layout, box, edit is_used), name_after }
 }
 

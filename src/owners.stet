@@ -16,7 +16,7 @@ pub fn is_taken(layout: Layout, phrase: Id) -> Bool {
   if layout.after(phrase) is some(next) and layout.is_undrawn(next) { return true }
 
   if layout.has_drawn_space(layout.span(phrase).row) {
-    layout.after(phrase) is not none or not is_prompt(layout.texts([phrase], ""))
+    layout.after(phrase) is not none or not is_prompt(layout.phrase_text(phrase))
   } else {
     blanks_over(layout, phrase).any(blank => not has_earlier_label(layout, blank))
   }
@@ -38,7 +38,7 @@ pub fn is_out_of_reach(layout: Layout, phrase: Id, row: Size, has_label: Bool) -
 
   // A number isn't much of a label, so a numbered list keeps the prompt over it.
   is_numbered = layout.text(layout.first_in(row)) is some(text) and is_item_number(text)
-  is_prompt_above = layout.span(phrase).row < row and is_prompt(layout.texts([phrase], ""))
+  is_prompt_above = layout.span(phrase).row < row and is_prompt(layout.phrase_text(phrase))
   if is_numbered and is_prompt_above and layout.is_alone(phrase) { return false }
 
   is_taken(layout, phrase) or is_in_caption(layout, phrase) or leads_on(layout, phrase, row)
@@ -75,7 +75,7 @@ fn heads_a_labeled_row(layout: Layout, phrase: Id) -> Bool {
 // A caption may take several rows.
 fn is_in_caption(layout: Layout, phrase: Id) -> Bool {
   var top = phrase
-  while not is_prompt(layout.texts([top], ""))
+  while not is_prompt(layout.phrase_text(top))
       and layout.neighbors(layout.span(top), :up) is some(above)
       and above.rows_between == 0
       and not layout.has_space(layout.span(top).row - 1) {
@@ -128,6 +128,6 @@ fn has_earlier_label(layout: Layout, blank: Id) -> Bool {
   above = layout.neighbors(span, :up) else return false
   above.rows_between == 0 or above.ids.any(id => {
     not layout.has_space(layout.span(id).row)
-      and (is_prompt(layout.texts([id], "")) or blanks_over(layout, id).is_empty())
+      and (is_prompt(layout.phrase_text(id)) or blanks_over(layout, id).is_empty())
   })
 }

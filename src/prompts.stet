@@ -42,7 +42,7 @@ pub fn add(layout: Layout, edit chain: [Option], edit is_used: [Bool]) {
       and chain[0].prompt.is_empty()
       and layout.text_after(chain[chain.size - 1].last) is some(phrase)
       and layout.after(phrase) is none
-      and (layout.texts([phrase], "").ends_with("?") or is_among_rows_like_it(layout, phrase)) {
+      and (layout.phrase_text(phrase).ends_with("?") or is_among_rows_like_it(layout, phrase)) {
     is_used[phrase] = true
     chain[0].prompt = wrapped_text.take_sentence(layout, phrase, edit is_used)
     for edit option in chain { option.is_before_question = true }

@@ -68,7 +68,7 @@ fn mark_around_checkboxes(layout: Layout, checkboxes: [Option], edit all: [Purpo
 
     // What's under a checkbox's name is a caption, unless it reads as the rest of that name.
     for id in option.later_rows {
-      if not is_mid_sentence(layout.texts([id], "")) { all[id].role = :caption }
+      if not is_mid_sentence(layout.phrase_text(id)) { all[id].role = :caption }
     }
   }
 }

@@ -164,7 +164,7 @@ fn read_row(layout: Layout, boxes: [Id], direction: Direction, inherited: [Text]
 fn may_have_signs(layout: Layout, phrases: [Id]) -> Bool {
   not yes_no.fills_row(layout, phrases[0]) and not phrases.any(id => {
     candidates.is_attached(layout, id)
-      or (ends_in_prompt_sign(layout.texts([id], ""))
+      or (ends_in_prompt_sign(layout.phrase_text(id))
         and layout.after(id) is some(next)
         and not layout.is_text(next))
   })
@@ -176,7 +176,7 @@ fn cut_at_signs(layout: Layout, phrases: [Id], boxes: [Id]) -> List<Phrase>? {
   var pieces = List<Phrase>()
   for id in phrases {
     var span = layout.span(id), text = ""
-    for word in layout.texts([id], "").split(' ') {
+    for word in layout.phrase_text(id).split(' ') {
       if ends_in_prompt_sign(text) {
         end = span.start + unicode.display_width(text)
         pieces.push(Phrase { span: Span { ..span, end }, text: replace(edit text, "") })
@@ -199,7 +199,7 @@ fn cut_at_signs(layout: Layout, phrases: [Id], boxes: [Id]) -> List<Phrase>? {
 // anything else.
 fn without_signs(layout: Layout, phrases: [Id], shares: [Phrase]) -> List<Phrase>? {
   for id in phrases {
-    text = layout.texts([id], "")
+    text = layout.phrase_text(id)
     if not is_prompt(text) { continue }
 
     own = shares.filter(share => share.span.overlaps(layout.span(id)))
@@ -271,19 +271,19 @@ pub fn texts_across(layout: Layout, extent: Span, direction: Direction) -> List<
 }
 
 pub fn has_prompt(layout: Layout, phrases: [Id]) -> Bool {
-  phrases.any(id => is_prompt(layout.texts([id], "")))
+  phrases.any(id => is_prompt(layout.phrase_text(id)))
 }
 
 // Gives each box its own phrase, or if they've run together, the words that are nearest to it.
 pub fn share_out(layout: Layout, phrases: [Id], boxes: [Id]) -> List<Phrase> {
   if phrases.size == boxes.size {
-    return phrases.map(id => Phrase { span: layout.span(id), text: layout.texts([id], "") })
+    return phrases.map(id => Phrase { span: layout.span(id), text: layout.phrase_text(id) })
   }
 
   var shares = boxes.map(id => Phrase { span: layout.span(id), text: "" }), box = 0
   for id in phrases {
     var column = layout.span(id).start
-    for word in layout.texts([id], "").split(' ') {
+    for word in layout.phrase_text(id).split(' ') {
       width = unicode.display_width(word)
       while box + 1 < boxes.size
           and is_nearer(layout, boxes[box + 1], boxes[box], column + width / 2) {

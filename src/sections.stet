@@ -42,7 +42,7 @@ pub fn find(layout: Layout, labels: [List<Candidate>], edit is_used: [Bool]) -> 
     columns = if ids.size > 1 { Columns { headings: copy ids } } else { none }
     for id in ids {
       is_used[id] = true
-      title = layout.texts([id], "").trim_prefix("# ").trim_suffix(":")
+      title = layout.phrase_text(id).trim_prefix("# ").trim_suffix(":")
       sections.push(Section {
         title,
         row,

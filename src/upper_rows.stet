@@ -37,7 +37,7 @@ pub fn by_lower_case(layout: Layout, boxes: [Id], headings: Headings) -> UpperRo
   // sentence, by running on past the headings, or by leaving one of them without its beginning.
   starts = scales.share_out(layout, ids, boxes)
   is_title = if scales.may_be_at_margin(layout, boxes) {
-    is_sentence(layout.texts([ids[0]], ""))
+    is_sentence(layout.phrase_text(ids[0]))
       or upper.end > lower.end + max_overhang
       or any at, name in headings.names { is_mid_sentence(name) and starts[at].text.is_empty() }
   } else {
@@ -107,7 +107,7 @@ fn begins_with_labels(layout: Layout, piece: Span, first_row: Size) -> Bool {
 
 // Says whether a phrase is a question, or is plainly a title or an instruction.
 fn stands_alone(layout: Layout, phrase: Id, first_row: Size) -> Bool {
-  text = layout.texts([phrase], "")
+  text = layout.phrase_text(phrase)
   text.words().any(word => ends_in_prompt_sign(word))
     or yes_no.follows_a_question(layout, phrase)
     or sections.is_declared(layout, phrase)
@@ -119,7 +119,7 @@ fn stands_alone(layout: Layout, phrase: Id, first_row: Size) -> Bool {
 fn is_capital_title(layout: Layout, phrase: Id, first_row: Size) -> Bool {
   span = layout.span(phrase)
   span.start <= layout.row(first_row)[0].span.start
-    and is_in_capitals(layout.texts([phrase], ""))
+    and is_in_capitals(layout.phrase_text(phrase))
     and layout.overlapping(span.row + 1, span)
       .any(id => layout.text(id) is some(heading) and heading.chars.any(unicode.is_lower))
 }

@@ -22,7 +22,7 @@ pub fn of_phrases(layout: Layout, ids: [Id], edit is_used: [Bool]) -> Text {
   var rows: List<Text> = [layout.whole_texts(ids)], first = ids[0]
   while wrapped_from(layout, first) is some(earlier) and not is_used[earlier] {
     is_used[earlier] = true
-    rows.push(layout.texts([earlier], ""))
+    rows.push(layout.phrase_text(earlier))
     first = earlier
   }
 
@@ -30,7 +30,7 @@ pub fn of_phrases(layout: Layout, ids: [Id], edit is_used: [Bool]) -> Text {
   var last = ids[0]
   while wrapped_past_space(layout, ids[0], last) is some(later) and not is_used[later] {
     is_used[later] = true
-    rows.push(layout.texts([later], ""))
+    rows.push(layout.phrase_text(later))
     last = later
   }
 
@@ -42,7 +42,7 @@ pub fn of_phrases(layout: Layout, ids: [Id], edit is_used: [Bool]) -> Text {
 fn wrapped_past_space(layout: Layout, label: Id, last: Id) -> Id? {
   (span, beside) = (layout.span(label), layout.span(try layout.after(label)))
   if layout.before(label) is not none or not layout.has_space(span.row) { return none }
-  if is_prompt(layout.texts([last], "")) { return none }
+  if is_prompt(layout.phrase_text(last)) { return none }
 
   row = layout.span(last).row + 1
   [Item { content: :text(text), span: under }] = layout.row(row) else return none

@@ -15,7 +15,7 @@ pub fn rows_of_name(layout: Layout, phrase: Id) -> List<Id> {
 // Returns the next row of a name that's too long for one.
 fn wrapped_onto(layout: Layout, phrase: Id) -> Id? {
   next = try text_under(layout, phrase)
-  text = layout.texts([next], "")
+  text = layout.phrase_text(next)
   is_rest = layout.span(next).start == layout.span(phrase).start
     and (is_mid_sentence(text) or not is_prompt(text))
     and not is_over_table_row(layout, next)
@@ -50,7 +50,7 @@ fn is_needed_below(layout: Layout, phrase: Id) -> Bool {
 pub fn take_sentence(layout: Layout, phrase: Id, edit is_used: [Bool]) -> Text {
   var rows: List<Id> = [phrase]
   while text_under(layout, rows[rows.size - 1]) is some(next)
-      and is_mid_sentence(layout.texts([next], "")) {
+      and is_mid_sentence(layout.phrase_text(next)) {
     is_used[next] = true
     rows.push(next)
   }

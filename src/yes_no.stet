@@ -26,7 +26,7 @@ pub fn find_rooms(sheet: Sheet, drawn: Reading, whole: Reading, lists: [Mark]) -
 
     own_lists = open_labels.lists_in(lists, row)
     lines.append(open_labels.in_row(sheet, drawn, row, own_lists, (first, last) => {
-      ends_in_yes_no = not ends_in_prompt_sign(layout.texts([last], ""))
+      ends_in_yes_no = not ends_in_prompt_sign(layout.phrase_text(last))
       ends_in_yes_no
         and (has_room(whole.layout, layout.span(last))
           or not is_for_drawn_space(drawn, whole, first, last))
@@ -69,13 +69,13 @@ pub fn follows_a_question(layout: Layout, id: Id) -> Bool {
   layout.text(id) is some(text)
     and spellings.has(text.cut(' ').0.trim_suffix(":"))
     and layout.text_before(id) is some(question)
-    and ends_in_prompt_sign(layout.texts([question], ""))
+    and ends_in_prompt_sign(layout.phrase_text(question))
 }
 
 // Says whether a phrase's row is nothing but a question and its "Y/N".
 pub fn fills_row(layout: Layout, phrase: Id) -> Bool {
   match layout.row_ids(layout.span(phrase).row) {
-    [only] => is_whole_question(layout.texts([only], ""))
+    [only] => is_whole_question(layout.phrase_text(only))
     [_, hint] => follows_a_question(layout, hint)
     else => false
   }
@@ -130,7 +130,7 @@ fn heads_a_table(reading: Reading, phrase: Id) -> Bool {
   if not reading.purposes[phrase].is_over_its_space() { return false }
 
   is_question =
-    follows_a_question(layout, phrase) and not ends_in_colon(layout.texts([phrase - 1], ""))
+    follows_a_question(layout, phrase) and not ends_in_colon(layout.phrase_text(phrase - 1))
   below = layout.neighbors(heading, :down) else return false
   below.ids.filter(id => not layout.is_text(id) and not layout.is_undrawn(id)).any(space => {
     span = layout.span(space)
