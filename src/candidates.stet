@@ -110,7 +110,7 @@ fn on_right(layout: Layout, id: Id) -> Candidate? {
   Candidate {
     ids: [phrase],
     side: :right,
-    doubt: if is_likely and not is_after_amount { 1 } else { 6 },
+    doubt: if is_likely and not is_after_amount { 1 } else { last_resort },
   }
 }
 

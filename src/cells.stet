@@ -31,7 +31,7 @@ pub fn Cell.has_same_walls(self, other: Cell) -> Bool {
 
 // Takes the marks that are drawn in each row, and returns each row's cells. None holds a value yet.
 pub fn find(picture: Picture, drawn: [List<Mark>]) -> List<List<Cell>> {
-  List.filled_by(drawn.size, row => between_walls(picture, row).map(span => {
+  List.filled_by(drawn.size, row => cell_spans(picture, row).map(span => {
     shapes = picture.rows[row][span.start..span.end]
     is_dashes = shapes.any(is_rule) and shapes.all(shape => is_rule(shape) or shape is ' ' | ':')
     holds = marks_in(span, drawn[row]) else if is_dashes { :figure } else { text_in(picture, span) }
@@ -39,7 +39,7 @@ pub fn find(picture: Picture, drawn: [List<Mark>]) -> List<List<Cell>> {
   }))
 }
 
-fn between_walls(picture: Picture, row: Size) -> List<Span> {
+fn cell_spans(picture: Picture, row: Size) -> List<Span> {
   var spans = List<Span>(), start: Size? = none
   for end, shape in picture.rows[row] {
     if not is_wall(shape) { continue }

@@ -28,7 +28,7 @@ pub fn find(layout: Layout) -> List<List<Id>> {
 
 // Returns the position of the first group in a chain that begins as "No [ ] Yes [ ]" does. Only a
 // prompt can begin a group partway along.
-pub fn find_yes_no(layout: Layout, chain: [Id]) -> Size? {
+pub fn find_pair_before_boxes(layout: Layout, chain: [Id]) -> Size? {
   for at in 0..chain.size - 1 {
     (first, second) = (chain[at], chain[at + 1])
     before = text_of(layout, layout.before(first))

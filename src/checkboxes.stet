@@ -21,7 +21,7 @@ fn symbol(picture: Picture, row: Size, start: Size) -> Mark? {
   }
 }
 
-// A printed (X) is left to `ticks`, since forms also use it in their instructions.
+// A printed (X) is left to `printed_ticks`, since forms also use it in their instructions.
 fn enclosed(picture: Picture, row: Size, start: Size) -> Mark? {
   opener = picture.at(row, start)
   filler = picture.at(row, start + 1)
@@ -73,7 +73,7 @@ const third_answers: List<Text> = [
 
 // Turns the blanks of "___ Yes ___ No" and "Yes ___ No ___" into checkboxes, along with that of a
 // third answer. "No" may also end a label, as in "Ref No ___", so it's tried second.
-pub fn convert_yes_no(picture: Picture, edit marks: [Mark]) {
+pub fn convert_short_blanks(picture: Picture, edit marks: [Mark]) {
   for (one, other) in [("yes", "no"), ("no", "yes")] {
     for at in 1..marks.size {
       if not marks[at - 1..at + 1].all(line => is_short_line(picture, line)) { continue }

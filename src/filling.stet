@@ -1,7 +1,7 @@
 // Puts answers into a form.
 import unicode
 import ./fitting { Misfit }
-import ./overlaps { are_apart }
+import ./overlaps
 import ./picture { is_dot, is_wall }
 import ./questions { Question }
 import ./sheet { Column, Sheet, Span }

@@ -3,7 +3,7 @@ import unicode
 import ./parts { substance }
 import ./sheet { Column, Span, next_grapheme, push_grapheme, run_together }
 import ./spaces { Choice, Part, Space }
-import ./ticking { Unclear }
+import ./picking { Unclear }
 import ./wrapping { fits, ink, line_break }
 
 pub type Misfit =
@@ -37,7 +37,7 @@ pub fn fit(space: Space, answer: Str) -> List<List<Column>> {
       :parts(pattern) =>
         parts.split(answer, pattern) is some(pieces) and spells_by_parts(result, pieces, pattern)
       :choices(choices) | :circles(choices) =>
-        ticks(result, choices, ticking.picks(choices, answer))
+        are_marked_as_picked(result, choices, picking.picks(choices, answer))
     }
   }
 
@@ -49,7 +49,11 @@ pub fn fit(space: Space, answer: Str) -> List<List<Column>> {
   }
 }
 
-pub spec fn ticks(written: [List<Column>], choices: [Choice], is_picked: [Bool]) -> Bool {
+pub spec fn are_marked_as_picked(
+  written: [List<Column>],
+  choices: [Choice],
+  is_picked: [Bool],
+) -> Bool {
   written.size == choices.size and every at, choice in choices {
     written[at] == if is_picked.get(at) == true { choice.ticked } else { choice.clear }
   }
@@ -208,7 +212,7 @@ fn in_parts(
 }
 
 fn in_checkboxes(answer: Str, choices: [Choice]) -> List<List<Column>> {
-  is_picked = ticking.picks(choices, answer) catch unclear { fail Misfit.unclear(unclear) }
+  is_picked = picking.picks(choices, answer) catch unclear { fail Misfit.unclear(unclear) }
   List.filled_by(choices.size, at => if is_picked[at] {
     choices[at].ticked
   } else {

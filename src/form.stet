@@ -8,7 +8,7 @@ import ./reading { Reading }
 import ./sheet { Sheet }
 import ./spaces { Mark }
 import ./upper_rows
-import ./yes_no
+import ./yes_no_questions
 
 pub type Form { pub readonly sheet: Sheet, pub readonly entries: List<Entry> }
 
@@ -43,12 +43,12 @@ fn read_in_steps(sheet: Sheet) -> List<Entry> {
 
   // 4. "Smoker? Y/N" needs room even where it was passed over as a heading or a note. Only now that
   // it's one phrase can that be told from its being the label of a drawn space.
-  yes_no_rooms = yes_no.find_rooms(sheet, drawn, whole, lists)
+  yes_no_rooms = yes_no_questions.find_rooms(sheet, drawn, whole, lists)
   missed = yes_no_rooms.filter(room => not whole.layout.has_undrawn(room.outline))
   if missed.is_empty() { return whole.entries() }
 
   with_missed = read_with_upper_rows(
-    drawn.layout.with_marks(sheet, missed, yes_no.before_rooms(drawn.layout, missed))
+    drawn.layout.with_marks(sheet, missed, yes_no_questions.before_rooms(drawn.layout, missed))
   )
 
   // 5. Do step 3 again, with the missed room counting as drawn, since that changes what the labels
@@ -63,7 +63,7 @@ fn read_in_steps(sheet: Sheet) -> List<Entry> {
 // Reads a form as if these rooms and lists were drawn, and each "Y/N" were joined to its question.
 // It's none if that would change nothing.
 fn read_with_undrawn(sheet: Sheet, drawn: Reading, rooms: [Mark], lists: [Mark]) -> Reading? {
-  label_ends = yes_no.set_apart(drawn, rooms)
+  label_ends = yes_no_questions.set_apart(drawn, rooms)
   if rooms.is_empty() and lists.is_empty() and label_ends.is_empty() { return none }
 
   read_with_upper_rows(drawn.layout.with_marks(sheet, rooms + lists, label_ends))

@@ -123,7 +123,9 @@ fn laid_out(
 
   var layout = Layout { picture, items, tables, row_starts, space_counts }
   for chain in chains.find(layout) {
-    if chains.find_yes_no(layout, chain) is not none { layout.parted_boxes.extend(chain) }
+    if chains.find_pair_before_boxes(layout, chain) is not none {
+      layout.parted_boxes.extend(chain)
+    }
   }
 
   layout

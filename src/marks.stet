@@ -9,12 +9,12 @@ import ./sheet { Span }
 import ./small_blanks
 import ./spaces { Mark }
 import ./tables { Tables }
-import ./ticks
+import ./printed_ticks
 
 // Returns each row's marks, from left to right, and what's printed in the tables among them.
 pub fn find(picture: Picture) -> (List<List<Mark>>, Tables) {
   var drawn = List.filled_by(picture.rows.size, row => scan_row(picture, row))
-  ticks.add(picture, edit drawn)
+  printed_ticks.add(picture, edit drawn)
   for edit marks in drawn {
     if marks.any(mark => is_dotted(picture, mark)) { marks = without_leaders(picture, marks) }
   }
@@ -43,7 +43,7 @@ fn scan_row(picture: Picture, row: Size) -> List<Mark> {
     }
   }
 
-  checkboxes.convert_yes_no(picture, edit marks)
+  checkboxes.convert_short_blanks(picture, edit marks)
   small_blanks.convert(picture, row, marks)
 }
 

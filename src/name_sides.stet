@@ -15,7 +15,7 @@ pub type NameSide = before | after | either
 // Returns the side for each box of a chain.
 pub fn find(layout: Layout, chain: [Id], is_used: [Bool]) -> List<NameSide> {
   // From "No [ ] Yes [ ]" on, names come first whatever the row looks like, or Yes could tick No.
-  pair_at = chains.find_yes_no(layout, chain) else chain.size
+  pair_at = chains.find_pair_before_boxes(layout, chain) else chain.size
   has_pair = pair_at < chain.size
   side: NameSide = if has_pair and chains.has_pair_after(layout, chain[0], chain[1]) {
     // An earlier group has a pair of its own, as in "Ill? [ ] Yes [ ] No Hurt? No [ ] Yes [ ]".

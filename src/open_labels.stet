@@ -7,7 +7,7 @@ import ./reading { Reading }
 import ./sections
 import ./sheet { Sheet, Span }
 import ./spaces { Mark }
-import ./yes_no
+import ./yes_no_questions
 
 // The fewest empty columns between an open label and the next label.
 const min_gap = 10
@@ -48,7 +48,7 @@ pub fn find(sheet: Sheet, reading: Reading, lists: [Mark]) -> List<Mark> {
     var own = in_row(sheet, reading, row, own_lists, (first, last) => {
       open_row == row
         or not (is_spoken_for(sheet, reading, first, open_row)
-          or yes_no.is_before_heading(reading, last))
+          or yes_no_questions.is_before_heading(reading, last))
     })
 
     if not own.is_empty() and not asks_below and is_over_indented(sheet, row) { own.clear() }
@@ -169,7 +169,7 @@ pub fn in_row(
     }
   }
 
-  if not rooms.is_empty() and between_walls(layout, row) is some(framed) {
+  if not rooms.is_empty() and framed_columns(layout, row) is some(framed) {
     rooms.retain(room => not room.overlaps(framed))
   }
 
@@ -181,12 +181,12 @@ pub fn in_row(
 fn last_phrase(layout: Layout, id: Id) -> Id? {
   text = try layout.text(id)
   if ends_in_prompt_sign(text) {
-    has_hint =
-      layout.text_after(id) is some(next) and yes_no.spellings.has(layout.phrase_text(next))
+    has_hint = layout.text_after(id) is some(next)
+      and yes_no_questions.spellings.has(layout.phrase_text(next))
     return if has_hint { id + 1 } else { id }
   }
 
-  if yes_no.is_whole_question(text) { id } else { none }
+  if yes_no_questions.is_whole_question(text) { id } else { none }
 }
 
 fn room_after(sheet: Sheet, reading: Reading, label: Span) -> Span? {
@@ -273,7 +273,7 @@ fn is_space_next(sheet: Sheet, layout: Layout, row: Size) -> Bool {
 }
 
 // Returns the columns from a row's first wall to its last. A character box's sides don't count.
-fn between_walls(layout: Layout, row: Size) -> Span? {
+fn framed_columns(layout: Layout, row: Size) -> Span? {
   var walls = List<Size>()
   for column, shape in layout.picture.rows[row] {
     if is_wall(shape) and layout.item_at(row, column) is none { walls.push(column) }

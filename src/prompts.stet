@@ -7,7 +7,7 @@ import ./options { Option }
 import ./phrases { ends_in_prompt_sign, is_item_number }
 import ./wording
 import ./wrapped_text
-import ./yes_no
+import ./yes_no_questions
 
 // Returns the phrase before an item, unless it's been used or is the rest of a blank's sentence.
 pub fn free_phrase_before(layout: Layout, id: Id, is_used: [Bool]) -> Id? {
@@ -78,7 +78,7 @@ pub fn have_own_label(layout: Layout, row: [Option]) -> Bool {
   // The label is a phrase by itself, with any "Y/N" after it. Or it shares one with the first name,
   // as in "Title: Mr [ ]".
   phrase_count = first.first(layout) - start
-  has_hint = phrase_count == 2 and yes_no.follows_a_question(layout, start + 1)
+  has_hint = phrase_count == 2 and yes_no_questions.follows_a_question(layout, start + 1)
   label_count = (if has_hint { 1 } else { phrase_count })
     + row.count(option => has_label_in_name(layout, option))
   label_count == 1

@@ -2,7 +2,7 @@
 import ./parts
 import ./sheet { Span }
 import ./spaces { Choice, Part, Space }
-import ./ticking
+import ./picking
 
 pub fn describe(space: Space) -> Text {
   match space.kind {
@@ -45,7 +45,7 @@ fn of_choices(choices: [Choice]) -> Text {
 }
 
 fn how_to_pick(choices: [Choice], verb: Str) -> Text {
-  "Type the {ticking.picked_by(choices).words} of each one to {verb}, with commas between"
+  "Type the {picking.picked_by(choices).words} of each one to {verb}, with commas between"
 }
 
 pub fn characters(count: Int) -> Text { count.with_noun("character", "characters") }

@@ -8,7 +8,7 @@ import ./phrases {
 }
 import ./sheet { Span }
 import ./upper_rows
-import ./yes_no
+import ./yes_no_questions
 
 // A name for each box of a row, and the phrases that the names were read from. `spans` has where
 // each name is, if it was read from over its box.
@@ -162,7 +162,7 @@ fn read_row(layout: Layout, boxes: [Id], direction: Direction, inherited: [Text]
 
 // The label of a space in its own row isn't a checkbox's own words, and nor is a Y/N question.
 fn may_have_signs(layout: Layout, phrases: [Id]) -> Bool {
-  not yes_no.fills_row(layout, phrases[0]) and not phrases.any(id => {
+  not yes_no_questions.fills_row(layout, phrases[0]) and not phrases.any(id => {
     candidates.is_attached(layout, id)
       or (ends_in_prompt_sign(layout.phrase_text(id))
         and layout.after(id) is some(next)

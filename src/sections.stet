@@ -22,7 +22,7 @@ pub fn find(layout: Layout, labels: [List<Candidate>], edit is_used: [Bool]) -> 
       [only] => is_declared(layout, only)
         or (not is_used[only] and looks_like_heading(layout, only))
         or (do_capitals_stand_out and is_capital_heading(layout, only))
-      else => ids.all(id => not is_used[id] and heads_a_column(layout, id))
+      else => ids.all(id => not is_used[id] and is_side_by_side_heading(layout, id))
     }
 
     if not is_heading_row {
@@ -171,7 +171,7 @@ fn is_caption(layout: Layout, id: Id) -> Bool {
 // heading as the first heading is indented.
 fn indent_of(layout: Layout, id: Id) -> Size { layout.row(layout.span(id).row)[0].span.start }
 
-fn heads_a_column(layout: Layout, id: Id) -> Bool {
+fn is_side_by_side_heading(layout: Layout, id: Id) -> Bool {
   indent = indent_of(layout, id)
   left = layout.span(id).start - indent
   right = layout.after(id).map(next => layout.span(next).start - indent) else Int.max_value()

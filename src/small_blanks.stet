@@ -4,7 +4,7 @@ import ./picture {
 }
 import ./sheet { Span }
 import ./spaces { Mark }
-import ./ticks
+import ./printed_ticks
 
 // Stands for each column of a space, so that no label is read across one.
 const in_space: Char = '\u{0}'
@@ -48,7 +48,7 @@ pub fn is_small(picture: Picture, outline: Span) -> Bool {
 fn printed_shapes(picture: Picture, row: Size, marks: [Mark]) -> List<Char> {
   var shapes = copy picture.rows[row]
   has_lined_box = marks.any(mark => shapes[mark.outline.start..mark.outline.end] is ['[', '_', ']'])
-  crosses = ticks.possible_in(picture, row).filter(outline => {
+  crosses = printed_ticks.possible_in(picture, row).filter(outline => {
     match shapes[outline.start..] {
       ['[', '*', ..] => has_lined_box and not is_colon(picture.ink_from(row, outline.end))
       ['[', ..] => true

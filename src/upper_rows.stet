@@ -12,7 +12,7 @@ import ./reading { Reading }
 import ./scales { Headings }
 import ./sections
 import ./sheet { Span }
-import ./yes_no
+import ./yes_no_questions
 
 // How far a heading may stick out past its checkbox, or past the rest of itself.
 const max_overhang = 5
@@ -109,7 +109,7 @@ fn begins_with_labels(layout: Layout, piece: Span, first_row: Size) -> Bool {
 fn stands_alone(layout: Layout, phrase: Id, first_row: Size) -> Bool {
   text = layout.phrase_text(phrase)
   text.words().any(word => ends_in_prompt_sign(word))
-    or yes_no.follows_a_question(layout, phrase)
+    or yes_no_questions.follows_a_question(layout, phrase)
     or sections.is_declared(layout, phrase)
     or (layout.is_alone(phrase)
       and (is_sentence(text) or is_capital_title(layout, phrase, first_row)))

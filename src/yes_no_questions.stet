@@ -49,7 +49,7 @@ pub fn set_apart(drawn: Reading, rooms: [Mark]) -> Set<Span> {
   for hint in 0..layout.items.size {
     if follows_a_question(layout, hint)
         and [hint - 1, hint].any(id => drawn.role(id).is_for_a_space)
-        and (layout.is_caption_row(layout.span(hint).row) or not heads_a_column(drawn, hint)) {
+        and (layout.is_caption_row(layout.span(hint).row) or not is_column_heading(drawn, hint)) {
       found.add(layout.span(hint))
     }
   }
@@ -88,7 +88,7 @@ pub fn is_whole_question(text: Str) -> Bool {
   )
 }
 
-fn heads_a_column(drawn: Reading, phrase: Id) -> Bool {
+fn is_column_heading(drawn: Reading, phrase: Id) -> Bool {
   spaces_headed(drawn, phrase, :down).any(space => not drawn.layout.is_alone(space))
     or is_under_a_column(drawn, phrase)
 }
