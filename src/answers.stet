@@ -28,7 +28,7 @@ pub fn read(form: Form, completed: Str) -> List<Text> {
   check_form_code(form, lines)
 
   var unseen = own_lines(form), damage = List<Damage>()
-  var answers = List.filled(form.questions().size, List<Str>()), open: Size? = none
+  var answers = List.filled(form.question_count(), List<Str>()), open: Size? = none
   for at, line in lines {
     if answer_line(line, answers.size) is some((question, typed)) {
       if not answers[question].is_empty() { damage.push(:repeated_answer(question + 1)) }

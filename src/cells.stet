@@ -60,9 +60,9 @@ fn marks_in(span: Span, marks: [Mark]) -> Holds? {
 }
 
 fn text_in(picture: Picture, span: Span) -> Holds {
-  text = picture.text(span)
-  if text.bytes.all(byte => byte == ' ') { return :nothing }
+  if picture.rows[span.row][span.start..span.end].all(shape => shape == ' ') { return :nothing }
 
+  text = picture.text(span)
   match (text.chars.any(unicode.is_letter), is_prompt(text)) {
     (true, false) => :words
     (true, true) => :worded_prompt

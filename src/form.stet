@@ -22,6 +22,8 @@ pub fn Form.questions(self) -> List<Question> {
   @entries.filter_map(entry => if entry is :question(question) { question } else { none })
 }
 
+pub fn Form.question_count(self) -> Size { @entries.count(entry => entry is :question(_)) }
+
 // Whether "Name:" needs room for an answer depends on what else it might be for, and that takes a
 // reading to tell. So each step looks at an earlier reading, and only reads the form again if it
 // finds something. A form that has all of its spaces drawn usually needs only the first.

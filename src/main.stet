@@ -47,7 +47,7 @@ fn ask(form_path: Path, out: Path?) {
   claim never uses files except [files.read, io.save_new]
 
   form = Form(read_text(form_path))
-  count = form.questions().size
+  count = form.question_count()
   if count == 0 {
     fail Refusal { message: "found no blanks, boxes or checkboxes in {form_path}." }
   }

@@ -9,7 +9,7 @@ import ./spaces { Choice }
 pub const code_prefix = "Form code: "
 
 pub fn write(form: Form) -> Text {
-  count = form.questions().size
+  count = form.question_count()
   var paragraphs: List<Text> = [introduction(count)], number = 0
   for entry in form.entries {
     match entry {
