@@ -333,7 +333,7 @@ fn unanswered(completed: Str) -> Text {
 }
 
 test "the examples are asked and filled as their files show" with scenarios {
-  name = each("leave", "expenses")
+  name = each("shift", "leave", "expenses")
   completed = example("{name}.answers.txt")
   scenarios.run(
     main,

@@ -1,0 +1,2 @@
+Name: Ann Lee_____
+Shift: [ ] Day  [X] Night

@@ -1,0 +1,2 @@
+Name: ____________
+Shift: [ ] Day  [ ] Night
