@@ -85,7 +85,8 @@
 
 ### Open labels and words to circle
 - These are judged by how the form reads with only its drawn spaces. It's then read again with them,
-  so sections and captions may change. Text beside or under them is never tied with an open label.
+  so sections and captions may change. Text beside or under a list can still head a drawn space, and
+  an open label is never tied with other text.
 - The label that ends an open label's room is text with a colon or a question mark at the end of a
   word, or text that labels the drawn space after it. A no-break space is an empty column, and a
   wide space is treated as a tab is.

@@ -6,16 +6,23 @@ import ./pairing { Candidate }
 import ./phrases { is_mid_sentence }
 import ./wording
 
-// A phrase is for a space if it's anywhere in a question. It's a label if the space is asked by it,
+// A phrase is for a space if it was taken for a question. It's a label if the space is asked by it,
 // and it isn't just added to other words.
+// - note: nothing has used it.
+// - section: it's a section's heading, and nothing else.
+// - chosen: `pairing` picked it as the likeliest of a space's possible labels.
+// - placed: it's a label by its place alone, as a checkbox's name or a row's label is.
+// - lead_in: it's only taken to begin the label under it because that begins in lower case.
+// - heading: it's lined up over a blank, but wasn't chosen as its label.
+// - caption: it's added from after or under a blank, or from under a checkbox's name.
 pub table Role | is_for_a_space: Bool | is_label: Bool {
-  note         | false                | false  // nothing has used it
-  section      | false                | false  // a section's heading, and nothing else
-  chosen       | true                 | true  // picked by `pairing` as the likeliest of a space's possible labels
-  placed       | true                 | true  // a label by its place alone, as a checkbox's name or a row's label is
-  lead_in      | true                 | false  // taken to begin the label under it, because that begins in lower case
-  heading      | true                 | false  // lined up over a blank, but not chosen as its label
-  caption      | true                 | false  // added from after or under a blank, or from under a checkbox's name
+  note         | false                | false
+  section      | false                | false
+  chosen       | true                 | true
+  placed       | true                 | true
+  lead_in      | true                 | false
+  heading      | true                 | false
+  caption      | true                 | false
 }
 
 pub data Purpose {

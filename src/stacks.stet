@@ -46,7 +46,8 @@ pub fn is_in_run(layout: Layout, id: Id) -> Bool {
 }
 
 // Returns the phrase before a blank if that only names its row, and so leaves room for a column's
-// heading. That's one at the head of a run of blanks, an entry, or the number of an item in a list.
+// heading. That's one at the head of a run of blanks, one that's printed among a table's empty
+// first cells, or the number of an item in a list.
 pub fn row_label(layout: Layout, id: Id) -> Id? {
   phrase = try layout.before(layout.back_over_values(id))
   text = try layout.text(phrase)

@@ -11,7 +11,7 @@ pub data Tables {
   row_labels: Map<Size, Span> = Map(),
   heading_rows: Set<Size> = Set(),  // of headings that take two rows, which they needn't fill
   body_rows: Set<Size> = Set(),  // that are under headings, and aren't the rest of a tall row
-  row_numbers: Map<Size, Size> = Map(),  // in the tables that have values or entries
+  row_numbers: Map<Size, Size> = Map(),  // in the tables that have values or row labels
   lines_above: Map<Size, Size> = Map(),  // for each line of their bodies, apart from the first
 }
 
